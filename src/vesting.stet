@@ -1,0 +1,59 @@
+// How many of a grant's shares have been earned by a given day.
+import time { Date }
+import ./amounts { PositiveShares, Shares }
+
+pub type Months = Int where 0 <= it <= 1_200
+pub type Interval = Int where 1 <= it <= 1_200
+
+// The shares vest evenly over `months`, in a step every `every_months`. Nothing vests before the
+// cliff, or after `stops_on`, which is set when an employee leaves.
+pub data Schedule {
+  shares: PositiveShares,
+  starts_on: Date,
+  months: Months,
+  cliff_months: Months = 0,
+  every_months: Interval = 1,
+  stops_on: Date? = none,
+} where cliff_months <= months, "the cliff can't be longer than the schedule"
+
+// Counts whole months, and is negative before `start`. Unlike `Date.months_until`, this ends a
+// month that began on January 31 on the last day of February.
+fn months_between(start: Date, day: Date) -> Int {
+  claim (result >= 0) == (start <= day)
+  claim if start.plus_months(result) is some(reached) { reached <= day }
+  claim if start.plus_months(result + 1) is some(next) { day < next }
+
+  months = (day.year - start.year) * 12 + (day.month - start.month)
+  anniversary = start.plus_months(months) else panic("it's in the same month as `day`")
+  if anniversary.day <= day.day { months } else { months - 1 }
+}
+
+fn Schedule.vested_after(self, months_served: Int) -> Shares {
+  claim result <= @shares
+  claim if months_served < @cliff_months { result == 0 }
+  claim (result == @shares) == (months_served >= @months)
+
+  // Vesting is never ahead of the time that's been served.
+  claim if months_served >= 0 { result * @months <= @shares * months_served }
+
+  if months_served < @cliff_months { return 0 }
+  if months_served >= @months { return @shares }
+  @shares * (months_served / @every_months * @every_months) / @months
+}
+
+// The shares that have vested by `day`, including those that vest on it.
+pub fn Schedule.vested_on(self, day: Date) -> Shares {
+  claim result <= @final_shares()
+  claim if day < @starts_on { result == 0 }
+  claim if @starts_on.plus_months(@cliff_months) is some(cliff) and day < cliff { result == 0 }
+
+  min(@vested_after(months_between(@starts_on, day)), @final_shares())
+}
+
+// The shares that will have vested in the end.
+pub fn Schedule.final_shares(self) -> Shares {
+  claim result <= @shares
+
+  last_day = @stops_on else return @shares
+  @vested_after(months_between(@starts_on, last_day))
+}
