@@ -1,0 +1,131 @@
+// Decides who sells how many shares at one price, when the budget buys at most `limit` of them.
+import decimal
+import ./amounts { max_shares, Shares }
+
+// What one seller offers at that price. A `minimum` of 0 means that any sale will do.
+pub data Supply { shares: Shares, minimum: Shares }
+
+// Whether the seller could sell anything, even if nobody were cut back.
+pub fn Supply.is_sellable(self) -> Bool { @shares > 0 and @shares >= @minimum }
+
+// The minimum as a part of the shares. The scale is so fine that rounding never ties two different
+// fractions. A smaller cutback is enough to make a stricter offer fail.
+pub fn Supply.strictness(self) -> Int {
+  require @is_sellable()
+
+  @minimum.mul_div(max_shares * max_shares, @shares, :floor) else panic("the part is at most 1")
+}
+
+// Whether the seller's exact proportional share meets their minimum, if `total` shares are on offer
+// in all.
+pub fn Supply.survives(self, total: Int, limit: Int) -> Bool {
+  i128(@minimum) * i128(total) <= i128(@shares) * i128(limit)
+}
+
+proof fn strictness_is_exact(lax: Supply, strict: Supply) {
+  require lax.is_sellable(), strict.is_sellable(), lax.strictness() <= strict.strictness()
+  claim lax.minimum * strict.shares <= strict.minimum * lax.shares
+
+  scale = max_shares * max_shares
+  both = lax.shares * strict.shares
+  prove both <= scale
+  prove lax.minimum * scale < (strict.strictness() + 1) * lax.shares
+  prove lax.minimum * strict.shares * scale < (strict.strictness() + 1) * both
+  prove strict.strictness() * both <= strict.minimum * lax.shares * scale
+}
+
+proof fn laxer_survives(lax: Supply, strict: Supply, total: Int, limit: Int) {
+  require lax.is_sellable(), strict.is_sellable(), lax.strictness() <= strict.strictness()
+  require total >= 0, strict.minimum * total <= strict.shares * limit
+  claim lax.minimum * total <= lax.shares * limit
+
+  strictness_is_exact(lax, strict)
+  prove lax.minimum * strict.shares * total <= strict.minimum * lax.shares * total
+  prove strict.minimum * total * lax.shares <= strict.shares * limit * lax.shares
+}
+
+// Returns the shares that each seller still has on offer once those whose minimums fail are
+// dropped.
+//
+// Dropping the strictest offer until the rest survive, and then trying each dropped one again in
+// reverse, comes to the same as this one pass from the laxest to the strictest.
+fn shares_kept(supplies: [Supply], limit: Int) -> List<Int> {
+  require limit >= 0
+  claim result.size == supplies.size
+  claim every i, supply in supplies {
+    result[i] == 0 or (result[i] == supply.shares and supply.is_sellable())
+  }
+
+  claim every i, supply in supplies {
+    if result[i] > 0 { supply.minimum * result.sum() <= supply.shares * limit }
+  }
+
+  // Nobody stays dropped whose minimum would be met if they came back.
+  claim every i, supply in supplies {
+    if result[i] == 0 and supply.is_sellable() {
+      supply.minimum * (result.sum() + supply.shares) > supply.shares * limit
+    }
+  }
+
+  var order = List.filled_by(supplies.size, i => i).filter(i => supplies[i].is_sellable())
+  order.sort_by_int(i => supplies[i].strictness())
+
+  var kept = List.filled(supplies.size, 0), total = 0
+  for done, seller in order {
+    invariant kept.size == supplies.size and total == kept.sum() and total >= 0
+    invariant every j in done..order.size { kept[order[j]] == 0 }
+    invariant every i, each in supplies {
+      kept[i] == 0 or (kept[i] == each.shares and each.is_sellable())
+    }
+
+    invariant every i, each in supplies {
+      if kept[i] > 0 { each.minimum * total <= each.shares * limit }
+    }
+
+    invariant every j in 0..done {
+      each = supplies[order[j]]
+      if kept[order[j]] == 0 { each.minimum * (total + each.shares) > each.shares * limit }
+    }
+
+    supply = supplies[seller]
+    if supply.survives(total + supply.shares, limit) {
+      prove every i, each in supplies {
+        if kept[i] > 0 { each.minimum * (total + supply.shares) <= each.shares * limit }
+      } by {
+        if kept[i] > 0 { laxer_survives(each, supply, total + supply.shares, limit) }
+      }
+
+      kept[seller] = supply.shares
+      total += supply.shares
+    }
+  }
+
+  kept
+}
+
+// Returns how many shares each seller sells. Shares that are left by rounding down go to the
+// largest remainders. Here and in dropping, a tie favors the seller who is listed first.
+pub fn allocate(supplies: [Supply], limit: Int) -> List<Int> {
+  require limit >= 0
+  claim result.size == supplies.size
+  claim result.sum() <= limit
+  claim every i, supply in supplies { 0 <= result[i] <= supply.shares }
+  claim every i, supply in supplies { result[i] == 0 or result[i] >= supply.minimum }
+
+  // Those who aren't dropped sell all that they can, each within a share of the same proportion.
+  spec still_offered = shares_kept(supplies, limit)
+  spec total = still_offered.sum()
+  claim result.sum() == min(total, limit)
+  claim every i, shares in still_offered {
+    if total > 0 { (result[i] * total - shares * result.sum()).abs() < total }
+  }
+
+  // What's left of the budget couldn't have bought the minimum of anyone who sold nothing.
+  claim every i, supply in supplies {
+    if result[i] == 0 and supply.is_sellable() { limit - result.sum() < max(supply.minimum, 1) }
+  }
+
+  kept = shares_kept(supplies, limit)
+  if kept.sum() <= limit { return kept }
+  decimal.split_by_weights(limit, kept) else panic("some shares are on offer")
+}

@@ -1,0 +1,43 @@
+// A slow version of the auction, written from the words of SPEC.md and NOTES.md. It calls none of
+// the real code.
+
+pub data Seller { position: Int, shares: Int, minimum: Int }
+
+fn all_minimums_are_met(sellers: [Seller], limit: Int) -> Bool {
+  total = sellers.sum(seller => seller.shares)
+  sellers.all(seller => min(seller.shares, seller.shares * limit / total) >= seller.minimum)
+}
+
+// The position of the seller whose minimum is the largest part of their shares. Of two that tie,
+// it's the later.
+fn strictest(sellers: [Seller]) -> Int {
+  var found = 0
+  for at, seller in sellers {
+    if seller.minimum * sellers[found].shares >= sellers[found].minimum * seller.shares {
+      found = at
+    }
+  }
+
+  found
+}
+
+// Takes each seller's shares and minimum, and returns how many each sells.
+pub fn sales(offered: [(Int, Int)], limit: Int) -> List<Int> {
+  var staying = List<Seller>(), dropped = List<Seller>()
+  for position, (shares, minimum) in offered {
+    if shares >= max(minimum, 1) { staying.push(Seller { position, shares, minimum }) }
+  }
+
+  while not all_minimums_are_met(staying, limit) { dropped.push(staying.remove(strictest(staying))) }
+  for seller in dropped.reversed() {
+    if all_minimums_are_met(staying + [seller], limit) { staying.push(seller) }
+  }
+
+  total = staying.sum(seller => seller.shares)
+  bought = min(total, limit)
+  var sold = List.filled(offered.size, 0)
+  for seller in staying { sold[seller.position] = seller.shares * bought / total }
+  staying.sort_by(seller => (-(seller.shares * bought % total), seller.position))
+  for seller in staying.first_items(bought - sold.sum()) { sold[seller.position] += 1 }
+  sold
+}
