@@ -41,3 +41,26 @@ pub fn sales(offered: [(Int, Int)], limit: Int) -> List<Int> {
   for seller in staying.first_items(bought - sold.sum()) { sold[seller.position] += 1 }
   sold
 }
+
+// Each tier is an asking price in cents, and a number of shares.
+pub data Bidder { tiers: List<(Int, Int)>, minimum: Int, available: Int }
+
+// Tries every price up to `highest_cents`. Returns the first that buys the most shares, and what
+// each bidder sells at it.
+pub fn auction(bidders: [Bidder], budget_cents: Int, highest_cents: Int) -> (Int, List<Int>)? {
+  var best: (Int, List<Int>)? = none, most = 0
+  for cents in 1..=highest_cents {
+    offered = bidders.map(bidder => {
+      willing = bidder.tiers.filter(tier => tier.0 <= cents).sum(tier => tier.1)
+      (min(willing, bidder.available), bidder.minimum)
+    })
+
+    sold = sales(offered, budget_cents / cents)
+    if sold.sum() > most {
+      most = sold.sum()
+      best = (cents, sold)
+    }
+  }
+
+  best
+}

@@ -1,0 +1,82 @@
+import ./amounts { Money }
+import ./model { Bidder }
+import ./offer { Tier }
+
+// Each tier is an asking price in cents, and a number of shares.
+fn bidder(tiers: [(Int, Int)], minimum: Int = 0, available: Int = 1_000_000_000) -> Bidder {
+  Bidder { tiers: copy tiers, minimum, available }
+}
+
+// Returns the price in cents, and what each bidder sells.
+fn outcome(bidders: [Bidder], budget_cents: Int) -> (Int, List<Int>)? {
+  bids = bidders.map(each => {
+    tiers = each.tiers.map(((cents, shares)) => Tier { price: Money.units(cents), shares })
+    Bid { offer: Offer { tiers, minimum: each.minimum }, available: each.available }
+  })
+
+  clearing = try clear(bids, Money.units(budget_cents))
+  (clearing.price.units, clearing.sold)
+}
+
+test "with money to spare, everyone sells at the highest asking price" {
+  expect outcome([bidder([(5, 10)]), bidder([(8, 10), (6, 5)])], 1_000) == some((8, [10, 15]))
+}
+
+test "everyone at or below the price is cut back alike, and those above it sell nothing" {
+  bidders = [bidder([(5, 40)]), bidder([(10, 160)]), bidder([(11, 500)])]
+  expect outcome(bidders, 1_009) == some((10, [20, 80, 0]))
+}
+
+test "a dear offer can't make the company pay more for fewer shares, or for as many" {
+  expect outcome([bidder([(100, 99)]), bidder([(5_000, 1)])], 10_000) == some((100, [99, 0]))
+  expect outcome([bidder([(1, 50)]), bidder([(2, 50)])], 100) == some((1, [50, 0]))
+}
+
+test "the price moves up past an offer whose minimum can't be met" {
+  expect outcome([bidder([(1, 500)], 500), bidder([(2, 30)])], 100) == some((2, [0, 30]))
+}
+
+test "an offer that's dropped at one price is reconsidered at the next" {
+  bidders = [bidder([(10, 50), (11, 50)], 60), bidder([(10, 10)])]
+  expect outcome(bidders, 1_100) == some((11, [91, 9]))
+}
+
+test "shares that the seller doesn't have come off their dearest tier" {
+  expect outcome([bidder([(9, 10), (5, 10)], available: 10)], 1_000) == some((5, [10]))
+  expect outcome([bidder([(5, 10)], 10, available: 9)], 1_000) is none
+}
+
+test "there's no price if nothing can be bought" {
+  expect outcome([], 100) is none
+  expect outcome([bidder([(101, 5)])], 100) is none
+}
+
+test "the largest budget and offers don't overflow" {
+  (most, budget) = (1_000_000_000, 100_000_000_000_000)
+  expect outcome([bidder([(1, most)], most), bidder([(budget, most)])], budget)
+    == some((1, [most, 0]))
+  expect outcome([bidder([(budget, most)])], budget) == some((budget, [1]))
+}
+
+type Cents = Int where 1 <= it <= 8
+type Count = Int where 1 <= it <= 20
+type Percent = Int where 0 <= it <= 130
+type Budget = Int where 1 <= it <= 400
+
+// The minimum and the available shares are percentages of what's offered.
+data Drawn { first: (Cents, Count), more: [(Cents, Count)?; 2], minimum: Percent, short: Percent? }
+
+fn Drawn.bidder(self) -> Bidder {
+  var tiers: List<(Int, Int)> = [(@first.0, @first.1)]
+  for tier in @more {
+    if tier is some((cents, shares)) { tiers.push((cents, shares)) }
+  }
+
+  total = tiers.sum(tier => tier.1)
+  bidder(tiers, total * min(@minimum, 100) / 100, total * (@short else 100) / 100)
+}
+
+test "the auction agrees with trying every price" (drawn: List<Drawn>, budget: Budget) {
+  bidders = drawn.map(each => each.bidder())
+  expect outcome(bidders, budget) == model.auction(bidders, budget, 12)
+}
