@@ -1,0 +1,27 @@
+fn on(text: Str) -> Date { Date.parse(text) else panic("that isn't a date") }
+
+// Ten shares vest each month, for a year.
+fn grant(name: Str, starts_on: Str, sold: Int = 0) -> Grant {
+  Grant { name, schedule: Schedule { shares: 120, starts_on: on(starts_on), months: 12 }, sold }
+}
+
+test "a sale uses up the vested shares of one grant before the next" {
+  var grants: List<Grant> = [
+    grant("spent", "2024-01-01", 120),
+    grant("old", "2026-06-01", 15),
+    grant("new", "2026-10-01"),
+    grant("newest", "2026-12-01"),
+  ]
+
+  day = on("2027-01-01")
+  expect available_on(grants, day) == 55 + 30 + 10
+  expect sell(edit grants, 60, day)
+    == [Lot { grant: "old", shares: 55 }, Lot { grant: "new", shares: 5 }]
+  expect grants.map(each => each.sold) == [120, 70, 5, 0]
+  expect available_on(grants, day) == 35
+  expect sell(edit grants, 0, day) == []
+}
+
+test "nothing is available on a day before the sold shares vested" {
+  expect available_on([grant("a", "2026-01-01", 100)], on("2026-03-01")) == 0
+}
