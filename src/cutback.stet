@@ -90,7 +90,9 @@ fn shares_kept(supplies: [Supply], limit: Int) -> List<Int> {
     supply = supplies[seller]
     if supply.survives(total + supply.shares, limit) {
       prove every i, each in supplies {
-        if kept[i] > 0 { each.minimum * (total + supply.shares) <= each.shares * limit }
+        if kept[i] > 0 {
+          each.minimum * (total + supply.shares) <= each.shares * limit
+        }
       } by {
         if kept[i] > 0 { laxer_survives(each, supply, total + supply.shares, limit) }
       }

@@ -1,15 +1,24 @@
-// The routes for the list of employees, which finance keeps.
+// The routes for employees and their grants. Finance keeps both, and an employee sees only their
+// own.
 import error
 import json { Json }
+import time { Date }
 import server/auth
 import server/http { Request, Response, SignedIn, Staff }
 import server/members
 import server/password_reset
 import server/verbs { Verbs }
-import ./state { database, Employee }
+import ./grants { Grant, GrantName }
+import ./paging { PageQuery }
+import ./state { database, Employee, max_grants }
+import ./vesting { Schedule }
 
 pub fn add_routes(edit router: http.Router<Text>) {
   router.write("POST /employees", invite)
+  router.read("GET /employees", list)
+  router.read("GET /employees/:id", show)
+  router.write("PUT /employees/:id/grants/:name", put_grant)
+  router.write("DELETE /employees/:id/grants/:name", delete_grant)
   router.read("GET /me", show_own)
 }
 
@@ -32,8 +41,81 @@ fn invite(caller: Staff<Text>, request: Request, invitation: Invitation) -> Resp
   })
 }
 
-fn show_own(caller: SignedIn<Text>, request: Request) -> EmployeeSummary {
+data EmployeeList is Json { employees: List<EmployeeSummary>, next: Text? }
+
+fn list(_: Staff<Text>, request: Request, query: PageQuery) -> EmployeeList {
   database.read(request, state => {
-    EmployeeSummary { id: caller.id, name: error.found(state.employees.get(caller.id)).name }
+    page = state.employees.all().page(query.from, query.limit, (id, employee) => {
+      EmployeeSummary { id, name: employee.name }
+    })
+
+    EmployeeList { employees: page.items, next: page.next }
   })
+}
+
+data GrantView is Json { name: Text, schedule: Schedule, vested: Int, sold: Int }
+data EmployeeView is Json { id: Text, name: Text, as_of: Date, grants: List<GrantView> }
+
+fn view(id: Str, employee: Employee, as_of: Date) -> EmployeeView {
+  views = employee.grants.map(grant => GrantView {
+    name: grant.name,
+    schedule: grant.schedule,
+    vested: grant.schedule.vested_on(as_of),
+    sold: grant.sold,
+  })
+
+  EmployeeView { id, name: employee.name, as_of, grants: views }
+}
+
+fn view_today(request: Request, id: Str) -> EmployeeView {
+  today = time.date(Clock.now())
+  database.read(request, state => view(id, error.found(state.employees.get(id)), today))
+}
+
+fn show(_: Staff<Text>, request: Request, id: Str) -> EmployeeView { view_today(request, id) }
+
+fn show_own(caller: SignedIn<Text>, request: Request) -> EmployeeView {
+  view_today(request, caller.id)
+}
+
+// Adds a grant, or replaces its schedule.
+fn put_grant(
+  caller: Staff<Text>,
+  request: Request,
+  id: Str,
+  name: GrantName,
+  schedule: Schedule,
+) -> Response {
+  database.write(request, caller, (state, tx) => {
+    var employee = error.found(state.employees.get(id))
+    if employee.grants.find_where(grant => grant.name == name) is some(at) {
+      if not employee.grants[at].may_follow(schedule) { fail already_sold() }
+      employee.grants[at].schedule = schedule
+    } else if employee.grants.size < max_grants {
+      employee.grants.push(Grant { name, schedule })
+    } else {
+      fail error.conflict("An employee can have at most 50 grants.", code: "too_many_grants")
+    }
+
+    employee.grants.sort_by(grant => (grant.schedule.starts_on, grant.name[..]))
+    state.employees.put(id, employee)
+    http.json_of(200, view(id, employee, time.date(tx.now)))
+  })
+}
+
+fn delete_grant(caller: Staff<Text>, request: Request, id: Str, name: GrantName) -> Response {
+  database.write(request, caller, (state, _) => {
+    var employee = error.found(state.employees.get(id))
+    at = error.found(employee.grants.find_where(grant => grant.name == name))
+    if employee.grants.remove(at).sold > 0 { fail already_sold() }
+    state.employees.put(id, employee)
+    http.empty(204)
+  })
+}
+
+fn already_sold() -> error.Error {
+  error.conflict(
+    "Shares have been sold from this grant. Only stops_on can change, and they have to stay vested.",
+    code: "already_sold",
+  )
 }

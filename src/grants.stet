@@ -16,6 +16,14 @@ pub fn available_on(grants: [Grant], day: Date) -> Size {
   grants.sum(grant => grant.available_on(day))
 }
 
+// Whether finance may give the grant this schedule. Once shares have been sold, only the day on
+// which vesting stops can change, and not so as to take back any that were sold.
+pub fn Grant.may_follow(self, schedule: Schedule) -> Bool {
+  @sold == 0
+    or (schedule == Schedule { ..@schedule, stops_on: schedule.stops_on }
+      and @sold <= schedule.final_shares())
+}
+
 // The part of a sale that came from one grant.
 pub data Lot { grant: GrantName, shares: PositiveShares }
 
@@ -48,6 +56,7 @@ pub fn sell(edit grants: List<Grant>, shares: Int, day: Date) -> List<Lot> {
     invariant 0 <= left <= before[at..].sum(grant => grant.available_on(day))
     invariant lots.sum(lot => lot.shares) == shares - left
     invariant grants.sum(grant => grant.sold) == before.sum(grant => grant.sold) + shares - left
+
     taken = min(grants[at].available_on(day), left)
     if taken == 0 { continue }
     grants[at].sold += taken

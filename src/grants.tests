@@ -25,3 +25,12 @@ test "a sale uses up the vested shares of one grant before the next" {
 test "nothing is available on a day before the sold shares vested" {
   expect available_on([grant("a", "2026-01-01", 100)], on("2026-03-01")) == 0
 }
+
+test "a grant that has been sold from can only have its vesting stopped, after those shares" {
+  (unsold, sold) = (grant("a", "2026-01-01"), grant("a", "2026-01-01", 30))
+  schedule = sold.schedule
+  expect unsold.may_follow(Schedule { ..schedule, shares: 1 })
+  expect not sold.may_follow(Schedule { ..schedule, months: 48 })
+  expect sold.may_follow(Schedule { ..schedule, stops_on: on("2026-04-01") })
+  expect not sold.may_follow(Schedule { ..schedule, stops_on: on("2026-03-31") })
+}

@@ -3,7 +3,7 @@
 import json
 import server/access_test { Customer }
 import server/request_search
-import server/scenarios { Reply, TestClient, anonymous, as_user, kill, start }
+import server/scenarios { Reply, TestClient, anonymous, as_user, day, kill, start, wait }
 
 fn with_server(scene: fn()) {
   scenarios.run(
@@ -72,13 +72,64 @@ test "a new password replaces the old one" with scenarios {
   })
 }
 
+// A grant whose shares all vested on `date`.
+fn grant(finance: TestClient, person: Person, name: Str, shares: Int, date: Str) -> Reply {
+  body = json.object().put("shares", shares).put("starts_on", date).put("months", 0).finish()
+  finance.put("/employees/{person.id}/grants/{name}", body)
+}
+
+test "finance records, corrects and deletes grants, and the employee sees them vest"
+    with scenarios {
+  with_server(() => {
+    finance = log_in("finance")
+    ann = hire(finance, "ann")
+    path = "/employees/{ann.id}/grants/hire"
+    schedule = `{"shares":4800,"starts_on":"2026-03-02","months":48,"cliff_months":12}`
+    expect ann.client.put(path, schedule).status() == 403
+    expect finance.put(path, schedule.replace(":48,", ":6,")).status() == 400
+    expect finance.put("/employees/nobody/grants/hire", schedule).status() == 404
+    expect finance.put(path, schedule.replace("4800", "480")).status() == 200
+    expect finance.put(path, schedule).int_at("grants.0.vested") == 0
+    wait(day)
+    expect ann.client.get("/me").int_at("grants.0.vested") == 1_200
+
+    expect grant(finance, ann, "older", 5, "2020-01-01").text_at("grants.0.name") == "older"
+    expect finance.delete(path).status() == 204 and finance.delete(path).status() == 404
+    expect finance.get("/employees/{ann.id}").int_at("grants.size") == 1
+  })
+}
+
+test "an employee has at most 50 grants, which can still be corrected" with scenarios {
+  with_server(() => {
+    finance = log_in("finance")
+    ann = hire(finance, "ann")
+    for i in 0..50 {
+      expect grant(finance, ann, "g{i}", 1, "2020-01-01").status() == 200
+    }
+
+    expect grant(finance, ann, "g50", 1, "2020-01-01").text_at("error") == "too_many_grants"
+    expect grant(finance, ann, "g49", 2, "2020-01-01").status() == 200
+  })
+}
+
+test "finance pages through the employees" with scenarios {
+  with_server(() => {
+    finance = log_in("finance")
+    for name in ["ann", "bo", "cy"] { _ = invite(finance, name) }
+    first = finance.get("/employees?limit=2")
+    expect first.int_at("employees.size") == 2
+    expect finance.get("/employees?from={first.text_at("next")}").int_at("employees.size") == 1
+  })
+}
+
 // One employee, for the tests that find every route by themselves.
 fn set_up_customer(name: Str) -> Customer {
   finance = log_in("finance")
-  first_session = hire(finance, name).client
+  person = hire(finance, name)
+  _ = grant(finance, person, "{name}-grant", 10, "2020-01-01")
   password = "{name} password"
   change = json.object().put("password", password).put("new_password", password).finish()
-  owner = as_user(name).with_login(first_session.post("/password", change))
+  owner = as_user(name).with_login(person.client.post("/password", change))
   spare = log_in(name)
   Customer {
     people: [owner],

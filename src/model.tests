@@ -28,7 +28,10 @@ pub fn sales(offered: [(Int, Int)], limit: Int) -> List<Int> {
     if shares >= max(minimum, 1) { staying.push(Seller { position, shares, minimum }) }
   }
 
-  while not all_minimums_are_met(staying, limit) { dropped.push(staying.remove(strictest(staying))) }
+  while not all_minimums_are_met(staying, limit) {
+    dropped.push(staying.remove(strictest(staying)))
+  }
+
   for seller in dropped.reversed() {
     if all_minimums_are_met(staying + [seller], limit) { staying.push(seller) }
   }

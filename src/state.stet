@@ -1,13 +1,17 @@
 // The stored data, and the rules that every change to it has to pass.
 import server/saved_state { Tx }
 import server/store
+import ./grants { Grant }
 
 // The role of the finance account. Employees have role 0.
 pub const finance_role = 1
 
+// These quotas keep a closing small enough to be one change.
 pub const max_employees = 2_000
+pub const max_grants = 50
 
-pub data Employee { name: Text }
+// The grants are in the order that they're sold from.
+pub data Employee { name: Text, grants: List<Grant> = [] } where grants.size <= max_grants
 
 pub type State {
   pub employees: store.Table<Text, Employee> = store.Table(),  // by member id

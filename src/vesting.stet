@@ -1,4 +1,5 @@
 // How many of a grant's shares have been earned by a given day.
+import json { Json }
 import time { Date }
 import ./amounts { PositiveShares, Shares }
 
@@ -15,6 +16,8 @@ pub data Schedule {
   every_months: Interval = 1,
   stops_on: Date? = none,
 } where cliff_months <= months, "the cliff can't be longer than the schedule"
+
+pub Schedule is Json
 
 // Counts whole months, and is negative before `start`. Unlike `Date.months_until`, this ends a
 // month that began on January 31 on the last day of February.
