@@ -10,12 +10,14 @@ import server/http
 import server/members
 import server/saved_state
 import ./accounts
+import ./buybacks
 import ./employees
 import ./state { database, finance_role }
 
 fn add_routes(edit router: http.Router<Text>) {
   accounts.add_routes(edit router)
   employees.add_routes(edit router)
+  buybacks.add_routes(edit router)
   router.health("/healthz", () => true)
 }
 

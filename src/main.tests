@@ -122,11 +122,68 @@ test "finance pages through the employees" with scenarios {
   })
 }
 
+const tomorrow = "2027-03-02T09:00:00Z"
+
+fn try_open(finance: TestClient, budget: Str, closes_at: Str = tomorrow) -> Reply {
+  finance.post("/buybacks", `{"max_price":50,"budget":` + "{budget},\"closes_at\":\"{closes_at}\"}")
+}
+
+// Returns the path of the new buyback, whose highest price is 50.
+fn open_buyback(finance: TestClient, budget: Str, closes_at: Str = tomorrow) -> Text {
+  "/buybacks/{try_open(finance, budget, closes_at).text_at("id")}"
+}
+
+test "one buyback is open at a time, and employees see its terms" with scenarios {
+  with_server(() => {
+    finance = log_in("finance")
+    ann = hire(finance, "ann").client
+    expect try_open(ann, "100").status() == 403
+    first = open_buyback(finance, "100")
+    expect try_open(finance, "200").text_at("error") == "already_open"
+    expect ann.post("{first}/cancel", "").status() == 403
+    expect finance.post("{first}/cancel", "").text_at("status") == "canceled"
+    expect finance.post("{first}/cancel", "").text_at("error") == "not_open"
+
+    second = open_buyback(finance, "200.5", "2027-03-31T17:00:00-07:00")
+    expect ann.get(second).text_at("closes_at") == "2027-04-01T00:00:00.000Z"
+    expect ann.get(second).text_at("vested_by") == "2027-03-31"
+    expect ann.get("/buybacks").json_at("buybacks.0.budget") == "200.50"
+    expect anonymous().get(second).status() == 401
+  })
+}
+
+test "a buyback needs a budget in whole cents, and a closing time that's still to come"
+    with scenarios {
+  with_server(() => {
+    finance = log_in("finance")
+    for budget in ["0", "-5", "1.001", "1000000000000.01", "1e99"] {
+      expect try_open(finance, budget).status() == 400
+    }
+
+    for closes_at in ["", "2027-03-02", "2027-02-30T09:00:00Z", "2027-03-01T08:00:00Z"] {
+      expect try_open(finance, "100", closes_at).status() == 400
+    }
+
+    expect try_open(finance, "1000000000000", "9999-12-31T23:59:59Z").status() == 201
+  })
+}
+
+// Each employee's set-up has to send the same requests, so even the first finds a buyback open.
+fn with_buyback_open(scene: fn()) {
+  with_server(() => {
+    _ = open_buyback(log_in("finance"), "30")
+    scene()
+  })
+}
+
 // One employee, for the tests that find every route by themselves.
 fn set_up_customer(name: Str) -> Customer {
   finance = log_in("finance")
   person = hire(finance, name)
   _ = grant(finance, person, "{name}-grant", 10, "2020-01-01")
+  _ = finance.post("/buybacks/{finance.get("/buybacks").text_at("buybacks.0.id")}/cancel", "")
+  _ = open_buyback(finance, "30")
+
   password = "{name} password"
   change = json.object().put("password", password).put("new_password", password).finish()
   owner = as_user(name).with_login(person.client.post("/password", change))
@@ -134,7 +191,7 @@ fn set_up_customer(name: Str) -> Customer {
   Customer {
     people: [owner],
     staff: [finance],
-    staff_only: ["/employees/*"],
+    staff_only: ["/employees/*", "POST /buybacks", "POST /buybacks/:id/cancel"],
     leavers: [(spare, spare.new_request("POST", "/logout", ""))],
   }
 }
@@ -142,10 +199,15 @@ fn set_up_customer(name: Str) -> Customer {
 test "each route keeps employees apart" with scenarios {
   set_time_limit(5m)
 
-  // An invitation's code is for someone who can't sign in yet, so it works for whoever holds it.
-  access_test.run(with_server, set_up_customer, [:shared_input("POST /join", "code")])
+  access_test.run(with_buyback_open, set_up_customer, [
+    // An invitation's code is for someone who can't sign in yet, so it works for whoever holds it.
+    :shared_input("POST /join", "code"),
+    // A buyback is for the whole company, though the offers in it aren't.
+    :shared_reply("GET /buybacks"),
+    :shared_input("/buybacks/*", "id"),
+  ])
 }
 
 test "no sequence of requests breaks a rule" (seed: request_search.Seed) with scenarios {
-  request_search.run(with_server, seed, set_up_customer)
+  request_search.run(with_buyback_open, seed, set_up_customer)
 }

@@ -1,6 +1,8 @@
 // The stored data, and the rules that every change to it has to pass.
+import time { Date }
 import server/saved_state { Tx }
 import server/store
+import ./amounts { PositiveMoney }
 import ./grants { Grant }
 
 // The role of the finance account. Employees have role 0.
@@ -13,8 +15,32 @@ pub const max_grants = 50
 // The grants are in the order that they're sold from.
 pub data Employee { name: Text, grants: List<Grant> = [] } where grants.size <= max_grants
 
+// Only shares that have vested by the day `vested_by` can be sold.
+pub data Terms {
+  budget: PositiveMoney,
+  max_price: PositiveMoney?,
+  closes_at: Moment,
+  vested_by: Date,
+}
+
+pub type Status = open | canceled
+pub data Buyback { terms: Terms, status: Status = :open }
+
+// Whether it still takes offers. It stops at its closing time, even if it hasn't been settled yet.
+pub fn Buyback.is_open(self, now: Moment) -> Bool { @status is :open and now < @terms.closes_at }
+
+pub data BuybackIndexes { only_open: store.Index<Text> }
+
+pub BuybackIndexes is store.Indexes<Text, Buyback> {
+  fn add_keys(edit self, _id: Text, buyback: Buyback) {
+    // With one open at a time, the same shares are never on offer twice.
+    if buyback.status is :open { @only_open.add_unique("open") }
+  }
+}
+
 pub type State {
   pub employees: store.Table<Text, Employee> = store.Table(),  // by member id
+  pub buybacks: store.Table<Text, Buyback, store.InMemory, BuybackIndexes> = store.Table(),
 }
 
 pub State is store.Tables
@@ -26,7 +52,7 @@ pub State is saved_state.Stored {
 
   fn rules(before: State, after: State, edit tx: Tx) {
     // A new table won't compile until it's listed here.
-    State { employees } = after
+    State { employees, buybacks } = after
 
     is_finance = tx.role >= finance_role
     tx.guard_rule(
@@ -39,5 +65,22 @@ pub State is saved_state.Stored {
       employees.size() <= max_employees,
       message: "There can be at most 2,000 employees.",
     )
+
+    tx.guard_rule(
+      "a buyback keeps its terms, and ends once",
+      buybacks.all_changes(
+        before.buybacks,
+        (_, was, is_now) => is_next_step(was, is_now, is_finance, tx.now),
+      ),
+    )
+  }
+}
+
+fn is_next_step(before: Buyback?, after: Buyback?, is_finance: Bool, now: Moment) -> Bool {
+  buyback = after else return false
+  was = before else return is_finance and buyback.is_open(now)
+  was.terms == buyback.terms and match buyback.status {
+    :open => false
+    :canceled => is_finance and was.is_open(now)
   }
 }

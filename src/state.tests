@@ -2,9 +2,14 @@
 // would notice if a rule were weakened or removed.
 
 // Returns the name or message of the rule that refuses this change, or "" if it's allowed.
-fn refusal(before: State, user_id: Str, make_edit: fn(edit State)) -> Text {
+fn refusal(
+  before: State,
+  user_id: Str,
+  now: Moment = Moment.epoch(),
+  make_edit: fn(edit State),
+) -> Text {
   role = if user_id == "finance" { finance_role } else { 0 }
-  var after = copy before, tx = saved_state.fake_tx(user_id, Moment.epoch(), role)
+  var after = copy before, tx = saved_state.fake_tx(user_id, now, role)
   make_edit(edit after)
   saved_state.run_rules(before, after, edit tx)
   if tx.broken_rule is some(broken) { "{broken.text()}" } else { "" }
@@ -18,4 +23,39 @@ test "only finance adds employees, up to the quota" {
   expect refusal(State {}, "finance", state => add_employees(edit state, 2_000)) == ""
   expect refusal(State {}, "finance", state => add_employees(edit state, 2_001)).contains("2,000")
   expect refusal(State {}, "ann", state => add_employees(edit state, 1)).contains("only finance")
+}
+
+fn closing_time() -> Moment { Moment.epoch() + 1h }
+
+fn new_buyback() -> Buyback {
+  closes_at = closing_time()
+  Buyback { terms: Terms { budget: 100, max_price: 9, closes_at, vested_by: time.date(closes_at) } }
+}
+
+fn with_buyback() -> State {
+  var state = State {}
+  state.buybacks.insert("b", new_buyback())
+  state
+}
+
+fn set_status(edit state: State, status: Status) {
+  _ = state.buybacks.update("b", buyback => buyback.status = status)
+}
+
+test "only finance opens or cancels a buyback, before closing, and its terms never change" {
+  rule = "a buyback keeps its terms, and ends once"
+  expect refusal(State {}, "finance", state => state.buybacks.insert("b", new_buyback())) == ""
+  expect refusal(State {}, "ann", state => state.buybacks.insert("b", new_buyback())) == rule
+
+  var before = with_buyback(), richer = new_buyback()
+  richer.terms.budget = 200
+  expect refusal(before, "finance", state => state.buybacks.put("b", richer)) == rule
+  expect refusal(before, "finance", state => state.buybacks.remove("b")) == rule
+  expect refusal(before, "finance", state => set_status(edit state, :canceled)) == ""
+  expect refusal(before, "ann", state => set_status(edit state, :canceled)) == rule
+  expect refusal(before, "finance", closing_time(), state => set_status(edit state, :canceled))
+    == rule
+
+  set_status(edit before, :canceled)
+  expect refusal(before, "finance", state => set_status(edit state, :open)) == rule
 }

@@ -1,0 +1,96 @@
+// The routes for buybacks. Finance opens them, and every employee may see their terms and price.
+import error
+import json { Json }
+import time { Date }
+import server/http { Request, Response, SignedIn, Staff }
+import server/verbs { Verbs }
+import ./amounts { PositiveMoney }
+import ./paging { PageQuery }
+import ./state { Buyback, database, State, Terms }
+
+pub fn add_routes(edit router: http.Router<Text>) {
+  router.write("POST /buybacks", open)
+  router.read("GET /buybacks", list)
+  router.read("GET /buybacks/:id", show)
+  router.write("POST /buybacks/:id/cancel", cancel)
+}
+
+// Fails unless there's such a buyback, and it still takes offers.
+pub fn find_open(state: State, id: Str, now: Moment) -> Buyback {
+  buyback = error.found(state.buybacks.get(id))
+  if not buyback.is_open(now) {
+    fail error.conflict("The buyback isn't open.", code: "not_open")
+  }
+
+  buyback
+}
+
+type Phase = open | closing | canceled
+
+data BuybackView is Json {
+  id: Text,
+  status: Phase,
+  budget: PositiveMoney,
+  max_price: PositiveMoney?,
+  closes_at: Moment,
+  vested_by: Date,
+}
+
+fn view(id: Str, buyback: Buyback, now: Moment) -> BuybackView {
+  Terms { budget, max_price, closes_at, vested_by } = buyback.terms
+  status: Phase = match buyback.status {
+    :open => if buyback.is_open(now) { :open } else { :closing }
+    :canceled => :canceled
+  }
+
+  BuybackView { id, status, budget, max_price, closes_at, vested_by }
+}
+
+data NewBuyback is Json { budget: PositiveMoney, closes_at: Text, max_price: PositiveMoney? = none }
+
+// Shares vest by the day, so the closing day is the one that finance wrote. In UTC, an evening in
+// California is already tomorrow, and would let tomorrow's shares be sold.
+fn NewBuyback.terms(self) -> Terms? {
+  closes_at = try time.parse(@closes_at)
+  vested_by = try Date.parse(@closes_at.first_bytes(10))
+  Terms { budget: @budget, max_price: @max_price, closes_at, vested_by }
+}
+
+fn open(caller: Staff<Text>, request: Request, new: NewBuyback) -> Response {
+  terms = error.check_field("closes_at", new.terms(), "must be like 2027-06-30T17:00:00-07:00")
+  database.write(request, caller, (state, tx) => {
+    (id, buyback) = (tx.new_id(), Buyback { terms })
+    error.check(buyback.is_open(tx.now), "closes_at must be in the future.")
+    if state.buybacks.has_conflict(id, buyback) {
+      fail error.conflict("Another buyback is still open.", code: "already_open")
+    }
+
+    state.buybacks.insert(id, buyback)
+    http.json_of(201, view(id, buyback, tx.now))
+  })
+}
+
+data BuybackList is Json { buybacks: List<BuybackView>, next: Text? }
+
+fn list(_: SignedIn<Text>, request: Request, query: PageQuery) -> BuybackList {
+  now = Clock.now()
+  database.read(request, state => {
+    newest_first = state.buybacks.all().reversed()
+    page = newest_first.page(query.from, query.limit, (id, buyback) => view(id, buyback, now))
+    BuybackList { buybacks: page.items, next: page.next }
+  })
+}
+
+fn show(_: SignedIn<Text>, request: Request, id: Str) -> BuybackView {
+  now = Clock.now()
+  database.read(request, state => view(id, error.found(state.buybacks.get(id)), now))
+}
+
+fn cancel(caller: Staff<Text>, request: Request, id: Str) -> Response {
+  database.write(request, caller, (state, tx) => {
+    var buyback = find_open(state, id, tx.now)
+    buyback.status = :canceled
+    state.buybacks.put(id, buyback)
+    http.json_of(200, view(id, buyback, tx.now))
+  })
+}
