@@ -67,15 +67,20 @@ fn view(id: Str, employee: Employee, as_of: Date) -> EmployeeView {
   EmployeeView { id, name: employee.name, as_of, grants: views }
 }
 
-fn view_today(request: Request, id: Str) -> EmployeeView {
-  today = time.date(Clock.now())
-  database.read(request, state => view(id, error.found(state.employees.get(id)), today))
+// With a buyback's `vested_by` as `as_of`, this shows what can be offered in it.
+data VestingQuery is http.Query { as_of: Date? }
+
+fn look_up(request: Request, id: Str, query: VestingQuery) -> EmployeeView {
+  as_of = query.as_of else time.date(Clock.now())
+  database.read(request, state => view(id, error.found(state.employees.get(id)), as_of))
 }
 
-fn show(_: Staff<Text>, request: Request, id: Str) -> EmployeeView { view_today(request, id) }
+fn show(_: Staff<Text>, request: Request, id: Str, query: VestingQuery) -> EmployeeView {
+  look_up(request, id, query)
+}
 
-fn show_own(caller: SignedIn<Text>, request: Request) -> EmployeeView {
-  view_today(request, caller.id)
+fn show_own(caller: SignedIn<Text>, request: Request, query: VestingQuery) -> EmployeeView {
+  look_up(request, caller.id, query)
 }
 
 // Adds a grant, or replaces its schedule.

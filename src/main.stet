@@ -8,16 +8,23 @@ import server/auth
 import server/config
 import server/http
 import server/members
+import server/private_rows
 import server/saved_state
+import ./access
 import ./accounts
 import ./buybacks
 import ./employees
+import ./offers
 import ./state { database, finance_role }
+
+// Only its owner can open a sealed offer. This trusts sign-in, and doesn't cover the data's files.
+claim never uses private_rows.read_as except [access.read_own_offer]
 
 fn add_routes(edit router: http.Router<Text>) {
   accounts.add_routes(edit router)
   employees.add_routes(edit router)
   buybacks.add_routes(edit router)
+  offers.add_routes(edit router)
   router.health("/healthz", () => true)
 }
 

@@ -4,6 +4,7 @@ import json
 import server/access_test { Customer }
 import server/request_search
 import server/scenarios { Reply, TestClient, anonymous, as_user, day, kill, start, wait }
+import server/two_worlds
 
 fn with_server(scene: fn()) {
   scenarios.run(
@@ -168,6 +169,90 @@ test "a buyback needs a budget in whole cents, and a closing time that's still t
   })
 }
 
+fn hire_with_shares(finance: TestClient, name: Str, shares: Int) -> Person {
+  person = hire(finance, name)
+  expect grant(finance, person, "{name}-grant", shares, "2020-01-01").status() == 200
+  person
+}
+
+data SentTier is json.Json { price: Int, shares: Int }
+
+// Each tier is an asking price and a number of shares.
+fn offer(person: Person, buyback: Str, tiers: [(Int, Int)], minimum: Int = 0) -> Reply {
+  sent = tiers.map(((price, shares)) => SentTier { price, shares })
+  person.client.put(
+    "{buyback}/offer",
+    json.object().put("tiers", sent).put("minimum", minimum).finish(),
+  )
+}
+
+test "an offer can be replaced or withdrawn until closing" with scenarios {
+  with_server(() => {
+    finance = log_in("finance")
+    (ann, buyback) = (hire_with_shares(finance, "ann", 100), open_buyback(finance, "100"))
+    path = "{buyback}/offer"
+    expect offer(ann, buyback, [(5, 10)]).status() == 200
+    expect ann.client.delete(path).status() == 204
+    expect ann.client.get(path).status() == 404 and ann.client.delete(path).status() == 404
+    expect offer(ann, buyback, [(5, 10)]).status() == 200
+    expect offer(ann, buyback, [(6, 20), (7, 30)], 25).status() == 200
+    expect finance.get(path).status() == 404
+
+    wait(day)
+    expect offer(ann, buyback, [(5, 10)]).text_at("error") == "not_open"
+    expect ann.client.delete(path).text_at("error") == "not_open"
+    expect ann.client.get(path).json_at("tiers")
+      == `[{"price":6.00,"shares":20},{"price":7.00,"shares":30}]`
+  })
+}
+
+test "an employee can offer only what will have vested by the closing day" with scenarios {
+  with_server(() => {
+    finance = log_in("finance")
+    ann = hire_with_shares(finance, "ann", 100)
+    _ = grant(finance, ann, "in-time", 20, "2027-03-31")
+    _ = grant(finance, ann, "too-late", 3, "2027-04-01")
+    buyback = open_buyback(finance, "100", "2027-03-31T23:00:00-07:00")
+    expect ann.client.get("/me?as_of=2027-03-31").int_at("grants.1.vested") == 20
+    expect offer(ann, buyback, [(5, 60), (6, 60)]).status() == 200
+    expect offer(ann, buyback, [(5, 60), (6, 61)]).text_at("message")
+      == "You'll have 120 vested, unsold shares at closing."
+  })
+}
+
+test "an offer that makes no sense is refused" with scenarios {
+  with_server(() => {
+    finance = log_in("finance")
+    (ann, buyback) = (hire_with_shares(finance, "ann", 100), open_buyback(finance, "100"))
+    expect offer(ann, buyback, []).status() == 400
+    expect offer(ann, buyback, List.filled(11, (5, 1))).status() == 400
+    expect offer(ann, buyback, [(0, 1)]).status() == 400
+    expect offer(ann, buyback, [(5, 0)]).status() == 400
+    expect offer(ann, buyback, [(5, 10)], 11).status() == 400
+    expect offer(ann, buyback, [(5, 1_000_000_000), (6, 1)]).status() == 400
+    expect offer(ann, buyback, [(50, 1), (51, 1)]).text_at("error") == "above_max_price"
+    expect offer(ann, "/buybacks/none", [(5, 1)]).status() == 404
+    expect offer(Person { id: "", client: finance }, buyback, [(5, 1)]).status() == 403
+  })
+}
+
+test "neither finance nor a colleague can tell that Ann has made an offer" with scenarios {
+  set_time_limit(5m)
+  two_worlds.run(with_server, worlds => {
+    finance = log_in("finance")
+    (ann, bo) = (hire_with_shares(finance, "ann", 100), hire_with_shares(finance, "bo", 100))
+    buyback = open_buyback(finance, "100")
+    _ = offer(bo, buyback, [(6, 10)])
+    _ = worlds.secretly(
+      owner: ann.client,
+      outsiders: [finance, bo.client, anonymous()],
+      () => offer(ann, buyback, [(5, 10)]),
+    )
+
+    for outsider in [finance, bo.client] { _ = outsider.delete("{buyback}/offer") }
+  })
+}
+
 // Each employee's set-up has to send the same requests, so even the first finds a buyback open.
 fn with_buyback_open(scene: fn()) {
   with_server(() => {
@@ -179,10 +264,12 @@ fn with_buyback_open(scene: fn()) {
 // One employee, for the tests that find every route by themselves.
 fn set_up_customer(name: Str) -> Customer {
   finance = log_in("finance")
-  person = hire(finance, name)
-  _ = grant(finance, person, "{name}-grant", 10, "2020-01-01")
+  person = hire_with_shares(finance, name, 10)
   _ = finance.post("/buybacks/{finance.get("/buybacks").text_at("buybacks.0.id")}/cancel", "")
-  _ = open_buyback(finance, "30")
+  buyback = open_buyback(finance, "30")
+  _ = offer(person, buyback, [(4, 1)])
+  _ = person.client.delete("{buyback}/offer")
+  _ = offer(person, buyback, [(5, 2), (6, 3)], 2)
 
   password = "{name} password"
   change = json.object().put("password", password).put("new_password", password).finish()

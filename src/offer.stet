@@ -1,4 +1,5 @@
 // What an employee is willing to sell, and at which prices.
+import json { Json }
 import ./amounts { max_shares, Money, PositiveMoney, PositiveShares, Shares }
 
 pub const max_tiers = 10
@@ -12,6 +13,8 @@ pub type Tiers = List<Tier> where 1 <= it.size <= max_tiers, "must have 1 to 10 
 pub data Offer { tiers: Tiers, minimum: Shares = 0 }
   where minimum <= tiers.sum(tier => tier.shares) <= max_shares,
     "the tiers must add up to at least the minimum, and at most a billion shares"
+
+pub Offer is Json
 
 pub fn Offer.total_shares(self) -> Shares { @tiers.sum(tier => tier.shares) }
 

@@ -1,9 +1,11 @@
 // The stored data, and the rules that every change to it has to pass.
 import time { Date }
+import server/private_rows { Private }
 import server/saved_state { Tx }
 import server/store
 import ./amounts { PositiveMoney }
 import ./grants { Grant }
+import ./offer { Offer }
 
 // The role of the finance account. Employees have role 0.
 pub const finance_role = 1
@@ -23,6 +25,8 @@ pub data Terms {
   vested_by: Date,
 }
 
+pub fn Terms.may_pay(self, price: PositiveMoney) -> Bool { price <= (@max_price else price) }
+
 pub type Status = open | canceled
 pub data Buyback { terms: Terms, status: Status = :open }
 
@@ -38,9 +42,16 @@ pub BuybackIndexes is store.Indexes<Text, Buyback> {
   }
 }
 
+// The earlier of two offers wins a tie.
+pub data SealedOffer { offer: Offer, saved_at: Moment }
+
+// A buyback's id, and an employee's.
+pub type Entry = (Text, Text)
+
 pub type State {
   pub employees: store.Table<Text, Employee> = store.Table(),  // by member id
   pub buybacks: store.Table<Text, Buyback, store.InMemory, BuybackIndexes> = store.Table(),
+  pub offers: store.Table<Entry, Private<SealedOffer>> = store.Table(),
 }
 
 pub State is store.Tables
@@ -52,7 +63,7 @@ pub State is saved_state.Stored {
 
   fn rules(before: State, after: State, edit tx: Tx) {
     // A new table won't compile until it's listed here.
-    State { employees, buybacks } = after
+    State { employees, buybacks, offers } = after
 
     is_finance = tx.role >= finance_role
     tx.guard_rule(
@@ -72,6 +83,16 @@ pub State is saved_state.Stored {
         before.buybacks,
         (_, was, is_now) => is_next_step(was, is_now, is_finance, tx.now),
       ),
+    )
+
+    tx.guard_rule(
+      "only its owner changes an offer, and only before closing",
+      offers.all_changes(before.offers, ((id, seller), _, row) => {
+        seller == tx.user_id
+          and (row?.owner else seller) == seller
+          and before.buybacks.get(id) is some(buyback)
+          and buyback.is_open(tx.now)
+      }),
     )
   }
 }

@@ -1,6 +1,8 @@
 // These tests break each rule in `State.rules` on purpose. The routes never do, so nothing else
 // would notice if a rule were weakened or removed.
 
+import ./offer { Tier }
+
 // Returns the name or message of the rule that refuses this change, or "" if it's allowed.
 fn refusal(
   before: State,
@@ -58,4 +60,26 @@ test "only finance opens or cancels a buyback, before closing, and its terms nev
 
   set_status(edit before, :canceled)
   expect refusal(before, "finance", state => set_status(edit state, :open)) == rule
+}
+
+// Ten shares at 5 and ten more at 8, with a minimum of 4.
+fn put_offer(edit state: State, seller: Str, owner: Str) {
+  tiers: List<Tier> = [Tier { price: 5, shares: 10 }, Tier { price: 8, shares: 10 }]
+  sealed = SealedOffer { offer: Offer { tiers, minimum: 4 }, saved_at: Moment.epoch() }
+  state.offers.put(("b", seller), Private(owner, sealed))
+}
+
+test "only its owner changes an offer, and only before closing" {
+  rule = "only its owner changes an offer, and only before closing"
+  var before = with_buyback()
+  expect refusal(before, "ann", closing_time() - 1ms, state => put_offer(edit state, "ann", "ann"))
+    == ""
+  expect refusal(before, "ann", closing_time(), state => put_offer(edit state, "ann", "ann"))
+    == rule
+  expect refusal(before, "ann", state => put_offer(edit state, "ann", "bo")) == rule
+  expect refusal(before, "bo", state => put_offer(edit state, "ann", "ann")) == rule
+
+  put_offer(edit before, "ann", "ann")
+  expect refusal(before, "ann", state => state.offers.remove(("b", "ann"))) == ""
+  expect refusal(before, "finance", state => state.offers.remove(("b", "ann"))) == rule
 }
