@@ -7,7 +7,7 @@ import ./offer { Offer }
 pub data Bid { offer: Offer, available: Size }
 
 // If the seller has fewer shares than they offered, it's the dearest tiers that go short.
-fn Bid.supply_at(self, price: PositiveMoney) -> Supply {
+pub fn Bid.supply_at(self, price: PositiveMoney) -> Supply {
   Supply { shares: min(@offer.shares_at(price), @available), minimum: @offer.minimum }
 }
 

@@ -1,0 +1,77 @@
+// Runs the auction on the sellers' vested shares, and writes each seller's statement.
+import time { Date }
+import ./amounts { PositiveMoney }
+import ./auction { Bid }
+import ./grants { Grant, Lot }
+import ./offer { Offer }
+
+pub data Seller { offer: Offer, grants: List<Grant> }
+
+// Why a seller sold what they did. `filled` means all that they could sell at the price.
+pub type Outcome =
+  | filled
+  | cut_back
+  | minimum_not_met
+  | asked_too_much
+  | no_vested_shares
+  | nothing_bought
+
+pub data Statement { outcome: Outcome, lots: List<Lot> = [] }
+
+pub fn Statement.shares(self) -> Int { @lots.sum(lot => lot.shares) }
+
+// The statements are in the order of the sellers. There's no price if nothing was bought.
+pub data Settlement { price: PositiveMoney?, statements: List<Statement> }
+
+// Whether just `shares` more are sold from these grants, and all of those had vested by `day`.
+spec fn sold_only_vested(before: [Grant], after: [Grant], shares: Int, day: Date) -> Bool {
+  after.size == before.size
+    and after.sum(grant => grant.sold) == before.sum(grant => grant.sold) + shares
+    and every i, was in before {
+      after[i].sold == was.sold or was.sold < after[i].sold <= was.schedule.vested_on(day)
+    }
+}
+
+spec fn total(lots: [Lot]) -> Int { lots.sum(lot => lot.shares) }
+
+// Marks the shares that are bought as sold. Ties favor the seller who is listed first.
+pub fn settle(edit sellers: List<Seller>, budget: PositiveMoney, day: Date) -> Settlement {
+  spec before = old sellers
+  claim sellers.size == before.size and result.statements.size == before.size
+  claim if result.price is some(price) {
+    result.statements.sum(statement => total(statement.lots)) * price.units <= budget.units
+      and every i, was in before { was.offer.allows(total(result.statements[i].lots), price) }
+  } else {
+    every statement in result.statements { statement.lots.is_empty() }
+  }
+
+  claim every i, was in before {
+    sold_only_vested(was.grants, sellers[i].grants, total(result.statements[i].lots), day)
+  }
+
+  bids = sellers.map(seller => Bid {
+    offer: seller.offer,
+    available: grants.available_on(seller.grants, day),
+  })
+
+  clearing = auction.clear(bids, budget) else return Settlement {
+    price: none,
+    statements: List.filled(bids.size, Statement { outcome: :nothing_bought }),
+  }
+
+  var statements = List<Statement>()
+  for at, bid in bids {
+    lots = grants.sell(edit sellers[at].grants, clearing.sold[at], day)
+    statements.push(Statement { outcome: outcome(bid, clearing.price, clearing.sold[at]), lots })
+  }
+
+  Settlement { price: clearing.price, statements }
+}
+
+fn outcome(bid: Bid, price: PositiveMoney, sold: Int) -> Outcome {
+  supply = bid.supply_at(price)
+  if bid.available == 0 { return :no_vested_shares }
+  if supply.shares == 0 { return :asked_too_much }
+  if sold < supply.minimum { return :minimum_not_met }
+  if sold < supply.shares { :cut_back } else { :filled }
+}
