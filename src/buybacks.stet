@@ -25,7 +25,7 @@ pub fn find_open(state: State, id: Str, now: Moment) -> Buyback {
   buyback
 }
 
-type Phase = open | closing | canceled
+type Phase = open | closing | closed | canceled
 
 data BuybackView is Json {
   id: Text,
@@ -34,16 +34,26 @@ data BuybackView is Json {
   max_price: PositiveMoney?,
   closes_at: Moment,
   vested_by: Date,
+  price: PositiveMoney?,
 }
 
 fn view(id: Str, buyback: Buyback, now: Moment) -> BuybackView {
   Terms { budget, max_price, closes_at, vested_by } = buyback.terms
   status: Phase = match buyback.status {
     :open => if buyback.is_open(now) { :open } else { :closing }
+    :closed(_) => :closed
     :canceled => :canceled
   }
 
-  BuybackView { id, status, budget, max_price, closes_at, vested_by }
+  BuybackView {
+    id,
+    status,
+    budget,
+    max_price,
+    closes_at,
+    vested_by,
+    price: buyback.purchase()?.price,
+  }
 }
 
 data NewBuyback is Json { budget: PositiveMoney, closes_at: Text, max_price: PositiveMoney? = none }

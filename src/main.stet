@@ -13,18 +13,21 @@ import server/saved_state
 import ./access
 import ./accounts
 import ./buybacks
+import ./closing
 import ./employees
 import ./offers
 import ./state { database, finance_role }
 
-// Only its owner can open a sealed offer. This trusts sign-in, and doesn't cover the data's files.
-claim never uses private_rows.read_as except [access.read_own_offer]
+// Only its owner and the closing can open a sealed offer. This trusts sign-in, and doesn't cover
+// the data's files.
+claim never uses private_rows.read_as except [access.read_own_offer, closing.close]
 
 fn add_routes(edit router: http.Router<Text>) {
   accounts.add_routes(edit router)
   employees.add_routes(edit router)
   buybacks.add_routes(edit router)
   offers.add_routes(edit router)
+  closing.add_job(edit router)
   router.health("/healthz", () => true)
 }
 

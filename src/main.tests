@@ -253,6 +253,73 @@ test "neither finance nor a colleague can tell that Ann has made an offer" with 
   })
 }
 
+fn shares_sold(person: Person) -> Int { person.client.get("/me").int_at("grants.0.sold") }
+
+test "a buyback closes by itself, and what it bought can't be offered again" with scenarios {
+  with_server(() => {
+    finance = log_in("finance")
+    (ann, first) = (hire_with_shares(finance, "ann", 100), open_buyback(finance, "300"))
+    _ = offer(ann, first, [(5, 100)])
+    wait(23h)
+    expect finance.get(first).text_at("status") == "open"
+    wait(1h)
+    expect finance.get(first).text_at("status") == "closed"
+    expect ann.client.get(first).json_at("price") == "5.00" and shares_sold(ann) == 60
+
+    expect grant(finance, ann, "ann-grant", 200, "2020-01-01").text_at("error") == "already_sold"
+    expect finance.delete("/employees/{ann.id}/grants/ann-grant").text_at("error") == "already_sold"
+
+    second = open_buyback(finance, "300", "2027-03-03T09:00:00Z")
+    expect offer(ann, second, [(5, 41)]).text_at("error") == "not_enough_shares"
+    expect offer(ann, second, [(5, 40)]).status() == 200
+    wait(day)
+    expect shares_sold(ann) == 100
+  })
+}
+
+test "a canceled buyback buys nothing" with scenarios {
+  with_server(() => {
+    finance = log_in("finance")
+    (ann, buyback) = (hire_with_shares(finance, "ann", 100), open_buyback(finance, "300"))
+    _ = offer(ann, buyback, [(5, 100)])
+    _ = finance.post("{buyback}/cancel", "")
+    wait(2 * day)
+    expect finance.get(buyback).text_at("status") == "canceled" and shares_sold(ann) == 0
+  })
+}
+
+test "a late closing sells only what had vested by the closing day, under the corrected grants"
+    with scenarios {
+  with_server(() => {
+    finance = log_in("finance")
+    (ann, buyback) = (hire_with_shares(finance, "ann", 100), open_buyback(finance, "900"))
+    _ = offer(ann, buyback, [(5, 100)])
+    _ = grant(finance, ann, "ann-grant", 30, "2020-01-01")
+    _ = grant(finance, ann, "later", 70, "2027-03-03")
+
+    kill()
+    wait(5 * day)
+    start([])
+    wait(1s)
+    expect shares_sold(ann) == 30 and ann.client.get("/me").int_at("grants.1.sold") == 0
+  })
+}
+
+test "the offer that was saved first wins a tie" with scenarios {
+  with_server(() => {
+    finance = log_in("finance")
+    people = [hire_with_shares(finance, "ann", 100), hire_with_shares(finance, "bo", 100)]
+    (buyback, first) = (open_buyback(finance, "150"), each(0, 1))
+    for at in [first, 1 - first] {
+      _ = offer(people[at], buyback, [(1, 100)], 100)
+      wait(1s)
+    }
+
+    wait(day)
+    expect shares_sold(people[first]) == 100 and shares_sold(people[1 - first]) == 0
+  })
+}
+
 // Each employee's set-up has to send the same requests, so even the first finds a buyback open.
 fn with_buyback_open(scene: fn()) {
   with_server(() => {

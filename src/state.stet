@@ -6,6 +6,7 @@ import server/store
 import ./amounts { PositiveMoney }
 import ./grants { Grant }
 import ./offer { Offer }
+import ./settlement { Statement }
 
 // The role of the finance account. Employees have role 0.
 pub const finance_role = 1
@@ -27,18 +28,27 @@ pub data Terms {
 
 pub fn Terms.may_pay(self, price: PositiveMoney) -> Bool { price <= (@max_price else price) }
 
-pub type Status = open | canceled
+pub data Purchase { price: PositiveMoney, shares: Size }
+
+// A closed buyback has no purchase if no share could be bought.
+pub type Status = open | canceled | closed(Purchase?)
 pub data Buyback { terms: Terms, status: Status = :open }
 
 // Whether it still takes offers. It stops at its closing time, even if it hasn't been settled yet.
 pub fn Buyback.is_open(self, now: Moment) -> Bool { @status is :open and now < @terms.closes_at }
 
-pub data BuybackIndexes { only_open: store.Index<Text> }
+pub fn Buyback.purchase(self) -> Purchase? {
+  if @status is :closed(purchase) { purchase } else { none }
+}
+
+pub data BuybackIndexes { only_open: store.Index<Text>, closes: store.Due }
 
 pub BuybackIndexes is store.Indexes<Text, Buyback> {
   fn add_keys(edit self, _id: Text, buyback: Buyback) {
-    // With one open at a time, the same shares are never on offer twice.
-    if buyback.status is :open { @only_open.add_unique("open") }
+    if buyback.status is :open {
+      @only_open.add_unique("open")  // so that the same shares are never on offer twice
+      @closes.add(buyback.terms.closes_at)
+    }
   }
 }
 
@@ -52,6 +62,7 @@ pub type State {
   pub employees: store.Table<Text, Employee> = store.Table(),  // by member id
   pub buybacks: store.Table<Text, Buyback, store.InMemory, BuybackIndexes> = store.Table(),
   pub offers: store.Table<Entry, Private<SealedOffer>> = store.Table(),
+  pub statements: store.Table<Entry, Private<Statement>> = store.Table(),
 }
 
 pub State is store.Tables
@@ -63,12 +74,15 @@ pub State is saved_state.Stored {
 
   fn rules(before: State, after: State, edit tx: Tx) {
     // A new table won't compile until it's listed here.
-    State { employees, buybacks, offers } = after
+    State { employees, buybacks, offers, statements } = after
 
     is_finance = tx.role >= finance_role
+    closing = closed_between(before, after)
     tx.guard_rule(
-      "only finance adds or changes an employee",
-      employees.all_changes(before.employees, (_, _, _) => is_finance),
+      "only finance or a sale changes an employee",
+      employees.all_changes(before.employees, (seller, _, _) => {
+        if closing is some(id) { statements.has((id, seller)) } else { is_finance }
+      }),
     )
 
     tx.guard_rule(
@@ -94,7 +108,20 @@ pub State is saved_state.Stored {
           and buyback.is_open(tx.now)
       }),
     )
+
+    tx.guard_rule(
+      "a statement is written at closing, and never changes",
+      statements.all_changes(before.statements, ((id, seller), was, row) => {
+        closing == some(id) and was is none and row?.owner == some(seller)
+      }),
+    )
   }
+}
+
+// The id of the buyback that this change closes, if it closes one.
+fn closed_between(before: State, after: State) -> Text? {
+  (id, _) = try before.buybacks.find(it => it.only_open, "open")
+  if (try after.buybacks.get(id)).status is :closed(_) { id } else { none }
 }
 
 fn is_next_step(before: Buyback?, after: Buyback?, is_finance: Bool, now: Moment) -> Bool {
@@ -103,5 +130,6 @@ fn is_next_step(before: Buyback?, after: Buyback?, is_finance: Bool, now: Moment
   was.terms == buyback.terms and match buyback.status {
     :open => false
     :canceled => is_finance and was.is_open(now)
+    :closed(_) => was.status is :open and now >= was.terms.closes_at
   }
 }

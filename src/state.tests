@@ -1,7 +1,9 @@
 // These tests break each rule in `State.rules` on purpose. The routes never do, so nothing else
 // would notice if a rule were weakened or removed.
 
+import ./closing
 import ./offer { Tier }
+import ./vesting { Schedule }
 
 // Returns the name or message of the rule that refuses this change, or "" if it's allowed.
 fn refusal(
@@ -82,4 +84,52 @@ test "only its owner changes an offer, and only before closing" {
   put_offer(edit before, "ann", "ann")
   expect refusal(before, "ann", state => state.offers.remove(("b", "ann"))) == ""
   expect refusal(before, "finance", state => state.offers.remove(("b", "ann"))) == rule
+}
+
+test "a buyback closes once, and not before its time" {
+  rule = "a buyback keeps its terms, and ends once"
+  var before = with_buyback()
+  expect refusal(before, "", closing_time(), state => set_status(edit state, :closed(none))) == ""
+  expect refusal(before, "", closing_time() - 1ms, state => set_status(edit state, :closed(none)))
+    == rule
+
+  set_status(edit before, :canceled)
+  expect refusal(before, "", closing_time(), state => set_status(edit state, :closed(none))) == rule
+}
+
+// Ann has made her offer, and 15 of her 30 shares have vested.
+fn ready_to_close() -> State {
+  var state = with_buyback()
+  starts_on = Date.of(1969, 1, 1) else panic("that's a date")
+  grant = Grant { name: "hire", schedule: Schedule { shares: 30, starts_on, months: 24 } }
+  for name in ["ann", "bo"] {
+    state.employees.insert(name, Employee { name, grants: [grant] })
+  }
+
+  put_offer(edit state, "ann", "ann")
+  state
+}
+
+fn close(edit state: State) {
+  var tx = saved_state.fake_tx("", closing_time())
+  closing.close(edit state, edit tx, "b")
+}
+
+test "a statement is written at closing, and never changes" {
+  rule = "a statement is written at closing, and never changes"
+  var before = ready_to_close()
+  other = Private("ann", Statement { outcome: :nothing_bought })
+  expect refusal(before, "", closing_time(), state => close(edit state)) == ""
+  expect refusal(before, "finance", state => state.statements.put(("b", "ann"), other)) == rule
+
+  close(edit before)
+  expect refusal(before, "finance", state => state.statements.put(("b", "ann"), other)) == rule
+  expect refusal(before, "ann", state => state.statements.remove(("b", "ann"))) == rule
+}
+
+test "a closing leaves alone anyone who made no offer" {
+  expect refusal(ready_to_close(), "", closing_time(), state => {
+    close(edit state)
+    _ = state.employees.update("bo", employee => employee.grants[0].sold = 1)
+  }) == "only finance or a sale changes an employee"
 }
