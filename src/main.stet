@@ -17,16 +17,23 @@ import ./closing
 import ./employees
 import ./offers
 import ./state { database, finance_role }
+import ./statements
 
 // Only its owner and the closing can open a sealed offer. This trusts sign-in, and doesn't cover
 // the data's files.
-claim never uses private_rows.read_as except [access.read_own_offer, closing.close]
+claim never uses private_rows.read_as except [
+  access.read_own_offer,
+  access.read_own_statement,
+  access.read_sale,
+  closing.close,
+]
 
 fn add_routes(edit router: http.Router<Text>) {
   accounts.add_routes(edit router)
   employees.add_routes(edit router)
   buybacks.add_routes(edit router)
   offers.add_routes(edit router)
+  statements.add_routes(edit router)
   closing.add_job(edit router)
   router.health("/healthz", () => true)
 }

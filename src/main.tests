@@ -320,6 +320,66 @@ test "the offer that was saved first wins a tie" with scenarios {
   })
 }
 
+test "sellers get statements by grant, and finance sees only whom to pay" with scenarios {
+  with_server(() => {
+    finance = log_in("finance")
+    (ann, bo) = (hire_with_shares(finance, "ann", 100), hire_with_shares(finance, "bo", 100))
+    (cy, di) = (hire_with_shares(finance, "cy", 100), hire_with_shares(finance, "di", 100))
+    _ = grant(finance, ann, "founding", 30, "2019-01-01")
+    buyback = open_buyback(finance, "1005")
+    _ = offer(ann, buyback, [(8, 40), (10, 80), (20, 10)])
+    _ = offer(bo, buyback, [(9, 30)], 20)
+    _ = offer(cy, buyback, [(10, 100)], 100)
+    expect ann.client.get("{buyback}/statement").text_at("error") == "not_closed"
+    expect finance.get("{buyback}/sales").text_at("error") == "not_closed"
+
+    wait(day)
+    lots = `[{"grant":"founding","shares":30,"proceeds":300.00},`
+      + `{"grant":"ann-grant","shares":50,"proceeds":500.00}]`
+    expect ann.client.get("{buyback}/statement").body
+      == `{"outcome":"cut_back","price":10.00,"shares":80,"proceeds":800.00,"lots":` + lots + "}"
+    expect cy.client.get("{buyback}/statement").body
+      == `{"outcome":"minimum_not_met","price":10.00,"shares":0,"proceeds":0.00,"lots":[]}`
+    expect di.client.get("{buyback}/statement").status() == 404
+
+    sales = finance.get("{buyback}/sales")
+    expect sales.int_at("shares") == 100 and sales.json_at("spent") == "1000.00"
+    expect sales.int_at("sales.size") == 2 and sales.json_at("sales.0.lots") == lots
+    expect sales.text_at("sales.1.name") == "bo" and sales.json_at("sales.1.proceeds") == "200.00"
+    expect ann.client.get("{buyback}/sales").status() == 403
+  })
+}
+
+test "a buyback that can buy nothing closes without a price" with scenarios {
+  with_server(() => {
+    finance = log_in("finance")
+    (ann, buyback) = (hire_with_shares(finance, "ann", 100), open_buyback(finance, "4.99"))
+    _ = offer(ann, buyback, [(5, 1)])
+    wait(day)
+    expect ann.client.get("{buyback}/statement").body
+      == `{"outcome":"nothing_bought","shares":0,"proceeds":0.00,"lots":[]}`
+    expect finance.get("{buyback}/sales").body == `{"shares":0,"spent":0.00,"sales":[]}`
+  })
+}
+
+test "an offer that sold nothing is still a secret after closing" with scenarios {
+  set_time_limit(5m)
+  two_worlds.run(with_server, worlds => {
+    finance = log_in("finance")
+    (ann, bo) = (hire_with_shares(finance, "ann", 100), hire_with_shares(finance, "bo", 100))
+    buyback = open_buyback(finance, "60")
+    _ = offer(bo, buyback, [(6, 10)])
+    _ = worlds.secretly(
+      owner: ann.client,
+      outsiders: [finance, bo.client],
+      () => offer(ann, buyback, [(7, 10)]),
+    )
+
+    wait(day)
+    for outsider in [finance, bo.client] { _ = outsider.delete("{buyback}/offer") }
+  })
+}
+
 // Each employee's set-up has to send the same requests, so even the first finds a buyback open.
 fn with_buyback_open(scene: fn()) {
   with_server(() => {
@@ -333,6 +393,10 @@ fn set_up_customer(name: Str) -> Customer {
   finance = log_in("finance")
   person = hire_with_shares(finance, name, 10)
   _ = finance.post("/buybacks/{finance.get("/buybacks").text_at("buybacks.0.id")}/cancel", "")
+  earlier = open_buyback(finance, "20", "{Clock.now() + 1m}")
+  _ = offer(person, earlier, [(5, 5)])
+  wait(2m)
+
   buyback = open_buyback(finance, "30")
   _ = offer(person, buyback, [(4, 1)])
   _ = person.client.delete("{buyback}/offer")
@@ -345,7 +409,12 @@ fn set_up_customer(name: Str) -> Customer {
   Customer {
     people: [owner],
     staff: [finance],
-    staff_only: ["/employees/*", "POST /buybacks", "POST /buybacks/:id/cancel"],
+    staff_only: [
+      "/employees/*",
+      "POST /buybacks",
+      "POST /buybacks/:id/cancel",
+      "GET /buybacks/:id/sales",
+    ],
     leavers: [(spare, spare.new_request("POST", "/logout", ""))],
   }
 }
