@@ -19,13 +19,14 @@ import ./offers
 import ./state { database, finance_role }
 import ./statements
 
-// Only its owner and the closing can open a sealed offer. This trusts sign-in, and doesn't cover
-// the data's files.
+// Only its owner and the closing, with its audit, can open a sealed offer. This trusts sign-in, and
+// doesn't cover the data's files.
 claim never uses private_rows.read_as except [
   access.read_own_offer,
   access.read_own_statement,
   access.read_sale,
   closing.close,
+  state.State.rules,
 ]
 
 fn add_routes(edit router: http.Router<Text>) {

@@ -4,6 +4,7 @@ import server/private_rows { Private }
 import server/saved_state { Tx }
 import server/store
 import ./amounts { PositiveMoney }
+import ./audit
 import ./grants { Grant }
 import ./offer { Offer }
 import ./settlement { Statement }
@@ -29,6 +30,10 @@ pub data Terms {
 pub fn Terms.may_pay(self, price: PositiveMoney) -> Bool { price <= (@max_price else price) }
 
 pub data Purchase { price: PositiveMoney, shares: Size }
+
+fn Terms.allow(self, purchase: Purchase) -> Bool {
+  @may_pay(purchase.price) and i128(purchase.shares) * purchase.price.units <= @budget.units
+}
 
 // A closed buyback has no purchase if no share could be bought.
 pub type Status = open | canceled | closed(Purchase?)
@@ -114,6 +119,47 @@ pub State is saved_state.Stored {
       statements.all_changes(before.statements, ((id, seller), was, row) => {
         closing == some(id) and was is none and row?.owner == some(seller)
       }),
+    )
+
+    id = closing else {
+      sales_kept = employees.all_changes(before.employees, (_, was, employee) => {
+        audit.keeps_sales(was?.grants else [], employee?.grants else [])
+      })
+
+      return tx.guard_rule("only a closing changes what has been sold", sales_kept)
+    }
+
+    buyback = buybacks.get(id) else panic("it has just closed")
+    (terms, purchase) = (buyback.terms, buyback.purchase())
+    var total = 0
+    for row in offers.all().under(id) {
+      (_, seller) = row.key()
+      reader = private_rows.read_as(seller)
+      sealed = row.value().read(reader) else panic("an offer is its seller's")
+      statement = statements.get((id, seller))?.read(reader)
+        else return tx.guard_rule("each offer gets a statement", false)
+      total += statement.shares()
+      tx.guard_rule(
+        "a sale is one that its seller offered",
+        audit.was_offered(sealed.offer, statement.shares(), purchase?.price),
+      )
+
+      tx.guard_rule(
+        "a statement lists the vested shares that were sold",
+        before.employees.get(seller) is some(was)
+          and employees.get(seller) is some(employee)
+          and audit.lots_match(was.grants, employee.grants, statement.lots, terms.vested_by),
+      )
+    }
+
+    tx.guard_rule(
+      "the statements add up to the purchase",
+      total == (purchase?.shares else 0) and statements.count_under(id) == offers.count_under(id),
+    )
+
+    tx.guard_rule(
+      "a purchase is within its terms",
+      if purchase is some(made) { terms.allow(made) } else { true },
     )
   }
 }

@@ -2,6 +2,8 @@
 // would notice if a rule were weakened or removed.
 
 import ./closing
+import ./amounts { Money }
+import ./grants { Lot }
 import ./offer { Tier }
 import ./vesting { Schedule }
 
@@ -132,4 +134,57 @@ test "a closing leaves alone anyone who made no offer" {
     close(edit state)
     _ = state.employees.update("bo", employee => employee.grants[0].sold = 1)
   }) == "only finance or a sale changes an employee"
+}
+
+// A closing in which Ann sells `shares` at `price`, and which also makes `make_edit`.
+fn refusal_of_sale(shares: Int, price: Money, make_edit: fn(edit State)) -> Text {
+  refusal(ready_to_close(), "", closing_time(), state => {
+    statement = Statement { outcome: :filled, lots: [Lot { grant: "hire", shares }] }
+    state.statements.insert(("b", "ann"), Private("ann", statement))
+    set_sold(edit state, shares)
+    set_status(edit state, :closed(Purchase { price, shares }))
+    make_edit(edit state)
+  })
+}
+
+fn set_sold(edit state: State, shares: Int) {
+  _ = state.employees.update("ann", employee => employee.grants[0].sold = shares)
+}
+
+test "a sale is within its offer, its grants and the buyback's terms" {
+  expect refusal_of_sale(10, 5, _ => {}) == "" and refusal_of_sale(12, 8, _ => {}) == ""
+  expect refusal_of_sale(11, 7.99, _ => {}) == "a sale is one that its seller offered"
+  expect refusal_of_sale(3, 5, _ => {}) == "a sale is one that its seller offered"
+  expect refusal_of_sale(16, 8, _ => {}) == "a statement lists the vested shares that were sold"
+  expect refusal_of_sale(13, 8, _ => {}) == "a purchase is within its terms"
+  expect refusal_of_sale(4, 9.01, _ => {}) == "a purchase is within its terms"
+}
+
+test "the statements agree with the offers, the grants and the purchase" {
+  expect refusal_of_sale(10, 5, state => set_sold(edit state, 9))
+    == "a statement lists the vested shares that were sold"
+  expect refusal_of_sale(10, 5, state => set_status(edit state, :closed(Purchase {
+    price: 5,
+    shares: 9,
+  }))) == "the statements add up to the purchase"
+
+  expect refusal(
+    ready_to_close(),
+    "",
+    closing_time(),
+    state => set_status(edit state, :closed(none)),
+  ) == "each offer gets a statement"
+}
+
+test "only a closing changes what has been sold" {
+  rule = "only a closing changes what has been sold"
+  var before = ready_to_close()
+  expect refusal(before, "finance", state => set_sold(edit state, 1)) == rule
+
+  close(edit before)
+  expect refusal(before, "finance", state => set_sold(edit state, 1)) == rule
+  expect refusal(before, "finance", state => state.employees.remove("ann")) == rule
+  expect refusal(before, "finance", state => {
+    _ = state.employees.update("ann", employee => employee.grants[0].schedule.months = 1_000)
+  }) == rule
 }

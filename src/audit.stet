@@ -1,0 +1,37 @@
+// The checks that `State.rules` makes on the rows that are about to be saved. The proofs cover how
+// a settlement is worked out, and these cover that it's saved against the right people and grants.
+import time { Date }
+import ./amounts { PositiveMoney }
+import ./grants { Grant, Lot }
+import ./offer { Offer }
+
+// Whether the seller agreed to sell this many shares at the price.
+pub fn was_offered(offer: Offer, shares: Int, price: PositiveMoney?) -> Bool {
+  shares == 0 or (price is some(paid) and offer.minimum <= shares <= offer.shares_at(paid))
+}
+
+// Whether the grants changed by just these lots, all of which had vested by `day`.
+pub fn lots_match(before: [Grant], after: [Grant], lots: [Lot], day: Date) -> Bool {
+  if before.size != after.size { return false }
+  var taken = List<Lot>()
+  for at, was in before {
+    grant = after[at]
+    if grant.name != was.name or grant.schedule != was.schedule { return false }
+    if grant.sold == was.sold { continue }
+    if grant.sold < was.sold or grant.sold > grant.schedule.vested_on(day) { return false }
+    taken.push(Lot { grant: grant.name, shares: grant.sold - was.sold })
+  }
+
+  taken == lots
+}
+
+// Whether an edit by finance leaves every past sale on record, and adds none.
+pub fn keeps_sales(before: [Grant], after: [Grant]) -> Bool {
+  sold_before = before.filter(grant => grant.sold > 0)
+  sold_after = after.filter(grant => grant.sold > 0)
+  sold_before.size == sold_after.size and sold_before.all(was => {
+    sold_after.any(
+      grant => grant.name == was.name and grant.sold == was.sold and was.may_follow(grant.schedule)
+    )
+  })
+}
