@@ -61,7 +61,7 @@ data NewBuyback is Json { budget: PositiveMoney, closes_at: Text, max_price: Pos
 // Shares vest by the day, so the closing day is the one that finance wrote. In UTC, an evening in
 // California is already tomorrow, and would let tomorrow's shares be sold.
 fn NewBuyback.terms(self) -> Terms? {
-  closes_at = try time.parse(@closes_at)
+  closes_at = Moment.from_ms((try time.parse(@closes_at)).ms())  // as precise as a change's `now`
   vested_by = try Date.parse(@closes_at.first_bytes(10))
   Terms { budget: @budget, max_price: @max_price, closes_at, vested_by }
 }

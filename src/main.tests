@@ -1,6 +1,7 @@
 // These tests run the real server on a simulated network, disk and clock. Each scene starts just
 // after 09:00 UTC on 2027-03-01.
 import json
+import tasks
 import server/access_test { Customer }
 import server/request_search
 import server/scenarios { Reply, TestClient, anonymous, as_user, day, kill, start, wait }
@@ -376,7 +377,63 @@ test "an offer that sold nothing is still a secret after closing" with scenarios
     )
 
     wait(day)
-    for outsider in [finance, bo.client] { _ = outsider.delete("{buyback}/offer") }
+    for outsider in [finance, bo.client] {
+      _ = outsider.delete("{buyback}/offer")
+      _ = outsider.post("{buyback}/cancel", "")
+    }
+  })
+}
+
+test "of two buybacks that are opened at once, one is refused" with scenarios {
+  with_server(() => {
+    finance = log_in("finance")
+    statuses = simulate(only: [], () => tasks.map_index(2, _ => try_open(finance, "100").status()))
+    expect statuses.has(201) and statuses.has(409)
+  })
+}
+
+test "an offer that races the closing is either refused or counted" with scenarios {
+  with_server(() => {
+    finance = log_in("finance")
+    people = ["ann", "bo", "cy"].map(name => hire_with_shares(finance, name, 10))
+    closes_at = Clock.now() + 10s
+    buyback = open_buyback(finance, "1000", "{closes_at}")
+    statuses = simulate(only: [], () => tasks.map_index(3, i => {
+      wait(closes_at - Clock.now() + [-1s, -2ms, 2ms][i])
+      is_late = Clock.now() >= closes_at
+      status = offer(people[i], buyback, [(5, 10)]).status()
+      if is_late { expect status == 409 }
+      status
+    }))
+
+    wait(1m)
+    expect statuses[0] == 200 and statuses[2] == 409
+    for i, person in people {
+      expect (statuses[i], shares_sold(person)) is (200, 10) | (409, 0)
+    }
+  })
+}
+
+test "whatever fails around closing, each acknowledged offer is settled exactly once"
+    with scenarios {
+  set_time_limit(5m)
+  with_server(() => {
+    finance = log_in("finance")
+    (ann, bo) = (hire_with_shares(finance, "ann", 100), hire_with_shares(finance, "bo", 100))
+    buyback = open_buyback(finance, "200", "{Clock.now() + 10s}")
+    expect offer(ann, buyback, [(5, 60)]).status() == 200
+    reply = simulate(() => {
+      sent = offer(bo, buyback, [(5, 20)])
+      wait(11s)
+      sent
+    })
+
+    wait(5m)
+    is_saved = bo.client.get("{buyback}/offer").status() == 200
+    if reply.end is :status(200) { expect is_saved }
+    expect (shares_sold(ann), shares_sold(bo)) == if is_saved { (30, 10) } else { (40, 0) }
+    expect ann.client.get("{buyback}/statement").int_at("shares") == shares_sold(ann)
+    expect finance.get("{buyback}/sales").json_at("spent") == "200.00"
   })
 }
 
