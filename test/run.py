@@ -1,17 +1,31 @@
 #!/usr/bin/env python3
-# Checks the built server with real sockets and files. It runs in an empty folder, with the
-# program's path in PROGRAM and a free port in PORT.
+# Runs a whole buyback on the built server, with real sockets and files, and kills the server while
+# the offers wait. Every employee has the most grants and tiers allowed. EMPLOYEES says how many
+# there are. This runs in an empty folder, with the program's path in PROGRAM and a free port in PORT.
 import http.client
 import json
 import os
+import random
 import subprocess
+import time
+from concurrent.futures import ThreadPoolExecutor
+from datetime import datetime, timezone
+from decimal import Decimal
 
 PORT = int(os.environ["PORT"])
+EMPLOYEES = int(os.environ.get("EMPLOYEES", 12))
 SETTINGS = {"FINANCE_NAME": "finance", "FINANCE_PASSWORD": "finance password"}
+GRANTS, GRANT_SHARES, TIERS = 50, 50_000, 10
+BUDGET = 1_000_000_000_000
 
 
 def start():
-    server = subprocess.Popen([os.environ["PROGRAM"]], env=os.environ | SETTINGS, stdout=subprocess.PIPE)
+    server = subprocess.Popen(
+        [os.environ["PROGRAM"]],
+        env=os.environ | SETTINGS,
+        stdout=subprocess.PIPE,
+        stderr=open("server.log", "a"),
+    )
     assert server.stdout.readline(), "the server didn't start"
     return server
 
@@ -26,24 +40,69 @@ def call(token, method, path, body=None):
     text = response.read()
     connection.close()
     assert response.status < 300, (method, path, response.status, text)
-    return json.loads(text) if text else None
+    return json.loads(text, parse_float=Decimal) if text else None
 
 
 def log_in(name):
     return call(None, "POST", "/login", {"name": name, "password": f"{name} password"})["token"]
 
 
+def for_each_employee(work):
+    with ThreadPoolExecutor(4) as pool:
+        return list(pool.map(work, range(EMPLOYEES)))
+
+
+def hire(number):
+    name = f"employee{number}"
+    invitation = call(finance, "POST", "/employees", {"name": name})
+    call(None, "POST", "/join", {"code": invitation["code"], "password": f"{name} password"})
+    schedule = {"shares": GRANT_SHARES, "starts_on": "2015-01-31", "months": 48, "cliff_months": 12}
+    for grant in range(GRANTS):
+        call(finance, "PUT", f"/employees/{invitation['id']}/grants/{grant:064}", schedule)
+    return log_in(name)
+
+
+# The slowest case: every asking price is different, and the budget is never used up before the
+# last, so the search tries them all. Then nearly every grant is sold from.
+def offer_of(number):
+    cents = [1 + number * TIERS + tier for tier in range(TIERS)]
+    tiers = [{"price": price / 100, "shares": GRANTS * GRANT_SHARES // TIERS} for price in cents]
+    return {"tiers": tiers, "minimum": random.Random(number).randrange(GRANTS * GRANT_SHARES // 2)}
+
+
+def check_statement(number):
+    statement = call(tokens[number], "GET", f"{buyback}/statement")
+    offer, shares = offer_of(number), statement["shares"]
+    willing = [tier for tier in offer["tiers"] if Decimal(str(tier["price"])) <= statement["price"]]
+    assert shares <= sum(tier["shares"] for tier in willing)
+    assert shares == 0 or shares >= offer["minimum"]
+    assert shares == sum(lot["shares"] for lot in statement["lots"])
+    assert statement["proceeds"] == shares * statement["price"]
+    return statement["proceeds"]
+
+
 server = start()
 try:
     finance = log_in("finance")
-    invitation = call(finance, "POST", "/employees", {"name": "ann"})
+    tokens = for_each_employee(hire)
 
-    # The invitation is really on the disk.
+    closing_time = time.time() + 10 + EMPLOYEES / 100
+    closes_at = datetime.fromtimestamp(closing_time, timezone.utc).isoformat()
+    opened = call(finance, "POST", "/buybacks", {"budget": BUDGET, "closes_at": closes_at})
+    buyback = f"/buybacks/{opened['id']}"
+    for_each_employee(lambda number: call(tokens[number], "PUT", f"{buyback}/offer", offer_of(number)))
+
     server.kill()
     server.wait()
     server = start()
-    call(None, "POST", "/join", {"code": invitation["code"], "password": "ann password"})
-    log_in("ann")
+    while call(finance, "GET", buyback)["status"] != "closed":
+        assert time.time() < closing_time + 60, "the buyback didn't close"
+        time.sleep(0.02)
+    print(f"{EMPLOYEES} offers were settled {time.time() - closing_time:.2f} s after closing")
+
+    sales = call(finance, "GET", f"{buyback}/sales?limit=200")
+    assert 0 < sum(for_each_employee(check_statement)) == sales["spent"] <= BUDGET
+    print(f"{sales['shares']} shares were bought at {sales['price']}")
 
     server.terminate()
     assert server.wait(30) == 0, "the server didn't stop cleanly"
