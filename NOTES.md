@@ -6,7 +6,8 @@ SPEC.md leaves these open. Each says what the program does today.
 1. **Which one price?** The price that buys the most shares, and the lowest of those that tie. The
    usual tender rule, the lowest price that uses up the budget, can pay more for fewer shares: with
    $100, 99 shares offered at $1 and one at $50, it buys 2 shares at $50. This buys 99 at $1. So
-   part of the budget can be left over while dearer offers go unsold.
+   part of the budget can be left over while dearer offers go unsold. Without a `max_price`, a
+   lone seller can name any price up to the budget.
 2. **Who is cut back?** Everyone who asked the price or less, by the same proportion. Asking less
    than the price gives no priority.
 3. **Who is dropped first, and what is "reconsidered"?** Offers are dropped one at a time, starting
@@ -16,6 +17,8 @@ SPEC.md leaves these open. Each says what the program does today.
    combinations of all-or-nothing offers for the one that fills the budget best.
 4. **Which grants do sold shares come from?** The grant whose vesting started first, then the next.
    Sellers can't choose, though it may matter for their tax.
+5. **What if an employee forgets their password?** There's no reset. The service sends no mail, and a
+   reset by finance would let finance read that employee's offers.
 
 ## Rules that must always hold
 1. Nobody sells a share for less than they asked for it.
@@ -26,3 +29,26 @@ SPEC.md leaves these open. Each says what the program does today.
    share.
 6. Nobody else can see or change my offer, not even finance, and it can't change after closing.
 7. A buyback closes once. My statement never changes, and its grants add up to the shares I sold.
+
+## Other rules
+- The closing day is the date written in `closes_at`, in its own offset. Shares that vest on that
+  day can be sold, and so can be offered beforehand.
+- A grant vests on monthly anniversaries of its start, or on the last day of a month that's too
+  short. Fractions of a share round down until the last step, which vests the rest.
+- An offer is refused if it has more shares than will be vested and unsold at closing, or a price
+  above `max_price`. If finance then reduces a grant, the dearest tiers go short, and the minimum
+  still applies.
+- A minimum is judged on the exact proportional share, before odd shares are handed out. Those go to
+  the largest remainders.
+- A tie, in rounding or in dropping, favors the offer that was saved first. Replacing an offer saves
+  it anew. Grants that start on the same day are sold in the order of their names.
+- One buyback is open at a time. Its terms can't be edited, but finance can cancel it before closing.
+  It can't be closed early. If the server is down at closing, it settles when the server starts.
+- Offers stay sealed after closing too. Everyone learns the price, and finance learns who sold what.
+- Once shares have been sold from a grant, it can't be deleted. Only its `stops_on` can change, and
+  not so as to unvest those shares.
+- Someone who has left keeps their account, and can still sell what they vested.
+- The finance account has no grants, and can't make offers.
+- An invitation's code works once, for a week. Inviting the same name again replaces an unused code.
+- The quotas are 2,000 employees, 50 grants each, a billion shares in a grant or an offer, a hundred
+  years in a schedule, and a trillion in a budget or a price.
