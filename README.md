@@ -60,7 +60,7 @@ Money is a JSON number with at most two decimal places. A list takes `?limit=`, 
 - The shares bought, times the price, are within the budget.
 - What's been sold from a grant, counting earlier sales, never rises above what had vested by the closing day. Nothing vests before a grant's start or its cliff. The exact amount that vests after that is only tested.
 - A statement's lots add up to the shares that came off the seller's grants.
-- At a given price, those who aren't dropped are cut back in the same proportion, to within a share, and only as far as needed. Nobody stays dropped whose proportional share would meet their minimum.
+- Given what each seller has on offer at the price, and how many shares the budget buys, those who aren't dropped are cut back in the same proportion, to within a share, and only as far as needed. Nobody stays dropped whose proportional share would meet their minimum. That this step is given all of those shares, and the whole budget, is only tested.
 
 The compiler also checks that only its owner's read, the closing and the store's rules can open an offer, and that finance's list is the only other way into a statement. That trusts sign-in, and doesn't cover the data's files, which aren't encrypted.
 

@@ -22,26 +22,24 @@ pub fn Supply.survives(self, total: Int, limit: Int) -> Bool {
   i128(@minimum) * i128(total) <= i128(@shares) * i128(limit)
 }
 
+// Two different fractions of at most a billion shares differ by at least 1 in `scale`.
 proof fn strictness_is_exact(lax: Supply, strict: Supply) {
   require lax.is_sellable(), strict.is_sellable(), lax.strictness() <= strict.strictness()
   claim lax.minimum * strict.shares <= strict.minimum * lax.shares
 
   scale = max_shares * max_shares
   both = lax.shares * strict.shares
-  prove both <= scale
   prove lax.minimum * scale < (strict.strictness() + 1) * lax.shares
   prove lax.minimum * strict.shares * scale < (strict.strictness() + 1) * both
-  prove strict.strictness() * both <= strict.minimum * lax.shares * scale
 }
 
+// This is why admitting a stricter offer never breaks the minimum of one that's already in.
 proof fn laxer_survives(lax: Supply, strict: Supply, total: Int, limit: Int) {
   require lax.is_sellable(), strict.is_sellable(), lax.strictness() <= strict.strictness()
   require total >= 0, strict.minimum * total <= strict.shares * limit
   claim lax.minimum * total <= lax.shares * limit
 
   strictness_is_exact(lax, strict)
-  prove lax.minimum * strict.shares * total <= strict.minimum * lax.shares * total
-  prove strict.minimum * total * lax.shares <= strict.shares * limit * lax.shares
 }
 
 // Returns the shares that each seller still has on offer once those whose minimums fail are

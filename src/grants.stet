@@ -52,6 +52,7 @@ pub fn sell(edit grants: List<Grant>, shares: Int, day: Date) -> List<Lot> {
 
   var lots = List<Lot>(), left = shares
   for at in 0..grants.size {
+    // The grants that are still to come are untouched, and have enough to cover what's left.
     invariant grants.size == before.size and every i in at..grants.size { grants[i] == before[i] }
     invariant 0 <= left <= before[at..].sum(grant => grant.available_on(day))
     invariant lots.sum(lot => lot.shares) == shares - left
