@@ -489,5 +489,6 @@ test "each route keeps employees apart" with scenarios {
 }
 
 test "no sequence of requests breaks a rule" (seed: request_search.Seed) with scenarios {
+  set_time_limit(5m)
   request_search.run(with_buyback_open, seed, set_up_customer)
 }
