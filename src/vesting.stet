@@ -35,6 +35,9 @@ fn Schedule.vested_after(self, months_served: Int) -> Shares {
   claim result <= @shares
   claim if months_served < @cliff_months { result == 0 }
   claim (result == @shares) == (months_served >= @months)
+  claim if @cliff_months <= months_served < @months {
+    result == @shares * (months_served - months_served % @every_months) / @months
+  }
 
   // Vesting is never ahead of the time that's been served.
   claim if months_served >= 0 { result * @months <= @shares * months_served }
@@ -44,11 +47,33 @@ fn Schedule.vested_after(self, months_served: Int) -> Shares {
   @shares * (months_served / @every_months * @every_months) / @months
 }
 
+// Whether the grant has reached this monthly anniversary by `day`, with vesting not yet stopped.
+spec fn Schedule.has_served(self, months: Int, day: Date) -> Bool {
+  require 0 <= months <= 1_200
+
+  @starts_on.plus_months(months) is some(anniversary)
+    and anniversary <= day
+    and anniversary <= (@stops_on else day)
+}
+
 // The shares that have vested by `day`, including those that vest on it.
 pub fn Schedule.vested_on(self, day: Date) -> Shares {
   claim result <= @final_shares()
   claim if day < @starts_on { result == 0 }
-  claim if @starts_on.plus_months(@cliff_months) is some(cliff) and day < cliff { result == 0 }
+  claim if not @has_served(@cliff_months, day) { result == 0 }
+  claim (result == @shares) == @has_served(@months, day)
+
+  // From the cliff to the end, it's the part of the grant that whole steps have earned.
+  claim every served in @cliff_months..@months {
+    if @has_served(served, day) and not @has_served(served + 1, day) {
+      result == @shares * (served - served % @every_months) / @months
+    }
+  }
+
+  // Nobody has shares for a month that they haven't served.
+  claim every served in 0..@months {
+    if not @has_served(served + 1, day) { result * @months <= @shares * served }
+  }
 
   min(@vested_after(months_between(@starts_on, day)), @final_shares())
 }
@@ -59,4 +84,10 @@ pub fn Schedule.final_shares(self) -> Shares {
 
   last_day = @stops_on else return @shares
   @vested_after(months_between(@starts_on, last_day))
+}
+
+// So shares that were sold as vested are still vested on every later day.
+pub proof fn vesting_never_goes_back(schedule: Schedule, earlier: Date, later: Date) {
+  require earlier <= later
+  claim schedule.vested_on(earlier) <= schedule.vested_on(later)
 }
