@@ -27,21 +27,50 @@ pub fn Grant.may_follow(self, schedule: Schedule) -> Bool {
 // The part of a sale that came from one grant.
 pub data Lot { grant: GrantName, shares: PositiveShares }
 
+// Whether the grants changed by just these lots, all of which had vested by `day`.
+pub spec fn is_sale(before: [Grant], after: [Grant], lots: [Lot], day: Date) -> Bool {
+  after.size == before.size
+    and (every i, was in before { sold_only_vested(was, after[i], day) })
+    and lists_losses(lots, before, after)
+}
+
+// Whether the grant is the same, but for selling shares that had vested and weren't sold before.
+pub spec fn sold_only_vested(was: Grant, grant: Grant, day: Date) -> Bool {
+  grant.name == was.name
+    and grant.schedule == was.schedule
+    and (grant.sold == was.sold or was.sold < grant.sold <= was.schedule.vested_on(day))
+}
+
+// Whether there's one lot for each grant that lost shares, in order, with its name and its loss.
+pub spec fn lists_losses(lots: [Lot], before: [Grant], after: [Grant]) -> Bool {
+  was = before.last() else return lots.is_empty()
+  at = before.size - 1
+  grant = after.get(at) else return false
+  lost = grant.sold - was.sold
+  if lost == 0 { return lists_losses(lots, before[..at], after[..at]) }
+  lots.last() is some(lot)
+    and lot.grant == was.name
+    and lot.shares == lost
+    and lists_losses(lots[..lots.size - 1], before[..at], after[..at])
+}
+
+// Whether each grant that lost shares comes after only grants that have none left to sell.
+pub spec fn sold_in_order(before: [Grant], after: [Grant], day: Date) -> Bool {
+  after.size == before.size and every j, was in before {
+    if after[j].sold != was.sold {
+      every i in 0..j { after[i].sold >= before[i].schedule.vested_on(day) }
+    }
+  }
+}
+
 // Marks `shares` as sold, using up each grant's available shares before it touches the next.
 pub fn sell(edit grants: List<Grant>, shares: Int, day: Date) -> List<Lot> {
   require 0 <= shares <= available_on(grants, day)
   spec before = old grants
-  claim grants.size == before.size
-  claim every i, was in before {
-    grants[i].name == was.name and grants[i].schedule == was.schedule
-  }
+  claim is_sale(before, grants, result, day)
+  claim sold_in_order(before, grants, day)
 
-  // Nothing is sold that hasn't vested, or that was sold before.
-  claim every i, was in before {
-    grants[i].sold == was.sold or was.sold < grants[i].sold <= was.schedule.vested_on(day)
-  }
-
-  // The lots add up to the sale, and each says just what its grant lost.
+  // The lots add up to the sale, and so do the shares that came off the grants.
   claim result.sum(lot => lot.shares) == shares
   claim grants.sum(grant => grant.sold) == before.sum(grant => grant.sold) + shares
   claim every lot in result {
@@ -57,6 +86,12 @@ pub fn sell(edit grants: List<Grant>, shares: Int, day: Date) -> List<Lot> {
     invariant 0 <= left <= before[at..].sum(grant => grant.available_on(day))
     invariant lots.sum(lot => lot.shares) == shares - left
     invariant grants.sum(grant => grant.sold) == before.sum(grant => grant.sold) + shares - left
+
+    // The lots list what the earlier grants lost, and those are used up unless the sale is done.
+    invariant every i in 0..at { sold_only_vested(before[i], grants[i], day) }
+    invariant lists_losses(lots, before[..at], grants[..at])
+    invariant left == 0 or every i in 0..at { grants[i].sold >= before[i].schedule.vested_on(day) }
+    invariant sold_in_order(before, grants, day)
 
     taken = min(grants[at].available_on(day), left)
     if taken == 0 { continue }

@@ -23,16 +23,16 @@ pub fn Statement.shares(self) -> Int { @lots.sum(lot => lot.shares) }
 // The statements are in the order of the sellers. There's no price if nothing was bought.
 pub data Settlement { price: PositiveMoney?, statements: List<Statement> }
 
-// Whether just `shares` more are sold from these grants, and all of those had vested by `day`.
-spec fn sold_only_vested(before: [Grant], after: [Grant], shares: Int, day: Date) -> Bool {
-  after.size == before.size
-    and after.sum(grant => grant.sold) == before.sum(grant => grant.sold) + shares
-    and every i, was in before {
-      after[i].sold == was.sold or was.sold < after[i].sold <= was.schedule.vested_on(day)
-    }
-}
-
 spec fn total(lots: [Lot]) -> Int { lots.sum(lot => lot.shares) }
+
+// Whether the lots say just what came off each grant, and those were its seller's oldest vested
+// shares.
+pub spec fn accounts_for(lots: [Lot], before: [Grant], after: [Grant], day: Date) -> Bool {
+  opaque
+  grants.is_sale(before, after, lots, day)
+    and grants.sold_in_order(before, after, day)
+    and after.sum(grant => grant.sold) == before.sum(grant => grant.sold) + total(lots)
+}
 
 // Marks the shares that are bought as sold. Ties favor the seller who is listed first.
 pub fn settle(edit sellers: List<Seller>, budget: PositiveMoney, day: Date) -> Settlement {
@@ -46,7 +46,7 @@ pub fn settle(edit sellers: List<Seller>, budget: PositiveMoney, day: Date) -> S
   }
 
   claim every i, was in before {
-    sold_only_vested(was.grants, sellers[i].grants, total(result.statements[i].lots), day)
+    accounts_for(result.statements[i].lots, was.grants, sellers[i].grants, day)
   }
 
   bids = sellers.map(seller => Bid {
@@ -61,6 +61,14 @@ pub fn settle(edit sellers: List<Seller>, budget: PositiveMoney, day: Date) -> S
 
   var statements = List<Statement>()
   for at, bid in bids {
+    invariant sellers.size == before.size and statements.size == at
+    invariant every i in at..before.size { identical(sellers[i], before[i]) }
+    invariant every i in 0..at { total(statements[i].lots) == clearing.sold[i] }
+    invariant statements.sum(statement => total(statement.lots)) == clearing.sold[..at].sum()
+    invariant every i in 0..at {
+      accounts_for(statements[i].lots, before[i].grants, sellers[i].grants, day)
+    }
+
     lots = grants.sell(edit sellers[at].grants, clearing.sold[at], day)
     statements.push(Statement { outcome: outcome(bid, clearing.price, clearing.sold[at]), lots })
   }
