@@ -8,11 +8,24 @@ pub data Bid { offer: Offer, available: Size }
 
 // If the seller has fewer shares than they offered, it's the dearest tiers that go short.
 pub fn Bid.supply_at(self, price: PositiveMoney) -> Supply {
+  spec willing = @offer.tiers.filter(tier => tier.price <= price).sum(tier => tier.shares)
+  claim result.shares == min(willing, @available) and result.minimum == @offer.minimum
+  claim never panics
+
   Supply { shares: min(@offer.shares_at(price), @available), minimum: @offer.minimum }
 }
 
 fn affordable_shares(budget: PositiveMoney, price: PositiveMoney) -> Int {
   budget.units / price.units
+}
+
+pub spec fn supplies_at(bids: [Bid], price: PositiveMoney) -> [Supply] {
+  bids.map(bid => bid.supply_at(price))
+}
+
+// Whether all that's on offer at the price is cut back fairly, to what the whole budget buys.
+pub spec fn is_fair(sold: [Int], bids: [Bid], budget: PositiveMoney, price: PositiveMoney) -> Bool {
+  cutback.is_fair(sold, supplies_at(bids, price), budget.units / price.units)
 }
 
 // `sold` has the shares that each bid sells, in the order of the bids.
@@ -28,6 +41,8 @@ pub fn clear(bids: [Bid], budget: PositiveMoney) -> Clearing? {
           and bid.offer.allows(clearing.sold[i], clearing.price)
       }
   }
+
+  claim if result is some(clearing) { is_fair(clearing.sold, bids, budget, clearing.price) }
 
   price = try best_price(bids, budget)
   supplies = bids.map(bid => bid.supply_at(price))

@@ -103,6 +103,32 @@ fn shares_kept(supplies: [Supply], limit: Int) -> List<Int> {
   kept
 }
 
+// The shares of each seller who wasn't dropped. Anyone who sells less than their minimum was.
+spec fn still_offered(sold: [Int], supplies: [Supply]) -> [Int] {
+  require sold.size == supplies.size
+
+  range_list(0, sold.size)
+    .map(i => if sold[i] < supplies[i].minimum { 0 } else { Int(supplies[i].shares) })
+}
+
+// Whether those who aren't dropped sell all that they can, each within a share of the same
+// proportion, and nobody stays dropped whose minimum would be met if they came back.
+pub spec fn is_fair(sold: [Int], supplies: [Supply], limit: Int) -> Bool {
+  opaque
+  if sold.size != supplies.size { return false }
+  kept = still_offered(sold, supplies)
+  total = kept.sum()
+  sold.sum() == min(total, limit)
+    and (every i, shares in kept {
+      if total > 0 { (sold[i] * total - shares * sold.sum()).abs() < total }
+    })
+    and every i, supply in supplies {
+      if sold[i] < supply.minimum <= supply.shares {
+        supply.minimum * (total + supply.shares) > supply.shares * limit
+      }
+    }
+}
+
 // Returns how many shares each seller sells. Shares that are left by rounding down go to the
 // largest remainders. Here and in dropping, a tie favors the seller who is listed first.
 pub fn allocate(supplies: [Supply], limit: Int) -> List<Int> {
@@ -111,14 +137,7 @@ pub fn allocate(supplies: [Supply], limit: Int) -> List<Int> {
   claim result.sum() <= limit
   claim every i, supply in supplies { 0 <= result[i] <= supply.shares }
   claim every i, supply in supplies { result[i] == 0 or result[i] >= supply.minimum }
-
-  // Those who aren't dropped sell all that they can, each within a share of the same proportion.
-  spec still_offered = shares_kept(supplies, limit)
-  spec total = still_offered.sum()
-  claim result.sum() == min(total, limit)
-  claim every i, shares in still_offered {
-    if total > 0 { (result[i] * total - shares * result.sum()).abs() < total }
-  }
+  claim is_fair(result, supplies, limit)
 
   // What's left of the budget couldn't have bought the minimum of anyone who sold nothing.
   claim every i, supply in supplies {
@@ -126,6 +145,16 @@ pub fn allocate(supplies: [Supply], limit: Int) -> List<Int> {
   }
 
   kept = shares_kept(supplies, limit)
-  if kept.sum() <= limit { return kept }
-  decimal.split_by_weights(limit, kept) else panic("some shares are on offer")
+  if kept.sum() <= limit {
+    prove still_offered(kept, supplies) == kept
+    return kept
+  }
+
+  sold = decimal.split_by_weights(limit, kept) else panic("some shares are on offer")
+  prove every i, supply in supplies {
+    if kept[i] == 0 { sold[i] == 0 } else { sold[i] >= supply.minimum }
+  }
+
+  prove still_offered(sold, supplies) == kept
+  sold
 }

@@ -8,9 +8,9 @@ import server/http { Request, Response, SignedIn, Staff }
 import server/members
 import server/password_reset
 import server/verbs { Verbs }
-import ./grants { Grant, GrantName }
+import ./grants { Grant, GrantName, max_grants }
 import ./paging { PageQuery }
-import ./state { database, Employee, max_grants }
+import ./state { database, Employee }
 import ./vesting { Schedule }
 
 pub fn add_routes(edit router: http.Router<Text>) {

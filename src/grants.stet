@@ -3,6 +3,9 @@ import time { Date }
 import ./amounts { PositiveShares, Shares }
 import ./vesting { Schedule }
 
+// The most that one employee may have, which keeps a closing small enough to be one change.
+pub const max_grants = 50
+
 pub type GrantName = Text where 1 <= it.size <= 64
 
 pub data Grant { name: GrantName, schedule: Schedule, sold: Shares = 0 }

@@ -2,10 +2,18 @@
 import time { Date }
 import ./amounts { PositiveMoney }
 import ./auction { Bid }
-import ./grants { Grant, Lot }
+import ./grants { Grant, Lot, max_grants }
 import ./offer { Offer }
 
-pub data Seller { offer: Offer, grants: List<Grant> }
+pub data Seller { offer: Offer, grants: List<Grant> } where grants.size <= max_grants
+
+fn Seller.bid(self, day: Date) -> Bid {
+  claim result.offer == @offer
+  claim result.available == @grants.sum(grant => max(grant.schedule.vested_on(day) - grant.sold, 0))
+  claim never panics
+
+  Bid { offer: @offer, available: grants.available_on(@grants, day) }
+}
 
 // Why a seller sold what they did. `filled` means all that they could sell at the price.
 pub type Outcome =
@@ -49,11 +57,12 @@ pub fn settle(edit sellers: List<Seller>, budget: PositiveMoney, day: Date) -> S
     accounts_for(result.statements[i].lots, was.grants, sellers[i].grants, day)
   }
 
-  bids = sellers.map(seller => Bid {
-    offer: seller.offer,
-    available: grants.available_on(seller.grants, day),
-  })
+  claim if result.price is some(price) {
+    sold = result.statements.map(statement => total(statement.lots))
+    auction.is_fair(sold, before.map(seller => seller.bid(day)), budget, price)
+  }
 
+  bids = sellers.map(seller => seller.bid(day))
   clearing = auction.clear(bids, budget) else return Settlement {
     price: none,
     statements: List.filled(bids.size, Statement { outcome: :nothing_bought }),
@@ -73,6 +82,7 @@ pub fn settle(edit sellers: List<Seller>, budget: PositiveMoney, day: Date) -> S
     statements.push(Statement { outcome: outcome(bid, clearing.price, clearing.sold[at]), lots })
   }
 
+  prove statements.map(statement => total(statement.lots)) == clearing.sold
   Settlement { price: clearing.price, statements }
 }
 

@@ -5,16 +5,15 @@ import server/saved_state { Tx }
 import server/store
 import ./amounts { PositiveMoney }
 import ./audit
-import ./grants { Grant }
+import ./grants { Grant, max_grants }
 import ./offer { Offer }
 import ./settlement { Statement }
 
 // The role of the finance account. Employees have role 0.
 pub const finance_role = 1
 
-// These quotas keep a closing small enough to be one change.
+// This quota keeps a closing small enough to be one change.
 pub const max_employees = 2_000
-pub const max_grants = 50
 
 // The grants are in the order that they're sold from.
 pub data Employee { name: Text, grants: List<Grant> = [] } where grants.size <= max_grants
