@@ -1,4 +1,6 @@
 // Decides who sells how many shares at one price, when the budget buys at most `limit` of them.
+part ranking
+
 import decimal
 import ./amounts { max_shares, Shares }
 
@@ -12,6 +14,7 @@ pub fn Supply.is_sellable(self) -> Bool { @shares > 0 and @shares >= @minimum }
 // fractions. A smaller cutback is enough to make a stricter offer fail.
 pub fn Supply.strictness(self) -> Int {
   require @is_sellable()
+  claim never panics
 
   @minimum.mul_div(max_shares * max_shares, @shares, :floor) else panic("the part is at most 1")
 }
@@ -50,6 +53,7 @@ proof fn laxer_survives(lax: Supply, strict: Supply, total: Int, limit: Int) {
 fn shares_kept(supplies: [Supply], limit: Int) -> List<Int> {
   require limit >= 0
   claim result.size == supplies.size
+  claim result.sum() == total_kept(ranking(supplies), supplies, limit)
   claim every i, supply in supplies {
     result[i] == 0 or (result[i] == supply.shares and supply.is_sellable())
   }
@@ -67,10 +71,12 @@ fn shares_kept(supplies: [Supply], limit: Int) -> List<Int> {
 
   var order = List.filled_by(supplies.size, i => i).filter(i => supplies[i].is_sellable())
   order.sort_by_int(i => supplies[i].strictness())
+  proof ranking_is_unique(order, supplies)
 
   var kept = List.filled(supplies.size, 0), total = 0
   for done, seller in order {
     invariant kept.size == supplies.size and total == kept.sum() and total >= 0
+    invariant total == total_kept(order[..done], supplies, limit)
     invariant every j in done..order.size { kept[order[j]] == 0 }
     invariant every i, each in supplies {
       kept[i] == 0 or (kept[i] == each.shares and each.is_sellable())
@@ -134,7 +140,7 @@ pub spec fn is_fair(sold: [Int], supplies: [Supply], limit: Int) -> Bool {
 pub fn allocate(supplies: [Supply], limit: Int) -> List<Int> {
   require limit >= 0
   claim result.size == supplies.size
-  claim result.sum() <= limit
+  claim result.sum() == shares_bought(supplies, limit) and result.sum() <= limit
   claim every i, supply in supplies { 0 <= result[i] <= supply.shares }
   claim every i, supply in supplies { result[i] == 0 or result[i] >= supply.minimum }
   claim is_fair(result, supplies, limit)
