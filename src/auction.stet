@@ -1,13 +1,15 @@
 // Finds the one price, and how many shares each seller sells at it.
-import ./amounts { PositiveMoney }
-import ./cutback { Supply }
+part best_price
+
+import ./amounts { Money, PositiveMoney }
+import ./cutback { Lineup, Supply }
 import ./offer { Offer }
 
 // An offer, and how many vested shares its seller has left to sell.
 pub data Bid { offer: Offer, available: Size }
 
 // If the seller has fewer shares than they offered, it's the dearest tiers that go short.
-pub fn Bid.supply_at(self, price: PositiveMoney) -> Supply {
+pub fn Bid.supply_at(self, price: Money) -> Supply {
   spec willing = @offer.tiers.filter(tier => tier.price <= price).sum(tier => tier.shares)
   claim result.shares == min(willing, @available) and result.minimum == @offer.minimum
   claim never panics
@@ -19,13 +21,54 @@ fn affordable_shares(budget: PositiveMoney, price: PositiveMoney) -> Int {
   budget.units / price.units
 }
 
-pub spec fn supplies_at(bids: [Bid], price: PositiveMoney) -> [Supply] {
+pub spec fn supplies_at(bids: [Bid], price: Money) -> [Supply] {
   bids.map(bid => bid.supply_at(price))
 }
 
 // Whether all that's on offer at the price is cut back fairly, to what the whole budget buys.
 pub spec fn is_fair(sold: [Int], bids: [Bid], budget: PositiveMoney, price: PositiveMoney) -> Bool {
   cutback.is_fair(sold, supplies_at(bids, price), budget.units / price.units)
+}
+
+// How many shares would be bought if this were the price.
+pub spec fn bought_at(price: PositiveMoney, bids: [Bid], budget: PositiveMoney) -> Int {
+  opaque
+
+  claim 0 <= result <= budget.units / price.units
+
+  cutback.shares_bought(supplies_at(bids, price), budget.units / price.units)
+}
+
+// Whether `price` buys `shares`, no price buys more, and no lower price buys as many. There's no
+// price just if nothing can be bought.
+pub spec fn is_best(
+  price: PositiveMoney?,
+  shares: Int,
+  bids: [Bid],
+  budget: PositiveMoney,
+) -> Bool {
+  opaque
+  buys(price, shares, bids, budget)
+    and every other: PositiveMoney { is_no_better(other, price, shares, bids, budget) }
+}
+
+spec fn buys(price: PositiveMoney?, shares: Int, bids: [Bid], budget: PositiveMoney) -> Bool {
+  if price is some(paid) {
+    shares > 0 and shares == bought_at(paid, bids, budget)
+  } else {
+    shares == 0
+  }
+}
+
+spec fn is_no_better(
+  other: PositiveMoney,
+  price: PositiveMoney?,
+  shares: Int,
+  bids: [Bid],
+  budget: PositiveMoney,
+) -> Bool {
+  bought = bought_at(other, bids, budget)
+  if price is some(paid) and other < paid { bought < shares } else { bought <= shares }
 }
 
 // `sold` has the shares that each bid sells, in the order of the bids.
@@ -43,62 +86,17 @@ pub fn clear(bids: [Bid], budget: PositiveMoney) -> Clearing? {
   }
 
   claim if result is some(clearing) { is_fair(clearing.sold, bids, budget, clearing.price) }
+  claim if result is some(clearing) {
+    is_best(clearing.price, clearing.sold.sum(), bids, budget)
+  } else {
+    is_best(none, 0, bids, budget)
+  }
+
+  claim if result is some(clearing) {
+    any bid in bids { bid.offer.asks(clearing.price) }
+  }
 
   price = try best_price(bids, budget)
   supplies = bids.map(bid => bid.supply_at(price))
   Clearing { price, sold: cutback.allocate(supplies, affordable_shares(budget, price)) }
-}
-
-// Returns the price that buys the most shares, or the lowest of those that tie. That's always an
-// asking price, since a higher one with the same offers only buys fewer.
-//
-// Calling `cutback.allocate` at each price would sort every offer each time. So this walks up the
-// prices, and moves only the offers that grow at each.
-fn best_price(bids: [Bid], budget: PositiveMoney) -> PositiveMoney? {
-  var asks = List<(PositiveMoney, Int)>()
-  for seller, bid in bids {
-    for tier in bid.offer.tiers { asks.push((tier.price, seller)) }
-  }
-
-  asks.sort_by_int(ask => ask.0.units)
-
-  var lineup = Lineup {}, best: PositiveMoney? = none, most_shares = 0
-  for same_price in asks.chunks_by(ask => ask.0) {
-    price = same_price[0].0
-    limit = affordable_shares(budget, price)
-    if limit <= most_shares { break }
-    for (_, seller) in same_price { lineup.put(seller, bids[seller].supply_at(price)) }
-
-    shares = lineup.shares_bought(limit)
-    if shares > most_shares {
-      best = price
-      most_shares = shares
-    }
-  }
-
-  best
-}
-
-// The sellable offers, in the order that `cutback.allocate` considers them.
-type Lineup { places: List<Place> = [] }
-
-data Place { strictness: Int, seller: Int, supply: Supply }
-
-// Adds a seller's offer, in place of any that they had.
-fn Lineup.put(edit self, seller: Int, supply: Supply) {
-  if @places.find_where(place => place.seller == seller) is some(at) { _ = @places.remove(at) }
-  if not supply.is_sellable() { return }
-
-  strictness = supply.strictness()
-  at = @places.partition_point(place => (place.strictness, place.seller) < (strictness, seller))
-  @places.insert(at, Place { strictness, seller, supply })
-}
-
-fn Lineup.shares_bought(self, limit: Int) -> Int {
-  var total = 0
-  for place in @places {
-    if place.supply.survives(total + place.supply.shares, limit) { total += place.supply.shares }
-  }
-
-  min(total, limit)
 }

@@ -1,5 +1,5 @@
 // Decides who sells how many shares at one price, when the budget buys at most `limit` of them.
-part ranking
+part lineup, ranking
 
 import decimal
 import ./amounts { max_shares, Shares }

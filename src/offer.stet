@@ -31,3 +31,7 @@ pub spec fn Offer.allows(self, shares: Int, price: Money) -> Bool {
   shares <= @tiers.filter(tier => tier.price <= price).sum(tier => tier.shares)
     and (shares == 0 or shares >= @minimum)
 }
+
+pub spec fn Offer.asks(self, price: Money) -> Bool {
+  any tier in @tiers { tier.price == price }
+}

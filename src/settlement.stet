@@ -57,9 +57,11 @@ pub fn settle(edit sellers: List<Seller>, budget: PositiveMoney, day: Date) -> S
     accounts_for(result.statements[i].lots, was.grants, sellers[i].grants, day)
   }
 
+  spec offered = before.map(seller => seller.bid(day))
+  spec sold = result.statements.map(statement => total(statement.lots))
+  claim auction.is_best(result.price, sold.sum(), offered, budget)
   claim if result.price is some(price) {
-    sold = result.statements.map(statement => total(statement.lots))
-    auction.is_fair(sold, before.map(seller => seller.bid(day)), budget, price)
+    auction.is_fair(sold, offered, budget, price) and any was in before { was.offer.asks(price) }
   }
 
   bids = sellers.map(seller => seller.bid(day))

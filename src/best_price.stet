@@ -1,0 +1,206 @@
+// The search for the price that buys the most shares.
+part of auction
+
+data Ask { price: PositiveMoney, seller: Int }
+
+// Whether these are just the bids' asking prices.
+spec fn lists_asks(asks: [Ask], bids: [Bid]) -> Bool {
+  (every ask in asks {
+    0 <= ask.seller < bids.size and bids[ask.seller].offer.asks(ask.price)
+  })
+    and every seller, bid in bids {
+      every tier in bid.offer.tiers { has_ask(asks, tier.price, seller) }
+    }
+}
+
+spec fn has_ask(asks: [Ask], price: Money, seller: Int) -> Bool {
+  any ask in asks { ask.price == price and ask.seller == seller }
+}
+
+spec fn is_cheapest_first(asks: [Ask]) -> Bool {
+  every j in 0..asks.size {
+    every i in 0..j { asks[i].price <= asks[j].price }
+  }
+}
+
+fn sorted_asks(bids: [Bid]) -> List<Ask> {
+  claim lists_asks(result, bids) and is_cheapest_first(result)
+
+  var asks = List<Ask>()
+  for seller, bid in bids {
+    invariant lists_asks(asks, bids[..seller])
+
+    own = bid.offer.tiers.map(tier => Ask { price: tier.price, seller })
+    prove every i, tier in bid.offer.tiers {
+      own[i].price == tier.price and has_ask(own, tier.price, seller)
+    }
+
+    asks.append(own)
+  }
+
+  asks.sort_by_int(ask => ask.price.units)
+  asks
+}
+
+// Returns the price that buys the most shares, or the lowest of those that tie. That's always an
+// asking price, since a higher one with the same offers only buys fewer.
+//
+// Calling `cutback.allocate` at each price would sort every offer each time. So this walks up the
+// prices, and moves only the offers that grow at each.
+fn best_price(bids: [Bid], budget: PositiveMoney) -> PositiveMoney? {
+  claim if result is some(price) {
+    is_best(price, bought_at(price, bids, budget), bids, budget)
+  } else {
+    is_best(none, 0, bids, budget)
+  }
+
+  claim if result is some(price) {
+    any bid in bids { bid.offer.asks(price) }
+  }
+
+  asks = sorted_asks(bids)
+  var lineup = Lineup.empty(proof_only(supplies_at(bids, 0)))
+  var next = 0, best: PositiveMoney? = none, most_shares = 0
+  spec var reached: Money = 0
+  prove every other: PositiveMoney {
+    if is_below_rest(other, asks, 0) { bought_at(other, bids, budget) == 0 }
+  } by {
+    nothing_is_bought_below_asks(other, asks, bids, budget)
+  }
+
+  while next < asks.size {
+    invariant splits_at(asks, next, reached) and lineup.supplies == supplies_at(bids, reached)
+    invariant buys(best, most_shares, bids, budget)
+    invariant if best is some(found) {
+      found <= reached and any bid in bids { bid.offer.asks(found) }
+    }
+
+    invariant every other: PositiveMoney {
+      if is_below_rest(other, asks, next) { is_no_better(other, best, most_shares, bids, budget) }
+    }
+
+    price = asks[next].price
+    limit = affordable_shares(budget, price)
+    prove every other: PositiveMoney {
+      if other >= price { bought_at(other, bids, budget) <= limit }
+    } by {
+      dearer_affords_no_more(budget, price, other)
+    }
+
+    if limit <= most_shares { break }
+    next = add_next_price(edit lineup, asks, next, bids, proof_only(reached))
+    spec reached = price
+
+    shares = lineup.shares_bought(limit)
+    prove shares == bought_at(price, bids, budget)
+    prove every other: PositiveMoney {
+      if other >= price and is_below_rest(other, asks, next) {
+        bought_at(other, bids, budget) <= shares
+      }
+    } by {
+      supplies_are_level(price, other, asks, next, bids)
+      dearer_affords_no_more(budget, price, other)
+      cutback.smaller_limit_buys_no_more(
+        supplies_at(bids, price),
+        budget.units / other.units,
+        limit,
+      )
+    }
+
+    if shares > most_shares {
+      best = price
+      most_shares = shares
+    }
+  }
+
+  best
+}
+
+// Whether just the asks before `at` are at or below the price.
+spec fn splits_at(asks: [Ask], at: Int, price: Money) -> Bool {
+  0 <= at <= asks.size and every i, ask in asks { (ask.price <= price) == (i < at) }
+}
+
+spec fn is_below_rest(price: Money, asks: [Ask], at: Int) -> Bool {
+  if asks.get(at) is some(ask) { price < ask.price } else { true }
+}
+
+// Moves the lineup up from the price `reached` to that of `asks[first]`, and returns the position
+// of the first dearer ask.
+fn add_next_price(
+  edit lineup: Lineup,
+  asks: [Ask],
+  first: Int,
+  bids: [Bid],
+  reached: ProofOnly<Money>,
+) -> Int {
+  proved require lists_asks(asks, bids) and is_cheapest_first(asks)
+  proved require first < asks.size and splits_at(asks, first, reached)
+  proved require lineup.supplies == supplies_at(bids, reached)
+  claim result > first and splits_at(asks, result, asks[first].price)
+  claim lineup.supplies == supplies_at(bids, asks[first].price)
+
+  price = asks[first].price
+  var at = first
+  while at < asks.size and asks[at].price == price {
+    invariant first <= at <= asks.size and lineup.supplies.size == bids.size
+    invariant every i in first..at { asks[i].price == price }
+    invariant every seller, bid in bids {
+      has_grown = any i in first..at { asks[i].seller == seller }
+      lineup.supplies[seller] == bid.supply_at(if has_grown { price } else { reached })
+    }
+
+    seller = asks[at].seller
+    lineup.put(seller, bids[seller].supply_at(price))
+    at += 1
+  }
+
+  prove splits_at(asks, at, price)
+  prove every seller, bid in bids {
+    if every i in first..at { asks[i].seller != seller } {
+      bid.supply_at(reached) == bid.supply_at(price)
+    }
+  } by {
+    same_tiers_same_supply(bid, reached, price)
+  }
+
+  at
+}
+
+proof fn same_tiers_same_supply(bid: Bid, a: Money, b: Money) {
+  require every tier in bid.offer.tiers { (tier.price <= a) == (tier.price <= b) }
+  claim bid.supply_at(a) == bid.supply_at(b)
+}
+
+proof fn supplies_are_level(price: Money, dearer: Money, asks: [Ask], next: Int, bids: [Bid]) {
+  require lists_asks(asks, bids), is_cheapest_first(asks), splits_at(asks, next, price)
+  require price <= dearer, is_below_rest(dearer, asks, next)
+  claim supplies_at(bids, dearer) == supplies_at(bids, price)
+
+  prove splits_at(asks, next, dearer)
+  prove every bid in bids { bid.supply_at(dearer) == bid.supply_at(price) } by {
+    same_tiers_same_supply(bid, dearer, price)
+  }
+}
+
+proof fn nothing_is_bought_below_asks(
+  price: PositiveMoney,
+  asks: [Ask],
+  bids: [Bid],
+  budget: PositiveMoney,
+) {
+  require lists_asks(asks, bids), is_cheapest_first(asks), is_below_rest(price, asks, 0)
+  claim bought_at(price, bids, budget) == 0
+
+  supplies_are_level(0, price, asks, 0, bids)
+  cutback.nothing_offered_buys_nothing(supplies_at(bids, 0), budget.units / price.units)
+}
+
+proof fn dearer_affords_no_more(
+  budget: PositiveMoney,
+  price: PositiveMoney,
+  dearer: PositiveMoney,
+) {
+  require price <= dearer
+  claim 0 <= budget.units / dearer.units <= budget.units / price.units
+}
