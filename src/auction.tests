@@ -1,3 +1,4 @@
+import random
 import ./amounts { Money }
 import ./model { Bidder }
 import ./offer { Tier }
@@ -41,6 +42,12 @@ test "an offer that's dropped at one price is reconsidered at the next" {
   expect outcome(bidders, 1_100) == some((11, [91, 9]))
 }
 
+test "an offer that ends up dropped can still move the price" {
+  others: List<Bidder> = [bidder([(1, 100)], 100), bidder([(2, 65)])]
+  expect outcome(others, 130) == some((1, [100, 0]))
+  expect outcome([bidder([(1, 60)], 60)] + others, 130) == some((2, [0, 0, 65]))
+}
+
 test "shares that the seller doesn't have come off their dearest tier" {
   expect outcome([bidder([(9, 10), (5, 10)], available: 10)], 1_000) == some((5, [10]))
   expect outcome([bidder([(5, 10)], 10, available: 9)], 1_000) is none
@@ -78,5 +85,32 @@ fn Drawn.bidder(self) -> Bidder {
 
 test "the auction agrees with trying every price" (drawn: List<Drawn>, budget: Budget) {
   bidders = drawn.map(each => each.bidder())
-  expect outcome(bidders, budget) == model.auction(bidders, budget, 12)
+  expect outcome(bidders, budget) == model.auction(bidders, budget, List.filled_by(12, i => i + 1))
+}
+
+// Up to ten tiers, and often a minimum, or too few shares to cover them.
+fn any_bidder(edit rng: random.Rng, top_cents: Int, top_shares: Int) -> Bidder {
+  tiers =
+    List.filled_by(1 + rng.below(10), _ => (1 + rng.below(top_cents), 1 + rng.below(top_shares)))
+  total = tiers.sum(tier => tier.1)
+  minimums = [0, total, rng.below(total)]
+  available = if rng.below(4) == 0 { rng.below(total) } else { total }
+  bidder(tiers, minimums[rng.below(3)], available)
+}
+
+test "at every size, it agrees with trying the prices around each ask" (seed: u64) {
+  var rng = random.new(seed)
+  largest = 100_000_000_000_000
+  for top_cents in [5, 10_000, largest] {
+    for top_shares in [3, 1_000, 100_000_000] {
+      bidders = List.filled_by(1 + rng.below(12), _ => any_bidder(edit rng, top_cents, top_shares))
+      tiers = bidders.flat_map(each => each.tiers)
+      prices = tiers.flat_map(((cents, _)) => [max(cents - 1, 1), cents, cents + 1])
+
+      // A budget that buys everything would never cut anyone back.
+      cost_of_all = i128(tiers.sum(tier => tier.1)) * top_cents
+      budget = 1 + rng.below(Int(min(cost_of_all, largest)))
+      expect outcome(bidders, budget) == model.auction(bidders, budget, prices)
+    }
+  }
 }

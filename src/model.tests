@@ -5,7 +5,7 @@ pub data Seller { position: Int, shares: Int, minimum: Int }
 
 fn all_minimums_are_met(sellers: [Seller], limit: Int) -> Bool {
   total = sellers.sum(seller => seller.shares)
-  sellers.all(seller => min(seller.shares, seller.shares * limit / total) >= seller.minimum)
+  sellers.all(seller => i128(seller.shares) * min(limit, total) / total >= seller.minimum)
 }
 
 // The position of the seller whose minimum is the largest part of their shares. Of two that tie,
@@ -39,8 +39,11 @@ pub fn sales(offered: [(Int, Int)], limit: Int) -> List<Int> {
   total = staying.sum(seller => seller.shares)
   bought = min(total, limit)
   var sold = List.filled(offered.size, 0)
-  for seller in staying { sold[seller.position] = seller.shares * bought / total }
-  staying.sort_by(seller => (-(seller.shares * bought % total), seller.position))
+  for seller in staying {
+    sold[seller.position] = Int(i128(seller.shares) * bought / total)
+  }
+
+  staying.sort_by(seller => (-Int(i128(seller.shares) * bought % total), seller.position))
   for seller in staying.first_items(bought - sold.sum()) { sold[seller.position] += 1 }
   sold
 }
@@ -48,11 +51,11 @@ pub fn sales(offered: [(Int, Int)], limit: Int) -> List<Int> {
 // Each tier is an asking price in cents, and a number of shares.
 pub data Bidder { tiers: List<(Int, Int)>, minimum: Int, available: Int }
 
-// Tries every price up to `highest_cents`. Returns the first that buys the most shares, and what
-// each bidder sells at it.
-pub fn auction(bidders: [Bidder], budget_cents: Int, highest_cents: Int) -> (Int, List<Int>)? {
+// Tries each of the prices, which are in cents. Returns the lowest that buys the most shares, and
+// what each bidder sells at it.
+pub fn auction(bidders: [Bidder], budget_cents: Int, prices: [Int]) -> (Int, List<Int>)? {
   var best: (Int, List<Int>)? = none, most = 0
-  for cents in 1..=highest_cents {
+  for cents in prices.sorted() {
     offered = bidders.map(bidder => {
       willing = bidder.tiers.filter(tier => tier.0 <= cents).sum(tier => tier.1)
       (min(willing, bidder.available), bidder.minimum)
