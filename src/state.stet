@@ -39,7 +39,15 @@ pub type Status = open | canceled | closed(Purchase?)
 pub data Buyback { terms: Terms, status: Status = :open }
 
 // Whether it still takes offers. It stops at its closing time, even if it hasn't been settled yet.
-pub fn Buyback.is_open(self, now: Moment) -> Bool { @status is :open and now < @terms.closes_at }
+pub fn Buyback.is_open(self, now: Moment) -> Bool {
+  // The rules and the routes both call this, so they'd share a mistake in it.
+  claim if now >= @terms.closes_at or @status is not :open { not result }
+
+  @status is :open and now < @terms.closes_at
+}
+
+// Whether it's waiting to be settled.
+pub fn Buyback.is_due(self, now: Moment) -> Bool { @status is :open and now >= @terms.closes_at }
 
 pub fn Buyback.purchase(self) -> Purchase? {
   if @status is :closed(purchase) { purchase } else { none }
@@ -73,6 +81,22 @@ pub State is store.Tables
 
 pub const database = saved_state.Database<State>.new()
 
+// These two open a sealed row. The claim in main.stet lets only the closing and the rules call
+// them.
+pub fn State.offer_at(self, entry: Entry) -> SealedOffer? {
+  stored = try @offers.get(entry)
+  stored.read(private_rows.read_as(entry.1))
+}
+
+pub fn State.statement_at(self, entry: Entry) -> Statement? {
+  stored = try @statements.get(entry)
+  stored.read(private_rows.read_as(entry.1))
+}
+
+fn State.shares_sold(self, entries: [Entry]) -> Int {
+  entries.sum(entry => @statement_at(entry)?.shares() else 0)
+}
+
 pub State is saved_state.Stored {
   keeps_members = true
 
@@ -82,12 +106,13 @@ pub State is saved_state.Stored {
 
     is_finance = tx.role >= finance_role
     closing = closed_between(before, after)
-    tx.guard_rule(
+    kept_employees = tx.keeps_rule(
       "only finance or a sale changes an employee",
       employees.all_changes(before.employees, (seller, _, _) => {
         if closing is some(id) { statements.has((id, seller)) } else { is_finance }
       }),
     )
+    proved require kept_employees
 
     tx.guard_rule(
       "there are at most 2,000 employees",
@@ -95,15 +120,16 @@ pub State is saved_state.Stored {
       message: "There can be at most 2,000 employees.",
     )
 
-    tx.guard_rule(
+    kept_buybacks = tx.keeps_rule(
       "a buyback keeps its terms, and ends once",
       buybacks.all_changes(
         before.buybacks,
         (_, was, is_now) => is_next_step(was, is_now, is_finance, tx.now),
       ),
     )
+    proved require kept_buybacks
 
-    tx.guard_rule(
+    kept_offers = tx.keeps_rule(
       "only its owner changes an offer, and only before closing",
       offers.all_changes(before.offers, ((id, seller), _, row) => {
         seller == tx.user_id
@@ -112,13 +138,15 @@ pub State is saved_state.Stored {
           and buyback.is_open(tx.now)
       }),
     )
+    proved require kept_offers
 
-    tx.guard_rule(
+    kept_statements = tx.keeps_rule(
       "a statement is written at closing, and never changes",
       statements.all_changes(before.statements, ((id, seller), was, row) => {
         closing == some(id) and was is none and row?.owner == some(seller)
       }),
     )
+    proved require kept_statements
 
     id = closing else {
       sales_kept = employees.all_changes(before.employees, (_, was, employee) => {
@@ -130,30 +158,35 @@ pub State is saved_state.Stored {
 
     buyback = buybacks.get(id) else panic("it has just closed")
     (terms, purchase) = (buyback.terms, buyback.purchase())
-    var total = 0
-    for row in offers.all().under(id) {
-      (_, seller) = row.key()
-      reader = private_rows.read_as(seller)
-      sealed = row.value().read(reader) else panic("an offer is its seller's")
-      statement = statements.get((id, seller))?.read(reader)
-        else return tx.guard_rule("each offer gets a statement", false)
-      total += statement.shares()
-      tx.guard_rule(
-        "a sale is one that its seller offered",
-        audit.was_offered(sealed.offer, statement.shares(), purchase?.price),
-      )
+    entries = offers.keys_in(:under(id))
+    tx.guard_rule(
+      "each offer gets a statement",
+      entries.all(entry => statements.has(entry) and not before.statements.has(entry)),
+    )
 
-      tx.guard_rule(
-        "a statement lists the vested shares that were sold",
-        before.employees.get(seller) is some(was)
-          and employees.get(seller) is some(employee)
-          and audit.lots_match(was.grants, employee.grants, statement.lots, terms.vested_by),
-      )
-    }
+    tx.guard_rule(
+      "a sale is one that its seller offered",
+      statements.all_changes(before.statements, (entry, _, _) => {
+        after.offer_at(entry) is some(sealed)
+          and after.statement_at(entry) is some(statement)
+          and audit.was_offered(sealed.offer, statement.shares(), purchase?.price)
+      }),
+    )
+
+    tx.guard_rule(
+      "a statement lists the vested shares that were sold",
+      statements.all_changes(before.statements, (entry, _, _) => {
+        before.employees.get(entry.1) is some(was)
+          and employees.get(entry.1) is some(employee)
+          and after.statement_at(entry) is some(statement)
+          and audit.lots_match(was.grants, employee.grants, statement.lots, terms.vested_by)
+      }),
+    )
 
     tx.guard_rule(
       "the statements add up to the purchase",
-      total == (purchase?.shares else 0) and statements.count_under(id) == offers.count_under(id),
+      after.shares_sold(entries) == (purchase?.shares else 0)
+        and statements.count_under(id) == offers.count_under(id),
     )
 
     tx.guard_rule(
