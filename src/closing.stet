@@ -1,11 +1,14 @@
 // Settles a buyback when its closing time comes, or as soon after as the server is running.
+import time { Date }
 import server/http
 import server/jobs
 import server/private_rows { Private }
 import server/saved_state { Tx }
 import server/store
+import ./amounts { PositiveMoney }
+import ./auction
 import ./settlement { Seller, Statement }
-import ./state { SealedOffer, database, Employee, Entry, Purchase, State }
+import ./state { SealedOffer, database, Employee, Entry, Purchase, sold_at, State, Terms, unseal }
 
 pub fn add_job(edit router: http.Router<Text>) {
   router.background(
@@ -15,22 +18,103 @@ pub fn add_job(edit router: http.Router<Text>) {
 
 // This is one change, so a crash leaves the buyback either untouched or wholly settled.
 pub fn close(edit state: State, edit tx: Tx, id: Str) {
+  spec before = old state
+
+  // Each of the buyback's offers is settled, and nobody else's statement or grants are touched.
+  claim state.buybacks.row(id) is some(closed) and every entry: Entry {
+    if entry.0 == id and before.offers.has(entry) {
+      is_settled(entry, before, state, closed.purchase()?.price, closed.terms.vested_by)
+    } else {
+      identical(state.statements.row(entry), before.statements.row(entry))
+    }
+  }
+
+  claim every seller: Text {
+    state.statements.has((id, seller))
+      or identical(state.employees.row(seller), before.employees.row(seller))
+  }
+
+  // The statements add up to the purchase.
+  claim state.buybacks.row(id)?.status is some(:closed(purchase))
+    and state.offers.keys_in(:under(id)).sum(entry => sold_at(state.statements, entry))
+      == (purchase?.shares else 0)
+
   var buyback = state.buybacks.get(id) else panic("a buyback that's due exists")
   if not buyback.is_due(tx.now) { panic("only a buyback that's due is closed") }
 
   entries = entries_in_order(state, id)
-  var sellers = entries.map(entry => seller_of(state, entry))
-  settled = settlement.settle(edit sellers, buyback.terms.budget, buyback.terms.vested_by)
+  buyback.status = :closed(buy(edit state, entries, buyback.terms))
+  state.buybacks.put(id, buyback)
+
+  // `buy` added up the same statements in another order.
+  proof permutation_sum(
+    entries,
+    state.offers.keys_in(:under(id)),
+    entry => sold_at(state.statements, entry),
+  )
+}
+
+// Settles these offers, and saves their sellers' statements and grants.
+fn buy(edit state: State, entries: [Entry], terms: Terms) -> Purchase? {
+  proved require entries.all_distinct(entry => entry.1)
+  spec before = old state
+  claim every entry in entries {
+    is_settled(entry, before, state, result?.price, terms.vested_by)
+  }
+
+  claim every other: Entry {
+    entries.has(other) or identical(state.statements.row(other), before.statements.row(other))
+  }
+
+  claim every other: Text {
+    entries.any(entry => entry.1 == other)
+      or identical(state.employees.row(other), before.employees.row(other))
+  }
+
+  claim entries.sum(entry => sold_at(state.statements, entry)) == (result?.shares else 0)
+  claim if result is some(made) { made.shares * made.price.units <= terms.budget.units }
+
+  // The saved statements are a fair cutback at the best price.
+  spec bids = sellers_of(before, entries).map(seller => seller.bid(terms.vested_by))
+  claim auction.is_best(result?.price, result?.shares else 0, bids, terms.budget)
+  claim if result is some(made) {
+    sold = entries.map(entry => sold_at(state.statements, entry))
+    auction.is_fair(sold, bids, terms.budget, made.price)
+  }
+
+  var sellers = sellers_of(state, entries)
+  settled = settlement.settle(edit sellers, terms.budget, terms.vested_by)
   save_statements(edit state.statements, entries, settled.statements)
   save_grants(edit state.employees, entries, sellers)
 
+  prove entries.map(entry => sold_at(state.statements, entry))
+    == settled.statements.map(statement => settlement.total(statement.lots))
   shares = settled.statements.sum(statement => statement.shares())
-  buyback.status = :closed(settled.price.map(price => Purchase { price, shares }))
-  state.buybacks.put(id, buyback)
+  prove shares == settled.statements.sum(statement => settlement.total(statement.lots))
+  prove shares == settled.statements.map(statement => settlement.total(statement.lots)).sum()
+  settled.price.map(price => Purchase { price, shares })
 }
 
-fn unseal(state: State, entry: Entry) -> SealedOffer {
-  state.offer_at(entry) else panic("an offer is its seller's")
+// Whether the offer's seller has a statement that the offer allows, and that accounts for what came
+// off their own grants.
+spec fn is_settled(
+  entry: Entry,
+  before: State,
+  after: State,
+  price: PositiveMoney?,
+  day: Date,
+) -> Bool {
+  unseal(before.offers, entry) is some(sealed)
+    and not before.statements.has(entry)
+    and unseal(after.statements, entry) is some(statement)
+    and before.employees.row(entry.1) is some(was)
+    and after.employees.row(entry.1) is some(employee)
+    and settlement.accounts_for(statement.lots, was.grants, employee.grants, day)
+    and settlement.is_agreed(sealed.offer, statement.lots, price)
+}
+
+fn offer_at(state: State, entry: Entry) -> SealedOffer {
+  unseal(state.offers, entry) else panic("an offer is its seller's")
 }
 
 // The keys of the buyback's offers, starting with the one that was saved first.
@@ -40,16 +124,25 @@ fn entries_in_order(state: State, id: Str) -> List<Entry> {
   }
 
   claim result.all_distinct(entry => entry.1)
+  claim is_permutation(result, state.offers.keys_in(:under(id)))
 
   var entries = state.offers.keys_in(:under(id))
   prove entries.all_distinct(entry => entry.1)
-  entries.sort_by(entry => unseal(state, entry).saved_at)
+  entries.sort_by(entry => offer_at(state, entry).saved_at)
   entries
 }
 
-fn seller_of(state: State, entry: Entry) -> Seller {
-  employee = state.employees.get(entry.1) else panic("only employees make offers")
-  Seller { offer: unseal(state, entry).offer, grants: employee.grants }
+fn sellers_of(state: State, entries: [Entry]) -> List<Seller> {
+  claim result.size == entries.size
+  claim every i, entry in entries {
+    unseal(state.offers, entry)?.offer == some(result[i].offer)
+      and state.employees.row(entry.1)?.grants == some(result[i].grants)
+  }
+
+  entries.map(entry => {
+    employee = state.employees.get(entry.1) else panic("only employees make offers")
+    Seller { offer: offer_at(state, entry).offer, grants: employee.grants }
+  })
 }
 
 fn save_statements(
@@ -59,7 +152,10 @@ fn save_statements(
 ) {
   require statements.size == entries.size
   claim every entry in entries { (old saved).row(entry) is none }
-  claim every i, entry in entries { saved.row(entry) == some(Private(entry.1, statements[i])) }
+  claim every i, entry in entries {
+    saved.row(entry)?.owner == some(entry.1) and unseal(saved, entry) == some(statements[i])
+  }
+
   claim every other: Entry {
     entries.has(other) or identical(saved.row(other), (old saved).row(other))
   }
@@ -69,6 +165,12 @@ fn save_statements(
 
 fn save_grants(edit employees: store.Table<Text, Employee>, entries: [Entry], sellers: [Seller]) {
   require sellers.size == entries.size
+  proved require entries.all_distinct(entry => entry.1)
+  claim every id: Text { employees.has(id) == (old employees).has(id) }
+  claim every i, entry in entries {
+    if employees.row(entry.1) is some(employee) { employee.grants == sellers[i].grants }
+  }
+
   claim every other: Text {
     entries.any(entry => entry.1 == other)
       or identical(employees.row(other), (old employees).row(other))

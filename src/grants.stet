@@ -32,6 +32,7 @@ pub data Lot { grant: GrantName, shares: PositiveShares }
 
 // Whether the grants changed by just these lots, all of which had vested by `day`.
 pub spec fn is_sale(before: [Grant], after: [Grant], lots: [Lot], day: Date) -> Bool {
+  opaque
   after.size == before.size
     and (every i, was in before { sold_only_vested(was, after[i], day) })
     and lists_losses(lots, before, after)
@@ -59,6 +60,7 @@ pub spec fn lists_losses(lots: [Lot], before: [Grant], after: [Grant]) -> Bool {
 
 // Whether each grant that lost shares comes after only grants that have none left to sell.
 pub spec fn sold_in_order(before: [Grant], after: [Grant], day: Date) -> Bool {
+  opaque
   after.size == before.size and every j, was in before {
     if after[j].sold != was.sold {
       every i in 0..j { after[i].sold >= before[i].schedule.vested_on(day) }

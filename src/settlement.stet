@@ -7,7 +7,7 @@ import ./offer { Offer }
 
 pub data Seller { offer: Offer, grants: List<Grant> } where grants.size <= max_grants
 
-fn Seller.bid(self, day: Date) -> Bid {
+pub fn Seller.bid(self, day: Date) -> Bid {
   claim result.offer == @offer
   claim result.available == @grants.sum(grant => max(grant.schedule.vested_on(day) - grant.sold, 0))
   claim never panics
@@ -26,17 +26,26 @@ pub type Outcome =
 
 pub data Statement { outcome: Outcome, lots: List<Lot> = [] }
 
-pub fn Statement.shares(self) -> Int { @lots.sum(lot => lot.shares) }
+pub fn Statement.shares(self) -> Int {
+  claim result == total(@lots)
+
+  @lots.sum(lot => lot.shares)
+}
 
 // The statements are in the order of the sellers. There's no price if nothing was bought.
 pub data Settlement { price: PositiveMoney?, statements: List<Statement> }
 
-spec fn total(lots: [Lot]) -> Int { lots.sum(lot => lot.shares) }
+pub spec fn total(lots: [Lot]) -> Int { lots.sum(lot => lot.shares) }
+
+// Whether the offer allows these lots to be sold. Without a price, none can be.
+pub spec fn is_agreed(offer: Offer, lots: [Lot], price: PositiveMoney?) -> Bool {
+  opaque
+  if price is some(paid) { offer.allows(total(lots), paid) } else { lots.is_empty() }
+}
 
 // Whether the lots say just what came off each grant, and those were its seller's oldest vested
 // shares.
 pub spec fn accounts_for(lots: [Lot], before: [Grant], after: [Grant], day: Date) -> Bool {
-  opaque
   grants.is_sale(before, after, lots, day)
     and grants.sold_in_order(before, after, day)
     and after.sum(grant => grant.sold) == before.sum(grant => grant.sold) + total(lots)
@@ -48,9 +57,10 @@ pub fn settle(edit sellers: List<Seller>, budget: PositiveMoney, day: Date) -> S
   claim sellers.size == before.size and result.statements.size == before.size
   claim if result.price is some(price) {
     result.statements.sum(statement => total(statement.lots)) * price.units <= budget.units
-      and every i, was in before { was.offer.allows(total(result.statements[i].lots), price) }
-  } else {
-    every statement in result.statements { statement.lots.is_empty() }
+  }
+
+  claim every i, was in before {
+    is_agreed(was.offer, result.statements[i].lots, result.price)
   }
 
   claim every i, was in before {

@@ -30,8 +30,8 @@ pub fn Terms.may_pay(self, price: PositiveMoney) -> Bool { price <= (@max_price 
 
 pub data Purchase { price: PositiveMoney, shares: Size }
 
-fn Terms.allow(self, purchase: Purchase) -> Bool {
-  @may_pay(purchase.price) and i128(purchase.shares) * purchase.price.units <= @budget.units
+fn Terms.can_afford(self, purchase: Purchase) -> Bool {
+  i128(purchase.shares) * purchase.price.units <= @budget.units
 }
 
 // A closed buyback has no purchase if no share could be bought.
@@ -81,20 +81,20 @@ pub State is store.Tables
 
 pub const database = saved_state.Database<State>.new()
 
-// These two open a sealed row. The claim in main.stet lets only the closing and the rules call
-// them.
-pub fn State.offer_at(self, entry: Entry) -> SealedOffer? {
-  stored = try @offers.get(entry)
+// Opens an offer or a statement. The claim in main.stet lets only the closing and the rules do so.
+pub fn unseal<T: Copy + Owned>(rows: store.Table<Entry, Private<T>>, entry: Entry) -> T? {
+  stored = try rows.get(entry)
   stored.read(private_rows.read_as(entry.1))
 }
 
-pub fn State.statement_at(self, entry: Entry) -> Statement? {
-  stored = try @statements.get(entry)
-  stored.read(private_rows.read_as(entry.1))
+pub spec fn sold_at(statements: store.Table<Entry, Private<Statement>>, entry: Entry) -> Int {
+  if unseal(statements, entry) is some(statement) { settlement.total(statement.lots) } else { 0 }
 }
 
-fn State.shares_sold(self, entries: [Entry]) -> Int {
-  entries.sum(entry => @statement_at(entry)?.shares() else 0)
+fn shares_sold(statements: store.Table<Entry, Private<Statement>>, entries: [Entry]) -> Int {
+  claim result == entries.sum(entry => sold_at(statements, entry))
+
+  entries.sum(entry => unseal(statements, entry)?.shares() else 0)
 }
 
 pub State is saved_state.Stored {
@@ -159,39 +159,48 @@ pub State is saved_state.Stored {
     buyback = buybacks.get(id) else panic("it has just closed")
     (terms, purchase) = (buyback.terms, buyback.purchase())
     entries = offers.keys_in(:under(id))
-    tx.guard_rule(
+    kept_complete = tx.keeps_rule(
       "each offer gets a statement",
       entries.all(entry => statements.has(entry) and not before.statements.has(entry)),
     )
+    proved require kept_complete
 
-    tx.guard_rule(
+    kept_offered = tx.keeps_rule(
       "a sale is one that its seller offered",
       statements.all_changes(before.statements, (entry, _, _) => {
-        after.offer_at(entry) is some(sealed)
-          and after.statement_at(entry) is some(statement)
-          and audit.was_offered(sealed.offer, statement.shares(), purchase?.price)
+        unseal(offers, entry) is some(sealed)
+          and unseal(statements, entry) is some(statement)
+          and audit.was_offered(sealed.offer, statement.lots, purchase?.price)
       }),
     )
+    proved require kept_offered
 
-    tx.guard_rule(
+    kept_lots = tx.keeps_rule(
       "a statement lists the vested shares that were sold",
       statements.all_changes(before.statements, (entry, _, _) => {
         before.employees.get(entry.1) is some(was)
           and employees.get(entry.1) is some(employee)
-          and after.statement_at(entry) is some(statement)
+          and unseal(statements, entry) is some(statement)
           and audit.lots_match(was.grants, employee.grants, statement.lots, terms.vested_by)
       }),
     )
+    proved require kept_lots
 
-    tx.guard_rule(
+    kept_total = tx.keeps_rule(
       "the statements add up to the purchase",
-      after.shares_sold(entries) == (purchase?.shares else 0)
-        and statements.count_under(id) == offers.count_under(id),
+      shares_sold(statements, entries) == (purchase?.shares else 0),
     )
+    proved require kept_total
+
+    kept_budget = tx.keeps_rule(
+      "a purchase is within the budget",
+      if purchase is some(made) { terms.can_afford(made) } else { true },
+    )
+    proved require kept_budget
 
     tx.guard_rule(
-      "a purchase is within its terms",
-      if purchase is some(made) { terms.allow(made) } else { true },
+      "the price is at most max_price",
+      if purchase is some(made) { terms.may_pay(made.price) } else { true },
     )
   }
 }

@@ -156,8 +156,8 @@ test "a sale is within its offer, its grants and the buyback's terms" {
   expect refusal_of_sale(11, 7.99, _ => {}) == "a sale is one that its seller offered"
   expect refusal_of_sale(3, 5, _ => {}) == "a sale is one that its seller offered"
   expect refusal_of_sale(16, 8, _ => {}) == "a statement lists the vested shares that were sold"
-  expect refusal_of_sale(13, 8, _ => {}) == "a purchase is within its terms"
-  expect refusal_of_sale(4, 9.01, _ => {}) == "a purchase is within its terms"
+  expect refusal_of_sale(13, 8, _ => {}) == "a purchase is within the budget"
+  expect refusal_of_sale(4, 9.01, _ => {}) == "the price is at most max_price"
 }
 
 test "the statements agree with the offers, the grants and the purchase" {
@@ -174,6 +174,17 @@ test "the statements agree with the offers, the grants and the purchase" {
     closing_time(),
     state => set_status(edit state, :closed(none)),
   ) == "each offer gets a statement"
+}
+
+test "a closing writes no statement for someone who made no offer, or for the wrong grant" {
+  empty = Private("bo", Statement { outcome: :nothing_bought })
+  expect refusal_of_sale(10, 5, state => state.statements.put(("b", "bo"), empty))
+    == "a sale is one that its seller offered"
+
+  misnamed =
+    Private("ann", Statement { outcome: :filled, lots: [Lot { grant: "bonus", shares: 10 }] })
+  expect refusal_of_sale(10, 5, state => state.statements.put(("b", "ann"), misnamed))
+    == "a statement lists the vested shares that were sold"
 }
 
 test "only a closing changes what has been sold" {
