@@ -51,11 +51,22 @@ proof fn losses_have_one_list(a: [Lot], b: [Lot], before: [Grant], after: [Grant
 
 // Whether an edit by finance leaves every past sale on record, and adds none.
 pub fn keeps_sales(before: [Grant], after: [Grant]) -> Bool {
-  sold_before = before.filter(grant => grant.sold > 0)
-  sold_after = after.filter(grant => grant.sold > 0)
-  sold_before.size == sold_after.size and sold_before.all(was => {
-    sold_after.any(
-      grant => grant.name == was.name and grant.sold == was.sold and was.may_follow(grant.schedule)
+  claim result == grants.keeps_sales(before, after)
+
+  before.count(grant => grant.sold > 0) == after.count(grant => grant.sold > 0)
+    and before.all(
+      was => was.sold == 0 or after.any(grant => {
+        grant.name == was.name and grant.sold == was.sold and was.may_follow(grant.schedule)
+      })
     )
-  })
+}
+
+pub fn are_in_order(held: [Grant]) -> Bool {
+  claim result == grants.are_in_order(held)
+
+  every j in 0..held.size {
+    every i in 0..j {
+      held[i].schedule.starts_on <= held[j].schedule.starts_on and held[i].name != held[j].name
+    }
+  }
 }

@@ -7,6 +7,7 @@ import server/saved_state { Tx }
 import server/store
 import ./amounts { PositiveMoney }
 import ./auction
+import ./grants
 import ./settlement { Seller, Statement }
 import ./state { SealedOffer, database, Employee, Entry, Purchase, sold_at, State, Terms, unseal }
 
@@ -69,6 +70,15 @@ fn buy(edit state: State, entries: [Entry], terms: Terms) -> Purchase? {
   claim every other: Text {
     entries.any(entry => entry.1 == other)
       or identical(state.employees.row(other), before.employees.row(other))
+  }
+
+  claim every id: Text {
+    if before.employees.row(id) is some(was) {
+      state.employees.row(id) is some(employee)
+        and grants.are_in_order(employee.grants) == grants.are_in_order(was.grants)
+    } else {
+      not state.employees.has(id)
+    }
   }
 
   claim entries.sum(entry => sold_at(state.statements, entry)) == (result?.shares else 0)

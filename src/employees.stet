@@ -93,16 +93,14 @@ fn put_grant(
 ) -> Response {
   database.write(request, caller, (state, tx) => {
     var employee = error.found(state.employees.get(id))
-    if employee.grants.find_where(grant => grant.name == name) is some(at) {
-      if not employee.grants[at].may_follow(schedule) { fail already_sold() }
-      employee.grants[at].schedule = schedule
-    } else if employee.grants.size < max_grants {
-      employee.grants.push(Grant { name, schedule })
-    } else {
-      fail error.conflict("An employee can have at most 50 grants.", code: "too_many_grants")
+    grants.put(edit employee.grants, name, schedule) catch refusal {
+      fail match refusal {
+        :already_sold => already_sold()
+        :too_many_grants =>
+          error.conflict("An employee can have at most 50 grants.", code: "too_many_grants")
+      }
     }
 
-    employee.grants.sort_by(grant => (grant.schedule.starts_on, grant.name[..]))
     state.employees.put(id, employee)
     http.json_of(200, view(id, employee, time.date(tx.now)))
   })

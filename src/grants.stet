@@ -27,6 +27,55 @@ pub fn Grant.may_follow(self, schedule: Schedule) -> Bool {
       and @sold <= schedule.final_shares())
 }
 
+// Whether the oldest grant comes first, so that it's sold first, and a name picks out just one.
+pub spec fn are_in_order(grants: [Grant]) -> Bool {
+  opaque
+  grants.all_distinct(grant => grant.name)
+    and grants.sorted((a, b) => a.schedule.starts_on < b.schedule.starts_on)
+}
+
+// Whether every past sale is still on record, under the same schedule but for `stops_on`, and no
+// other sale is.
+pub spec fn keeps_sales(before: [Grant], after: [Grant]) -> Bool {
+  opaque
+  before.count(grant => grant.sold > 0) == after.count(grant => grant.sold > 0)
+    and every was in before {
+      was.sold == 0 or any grant in after { has_same_sale(was, grant) }
+    }
+}
+
+spec fn has_same_sale(was: Grant, grant: Grant) -> Bool {
+  grant.name == was.name
+    and grant.sold == was.sold
+    and grant.schedule == Schedule { ..was.schedule, stops_on: grant.schedule.stops_on }
+}
+
+pub type Refusal = already_sold | too_many_grants
+
+// Adds a grant, or replaces its schedule.
+pub fn put(edit grants: List<Grant>, name: GrantName, schedule: Schedule) {
+  spec before = old grants
+  claim if succeeds {
+    any grant in grants { grant.name == name and grant.schedule == schedule }
+  }
+
+  claim keeps_sales(before, grants)
+  claim if are_in_order(before) { are_in_order(grants) }
+
+  if grants.find_where(grant => grant.name == name) is some(at) {
+    if not grants[at].may_follow(schedule) { fail Refusal.already_sold }
+    grants[at].schedule = schedule
+  } else if grants.size < max_grants {
+    grants.push(Grant { name, schedule })
+  } else {
+    fail Refusal.too_many_grants
+  }
+
+  prove every i, was in before { was.sold == 0 or has_same_sale(was, grants[i]) }
+  prove if are_in_order(before) { grants.all_distinct(grant => grant.name) }
+  grants.sort_by(grant => (grant.schedule.starts_on, grant.name[..]))
+}
+
 // The part of a sale that came from one grant.
 pub data Lot { grant: GrantName, shares: PositiveShares }
 
@@ -66,6 +115,11 @@ pub spec fn sold_in_order(before: [Grant], after: [Grant], day: Date) -> Bool {
       every i in 0..j { after[i].sold >= before[i].schedule.vested_on(day) }
     }
   }
+}
+
+pub proof fn sale_keeps_order(before: [Grant], after: [Grant], lots: [Lot], day: Date) {
+  about is_sale
+  claim if is_sale(before, after, lots, day) { are_in_order(after) == are_in_order(before) }
 }
 
 // Marks `shares` as sold, using up each grant's available shares before it touches the next.

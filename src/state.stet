@@ -120,6 +120,14 @@ pub State is saved_state.Stored {
       message: "There can be at most 2,000 employees.",
     )
 
+    kept_order = tx.keeps_rule(
+      "grants are kept oldest first, and no two have the same name",
+      employees.all_changes(before.employees, (_, was, employee) => {
+        audit.are_in_order(employee?.grants else []) or not audit.are_in_order(was?.grants else [])
+      }),
+    )
+    proved require kept_order
+
     kept_buybacks = tx.keeps_rule(
       "a buyback keeps its terms, and ends once",
       buybacks.all_changes(
@@ -153,7 +161,9 @@ pub State is saved_state.Stored {
         audit.keeps_sales(was?.grants else [], employee?.grants else [])
       })
 
-      return tx.guard_rule("only a closing changes what has been sold", sales_kept)
+      kept_sales = tx.keeps_rule("only a closing changes what has been sold", sales_kept)
+      proved require kept_sales
+      return
     }
 
     buyback = buybacks.get(id) else panic("it has just closed")

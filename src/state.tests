@@ -199,3 +199,13 @@ test "only a closing changes what has been sold" {
     _ = state.employees.update("ann", employee => employee.grants[0].schedule.months = 1_000)
   }) == rule
 }
+
+test "grants are kept oldest first, and no two have the same name" {
+  rule = "grants are kept oldest first, and no two have the same name"
+  (name, year, expected) = each(("bonus", 1969, ""), ("bonus", 1968, rule), ("hire", 1970, rule))
+  starts_on = Date.of(year, 1, 1) else panic("that's a date")
+  added = Grant { name, schedule: Schedule { shares: 1, starts_on, months: 0 } }
+  expect refusal(ready_to_close(), "finance", state => {
+    _ = state.employees.update("ann", employee => employee.grants.push(added))
+  }) == expected
+}
