@@ -2,6 +2,9 @@
 
 pub const max_shares = 1_000_000_000
 
+// This is far above the quota of employees. It keeps a total of their shares within an Int.
+pub const max_sellers = 1_000_000_000
+
 pub type Shares = Int where 0 <= it <= max_shares
 pub type PositiveShares = Int where 1 <= it <= max_shares
 

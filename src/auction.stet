@@ -1,7 +1,7 @@
 // Finds the one price, and how many shares each seller sells at it.
 part best_price
 
-import ./amounts { Money, PositiveMoney }
+import ./amounts { max_sellers, Money, PositiveMoney }
 import ./cutback { Lineup, Supply }
 import ./offer { Offer }
 

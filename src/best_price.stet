@@ -48,6 +48,7 @@ fn sorted_asks(bids: [Bid]) -> List<Ask> {
 // Calling `cutback.allocate` at each price would sort every offer each time. So this walks up the
 // prices, and moves only the offers that grow at each.
 fn best_price(bids: [Bid], budget: PositiveMoney) -> PositiveMoney? {
+  require bids.size <= max_sellers
   claim if result is some(price) {
     is_best(price, bought_at(price, bids, budget), bids, budget)
   } else {

@@ -40,6 +40,13 @@ pub fn close(edit state: State, edit tx: Tx, id: Str) {
     and state.offers.keys_in(:under(id)).sum(entry => sold_at(state.statements, entry))
       == (purchase?.shares else 0)
 
+  claim if before.is_valid() { state.is_valid() }
+  claim if before.is_valid()
+      and state.buybacks.row(id) is some(closed)
+      and closed.purchase() is some(made) {
+    closed.terms.may_pay(made.price)
+  }
+
   var buyback = state.buybacks.get(id) else panic("a buyback that's due exists")
   if not buyback.is_due(tx.now) { panic("only a buyback that's due is closed") }
 
@@ -83,6 +90,11 @@ fn buy(edit state: State, entries: [Entry], terms: Terms) -> Purchase? {
 
   claim entries.sum(entry => sold_at(state.statements, entry)) == (result?.shares else 0)
   claim if result is some(made) { made.shares * made.price.units <= terms.budget.units }
+  claim if result is some(made) {
+    any entry in entries {
+      unseal(before.offers, entry) is some(sealed) and sealed.offer.asks(made.price)
+    }
+  }
 
   // The saved statements are a fair cutback at the best price.
   spec bids = sellers_of(before, entries).map(seller => seller.bid(terms.vested_by))

@@ -2,7 +2,7 @@
 part lineup, ranking
 
 import decimal
-import ./amounts { max_shares, Shares }
+import ./amounts { max_sellers, max_shares, Shares }
 
 // What one seller offers at that price. A `minimum` of 0 means that any sale will do.
 pub data Supply { shares: Shares, minimum: Shares }
@@ -45,13 +45,26 @@ proof fn laxer_survives(lax: Supply, strict: Supply, total: Int, limit: Int) {
   strictness_is_exact(lax, strict)
 }
 
+// The sellers of the sellable offers. Of two that are as strict, the earlier comes first.
+fn laxest_first(supplies: [Supply]) -> List<Int> {
+  require supplies.size <= max_sellers
+  claim result == ranking(supplies)
+  claim never panics
+
+  var order = List.filled_by(supplies.size, i => i).filter(i => supplies[i].is_sellable())
+  order.sort_by_int(i => supplies[i].strictness())
+  proof ranking_is_unique(order, supplies)
+  order
+}
+
 // Returns the shares that each seller still has on offer once those whose minimums fail are
 // dropped.
 //
 // Dropping the strictest offer until the rest survive, and then trying each dropped one again in
 // reverse, comes to the same as this one pass from the laxest to the strictest.
 fn shares_kept(supplies: [Supply], limit: Int) -> List<Int> {
-  require limit >= 0
+  require limit >= 0, supplies.size <= max_sellers
+  claim never panics
   claim result.size == supplies.size
   claim result.sum() == total_kept(ranking(supplies), supplies, limit)
   claim every i, supply in supplies {
@@ -69,10 +82,7 @@ fn shares_kept(supplies: [Supply], limit: Int) -> List<Int> {
     }
   }
 
-  var order = List.filled_by(supplies.size, i => i).filter(i => supplies[i].is_sellable())
-  order.sort_by_int(i => supplies[i].strictness())
-  proof ranking_is_unique(order, supplies)
-
+  order = laxest_first(supplies)
   var kept = List.filled(supplies.size, 0), total = 0
   for done, seller in order {
     invariant kept.size == supplies.size and total == kept.sum() and total >= 0
@@ -138,7 +148,8 @@ pub spec fn is_fair(sold: [Int], supplies: [Supply], limit: Int) -> Bool {
 // Returns how many shares each seller sells. Shares that are left by rounding down go to the
 // largest remainders. Here and in dropping, a tie favors the seller who is listed first.
 pub fn allocate(supplies: [Supply], limit: Int) -> List<Int> {
-  require limit >= 0
+  require limit >= 0, supplies.size <= max_sellers
+  claim never panics
   claim result.size == supplies.size
   claim result.sum() == shares_bought(supplies, limit) and result.sum() <= limit
   claim every i, supply in supplies { 0 <= result[i] <= supply.shares }
@@ -151,6 +162,7 @@ pub fn allocate(supplies: [Supply], limit: Int) -> List<Int> {
   }
 
   kept = shares_kept(supplies, limit)
+  prove every shares in kept { 0 <= shares <= max_shares }
   if kept.sum() <= limit {
     prove still_offered(kept, supplies) == kept
     return kept

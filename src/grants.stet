@@ -16,6 +16,9 @@ pub data Grant { name: GrantName, schedule: Schedule, sold: Shares = 0 }
 pub fn Grant.available_on(self, day: Date) -> Shares { max(@schedule.vested_on(day) - @sold, 0) }
 
 pub fn available_on(grants: [Grant], day: Date) -> Size {
+  require grants.size <= max_grants
+  claim never panics
+
   grants.sum(grant => grant.available_on(day))
 }
 
@@ -124,7 +127,7 @@ pub proof fn sale_keeps_order(before: [Grant], after: [Grant], lots: [Lot], day:
 
 // Marks `shares` as sold, using up each grant's available shares before it touches the next.
 pub fn sell(edit grants: List<Grant>, shares: Int, day: Date) -> List<Lot> {
-  require 0 <= shares <= available_on(grants, day)
+  require grants.size <= max_grants, 0 <= shares <= available_on(grants, day)
   spec before = old grants
   claim is_sale(before, grants, result, day)
   claim sold_in_order(before, grants, day)

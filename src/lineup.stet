@@ -56,7 +56,9 @@ fn Lineup.remove(edit self, seller: Int) {
 }
 
 pub fn Lineup.shares_bought(self, limit: Int) -> Int {
+  proved require @supplies.size <= max_sellers
   claim result == shares_bought(@supplies, limit)
+  claim never panics
 
   spec order = @places.map(place => place.seller)
   proof ranking_is_unique(order, @supplies)

@@ -31,7 +31,7 @@ spec fn is_ranking(order: [Int], supplies: [Supply]) -> Bool {
 spec fn ranking(supplies: [Supply]) -> [Int] {
   opaque
 
-  claim is_ranking(result, supplies)
+  claim is_ranking(result, supplies) and result.size <= supplies.size
 
   if supplies.is_empty() { return [] }
   last = supplies.size - 1
@@ -55,7 +55,7 @@ proof fn insertion_keeps_order(order: [Int], at: Int, seller: Int, supplies: [Su
 
 // The shares that stay on offer when these sellers are considered in turn.
 spec fn total_kept(order: [Int], supplies: [Supply], limit: Int) -> Int {
-  claim result >= 0
+  claim 0 <= result <= order.size * max_shares
 
   seller = order.last() else return 0
   supply = supplies.get(seller) else return 0

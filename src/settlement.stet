@@ -1,6 +1,6 @@
 // Runs the auction on the sellers' vested shares, and writes each seller's statement.
 import time { Date }
-import ./amounts { PositiveMoney }
+import ./amounts { max_sellers, PositiveMoney }
 import ./auction { Bid }
 import ./grants { Grant, Lot, max_grants }
 import ./offer { Offer }
@@ -53,6 +53,7 @@ pub spec fn accounts_for(lots: [Lot], before: [Grant], after: [Grant], day: Date
 
 // Marks the shares that are bought as sold. Ties favor the seller who is listed first.
 pub fn settle(edit sellers: List<Seller>, budget: PositiveMoney, day: Date) -> Settlement {
+  require sellers.size <= max_sellers
   spec before = old sellers
   claim sellers.size == before.size and result.statements.size == before.size
   claim if result.price is some(price) {
@@ -74,6 +75,10 @@ pub fn settle(edit sellers: List<Seller>, budget: PositiveMoney, day: Date) -> S
     auction.is_fair(sold, offered, budget, price) and any was in before { was.offer.asks(price) }
   }
 
+  // A closing that couldn't finish would hold up every later buyback.
+  claim never panics
+  claim terminates
+
   bids = sellers.map(seller => seller.bid(day))
   clearing = auction.clear(bids, budget) else return Settlement {
     price: none,
@@ -90,6 +95,9 @@ pub fn settle(edit sellers: List<Seller>, budget: PositiveMoney, day: Date) -> S
       accounts_for(statements[i].lots, before[i].grants, sellers[i].grants, day)
     }
 
+    prove identical(sellers[at], before[at]) and bid == before[at].bid(day)
+    prove 0 <= clearing.sold[at] <= bid.available
+    prove bid.available == grants.available_on(sellers[at].grants, day)
     lots = grants.sell(edit sellers[at].grants, clearing.sold[at], day)
     statements.push(Statement { outcome: outcome(bid, clearing.price, clearing.sold[at]), lots })
   }

@@ -97,6 +97,27 @@ fn shares_sold(statements: store.Table<Entry, Private<Statement>>, entries: [Ent
   entries.sum(entry => unseal(statements, entry)?.shares() else 0)
 }
 
+// What a closing takes for granted about rows that earlier changes saved. If any of it were false,
+// the buyback could never be settled, and no other could open.
+pub spec fn State.is_valid(self) -> Bool {
+  every entry: Entry { @has_valid_offer(entry) and @has_valid_statement(entry) }
+}
+
+// An offer is its seller's, who is an employee, and it asks no more than its buyback may pay.
+spec fn State.has_valid_offer(self, entry: Entry) -> Bool {
+  not @offers.has(entry)
+    or (unseal(@offers, entry) is some(sealed)
+      and @employees.has(entry.1)
+      and @buybacks.row(entry.0) is some(buyback)
+      and every tier in sealed.offer.tiers { buyback.terms.may_pay(tier.price) })
+}
+
+spec fn State.has_valid_statement(self, entry: Entry) -> Bool {
+  not @statements.has(entry) or @buybacks.row(entry.0)?.status is some(:closed(_))
+}
+
+pub proof fn new_state_is_valid() { claim State {}.is_valid() }
+
 pub State is saved_state.Stored {
   keeps_members = true
 
@@ -156,6 +177,8 @@ pub State is saved_state.Stored {
     )
     proved require kept_statements
 
+    proved require if before.is_valid() and not tx.skips_proof { after.is_valid() }
+
     id = closing else {
       sales_kept = employees.all_changes(before.employees, (_, was, employee) => {
         audit.keeps_sales(was?.grants else [], employee?.grants else [])
@@ -208,10 +231,9 @@ pub State is saved_state.Stored {
     )
     proved require kept_budget
 
-    tx.guard_rule(
-      "the price is at most max_price",
-      if purchase is some(made) { terms.may_pay(made.price) } else { true },
-    )
+    is_within_max = if purchase is some(made) { terms.may_pay(made.price) } else { true }
+    tx.guard_rule("the price is at most max_price", is_within_max)
+    proved require if before.is_valid() and not tx.skips_proof { is_within_max }
   }
 }
 
