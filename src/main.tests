@@ -363,24 +363,72 @@ test "a buyback that can buy nothing closes without a price" with scenarios {
   })
 }
 
-test "an offer that sold nothing is still a secret after closing" with scenarios {
-  set_time_limit(5m)
+// The requests that `two_worlds` doesn't make up by itself.
+fn pry(outsider: TestClient, ann: Person, buyback: Str) {
+  _ = outsider.get("{buyback}/sales?limit=1")
+  _ = outsider.delete("{buyback}/offer")
+  _ = outsider.post("{buyback}/cancel", "")
+  _ = outsider.delete("/employees/{ann.id}/grants/ann-grant")
+}
+
+// Ann's secret offer sells nothing. Bo's is for the whole budget. She's hired before him in one run
+// and after him in another, since a list may show what follows its last item.
+fn check_secret_after_ending(tiers: [(Int, Int)], minimum: Int = 0, is_canceled: Bool = false) {
+  ann_at = each(0, 1)
   two_worlds.run(with_server, worlds => {
     finance = log_in("finance")
-    (ann, bo) = (hire_with_shares(finance, "ann", 100), hire_with_shares(finance, "bo", 100))
+    people = List.filled_by(
+      2,
+      at => hire_with_shares(finance, if at == ann_at { "ann" } else { "bo" }, 100),
+    )
+    (ann, bo) = (people[ann_at], people[1 - ann_at])
     buyback = open_buyback(finance, "60")
     _ = offer(bo, buyback, [(6, 10)])
     _ = worlds.secretly(
       owner: ann.client,
       outsiders: [finance, bo.client],
-      () => offer(ann, buyback, [(7, 10)]),
+      () => offer(ann, buyback, tiers, minimum),
     )
 
+    if is_canceled { _ = finance.post("{buyback}/cancel", "") }
     wait(day)
-    for outsider in [finance, bo.client] {
-      _ = outsider.delete("{buyback}/offer")
-      _ = outsider.post("{buyback}/cancel", "")
-    }
+    expect (shares_sold(ann), shares_sold(bo)) == (0, if is_canceled { 0 } else { 10 })
+    for outsider in [finance, bo.client] { pry(outsider, ann, buyback) }
+  })
+}
+
+test "an offer that asked too much is still a secret after closing" with scenarios {
+  set_time_limit(5m)
+  check_secret_after_ending([(7, 10)])
+}
+
+test "an offer that was dropped for its minimum is still a secret after closing" with scenarios {
+  set_time_limit(5m)
+  check_secret_after_ending([(6, 10)], minimum: 10)
+}
+
+test "an offer is still a secret after its buyback is canceled" with scenarios {
+  set_time_limit(5m)
+  check_secret_after_ending([(5, 10)], is_canceled: true)
+}
+
+test "a sale doesn't tell finance the rest of the offer, or that it was cut back" with scenarios {
+  set_time_limit(5m)
+  two_worlds.run(with_server, worlds => {
+    finance = log_in("finance")
+    (ann, buyback) = (hire_with_shares(finance, "ann", 100), open_buyback(finance, "60"))
+    _ = worlds.secretly_either(
+      owner: ann.client,
+      outsiders: [finance],
+      () => offer(ann, buyback, [(6, 10)]),
+      () => offer(ann, buyback, [(2, 3), (6, 40), (9, 50)], 8),
+    )
+
+    // The first of these leaves too few shares for just one of the two offers.
+    for shares in [20, 100] { _ = grant(finance, ann, "ann-grant", shares, "2020-01-01") }
+    wait(day)
+    expect finance.get("{buyback}/sales").int_at("sales.0.shares") == 10
+    pry(finance, ann, buyback)
   })
 }
 
