@@ -496,7 +496,12 @@ fn with_buyback_open(scene: fn()) {
 // One employee, for the tests that find every route by themselves.
 fn set_up_customer(name: Str) -> Customer {
   finance = log_in("finance")
-  person = hire_with_shares(finance, name, 10)
+  var person = hire_with_shares(finance, name, 10)
+  password = "{name} password"
+  change = json.object().put("password", password).put("new_password", password).finish()
+  person.client = as_user(name).with_login(person.client.post("/password", change))
+  spare = log_in(name)
+
   _ = finance.post("/buybacks/{finance.get("/buybacks").text_at("buybacks.0.id")}/cancel", "")
   earlier = open_buyback(finance, "20", "{Clock.now() + 1m}")
   _ = offer(person, earlier, [(5, 5)])
@@ -507,12 +512,8 @@ fn set_up_customer(name: Str) -> Customer {
   _ = person.client.delete("{buyback}/offer")
   _ = offer(person, buyback, [(5, 2), (6, 3)], 2)
 
-  password = "{name} password"
-  change = json.object().put("password", password).put("new_password", password).finish()
-  owner = as_user(name).with_login(person.client.post("/password", change))
-  spare = log_in(name)
   Customer {
-    people: [owner],
+    people: [person.client],
     staff: [finance],
     staff_only: [
       "/employees/*",
@@ -532,7 +533,8 @@ test "each route keeps employees apart" with scenarios {
     :shared_input("POST /join", "code"),
     // A buyback is for the whole company, though the offers in it aren't.
     :shared_reply("GET /buybacks"),
-    :shared_input("/buybacks/*", "id"),
+    :shared_input("GET /buybacks/:id", "id"),
+    :shared_input("PUT /buybacks/:id/offer", "id"),
   ])
 }
 
