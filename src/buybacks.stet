@@ -25,9 +25,9 @@ pub fn find_open(state: State, id: Str, now: Moment) -> Buyback {
   buyback
 }
 
-type Phase = open | closing | closed | canceled
+pub type Phase = open | closing | closed | canceled
 
-data BuybackView is Json {
+pub data BuybackView is Json {
   id: Text,
   status: Phase,
   budget: PositiveMoney,
@@ -68,39 +68,49 @@ fn NewBuyback.terms(self) -> Terms? {
 
 fn open(caller: Staff<Text>, request: Request, new: NewBuyback) -> Response {
   terms = error.check_field("closes_at", new.terms(), "must be like 2027-06-30T17:00:00-07:00")
-  database.write(request, caller, (state, tx) => {
-    (id, buyback) = (tx.new_id(), Buyback { terms })
-    error.check(buyback.is_open(tx.now), "closes_at must be in the future.")
-    if state.buybacks.has_conflict(id, buyback) {
-      fail error.conflict("Another buyback is still open.", code: "already_open")
-    }
-
-    state.buybacks.insert(id, buyback)
-    http.json_of(201, view(id, buyback, tx.now))
-  })
+  database.write(request, caller, (state, tx) => add(edit state, tx.new_id(), terms, tx.now))
 }
 
-data BuybackList is Json { buybacks: List<BuybackView>, next: Text? }
+pub fn add(edit state: State, id: Str, terms: Terms, now: Moment) -> Response {
+  buyback = Buyback { terms }
+  error.check(buyback.is_open(now), "closes_at must be in the future.")
+  if state.buybacks.has_conflict(id, buyback) {
+    fail error.conflict("Another buyback is still open.", code: "already_open")
+  }
+
+  state.buybacks.insert(id, buyback)
+  http.json_of(201, view(id, buyback, now))
+}
+
+pub data BuybackList is Json { buybacks: List<BuybackView>, next: Text? }
 
 fn list(_: SignedIn<Text>, request: Request, query: PageQuery) -> BuybackList {
   now = Clock.now()
-  database.read(request, state => {
-    newest_first = state.buybacks.all().reversed()
-    page = newest_first.page(query.from, query.limit, (id, buyback) => view(id, buyback, now))
-    BuybackList { buybacks: page.items, next: page.next }
-  })
+  database.read(request, state => page_of(state, query, now))
+}
+
+pub fn page_of(state: State, query: PageQuery, now: Moment) -> BuybackList {
+  newest_first = state.buybacks.all().reversed()
+  page = newest_first.page(query.from, query.limit, (id, buyback) => view(id, buyback, now))
+  BuybackList { buybacks: page.items, next: page.next }
 }
 
 fn show(_: SignedIn<Text>, request: Request, id: Str) -> BuybackView {
   now = Clock.now()
-  database.read(request, state => view(id, error.found(state.buybacks.get(id)), now))
+  database.read(request, state => find(state, id, now))
+}
+
+pub fn find(state: State, id: Str, now: Moment) -> BuybackView {
+  view(id, error.found(state.buybacks.get(id)), now)
 }
 
 fn cancel(caller: Staff<Text>, request: Request, id: Str) -> Response {
-  database.write(request, caller, (state, tx) => {
-    var buyback = find_open(state, id, tx.now)
-    buyback.status = :canceled
-    state.buybacks.put(id, buyback)
-    http.json_of(200, view(id, buyback, tx.now))
-  })
+  database.write(request, caller, (state, tx) => mark_canceled(edit state, id, tx.now))
+}
+
+pub fn mark_canceled(edit state: State, id: Str, now: Moment) -> Response {
+  var buyback = find_open(state, id, now)
+  buyback.status = :canceled
+  state.buybacks.put(id, buyback)
+  http.json_of(200, view(id, buyback, now))
 }

@@ -10,7 +10,7 @@ import server/password_reset
 import server/verbs { Verbs }
 import ./grants { Grant, GrantName, max_grants }
 import ./paging { PageQuery }
-import ./state { database, Employee }
+import ./state { database, Employee, State }
 import ./vesting { Schedule }
 
 pub fn add_routes(edit router: http.Router<Text>) {
@@ -23,7 +23,7 @@ pub fn add_routes(edit router: http.Router<Text>) {
 }
 
 data Invitation is Json { name: Text }
-data EmployeeSummary is Json { id: Text, name: Text }
+pub data EmployeeSummary is Json { id: Text, name: Text }
 
 // The employee chooses their own password with the code in the reply, since whoever knows their
 // password can read their offers. Inviting them again before they've done so replaces the code.
@@ -41,20 +41,22 @@ fn invite(caller: Staff<Text>, request: Request, invitation: Invitation) -> Resp
   })
 }
 
-data EmployeeList is Json { employees: List<EmployeeSummary>, next: Text? }
+pub data EmployeeList is Json { employees: List<EmployeeSummary>, next: Text? }
 
 fn list(_: Staff<Text>, request: Request, query: PageQuery) -> EmployeeList {
-  database.read(request, state => {
-    page = state.employees.all().page(query.from, query.limit, (id, employee) => {
-      EmployeeSummary { id, name: employee.name }
-    })
-
-    EmployeeList { employees: page.items, next: page.next }
-  })
+  database.read(request, state => page_of(state, query))
 }
 
-data GrantView is Json { name: Text, schedule: Schedule, vested: Int, sold: Int }
-data EmployeeView is Json { id: Text, name: Text, as_of: Date, grants: List<GrantView> }
+pub fn page_of(state: State, query: PageQuery) -> EmployeeList {
+  page = state.employees.all().page(query.from, query.limit, (id, employee) => {
+    EmployeeSummary { id, name: employee.name }
+  })
+
+  EmployeeList { employees: page.items, next: page.next }
+}
+
+pub data GrantView is Json { name: Text, schedule: Schedule, vested: Int, sold: Int }
+pub data EmployeeView is Json { id: Text, name: Text, as_of: Date, grants: List<GrantView> }
 
 fn view(id: Str, employee: Employee, as_of: Date) -> EmployeeView {
   views = employee.grants.map(grant => GrantView {
@@ -72,7 +74,11 @@ data VestingQuery is http.Query { as_of: Date? }
 
 fn look_up(request: Request, id: Str, query: VestingQuery) -> EmployeeView {
   as_of = query.as_of else time.date(Clock.now())
-  database.read(request, state => view(id, error.found(state.employees.get(id)), as_of))
+  database.read(request, state => find(state, id, as_of))
+}
+
+pub fn find(state: State, id: Str, as_of: Date) -> EmployeeView {
+  view(id, error.found(state.employees.get(id)), as_of)
 }
 
 fn show(_: Staff<Text>, request: Request, id: Str, query: VestingQuery) -> EmployeeView {
@@ -91,29 +97,39 @@ fn put_grant(
   name: GrantName,
   schedule: Schedule,
 ) -> Response {
-  database.write(request, caller, (state, tx) => {
-    var employee = error.found(state.employees.get(id))
-    grants.put(edit employee.grants, name, schedule) catch refusal {
-      fail match refusal {
-        :already_sold => already_sold()
-        :too_many_grants =>
-          error.conflict("An employee can have at most 50 grants.", code: "too_many_grants")
-      }
-    }
+  database.write(request, caller, (state, tx) => save_grant(edit state, id, name, schedule, tx.now))
+}
 
-    state.employees.put(id, employee)
-    http.json_of(200, view(id, employee, time.date(tx.now)))
-  })
+pub fn save_grant(
+  edit state: State,
+  id: Str,
+  name: GrantName,
+  schedule: Schedule,
+  now: Moment,
+) -> Response {
+  var employee = error.found(state.employees.get(id))
+  grants.put(edit employee.grants, name, schedule) catch refusal {
+    fail match refusal {
+      :already_sold => already_sold()
+      :too_many_grants =>
+        error.conflict("An employee can have at most 50 grants.", code: "too_many_grants")
+    }
+  }
+
+  state.employees.put(id, employee)
+  http.json_of(200, view(id, employee, time.date(now)))
 }
 
 fn delete_grant(caller: Staff<Text>, request: Request, id: Str, name: GrantName) -> Response {
-  database.write(request, caller, (state, _) => {
-    var employee = error.found(state.employees.get(id))
-    at = error.found(employee.grants.find_where(grant => grant.name == name))
-    if employee.grants.remove(at).sold > 0 { fail already_sold() }
-    state.employees.put(id, employee)
-    http.empty(204)
-  })
+  database.write(request, caller, (state, _) => remove_grant(edit state, id, name))
+}
+
+pub fn remove_grant(edit state: State, id: Str, name: GrantName) -> Response {
+  var employee = error.found(state.employees.get(id))
+  at = error.found(employee.grants.find_where(grant => grant.name == name))
+  if employee.grants.remove(at).sold > 0 { fail already_sold() }
+  state.employees.put(id, employee)
+  http.empty(204)
 }
 
 fn already_sold() -> error.Error {

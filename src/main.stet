@@ -16,6 +16,7 @@ import ./buybacks
 import ./closing
 import ./employees
 import ./offers
+import ./privacy
 import ./state { database, finance_role }
 import ./statements
 

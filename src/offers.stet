@@ -8,7 +8,7 @@ import ./access
 import ./buybacks
 import ./grants
 import ./offer { Offer, Tier }
-import ./state { database, SealedOffer }
+import ./state { database, SealedOffer, State }
 
 pub fn add_routes(edit router: http.Router<Text>) {
   router.write("PUT /buybacks/:id/offer", put)
@@ -16,50 +16,56 @@ pub fn add_routes(edit router: http.Router<Text>) {
   router.write("DELETE /buybacks/:id/offer", withdraw)
 }
 
-data OfferView is Json { tiers: List<Tier>, minimum: Int, saved_at: Moment }
+pub data OfferView is Json { tiers: List<Tier>, minimum: Int, saved_at: Moment }
 
 fn view(sealed: SealedOffer) -> OfferView {
   OfferView { tiers: sealed.offer.tiers, minimum: sealed.offer.minimum, saved_at: sealed.saved_at }
 }
 
 fn put(caller: SignedIn<Text>, request: Request, id: Str, new: Offer) -> Response {
-  database.write(request, caller, (state, tx) => {
-    employee = state.employees.get(tx.user_id)
-      else fail error.forbidden("Only employees can offer shares.", code: "not_an_employee")
-    terms = buybacks.find_open(state, id, tx.now).terms
-    if not new.tiers.all(tier => terms.may_pay(tier.price)) {
-      fail error.conflict(
-        "An asking price is above the buyback's max_price.",
-        code: "above_max_price",
-      )
-    }
+  database.write(request, caller, (state, tx) => save(edit state, tx.user_id, id, new, tx.now))
+}
 
-    available = grants.available_on(employee.grants, terms.vested_by)
-    if new.total_shares() > available {
-      fail error.conflict(
-        "You'll have {available} vested, unsold shares at closing.",
-        code: "not_enough_shares",
-      )
-    }
+pub fn save(edit state: State, seller: Str, id: Str, new: Offer, now: Moment) -> Response {
+  employee = state.employees.get(seller)
+    else fail error.forbidden("Only employees can offer shares.", code: "not_an_employee")
+  terms = buybacks.find_open(state, id, now).terms
+  if not new.tiers.all(tier => terms.may_pay(tier.price)) {
+    fail error.conflict(
+      "An asking price is above the buyback's max_price.",
+      code: "above_max_price",
+    )
+  }
 
-    sealed = SealedOffer { offer: new, saved_at: tx.now }
-    state.offers.put((id, tx.user_id), Private(tx.user_id, sealed))
-    http.json_of(200, view(sealed))
-  })
+  available = grants.available_on(employee.grants, terms.vested_by)
+  if new.total_shares() > available {
+    fail error.conflict(
+      "You'll have {available} vested, unsold shares at closing.",
+      code: "not_enough_shares",
+    )
+  }
+
+  sealed = SealedOffer { offer: new, saved_at: now }
+  state.offers.put((id, seller), Private(seller, sealed))
+  http.json_of(200, view(sealed))
 }
 
 fn show(caller: SignedIn<Text>, request: Request, id: Str) -> OfferView {
-  database.read(request, state => {
-    stored = error.found(state.offers.get((id, caller.id)))
-    view(error.found(access.read_own_offer(caller, stored)))
-  })
+  database.read(request, state => own_offer(state, caller, id))
+}
+
+pub fn own_offer(state: State, caller: SignedIn<Text>, id: Str) -> OfferView {
+  stored = error.found(state.offers.get((id, caller.id)))
+  view(error.found(access.read_own_offer(caller, stored)))
 }
 
 fn withdraw(caller: SignedIn<Text>, request: Request, id: Str) -> Response {
-  database.write(request, caller, (state, tx) => {
-    _ = buybacks.find_open(state, id, tx.now)
-    if not state.offers.has((id, tx.user_id)) { fail error.not_found() }
-    state.offers.remove((id, tx.user_id))
-    http.empty(204)
-  })
+  database.write(request, caller, (state, tx) => remove(edit state, tx.user_id, id, tx.now))
+}
+
+pub fn remove(edit state: State, seller: Str, id: Str, now: Moment) -> Response {
+  _ = buybacks.find_open(state, id, now)
+  if not state.offers.has((id, seller)) { fail error.not_found() }
+  state.offers.remove((id, seller))
+  http.empty(204)
 }

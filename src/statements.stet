@@ -28,7 +28,7 @@ fn cost(shares: Int, purchase: Purchase?) -> Money {
   if purchase is some(made) { made.price * shares } else { 0 }
 }
 
-data LotView is Json { grant: Text, shares: Int, proceeds: Money }
+pub data LotView is Json { grant: Text, shares: Int, proceeds: Money }
 
 fn lot_views(lots: [Lot], purchase: Purchase?) -> List<LotView> {
   lots.map(lot => LotView {
@@ -38,7 +38,7 @@ fn lot_views(lots: [Lot], purchase: Purchase?) -> List<LotView> {
   })
 }
 
-data StatementView is Json {
+pub data StatementView is Json {
   outcome: Outcome,
   price: Money?,
   shares: Int,
@@ -47,48 +47,64 @@ data StatementView is Json {
 }
 
 fn show_own(caller: SignedIn<Text>, request: Request, id: Str) -> StatementView {
-  database.read(request, state => {
-    purchase = find_purchase(state, id)
-    stored = error.found(state.statements.get((id, caller.id)))
-    statement = error.found(access.read_own_statement(caller, stored))
-    StatementView {
-      outcome: statement.outcome,
-      price: purchase?.price,
-      shares: statement.shares(),
-      proceeds: cost(statement.shares(), purchase),
-      lots: lot_views(statement.lots, purchase),
-    }
-  })
+  database.read(request, state => own_statement(state, caller, id))
 }
 
-data Sale is Json { employee: Text, name: Text, shares: Int, proceeds: Money, lots: List<LotView> }
+pub fn own_statement(state: State, caller: SignedIn<Text>, id: Str) -> StatementView {
+  purchase = find_purchase(state, id)
+  stored = error.found(state.statements.get((id, caller.id)))
+  statement = error.found(access.read_own_statement(caller, stored))
+  StatementView {
+    outcome: statement.outcome,
+    price: purchase?.price,
+    shares: statement.shares(),
+    proceeds: cost(statement.shares(), purchase),
+    lots: lot_views(statement.lots, purchase),
+  }
+}
+
+pub data Sale is Json {
+  employee: Text,
+  name: Text,
+  shares: Int,
+  proceeds: Money,
+  lots: List<LotView>,
+}
 
 // The totals are for the whole buyback, and not just this page.
-data SaleList is Json { price: Money?, shares: Int, spent: Money, sales: List<Sale>, next: Text? }
+pub data SaleList is Json {
+  price: Money?,
+  shares: Int,
+  spent: Money,
+  sales: List<Sale>,
+  next: Text?,
+}
 
 fn list_sales(caller: Staff<Text>, request: Request, id: Str, query: PageQuery) -> SaleList {
-  database.read(request, state => {
-    purchase = find_purchase(state, id)
-    page = state.statements.all().under(id).page(query.from, query.limit, ((_, seller), stored) => {
-      lots = try access.read_sale(caller, stored)
-      employee = state.employees.get(seller) else panic("employees are never removed")
-      shares = lots.sum(lot => lot.shares)
-      Sale {
-        employee: seller,
-        name: employee.name,
-        shares,
-        proceeds: cost(shares, purchase),
-        lots: lot_views(lots, purchase),
-      }
-    })
+  database.read(request, state => page_of_sales(state, caller, id, query))
+}
 
-    bought = purchase?.shares else 0
-    SaleList {
-      price: purchase?.price,
-      shares: bought,
-      spent: cost(bought, purchase),
-      sales: page.items,
-      next: page.next,
+pub fn page_of_sales(state: State, caller: Staff<Text>, id: Str, query: PageQuery) -> SaleList {
+  purchase = find_purchase(state, id)
+  page = state.statements.all().under(id).page(query.from, query.limit, ((_, seller), stored) => {
+    lots = try access.read_sale(caller, stored)
+    employee = state.employees.get(seller) else panic("employees are never removed")
+    shares = lots.sum(lot => lot.shares)
+    Sale {
+      employee: seller,
+      name: employee.name,
+      shares,
+      proceeds: cost(shares, purchase),
+      lots: lot_views(lots, purchase),
     }
   })
+
+  bought = purchase?.shares else 0
+  SaleList {
+    price: purchase?.price,
+    shares: bought,
+    spent: cost(bought, purchase),
+    sales: page.items,
+    next: page.next,
+  }
 }
