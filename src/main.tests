@@ -64,6 +64,20 @@ test "finance can't take over an account, and an employee can't invite" with sce
   })
 }
 
+test "if finance uses an invitation's code itself, the employee finds that it's used"
+    with scenarios {
+  with_server(() => {
+    finance = log_in("finance")
+    code = invite(finance, "ann").text_at("code")
+    expect join("impostor", code).status() == 204
+    expect try_log_in("ann", "impostor password").status() == 200
+
+    // Finance can't cover that up with a new code.
+    expect join("ann", code).text_at("error") == "bad_code"
+    expect invite(finance, "ann").status() == 409
+  })
+}
+
 test "a new password replaces the old one" with scenarios {
   with_server(() => {
     ann = hire(log_in("finance"), "ann")
@@ -250,6 +264,7 @@ test "neither finance nor a colleague can tell that Ann has made an offer" with 
       () => offer(ann, buyback, [(5, 10)]),
     )
 
+    _ = grant(finance, ann, "ann-grant", 1, "2020-01-01")  // fewer shares than she offered
     for outsider in [finance, bo.client] { _ = outsider.delete("{buyback}/offer") }
   })
 }
