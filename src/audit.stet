@@ -1,5 +1,5 @@
-// The checks that `State.rules` makes on the rows that are about to be saved. The proofs cover how
-// a settlement is worked out, and these cover that it's saved against the right people and grants.
+// The checks that `State.rules` makes on the rows that are about to be saved. Each is proved to say
+// just what the code's claims do, so it never refuses a change that meets those.
 import time { Date }
 import ./amounts { PositiveMoney }
 import ./grants { Grant, Lot }

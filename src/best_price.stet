@@ -28,14 +28,7 @@ fn sorted_asks(bids: [Bid]) -> List<Ask> {
 
   var asks = List<Ask>()
   for seller, bid in bids {
-    invariant lists_asks(asks, bids[..seller])
-
-    own = bid.offer.tiers.map(tier => Ask { price: tier.price, seller })
-    prove every i, tier in bid.offer.tiers {
-      own[i].price == tier.price and has_ask(own, tier.price, seller)
-    }
-
-    asks.append(own)
+    asks.append(bid.offer.tiers.map(tier => Ask { price: tier.price, seller }))
   }
 
   asks.sort_by_int(ask => ask.price.units)
@@ -70,6 +63,7 @@ fn best_price(bids: [Bid], budget: PositiveMoney) -> PositiveMoney? {
   }
 
   while next < asks.size {
+    // The lineup has the asks before `next`, and `best` is the best of all prices below the rest.
     invariant splits_at(asks, next, reached) and lineup.supplies == supplies_at(bids, reached)
     invariant buys(best, most_shares, bids, budget)
     invariant if best is some(found) {
@@ -84,8 +78,6 @@ fn best_price(bids: [Bid], budget: PositiveMoney) -> PositiveMoney? {
     limit = affordable_shares(budget, price)
     prove every other: PositiveMoney {
       if other >= price { bought_at(other, bids, budget) <= limit }
-    } by {
-      dearer_affords_no_more(budget, price, other)
     }
 
     if limit <= most_shares { break }
@@ -94,13 +86,14 @@ fn best_price(bids: [Bid], budget: PositiveMoney) -> PositiveMoney? {
 
     shares = lineup.shares_bought(limit)
     prove shares == bought_at(price, bids, budget)
+
+    // Up to the next ask, a higher price brings the same offers and affords no more of them.
     prove every other: PositiveMoney {
       if other >= price and is_below_rest(other, asks, next) {
         bought_at(other, bids, budget) <= shares
       }
     } by {
       supplies_are_level(price, other, asks, next, bids)
-      dearer_affords_no_more(budget, price, other)
       cutback.smaller_limit_buys_no_more(
         supplies_at(bids, price),
         budget.units / other.units,
@@ -145,7 +138,6 @@ fn add_next_price(
   var at = first
   while at < asks.size and asks[at].price == price {
     invariant first <= at <= asks.size and lineup.supplies.size == bids.size
-    invariant every i in first..at { asks[i].price == price }
     invariant every seller, bid in bids {
       has_grown = any i in first..at { asks[i].seller == seller }
       lineup.supplies[seller] == bid.supply_at(if has_grown { price } else { reached })
@@ -156,7 +148,6 @@ fn add_next_price(
     at += 1
   }
 
-  prove splits_at(asks, at, price)
   prove every seller, bid in bids {
     if every i in first..at { asks[i].seller != seller } {
       bid.supply_at(reached) == bid.supply_at(price)
@@ -178,7 +169,6 @@ proof fn supplies_are_level(price: Money, dearer: Money, asks: [Ask], next: Int,
   require price <= dearer, is_below_rest(dearer, asks, next)
   claim supplies_at(bids, dearer) == supplies_at(bids, price)
 
-  prove splits_at(asks, next, dearer)
   prove every bid in bids { bid.supply_at(dearer) == bid.supply_at(price) } by {
     same_tiers_same_supply(bid, dearer, price)
   }
@@ -194,14 +184,4 @@ proof fn nothing_is_bought_below_asks(
   claim bought_at(price, bids, budget) == 0
 
   supplies_are_level(0, price, asks, 0, bids)
-  cutback.nothing_offered_buys_nothing(supplies_at(bids, 0), budget.units / price.units)
-}
-
-proof fn dearer_affords_no_more(
-  budget: PositiveMoney,
-  price: PositiveMoney,
-  dearer: PositiveMoney,
-) {
-  require price <= dearer
-  claim 0 <= budget.units / dearer.units <= budget.units / price.units
 }

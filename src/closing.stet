@@ -40,6 +40,7 @@ pub fn close(edit state: State, edit tx: Tx, id: Str) {
     and state.offers.keys_in(:under(id)).sum(entry => sold_at(state.statements, entry))
       == (purchase?.shares else 0)
 
+  // A valid state stays valid. Its offers ask at most `max_price`, and the price is one of theirs.
   claim if before.is_valid() { state.is_valid() }
   claim if before.is_valid()
       and state.buybacks.row(id) is some(closed)
@@ -112,8 +113,6 @@ fn buy(edit state: State, entries: [Entry], terms: Terms) -> Purchase? {
   prove entries.map(entry => sold_at(state.statements, entry))
     == settled.statements.map(statement => settlement.total(statement.lots))
   shares = settled.statements.sum(statement => statement.shares())
-  prove shares == settled.statements.sum(statement => settlement.total(statement.lots))
-  prove shares == settled.statements.map(statement => settlement.total(statement.lots)).sum()
   settled.price.map(price => Purchase { price, shares })
 }
 
@@ -149,7 +148,6 @@ fn entries_in_order(state: State, id: Str) -> List<Entry> {
   claim is_permutation(result, state.offers.keys_in(:under(id)))
 
   var entries = state.offers.keys_in(:under(id))
-  prove entries.all_distinct(entry => entry.1)
   entries.sort_by(entry => offer_at(state, entry).saved_at)
   entries
 }

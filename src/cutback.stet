@@ -162,7 +162,6 @@ pub fn allocate(supplies: [Supply], limit: Int) -> List<Int> {
   }
 
   kept = shares_kept(supplies, limit)
-  prove every shares in kept { 0 <= shares <= max_shares }
   if kept.sum() <= limit {
     prove still_offered(kept, supplies) == kept
     return kept

@@ -153,7 +153,6 @@ pub fn sell(edit grants: List<Grant>, shares: Int, day: Date) -> List<Lot> {
     invariant every i in 0..at { sold_only_vested(before[i], grants[i], day) }
     invariant lists_losses(lots, before[..at], grants[..at])
     invariant left == 0 or every i in 0..at { grants[i].sold >= before[i].schedule.vested_on(day) }
-    invariant sold_in_order(before, grants, day)
 
     taken = min(grants[at].available_on(day), left)
     if taken == 0 { continue }

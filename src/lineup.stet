@@ -32,10 +32,11 @@ pub fn Lineup.put(edit self, seller: Int, supply: Supply) {
 
   strictness = supply.strictness()
   at = @places.partition_point(place => (place.strictness, place.seller) < (strictness, seller))
+
+  // The search finds the new place's neighbors, and the order of the rest follows from those.
   spec others = @places.map(place => place.seller)
   prove is_in_order(others, @supplies)
   prove at == 0 or is_ahead(others[at - 1], seller, @supplies)
-  prove at == others.size or is_ahead(seller, others[at], @supplies)
   proof insertion_keeps_order(others, at, seller, @supplies)
   @places.insert(at, Place { strictness, seller, supply })
   prove @places.map(place => place.seller) == others[..at] + [seller] + others[at..]
@@ -64,9 +65,7 @@ pub fn Lineup.shares_bought(self, limit: Int) -> Int {
   proof ranking_is_unique(order, @supplies)
 
   var total = 0
-  for done, place in @places {
-    invariant total == total_kept(order[..done], @supplies, limit)
-
+  for place in @places {
     if place.supply.survives(total + place.supply.shares, limit) { total += place.supply.shares }
   }
 

@@ -98,8 +98,3 @@ pub proof fn smaller_limit_buys_no_more(supplies: [Supply], smaller: Int, larger
 
   limits_agree(ranking(supplies), supplies, smaller, larger)
 }
-
-pub proof fn nothing_offered_buys_nothing(supplies: [Supply], limit: Int) {
-  require limit >= 0, every supply in supplies { supply.shares == 0 }
-  claim shares_bought(supplies, limit) == 0
-}

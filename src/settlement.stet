@@ -88,15 +88,8 @@ pub fn settle(edit sellers: List<Seller>, budget: PositiveMoney, day: Date) -> S
   var statements = List<Statement>()
   for at, bid in bids {
     invariant sellers.size == before.size and statements.size == at
-    invariant every i in at..before.size { identical(sellers[i], before[i]) }
-    invariant every i in 0..at { total(statements[i].lots) == clearing.sold[i] }
     invariant statements.sum(statement => total(statement.lots)) == clearing.sold[..at].sum()
-    invariant every i in 0..at {
-      accounts_for(statements[i].lots, before[i].grants, sellers[i].grants, day)
-    }
 
-    prove identical(sellers[at], before[at]) and bid == before[at].bid(day)
-    prove 0 <= clearing.sold[at] <= bid.available
     prove bid.available == grants.available_on(sellers[at].grants, day)
     lots = grants.sell(edit sellers[at].grants, clearing.sold[at], day)
     statements.push(Statement { outcome: outcome(bid, clearing.price, clearing.sold[at]), lots })

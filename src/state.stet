@@ -177,6 +177,7 @@ pub State is saved_state.Stored {
     )
     proved require kept_statements
 
+    // This one never runs. The tests that break a rule on purpose skip its proof.
     proved require if before.is_valid() and not tx.skips_proof { after.is_valid() }
 
     id = closing else {
