@@ -9,7 +9,7 @@ import ./amounts { PositiveMoney }
 import ./auction
 import ./grants
 import ./settlement { Seller, Statement }
-import ./state { SealedOffer, database, Employee, Entry, Purchase, sold_at, State, Terms, unseal }
+import ./state { database, Employee, Entry, Purchase, SealedOffer, sold_at, State, Terms, unseal }
 
 pub fn add_job(edit router: http.Router<Text>) {
   router.background(
@@ -39,6 +39,16 @@ pub fn close(edit state: State, edit tx: Tx, id: Str) {
   claim state.buybacks.row(id)?.status is some(:closed(purchase))
     and state.offers.keys_in(:under(id)).sum(entry => sold_at(state.statements, entry))
       == (purchase?.shares else 0)
+
+  // The price and the cutback take in all of the offers, and the whole budget.
+  spec offered = entries_in_order(before, id)
+  claim state.buybacks.row(id) is some(closed)
+    and is_best_and_fair(
+      closed.purchase(),
+      offered.map(entry => sold_at(state.statements, entry)),
+      sellers_of(before, offered),
+      closed.terms,
+    )
 
   // A valid state stays valid. Its offers ask at most `max_price`, and the price is one of theirs.
   claim if before.is_valid() { state.is_valid() }
@@ -97,13 +107,12 @@ fn buy(edit state: State, entries: [Entry], terms: Terms) -> Purchase? {
     }
   }
 
-  // The saved statements are a fair cutback at the best price.
-  spec bids = sellers_of(before, entries).map(seller => seller.bid(terms.vested_by))
-  claim auction.is_best(result?.price, result?.shares else 0, bids, terms.budget)
-  claim if result is some(made) {
-    sold = entries.map(entry => sold_at(state.statements, entry))
-    auction.is_fair(sold, bids, terms.budget, made.price)
-  }
+  claim is_best_and_fair(
+    result,
+    entries.map(entry => sold_at(state.statements, entry)),
+    sellers_of(before, entries),
+    terms,
+  )
 
   var sellers = sellers_of(state, entries)
   settled = settlement.settle(edit sellers, terms.budget, terms.vested_by)
@@ -132,6 +141,19 @@ spec fn is_settled(
     and after.employees.row(entry.1) is some(employee)
     and settlement.accounts_for(statement.lots, was.grants, employee.grants, day)
     and settlement.is_agreed(sealed.offer, statement.lots, price)
+}
+
+// Whether what each seller sold is a fair cutback, at the price that buys the most shares.
+spec fn is_best_and_fair(
+  purchase: Purchase?,
+  sold: [Int],
+  sellers: [Seller],
+  terms: Terms,
+) -> Bool {
+  opaque
+  bids = sellers.map(seller => seller.bid(terms.vested_by))
+  auction.is_best(purchase?.price, purchase?.shares else 0, bids, terms.budget)
+    and if purchase is some(made) { auction.is_fair(sold, bids, terms.budget, made.price) }
 }
 
 fn offer_at(state: State, entry: Entry) -> SealedOffer {
