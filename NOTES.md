@@ -19,6 +19,14 @@ SPEC.md leaves these open. Each says what the program does today.
    Sellers can't choose, though it may matter for their tax.
 5. **What if an employee forgets their password?** There's no reset. The service sends no mail, and a
    reset by finance would let finance read that employee's offers.
+6. **Who hands an employee their invitation?** Finance does, so it sees the code. It could join as
+   that employee and sell their shares, and the service couldn't tell. The employee would find the
+   code used, and couldn't get the account back. Closing that gap takes a way to reach employees that
+   finance doesn't control, such as mail or the company's sign-in.
+7. **May an offer that sells nothing move the price?** It can, because of 1 and 3. With $130, Bo's
+   100 shares at $1, all or nothing, beat Cy's 65 at $2. If Ann first offers 60 at $1, all or nothing,
+   she displaces Bo at $1, so $2 buys the most, and only Cy sells. Bo can then tell that someone else
+   made an offer.
 
 ## Rules that must always hold
 1. Nobody sells a share for less than they asked for it.
@@ -28,6 +36,7 @@ SPEC.md leaves these open. Each says what the program does today.
 5. When too many shares are offered, every seller is cut back in the same proportion, to within a
    share.
 6. Nobody else can see or change my offer, not even finance, and it can't change after closing.
+   Open questions 6 and 7 say where that stops today.
 7. A buyback closes once. My statement never changes, and its grants add up to the shares I sold.
 
 ## Other rules

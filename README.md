@@ -54,21 +54,40 @@ Money is a JSON number with at most two decimal places. A list takes `?limit=`, 
 
 ## What's proved, and what's tested
 
-**Proved** of the code that works out a settlement, whatever the offers, grants and budget:
+**Proved of what a closing saves,** whatever the offers, grants and budget:
 - Nobody sells more shares than they offered at or below the price.
 - A seller with a minimum sells at least that many, or none.
-- The shares bought, times the price, are within the budget.
-- What's been sold from a grant, counting earlier sales, never rises above what had vested by the closing day. Nothing vests before a grant's start or its cliff. The exact amount that vests after that is only tested.
-- A statement's lots add up to the shares that came off the seller's grants.
-- Given what each seller has on offer at the price, and how many shares the budget buys, those who aren't dropped are cut back in the same proportion, to within a share, and only as far as needed. Nobody stays dropped whose proportional share would meet their minimum. That this step is given all of those shares, and the whole budget, is only tested.
+- Each offer gets a statement. The statements add up to the shares bought, and those, times the price, are within the budget.
+- A statement has one lot for each of its seller's grants that lost shares, with that grant's name and just what it lost. A grant is sold from only once the older ones have no vested shares left. Nobody else's grants change.
+- What's been sold from a grant, counting earlier sales, never rises above what had vested by the closing day.
+- Those who aren't dropped are cut back in the same proportion, to within a share, and only as far as the budget needs. Nobody stays dropped whose proportional share would meet their minimum.
+- No other price would buy more shares, and no lower one as many. There's no price only if none would buy anything. This counts what a price buys by admitting offers in one pass, from the laxest minimum to the strictest, and not by the best combination of offers.
 
-The compiler also checks that only its owner's read, the closing and the store's rules can open an offer, and that finance's list is the only other way into a statement. That trusts sign-in, and doesn't cover the data's files, which aren't encrypted.
+**Proved of vesting:** nothing vests before the cliff, and all of a grant only at its end. In between, it's exactly the part that whole steps have earned, rounded down. It's never ahead of the time served, it stops at `stops_on`, and it never goes back.
 
-**Checked at every change,** which is refused if it breaks one: a closing's saved statements agree with the offers, grants and budget; an offer is changed only by its owner, before closing; a buyback keeps its terms and closes once; and statements and past sales never change.
+**Proved of every route and job,** including any that's added later, and also checked at every change:
+- An offer is changed only by its owner, and only before closing.
+- Only finance opens or cancels a buyback. It keeps its terms and ends once, and never closes early.
+- A statement is written only at closing, and never changes.
+- Outside a closing, only finance changes grants, and that never changes a past sale, repeats a grant's name or puts a newer grant before an older one.
+
+**Proved, so that a buyback doesn't get stuck at closing:** those checks never refuse a closing, and working out the sales always ends, without a panic. Every change keeps true what a closing takes for granted: each offer belongs to an employee and asks at most `max_price`, and only a closed buyback has statements. So the price is at most `max_price`. This is for data that only the service has written. That reading, checking and saving the rows doesn't panic, and that there's enough time and memory, is only tested.
+
+**Proved of secrecy:** making, changing or withdrawing an offer makes no difference to anyone else's reply or refusal, or to what their request saves. That covers the routes listed in src/privacy.stet, which are all but inviting, signing in and out, passwords and the health check. It trusts each handler to pass the real caller, and to send the reply that it's given. The compiler also checks that only its owner's read, the closing and the store's rules can open an offer, and that finance's list is the only other way into a statement.
+
+**Where the secrecy of an offer stops:**
+- **Finance sees each invitation's code.** It could join as that employee first, and then offer their shares and read their statements. The employee would find that their code doesn't work. That finance can't invite its way into an account once they've joined is only tested.
+- **The results depend on the offers.** Everyone learns the price, finance learns who sold what, and a seller who is cut back can work out how much was on offer. Even an offer that sells nothing can move the price, if it would have displaced a larger one at a lower price.
+- It trusts sign-in, says nothing of how long a reply takes, and doesn't cover the data's files, which aren't encrypted.
+
+The proofs take Stet's libraries on trust, including its calendar and its store.
+
+**Only checked at run time:** the quota of 2,000 employees.
 
 **Only tested:**
-- That the price is the one that buys the most shares, who is dropped first, and ties. These are compared with a slow model that tries every price.
-- That the oldest grant is sold from first.
-- The routes and the amounts in their replies, who may call each, and that nobody can tell that someone else has made an offer.
+- That the one pass comes to the same as dropping and reconsidering offers as NOTES.md says, and who wins a tie or an odd share. These are compared with a slow model, with up to ten tiers and the largest amounts.
+- That the closing day is the date written in `closes_at`, and a statement's `outcome`.
+- That valid requests are accepted and saved as they were sent, the amounts in replies, and who may read what.
+- That after closing, no reply shows an offer that asked too much or was dropped, or more of a seller's offer than what they sold.
 - Crashes, disk failures and races around closing.
-- The largest buyback allowed, by `slow/largest.sh tmp/main`. It settled in about half a second.
+- The largest buyback allowed, by `slow/largest.sh tmp/main`. It settled in under half a second.
