@@ -336,6 +336,21 @@ test "the offer that was saved first wins a tie" with scenarios {
   })
 }
 
+test "the offer that was saved first wins a tie, even in the same millisecond" with scenarios {
+  with_server(() => {
+    finance = log_in("finance")
+    (ann, bo) = (hire_with_shares(finance, "ann", 100), hire_with_shares(finance, "bo", 100))
+    buyback = open_buyback(finance, "150")
+    start_time = Clock.now()
+    first = offer(bo, buyback, [(1, 100)], 100)
+    scenarios.move_clock(start_time - Clock.now())
+    expect offer(ann, buyback, [(1, 100)], 100).text_at("saved_at") == first.text_at("saved_at")
+
+    wait(2 * day)
+    expect (shares_sold(bo), shares_sold(ann)) == (100, 0)
+  })
+}
+
 test "sellers get statements by grant, and finance sees only whom to pay" with scenarios {
   with_server(() => {
     finance = log_in("finance")
