@@ -1,6 +1,7 @@
 // These tests run the real server on a simulated network, disk and clock. Each scene starts just
 // after 09:00 UTC on 2027-03-01.
 import json
+import random
 import tasks
 import server/access_test { Customer }
 import server/request_search
@@ -348,6 +349,51 @@ test "the offer that was saved first wins a tie, even in the same millisecond" w
 
     wait(2 * day)
     expect (shares_sold(bo), shares_sold(ann)) == (100, 0)
+  })
+}
+
+// Saves and withdraws offers of one share at random, with restarts and changes to the clock in
+// between. Returns the positions of those who have an offer, starting with the one saved first.
+fn shuffle_offers(edit rng: random.Rng, people: [Person], buyback: Str, minimum: Int) -> List<Int> {
+  var earliest_first = List<Int>()
+  for _ in 0..8 {
+    at = rng.below(people.size)
+    earliest_first.retain(other => other != at)
+    if rng.below(5) == 0 {
+      _ = people[at].client.delete("{buyback}/offer")
+    } else {
+      expect offer(people[at], buyback, [(1, 1)], minimum).status() == 200
+      earliest_first.push(at)
+    }
+
+    scenarios.move_clock(1s * (rng.below(3) - 1))
+    if rng.below(8) == 0 {
+      kill()
+      start([])
+    }
+  }
+
+  earliest_first
+}
+
+test "whatever the clock says, ties go by the order in which the offers were last saved" (seed: u64)
+    with scenarios {
+  set_time_limit(2m)
+  var rng = random.new(seed)
+  with_server(() => {
+    finance = log_in("finance")
+    people = ["ann", "bo", "cy"].map(name => hire_with_shares(finance, name, 10))
+
+    // Without a minimum the tie is for an odd share, and with one it's about who is dropped.
+    for (winners, minimum) in [(1, 0), (2, 0), (1, 1), (2, 1)] {
+      buyback = open_buyback(finance, "{winners}", "{Clock.now() + 1m}")
+      earliest_first = shuffle_offers(edit rng, people, buyback, minimum)
+      wait(2m)
+      for place, at in earliest_first {
+        sold = people[at].client.get("{buyback}/statement").int_at("shares")
+        expect sold == if place < winners { 1 } else { 0 }
+      }
+    }
   })
 }
 
