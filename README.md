@@ -73,7 +73,7 @@ Money is a JSON number with at most two decimal places. A list takes `?limit=`, 
 
 **Proved, so that a buyback doesn't get stuck at closing:** those checks never refuse a closing, and working out the sales always ends, without a panic. Every change keeps true what a closing takes for granted: each offer belongs to an employee and asks at most `max_price`, and only a closed buyback has statements. So the price is at most `max_price`. This is for data that only the service has written. That reading, checking and saving the rows doesn't panic, and that there's enough time and memory, is only tested.
 
-**Proved of secrecy:** making, changing or withdrawing an offer makes no difference to anyone else's reply or refusal, or to what their request saves. That covers the routes listed in src/privacy.stet, which are all but inviting, signing in and out, passwords and the health check. It trusts each handler to pass the real caller, and to send the reply that it's given. The compiler also checks that only its owner's read, the closing and the store's rules can open an offer, and that finance's list is the only other way into a statement.
+**Proved of secrecy:** making, changing or withdrawing an offer makes no difference to anyone else's reply or refusal, or to what their request saves, apart from the hidden number that orders offers for a tie. That covers the routes listed in src/privacy.stet, which are all but inviting, signing in and out, passwords and the health check. It trusts each handler to pass the real caller, and to send the reply that it's given. The compiler also checks that only its owner's read, the closing and the store's rules can open an offer, and that finance's list is the only other way into a statement.
 
 **Where the secrecy of an offer stops:**
 - **Finance sees each invitation's code.** It could join as that employee first, and then offer their shares and read their statements. The employee would find that their code doesn't work. That finance can't invite its way into an account once they've joined is only tested.
@@ -86,6 +86,7 @@ The proofs take Stet's libraries on trust, including its calendar and its store.
 
 **Only tested:**
 - That the one pass comes to the same as dropping and reconsidering offers as NOTES.md says, and who wins a tie or an odd share. These are compared with a slow model, with up to ten tiers and the largest amounts.
+- That the closing takes the offers in the order that they were saved, whatever the clock says.
 - That the closing day is the date written in `closes_at`, and a statement's `outcome`.
 - That valid requests are accepted and saved as they were sent, the amounts in replies, and who may read what.
 - That after closing, no reply shows an offer that asked too much or was dropped, or more of a seller's offer than what they sold.

@@ -170,7 +170,11 @@ fn entries_in_order(state: State, id: Str) -> List<Entry> {
   claim is_permutation(result, state.offers.keys_in(:under(id)))
 
   var entries = state.offers.keys_in(:under(id))
-  entries.sort_by(entry => offer_at(state, entry).saved_at)
+  entries.sort_by(entry => {
+    sealed = offer_at(state, entry)
+    (sealed.number, sealed.saved_at)
+  })
+
   entries
 }
 

@@ -45,7 +45,8 @@ pub fn save(edit state: State, seller: Str, id: Str, new: Offer, now: Moment) ->
     )
   }
 
-  sealed = SealedOffer { offer: new, saved_at: now }
+  state.offers_saved += 1
+  sealed = SealedOffer { offer: new, saved_at: now, number: state.offers_saved }
   state.offers.put((id, seller), Private(seller, sealed))
   http.json_of(200, view(sealed))
 }

@@ -3,13 +3,14 @@ import error
 import time { Date }
 import server/http { Response, SignedIn, Staff }
 import server/private_rows { Private }
+import server/store
 import ./buybacks
 import ./employees
 import ./grants { GrantName }
 import ./offer { Offer }
 import ./offers
 import ./paging { PageQuery }
-import ./state { Entry, SealedOffer, State, Terms }
+import ./state { Entry, SealedOffer, State, Terms, unseal }
 import ./statements
 import ./vesting { Schedule }
 
@@ -54,35 +55,47 @@ fn outcome_of(edit state: State, caller: SignedIn<Text>, call: Call, now: Moment
   :replied(reply_to(edit state, caller, call, now) catch refusal { return :refused(refusal) })
 }
 
-// Making, changing or withdrawing an offer makes no difference to what anyone else is told, even in
-// a refusal. Only the closing acts on it.
-pub fn offer_changes_no_reply(
+// Other people's offers, and how many they've saved, make no difference to what the caller is told,
+// even in a refusal. Only the closing acts on them.
+pub fn offers_change_no_reply(
   edit state: State,
   caller: SignedIn<Text>,
   call: Call,
   now: Moment,
-  entry: Entry,
-  other_offer: Private<SealedOffer>?,
+  take other_offers: store.Table<Entry, Private<SealedOffer>>,
+  other_count: Int,
 ) -> ProofOnly<Bool> fails nothing {
   claim result
 
-  if entry.1 == caller.id { return proof_only(true) }
   var other = copy state
 
   // allow(lost-edit): the copy is only there to be compared
-  if other_offer is some(row) { other.offers.put(entry, row) } else { other.offers.remove(entry) }
+  other.offers = other_offers
+  other.offers_saved = other_count
 
+  spec were_alike = look_alike(state, other, caller.id)
   first = outcome_of(edit state, caller, call, now)
   second = outcome_of(edit other, caller, call, now)
-  proof_only(identical(first, second) and differ_only_in_offer(state, other, entry))
+
+  // Saving an offer is the hard case, since its number differs.
+  prove if were_alike and call is :put_offer(_, _) { identical(first, second) }
+  prove if were_alike and call is :put_offer(_, _) { look_alike(state, other, caller.id) }
+
+  // They stay alike, so a write can't copy an offer to where a later request would see it.
+  proof_only(not were_alike or (identical(first, second) and look_alike(state, other, caller.id)))
 }
 
-// So a write can't copy the offer to where a later request would see it.
-spec fn differ_only_in_offer(state: State, other: State, entry: Entry) -> Bool {
+// Whether the states differ only in other people's offers, and in the numbers of this seller's.
+spec fn look_alike(state: State, other: State, seller: Str) -> Bool {
   identical(state.employees.contents(), other.employees.contents())
     and identical(state.buybacks.contents(), other.buybacks.contents())
     and identical(state.statements.contents(), other.statements.contents())
-    and every key: Entry {
-      key == entry or identical(state.offers.row(key), other.offers.row(key))
+    and every entry: Entry {
+      if entry.1 == seller {
+        (one, another) = (unseal(state.offers, entry), unseal(other.offers, entry))
+        state.offers.has(entry) == other.offers.has(entry)
+          and identical(one?.offer, another?.offer)
+          and identical(one?.saved_at, another?.saved_at)
+      }
     }
 }

@@ -64,8 +64,9 @@ pub BuybackIndexes is store.Indexes<Text, Buyback> {
   }
 }
 
-// The earlier of two offers wins a tie.
-pub data SealedOffer { offer: Offer, saved_at: Moment }
+// The offer with the lower `number` was saved first, and wins a tie. No reply may show it, since it
+// counts other people's offers. It's 0 if the offer is from a release that didn't number them.
+pub data SealedOffer { offer: Offer, saved_at: Moment, number: Int = 0 }
 
 // A buyback's id, and an employee's.
 pub type Entry = (Text, Text)
@@ -75,6 +76,9 @@ pub type State {
   pub buybacks: store.Table<Text, Buyback, store.InMemory, BuybackIndexes> = store.Table(),
   pub offers: store.Table<Entry, Private<SealedOffer>> = store.Table(),
   pub statements: store.Table<Entry, Private<Statement>> = store.Table(),
+
+  // This numbers the offers. With `tx.new_id()`, they'd leave gaps in the ids that others see.
+  pub offers_saved: Int = 0,
 }
 
 pub State is store.Tables
@@ -123,7 +127,7 @@ pub State is saved_state.Stored {
 
   fn rules(before: State, after: State, edit tx: Tx) {
     // A new table won't compile until it's listed here.
-    State { employees, buybacks, offers, statements } = after
+    State { employees, buybacks, offers, statements, offers_saved: _ } = after
 
     is_finance = tx.role >= finance_role
     closing = closed_between(before, after)
