@@ -270,6 +270,17 @@ test "neither finance nor a colleague can tell that Ann has made an offer" with 
   })
 }
 
+test "the log doesn't say that Ann has made an offer" with scenarios {
+  with_server(() => {
+    finance = log_in("finance")
+    (ann, buyback) = (hire_with_shares(finance, "ann", 100), open_buyback(finance, "100"))
+    since = scenarios.checkpoint()
+    expect offer(ann, buyback, [(5, 10)]).status() == 200
+    wait(1m)
+    expect not since.was_logged(ann.id)
+  })
+}
+
 fn shares_sold(person: Person) -> Int { person.client.get("/me").int_at("grants.0.sold") }
 
 test "a buyback closes by itself, and what it bought can't be offered again" with scenarios {
