@@ -281,6 +281,44 @@ test "the log doesn't say that Ann has made an offer" with scenarios {
   })
 }
 
+test "however a request about an offer ends, neither its sender nor its amounts are logged"
+    with scenarios {
+  with_server(() => {
+    finance = log_in("finance")
+    ann = hire_with_shares(finance, "annabel", 9_999_999)
+    buyback = open_buyback(finance, "1000000000")
+    since = scenarios.checkpoint()
+    valid = `{"tiers":[{"price":43.21,"shares":7654321}],"minimum":1234567}`
+    bodies = [
+      valid,
+      valid.replace("43.21", "54.32"),
+      valid.replace("7654321", "76543210"),
+      valid.replace("1234567", "12345678"),
+      valid.replace("}]", ""),
+      valid + " ".repeat(70_000),
+      valid,
+    ]
+
+    // The first round is before closing, and the second is after.
+    for _ in 0..2 {
+      for client in [ann.client.with_header("idempotency-key", "reused"), ann.client] {
+        for body in bodies {
+          _ = client.delete("{buyback}/offer")
+          _ = client.put("{buyback}/offer", body)
+          for page in ["offer", "statement", "sales"] { _ = client.get("{buyback}/{page}") }
+        }
+      }
+
+      wait(day + 1m)
+    }
+
+    expect shares_sold(ann) == 7_654_321
+    for secret in [ann.id, "annabel", "43.21", "54.32", "7654321", "1234567", "9999999"] {
+      expect since.places_reached(secret) == []
+    }
+  })
+}
+
 fn shares_sold(person: Person) -> Int { person.client.get("/me").int_at("grants.0.sold") }
 
 test "a buyback closes by itself, and what it bought can't be offered again" with scenarios {
