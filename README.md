@@ -7,7 +7,7 @@ An HTTP service that spends a fixed budget on employees' sealed offers of shares
     stet build
     FINANCE_NAME=finance FINANCE_PASSWORD='a long password' tmp/main
 
-It listens on `HOST` and `PORT` (127.0.0.1:8080), and saves its data in the folder `DATA` (data/). The two settings above create the finance account the first time. This buyback closes in five seconds:
+It listens on `HOST` and `PORT` (127.0.0.1:8080), and saves its data in the folder `DATA` (data/). The two settings above create the finance account the first time. Each change that finance makes is logged to standard error. This buyback closes in five seconds:
 
 ```sh
 api() { curl -s -X "$2" "127.0.0.1:8080$3" ${1:+-H "Authorization: Bearer $1"} ${4:+--json "$4"}; }
@@ -78,6 +78,7 @@ Money is a JSON number with at most two decimal places. A list takes `?limit=`, 
 **Where the secrecy of an offer stops:**
 - **Finance sees each invitation's code.** It could join as that employee first, and then offer their shares and read their statements. The employee would find that their code doesn't work. That finance can't invite its way into an account once they've joined is only tested.
 - **The results depend on the offers.** Everyone learns the price, finance learns who sold what, and a seller who is cut back can work out how much was on offer. Even an offer that sells nothing can move the price, if it would have displaced a larger one at a lower price.
+- **The log names who signs in, and when.** It also names the sender and route of a request that's turned away unread, such as an offer of over 64 KiB. That it shows nothing else of an offer, or who made one, is only tested. `STET_AUDIT=all` would log every caller.
 - It trusts sign-in, says nothing of how long a reply takes, and doesn't cover the data's files, which aren't encrypted.
 
 The proofs take Stet's libraries on trust, including its calendar and its store.

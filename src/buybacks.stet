@@ -68,7 +68,11 @@ fn NewBuyback.terms(self) -> Terms? {
 
 fn open(caller: Staff<Text>, request: Request, new: NewBuyback) -> Response {
   terms = error.check_field("closes_at", new.terms(), "must be like 2027-06-30T17:00:00-07:00")
-  database.write(request, caller, (state, tx) => add(edit state, tx.new_id(), terms, tx.now))
+  database.write(request, caller, (state, tx) => {
+    id = tx.new_id()
+    tx.log_after_commit("finance: {caller.id} opened buyback {id}")
+    add(edit state, id, terms, tx.now)
+  })
 }
 
 pub fn add(edit state: State, id: Str, terms: Terms, now: Moment) -> Response {
@@ -105,7 +109,10 @@ pub fn find(state: State, id: Str, now: Moment) -> BuybackView {
 }
 
 fn cancel(caller: Staff<Text>, request: Request, id: Str) -> Response {
-  database.write(request, caller, (state, tx) => mark_canceled(edit state, id, tx.now))
+  database.write(request, caller, (state, tx) => {
+    tx.log_after_commit("finance: {caller.id} canceled buyback {id}")
+    mark_canceled(edit state, id, tx.now)
+  })
 }
 
 pub fn mark_canceled(edit state: State, id: Str, now: Moment) -> Response {

@@ -36,6 +36,7 @@ fn invite(caller: Staff<Text>, request: Request, invitation: Invitation) -> Resp
       state.employees.insert(member.id, Employee { name: member.name })
     }
 
+    tx.log_after_commit("finance: {caller.id} invited {member.id}")
     summary = EmployeeSummary { id: member.id, name: member.name }
     http.json(201, json.encode(summary)).with_token("code", code)
   })
@@ -97,7 +98,10 @@ fn put_grant(
   name: GrantName,
   schedule: Schedule,
 ) -> Response {
-  database.write(request, caller, (state, tx) => save_grant(edit state, id, name, schedule, tx.now))
+  database.write(request, caller, (state, tx) => {
+    tx.log_after_commit("finance: {caller.id} saved a grant of {id}")
+    save_grant(edit state, id, name, schedule, tx.now)
+  })
 }
 
 pub fn save_grant(
@@ -121,7 +125,10 @@ pub fn save_grant(
 }
 
 fn delete_grant(caller: Staff<Text>, request: Request, id: Str, name: GrantName) -> Response {
-  database.write(request, caller, (state, _) => remove_grant(edit state, id, name))
+  database.write(request, caller, (state, tx) => {
+    tx.log_after_commit("finance: {caller.id} deleted a grant of {id}")
+    remove_grant(edit state, id, name)
+  })
 }
 
 pub fn remove_grant(edit state: State, id: Str, name: GrantName) -> Response {

@@ -295,7 +295,6 @@ test "however a request about an offer ends, neither its sender nor its amounts 
       valid.replace("7654321", "76543210"),
       valid.replace("1234567", "12345678"),
       valid.replace("}]", ""),
-      valid + " ".repeat(70_000),
       valid,
     ]
 
@@ -305,7 +304,7 @@ test "however a request about an offer ends, neither its sender nor its amounts 
         for body in bodies {
           _ = client.delete("{buyback}/offer")
           _ = client.put("{buyback}/offer", body)
-          for page in ["offer", "statement", "sales"] { _ = client.get("{buyback}/{page}") }
+          for page in ["offer", "statement"] { _ = client.get("{buyback}/{page}") }
         }
       }
 
@@ -313,9 +312,33 @@ test "however a request about an offer ends, neither its sender nor its amounts 
     }
 
     expect shares_sold(ann) == 7_654_321
-    for secret in [ann.id, "annabel", "43.21", "54.32", "7654321", "1234567", "9999999"] {
+    expect since.places_reached(ann.id) == []
+
+    // The library logs the sender of a request that it turns away before any handler runs.
+    expect ann.client.put("{buyback}/offer", valid + " ".repeat(70_000)).status() == 413
+    expect ann.client.get("{buyback}/sales").status() == 403
+    wait(1m)
+    expect since.places_reached(ann.id) == [:log]
+    for secret in ["annabel", "43.21", "54.32", "7654321", "1234567", "9999999"] {
       expect since.places_reached(secret) == []
     }
+  })
+}
+
+test "each change that finance makes is logged, and a refused one isn't" with scenarios {
+  with_server(() => {
+    (finance, since) = (log_in("finance"), scenarios.checkpoint())
+    (ann, buyback) = (hire_with_shares(finance, "ann", 100), open_buyback(finance, "100"))
+    for _ in 0..2 {
+      _ = finance.delete("/employees/{ann.id}/grants/ann-grant")
+      _ = finance.post("{buyback}/cancel", "")
+    }
+
+    wait(1s)
+    lines = since.log_lines().filter(line => line.contains("finance: "))
+    actions = ["invited", "saved a grant", "opened buyback", "deleted a grant", "canceled buyback"]
+    expect lines.size == actions.size
+    for at, action in actions { expect lines[at].contains(action) }
   })
 }
 
