@@ -580,6 +580,23 @@ test "a sale doesn't tell finance the rest of the offer, or that it was cut back
   })
 }
 
+// How many replies the server is keeping for repeats of an Idempotency-Key.
+fn kept_replies() -> Int { scenarios.stored_rows("kit_keys_used").size }
+
+test "an employee can't fill the memory that a closing needs by saving an offer again and again"
+    with scenarios {
+  with_server(() => {
+    finance = log_in("finance")
+    (ann, buyback) = (hire_with_shares(finance, "ann", 100), open_buyback(finance, "100"))
+    for i in 0..300 {
+      keyed = Person { ..ann, client: ann.client.with_header("idempotency-key", "{i}") }
+      _ = offer(keyed, buyback, [(5, 10)])
+    }
+
+    expect kept_replies() == 100
+  })
+}
+
 test "of two buybacks that are opened at once, one is refused" with scenarios {
   with_server(() => {
     finance = log_in("finance")
