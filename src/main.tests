@@ -597,6 +597,34 @@ test "an employee can't fill the memory that a closing needs by saving an offer 
   })
 }
 
+type EmployeeWrite = save_offer | withdraw_offer | change_password | log_out
+
+test "whichever write an employee repeats, at most 100 replies a day are kept for them"
+    with scenarios {
+  set_time_limit(2m)
+  write = each(EmployeeWrite.all)
+  with_server(() => {
+    finance = log_in("finance")
+    var ann = hire_with_shares(finance, "ann", 100)
+    buyback = open_buyback(finance, "100")
+    same_password = `{"password":"ann password","new_password":"ann password"}`
+    for i in 0..120 {
+      _ = offer(ann, buyback, [(5, 10)])
+      keyed = ann.client.with_header("idempotency-key", "{i}")
+      _ = match write {
+        :save_offer => offer(Person { ..ann, client: keyed }, buyback, [(6, 10)])
+        :withdraw_offer => keyed.delete("{buyback}/offer")
+        :change_password => keyed.post("/password", same_password)
+        :log_out => keyed.post("/logout", "")
+      }
+
+      if ann.client.get("/me").status() == 401 { ann.client = log_in("ann") }
+    }
+
+    expect kept_replies() <= 100
+  })
+}
+
 test "of two buybacks that are opened at once, one is refused" with scenarios {
   with_server(() => {
     finance = log_in("finance")
