@@ -59,5 +59,7 @@ SPEC.md leaves these open. Each says what the program does today.
 - Someone who has left keeps their account, and can still sell what they vested.
 - The finance account has no grants, and can't make offers.
 - An invitation's code works once, for a week. Inviting the same name again replaces an unused code.
+- An employee may send 100 offer writes a day that have an `Idempotency-Key`, counting repeats and
+  refusals, and further ones get 429. A write without that header has no such limit.
 - The quotas are 2,000 employees, 50 grants each, a billion shares in a grant or an offer, a hundred
   years in a schedule, and a trillion in a budget or a price.

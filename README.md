@@ -31,6 +31,8 @@ api "$ann" GET "/buybacks/$buyback/statement"
 
     {"outcome":"cut_back","price":12.50,"shares":800,"proceeds":10000.00,"lots":[{"grant":"hire","shares":800,"proceeds":10000.00}]}
 
+The data is kept in memory, and so, for a day, is the reply to each write that has an `Idempotency-Key`. For a grant that's up to 11 KB. The largest buyback allowed closed with `STET_MEMORY=256M`, but not with 128M, and each buyback adds to the data. A closing that's short of memory or disk is tried again until it works, and until then its status stays `closing` and no other buyback can open.
+
 ## Routes
 
 | Route | Who | What it takes or gives |
@@ -50,7 +52,7 @@ api "$ann" GET "/buybacks/$buyback/statement"
 | `GET /buybacks/:id/sales` | Finance | The totals, and whom to pay |
 | `GET /healthz` | Anyone | Whether the server is ready |
 
-Money is a JSON number with at most two decimal places. A list takes `?limit=`, and `?from=` with the last page's `next`. A refusal has an `error` code and a `message`. A write that repeats an `Idempotency-Key` header isn't made twice.
+Money is a JSON number with at most two decimal places. A list takes `?limit=`, and `?from=` with the last page's `next`. A refusal has an `error` code and a `message`. A write that repeats an `Idempotency-Key` header within a day isn't made twice.
 
 ## What's proved, and what's tested
 
@@ -91,5 +93,6 @@ The proofs take Stet's libraries on trust, including its calendar and its store.
 - That the closing day is the date written in `closes_at`, and a statement's `outcome`.
 - That valid requests are accepted and saved as they were sent, the amounts in replies, and who may read what.
 - That after closing, no reply shows an offer that asked too much or was dropped, or more of a seller's offer than what they sold.
+- How many replies an employee can make the server keep.
 - Crashes, disk failures and races around closing.
 - The largest buyback allowed, by `slow/largest.sh tmp/main`. It settled in under half a second.

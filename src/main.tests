@@ -580,6 +580,10 @@ test "a sale doesn't tell finance the rest of the offer, or that it was cut back
   })
 }
 
+fn with_key(person: Person, key: Str) -> Person {
+  Person { ..person, client: person.client.with_header("idempotency-key", key) }
+}
+
 // How many replies the server is keeping for repeats of an Idempotency-Key.
 fn kept_replies() -> Int { scenarios.stored_rows("kit_keys_used").size }
 
@@ -588,12 +592,35 @@ test "an employee can't fill the memory that a closing needs by saving an offer 
   with_server(() => {
     finance = log_in("finance")
     (ann, buyback) = (hire_with_shares(finance, "ann", 100), open_buyback(finance, "100"))
-    for i in 0..300 {
-      keyed = Person { ..ann, client: ann.client.with_header("idempotency-key", "{i}") }
-      _ = offer(keyed, buyback, [(5, 10)])
+    for i in 0..300 { _ = offer(with_key(ann, "{i}"), buyback, [(5, 10)]) }
+    expect kept_replies() == 100
+  })
+}
+
+test "an employee who has used up their keys holds nobody up, and can still change their offer"
+    with scenarios {
+  with_server(() => {
+    finance = log_in("finance")
+    (ann, bo) = (hire_with_shares(finance, "ann", 100), hire_with_shares(finance, "bo", 100))
+    buyback = open_buyback(finance, "100", "2027-03-09T09:00:00Z")
+    for i in 0..=100 {
+      expect offer(with_key(ann, "{i}"), buyback, [(5, 10)]).status()
+        == if i < 100 { 200 } else { 429 }
+      keyed_finance = finance.with_header("idempotency-key", "{i}")
+      expect grant(keyed_finance, bo, "bo-grant", 100, "2020-01-01").status() == 200
     }
 
-    expect kept_replies() == 100
+    expect offer(ann, buyback, [(6, 10)]).status() == 200
+    expect ann.client.delete("{buyback}/offer").status() == 204
+
+    // A late repeat doesn't bring back an offer that has been withdrawn.
+    first = offer(with_key(bo, "1"), buyback, [(5, 10)])
+    expect bo.client.delete("{buyback}/offer").status() == 204
+    expect offer(with_key(bo, "1"), buyback, [(5, 10)]).body == first.body
+    expect bo.client.get("{buyback}/offer").status() == 404
+
+    wait(day + 1m)
+    expect offer(with_key(ann, "tomorrow"), buyback, [(5, 10)]).status() == 200
   })
 }
 
@@ -610,12 +637,12 @@ test "whichever write an employee repeats, at most 100 replies a day are kept fo
     same_password = `{"password":"ann password","new_password":"ann password"}`
     for i in 0..120 {
       _ = offer(ann, buyback, [(5, 10)])
-      keyed = ann.client.with_header("idempotency-key", "{i}")
+      keyed = with_key(ann, "{i}")
       _ = match write {
-        :save_offer => offer(Person { ..ann, client: keyed }, buyback, [(6, 10)])
-        :withdraw_offer => keyed.delete("{buyback}/offer")
-        :change_password => keyed.post("/password", same_password)
-        :log_out => keyed.post("/logout", "")
+        :save_offer => offer(keyed, buyback, [(6, 10)])
+        :withdraw_offer => keyed.client.delete("{buyback}/offer")
+        :change_password => keyed.client.post("/password", same_password)
+        :log_out => keyed.client.post("/logout", "")
       }
 
       if ann.client.get("/me").status() == 401 { ann.client = log_in("ann") }

@@ -3,6 +3,7 @@ import error
 import json { Json }
 import server/http { Request, Response, SignedIn }
 import server/private_rows { Private }
+import server/rate
 import server/verbs { Verbs }
 import ./access
 import ./buybacks
@@ -22,7 +23,16 @@ fn view(sealed: SealedOffer) -> OfferView {
   OfferView { tiers: sealed.offer.tiers, minimum: sealed.offer.minimum, saved_at: sealed.saved_at }
 }
 
+const keyed_writes = rate.Rate { name: "keyed offer writes", n: 100, per: 24h }
+
+// The reply to a write with an idempotency key stays in memory for a day. Without this limit, an
+// employee could use up the memory that a closing needs.
+fn limit_kept_replies(caller: SignedIn<Text>, request: Request) {
+  if request.header("idempotency-key") is not none { rate.enforce(keyed_writes, caller.id) }
+}
+
 fn put(caller: SignedIn<Text>, request: Request, id: Str, new: Offer) -> Response {
+  limit_kept_replies(caller, request)
   database.write(request, caller, (state, tx) => save(edit state, tx.user_id, id, new, tx.now))
 }
 
@@ -61,6 +71,7 @@ pub fn own_offer(state: State, caller: SignedIn<Text>, id: Str) -> OfferView {
 }
 
 fn withdraw(caller: SignedIn<Text>, request: Request, id: Str) -> Response {
+  limit_kept_replies(caller, request)
   database.write(request, caller, (state, tx) => remove(edit state, tx.user_id, id, tx.now))
 }
 
