@@ -54,8 +54,9 @@ pub fn close(edit state: State, edit tx: Tx, id: Str) {
   claim if before.is_valid() { state.is_valid() }
   claim if before.is_valid()
       and state.buybacks.row(id) is some(closed)
-      and closed.purchase() is some(made) {
-    closed.terms.may_pay(made.price)
+      and closed.purchase() is some(made)
+      and closed.terms.max_price is some(most) {
+    made.price <= most
   }
 
   var buyback = state.buybacks.get(id) else panic("a buyback that's due exists")

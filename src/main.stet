@@ -30,6 +30,9 @@ claim never uses private_rows.read_as except [
   state.State.rules,
 ]
 
+// That's the other way into a sealed row, and any code can search an index.
+claim never uses private_rows.Private.read_for_index
+
 fn add_routes(edit router: http.Router<Text>) {
   accounts.add_routes(edit router)
   employees.add_routes(edit router)
