@@ -6,27 +6,39 @@ SPEC.md leaves these open. Each says what the program does today.
 1. **Which one price?** The price that buys the most shares, and the lowest of those that tie. The
    usual tender rule, the lowest price that uses up the budget, can pay more for fewer shares: with
    $100, 99 shares offered at $1 and one at $50, it buys 2 shares at $50. This buys 99 at $1. So
-   part of the budget can be left over while dearer offers go unsold. Without a `max_price`, a
-   lone seller can name any price up to the budget.
+   part of the budget can be left over while dearer offers go unsold. But while there's money to
+   spare, one share sets the price for everyone: with $1,000,000 and 1,000 shares offered at $10,
+   one more at $999 takes the cost from $10,000 to $999,999. Only `max_price` stops that. Should it
+   be required?
 2. **Who is cut back?** Everyone who asked the price or less, by the same proportion. Asking less
    than the price gives no priority.
 3. **Who is dropped first, and what is "reconsidered"?** Offers are dropped one at a time, starting
    with the one whose minimum is the largest part of what it offers, until the remaining minimums are
    met. Each dropped offer is then tried again, last dropped first, and comes back if its
    proportional share meets its minimum. This starts afresh at every price. It doesn't search all
-   combinations of all-or-nothing offers for the one that fills the budget best.
+   combinations of all-or-nothing offers for the one that fills the budget best. So with $1,000, one
+   share offered at $1 displaces an all-or-nothing 1,000 at $1, and $1 is spent.
 4. **Which grants do sold shares come from?** The grant whose vesting started first, then the next.
    Sellers can't choose, though it may matter for their tax.
 5. **What if an employee forgets their password?** There's no reset. The service sends no mail, and a
-   reset by finance would let finance read that employee's offers.
+   reset by finance would let finance read that employee's offers. They can't sell again from that
+   account, or withdraw an offer that they've made.
 6. **Who hands an employee their invitation?** Finance does, so it sees the code. It could join as
    that employee and sell their shares, and the service couldn't tell. The employee would find the
-   code used, and couldn't get the account back. Closing that gap takes a way to reach employees that
-   finance doesn't control, such as mail or the company's sign-in.
+   code used, and couldn't get the account back. They might not even notice, if finance handed them
+   the code of a second account with a name that looks the same. Closing that gap takes a way to
+   reach employees that finance doesn't control, such as mail or the company's sign-in.
 7. **May an offer that sells nothing move the price?** It can, because of 1 and 3. With $130, Bo's
    100 shares at $1, all or nothing, beat Cy's 65 at $2. If Ann first offers 60 at $1, all or nothing,
    she displaces Bo at $1, so $2 buys the most, and only Cy sells. Bo can then tell that someone else
    made an offer.
+8. **In which time zone do shares vest?** In the offset that finance writes in `closes_at`, which
+   can be anything up to 23:59. So 5 pm on March 31 in California, sent in UTC as many clients do,
+   lets April 1's shares be sold. The reply's `vested_by` shows the day. A setting for the company's
+   time zone would rule that out.
+9. **May a buyback that can't be settled be called off?** No. After its closing time it waits for
+   the memory or disk that it needs, and finance can still correct grants meanwhile. Letting finance
+   cancel would free the next buyback, but sellers could no longer count on a closing being final.
 
 ## Rules that must always hold
 1. Nobody sells a share for less than they asked for it.

@@ -78,7 +78,7 @@ Money is a JSON number with at most two decimal places. A list takes `?limit=`, 
 **Proved of secrecy:** making, changing or withdrawing an offer makes no difference to anyone else's reply or refusal, or to what their request saves, apart from the hidden number that orders offers for a tie. That covers the routes listed in src/privacy.stet, which are all but inviting, signing in and out, passwords and the health check. It trusts each handler to pass the real caller, and to send the reply that it's given. The compiler also checks that only its owner's read, the closing and the store's rules can open an offer, and that finance's list is the only other way into a statement.
 
 **Where the secrecy of an offer stops:**
-- **Finance sees each invitation's code.** It could join as that employee first, and then offer their shares and read their statements. The employee would find that their code doesn't work. That finance can't invite its way into an account once they've joined is only tested.
+- **Finance sees each invitation's code.** It could join as that employee first, and then offer their shares and read their statements. The employee would find that their code doesn't work, unless finance gave them another account with a name that looks the same. That finance can't invite its way into an account once they've joined is only tested.
 - **The results depend on the offers.** Everyone learns the price, finance learns who sold what, and a seller who is cut back can work out how much was on offer. Even an offer that sells nothing can move the price, if it would have displaced a larger one at a lower price.
 - **The log names who signs in, and when.** It also names the sender and route of a request that's turned away unread, such as an offer of over 64 KiB. That it shows nothing else of an offer, or who made one, is only tested. `STET_AUDIT=all` would log every caller.
 - It trusts sign-in, says nothing of how long a reply takes, and doesn't cover the data's files, which aren't encrypted.
@@ -95,4 +95,4 @@ The proofs take Stet's libraries on trust, including its calendar and its store.
 - That after closing, no reply shows an offer that asked too much or was dropped, or more of a seller's offer than what they sold.
 - How many replies an employee can make the server keep.
 - Crashes, disk failures and races around closing.
-- The largest buyback allowed, by `slow/largest.sh tmp/main`. It settled in under half a second.
+- The largest buyback allowed, by `slow/largest.sh tmp/main`. It settled in about half a second.

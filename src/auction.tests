@@ -28,6 +28,16 @@ test "everyone at or below the price is cut back alike, and those above it sell 
   expect outcome(bidders, 1_009) == some((10, [20, 80, 0]))
 }
 
+test "with money to spare, one dear share raises the price of all the others" {
+  expect outcome([bidder([(1_000, 1_000)]), bidder([(99_900, 1)])], 100_000_000)
+    == some((99_900, [1_000, 1]))
+}
+
+test "one share can displace an all-or-nothing offer that would have used the whole budget" {
+  expect outcome([bidder([(100, 1_000)], 1_000), bidder([(100, 1)])], 100_000)
+    == some((100, [0, 1]))
+}
+
 test "a dear offer can't make the company pay more for fewer shares, or for as many" {
   expect outcome([bidder([(100, 99)]), bidder([(5_000, 1)])], 10_000) == some((100, [99, 0]))
   expect outcome([bidder([(1, 50)]), bidder([(2, 50)])], 100) == some((1, [50, 0]))

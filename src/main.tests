@@ -73,9 +73,10 @@ test "if finance uses an invitation's code itself, the employee finds that it's 
     expect join("impostor", code).status() == 204
     expect try_log_in("ann", "impostor password").status() == 200
 
-    // Finance can't cover that up with a new code.
+    // Finance can't get a new code for that account, but it can for a name that looks the same.
     expect join("ann", code).text_at("error") == "bad_code"
     expect invite(finance, "ann").status() == 409
+    expect invite(finance, "\u{430}nn").status() == 201  // with a Cyrillic a
   })
 }
 
@@ -391,6 +392,25 @@ test "a late closing sells only what had vested by the closing day, under the co
     start([])
     wait(1s)
     expect shares_sold(ann) == 30 and ann.client.get("/me").int_at("grants.1.sold") == 0
+  })
+}
+
+test "a closing waits for room on the disk, and then settles the offers as they stood"
+    with scenarios {
+  with_server(() => {
+    finance = log_in("finance")
+    ann = hire_with_shares(finance, "ann", 100)
+    buyback = open_buyback(finance, "300", "{Clock.now() + 1m}")
+    _ = offer(ann, buyback, [(5, 100)])
+    scenarios.set_disk_fault(:full)
+    wait(10m)
+    expect finance.get(buyback).text_at("status") == "closing" and shares_sold(ann) == 0
+    expect ann.client.delete("{buyback}/offer").text_at("error") == "not_open"
+    expect finance.post("{buyback}/cancel", "").text_at("error") == "not_open"
+
+    scenarios.set_disk_fault(:ok)
+    wait(2m)
+    expect finance.get(buyback).text_at("status") == "closed" and shares_sold(ann) == 60
   })
 }
 
