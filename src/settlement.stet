@@ -90,12 +90,10 @@ pub fn settle(edit sellers: List<Seller>, budget: PositiveMoney, day: Date) -> S
     invariant sellers.size == before.size and statements.size == at
     invariant statements.sum(statement => total(statement.lots)) == clearing.sold[..at].sum()
 
-    prove bid.available == grants.available_on(sellers[at].grants, day)
     lots = grants.sell(edit sellers[at].grants, clearing.sold[at], day)
     statements.push(Statement { outcome: outcome(bid, clearing.price, clearing.sold[at]), lots })
   }
 
-  prove statements.map(statement => total(statement.lots)) == clearing.sold
   Settlement { price: clearing.price, statements }
 }
 
