@@ -237,6 +237,43 @@ test "an employee can offer only what will have vested by the closing day" with 
   })
 }
 
+// The first 1,200 of Cleo's shares vest on 2030-04-01.
+fn hire_cleo(finance: TestClient) -> Person {
+  cleo = hire(finance, "cleo")
+  schedule = `{"shares":4800,"starts_on":"2029-04-01","months":48,"cliff_months":12}`
+  expect finance.put("/employees/{cleo.id}/grants/hire", schedule).status() == 200
+  cleo
+}
+
+test "shares that vest on April 1 can't be offered while it's March 31 in California"
+    with scenarios {
+  with_server(() => {
+    start(["TIME_ZONE=America/Los_Angeles"])
+    finance = log_in("finance")
+    cleo = hire_cleo(finance)
+    for closes_at in [
+      "2030-04-01T00:00:00Z",
+      "2030-03-31T17:00:00-07:00",
+      "2030-04-01T23:00:00+23:00",
+      "2030-04-01T06:59:59Z",
+    ] {
+      buyback = open_buyback(finance, "100", closes_at)
+      refusal = offer(cleo, buyback, [(5, 1)])
+      expect refusal.status() == 409 and refusal.text_at("error") == "not_enough_shares"
+      expect finance.get(buyback).text_at("vested_by") == "2030-03-31"
+      _ = finance.post("{buyback}/cancel", "")
+    }
+
+    at_midnight = open_buyback(finance, "100", "2030-04-01T07:00:00Z")
+    expect finance.get(at_midnight).text_at("vested_by") == "2030-04-01"
+    expect offer(cleo, at_midnight, [(5, 1_200)]).status() == 200
+    expect offer(cleo, at_midnight, [(5, 1_201)]).text_at("error") == "not_enough_shares"
+
+    _ = finance.post("{at_midnight}/cancel", "")
+    expect try_open(finance, "100", "2030-01-01T07:30:00Z").text_at("vested_by") == "2029-12-31"
+  })
+}
+
 test "an offer that makes no sense is refused" with scenarios {
   with_server(() => {
     finance = log_in("finance")
