@@ -3,6 +3,8 @@
 import json
 import random
 import tasks
+import time { Date }
+import zone
 import server/access_test { Customer }
 import server/request_search
 import server/scenarios { Reply, TestClient, anonymous, as_user, day, kill, start, wait }
@@ -429,6 +431,67 @@ test "a late closing sells only what had vested by the closing day, under the co
     start([])
     wait(1s)
     expect shares_sold(ann) == 30 and ann.client.get("/me").int_at("grants.1.sold") == 0
+  })
+}
+
+// Each zone's offset from UTC, in minutes. Only California changes its clocks.
+table Office | zone_name: Str        | winter_offset: Int {
+  california | "America/Los_Angeles" | -480
+  samoa      | "Pacific/Pago_Pago"   | -660
+  nepal      | "Asia/Kathmandu"      | 345
+  kiribati   | "Pacific/Kiritimati"  | 840
+}
+
+fn sunday_from(year: Int, month: Int, first_day: Int) -> Moment {
+  date = Date.of(year, month, first_day) else panic("that's a date")
+  date.start_of_day() + day * (7 - date.weekday())
+}
+
+// The office's offset at a moment, worked out without the tz database.
+fn Office.offset_at(self, moment: Moment) -> Duration {
+  year = time.date(moment).year
+  is_summer = sunday_from(year, 3, 8) + 10h <= moment < sunday_from(year, 11, 1) + 9h
+  1m * (@winter_offset + if self is :california and is_summer { 60 } else { 0 })
+}
+
+// Midnight in the office, the millisecond before it or any time of day, often as the clocks change.
+fn Office.draw_moment(self, edit rng: random.Rng) -> Moment {
+  year = 2028 + rng.below(40)
+  date = [sunday_from(year, 3, 8), sunday_from(year, 11, 1)][rng.below(2)]
+    + day * [0, 1, rng.below(365)][rng.below(3)]
+  midnight = date - @offset_at(date)
+  midnight + [0s, -1ms, 1m * rng.below(1_440)][rng.below(3)]
+}
+
+test "every day that shares vest by is the company's, however the time was written" (seed: u64)
+    with scenarios {
+  set_time_limit(2m)
+  var rng = random.new(seed)
+  office = Office.all[rng.below(Office.all.size)]
+  closes_at = office.draw_moment(edit rng)
+  written = zone.Offset { seconds: 60 * (rng.below(2_879) - 1_439), name: "" }
+  now = closes_at - 10s
+  today = "{time.date(now + office.offset_at(now))}"
+  closing_day = time.date(closes_at + office.offset_at(closes_at))
+  with_server(() => {
+    scenarios.move_clock(now - Clock.now())
+    start(["TIME_ZONE={office.zone_name}"])
+    finance = log_in("finance")
+    ann = hire(finance, "ann")
+    _ = grant(finance, ann, "too-late", 5, "{time.date(closing_day.start_of_day() + day)}")
+    saved = grant(finance, ann, "in-time", 10, "{closing_day}")
+
+    buyback = open_buyback(finance, "100", written.format("%FT%T%.3f%:z", closes_at))
+    expect finance.get(buyback).text_at("vested_by") == "{closing_day}"
+    expect offer(ann, buyback, [(1, 11)]).text_at("error") == "not_enough_shares"
+    expect offer(ann, buyback, [(1, 10)]).status() == 200
+    for view in [saved, ann.client.get("/me"), finance.get("/employees/{ann.id}")] {
+      expect view.text_at("as_of") == today
+    }
+
+    wait(20s)
+    expect ann.client.get("{buyback}/statement").json_at("lots")
+      == `[{"grant":"in-time","shares":10,"proceeds":10.00}]`
   })
 }
 
