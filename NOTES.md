@@ -32,11 +32,7 @@ SPEC.md leaves these open. Each says what the program does today.
    100 shares at $1, all or nothing, beat Cy's 65 at $2. If Ann first offers 60 at $1, all or nothing,
    she displaces Bo at $1, so $2 buys the most, and only Cy sells. Bo can then tell that someone else
    made an offer.
-8. **In which time zone do shares vest?** In the offset that finance writes in `closes_at`, which
-   can be anything up to 23:59. So 5 pm on March 31 in California, sent in UTC as many clients do,
-   lets April 1's shares be sold. The reply's `vested_by` shows the day. A setting for the company's
-   time zone would rule that out.
-9. **May a buyback that can't be settled be called off?** No. After its closing time it waits for
+8. **May a buyback that can't be settled be called off?** No. After its closing time it waits for
    the memory or disk that it needs, and finance can still correct grants meanwhile. Letting finance
    cancel would free the next buyback, but sellers could no longer count on a closing being final.
 
@@ -50,10 +46,12 @@ SPEC.md leaves these open. Each says what the program does today.
 6. Nobody else can see or change my offer, not even finance, and it can't change after closing.
    Open questions 6 and 7 say where that stops today.
 7. A buyback closes once. My statement never changes, and its grants add up to the shares I sold.
+8. With a company time zone, I never sell shares that vest after the closing day there.
 
 ## Other rules
-- The closing day is the date written in `closes_at`, in its own offset. Shares that vest on that
-  day can be sold, and so can be offered beforehand.
+- Shares that vest on the closing day can be sold, and so can be offered beforehand.
+- A zone's name is case-sensitive, and an empty `TIME_ZONE` counts as not set. A closing day after
+  the year 9999 counts as 9999-12-31.
 - A grant vests on monthly anniversaries of its start, or on the last day of a month that's too
   short. Fractions of a share round down until the last step, which vests the rest.
 - An offer is refused if it has more shares than will be vested and unsold at closing, or a price

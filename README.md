@@ -5,9 +5,9 @@ An HTTP service that spends a fixed budget on employees' sealed offers of shares
 ## Running it
 
     stet build
-    FINANCE_NAME=finance FINANCE_PASSWORD='a long password' tmp/main
+    TIME_ZONE=America/Los_Angeles FINANCE_NAME=finance FINANCE_PASSWORD='a long password' tmp/main
 
-It listens on `HOST` and `PORT` (127.0.0.1:8080), and saves its data in the folder `DATA` (data/). The two settings above create the finance account the first time. Each change that finance makes is logged to standard error. This buyback closes in five seconds:
+It listens on `HOST` and `PORT` (127.0.0.1:8080), and saves its data in the folder `DATA` (data/). `FINANCE_NAME` and `FINANCE_PASSWORD` create the finance account the first time. Each change that finance makes is logged to standard error. This buyback closes in five seconds:
 
 ```sh
 api() { curl -s -X "$2" "127.0.0.1:8080$3" ${1:+-H "Authorization: Bearer $1"} ${4:+--json "$4"}; }
@@ -30,6 +30,10 @@ api "$ann" GET "/buybacks/$buyback/statement"
 ```
 
     {"outcome":"cut_back","price":12.50,"shares":800,"proceeds":10000.00,"lots":[{"grant":"hire","shares":800,"proceeds":10000.00}]}
+
+`TIME_ZONE` names the company's zone, and an unknown one stops the server from starting. A new buyback's closing day, `vested_by`, is the date there at `closes_at`, and `as_of` defaults to today's date there. The zones' rules are built in, so rebuild with a newer Stet if your country changes its clocks.
+
+**Without `TIME_ZONE`, shares can be sold before they vest.** The closing day is then the date written in `closes_at`, so 5 pm on March 31 in California, sent in UTC, sells April 1's shares. `as_of` defaults to the date in UTC. A buyback keeps the `vested_by` that it was opened with, so after you set or change the zone, check the open one, and cancel it if that day is wrong.
 
 The data is kept in memory, and so, for a day, is the reply to each write that has an `Idempotency-Key`. For a grant that's up to 11 KB. The largest buyback allowed closed with `STET_MEMORY=256M`, but not with 128M, and each buyback adds to the data. A closing that's short of memory or disk is tried again until it works, and until then its status stays `closing` and no other buyback can open.
 
@@ -90,7 +94,8 @@ The proofs take Stet's libraries on trust, including its calendar and its store.
 **Only tested:**
 - That the one pass comes to the same as dropping and reconsidering offers as NOTES.md says, and who wins a tie or an odd share. These are compared with a slow model, with up to ten tiers and the largest amounts.
 - That the closing takes the offers in the order that they were saved, whatever the clock says.
-- That the closing day is the date written in `closes_at`, and a statement's `outcome`.
+- That the closing day is the date in `TIME_ZONE`, or without one the date written in `closes_at`. The proofs start from a buyback's `vested_by`.
+- A statement's `outcome`.
 - That valid requests are accepted and saved as they were sent, the amounts in replies, and who may read what.
 - That after closing, no reply shows an offer that asked too much or was dropped, or more of a seller's offer than what they sold.
 - How many replies an employee can make the server keep.

@@ -5,6 +5,7 @@ import time { Date }
 import server/http { Request, Response, SignedIn, Staff }
 import server/verbs { Verbs }
 import ./amounts { PositiveMoney }
+import ./calendar
 import ./paging { PageQuery }
 import ./state { Buyback, database, State, Terms }
 
@@ -58,11 +59,10 @@ fn view(id: Str, buyback: Buyback, now: Moment) -> BuybackView {
 
 data NewBuyback is Json { budget: PositiveMoney, closes_at: Text, max_price: PositiveMoney? = none }
 
-// Shares vest by the day, so the closing day is the one that finance wrote. In UTC, an evening in
-// California is already tomorrow, and would let tomorrow's shares be sold.
 fn NewBuyback.terms(self) -> Terms? {
   closes_at = Moment.from_ms((try time.parse(@closes_at)).ms())  // as precise as a change's `now`
-  vested_by = try Date.parse(@closes_at.first_bytes(10))
+  written = try Date.parse(@closes_at.first_bytes(10))
+  vested_by = calendar.company().closing_day(closes_at, written)
   Terms { budget: @budget, max_price: @max_price, closes_at, vested_by }
 }
 

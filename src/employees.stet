@@ -8,6 +8,7 @@ import server/http { Request, Response, SignedIn, Staff }
 import server/members
 import server/password_reset
 import server/verbs { Verbs }
+import ./calendar
 import ./grants { Grant, GrantName, max_grants }
 import ./paging { PageQuery }
 import ./state { database, Employee, State }
@@ -74,7 +75,7 @@ fn view(id: Str, employee: Employee, as_of: Date) -> EmployeeView {
 data VestingQuery is http.Query { as_of: Date? }
 
 fn look_up(request: Request, id: Str, query: VestingQuery) -> EmployeeView {
-  as_of = query.as_of else time.date(Clock.now())
+  as_of = query.as_of else calendar.company().date_at(Clock.now())
   database.read(request, state => find(state, id, as_of))
 }
 
@@ -100,7 +101,7 @@ fn put_grant(
 ) -> Response {
   database.write(request, caller, (state, tx) => {
     tx.log_after_commit("finance: {caller.id} saved a grant of {id}")
-    save_grant(edit state, id, name, schedule, tx.now)
+    save_grant(edit state, id, name, schedule, calendar.company().date_at(tx.now))
   })
 }
 
@@ -109,7 +110,7 @@ pub fn save_grant(
   id: Str,
   name: GrantName,
   schedule: Schedule,
-  now: Moment,
+  as_of: Date,
 ) -> Response {
   var employee = error.found(state.employees.get(id))
   grants.put(edit employee.grants, name, schedule) catch refusal {
@@ -121,7 +122,7 @@ pub fn save_grant(
   }
 
   state.employees.put(id, employee)
-  http.json_of(200, view(id, employee, time.date(now)))
+  http.json_of(200, view(id, employee, as_of))
 }
 
 fn delete_grant(caller: Staff<Text>, request: Request, id: Str, name: GrantName) -> Response {

@@ -13,6 +13,7 @@ import server/saved_state
 import ./access
 import ./accounts
 import ./buybacks
+import ./calendar
 import ./closing
 import ./employees
 import ./offers
@@ -59,7 +60,8 @@ fn main() {
 
   // Check the settings first, since opening the data may upgrade it, and that can't be undone.
   http_config.validate(host)
-  with saved_state.Store = database.open() {
+  company_calendar = calendar.from_settings()
+  with settings.Given = settings.give(company_calendar), saved_state.Store = database.open() {
     members.add_admin_from_env("FINANCE_NAME", "FINANCE_PASSWORD", database, role: finance_role)
     cores.each(config.core_count(port), _ => {
       http.serve(

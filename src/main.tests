@@ -276,6 +276,42 @@ test "shares that vest on April 1 can't be offered while it's March 31 in Califo
   })
 }
 
+test "a buyback keeps its closing day when the zone changes, or is taken away" with scenarios {
+  with_server(() => {
+    start(["TIME_ZONE=Asia/Tokyo"])
+    (finance, closes_at) = (log_in("finance"), "2030-03-31T17:00:00-07:00")
+    (cleo, buyback) = (hire_cleo(finance), open_buyback(finance, "100", closes_at))
+    for name in ["Asia/Tokyo", "America/Los_Angeles", ""] {
+      start(["TIME_ZONE={name}"])
+      expect finance.get(buyback).text_at("vested_by") == "2030-04-01"
+      expect offer(cleo, buyback, [(5, 1_200)]).status() == 200
+    }
+
+    _ = finance.post("{buyback}/cancel", "")
+    expect try_open(finance, "100", closes_at).text_at("vested_by") == "2030-03-31"
+  })
+}
+
+test "the closing day is never after the last date that can be written" with scenarios {
+  with_server(() => {
+    start(["TIME_ZONE=Asia/Tokyo"])
+    expect try_open(log_in("finance"), "100", "9999-12-31T23:59:59Z").text_at("vested_by")
+      == "9999-12-31"
+  })
+}
+
+test "an unknown zone stops the server before it has written anything" with scenarios {
+  scenarios.run(main, autostart: false, () => {
+    name = each("Mars/Olympus", "america/los_angeles", "PST", "-07:00", "../etc/localtime", "' '")
+    result = scenarios.run_command("TIME_ZONE={name}")
+    expect result.exit_code == 2 and result.stderr.contains("TIME_ZONE")
+    expect scenarios.read_file_bytes("data/state.0") is none
+
+    start(["TIME_ZONE=UTC"])
+    expect scenarios.read_file_bytes("data/state.0") is not none
+  })
+}
+
 test "an offer that makes no sense is refused" with scenarios {
   with_server(() => {
     finance = log_in("finance")

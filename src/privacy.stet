@@ -18,7 +18,7 @@ import ./vesting { Schedule }
 pub type Call =
   | list_employees(query: PageQuery)
   | show_employee(id: Text, as_of: Date)
-  | put_grant(id: Text, name: GrantName, schedule: Schedule)
+  | put_grant(id: Text, name: GrantName, schedule: Schedule, as_of: Date)
   | delete_grant(id: Text, name: GrantName)
   | open_buyback(id: Text, terms: Terms)
   | list_buybacks(query: PageQuery)
@@ -34,7 +34,8 @@ fn reply_to(edit state: State, caller: SignedIn<Text>, call: Call, now: Moment) 
   match call {
     :list_employees(query) => http.json_of(200, employees.page_of(state, query))
     :show_employee(id, as_of) => http.json_of(200, employees.find(state, id, as_of))
-    :put_grant(id, name, schedule) => employees.save_grant(edit state, id, name, schedule, now)
+    :put_grant(id, name, schedule, as_of) =>
+      employees.save_grant(edit state, id, name, schedule, as_of)
     :delete_grant(id, name) => employees.remove_grant(edit state, id, name)
     :open_buyback(id, terms) => buybacks.add(edit state, id, terms, now)
     :list_buybacks(query) => http.json_of(200, buybacks.page_of(state, query, now))
