@@ -328,6 +328,30 @@ test "an offer that makes no sense is refused" with scenarios {
   })
 }
 
+test "a buyback needs a max_price, so one share can't set any price" with scenarios {
+  with_server(() => {
+    finance = log_in("finance")
+    (ann, bo) = (hire_with_shares(finance, "ann", 1_000), hire_with_shares(finance, "bo", 1))
+    terms = json.object().put("budget", 1_000_000).put("closes_at", tomorrow).finish()
+    for body in [terms, terms.replace("}", `,"max_price":null}`)] {
+      refusal = finance.post("/buybacks", body)
+      expect refusal.status() == 400 and refusal.text_at("field") == "max_price"
+    }
+
+    expect finance.get("/buybacks").int_at("buybacks.size") == 0
+
+    opened = finance.post("/buybacks", terms.replace("}", `,"max_price":12}`))
+    buyback = "/buybacks/{opened.text_at("id")}"
+    expect offer(ann, buyback, [(10, 1_000)]).status() == 200
+    too_dear = offer(bo, buyback, [(999, 1)])
+    expect too_dear.status() == 409 and too_dear.text_at("error") == "above_max_price"
+
+    wait(day)
+    sales = finance.get("{buyback}/sales")
+    expect sales.json_at("price") == "10.00" and sales.json_at("spent") == "10000.00"
+  })
+}
+
 test "neither finance nor a colleague can tell that Ann has made an offer" with scenarios {
   set_time_limit(5m)
   two_worlds.run(with_server, worlds => {
