@@ -162,6 +162,14 @@ pub State is saved_state.Stored {
     )
     proved require kept_buybacks
 
+    kept_max_price = tx.keeps_rule(
+      "a new buyback has a max_price",
+      buybacks.all_changes(before.buybacks, (_, was, buyback) => {
+        was is not none or buyback?.terms.max_price is not none
+      }),
+    )
+    proved require kept_max_price
+
     kept_offers = tx.keeps_rule(
       "only its owner changes an offer, and only before closing",
       offers.all_changes(before.offers, ((id, seller), _, row) => {

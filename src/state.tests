@@ -66,6 +66,17 @@ test "only finance opens or cancels a buyback, before closing, and its terms nev
   expect refusal(before, "finance", state => set_status(edit state, :open)) == rule
 }
 
+test "a new buyback has a max_price, and an older one without it can still end" {
+  var uncapped = new_buyback(), before = State {}
+  uncapped.terms.max_price = none
+  expect refusal(before, "finance", state => state.buybacks.insert("b", uncapped))
+    == "a new buyback has a max_price"
+
+  before.buybacks.insert("b", uncapped)
+  expect refusal(before, "finance", state => set_status(edit state, :canceled)) == ""
+  expect refusal(before, "", closing_time(), state => set_status(edit state, :closed(none))) == ""
+}
+
 // Ten shares at 5 and ten more at 8, with a minimum of 4.
 fn put_offer(edit state: State, seller: Str, owner: Str) {
   tiers: List<Tier> = [Tier { price: 5, shares: 10 }, Tier { price: 8, shares: 10 }]
