@@ -7,9 +7,7 @@ SPEC.md leaves these open. Each says what the program does today.
    usual tender rule, the lowest price that uses up the budget, can pay more for fewer shares: with
    $100, 99 shares offered at $1 and one at $50, it buys 2 shares at $50. This buys 99 at $1. So
    part of the budget can be left over while dearer offers go unsold. But while there's money to
-   spare, one share sets the price for everyone: with $1,000,000 and 1,000 shares offered at $10,
-   one more at $999 takes the cost from $10,000 to $999,999. Only `max_price` stops that. Should it
-   be required?
+   spare, one share can set the price for everyone, up to `max_price`.
 2. **Who is cut back?** Everyone who asked the price or less, by the same proportion. Asking less
    than the price gives no priority.
 3. **Who is dropped first, and what is "reconsidered"?** Offers are dropped one at a time, starting
@@ -47,6 +45,7 @@ SPEC.md leaves these open. Each says what the program does today.
    Open questions 6 and 7 say where that stops today.
 7. A buyback closes once. My statement never changes, and its grants add up to the shares I sold.
 8. With a company time zone, I never sell shares that vest after the closing day there.
+9. No new buyback pays more for a share than finance said it would.
 
 ## Other rules
 - Shares that vest on the closing day can be sold, and so can be offered beforehand.
@@ -57,6 +56,7 @@ SPEC.md leaves these open. Each says what the program does today.
 - An offer is refused if it has more shares than will be vested and unsold at closing, or a price
   above `max_price`. If finance then reduces a grant, the dearest tiers go short, and the minimum
   still applies.
+- A buyback that an earlier release saved without a `max_price` has no cap on its price.
 - A minimum is judged on the exact proportional share, before odd shares are handed out. Those go to
   the largest remainders.
 - A tie, in rounding or in dropping, favors the offer that was saved first. Replacing an offer saves

@@ -21,7 +21,7 @@ ann=$(api "" POST /login '{"name": "ann", "password": "only Ann knows"}' | field
 api "$finance" PUT "/employees/$(echo "$invitation" | field id)/grants/hire" \
   '{"shares": 4800, "starts_on": "2024-01-15", "months": 48, "cliff_months": 12}'
 soon=$(python3 -c "import time; print(time.strftime('%FT%TZ', time.gmtime(time.time() + 5)))")
-buyback=$(api "$finance" POST /buybacks '{"budget": 10000, "closes_at": "'"$soon"'"}' | field id)
+buyback=$(api "$finance" POST /buybacks '{"budget": 10000, "max_price": 15, "closes_at": "'"$soon"'"}' | field id)
 
 api "$ann" PUT "/buybacks/$buyback/offer" \
   '{"tiers": [{"price": 10, "shares": 500}, {"price": 12.50, "shares": 500}], "minimum": 200}'
@@ -48,7 +48,7 @@ The data is kept in memory, and so, for a day, is the reply to each write that h
 | `GET /employees`, `GET /employees/:id` | Finance | The list, or one employee's grants with what's vested and sold |
 | `PUT`, `DELETE /employees/:id/grants/:name` | Finance | `shares`, `starts_on` and `months`, and optionally `cliff_months` (0), `every_months` (1) and, for someone who leaves, `stops_on` |
 | `GET /me` | Employee | Their own grants. Here and for finance, `?as_of=2027-06-30` shows vesting on another day |
-| `POST /buybacks` | Finance | `budget`, `closes_at` and optionally `max_price` |
+| `POST /buybacks` | Finance | `budget`, `closes_at`, and `max_price`, the most that it will pay for a share |
 | `POST /buybacks/:id/cancel` | Finance | Ends an open buyback without buying anything |
 | `GET /buybacks`, `GET /buybacks/:id` | Signed in | The terms, the `price` once there is one, and a `status` of `open`, `closing`, `closed` or `canceled` |
 | `PUT`, `GET`, `DELETE /buybacks/:id/offer` | Employee | Their own `tiers`, whose shares add up, and optionally a `minimum` number of shares |
@@ -73,7 +73,7 @@ Money is a JSON number with at most two decimal places. A list takes `?limit=`, 
 
 **Proved of every route and job,** including any that's added later, and also checked at every change:
 - An offer is changed only by its owner, and only before closing.
-- Only finance opens or cancels a buyback. It keeps its terms and ends once, and never closes early.
+- Only finance opens or cancels a buyback. A new one has a `max_price`. It keeps its terms and ends once, and never closes early.
 - A statement is written only at closing, and never changes.
 - Outside a closing, only finance changes grants, and that never changes a past sale, repeats a grant's name or puts a newer grant before an older one.
 

@@ -57,9 +57,12 @@ fn view(id: Str, buyback: Buyback, now: Moment) -> BuybackView {
   }
 }
 
-data NewBuyback is Json { budget: PositiveMoney, closes_at: Text, max_price: PositiveMoney? = none }
+data NewBuyback is Json { budget: PositiveMoney, closes_at: Text, max_price: PositiveMoney }
 
-fn NewBuyback.terms(self) -> Terms? {
+// Only a buyback that an earlier release saved can be without a `max_price`.
+type NewTerms = Terms where it.max_price is not none
+
+fn NewBuyback.terms(self) -> NewTerms? {
   closes_at = Moment.from_ms((try time.parse(@closes_at)).ms())  // as precise as a change's `now`
   written = try Date.parse(@closes_at.first_bytes(10))
   vested_by = calendar.company().closing_day(closes_at, written)

@@ -352,6 +352,34 @@ test "a buyback needs a max_price, so one share can't set any price" with scenar
   })
 }
 
+// The data that commit d3d4bc8 saved in a scene. Ann and Bo have joined, and have 100 shares each.
+// Ann offers 10 at 50 to a buyback that closes tomorrow, with a budget of 1,000 and no max_price.
+const old_data = embed "../test/old_data/"
+
+fn with_old_data(scene: fn()) {
+  scenarios.run(main, autostart: false, () => {
+    for (name, bytes) in old_data { scenarios.write_file("data/{name}", bytes) }
+    wait(1m)
+    start(["TIME_ZONE=America/Los_Angeles"])
+    scene()
+  })
+}
+
+test "a buyback that was saved without a max_price still shows, takes offers and closes"
+    with scenarios {
+  with_old_data(() => {
+    (finance, bo) = (log_in("finance"), Person { id: "", client: log_in("bo") })
+    buyback = "/buybacks/{finance.get("/buybacks").text_at("buybacks.0.id")}"
+    shown = bo.client.get(buyback)
+    expect shown.text_at("status") == "open" and not shown.contains("max_price")
+    expect offer(bo, buyback, [(60, 5)]).status() == 200
+
+    wait(day)
+    sales = finance.get("{buyback}/sales")
+    expect sales.json_at("price") == "60.00" and sales.json_at("spent") == "900.00"
+  })
+}
+
 test "neither finance nor a colleague can tell that Ann has made an offer" with scenarios {
   set_time_limit(5m)
   two_worlds.run(with_server, worlds => {

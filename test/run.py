@@ -88,7 +88,8 @@ try:
 
     closing_time = time.time() + 10 + EMPLOYEES / 100
     closes_at = datetime.fromtimestamp(closing_time, timezone.utc).isoformat()
-    opened = call(finance, "POST", "/buybacks", {"budget": BUDGET, "closes_at": closes_at})
+    terms = {"budget": BUDGET, "max_price": BUDGET, "closes_at": closes_at}
+    opened = call(finance, "POST", "/buybacks", terms)
     buyback = f"/buybacks/{opened['id']}"
     for_each_employee(lambda number: call(tokens[number], "PUT", f"{buyback}/offer", offer_of(number)))
 
