@@ -41,9 +41,9 @@ The data is kept in memory, and so, for a day, is the reply to each write that h
 
 | Route | Who | What it takes or gives |
 |-|-|-|
-| `POST /join` | Anyone | An invitation's `code`, and a new `password` |
+| `POST /join` | Anyone | An invitation's `code`, and a new `password`. It gives a `recovery_code` |
 | `POST /login` | Anyone | `name` and `password`. It gives a bearer `token` |
-| `POST /logout`, `POST /password` | Signed in | The second takes `password` and `new_password` |
+| `POST /logout`, `POST /password` | Signed in | The second takes `password` and `new_password`, and gives a new `token` and `recovery_code` |
 | `POST /employees` | Finance | `name`. It gives an `id`, and a `code` to hand to the employee |
 | `GET /employees`, `GET /employees/:id` | Finance | The list, or one employee's grants with what's vested and sold |
 | `PUT`, `DELETE /employees/:id/grants/:name` | Finance | `shares`, `starts_on` and `months`, and optionally `cliff_months` (0), `every_months` (1) and, for someone who leaves, `stops_on` |

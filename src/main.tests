@@ -1,5 +1,6 @@
 // These tests run the real server on a simulated network, disk and clock. Each scene starts just
 // after 09:00 UTC on 2027-03-01.
+import codec
 import json
 import random
 import tasks
@@ -35,12 +36,17 @@ fn join(name: Str, code: Str) -> Reply {
     .post("/join", json.object().put("code", code).put("password", "{name} password").finish())
 }
 
-data Person { id: Text, client: TestClient }
+data Person { id: Text, client: TestClient, recovery_code: Text = "" }
 
 fn hire(finance: TestClient, name: Str) -> Person {
   invitation = invite(finance, name)
-  expect join(name, invitation.text_at("code")).status() == 204
-  Person { id: invitation.text_at("id"), client: log_in(name) }
+  joined = join(name, invitation.text_at("code"))
+  expect joined.status() == 200
+  Person {
+    id: invitation.text_at("id"),
+    client: log_in(name),
+    recovery_code: joined.text_at("recovery_code"),
+  }
 }
 
 test "only the latest invitation works, and only once" with scenarios {
@@ -52,7 +58,7 @@ test "only the latest invitation works, and only once" with scenarios {
     kill()
     start([])
     expect join("ann", first.text_at("code")).status() == 403
-    expect join("ann", second.text_at("code")).status() == 204
+    expect join("ann", second.text_at("code")).status() == 200
     expect join("ann", second.text_at("code")).status() == 403
   })
 }
@@ -72,7 +78,7 @@ test "if finance uses an invitation's code itself, the employee finds that it's 
   with_server(() => {
     finance = log_in("finance")
     code = invite(finance, "ann").text_at("code")
-    expect join("impostor", code).status() == 204
+    expect join("impostor", code).status() == 200
     expect try_log_in("ann", "impostor password").status() == 200
 
     // Finance can't get a new code for that account, but it can for a name that looks the same.
@@ -89,6 +95,36 @@ test "a new password replaces the old one" with scenarios {
     expect ann.client.post("/password", change).status() == 200
     expect try_log_in("ann", "ann password").status() == 401
     expect try_log_in("ann", "something else").status() == 200
+  })
+}
+
+fn try_change_password(client: TestClient, password: Str, new_password: Str) -> Reply {
+  client.post(
+    "/password",
+    json.object().put("password", password).put("new_password", new_password).finish(),
+  )
+}
+
+test "each choice of a password gives a new recovery code, which is neither logged nor saved"
+    with scenarios {
+  with_server(() => {
+    (finance, since) = (log_in("finance"), scenarios.checkpoint())
+    (ann, bo) = (hire(finance, "ann"), hire(finance, "bo"))
+    var codes: List<Text> = [ann.recovery_code, bo.recovery_code]
+    for (name, client) in [("ann", ann.client), ("finance", finance)] {
+      keyed = client.with_header("idempotency-key", "1")
+      expect not try_change_password(keyed, "a wrong guess", "something else").contains("recovery")
+      codes.push(
+        try_change_password(keyed, "{name} password", "something else").text_at("recovery_code")
+      )
+    }
+
+    wait(1m)
+    expect Set.of(codes).size == 4 and scenarios.count_writes_containing(ann.id) > 0
+    for code in codes {
+      expect codec.from_hex(code)?.size == some(16)
+      expect since.places_reached(code) == [] and scenarios.count_writes_containing(code) == 0
+    }
   })
 }
 
@@ -926,8 +962,7 @@ fn set_up_customer(name: Str) -> Customer {
   finance = log_in("finance")
   var person = hire_with_shares(finance, name, 10)
   password = "{name} password"
-  change = json.object().put("password", password).put("new_password", password).finish()
-  person.client = as_user(name).with_login(person.client.post("/password", change))
+  person.client = as_user(name).with_login(try_change_password(person.client, password, password))
   spare = log_in(name)
 
   _ = finance.post("/buybacks/{finance.get("/buybacks").text_at("buybacks.0.id")}/cancel", "")

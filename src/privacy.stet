@@ -4,18 +4,20 @@ import time { Date }
 import server/http { Response, SignedIn, Staff }
 import server/private_rows { Private }
 import server/store
+import ./accounts
 import ./buybacks
 import ./employees
 import ./grants { GrantName }
 import ./offer { Offer }
 import ./offers
 import ./paging { PageQuery }
-import ./state { Entry, SealedOffer, State, Terms, unseal }
+import ./state { CodeHash, Entry, SealedOffer, State, Terms, unseal }
 import ./statements
 import ./vesting { Schedule }
 
 // Every route that uses the tables, apart from inviting. Add a case for each new one.
 pub type Call =
+  | choose_password(next: CodeHash)
   | list_employees(query: PageQuery)
   | show_employee(id: Text, as_of: Date)
   | put_grant(id: Text, name: GrantName, schedule: Schedule, as_of: Date)
@@ -32,6 +34,10 @@ pub type Call =
 
 fn reply_to(edit state: State, caller: SignedIn<Text>, call: Call, now: Moment) -> Response {
   match call {
+    :choose_password(next) => {
+      accounts.save_code(edit state, caller.id, next)
+      http.empty(200)
+    }
     :list_employees(query) => http.json_of(200, employees.page_of(state, query))
     :show_employee(id, as_of) => http.json_of(200, employees.find(state, id, as_of))
     :put_grant(id, name, schedule, as_of) =>
@@ -91,6 +97,7 @@ spec fn look_alike(state: State, other: State, seller: Str) -> Bool {
   identical(state.employees.contents(), other.employees.contents())
     and identical(state.buybacks.contents(), other.buybacks.contents())
     and identical(state.statements.contents(), other.statements.contents())
+    and identical(state.recovery_codes.contents(), other.recovery_codes.contents())
     and every entry: Entry {
       if entry.1 == seller {
         (one, another) = (unseal(state.offers, entry), unseal(other.offers, entry))

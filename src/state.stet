@@ -71,6 +71,9 @@ pub data SealedOffer { offer: Offer, saved_at: Moment, number: Int = 0 }
 // A buyback's id, and an employee's.
 pub type Entry = (Text, Text)
 
+// The SHA-256 of a recovery code. A code is random, so unlike a password it needs no slow hash.
+pub type CodeHash = [u8; 32]
+
 pub type State {
   pub employees: store.Table<Text, Employee> = store.Table(),  // by member id
   pub buybacks: store.Table<Text, Buyback, store.InMemory, BuybackIndexes> = store.Table(),
@@ -79,6 +82,9 @@ pub type State {
 
   // This numbers the offers. With `tx.new_id()`, they'd leave gaps in the ids that others see.
   pub offers_saved: Int = 0,
+
+  // Each member's latest, by member id. Someone who joined before there were codes may have none.
+  pub recovery_codes: store.Table<Text, CodeHash> = store.Table(),
 }
 
 pub State is store.Tables
@@ -127,7 +133,7 @@ pub State is saved_state.Stored {
 
   fn rules(before: State, after: State, edit tx: Tx) {
     // A new table won't compile until it's listed here.
-    State { employees, buybacks, offers, statements, offers_saved: _ } = after
+    State { employees, buybacks, offers, statements, offers_saved: _, recovery_codes } = after
 
     is_finance = tx.role >= finance_role
     closing = closed_between(before, after)
@@ -188,6 +194,12 @@ pub State is saved_state.Stored {
       }),
     )
     proved require kept_statements
+
+    kept_codes = tx.keeps_rule(
+      "only its owner changes a recovery code",
+      recovery_codes.all_changes(before.recovery_codes, (member, _, _) => member == tx.user_id),
+    )
+    proved require kept_codes
 
     // This one never runs. The tests that break a rule on purpose skip its proof.
     proved require if before.is_valid() and not tx.skips_proof { after.is_valid() }

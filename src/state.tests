@@ -31,6 +31,23 @@ test "only finance adds employees, up to the quota" {
   expect refusal(State {}, "ann", state => add_employees(edit state, 1)).contains("only finance")
 }
 
+fn set_code(edit state: State, byte: u8) { state.recovery_codes.put("ann", [byte; 32]) }
+
+test "only its owner changes a recovery code" {
+  rule = "only its owner changes a recovery code"
+  var before = State {}
+  for user in ["finance", "bo", ""] {
+    expect refusal(before, user, state => set_code(edit state, 1)) == rule
+  }
+
+  expect refusal(before, "ann", state => set_code(edit state, 1)) == ""
+
+  set_code(edit before, 1)
+  expect refusal(before, "ann", state => set_code(edit state, 2)) == ""
+  expect refusal(before, "finance", state => set_code(edit state, 2)) == rule
+  expect refusal(before, "finance", state => state.recovery_codes.remove("ann")) == rule
+}
+
 fn closing_time() -> Moment { Moment.epoch() + 1h }
 
 fn new_buyback() -> Buyback {
