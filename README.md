@@ -43,6 +43,7 @@ The data is kept in memory, and so, for a day, is the reply to each write that h
 |-|-|-|
 | `POST /join` | Anyone | An invitation's `code`, and a new `password`. It gives a `recovery_code` |
 | `POST /login` | Anyone | `name` and `password`. It gives a bearer `token` |
+| `POST /recover` | Anyone | `name`, their latest `recovery_code` and a `new_password`. It ends their sessions, and gives a new `recovery_code` |
 | `POST /logout`, `POST /password` | Signed in | The second takes `password` and `new_password`, and gives a new `token` and `recovery_code` |
 | `POST /employees` | Finance | `name`. It gives an `id`, and a `code` to hand to the employee |
 | `GET /employees`, `GET /employees/:id` | Finance | The list, or one employee's grants with what's vested and sold |

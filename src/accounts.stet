@@ -1,10 +1,14 @@
-// Accepting an invitation, logging in and out, and changing a password.
+// Accepting an invitation, logging in and out, and changing or recovering a password.
+import error
 import json { Json }
+import sha256
 import server/account
 import server/auth
 import server/http { Anyone, NoLimit, Request, Response, SignedIn }
 import server/members
 import server/password_reset
+import server/rate
+import server/rules
 import server/saved_state { Draft }
 import server/verbs { Verbs }
 import ./state { CodeHash, database, State }
@@ -17,6 +21,7 @@ pub fn add_routes(edit router: http.Router<Text>) {
     group.write("POST /join", join)
     group.write("POST /login", log_in)
     group.write("POST /password", change_password)
+    group.write("POST /recover", recover)
   })
 }
 
@@ -59,3 +64,43 @@ fn change_password(caller: SignedIn<Text>, request: Request, form: PasswordChang
 pub fn save_code(edit state: State, member: Str, hash: CodeHash) {
   state.recovery_codes.put(member, hash)
 }
+
+// The limit is for each address. With one for each account, a stranger could keep its owner out.
+type RecoveryTries {}
+
+RecoveryTries is http.Limit {
+  rate = rate.Rate { name: "recovery tries", n: 1, per: 1s, burst: 30 }
+}
+
+// `new_password` is a Text because `hash_password` takes one, so never log this.
+data Recovery is Json { name: Text, recovery_code: Text, new_password: Text }
+
+fn recover(_: Anyone<RecoveryTries>, form: Recovery) -> Response {
+  // A wrong guess is refused before it costs a password hash, or holds up other changes.
+  member = database.members().by_name(form.name) else fail bad_code()
+  check_code(database.state(), member.id, form.recovery_code)
+  password = members.hash_password(form.new_password, database)
+
+  // The code works once, so this needs no idempotency key, and keeps no reply in memory for one.
+  next = auth.new_token()
+  database.change(rules.no_caller(), (state, tx) => {
+    use_code(edit state, member.id, form.recovery_code, next.hash)
+    members.set_password(edit tx, member.id, password, members.allowed_by_app(), database)
+    tx.log_after_commit("recovery: {member.id} has a new password")
+  })
+
+  http.empty(200).with_token("recovery_code", next)
+}
+
+// Replaces the member's code, but only for someone who has it.
+pub fn use_code(edit state: State, member: Str, code: Str, next: CodeHash) {
+  check_code(state, member, code)
+  save_code(edit state, member, next)
+}
+
+fn check_code(state: State, member: Str, code: Str) {
+  latest = state.recovery_codes.get(member) else fail bad_code()
+  if not sha256.constant_time_eq(sha256.sha256(code), latest) { fail bad_code() }
+}
+
+fn bad_code() -> error.Error { error.forbidden(code: "bad_code") }

@@ -128,6 +128,131 @@ test "each choice of a password gives a new recovery code, which is neither logg
   })
 }
 
+fn recover(name: Str, code: Str, new_password: Str = "a recovered password") -> Reply {
+  anonymous().post("/recover", recovery_form(name, code, new_password))
+}
+
+fn recovery_form(name: Str, code: Str, new_password: Str) -> Text {
+  json.object()
+    .put("name", name)
+    .put("recovery_code", code)
+    .put("new_password", new_password)
+    .finish()
+}
+
+fn is_bad_code(reply: Reply) -> Bool {
+  reply.status() == 403 and reply.text_at("error") == "bad_code"
+}
+
+test "a seller who has forgotten their password recovers it, and withdraws their offer"
+    with scenarios {
+  with_server(() => {
+    finance = log_in("finance")
+    (ann, buyback) = (hire_with_shares(finance, "ann", 100), open_buyback(finance, "100"))
+    (saved, grants) = (offer(ann, buyback, [(5, 10)]), ann.client.get("/me"))
+    other_session = log_in("ann")
+    start([])
+
+    recovered = recover("ann", ann.recovery_code)
+    next_code = recovered.text_at("recovery_code")
+    expect recovered.status() == 200 and next_code != ann.recovery_code
+    expect recovered.body == json.object().put("recovery_code", next_code).finish()
+    for session in [ann.client, other_session] { expect session.get("/me").status() == 401 }
+    expect try_log_in("ann", "ann password").status() == 401
+    expect is_bad_code(recover("ann", ann.recovery_code))
+    expect finance.get(buyback).status() == 200
+
+    again = as_user("ann").with_login(try_log_in("ann", "a recovered password"))
+    expect again.get("/me").body == grants.body
+    expect again.get("{buyback}/offer").body == saved.body
+    expect again.delete("{buyback}/offer").status() == 204
+  })
+}
+
+test "no other code recovers an account, and every refusal is the same" with scenarios {
+  with_server(() => {
+    finance = log_in("finance")
+    (used, unused) = (invite(finance, "ann").text_at("code"), invite(finance, "cy").text_at("code"))
+    (ann_code, bo) = (join("ann", used).text_at("recovery_code"), hire(finance, "bo"))
+    first = recover("ann", bo.recovery_code)
+    expect is_bad_code(first)
+    for (name, code) in [
+      ("ann", used),
+      ("ann", ""),
+      ("nobody", ann_code),
+      ("", ann_code),
+      ("cy", unused),
+      ("finance", ""),
+    ] {
+      for password in ["a good password", "x"] {
+        refusal = recover(name, code, password)
+        expect (refusal.status(), refusal.body) == (403, first.body)
+      }
+    }
+
+    expect is_bad_code(join("cy", bo.recovery_code))
+    expect recover("ann", ann_code).status() == 200
+    expect recover("bo", bo.recovery_code).status() == 200
+    expect join("cy", unused).status() == 200
+  })
+}
+
+test "a password that's refused leaves the code usable, and a changed one replaces it"
+    with scenarios {
+  with_server(() => {
+    finance = log_in("finance")
+    (ann, invitation) = (hire(finance, "ann"), invite(finance, "bo").text_at("code"))
+    for password in ["x", "", "iloveyou", "e\u{301}".repeat(4), "a".repeat(4_097)] {
+      form = json.object().put("code", invitation).put("password", password).finish()
+      refusal = recover("ann", ann.recovery_code, password)
+      expect refusal.status() == 400 and refusal.body == anonymous().post("/join", form).body
+    }
+
+    second = recover("ann", ann.recovery_code).text_at("recovery_code")
+    again = as_user("ann").with_login(try_log_in("ann", "a recovered password"))
+    third = try_change_password(again, "a recovered password", "a changed password")
+    expect is_bad_code(recover("ann", second))
+    expect recover("ann", third.text_at("recovery_code")).status() == 200
+  })
+}
+
+test "a name and a password are read as they are at sign-in" with scenarios {
+  with_server(() => {
+    (name, typed) =
+      each(("Ann@example.com", "ann@EXAMPLE.com"), ("ann", " Ann "), ("zo\u{eb}", "zoe\u{308}"))
+    var code = hire(log_in("finance"), name).recovery_code
+    for password in ["cafe\u{301} au lait", " with a \u{0} in it "] {
+      code = recover(typed, code, password).text_at("recovery_code")
+      expect try_log_in(typed, password).status() == 200
+    }
+  })
+}
+
+test "someone who joined before there were codes gets one by changing their password"
+    with scenarios {
+  name = each("ann", "finance")
+  with_old_data(() => {
+    for code in ["", "0".repeat(32)] { expect is_bad_code(recover(name, code)) }
+    changed = try_change_password(log_in(name), "{name} password", "something else")
+    expect recover(name, changed.text_at("recovery_code")).status() == 200
+    expect try_log_in(name, "a recovered password").status() == 200
+  })
+}
+
+test "guessing is slowed down, and doesn't spoil the code" with scenarios {
+  with_server(() => {
+    ann = hire(log_in("finance"), "ann")
+    statuses = List.filled_by(100, guess => recover("ann", guess.hex(32)).status())
+    expect statuses[..30].all(status => status == 403)
+    expect statuses.count(status => status == 429) >= 65
+    expect recover("nobody", "").status() == 429
+      and try_log_in("ann", "ann password").status() == 200
+
+    wait(1s)
+    expect recover("ann", ann.recovery_code).status() == 200
+  })
+}
+
 // A grant whose shares all vested on `date`.
 fn grant(finance: TestClient, person: Person, name: Str, shares: Int, date: Str) -> Reply {
   body = json.object().put("shares", shares).put("starts_on", date).put("months", 0).finish()
@@ -962,7 +1087,9 @@ fn set_up_customer(name: Str) -> Customer {
   finance = log_in("finance")
   var person = hire_with_shares(finance, name, 10)
   password = "{name} password"
-  person.client = as_user(name).with_login(try_change_password(person.client, password, password))
+  changed = try_change_password(person.client, password, password)
+  expect recover(name, changed.text_at("recovery_code"), password).status() == 200
+  person.client = log_in(name)
   spare = log_in(name)
 
   _ = finance.post("/buybacks/{finance.get("/buybacks").text_at("buybacks.0.id")}/cancel", "")
@@ -994,6 +1121,8 @@ test "each route keeps employees apart" with scenarios {
   access_test.run(with_buyback_open, set_up_customer, [
     // An invitation's code is for someone who can't sign in yet, so it works for whoever holds it.
     :shared_input("POST /join", "code"),
+    // The leaver has only logged out, and a recovery code is for someone who isn't signed in.
+    :outlives_removal("POST /recover"),
     // A buyback is for the whole company, though the offers in it aren't.
     :shared_reply("GET /buybacks"),
     :shared_input("GET /buybacks/:id", "id"),

@@ -18,6 +18,7 @@ import ./vesting { Schedule }
 // Every route that uses the tables, apart from inviting. Add a case for each new one.
 pub type Call =
   | choose_password(next: CodeHash)
+  | recover(member: Text, code: Text, next: CodeHash)
   | list_employees(query: PageQuery)
   | show_employee(id: Text, as_of: Date)
   | put_grant(id: Text, name: GrantName, schedule: Schedule, as_of: Date)
@@ -36,6 +37,10 @@ fn reply_to(edit state: State, caller: SignedIn<Text>, call: Call, now: Moment) 
   match call {
     :choose_password(next) => {
       accounts.save_code(edit state, caller.id, next)
+      http.empty(200)
+    }
+    :recover(member, code, next) => {
+      accounts.use_code(edit state, member, code, next)
       http.empty(200)
     }
     :list_employees(query) => http.json_of(200, employees.page_of(state, query))

@@ -195,9 +195,12 @@ pub State is saved_state.Stored {
     )
     proved require kept_statements
 
+    // Someone who's recovering isn't signed in. The claims in main.stet say what they have to show.
     kept_codes = tx.keeps_rule(
-      "only its owner changes a recovery code",
-      recovery_codes.all_changes(before.recovery_codes, (member, _, _) => member == tx.user_id),
+      "only its owner or a recovery changes a recovery code",
+      recovery_codes.all_changes(before.recovery_codes, (member, was, hash) => {
+        member == tx.user_id or (tx.user_id == "" and was is not none and hash is not none)
+      }),
     )
     proved require kept_codes
 

@@ -33,8 +33,8 @@ test "only finance adds employees, up to the quota" {
 
 fn set_code(edit state: State, byte: u8) { state.recovery_codes.put("ann", [byte; 32]) }
 
-test "only its owner changes a recovery code" {
-  rule = "only its owner changes a recovery code"
+test "only its owner or a recovery changes a recovery code" {
+  rule = "only its owner or a recovery changes a recovery code"
   var before = State {}
   for user in ["finance", "bo", ""] {
     expect refusal(before, user, state => set_code(edit state, 1)) == rule
@@ -43,9 +43,14 @@ test "only its owner changes a recovery code" {
   expect refusal(before, "ann", state => set_code(edit state, 1)) == ""
 
   set_code(edit before, 1)
-  expect refusal(before, "ann", state => set_code(edit state, 2)) == ""
+  for user in ["ann", ""] {
+    expect refusal(before, user, state => set_code(edit state, 2)) == ""
+  }
+
   expect refusal(before, "finance", state => set_code(edit state, 2)) == rule
-  expect refusal(before, "finance", state => state.recovery_codes.remove("ann")) == rule
+  for user in ["finance", ""] {
+    expect refusal(before, user, state => state.recovery_codes.remove("ann")) == rule
+  }
 }
 
 fn closing_time() -> Moment { Moment.epoch() + 1h }
