@@ -253,6 +253,138 @@ test "guessing is slowed down, and doesn't spoil the code" with scenarios {
   })
 }
 
+test "of two recoveries at once with the same code, only one works" with scenarios {
+  with_server(() => {
+    ann = hire(log_in("finance"), "ann")
+    replies = simulate(only: [], () => {
+      tasks.map_index(2, i => recover("ann", ann.recovery_code, "password number {i}"))
+    })
+
+    winner = if replies[0].status() == 200 { 0 } else { 1 }
+    expect is_bad_code(replies[1 - winner]) and not replies[1 - winner].contains("recovery_code")
+    expect try_log_in("ann", "password number {1 - winner}").status() == 401
+    expect try_log_in("ann", "password number {winner}").status() == 200
+    expect recover("ann", replies[winner].text_at("recovery_code")).status() == 200
+  })
+}
+
+test "a thief with the old password is shut out by a recovery, however the two race"
+    with scenarios {
+  with_server(() => {
+    ann = hire(log_in("finance"), "ann")
+    replies = simulate(only: [], () => tasks.map_index(3, i => match i {
+      0 => recover("ann", ann.recovery_code)
+      1 => try_change_password(ann.client, "ann password", "a thief's password")
+      else => try_log_in("ann", "ann password")
+    }))
+
+    // If the change came first, it replaced the code.
+    is_recovered = replies[0].status() == 200
+    expect (replies[1].status() == 200) != is_recovered
+    expect (try_log_in("ann", "a recovered password").status() == 200) == is_recovered
+    expect (try_log_in("ann", "a thief's password").status() == 200) != is_recovered
+    if replies[2].status() == 200 {
+      expect as_user("thief").with_login(replies[2]).get("/me").status() == 401
+    }
+  })
+}
+
+test "whatever fails during a recovery, it happens wholly or not at all" with scenarios {
+  set_time_limit(2m)
+  with_server(() => {
+    ann = hire(log_in("finance"), "ann")
+    reply = simulate(() => recover("ann", ann.recovery_code))
+    wait(1m)
+    is_recovered = try_log_in("ann", "a recovered password").status() == 200
+    expect ann.client.get("/me").status() == if is_recovered { 401 } else { 200 }
+    expect recover("ann", ann.recovery_code).status() == if is_recovered { 403 } else { 200 }
+    if reply.end is :status(200) {
+      expect is_recovered and recover("ann", reply.text_at("recovery_code")).status() == 200
+    }
+  })
+}
+
+// All that should open an account.
+data Account { name: Text, password: Text, code: Text, sessions: List<Text> = [] }
+
+fn with_token(token: Str) -> TestClient {
+  as_user("someone").with_header("authorization", "Bearer {token}")
+}
+
+// Half of the time it's the right one, and otherwise it's any secret that anyone has ever held.
+fn guess(edit rng: random.Rng, right: Str, secrets: [Text]) -> Text {
+  if rng.below(2) == 0 { right } else { secrets[rng.below(secrets.size)] }
+}
+
+test "only the latest password, code and sessions ever open an account" (seed: u64) with scenarios {
+  set_time_limit(2m)
+  var rng = random.new(seed)
+  with_server(() => {
+    (finance, since) = (log_in("finance"), scenarios.checkpoint())
+    var accounts = List<Account>(), secrets = List<Text>(), tokens = List<Text>()
+    for name in ["ann", "bo"] {
+      invitation = invite(finance, name).text_at("code")
+      code = join(name, invitation).text_at("recovery_code")
+      accounts.push(Account { name, password: "{name} password", code })
+      secrets += [invitation, code, "{name} password"]
+    }
+
+    for step in 0..20 {
+      edit account = accounts[rng.below(accounts.size)]
+      new_password = "password number {step}"
+      password = guess(edit rng, account.password, secrets)
+      code = guess(edit rng, account.code, secrets)
+      var chosen: Reply? = none
+      match rng.below(4) {
+        0 => {
+          reply = recover(account.name, code, new_password)
+          expect reply.status() == if code == account.code { 200 } else { 403 }
+          if code == account.code { (chosen, account.sessions) = (reply, []) }
+        }
+        1 => {
+          token = try_log_in(account.name, account.password).text_at("token")
+          tokens.push(token)
+          account.sessions.push(token)
+          reply = try_change_password(with_token(token), password, new_password)
+          expect reply.status() == if password == account.password { 200 } else { 403 }
+          if password == account.password {
+            (chosen, account.sessions) = (reply, [reply.text_at("token")])
+            tokens.push(reply.text_at("token"))
+          }
+        }
+        2 => {
+          expect try_log_in(account.name, password).status()
+            == if password == account.password { 200 } else { 401 }
+          expect invite(finance, account.name).status() == 409
+          expect is_bad_code(join(account.name, code))
+        }
+        else => {
+          scenarios.power_loss()
+          start([])
+        }
+      }
+
+      if chosen is some(reply) {
+        (account.password, account.code) = (new_password, reply.text_at("recovery_code"))
+        expect not secrets.has(account.code)
+        secrets += [account.password, account.code]
+      }
+    }
+
+    for token in tokens {
+      is_live = accounts.any(account => account.sessions.has(token))
+      expect with_token(token).get("/me").status() == if is_live { 200 } else { 401 }
+    }
+
+    scenarios.move_clock(day * 3_650)
+    for account in accounts { expect recover(account.name, account.code).status() == 200 }
+    wait(1m)
+    for secret in secrets {
+      expect since.places_reached(secret) == [] and scenarios.count_writes_containing(secret) == 0
+    }
+  })
+}
+
 // A grant whose shares all vested on `date`.
 fn grant(finance: TestClient, person: Person, name: Str, shares: Int, date: Str) -> Reply {
   body = json.object().put("shares", shares).put("starts_on", date).put("months", 0).finish()
@@ -838,6 +970,23 @@ test "whatever the clock says, ties go by the order in which the offers were las
   })
 }
 
+test "recovering keeps an offer's place in a tie, and a statement" with scenarios {
+  with_server(() => {
+    finance = log_in("finance")
+    (bo, ann) = (hire_with_shares(finance, "bo", 100), hire_with_shares(finance, "ann", 100))
+    buyback = open_buyback(finance, "150", "{Clock.now() + 1m}")
+    for person in [ann, bo] { _ = offer(person, buyback, [(1, 100)], 100) }
+    code = recover("ann", ann.recovery_code, "ann password").text_at("recovery_code")
+    expect ann.client.get("/me").status() == 401  // even though the password is the same
+
+    wait(2m)
+    statement = log_in("ann").get("{buyback}/statement")
+    expect (statement.int_at("shares"), shares_sold(bo)) == (100, 0)
+    expect recover("ann", code, "ann password").status() == 200
+    expect log_in("ann").get("{buyback}/statement").body == statement.body
+  })
+}
+
 test "sellers get statements by grant, and finance sees only whom to pay" with scenarios {
   with_server(() => {
     finance = log_in("finance")
@@ -993,7 +1142,7 @@ test "an employee who has used up their keys holds nobody up, and can still chan
   })
 }
 
-type EmployeeWrite = save_offer | withdraw_offer | change_password | log_out
+type EmployeeWrite = save_offer | withdraw_offer | change_password | recover | log_out
 
 test "whichever write an employee repeats, at most 100 replies a day are kept for them"
     with scenarios {
@@ -1011,6 +1160,13 @@ test "whichever write an employee repeats, at most 100 replies a day are kept fo
         :save_offer => offer(keyed, buyback, [(6, 10)])
         :withdraw_offer => keyed.client.delete("{buyback}/offer")
         :change_password => keyed.client.post("/password", same_password)
+        :recover => {
+          wait(1s)
+          form = recovery_form("ann", ann.recovery_code, "ann password")
+          reply = anonymous().with_header("idempotency-key", "{i}").post("/recover", form)
+          ann.recovery_code = reply.text_at("recovery_code")
+          reply
+        }
         :log_out => keyed.client.post("/logout", "")
       }
 

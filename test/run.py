@@ -11,10 +11,15 @@ import time
 from concurrent.futures import ThreadPoolExecutor
 from datetime import datetime, timezone
 from decimal import Decimal
+from pathlib import Path
 
 PORT = int(os.environ["PORT"])
 EMPLOYEES = int(os.environ.get("EMPLOYEES", 12))
-SETTINGS = {"FINANCE_NAME": "finance", "FINANCE_PASSWORD": "finance password"}
+SETTINGS = {
+    "FINANCE_NAME": "finance",
+    "FINANCE_PASSWORD": "finance password",
+    "TIME_ZONE": "America/Los_Angeles",
+}
 GRANTS, GRANT_SHARES, TIERS = 50, 50_000, 10
 BUDGET = 1_000_000_000_000
 
@@ -55,7 +60,8 @@ def for_each_employee(work):
 def hire(number):
     name = f"employee{number}"
     invitation = call(finance, "POST", "/employees", {"name": name})
-    call(None, "POST", "/join", {"code": invitation["code"], "password": f"{name} password"})
+    joined = call(None, "POST", "/join", {"code": invitation["code"], "password": f"{name} password"})
+    recovery_codes[name] = joined["recovery_code"]
     schedule = {"shares": GRANT_SHARES, "starts_on": "2015-01-31", "months": 48, "cliff_months": 12}
     for grant in range(GRANTS):
         call(finance, "PUT", f"/employees/{invitation['id']}/grants/{grant:064}", schedule)
@@ -81,6 +87,17 @@ def check_statement(number):
     return statement["proceeds"]
 
 
+# This uses real password hashes, and the longest password allowed.
+def check_recovery(name):
+    form = {"name": name, "recovery_code": recovery_codes[name], "new_password": "p" * 4096}
+    recovery_codes[name] = call(None, "POST", "/recover", form)["recovery_code"]
+    call(None, "POST", "/login", {"name": name, "password": form["new_password"]})
+    saved = b"".join(path.read_bytes() for path in [Path("server.log"), *Path("data").iterdir()])
+    for code in [form["recovery_code"], recovery_codes[name]]:
+        assert code.encode() not in saved and bytes.fromhex(code) not in saved
+
+
+recovery_codes = {}
 server = start()
 try:
     finance = log_in("finance")
@@ -104,6 +121,8 @@ try:
     sales = call(finance, "GET", f"{buyback}/sales?limit=200")
     assert 0 < sum(for_each_employee(check_statement)) == sales["spent"] <= BUDGET
     print(f"{sales['shares']} shares were bought at {sales['price']}")
+
+    check_recovery("employee0")
 
     server.terminate()
     assert server.wait(30) == 0, "the server didn't stop cleanly"
