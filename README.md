@@ -15,7 +15,8 @@ field() { python3 -c "import json, sys; print(json.load(sys.stdin)['$1'])"; }
 
 finance=$(api "" POST /login '{"name": "finance", "password": "a long password"}' | field token)
 invitation=$(api "$finance" POST /employees '{"name": "ann"}')
-api "" POST /join '{"code": "'"$(echo "$invitation" | field code)"'", "password": "only Ann knows"}'
+joined=$(api "" POST /join '{"code": "'"$(echo "$invitation" | field code)"'", "password": "only Ann knows"}')
+recovery_code=$(echo "$joined" | field recovery_code)  # for Ann to keep, in case she forgets that
 ann=$(api "" POST /login '{"name": "ann", "password": "only Ann knows"}' | field token)
 
 api "$finance" PUT "/employees/$(echo "$invitation" | field id)/grants/hire" \
@@ -59,6 +60,8 @@ The data is kept in memory, and so, for a day, is the reply to each write that h
 
 Money is a JSON number with at most two decimal places. A list takes `?limit=`, and `?from=` with the last page's `next`. A refusal has an `error` code and a `message`. A write that repeats an `Idempotency-Key` header within a day isn't made twice.
 
+A `recovery_code` is shown once, so have your client tell people to keep it. Finance, anyone who joined before there were codes, and anyone who has lost theirs gets one by changing their password. Nobody can reset a password without it. Tries are limited for each address, so behind a proxy set `STET_BEHIND_PROXY`, or everyone shares one limit.
+
 ## What's proved, and what's tested
 
 **Proved of what a closing saves,** whatever the offers, grants and budget:
@@ -78,14 +81,16 @@ Money is a JSON number with at most two decimal places. A list takes `?limit=`, 
 - A statement is written only at closing, and never changes.
 - Outside a closing, only finance changes grants, and that never changes a past sale, repeats a grant's name or puts a newer grant before an older one.
 
-**Proved, so that a buyback doesn't get stuck at closing:** those checks never refuse a closing, and working out the sales always ends, without a panic. Every change keeps true what a closing takes for granted: each offer belongs to an employee and asks at most `max_price`, and only a closed buyback has statements. So the price is at most `max_price`. This is for data that only the service has written. That reading, checking and saving the rows doesn't panic, and that there's enough time and memory, is only tested.
+**Proved of recovery:** a recovery sets a member's password only after the code that was sent has matched the hash that's saved for that member. The match replaces that hash, and changes nothing else in the program's tables. A wrong code changes nothing, and the right one always matches. Nobody who's signed in, not even finance, can change someone else's code. The compiler checks that no other route sets a password, apart from the library's joining and changing one.
 
-**Proved of secrecy:** making, changing or withdrawing an offer makes no difference to anyone else's reply or refusal, or to what their request saves, apart from the hidden number that orders offers for a tie. That covers the routes listed in src/privacy.stet, which are all but inviting, signing in and out, passwords and the health check. It trusts each handler to pass the real caller, and to send the reply that it's given. The compiler also checks that only its owner's read, the closing and the store's rules can open an offer, and that finance's list is the only other way into a statement.
+**Proved, so that a buyback doesn't get stuck at closing:** those checks never refuse a closing, and working out the sales always ends, without a panic. Every change keeps true what a closing takes for granted: each offer belongs to an employee and asks at most `max_price`, and only a closed buyback has statements. So the price is at most `max_price`, unless an earlier release saved the buyback without one. This is for data that only the service has written. That reading, checking and saving the rows doesn't panic, and that there's enough time and memory, is only tested.
+
+**Proved of secrecy:** making, changing or withdrawing an offer makes no difference to anyone else's reply or refusal, or to what their request saves, apart from the hidden number that orders offers for a tie. That covers the routes listed in src/privacy.stet, which are all but inviting, signing in and out and the health check. Of joining, and changing or recovering a password, it covers just the work on the recovery code. It trusts each handler to pass the real caller, and to send the reply that it's given. The compiler also checks that only its owner's read, the closing and the store's rules can open an offer, and that finance's list is the only other way into a statement.
 
 **Where the secrecy of an offer stops:**
-- **Finance sees each invitation's code.** It could join as that employee first, and then offer their shares and read their statements. The employee would find that their code doesn't work, unless finance gave them another account with a name that looks the same. That finance can't invite its way into an account once they've joined is only tested.
+- **Finance sees each invitation's code.** It could join as that employee first, get their recovery code, and then offer their shares and read their statements. The employee would find that their code doesn't work, unless finance gave them another account with a name that looks the same. That finance can't invite its way into an account once they've joined is only tested.
 - **The results depend on the offers.** Everyone learns the price, finance learns who sold what, and a seller who is cut back can work out how much was on offer. Even an offer that sells nothing can move the price, if it would have displaced a larger one at a lower price.
-- **The log names who signs in, and when.** It also names the sender and route of a request that's turned away unread, such as an offer of over 64 KiB. That it shows nothing else of an offer, or who made one, is only tested. `STET_AUDIT=all` would log every caller.
+- **The log names who signs in or chooses a password, and when.** It also names the sender and route of a request that's turned away unread, such as an offer of over 64 KiB. That it shows nothing else of an offer, or who made one, is only tested. `STET_AUDIT=all` would log every caller.
 - It trusts sign-in, says nothing of how long a reply takes, and doesn't cover the data's files, which aren't encrypted.
 
 The proofs take Stet's libraries on trust, including its calendar and its store.
@@ -97,6 +102,9 @@ The proofs take Stet's libraries on trust, including its calendar and its store.
 - That the closing takes the offers in the order that they were saved, whatever the clock says.
 - That the closing day is the date in `TIME_ZONE`, or without one the date written in `closes_at`. The proofs start from a buyback's `vested_by`.
 - A statement's `outcome`.
+- That only the latest password, recovery code and sessions open an account, even after races and crashes. That includes finding the account by its name, that each reply's code is new and is the one that was saved, and that a recovery ends the sessions.
+- That no recovery code is in the log or the data's files, that every wrong name or code gets the same reply, and the limit on tries.
+- That the last release's data opens, and that its buyback without a `max_price` closes.
 - That valid requests are accepted and saved as they were sent, the amounts in replies, and who may read what.
 - That after closing, no reply shows an offer that asked too much or was dropped, or more of a seller's offer than what they sold.
 - How many replies an employee can make the server keep.

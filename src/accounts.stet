@@ -76,6 +76,10 @@ RecoveryTries is http.Limit {
 data Recovery is Json { name: Text, recovery_code: Text, new_password: Text }
 
 fn recover(_: Anyone<RecoveryTries>, form: Recovery) -> Response {
+  claim before members.set_password(_, id, _, _, _) {
+    use_code(member: id, code: form.recovery_code) returned _
+  }
+
   // A wrong guess is refused before it costs a password hash, or holds up other changes.
   member = database.members().by_name(form.name) else fail bad_code()
   check_code(database.state(), member.id, form.recovery_code)
@@ -94,6 +98,12 @@ fn recover(_: Anyone<RecoveryTries>, form: Recovery) -> Response {
 
 // Replaces the member's code, but only for someone who has it.
 pub fn use_code(edit state: State, member: Str, code: Str, next: CodeHash) {
+  claim succeeds == ((old state).recovery_codes.row(member) == some(sha256.sha256_of(code)))
+  claim if succeeds { state.recovery_codes.row(member) == some(next) }
+  claim if fails { identical(state, old state) }
+  claim state.recovery_codes.differs_only_at((old state).recovery_codes, member)
+  claim identical(state, State { ..old state, recovery_codes: state.recovery_codes })
+
   check_code(state, member, code)
   save_code(edit state, member, next)
 }

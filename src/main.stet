@@ -34,6 +34,10 @@ claim never uses private_rows.read_as except [
 // That's the other way into a sealed row, and any code can search an index.
 claim never uses private_rows.Private.read_for_index
 
+// No other route sets someone's password, not even one of finance's. The library's own ways to
+// choose one take an invitation, or the old password.
+claim never uses members.set_password except [accounts.recover]
+
 fn add_routes(edit router: http.Router<Text>) {
   accounts.add_routes(edit router)
   employees.add_routes(edit router)
