@@ -74,7 +74,9 @@ The owner has accepted each limit that's given here.
   shares, and the service couldn't tell. The employee couldn't get the account back.
 - Whoever chooses a password gets a new recovery code, which replaces their last. It works once, and
   doesn't expire. Only that reply shows it.
-- Recovering sets the password and ends the account's sessions, and changes nothing else.
+- Recovering sets the password and ends the account's sessions, and changes nothing else. If its reply
+  is lost, a repeat gets 403, even with an `Idempotency-Key`. The new password works, and changing it
+  gives a code.
 - A wrong name or code gets 403 `bad_code`, whatever the new password is. A password that's refused
   leaves the code usable, and so do wrong guesses.
 - An address may try to recover 30 times at once, and then once a second. Past that it gets 429, even

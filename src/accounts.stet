@@ -90,7 +90,6 @@ fn recover(_: Anyone<RecoveryTries>, form: Recovery) -> Response {
   database.change(rules.no_caller(), (state, tx) => {
     use_code(edit state, member.id, form.recovery_code, next.hash)
     members.set_password(edit tx, member.id, password, members.allowed_by_app(), database)
-    tx.log_after_commit("recovery: {member.id} has a new password")
   })
 
   http.empty(200).with_token("recovery_code", next)

@@ -253,6 +253,26 @@ test "guessing is slowed down, and doesn't spoil the code" with scenarios {
   })
 }
 
+test "someone who keeps guessing doesn't hold up the owner at another address" with scenarios {
+  with_server(() => {
+    ann = hire(log_in("finance"), "ann")
+    start(["STET_BEHIND_PROXY=http", "HOSTS=127.0.0.1"])
+    guesser = anonymous().with_header("x-forwarded-for", "203.0.113.1")
+    owner = anonymous().with_header("x-forwarded-for", "203.0.113.2")
+    form = recovery_form("ann", ann.recovery_code, "a recovered password")
+    for _ in 0..40 {
+      _ = guesser.post("/recover", form.replace(ann.recovery_code, "wrong"))
+    }
+
+    expect guesser.post("/recover", form).status() == 429
+
+    since = scenarios.checkpoint()
+    expect owner.post("/recover", form).status() == 200
+    wait(1s)
+    expect since.was_logged("{ann.id} has a new password")
+  })
+}
+
 test "of two recoveries at once with the same code, only one works" with scenarios {
   with_server(() => {
     ann = hire(log_in("finance"), "ann")
