@@ -81,7 +81,7 @@ A `recovery_code` is shown once, so have your client tell people to keep it. Fin
 - A statement is written only at closing, and never changes.
 - Outside a closing, only finance changes grants, and that never changes a past sale, repeats a grant's name or puts a newer grant before an older one.
 
-**Proved of recovery:** a recovery sets a member's password only after the code that was sent has matched the hash that's saved for that member. The match replaces that hash, and changes nothing else in the program's tables. A wrong code changes nothing, and the right one always matches. Nobody who's signed in, not even finance, can change someone else's code. The compiler checks that no other route sets a password, apart from the library's joining and changing one.
+**Proved of recovery:** a recovery sets a member's password only after the code that was sent has matched the hash that's saved for that member. The match replaces that hash, and changes nothing else in the program's tables. A wrong code changes nothing, and the right one always matches. A change that's made as one member, even finance, can't touch another's code. That recovering is the only other change that does is only tested. The compiler checks that no other route replaces a password, apart from the library's own for joining and for changing one.
 
 **Proved, so that a buyback doesn't get stuck at closing:** those checks never refuse a closing, and working out the sales always ends, without a panic. Every change keeps true what a closing takes for granted: each offer belongs to an employee and asks at most `max_price`, and only a closed buyback has statements. So the price is at most `max_price`, unless an earlier release saved the buyback without one. This is for data that only the service has written. That reading, checking and saving the rows doesn't panic, and that there's enough time and memory, is only tested.
 
