@@ -19,7 +19,6 @@ None.
     not even finance.
 
 ## Other rules
-The owner has accepted each limit that's given here.
 
 ### The auction
 - The price is the one that buys the most shares, and the lowest of those that tie. So part of the
