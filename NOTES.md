@@ -17,6 +17,9 @@ None.
 9. No new buyback pays more for a share than finance said it would.
 10. Once I've joined, nobody gets into my account without my password or my latest recovery code,
     not even finance.
+11. Nobody sells more than their allowance at closing.
+12. Nothing vests after my last day, and nothing that I've sold becomes unvested.
+13. No limit, departure or allowance tells anyone else whether I've made an offer.
 
 ## Other rules
 
@@ -44,13 +47,34 @@ None.
 - One buyback is open at a time. Its terms can't be edited, but finance can cancel it before closing.
   It can't be closed early. If the server is down at closing, it settles when the server starts.
 - After its closing time it can't be canceled, even while it waits for the memory or disk that it
-  needs. Finance can still correct grants meanwhile.
-- An offer is refused if it has more shares than will be vested and unsold at closing, or a price
-  above `max_price`. If finance then reduces a grant, the dearest tiers go short, and the minimum
-  still applies.
+  needs. Finance can still correct grants and departures meanwhile, but not personal limits.
+- An offer is refused if it has a price above `max_price`, more shares than will be vested and unsold
+  at closing, or more than the allowance (`over_limit`), in that order.
+- The closing works out each allowance afresh. If one has fallen, the offer stays as it was saved, its
+  dearest tiers go short, and its minimum still applies. The price and the cutback count only shares
+  within allowances.
+- A seller who has vested, unsold shares but an allowance of 0 gets `not_allowed`, whatever they
+  asked, unless nothing was bought at all.
 - Offers stay sealed after closing too. Everyone learns the price, and finance learns who sold what.
 - An employee may send 100 offer writes a day that have an `Idempotency-Key`, counting repeats and
   refusals, and further ones get 429. A write without that header has no such limit.
+
+### Limits and allowances
+- A person's allowance is the tightest of these, and `limited_by` names it. Each counts as at least
+  0, and a tie goes to the first.
+  - `vesting`: what's vested and unsold on the closing day.
+  - `left`: nothing, if `leavers_may_sell` is false and their `left_on` is before the closing day.
+  - `hold`: what had vested `hold_months` before the closing day, or by the last day of a month that's
+    too short, and is unsold. Earlier sales took each grant's earliest shares.
+  - `personal`: their personal limit in this buyback. It replaces the next two, and lifts nothing else.
+  - `max_shares`: the most that one person sells in this buyback.
+  - `max_percent`: that part of all that they've vested by the closing day, rounded down once, less
+    all that they've sold.
+- A buyback shows just the limits that it was opened with, even a `hold_months` of 0 or a
+  `leavers_may_sell` of true. A null counts as left out.
+- Allowances are shown, and personal limits changed, only while the buyback is open. Deleting a limit
+  or a departure that isn't there gets 404.
+- Finance's list and its total count every employee, even one who hasn't joined yet.
 
 ### Grants
 - Shares that vest on the closing day can be sold, and so can be offered beforehand.
@@ -59,14 +83,20 @@ None.
 - A grant vests on monthly anniversaries of its start, or on the last day of a month that's too
   short. Fractions of a share round down until the last step, which vests the rest.
 - Shares are sold from the grant whose vesting started first, then the next, and sellers can't
-  choose. Grants that start on the same day are sold in the order of their names.
+  choose. Grants that start on the same day are sold in the order of their names. Under a hold, each
+  gives only the shares that have been held that long.
 - Once shares have been sold from a grant, it can't be deleted. Only its `stops_on` can change, and
   not so as to unvest those shares.
+- `left_on` is someone's last day, and may be in the future. Each of their grants, even one that's
+  added later, stops vesting at the earlier of that and its own `stops_on`. Shares that vest on that
+  day count. Saved schedules don't change, and `stops_on` alone doesn't make someone a leaver.
+- A `left_on` that would unvest sold shares in any one grant gets 409 `already_sold`.
 - The quotas are 2,000 employees, 50 grants each, a billion shares in a grant or an offer, a hundred
   years in a schedule, and a trillion in a budget or a price.
 
 ### Accounts
-- Someone who has left keeps their account, and can still sell what they vested.
+- Someone who has left keeps their account, and can still sell what they vested, unless the buyback's
+  `leavers_may_sell` is false.
 - The finance account has no grants, and can't make offers.
 - An invitation's code works once, for a week. Inviting the same name again replaces an unused code.
 - Finance hands out invitations, so it sees each code. It could join as that employee and sell their
