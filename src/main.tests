@@ -669,9 +669,11 @@ test "a buyback needs a max_price, so one share can't set any price" with scenar
 // Ann offers 10 at 50 to a buyback that closes tomorrow, with a budget of 1,000 and no max_price.
 const old_data = embed "../test/old_data/"
 
-fn with_old_data(scene: fn()) {
+fn with_old_data(scene: fn()) { with_data(old_data, scene) }
+
+fn with_data(files: [(Str, [u8])], scene: fn()) {
   scenarios.run(main, autostart: false, () => {
-    for (name, bytes) in old_data { scenarios.write_file("data/{name}", bytes) }
+    for (name, bytes) in files { scenarios.write_file("data/{name}", bytes) }
     wait(1m)
     start(["TIME_ZONE=America/Los_Angeles"])
     scene()
@@ -690,6 +692,26 @@ test "a buyback that was saved without a max_price still shows, takes offers and
     wait(day)
     sales = finance.get("{buyback}/sales")
     expect sales.json_at("price") == "60.00" and sales.json_at("spent") == "900.00"
+  })
+}
+
+// The data that commit 2920f20 saved in a scene. Ann's grant stopped in 2021, with 100 shares
+// vested. She offers 10 at 15 to a buyback that closes at noon tomorrow, with a budget of 1,000. Bo
+// has a statement from an earlier one, which bought nothing.
+const data_before_limits = embed "../test/data_before_limits/"
+
+test "a buyback that was saved before there were limits closes as it would have" with scenarios {
+  with_data(data_before_limits, () => {
+    (ann, bo) = (log_in("ann"), log_in("bo"))
+    listed = ann.get("/buybacks")
+    (buyback, earlier) =
+      ("/buybacks/{listed.text_at("buybacks.0.id")}", "/buybacks/{listed.text_at("buybacks.1.id")}")
+    expect not ann.get("/me").contains("left_on")
+    expect bo.get("{earlier}/statement").text_at("outcome") == "nothing_bought"
+
+    wait(day + 3h)
+    statement = ann.get("{buyback}/statement")
+    expect statement.json_at("price") == "15.00" and statement.int_at("shares") == 10
   })
 }
 
