@@ -10,6 +10,7 @@ import ./auction
 import ./grants
 import ./settlement { Seller, Statement }
 import ./state { database, Employee, Entry, Purchase, SealedOffer, sold_at, State, Terms, unseal }
+import ./vesting
 
 pub fn add_job(edit router: http.Router<Text>) {
   router.background(
@@ -140,7 +141,12 @@ spec fn is_settled(
     and unseal(after.statements, entry) is some(statement)
     and before.employees.row(entry.1) is some(was)
     and after.employees.row(entry.1) is some(employee)
-    and settlement.accounts_for(statement.lots, was.grants, employee.grants, day)
+    and settlement.accounts_for(
+      statement.lots,
+      was.grants,
+      employee.grants,
+      vesting.served_until(day, was.left_on),
+    )
     and settlement.is_agreed(sealed.offer, statement.lots, price)
 }
 
@@ -188,7 +194,11 @@ fn sellers_of(state: State, entries: [Entry]) -> List<Seller> {
 
   entries.map(entry => {
     employee = state.employees.get(entry.1) else panic("only employees make offers")
-    Seller { offer: offer_at(state, entry).offer, grants: employee.grants }
+    Seller {
+      offer: offer_at(state, entry).offer,
+      grants: employee.grants,
+      left_on: employee.left_on,
+    }
   })
 }
 

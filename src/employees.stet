@@ -1,5 +1,5 @@
-// The routes for employees and their grants. Finance keeps both, and an employee sees only their
-// own.
+// The routes for employees, their grants and their departures. Finance keeps them all, and an
+// employee sees only their own.
 import error
 import json { Json }
 import time { Date }
@@ -20,6 +20,8 @@ pub fn add_routes(edit router: http.Router<Text>) {
   router.read("GET /employees/:id", show)
   router.write("PUT /employees/:id/grants/:name", put_grant)
   router.write("DELETE /employees/:id/grants/:name", delete_grant)
+  router.write("PUT /employees/:id/departure", put_departure)
+  router.write("DELETE /employees/:id/departure", delete_departure)
   router.read("GET /me", show_own)
 }
 
@@ -58,17 +60,24 @@ pub fn page_of(state: State, query: PageQuery) -> EmployeeList {
 }
 
 pub data GrantView is Json { name: Text, schedule: Schedule, vested: Int, sold: Int }
-pub data EmployeeView is Json { id: Text, name: Text, as_of: Date, grants: List<GrantView> }
+
+pub data EmployeeView is Json {
+  id: Text,
+  name: Text,
+  left_on: Date?,
+  as_of: Date,
+  grants: List<GrantView>,
+}
 
 fn view(id: Str, employee: Employee, as_of: Date) -> EmployeeView {
   views = employee.grants.map(grant => GrantView {
     name: grant.name,
     schedule: grant.schedule,
-    vested: grant.schedule.vested_on(as_of),
+    vested: grant.schedule.vested_on(vesting.served_until(as_of, employee.left_on)),
     sold: grant.sold,
   })
 
-  EmployeeView { id, name: employee.name, as_of, grants: views }
+  EmployeeView { id, name: employee.name, left_on: employee.left_on, as_of, grants: views }
 }
 
 // With a buyback's `vested_by` as `as_of`, this shows what can be offered in it.
@@ -145,4 +154,39 @@ fn already_sold() -> error.Error {
     "Shares have been sold from this grant. Only stops_on can change, and they have to stay vested.",
     code: "already_sold",
   )
+}
+
+data Departure is Json { left_on: Date }
+
+fn put_departure(caller: Staff<Text>, request: Request, id: Str, departure: Departure) -> Response {
+  database.write(request, caller, (state, tx) => {
+    tx.log_after_commit("finance: {caller.id} saved the departure of {id}")
+    save_departure(edit state, id, departure.left_on, calendar.company().date_at(tx.now))
+  })
+}
+
+pub fn save_departure(edit state: State, id: Str, left_on: Date, as_of: Date) -> Response {
+  var employee = error.found(state.employees.get(id))
+  employee.left_on = left_on
+  if not employee.are_sales_vested() {
+    fail error.conflict("Shares have been sold that vested after that day.", code: "already_sold")
+  }
+
+  state.employees.put(id, employee)
+  http.json_of(200, view(id, employee, as_of))
+}
+
+fn delete_departure(caller: Staff<Text>, request: Request, id: Str) -> Response {
+  database.write(request, caller, (state, tx) => {
+    tx.log_after_commit("finance: {caller.id} deleted the departure of {id}")
+    remove_departure(edit state, id)
+  })
+}
+
+pub fn remove_departure(edit state: State, id: Str) -> Response {
+  var employee = error.found(state.employees.get(id))
+  if employee.left_on is none { fail error.not_found() }
+  employee.left_on = none
+  state.employees.put(id, employee)
+  http.empty(204)
 }

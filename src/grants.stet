@@ -22,6 +22,11 @@ pub fn available_on(grants: [Grant], day: Date) -> Size {
   grants.sum(grant => grant.available_on(day))
 }
 
+// Whether every share that's been sold had vested by `day`.
+pub fn sales_vested_by(grants: [Grant], day: Date) -> Bool {
+  grants.all(grant => grant.sold <= grant.schedule.vested_on(day))
+}
+
 // Whether finance may give the grant this schedule. Once shares have been sold, only the day on
 // which vesting stops can change, and not so as to take back any that were sold.
 pub fn Grant.may_follow(self, schedule: Schedule) -> Bool {

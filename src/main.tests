@@ -797,9 +797,20 @@ test "each change that finance makes is logged, and a refused one isn't" with sc
       _ = finance.post("{buyback}/cancel", "")
     }
 
+    for left_on in ["2029-07-15", "never"] { _ = depart(finance, ann, left_on) }
+    for _ in 0..2 { _ = finance.delete("/employees/{ann.id}/departure") }
+
     wait(1s)
     lines = since.log_lines().filter(line => line.contains("finance: "))
-    actions = ["invited", "saved a grant", "opened buyback", "deleted a grant", "canceled buyback"]
+    actions = [
+      "invited",
+      "saved a grant",
+      "opened buyback",
+      "deleted a grant",
+      "canceled buyback",
+      "saved the departure",
+      "deleted the departure",
+    ]
     expect lines.size == actions.size
     for at, action in actions { expect lines[at].contains(action) }
   })
@@ -1071,12 +1082,111 @@ test "a buyback that can buy nothing closes without a price" with scenarios {
   })
 }
 
+fn noon_on(date: Str) -> Moment {
+  (Date.parse(date) else panic("that isn't a date")).start_of_day() + 12h
+}
+
+// Starts the scene an hour before noon UTC on that day, with finance signed in.
+fn on_the_morning_of(date: Str, scene: fn(TestClient)) {
+  with_server(() => {
+    scenarios.move_clock(noon_on(date) - 1h - Clock.now())
+    scene(log_in("finance"))
+  })
+}
+
+// 100 of their shares vest on the 15th of each month, from February 2028.
+fn hire_with_monthly_grant(finance: TestClient, name: Str) -> Person {
+  person = hire(finance, name)
+  schedule = `{"shares":4800,"starts_on":"2028-01-15","months":48}`
+  expect finance.put("/employees/{person.id}/grants/hire", schedule).status() == 200
+  person
+}
+
+fn depart(finance: TestClient, person: Person, left_on: Str) -> Reply {
+  finance.put("/employees/{person.id}/departure", json.object().put("left_on", left_on).finish())
+}
+
+fn vested_by_2031(person: Person) -> List<Int> {
+  record = person.client.get("/me?as_of=2031-01-01")
+  List.filled_by(record.int_at("grants.size"), at => record.int_at("grants.{at}.vested"))
+}
+
+fn is_conflict(reply: Reply, code: Str) -> Bool {
+  reply.status() == 409 and reply.text_at("error") == code
+}
+
+test "a departure stops each grant, and can't unvest what was sold" with scenarios {
+  on_the_morning_of("2030-01-31", finance => {
+    di = hire_with_monthly_grant(finance, "di")
+    (path, record) = ("/employees/{di.id}", "/employees/{di.id}?as_of=2031-01-01")
+    bonus = `{"shares":1200,"starts_on":"2029-01-15","months":12,"stops_on":"2029-04-15"}`
+    saved = finance.put("{path}/grants/bonus", bonus)
+    expect depart(finance, di, "2029-07-15").body == finance.get(path).body
+    expect finance.get(record).text_at("left_on") == "2029-07-15"
+    expect vested_by_2031(di) == [1_800, 300]
+    for schedule in ["grants.0.schedule", "grants.1.schedule"] {
+      expect finance.get(record).json_at(schedule) == saved.json_at(schedule)
+    }
+
+    buyback = open_buyback(finance, "100000", "2030-01-31T12:00:00Z")
+    expect is_conflict(offer(di, buyback, [(10, 2_101)]), "not_enough_shares")
+    expect offer(di, buyback, [(10, 1_800)]).status() == 200
+    wait(1h)
+    expect di.client.get("{buyback}/statement").json_at("lots")
+      == `[{"grant":"hire","shares":1800,"proceeds":18000.00}]`
+
+    after_sale = finance.get(record).body
+    expect is_conflict(depart(finance, di, "2029-07-14"), "already_sold")
+    expect finance.get(record).body == after_sale
+    expect finance.delete("{path}/departure").status() == 204
+    expect vested_by_2031(di) == [3_500, 300] and not finance.get(record).contains("left_on")
+    expect finance.delete("{path}/departure").status() == 404
+  })
+}
+
+test "a departure stops grants that are added later, and shares that were already offered"
+    with scenarios {
+  on_the_morning_of("2030-01-31", finance => {
+    ann = hire_with_monthly_grant(finance, "ann")
+    buyback = open_buyback(finance, "100000", "2030-01-31T12:00:00Z")
+    expect offer(ann, buyback, [(10, 2_400)]).status() == 200
+    expect depart(finance, ann, "2030-06-15").int_at("grants.0.vested") == 2_400
+    expect vested_by_2031(ann) == [2_900]
+
+    _ = depart(finance, ann, "2029-01-14")
+    _ = grant(finance, ann, "last-day", 7, "2029-01-14")
+    _ = grant(finance, ann, "too-late", 9, "2029-01-15")
+    expect vested_by_2031(ann) == [1_100, 7, 0]
+    wait(1h)
+    statement = ann.client.get("{buyback}/statement")
+    expect statement.int_at("shares") == 1_107 and statement.int_at("lots.1.shares") == 7
+  })
+}
+
+test "only finance records a departure, on a real date and for a real employee" with scenarios {
+  with_server(() => {
+    finance = log_in("finance")
+    ann = hire(finance, "ann")
+    (path, record) = ("/employees/{ann.id}/departure", depart(finance, ann, "2029-07-15"))
+    for refusal in [depart(finance, ann, "2029-02-30"), finance.put(path, "\{}")] {
+      expect refusal.status() == 400 and refusal.text_at("field") == "left_on"
+    }
+
+    expect depart(ann.client, ann, "2030-01-01").status() == 403
+    expect ann.client.delete(path).status() == 403
+    expect depart(finance, Person { ..ann, id: "nobody" }, "2030-01-01").status() == 404
+    expect finance.delete("/employees/nobody/departure").status() == 404
+    expect ann.client.get("/me").body == record.body
+  })
+}
+
 // The requests that `two_worlds` doesn't make up by itself.
 fn pry(outsider: TestClient, ann: Person, buyback: Str) {
   _ = outsider.get("{buyback}/sales?limit=1")
   _ = outsider.delete("{buyback}/offer")
   _ = outsider.post("{buyback}/cancel", "")
   _ = outsider.delete("/employees/{ann.id}/grants/ann-grant")
+  _ = depart(outsider, ann, "2020-01-01")
 }
 
 // Ann's secret offer sells nothing. Bo's is for the whole budget. She's hired before him in one run
@@ -1289,6 +1399,7 @@ fn set_up_customer(name: Str) -> Customer {
   expect recover(name, changed.text_at("recovery_code"), password).status() == 200
   person.client = log_in(name)
   spare = log_in(name)
+  _ = depart(finance, person, "2029-07-15")
 
   _ = finance.post("/buybacks/{finance.get("/buybacks").text_at("buybacks.0.id")}/cancel", "")
   earlier = open_buyback(finance, "20", "{Clock.now() + 1m}")

@@ -10,6 +10,7 @@ import ./buybacks
 import ./grants
 import ./offer { Offer, Tier }
 import ./state { database, SealedOffer, State }
+import ./vesting
 
 pub fn add_routes(edit router: http.Router<Text>) {
   router.write("PUT /buybacks/:id/offer", put)
@@ -47,7 +48,8 @@ pub fn save(edit state: State, seller: Str, id: Str, new: Offer, now: Moment) ->
     )
   }
 
-  available = grants.available_on(employee.grants, terms.vested_by)
+  available =
+    grants.available_on(employee.grants, vesting.served_until(terms.vested_by, employee.left_on))
   if new.total_shares() > available {
     fail error.conflict(
       "You'll have {available} vested, unsold shares at closing.",

@@ -23,6 +23,8 @@ pub type Call =
   | show_employee(id: Text, as_of: Date)
   | put_grant(id: Text, name: GrantName, schedule: Schedule, as_of: Date)
   | delete_grant(id: Text, name: GrantName)
+  | put_departure(id: Text, left_on: Date, as_of: Date)
+  | delete_departure(id: Text)
   | open_buyback(id: Text, terms: Terms)
   | list_buybacks(query: PageQuery)
   | show_buyback(id: Text)
@@ -48,6 +50,8 @@ fn reply_to(edit state: State, caller: SignedIn<Text>, call: Call, now: Moment) 
     :put_grant(id, name, schedule, as_of) =>
       employees.save_grant(edit state, id, name, schedule, as_of)
     :delete_grant(id, name) => employees.remove_grant(edit state, id, name)
+    :put_departure(id, left_on, as_of) => employees.save_departure(edit state, id, left_on, as_of)
+    :delete_departure(id) => employees.remove_departure(edit state, id)
     :open_buyback(id, terms) => buybacks.add(edit state, id, terms, now)
     :list_buybacks(query) => http.json_of(200, buybacks.page_of(state, query, now))
     :show_buyback(id) => http.json_of(200, buybacks.find(state, id, now))

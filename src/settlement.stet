@@ -4,15 +4,21 @@ import ./amounts { max_sellers, PositiveMoney }
 import ./auction { Bid }
 import ./grants { Grant, Lot, max_grants }
 import ./offer { Offer }
+import ./vesting
 
-pub data Seller { offer: Offer, grants: List<Grant> } where grants.size <= max_grants
+pub data Seller { offer: Offer, grants: List<Grant>, left_on: Date? = none }
+  where grants.size <= max_grants
+
+// They can sell only shares that had vested by this day.
+pub fn Seller.sells_by(self, day: Date) -> Date { vesting.served_until(day, @left_on) }
 
 pub fn Seller.bid(self, day: Date) -> Bid {
   claim result.offer == @offer
-  claim result.available == @grants.sum(grant => max(grant.schedule.vested_on(day) - grant.sold, 0))
+  claim result.available
+    == @grants.sum(grant => max(grant.schedule.vested_on(@sells_by(day)) - grant.sold, 0))
   claim never panics
 
-  Bid { offer: @offer, available: grants.available_on(@grants, day) }
+  Bid { offer: @offer, available: grants.available_on(@grants, @sells_by(day)) }
 }
 
 // Why a seller sold what they did. `filled` means all that they could sell at the price.
@@ -65,7 +71,7 @@ pub fn settle(edit sellers: List<Seller>, budget: PositiveMoney, day: Date) -> S
   }
 
   claim every i, was in before {
-    accounts_for(result.statements[i].lots, was.grants, sellers[i].grants, day)
+    accounts_for(result.statements[i].lots, was.grants, sellers[i].grants, was.sells_by(day))
   }
 
   spec offered = before.map(seller => seller.bid(day))
@@ -90,7 +96,7 @@ pub fn settle(edit sellers: List<Seller>, budget: PositiveMoney, day: Date) -> S
     invariant sellers.size == before.size and statements.size == at
     invariant statements.sum(statement => total(statement.lots)) == clearing.sold[..at].sum()
 
-    lots = grants.sell(edit sellers[at].grants, clearing.sold[at], day)
+    lots = grants.sell(edit sellers[at].grants, clearing.sold[at], sellers[at].sells_by(day))
     statements.push(Statement { outcome: outcome(bid, clearing.price, clearing.sold[at]), lots })
   }
 

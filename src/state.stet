@@ -8,6 +8,7 @@ import ./audit
 import ./grants { Grant, max_grants }
 import ./offer { Offer }
 import ./settlement { Statement }
+import ./vesting
 
 // The role of the finance account. Employees have role 0.
 pub const finance_role = 1
@@ -15,8 +16,15 @@ pub const finance_role = 1
 // This quota keeps a closing small enough to be one change.
 pub const max_employees = 2_000
 
-// The grants are in the order that they're sold from.
-pub data Employee { name: Text, grants: List<Grant> = [] } where grants.size <= max_grants
+// The grants are in the order that they're sold from. Nothing vests after `left_on`, their last
+// day.
+pub data Employee { name: Text, grants: List<Grant> = [], left_on: Date? = none }
+  where grants.size <= max_grants
+
+// Whether all that they've sold had vested by their last day, if they have one.
+pub fn Employee.are_sales_vested(self) -> Bool {
+  if @left_on is some(last_day) { grants.sales_vested_by(@grants, last_day) } else { true }
+}
 
 // Only shares that have vested by the day `vested_by` can be sold.
 pub data Terms {
@@ -159,6 +167,24 @@ pub State is saved_state.Stored {
     )
     proved require kept_order
 
+    kept_departures = tx.keeps_rule(
+      "a closing changes nobody's last day",
+      closing is none
+        or employees.all_changes(
+          before.employees,
+          (_, was, employee) => was?.left_on == employee?.left_on,
+        ),
+    )
+    proved require kept_departures
+
+    kept_vested = tx.keeps_rule(
+      "what's been sold had vested by its seller's last day",
+      employees.all_changes(before.employees, (_, was, employee) => {
+        (employee?.are_sales_vested() else true) or not (was?.are_sales_vested() else true)
+      }),
+    )
+    proved require kept_vested
+
     kept_buybacks = tx.keeps_rule(
       "a buyback keeps its terms, and ends once",
       buybacks.all_changes(
@@ -242,7 +268,12 @@ pub State is saved_state.Stored {
         before.employees.get(entry.1) is some(was)
           and employees.get(entry.1) is some(employee)
           and unseal(statements, entry) is some(statement)
-          and audit.lots_match(was.grants, employee.grants, statement.lots, terms.vested_by)
+          and audit.lots_match(
+            was.grants,
+            employee.grants,
+            statement.lots,
+            vesting.served_until(terms.vested_by, was.left_on),
+          )
       }),
     )
     proved require kept_lots

@@ -242,3 +242,20 @@ test "grants are kept oldest first, and no two have the same name" {
     _ = state.employees.update("ann", employee => employee.grants.push(added))
   }) == expected
 }
+
+fn set_left_on(edit state: State, text: Str) {
+  _ = state.employees.update("ann", employee => employee.left_on = Date.parse(text))
+}
+
+test "only finance records a departure, and not one that unvests a sale" {
+  var before = ready_to_close()
+  expect refusal(before, "ann", state => set_left_on(edit state, "1980-01-01"))
+    == "only finance or a sale changes an employee"
+  expect refusal_of_sale(10, 5, state => set_left_on(edit state, "1980-01-01"))
+    == "a closing changes nobody's last day"
+
+  close(edit before)  // She sells 12, and the last of those vested on 1969-11-01.
+  expect refusal(before, "finance", state => set_left_on(edit state, "1969-11-01")) == ""
+  expect refusal(before, "finance", state => set_left_on(edit state, "1969-10-31"))
+    == "what's been sold had vested by its seller's last day"
+}

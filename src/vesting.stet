@@ -7,7 +7,7 @@ pub type Months = Int where 0 <= it <= 1_200
 pub type Interval = Int where 1 <= it <= 1_200
 
 // The shares vest evenly over `months`, in a step every `every_months`. Nothing vests before the
-// cliff, or after `stops_on`, which is set when an employee leaves.
+// cliff, or after `stops_on`.
 pub data Schedule {
   shares: PositiveShares,
   starts_on: Date,
@@ -90,4 +90,16 @@ pub fn Schedule.final_shares(self) -> Shares {
 pub proof fn vesting_never_goes_back(schedule: Schedule, earlier: Date, later: Date) {
   require earlier <= later
   claim schedule.vested_on(earlier) <= schedule.vested_on(later)
+}
+
+// The day to count vesting by, for someone whose last day may come before `day`.
+pub fn served_until(day: Date, left_on: Date?) -> Date {
+  if left_on is some(last_day) and last_day < day { last_day } else { day }
+}
+
+// Counting by that day is the same as stopping at the earlier of `left_on` and `stops_on`.
+pub proof fn leaving_stops_vesting(schedule: Schedule, left_on: Date, day: Date) {
+  spec stop = if schedule.stops_on is some(own) and own < left_on { own } else { left_on }
+  claim schedule.vested_on(served_until(day, left_on))
+    == Schedule { ..schedule, stops_on: stop }.vested_on(day)
 }
