@@ -1,4 +1,5 @@
 // The most that one person may sell in a buyback, under the board's limits.
+import json { Json }
 import time { Date }
 import ./amounts { PositiveShares, Shares }
 import ./grants { Grant, max_grants }
@@ -14,6 +15,8 @@ pub data Limits {
   hold_months: HoldMonths? = none,
   leavers_may_sell: Bool? = none,
 }
+
+pub Limits is Json
 
 pub type Reason = vesting | left | hold | personal | max_shares | max_percent
 pub data Allowance { shares: Size, limited_by: Reason }

@@ -5,7 +5,7 @@ import ./amounts { max_sellers, Money, PositiveMoney }
 import ./cutback { Lineup, Supply }
 import ./offer { Offer }
 
-// An offer, and how many vested shares its seller has left to sell.
+// An offer, and how many shares its seller may sell.
 pub data Bid { offer: Offer, available: Size }
 
 // If the seller has fewer shares than they offered, it's the dearest tiers that go short.

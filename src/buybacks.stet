@@ -1,9 +1,11 @@
 // The routes for buybacks. Finance opens them, and every employee may see their terms and price.
 import error
+import format { Flat }
 import json { Json }
 import time { Date }
 import server/http { Request, Response, SignedIn, Staff }
 import server/verbs { Verbs }
+import ./allowance { Limits }
 import ./amounts { PositiveMoney }
 import ./calendar
 import ./paging { PageQuery }
@@ -35,11 +37,12 @@ pub data BuybackView is Json {
   max_price: PositiveMoney?,
   closes_at: Moment,
   vested_by: Date,
+  limits: Flat<Limits>,
   price: PositiveMoney?,
 }
 
 fn view(id: Str, buyback: Buyback, now: Moment) -> BuybackView {
-  Terms { budget, max_price, closes_at, vested_by } = buyback.terms
+  Terms { budget, max_price, closes_at, vested_by, limits } = buyback.terms
   status: Phase = match buyback.status {
     :open => if buyback.is_open(now) { :open } else { :closing }
     :closed(_) => :closed
@@ -53,11 +56,17 @@ fn view(id: Str, buyback: Buyback, now: Moment) -> BuybackView {
     max_price,
     closes_at,
     vested_by,
+    limits: Flat(limits),
     price: buyback.purchase()?.price,
   }
 }
 
-data NewBuyback is Json { budget: PositiveMoney, closes_at: Text, max_price: PositiveMoney }
+data NewBuyback is Json {
+  budget: PositiveMoney,
+  closes_at: Text,
+  max_price: PositiveMoney,
+  limits: Flat<Limits>,
+}
 
 // Only a buyback that an earlier release saved can be without a `max_price`.
 type NewTerms = Terms where it.max_price is not none
@@ -66,7 +75,7 @@ fn NewBuyback.terms(self) -> NewTerms? {
   closes_at = Moment.from_ms((try time.parse(@closes_at)).ms())  // as precise as a change's `now`
   written = try Date.parse(@closes_at.first_bytes(10))
   vested_by = calendar.company().closing_day(closes_at, written)
-  Terms { budget: @budget, max_price: @max_price, closes_at, vested_by }
+  Terms { budget: @budget, max_price: @max_price, closes_at, vested_by, limits: @limits.value }
 }
 
 fn open(caller: Staff<Text>, request: Request, new: NewBuyback) -> Response {

@@ -1,5 +1,4 @@
 // Settles a buyback when its closing time comes, or as soon after as the server is running.
-import time { Date }
 import server/http
 import server/jobs
 import server/private_rows { Private }
@@ -10,7 +9,6 @@ import ./auction
 import ./grants
 import ./settlement { Seller, Statement }
 import ./state { database, Employee, Entry, Purchase, SealedOffer, sold_at, State, Terms, unseal }
-import ./vesting
 
 pub fn add_job(edit router: http.Router<Text>) {
   router.background(
@@ -25,7 +23,7 @@ pub fn close(edit state: State, edit tx: Tx, id: Str) {
   // Each of the buyback's offers is settled, and nobody else's statement or grants are touched.
   claim state.buybacks.row(id) is some(closed) and every entry: Entry {
     if entry.0 == id and before.offers.has(entry) {
-      is_settled(entry, before, state, closed.purchase()?.price, closed.terms.vested_by)
+      is_settled(entry, before, state, closed.purchase()?.price, closed.terms)
     } else {
       identical(state.statements.row(entry), before.statements.row(entry))
     }
@@ -79,9 +77,7 @@ pub fn close(edit state: State, edit tx: Tx, id: Str) {
 fn buy(edit state: State, entries: [Entry], terms: Terms) -> Purchase? {
   proved require entries.all_distinct(entry => entry.1)
   spec before = old state
-  claim every entry in entries {
-    is_settled(entry, before, state, result?.price, terms.vested_by)
-  }
+  claim every entry in entries { is_settled(entry, before, state, result?.price, terms) }
 
   claim every other: Entry {
     entries.has(other) or identical(state.statements.row(other), before.statements.row(other))
@@ -117,7 +113,7 @@ fn buy(edit state: State, entries: [Entry], terms: Terms) -> Purchase? {
   )
 
   var sellers = sellers_of(state, entries)
-  settled = settlement.settle(edit sellers, terms.budget, terms.vested_by)
+  settled = settlement.settle(edit sellers, terms.budget, terms.vested_by, terms.limits)
   save_statements(edit state.statements, entries, settled.statements)
   save_grants(edit state.employees, entries, sellers)
 
@@ -127,27 +123,23 @@ fn buy(edit state: State, entries: [Entry], terms: Terms) -> Purchase? {
   settled.price.map(price => Purchase { price, shares })
 }
 
-// Whether the offer's seller has a statement that the offer allows, and that accounts for what came
-// off their own grants.
+// Whether the offer's seller has a statement that the offer and their allowance permit, and that
+// accounts for what came off their own grants.
 spec fn is_settled(
   entry: Entry,
   before: State,
   after: State,
   price: PositiveMoney?,
-  day: Date,
+  terms: Terms,
 ) -> Bool {
   unseal(before.offers, entry) is some(sealed)
     and not before.statements.has(entry)
     and unseal(after.statements, entry) is some(statement)
     and before.employees.row(entry.1) is some(was)
     and after.employees.row(entry.1) is some(employee)
-    and settlement.accounts_for(
-      statement.lots,
-      was.grants,
-      employee.grants,
-      vesting.served_until(day, was.left_on),
-    )
+    and settlement.accounts_for(statement.lots, was.grants, employee.grants, terms.sells_by(was))
     and settlement.is_agreed(sealed.offer, statement.lots, price)
+    and settlement.total(statement.lots) <= terms.allowance(was).shares
 }
 
 // Whether what each seller sold is a fair cutback, at the price that buys the most shares.
@@ -158,7 +150,7 @@ spec fn is_best_and_fair(
   terms: Terms,
 ) -> Bool {
   opaque
-  bids = sellers.map(seller => seller.bid(terms.vested_by))
+  bids = sellers.map(seller => seller.bid(terms.limits, terms.vested_by))
   auction.is_best(purchase?.price, purchase?.shares else 0, bids, terms.budget)
     and if purchase is some(made) { auction.is_fair(sold, bids, terms.budget, made.price) }
 }
@@ -190,6 +182,7 @@ fn sellers_of(state: State, entries: [Entry]) -> List<Seller> {
   claim every i, entry in entries {
     unseal(state.offers, entry)?.offer == some(result[i].offer)
       and state.employees.row(entry.1)?.grants == some(result[i].grants)
+      and state.employees.row(entry.1)?.left_on == result[i].left_on
   }
 
   entries.map(entry => {

@@ -1180,6 +1180,97 @@ test "only finance records a departure, on a real date and for a real employee" 
   })
 }
 
+// `limits` has more members for the body, such as `"max_shares":5`.
+fn try_open_with(finance: TestClient, date: Str, limits: Str) -> Reply {
+  terms = `{"budget":100000,"max_price":20,"closes_at":"` + "{date}T12:00:00Z\",{limits}}"
+  finance.post("/buybacks", terms)
+}
+
+// Returns the path of the new buyback, which closes at noon UTC on that day.
+fn open_with(finance: TestClient, date: Str, limits: Str) -> Text {
+  "/buybacks/{try_open_with(finance, date, limits).text_at("id")}"
+}
+
+test "a buyback shows just the limits that it was opened with" with scenarios {
+  with_server(() => {
+    finance = log_in("finance")
+    ann = hire(finance, "ann").client
+    for limits in [
+      `"max_shares":1,"max_percent":1,"hold_months":0,"leavers_may_sell":true`,
+      `"max_shares":1000000000,"max_percent":100,"hold_months":120,"leavers_may_sell":false`,
+      `"hold_months":6`,
+    ] {
+      buyback = open_with(finance, "2030-01-31", limits)
+      expect ann.get(buyback).body.ends_with(`"vested_by":"2030-01-31",` + limits + "}")
+      _ = finance.post("{buyback}/cancel", "")
+    }
+
+    expect try_open_with(finance, "2030-01-31", `"max_shares":null`).body
+      .ends_with(`"vested_by":"2030-01-31"}`)
+  })
+}
+
+test "a bad limit is refused by name, and opens nothing" with scenarios {
+  with_server(() => {
+    finance = log_in("finance")
+    for (field, value) in [
+      ("max_percent", "0"),
+      ("max_percent", "101"),
+      ("max_percent", "12.5"),
+      ("max_shares", "0"),
+      ("max_shares", "1000000001"),
+      ("hold_months", "-1"),
+      ("hold_months", "121"),
+      ("leavers_may_sell", `"no"`),
+      ("max_share", "5"),
+    ] {
+      refusal = try_open_with(finance, "2030-01-31", "\"{field}\":{value}")
+      expect refusal.status() == 400 and refusal.text_at("field") == field
+    }
+
+    expect try_open_with(finance, "0001-01-31", `"hold_months":120`).status() == 400
+    expect finance.get("/buybacks").int_at("buybacks.size") == 0
+  })
+}
+
+test "max_percent rounds down once, and counts earlier buybacks" with scenarios {
+  on_the_morning_of("2030-01-31", finance => {
+    (ann, bo) = (hire_with_monthly_grant(finance, "ann"), hire_with_shares(finance, "bo", 7))
+    _ = grant(finance, bo, "second", 7, "2020-01-01")
+    first = open_with(finance, "2030-01-31", `"max_percent":25`)
+    expect is_conflict(offer(ann, first, [(10, 2_401)]), "not_enough_shares")
+    expect is_conflict(offer(ann, first, [(10, 601)]), "over_limit")
+    expect is_conflict(offer(bo, first, [(10, 2), (11, 2)]), "over_limit")
+    expect offer(ann, first, [(10, 600)]).status() == 200
+    wait(1h)
+    expect shares_sold(ann) == 600
+
+    second = open_with(finance, "2030-07-31", `"max_percent":25`)
+    expect offer(ann, second, [(10, 151)]).text_at("message")
+      == "You may sell at most 150 shares in this buyback."
+    _ = finance.post("{second}/cancel", "")
+    third = open_with(finance, "2030-07-31", `"max_percent":10`)
+    expect is_conflict(offer(ann, third, [(10, 1)]), "over_limit")
+  })
+}
+
+test "under a hold, the oldest grant gives only the shares that were held long enough"
+    with scenarios {
+  on_the_morning_of("2030-08-31", finance => {
+    cy = hire_with_monthly_grant(finance, "cy")
+    bonus = `{"shares":1200,"starts_on":"2029-03-01","months":12}`
+    saved = finance.put("/employees/{cy.id}/grants/bonus", bonus)
+    expect saved.int_at("grants.0.vested") + saved.int_at("grants.1.vested") == 4_300
+    first = open_with(finance, "2030-08-31", `"hold_months":6`)
+    expect is_conflict(offer(cy, first, [(10, 3_601)]), "over_limit")
+    expect offer(cy, first, [(10, 3_000)]).status() == 200
+    wait(1h)
+    expect cy.client.get("{first}/statement").json_at("lots")
+      == `[{"grant":"hire","shares":2500,"proceeds":25000.00},`
+        + `{"grant":"bonus","shares":500,"proceeds":5000.00}]`
+  })
+}
+
 // The requests that `two_worlds` doesn't make up by itself.
 fn pry(outsider: TestClient, ann: Person, buyback: Str) {
   _ = outsider.get("{buyback}/sales?limit=1")

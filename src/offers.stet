@@ -57,6 +57,14 @@ pub fn save(edit state: State, seller: Str, id: Str, new: Offer, now: Moment) ->
     )
   }
 
+  allowed = terms.allowance(employee).shares
+  if new.total_shares() > allowed {
+    fail error.conflict(
+      "You may sell at most {allowed} shares in this buyback.",
+      code: "over_limit",
+    )
+  }
+
   state.offers_saved += 1
   sealed = SealedOffer { offer: new, saved_at: now, number: state.offers_saved }
   state.offers.put((id, seller), Private(seller, sealed))

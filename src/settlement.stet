@@ -1,24 +1,24 @@
-// Runs the auction on the sellers' vested shares, and writes each seller's statement.
+// Runs the auction on the shares that the sellers may sell, and writes each seller's statement.
 import time { Date }
+import ./allowance { Allowance, Limits }
 import ./amounts { max_sellers, PositiveMoney }
 import ./auction { Bid }
 import ./grants { Grant, Lot, max_grants }
 import ./offer { Offer }
-import ./vesting
 
 pub data Seller { offer: Offer, grants: List<Grant>, left_on: Date? = none }
   where grants.size <= max_grants
 
-// They can sell only shares that had vested by this day.
-pub fn Seller.sells_by(self, day: Date) -> Date { vesting.served_until(day, @left_on) }
+pub fn Seller.allowance(self, limits: Limits, day: Date) -> Allowance {
+  limits.allowance(@grants, @left_on, none, day)
+}
 
-pub fn Seller.bid(self, day: Date) -> Bid {
+pub fn Seller.bid(self, limits: Limits, day: Date) -> Bid {
   claim result.offer == @offer
-  claim result.available
-    == @grants.sum(grant => max(grant.schedule.vested_on(@sells_by(day)) - grant.sold, 0))
+  claim result.available == @allowance(limits, day).shares
   claim never panics
 
-  Bid { offer: @offer, available: grants.available_on(@grants, @sells_by(day)) }
+  Bid { offer: @offer, available: @allowance(limits, day).shares }
 }
 
 // Why a seller sold what they did. `filled` means all that they could sell at the price.
@@ -29,6 +29,7 @@ pub type Outcome =
   | asked_too_much
   | no_vested_shares
   | nothing_bought
+  | not_allowed
 
 pub data Statement { outcome: Outcome, lots: List<Lot> = [] }
 
@@ -58,7 +59,12 @@ pub spec fn accounts_for(lots: [Lot], before: [Grant], after: [Grant], day: Date
 }
 
 // Marks the shares that are bought as sold. Ties favor the seller who is listed first.
-pub fn settle(edit sellers: List<Seller>, budget: PositiveMoney, day: Date) -> Settlement {
+pub fn settle(
+  edit sellers: List<Seller>,
+  budget: PositiveMoney,
+  day: Date,
+  limits: Limits,
+) -> Settlement {
   require sellers.size <= max_sellers
   spec before = old sellers
   claim sellers.size == before.size and result.statements.size == before.size
@@ -71,10 +77,19 @@ pub fn settle(edit sellers: List<Seller>, budget: PositiveMoney, day: Date) -> S
   }
 
   claim every i, was in before {
-    accounts_for(result.statements[i].lots, was.grants, sellers[i].grants, was.sells_by(day))
+    accounts_for(
+      result.statements[i].lots,
+      was.grants,
+      sellers[i].grants,
+      limits.sells_by(was.left_on, day),
+    )
   }
 
-  spec offered = before.map(seller => seller.bid(day))
+  claim every i, was in before {
+    total(result.statements[i].lots) <= was.allowance(limits, day).shares
+  }
+
+  spec offered = before.map(seller => seller.bid(limits, day))
   spec sold = result.statements.map(statement => total(statement.lots))
   claim auction.is_best(result.price, sold.sum(), offered, budget)
   claim if result.price is some(price) {
@@ -85,7 +100,7 @@ pub fn settle(edit sellers: List<Seller>, budget: PositiveMoney, day: Date) -> S
   claim never panics
   claim terminates
 
-  bids = sellers.map(seller => seller.bid(day))
+  bids = sellers.map(seller => seller.bid(limits, day))
   clearing = auction.clear(bids, budget) else return Settlement {
     price: none,
     statements: List.filled(bids.size, Statement { outcome: :nothing_bought }),
@@ -96,16 +111,21 @@ pub fn settle(edit sellers: List<Seller>, budget: PositiveMoney, day: Date) -> S
     invariant sellers.size == before.size and statements.size == at
     invariant statements.sum(statement => total(statement.lots)) == clearing.sold[..at].sum()
 
-    lots = grants.sell(edit sellers[at].grants, clearing.sold[at], sellers[at].sells_by(day))
-    statements.push(Statement { outcome: outcome(bid, clearing.price, clearing.sold[at]), lots })
+    edit seller = sellers[at]
+    why = outcome(bid, seller.allowance(limits, day), clearing.price, clearing.sold[at])
+    lots = grants.sell(edit seller.grants, clearing.sold[at], limits.sells_by(seller.left_on, day))
+    statements.push(Statement { outcome: why, lots })
   }
 
   Settlement { price: clearing.price, statements }
 }
 
-fn outcome(bid: Bid, price: PositiveMoney, sold: Int) -> Outcome {
+fn outcome(bid: Bid, allowance: Allowance, price: PositiveMoney, sold: Int) -> Outcome {
   supply = bid.supply_at(price)
-  if bid.available == 0 { return :no_vested_shares }
+  if allowance.shares == 0 {
+    return if allowance.limited_by is :vesting { :no_vested_shares } else { :not_allowed }
+  }
+
   if supply.shares == 0 { return :asked_too_much }
   if sold < supply.minimum { return :minimum_not_met }
   if sold < supply.shares { :cut_back } else { :filled }

@@ -26,7 +26,7 @@ test "each statement says what was sold, and why" {
     seller(1, 100, vests_on: "2027-03-02"),
   ]
 
-  settled = settle(edit sellers, 160, on("2027-03-01"))
+  settled = settle(edit sellers, 160, on("2027-03-01"), Limits {})
   expect settled.price == some(2)
   expect settled.statements.map(statement => statement.outcome)
     == [:cut_back, :filled, :minimum_not_met, :asked_too_much, :no_vested_shares]
@@ -36,8 +36,22 @@ test "each statement says what was sold, and why" {
 
 test "shares that were sold in one buyback can't be sold in the next" {
   var sellers: List<Seller> = [seller(1, 70)]
-  expect settle(edit sellers, 1_000, on("2027-03-01")).statements[0].shares() == 70
-  expect settle(edit sellers, 1_000, on("2027-04-01")).statements[0].shares() == 30
-  expect settle(edit sellers, 1_000, on("2027-05-01"))
+  expect settle(edit sellers, 1_000, on("2027-03-01"), Limits {}).statements[0].shares() == 70
+  expect settle(edit sellers, 1_000, on("2027-04-01"), Limits {}).statements[0].shares() == 30
+  expect settle(edit sellers, 1_000, on("2027-05-01"), Limits {})
     == Settlement { price: none, statements: [Statement { outcome: :nothing_bought }] }
+}
+
+test "a seller who may sell none of their shares is told so, unless nothing is bought" {
+  (day, limits) = (on("2027-04-01"), Limits { hold_months: 1 })
+  var sellers: List<Seller> = [
+    seller(1, 100, vests_on: "2027-03-02"),
+    seller(9, 100, vests_on: "2027-03-02"),
+    seller(1, 100, vests_on: "2027-04-02"),
+  ]
+
+  expect settle(edit sellers, 500, day, limits).statements.all(it => it.outcome is :nothing_bought)
+  sellers.push(seller(2, 100))
+  expect settle(edit sellers, 500, day, limits).statements.map(statement => statement.outcome)
+    == [:not_allowed, :not_allowed, :no_vested_shares, :filled]
 }

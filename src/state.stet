@@ -3,12 +3,12 @@ import time { Date }
 import server/private_rows { Private }
 import server/saved_state { Tx }
 import server/store
+import ./allowance { Allowance, Limits }
 import ./amounts { PositiveMoney }
 import ./audit
 import ./grants { Grant, max_grants }
 import ./offer { Offer }
 import ./settlement { Statement }
-import ./vesting
 
 // The role of the finance account. Employees have role 0.
 pub const finance_role = 1
@@ -32,6 +32,15 @@ pub data Terms {
   max_price: PositiveMoney?,
   closes_at: Moment,
   vested_by: Date,
+  limits: Limits = Limits {},
+}
+
+pub fn Terms.sells_by(self, employee: Employee) -> Date {
+  @limits.sells_by(employee.left_on, @vested_by)
+}
+
+pub fn Terms.allowance(self, employee: Employee) -> Allowance {
+  @limits.allowance(employee.grants, employee.left_on, none, @vested_by)
 }
 
 pub fn Terms.may_pay(self, price: PositiveMoney) -> Bool { price <= (@max_price else price) }
@@ -268,15 +277,20 @@ pub State is saved_state.Stored {
         before.employees.get(entry.1) is some(was)
           and employees.get(entry.1) is some(employee)
           and unseal(statements, entry) is some(statement)
-          and audit.lots_match(
-            was.grants,
-            employee.grants,
-            statement.lots,
-            vesting.served_until(terms.vested_by, was.left_on),
-          )
+          and audit.lots_match(was.grants, employee.grants, statement.lots, terms.sells_by(was))
       }),
     )
     proved require kept_lots
+
+    kept_allowances = tx.keeps_rule(
+      "a sale is within its seller's allowance",
+      statements.all_changes(before.statements, (entry, _, _) => {
+        before.employees.get(entry.1) is some(was)
+          and unseal(statements, entry) is some(statement)
+          and statement.shares() <= terms.allowance(was).shares
+      }),
+    )
+    proved require kept_allowances
 
     kept_total = tx.keeps_rule(
       "the statements add up to the purchase",

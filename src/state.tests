@@ -259,3 +259,26 @@ test "only finance records a departure, and not one that unvests a sale" {
   expect refusal(before, "finance", state => set_left_on(edit state, "1969-10-31"))
     == "what's been sold had vested by its seller's last day"
 }
+
+// A closing in which Ann sells 12 shares, as she may when there are no limits.
+fn refusal_under(limits: Limits, left_on: Str = "") -> Text {
+  var before = ready_to_close(), sold = ready_to_close()
+  close(edit sold)
+  set_left_on(edit before, left_on)
+  _ = before.buybacks.update("b", buyback => buyback.terms.limits = limits)
+  refusal(before, "", closing_time(), state => {
+    state.statements.insert(("b", "ann"), sold.statements.get(("b", "ann")) else panic("she sold"))
+    set_sold(edit state, 12)
+    set_status(edit state, :closed(Purchase { price: 8, shares: 12 }))
+  })
+}
+
+test "a sale is within its seller's allowance, and takes only shares that were held long enough" {
+  rule = "a sale is within its seller's allowance"
+  expect refusal_under(Limits { max_shares: 12, max_percent: 80, hold_months: 2 }) == ""
+  expect refusal_under(Limits { max_shares: 11 }) == rule
+  expect refusal_under(Limits { max_percent: 79 }) == rule
+  expect refusal_under(Limits { leavers_may_sell: false }, "1969-12-31") == rule
+  expect refusal_under(Limits { hold_months: 3 })
+    == "a statement lists the vested shares that were sold"
+}
