@@ -12,6 +12,7 @@ import server/private_rows
 import server/saved_state
 import ./access
 import ./accounts
+import ./allowances
 import ./buybacks
 import ./calendar
 import ./closing
@@ -42,6 +43,7 @@ fn add_routes(edit router: http.Router<Text>) {
   accounts.add_routes(edit router)
   employees.add_routes(edit router)
   buybacks.add_routes(edit router)
+  allowances.add_routes(edit router)
   offers.add_routes(edit router)
   statements.add_routes(edit router)
   closing.add_job(edit router)

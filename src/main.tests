@@ -707,6 +707,7 @@ test "a buyback that was saved before there were limits closes as it would have"
     (buyback, earlier) =
       ("/buybacks/{listed.text_at("buybacks.0.id")}", "/buybacks/{listed.text_at("buybacks.1.id")}")
     expect not ann.get("/me").contains("left_on")
+    expect ann.get("{buyback}/allowance").body == `{"shares":100,"limited_by":"vesting"}`
     expect bo.get("{earlier}/statement").text_at("outcome") == "nothing_bought"
 
     wait(day + 3h)
@@ -1115,6 +1116,11 @@ fn is_conflict(reply: Reply, code: Str) -> Bool {
   reply.status() == 409 and reply.text_at("error") == code
 }
 
+fn has_allowance(person: Person, buyback: Str, shares: Int, limited_by: Str) -> Bool {
+  allowance = person.client.get("{buyback}/allowance")
+  allowance.int_at("shares") == shares and allowance.text_at("limited_by") == limited_by
+}
+
 test "a departure stops each grant, and can't unvest what was sold" with scenarios {
   on_the_morning_of("2030-01-31", finance => {
     di = hire_with_monthly_grant(finance, "di")
@@ -1129,6 +1135,7 @@ test "a departure stops each grant, and can't unvest what was sold" with scenari
     }
 
     buyback = open_buyback(finance, "100000", "2030-01-31T12:00:00Z")
+    expect has_allowance(di, buyback, 2_100, "vesting")
     expect is_conflict(offer(di, buyback, [(10, 2_101)]), "not_enough_shares")
     expect offer(di, buyback, [(10, 1_800)]).status() == 200
     wait(1h)
@@ -1238,6 +1245,8 @@ test "max_percent rounds down once, and counts earlier buybacks" with scenarios 
     (ann, bo) = (hire_with_monthly_grant(finance, "ann"), hire_with_shares(finance, "bo", 7))
     _ = grant(finance, bo, "second", 7, "2020-01-01")
     first = open_with(finance, "2030-01-31", `"max_percent":25`)
+    expect has_allowance(ann, first, 600, "max_percent")
+      and has_allowance(bo, first, 3, "max_percent")
     expect is_conflict(offer(ann, first, [(10, 2_401)]), "not_enough_shares")
     expect is_conflict(offer(ann, first, [(10, 601)]), "over_limit")
     expect is_conflict(offer(bo, first, [(10, 2), (11, 2)]), "over_limit")
@@ -1246,10 +1255,12 @@ test "max_percent rounds down once, and counts earlier buybacks" with scenarios 
     expect shares_sold(ann) == 600
 
     second = open_with(finance, "2030-07-31", `"max_percent":25`)
+    expect has_allowance(ann, second, 150, "max_percent")
     expect offer(ann, second, [(10, 151)]).text_at("message")
       == "You may sell at most 150 shares in this buyback."
     _ = finance.post("{second}/cancel", "")
     third = open_with(finance, "2030-07-31", `"max_percent":10`)
+    expect has_allowance(ann, third, 0, "max_percent")
     expect is_conflict(offer(ann, third, [(10, 1)]), "over_limit")
   })
 }
@@ -1262,12 +1273,75 @@ test "under a hold, the oldest grant gives only the shares that were held long e
     saved = finance.put("/employees/{cy.id}/grants/bonus", bonus)
     expect saved.int_at("grants.0.vested") + saved.int_at("grants.1.vested") == 4_300
     first = open_with(finance, "2030-08-31", `"hold_months":6`)
+    expect has_allowance(cy, first, 3_600, "hold")
     expect is_conflict(offer(cy, first, [(10, 3_601)]), "over_limit")
     expect offer(cy, first, [(10, 3_000)]).status() == 200
     wait(1h)
     expect cy.client.get("{first}/statement").json_at("lots")
       == `[{"grant":"hire","shares":2500,"proceeds":25000.00},`
         + `{"grant":"bonus","shares":500,"proceeds":5000.00}]`
+
+    for (months, shares) in [(6, 700), (12, 100)] {
+      next = open_with(finance, "2030-09-01", "\"hold_months\":{months}")
+      expect has_allowance(cy, next, shares, "hold")
+      _ = finance.post("{next}/cancel", "")
+    }
+  })
+}
+
+test "limits spread a buyback over the staff, and finance's list doesn't show who offers"
+    with scenarios {
+  on_the_morning_of("2030-01-31", finance => {
+    founder = hire_with_shares(finance, "founder", 400_000)
+    staff = List.filled_by(20, at => hire_with_shares(finance, "staff{at}", 2_000))
+    lee = hire_with_shares(finance, "lee", 60_000)
+    _ = depart(finance, lee, "2029-12-31")
+    buyback = open_with(finance, "2030-01-31", `"max_shares":5000,"leavers_may_sell":false`)
+    (path, first_page) = ("{buyback}/allowances", finance.get("{buyback}/allowances?limit=20"))
+    (whole, last_page) =
+      (finance.get(path), finance.get("{path}?from={first_page.text_at("next")}"))
+    for (page, size) in [(whole, 22), (first_page, 20), (last_page, 2)] {
+      expect page.int_at("allowances.size") == size and page.int_at("shares") == 45_000
+    }
+
+    expect whole.json_at("allowances.0")
+      == `{"employee":"`
+        + founder.id
+        + `","name":"founder","shares":5000,"limited_by":"max_shares"}`
+    expect last_page.json_at("allowances.1")
+      == `{"employee":"` + lee.id + `","name":"lee","shares":0,"limited_by":"left"}`
+    expect is_conflict(offer(lee, buyback, [(10, 1)]), "over_limit")
+    expect offer(founder, buyback, [(10, 5_000)]).status() == 200
+    for person in reverse staff {
+      expect has_allowance(person, buyback, 2_000, "vesting")
+      expect offer(person, buyback, [(10, 2_000)]).status() == 200
+    }
+
+    expect finance.get(path).body == whole.body
+    wait(1h)
+    expect shares_sold(founder) == 1_111
+    for at, person in staff {
+      expect shares_sold(person) == if at >= 11 { 445 } else { 444 }
+    }
+  })
+}
+
+test "employees read their own allowance and finance the list, while the buyback is open"
+    with scenarios {
+  on_the_morning_of("2030-01-31", finance => {
+    (ann, buyback) =
+      (hire(finance, "ann").client, open_with(finance, "2030-01-31", `"max_shares":5`))
+    refusal = finance.get("{buyback}/allowance")
+    expect refusal.status() == 403 and refusal.text_at("error") == "not_an_employee"
+    expect ann.get("{buyback}/allowances").status() == 403
+    expect ann.get("/buybacks/none/allowance").status() == 404
+    expect finance.get("/buybacks/none/allowances").status() == 404
+    _ = invite(finance, "bo")
+    expect finance.get("{buyback}/allowances").text_at("allowances.1.name") == "bo"
+
+    wait(1h)
+    expect is_conflict(ann.get("{buyback}/allowance"), "not_open")
+    expect is_conflict(finance.get("{buyback}/allowances"), "not_open")
   })
 }
 
@@ -1510,6 +1584,7 @@ fn set_up_customer(name: Str) -> Customer {
       "POST /buybacks",
       "POST /buybacks/:id/cancel",
       "GET /buybacks/:id/sales",
+      "GET /buybacks/:id/allowances",
     ],
     leavers: [(spare, spare.new_request("POST", "/logout", ""))],
   }

@@ -5,6 +5,7 @@ import server/http { Response, SignedIn, Staff }
 import server/private_rows { Private }
 import server/store
 import ./accounts
+import ./allowances
 import ./buybacks
 import ./employees
 import ./grants { GrantName }
@@ -29,6 +30,8 @@ pub type Call =
   | list_buybacks(query: PageQuery)
   | show_buyback(id: Text)
   | cancel_buyback(id: Text)
+  | show_allowance(id: Text)
+  | list_allowances(id: Text, query: PageQuery)
   | put_offer(id: Text, new: Offer)
   | show_offer(id: Text)
   | withdraw_offer(id: Text)
@@ -56,6 +59,8 @@ fn reply_to(edit state: State, caller: SignedIn<Text>, call: Call, now: Moment) 
     :list_buybacks(query) => http.json_of(200, buybacks.page_of(state, query, now))
     :show_buyback(id) => http.json_of(200, buybacks.find(state, id, now))
     :cancel_buyback(id) => buybacks.mark_canceled(edit state, id, now)
+    :show_allowance(id) => http.json_of(200, allowances.own_allowance(state, caller, id, now))
+    :list_allowances(id, query) => http.json_of(200, allowances.page_of(state, id, query, now))
     :put_offer(id, new) => offers.save(edit state, caller.id, id, new, now)
     :show_offer(id) => http.json_of(200, offers.own_offer(state, caller, id))
     :withdraw_offer(id) => offers.remove(edit state, caller.id, id, now)
