@@ -1,24 +1,29 @@
-// The routes for allowances in an open buyback. An employee sees only their own.
+// The routes for allowances and personal limits in an open buyback. An employee sees only their
+// own.
 import error
 import format { Flat }
 import json { Json }
-import server/http { Request, SignedIn, Staff }
+import server/http { Request, Response, SignedIn, Staff }
 import server/verbs { Verbs }
 import ./allowance { Allowance, Reason }
+import ./amounts { Shares }
 import ./buybacks
 import ./paging { PageQuery }
-import ./state { database, Employee, State, Terms }
+import ./state { database, Employee, Entry, State, Terms }
 
 pub fn add_routes(edit router: http.Router<Text>) {
   router.read("GET /buybacks/:id/allowance", show_own)
   router.read("GET /buybacks/:id/allowances", list)
+  router.write("PUT /buybacks/:id/limits/:employee", put_limit)
+  router.write("DELETE /buybacks/:id/limits/:employee", delete_limit)
 }
 
-pub data AllowanceView is Json { shares: Int, limited_by: Reason }
+pub data AllowanceView is Json { shares: Int, personal_limit: Shares?, limited_by: Reason }
 
-fn view(terms: Terms, employee: Employee) -> AllowanceView {
-  Allowance { shares, limited_by } = terms.allowance(employee)
-  AllowanceView { shares, limited_by }
+fn view(state: State, entry: Entry, terms: Terms, employee: Employee) -> AllowanceView {
+  personal_limit = state.personal_limits.get(entry)
+  Allowance { shares, limited_by } = terms.allowance(employee, personal_limit)
+  AllowanceView { shares, personal_limit, limited_by }
 }
 
 fn show_own(caller: SignedIn<Text>, request: Request, id: Str) -> AllowanceView {
@@ -29,7 +34,7 @@ fn show_own(caller: SignedIn<Text>, request: Request, id: Str) -> AllowanceView 
 pub fn own_allowance(state: State, caller: SignedIn<Text>, id: Str, now: Moment) -> AllowanceView {
   employee = state.employees.get(caller.id)
     else fail error.forbidden("Only employees have an allowance.", code: "not_an_employee")
-  view(buybacks.find_open(state, id, now).terms, employee)
+  view(state, (id, caller.id), buybacks.find_open(state, id, now).terms, employee)
 }
 
 pub data ListedAllowance is Json { employee: Text, name: Text, allowance: Flat<AllowanceView> }
@@ -48,10 +53,50 @@ pub fn page_of(state: State, id: Str, query: PageQuery, now: Moment) -> Allowanc
     ListedAllowance {
       employee: seller,
       name: employee.name,
-      allowance: Flat(view(terms, employee)),
+      allowance: Flat(view(state, (id, seller), terms, employee)),
     }
   })
 
-  shares = state.employees.all().map(row => view(terms, row.value()).shares).sum()
-  AllowanceList { shares, allowances: page.items, next: page.next }
+  everyone = state.employees.all().map(row => view(state, (id, row.key()), terms, row.value()))
+  AllowanceList {
+    shares: everyone.sum(allowance => allowance.shares),
+    allowances: page.items,
+    next: page.next,
+  }
+}
+
+data PersonalLimit is Json { max_shares: Shares }
+
+fn put_limit(
+  caller: Staff<Text>,
+  request: Request,
+  id: Str,
+  employee: Str,
+  limit: PersonalLimit,
+) -> Response {
+  database.write(request, caller, (state, tx) => {
+    tx.log_after_commit("finance: {caller.id} saved a limit of {employee} in buyback {id}")
+    save_limit(edit state, (id, employee), limit.max_shares, tx.now)
+  })
+}
+
+pub fn save_limit(edit state: State, entry: Entry, max_shares: Shares, now: Moment) -> Response {
+  terms = buybacks.find_open(state, entry.0, now).terms
+  employee = error.found(state.employees.get(entry.1))
+  state.personal_limits.put(entry, max_shares)
+  http.json_of(200, view(state, entry, terms, employee))
+}
+
+fn delete_limit(caller: Staff<Text>, request: Request, id: Str, employee: Str) -> Response {
+  database.write(request, caller, (state, tx) => {
+    tx.log_after_commit("finance: {caller.id} deleted a limit of {employee} in buyback {id}")
+    remove_limit(edit state, (id, employee), tx.now)
+  })
+}
+
+pub fn remove_limit(edit state: State, entry: Entry, now: Moment) -> Response {
+  _ = buybacks.find_open(state, entry.0, now)
+  if not state.personal_limits.has(entry) { fail error.not_found() }
+  state.personal_limits.remove(entry)
+  http.empty(204)
 }

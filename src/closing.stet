@@ -139,7 +139,8 @@ spec fn is_settled(
     and after.employees.row(entry.1) is some(employee)
     and settlement.accounts_for(statement.lots, was.grants, employee.grants, terms.sells_by(was))
     and settlement.is_agreed(sealed.offer, statement.lots, price)
-    and settlement.total(statement.lots) <= terms.allowance(was).shares
+    and settlement.total(statement.lots)
+      <= terms.allowance(was, before.personal_limits.row(entry)).shares
 }
 
 // Whether what each seller sold is a fair cutback, at the price that buys the most shares.
@@ -183,6 +184,7 @@ fn sellers_of(state: State, entries: [Entry]) -> List<Seller> {
     unseal(state.offers, entry)?.offer == some(result[i].offer)
       and state.employees.row(entry.1)?.grants == some(result[i].grants)
       and state.employees.row(entry.1)?.left_on == result[i].left_on
+      and state.personal_limits.row(entry) == result[i].personal_limit
   }
 
   entries.map(entry => {
@@ -191,6 +193,7 @@ fn sellers_of(state: State, entries: [Entry]) -> List<Seller> {
       offer: offer_at(state, entry).offer,
       grants: employee.grants,
       left_on: employee.left_on,
+      personal_limit: state.personal_limits.get(entry),
     }
   })
 }

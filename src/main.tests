@@ -794,6 +794,8 @@ test "each change that finance makes is logged, and a refused one isn't" with sc
     (finance, since) = (log_in("finance"), scenarios.checkpoint())
     (ann, buyback) = (hire_with_shares(finance, "ann", 100), open_buyback(finance, "100"))
     for _ in 0..2 {
+      _ = set_limit(finance, ann, buyback, 5)
+      _ = finance.delete("{buyback}/limits/{ann.id}")
       _ = finance.delete("/employees/{ann.id}/grants/ann-grant")
       _ = finance.post("{buyback}/cancel", "")
     }
@@ -807,6 +809,8 @@ test "each change that finance makes is logged, and a refused one isn't" with sc
       "invited",
       "saved a grant",
       "opened buyback",
+      "saved a limit",
+      "deleted a limit",
       "deleted a grant",
       "canceled buyback",
       "saved the departure",
@@ -1345,6 +1349,103 @@ test "employees read their own allowance and finance the list, while the buyback
   })
 }
 
+fn set_limit(finance: TestClient, person: Person, buyback: Str, max_shares: Int) -> Reply {
+  finance.put("{buyback}/limits/{person.id}", json.object().put("max_shares", max_shares).finish())
+}
+
+test "a personal limit replaces max_shares and max_percent, in just that buyback" with scenarios {
+  on_the_morning_of("2030-01-31", finance => {
+    (ann, bo) = (hire_with_monthly_grant(finance, "ann"), hire_with_monthly_grant(finance, "bo"))
+    limits = `"max_percent":10,"max_shares":50,"hold_months":6`
+    buyback = open_with(finance, "2030-01-31", limits)
+    (own, limit) = ("{buyback}/allowance", "{buyback}/limits/{ann.id}")
+    usual = `{"shares":50,"limited_by":"max_shares"}`
+    expect ann.client.get(own).body == usual
+    for (most, shares, limited_by) in [
+      (2_000, 1_800, "hold"),
+      (1_800, 1_800, "hold"),
+      (0, 0, "personal"),
+      (1_000, 1_000, "personal"),
+    ] {
+      saved = set_limit(finance, ann, buyback, most)
+      start([])
+      expect has_allowance(ann, buyback, shares, limited_by)
+        and saved.int_at("personal_limit") == most
+      expect saved.body == ann.client.get(own).body and bo.client.get(own).body == usual
+    }
+
+    listed = finance.get("{buyback}/allowances")
+    expect listed.int_at("shares") == 1_050
+      and listed.int_at("allowances.0.personal_limit") == 1_000
+    expect is_conflict(offer(ann, buyback, [(10, 1_001)]), "over_limit")
+    expect offer(ann, buyback, [(10, 1_000)]).status() == 200
+    expect finance.delete(limit).status() == 204 and finance.delete(limit).status() == 404
+    expect ann.client.get(own).body == usual
+
+    _ = set_limit(finance, ann, buyback, 1_000)
+    _ = finance.post("{buyback}/cancel", "")
+    for refusal in [
+      ann.client.get(own),
+      finance.get("{buyback}/allowances"),
+      set_limit(finance, ann, buyback, 5),
+      finance.delete(limit),
+    ] {
+      expect is_conflict(refusal, "not_open")
+    }
+
+    expect ann.client.get("{open_with(finance, "2030-01-31", limits)}/allowance").body == usual
+  })
+}
+
+test "only finance sets a personal limit, of up to a billion and for a real employee"
+    with scenarios {
+  with_server(() => {
+    finance = log_in("finance")
+    (ann, buyback) = (hire_with_shares(finance, "ann", 100), open_buyback(finance, "100"))
+    saved = set_limit(finance, ann, buyback, 1_000_000_000)
+    for most in [-1, 1_000_000_001] {
+      refusal = set_limit(finance, ann, buyback, most)
+      expect refusal.status() == 400 and refusal.text_at("field") == "max_shares"
+    }
+
+    expect set_limit(ann.client, ann, buyback, 5).status() == 403
+    expect ann.client.delete("{buyback}/limits/{ann.id}").status() == 403
+    expect set_limit(finance, Person { ..ann, id: "nobody" }, buyback, 5).status() == 404
+    expect finance.delete("{buyback}/limits/nobody").status() == 404
+    expect set_limit(finance, ann, "/buybacks/none", 5).status() == 404
+    expect ann.client.get("{buyback}/allowance").body == saved.body
+  })
+}
+
+test "allowances that fall leave offers as they were saved, and count at closing" with scenarios {
+  on_the_morning_of("2030-01-31", finance => {
+    people = ["ann", "bo", "cy", "di"].map(name => hire_with_shares(finance, name, 1_000))
+    (ann, bo, cy, di) = (people[0], people[1], people[2], people[3])
+    buyback = open_with(finance, "2030-01-31", `"leavers_may_sell":false`)
+    saved = [
+      offer(ann, buyback, [(8, 300), (12, 700)]),
+      offer(bo, buyback, [(9, 1_000)], 600),
+      offer(cy, buyback, [(11, 500)]),
+      offer(di, buyback, [(10, 200)]),
+    ]
+
+    _ = set_limit(finance, ann, buyback, 300)
+    _ = set_limit(finance, bo, buyback, 500)
+    _ = depart(finance, cy, "2030-01-30")
+    _ = depart(finance, di, "2030-01-31")
+    for at, person in people {
+      expect person.client.get("{buyback}/offer").body == saved[at].body
+    }
+
+    wait(1h)
+    sales = finance.get("{buyback}/sales")
+    expect sales.json_at("price") == "10.00" and sales.json_at("spent") == "5000.00"
+    expect people.map(shares_sold) == [300, 0, 0, 200]
+    expect people.map(person => person.client.get("{buyback}/statement").text_at("outcome"))
+      == ["filled", "minimum_not_met", "not_allowed", "filled"]
+  })
+}
+
 // The requests that `two_worlds` doesn't make up by itself.
 fn pry(outsider: TestClient, ann: Person, buyback: Str) {
   _ = outsider.get("{buyback}/sales?limit=1")
@@ -1575,6 +1676,7 @@ fn set_up_customer(name: Str) -> Customer {
   _ = offer(person, buyback, [(4, 1)])
   _ = person.client.delete("{buyback}/offer")
   _ = offer(person, buyback, [(5, 2), (6, 3)], 2)
+  _ = set_limit(finance, person, buyback, 4)
 
   Customer {
     people: [person.client],
@@ -1585,6 +1687,7 @@ fn set_up_customer(name: Str) -> Customer {
       "POST /buybacks/:id/cancel",
       "GET /buybacks/:id/sales",
       "GET /buybacks/:id/allowances",
+      "/buybacks/:id/limits/*",
     ],
     leavers: [(spare, spare.new_request("POST", "/logout", ""))],
   }

@@ -57,7 +57,7 @@ pub fn save(edit state: State, seller: Str, id: Str, new: Offer, now: Moment) ->
     )
   }
 
-  allowed = terms.allowance(employee).shares
+  allowed = terms.allowance(employee, state.personal_limits.get((id, seller))).shares
   if new.total_shares() > allowed {
     fail error.conflict(
       "You may sell at most {allowed} shares in this buyback.",

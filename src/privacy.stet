@@ -6,6 +6,7 @@ import server/private_rows { Private }
 import server/store
 import ./accounts
 import ./allowances
+import ./amounts { Shares }
 import ./buybacks
 import ./employees
 import ./grants { GrantName }
@@ -32,6 +33,8 @@ pub type Call =
   | cancel_buyback(id: Text)
   | show_allowance(id: Text)
   | list_allowances(id: Text, query: PageQuery)
+  | put_limit(entry: Entry, max_shares: Shares)
+  | delete_limit(entry: Entry)
   | put_offer(id: Text, new: Offer)
   | show_offer(id: Text)
   | withdraw_offer(id: Text)
@@ -61,6 +64,8 @@ fn reply_to(edit state: State, caller: SignedIn<Text>, call: Call, now: Moment) 
     :cancel_buyback(id) => buybacks.mark_canceled(edit state, id, now)
     :show_allowance(id) => http.json_of(200, allowances.own_allowance(state, caller, id, now))
     :list_allowances(id, query) => http.json_of(200, allowances.page_of(state, id, query, now))
+    :put_limit(entry, max_shares) => allowances.save_limit(edit state, entry, max_shares, now)
+    :delete_limit(entry) => allowances.remove_limit(edit state, entry, now)
     :put_offer(id, new) => offers.save(edit state, caller.id, id, new, now)
     :show_offer(id) => http.json_of(200, offers.own_offer(state, caller, id))
     :withdraw_offer(id) => offers.remove(edit state, caller.id, id, now)
@@ -112,6 +117,7 @@ spec fn look_alike(state: State, other: State, seller: Str) -> Bool {
     and identical(state.buybacks.contents(), other.buybacks.contents())
     and identical(state.statements.contents(), other.statements.contents())
     and identical(state.recovery_codes.contents(), other.recovery_codes.contents())
+    and identical(state.personal_limits.contents(), other.personal_limits.contents())
     and every entry: Entry {
       if entry.1 == seller {
         (one, another) = (unseal(state.offers, entry), unseal(other.offers, entry))

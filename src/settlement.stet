@@ -1,16 +1,20 @@
 // Runs the auction on the shares that the sellers may sell, and writes each seller's statement.
 import time { Date }
 import ./allowance { Allowance, Limits }
-import ./amounts { max_sellers, PositiveMoney }
+import ./amounts { max_sellers, PositiveMoney, Shares }
 import ./auction { Bid }
 import ./grants { Grant, Lot, max_grants }
 import ./offer { Offer }
 
-pub data Seller { offer: Offer, grants: List<Grant>, left_on: Date? = none }
-  where grants.size <= max_grants
+pub data Seller {
+  offer: Offer,
+  grants: List<Grant>,
+  left_on: Date? = none,
+  personal_limit: Shares? = none,
+} where grants.size <= max_grants
 
 pub fn Seller.allowance(self, limits: Limits, day: Date) -> Allowance {
-  limits.allowance(@grants, @left_on, none, day)
+  limits.allowance(@grants, @left_on, @personal_limit, day)
 }
 
 pub fn Seller.bid(self, limits: Limits, day: Date) -> Bid {

@@ -4,7 +4,7 @@ import server/private_rows { Private }
 import server/saved_state { Tx }
 import server/store
 import ./allowance { Allowance, Limits }
-import ./amounts { PositiveMoney }
+import ./amounts { PositiveMoney, Shares }
 import ./audit
 import ./grants { Grant, max_grants }
 import ./offer { Offer }
@@ -39,8 +39,8 @@ pub fn Terms.sells_by(self, employee: Employee) -> Date {
   @limits.sells_by(employee.left_on, @vested_by)
 }
 
-pub fn Terms.allowance(self, employee: Employee) -> Allowance {
-  @limits.allowance(employee.grants, employee.left_on, none, @vested_by)
+pub fn Terms.allowance(self, employee: Employee, personal_limit: Shares?) -> Allowance {
+  @limits.allowance(employee.grants, employee.left_on, personal_limit, @vested_by)
 }
 
 pub fn Terms.may_pay(self, price: PositiveMoney) -> Bool { price <= (@max_price else price) }
@@ -102,6 +102,9 @@ pub type State {
 
   // Each member's latest, by member id. Someone who joined before there were codes may have none.
   pub recovery_codes: store.Table<Text, CodeHash> = store.Table(),
+
+  // Each replaces a buyback's `max_shares` and `max_percent`, for one employee.
+  pub personal_limits: store.Table<Entry, Shares> = store.Table(),
 }
 
 pub State is store.Tables
@@ -150,7 +153,15 @@ pub State is saved_state.Stored {
 
   fn rules(before: State, after: State, edit tx: Tx) {
     // A new table won't compile until it's listed here.
-    State { employees, buybacks, offers, statements, offers_saved: _, recovery_codes } = after
+    State {
+      employees,
+      buybacks,
+      offers,
+      statements,
+      offers_saved: _,
+      recovery_codes,
+      personal_limits,
+    } = after
 
     is_finance = tx.role >= finance_role
     closing = closed_between(before, after)
@@ -210,6 +221,14 @@ pub State is saved_state.Stored {
       }),
     )
     proved require kept_max_price
+
+    kept_limits = tx.keeps_rule(
+      "only finance changes a personal limit, and only before closing",
+      personal_limits.all_changes(before.personal_limits, ((id, _), _, _) => {
+        is_finance and before.buybacks.get(id) is some(buyback) and buyback.is_open(tx.now)
+      }),
+    )
+    proved require kept_limits
 
     kept_offers = tx.keeps_rule(
       "only its owner changes an offer, and only before closing",
@@ -287,7 +306,7 @@ pub State is saved_state.Stored {
       statements.all_changes(before.statements, (entry, _, _) => {
         before.employees.get(entry.1) is some(was)
           and unseal(statements, entry) is some(statement)
-          and statement.shares() <= terms.allowance(was).shares
+          and statement.shares() <= terms.allowance(was, before.personal_limits.get(entry)).shares
       }),
     )
     proved require kept_allowances

@@ -260,11 +260,25 @@ test "only finance records a departure, and not one that unvests a sale" {
     == "what's been sold had vested by its seller's last day"
 }
 
+fn set_limit(edit state: State, most: Shares) { state.personal_limits.put(("b", "ann"), most) }
+
+test "only finance changes a personal limit, and only before closing" {
+  rule = "only finance changes a personal limit, and only before closing"
+  var before = with_buyback()
+  expect refusal(before, "finance", state => set_limit(edit state, 1)) == ""
+  expect refusal(before, "finance", closing_time(), state => set_limit(edit state, 1)) == rule
+  expect refusal(before, "ann", state => set_limit(edit state, 1)) == rule
+
+  set_limit(edit before, 1)
+  expect refusal(before, "ann", state => state.personal_limits.remove(("b", "ann"))) == rule
+}
+
 // A closing in which Ann sells 12 shares, as she may when there are no limits.
-fn refusal_under(limits: Limits, left_on: Str = "") -> Text {
+fn refusal_under(limits: Limits, left_on: Str = "", personal_limit: Shares? = none) -> Text {
   var before = ready_to_close(), sold = ready_to_close()
   close(edit sold)
   set_left_on(edit before, left_on)
+  if personal_limit is some(most) { set_limit(edit before, most) }
   _ = before.buybacks.update("b", buyback => buyback.terms.limits = limits)
   refusal(before, "", closing_time(), state => {
     state.statements.insert(("b", "ann"), sold.statements.get(("b", "ann")) else panic("she sold"))
@@ -279,6 +293,8 @@ test "a sale is within its seller's allowance, and takes only shares that were h
   expect refusal_under(Limits { max_shares: 11 }) == rule
   expect refusal_under(Limits { max_percent: 79 }) == rule
   expect refusal_under(Limits { leavers_may_sell: false }, "1969-12-31") == rule
+  expect refusal_under(Limits { max_shares: 1 }, personal_limit: 12) == ""
+  expect refusal_under(Limits {}, personal_limit: 11) == rule
   expect refusal_under(Limits { hold_months: 3 })
     == "a statement lists the vested shares that were sold"
 }
