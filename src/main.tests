@@ -10,6 +10,9 @@ import server/access_test { Customer }
 import server/request_search
 import server/scenarios { Reply, TestClient, anonymous, as_user, day, kill, start, wait }
 import server/two_worlds
+import ./allowance_model
+import ./grants { Grant }
+import ./model
 
 fn with_server(scene: fn()) {
   scenarios.run(
@@ -1446,6 +1449,150 @@ test "allowances that fall leave offers as they were saved, and count at closing
   })
 }
 
+// An employee, and what the slow models say of them.
+data Modeled {
+  person: Person,
+  holder: allowance_model.Person,
+  tiers: List<(Int, Int)> = [],
+  minimum: Int = 0,
+}
+
+// Finance records or deletes a departure, and sets a personal limit, at random.
+fn change_at_random(edit rng: random.Rng, finance: TestClient, edit seller: Modeled, buyback: Str) {
+  edit holder = seller.holder
+  if rng.below(3) == 0 {
+    left_on = allowance_model.draw_date(edit rng)
+    is_vested = holder.grants.all(grant => grant.sold <= grant.schedule.vested_on(left_on))
+    expect depart(finance, seller.person, "{left_on}").status() == if is_vested { 200 } else { 409 }
+    if is_vested { holder.left_on = left_on }
+  } else if rng.below(3) == 0 {
+    _ = finance.delete("/employees/{seller.person.id}/departure")
+    holder.left_on = none
+  }
+
+  if rng.below(4) == 0 {
+    most = rng.below(30)
+    expect set_limit(finance, seller.person, buyback, most).status() == 200
+    holder.personal_limit = most
+  }
+}
+
+// Checks the statement's lots against a sale from the oldest shares that were held long enough.
+fn check_lots(edit seller: Modeled, statement: Reply, shares: Int, date: Date, hold_months: Int) {
+  var left = shares, lot = 0
+  for at in 0..seller.holder.grants.size {
+    taken = min(left, seller.holder.unsold(seller.holder.grants[at], date, hold_months))
+    if taken == 0 { continue }
+    expect statement.text_at("lots.{lot}.grant") == seller.holder.grants[at].name
+    expect statement.int_at("lots.{lot}.shares") == taken
+    seller.holder.grants[at].sold += taken
+    (left, lot) = (left - taken, lot + 1)
+  }
+
+  expect left == 0 and statement.int_at("lots.size") == lot
+}
+
+test "buybacks with limits and departures sell what the slow models do" (seed: u64) with scenarios {
+  set_time_limit(2m)
+  var rng = random.new(seed)
+  with_server(() => {
+    var finance = log_in("finance"), sellers = List<Modeled>()
+    names = ["ann", "bo", "cy"]
+    for name in names {
+      person = hire(finance, name)
+      held = List.filled_by(3, at => Grant {
+        name: "g{at}",
+        schedule: allowance_model.draw_schedule(edit rng),
+      })
+
+      for each_grant in held {
+        _ = finance.put(
+          "/employees/{person.id}/grants/{each_grant.name}",
+          json.encode(each_grant.schedule),
+        )
+      }
+
+      oldest_first = held.sorted_by(it => it.schedule.starts_on)
+      sellers.push(Modeled { person, holder: allowance_model.Person { grants: oldest_first } })
+    }
+
+    for closing_day in Set.of(List.filled_by(3, _ => allowance_model.draw_date(edit rng)))
+        .keys()
+        .sorted() {
+      scenarios.move_clock(noon_on("{closing_day}") - 1m - Clock.now())
+      finance = log_in("finance")
+      (limits, budget) = (allowance_model.draw_limits(edit rng), 1 + rng.below(150))
+      terms = json.object()
+        .put("budget", budget)
+        .put("max_price", 3)
+        .put("closes_at", "{closing_day}T12:00:00Z")
+        .finish()
+      body = (terms + json.encode(limits)).replace("}\{}", "}").replace("}\{", ",")
+      buyback = "/buybacks/{finance.post("/buybacks", body).text_at("id")}"
+      for at in 0..sellers.size {
+        edit seller = sellers[at]
+        (seller.person.client, seller.holder.personal_limit) = (log_in(names[at]), none)
+        change_at_random(edit rng, finance, edit seller, buyback)
+        (shares, limited_by) = allowance_model.allowance(seller.holder, limits, closing_day)
+        expect has_allowance(seller.person, buyback, shares, limited_by)
+        expect offer(seller.person, buyback, [(1, shares + 1)]).status() == 409
+
+        cheap = rng.below(shares + 1)
+        seller.tiers = [(1, cheap), (2 + rng.below(2), shares - cheap)].filter(tier => tier.1 > 0)
+        seller.minimum = rng.below(2) * rng.below(shares + 1)
+        if shares > 0 {
+          expect offer(seller.person, buyback, seller.tiers, seller.minimum).status() == 200
+        }
+
+        change_at_random(edit rng, finance, edit seller, buyback)
+      }
+
+      bidders = sellers.map(seller => model.Bidder {
+        tiers: seller.tiers.map(((price, shares)) => (100 * price, shares)),
+        minimum: seller.minimum,
+        available: allowance_model.allowance(seller.holder, limits, closing_day).0,
+      })
+
+      expect finance.get("{buyback}/allowances").int_at("shares") == bidders.sum(it => it.available)
+      (cents, sold) =
+        model.auction(bidders, 100 * budget, [100, 200, 300]) else (0, List.filled(3, 0))
+      wait(2m)
+      expect finance.get("{buyback}/sales").json_at("spent") == "{cents / 100 * sold.sum()}.00"
+      for at in 0..sellers.size {
+        if sellers[at].tiers.is_empty() { continue }
+        statement = sellers[at].person.client.get("{buyback}/statement")
+        check_lots(edit sellers[at], statement, sold[at], closing_day, limits.hold_months else 0)
+      }
+    }
+  })
+}
+
+test "a limit or a departure that races the closing is either refused or counted" with scenarios {
+  with_server(() => {
+    finance = log_in("finance")
+    (ann, bo) = (hire_with_shares(finance, "ann", 10), hire_with_shares(finance, "bo", 10))
+    closes_at = Clock.now() + 10s
+    buyback = open_buyback(finance, "1000", "{closes_at}")
+    for person in [ann, bo] { _ = offer(person, buyback, [(5, 10)]) }
+    lead = each(-1s, -2ms, 1s)
+    statuses = simulate(only: [], () => tasks.map_index(2, i => {
+      wait(closes_at - Clock.now() + lead)
+      (if i == 0 {
+        set_limit(finance, ann, buyback, 3)
+      } else {
+        depart(finance, bo, "2019-12-31")
+      }).status()
+    }))
+
+    wait(1m)
+    expect (statuses[0], shares_sold(ann)) is (200, 3) | (409, 10)
+    expect (statuses[1], shares_sold(bo)) is (200, 0) | (409, 10)
+    if lead != -2ms {
+      expect statuses.all(status => (status == 200) == (lead < 0s))
+    }
+  })
+}
+
 // The requests that `two_worlds` doesn't make up by itself.
 fn pry(outsider: TestClient, ann: Person, buyback: Str) {
   _ = outsider.get("{buyback}/sales?limit=1")
@@ -1453,6 +1600,8 @@ fn pry(outsider: TestClient, ann: Person, buyback: Str) {
   _ = outsider.post("{buyback}/cancel", "")
   _ = outsider.delete("/employees/{ann.id}/grants/ann-grant")
   _ = depart(outsider, ann, "2020-01-01")
+  _ = set_limit(outsider, ann, buyback, 0)
+  _ = outsider.delete("{buyback}/limits/{ann.id}")
 }
 
 // Ann's secret offer sells nothing. Bo's is for the whole budget. She's hired before him in one run
@@ -1513,6 +1662,47 @@ test "a sale doesn't tell finance the rest of the offer, or that it was cut back
     wait(day)
     expect finance.get("{buyback}/sales").int_at("sales.0.shares") == 10
     pry(finance, ann, buyback)
+  })
+}
+
+test "limits and departures don't tell finance about an offer that they shut out" with scenarios {
+  set_time_limit(5m)
+  two_worlds.run(with_server, worlds => {
+    finance = log_in("finance")
+    (ann, bo) = (hire_with_shares(finance, "ann", 100), hire_with_shares(finance, "bo", 100))
+    buyback = open_with(finance, "2027-03-01", `"leavers_may_sell":false`)
+    _ = offer(bo, buyback, [(6, 10)])
+    _ = worlds.secretly(
+      owner: ann.client,
+      outsiders: [finance],
+      () => offer(ann, buyback, [(5, 50)], 20),
+    )
+    for most in [49, 19, 0] {
+      _ = set_limit(finance, ann, buyback, most)
+      _ = finance.get("{buyback}/allowances")
+    }
+
+    _ = finance.delete("{buyback}/limits/{ann.id}")
+    for left_on in ["2019-12-31", "2027-02-28"] { _ = depart(finance, ann, left_on) }
+    wait(3h)
+    expect (shares_sold(ann), shares_sold(bo)) == (0, 10)
+    pry(finance, ann, buyback)
+  })
+}
+
+test "a colleague can't tell that Ann has a personal limit, or has left" with scenarios {
+  set_time_limit(5m)
+  two_worlds.run(with_server, worlds => {
+    finance = log_in("finance")
+    (ann, bo) = (hire_with_shares(finance, "ann", 100), hire_with_shares(finance, "bo", 100))
+    buyback = open_with(finance, "2027-03-02", `"max_shares":50`)
+    _ = worlds.secretly(owner: ann.client, outsiders: [bo.client, anonymous()], () => {
+      _ = depart(finance, ann, "2027-01-01")
+      set_limit(finance, ann, buyback, 70)
+    })
+
+    for shares in [70, 50] { _ = offer(bo, buyback, [(6, shares)]) }
+    pry(bo.client, ann, buyback)
   })
 }
 
