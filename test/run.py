@@ -23,6 +23,9 @@ SETTINGS = {
 GRANTS, GRANT_SHARES, TIERS = 50, 50_000, 10
 BUDGET = 1_000_000_000_000
 
+# Each of these has to be worked out, but none lowers an allowance, so the closing has the most to do.
+LIMITS = {"max_shares": 1_000_000_000, "max_percent": 100, "hold_months": 120, "leavers_may_sell": True}
+
 
 def start():
     server = subprocess.Popen(
@@ -62,9 +65,10 @@ def hire(number):
     invitation = call(finance, "POST", "/employees", {"name": name})
     joined = call(None, "POST", "/join", {"code": invitation["code"], "password": f"{name} password"})
     recovery_codes[name] = joined["recovery_code"]
-    schedule = {"shares": GRANT_SHARES, "starts_on": "2015-01-31", "months": 48, "cliff_months": 12}
+    schedule = {"shares": GRANT_SHARES, "starts_on": "2005-01-31", "months": 48, "cliff_months": 12}
     for grant in range(GRANTS):
         call(finance, "PUT", f"/employees/{invitation['id']}/grants/{grant:064}", schedule)
+    call(finance, "PUT", f"/employees/{invitation['id']}/departure", {"left_on": "2020-01-31"})
     return log_in(name)
 
 
@@ -74,6 +78,15 @@ def offer_of(number):
     cents = [1 + number * TIERS + tier for tier in range(TIERS)]
     tiers = [{"price": price / 100, "shares": GRANTS * GRANT_SHARES // TIERS} for price in cents]
     return {"tiers": tiers, "minimum": random.Random(number).randrange(GRANTS * GRANT_SHARES // 2)}
+
+
+def check_allowances():
+    started = time.time()
+    page = call(finance, "GET", f"{buyback}/allowances?limit=200")
+    print(f"a page of allowances took {time.time() - started:.2f} s")
+    assert page["shares"] == EMPLOYEES * GRANTS * GRANT_SHARES
+    limit = f"{buyback}/limits/{page['allowances'][0]['employee']}"
+    assert call(finance, "PUT", limit, {"max_shares": 1_000_000_000})["limited_by"] == "vesting"
 
 
 def check_statement(number):
@@ -105,10 +118,11 @@ try:
 
     closing_time = time.time() + 10 + EMPLOYEES / 100
     closes_at = datetime.fromtimestamp(closing_time, timezone.utc).isoformat()
-    terms = {"budget": BUDGET, "max_price": BUDGET, "closes_at": closes_at}
+    terms = {"budget": BUDGET, "max_price": BUDGET, "closes_at": closes_at} | LIMITS
     opened = call(finance, "POST", "/buybacks", terms)
     buyback = f"/buybacks/{opened['id']}"
     for_each_employee(lambda number: call(tokens[number], "PUT", f"{buyback}/offer", offer_of(number)))
+    check_allowances()
 
     server.kill()
     server.wait()
