@@ -20,8 +20,7 @@ pub fn add_routes(edit router: http.Router<Text>) {
 
 pub data AllowanceView is Json { shares: Int, personal_limit: Shares?, limited_by: Reason }
 
-fn view(state: State, entry: Entry, terms: Terms, employee: Employee) -> AllowanceView {
-  personal_limit = state.personal_limits.get(entry)
+fn view(terms: Terms, employee: Employee, personal_limit: Shares?) -> AllowanceView {
   Allowance { shares, limited_by } = terms.allowance(employee, personal_limit)
   AllowanceView { shares, personal_limit, limited_by }
 }
@@ -34,7 +33,8 @@ fn show_own(caller: SignedIn<Text>, request: Request, id: Str) -> AllowanceView 
 pub fn own_allowance(state: State, caller: SignedIn<Text>, id: Str, now: Moment) -> AllowanceView {
   employee = state.employees.get(caller.id)
     else fail error.forbidden("Only employees have an allowance.", code: "not_an_employee")
-  view(state, (id, caller.id), buybacks.find_open(state, id, now).terms, employee)
+  terms = buybacks.find_open(state, id, now).terms
+  view(terms, employee, state.personal_limits.get((id, caller.id)))
 }
 
 pub data ListedAllowance is Json { employee: Text, name: Text, allowance: Flat<AllowanceView> }
@@ -53,16 +53,16 @@ pub fn page_of(state: State, id: Str, query: PageQuery, now: Moment) -> Allowanc
     ListedAllowance {
       employee: seller,
       name: employee.name,
-      allowance: Flat(view(state, (id, seller), terms, employee)),
+      allowance: Flat(view(terms, employee, state.personal_limits.get((id, seller)))),
     }
   })
 
-  everyone = state.employees.all().map(row => view(state, (id, row.key()), terms, row.value()))
-  AllowanceList {
-    shares: everyone.sum(allowance => allowance.shares),
-    allowances: page.items,
-    next: page.next,
-  }
+  shares = state.employees.keys_in(:all).sum(seller => {
+    employee = state.employees.get(seller) else panic("that's one of the table's keys")
+    terms.allowance(employee, state.personal_limits.get((id, seller))).shares
+  })
+
+  AllowanceList { shares, allowances: page.items, next: page.next }
 }
 
 data PersonalLimit is Json { max_shares: Shares }
@@ -84,7 +84,7 @@ pub fn save_limit(edit state: State, entry: Entry, max_shares: Shares, now: Mome
   terms = buybacks.find_open(state, entry.0, now).terms
   employee = error.found(state.employees.get(entry.1))
   state.personal_limits.put(entry, max_shares)
-  http.json_of(200, view(state, entry, terms, employee))
+  http.json_of(200, view(terms, employee, max_shares))
 }
 
 fn delete_limit(caller: Staff<Text>, request: Request, id: Str, employee: Str) -> Response {

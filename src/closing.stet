@@ -34,6 +34,10 @@ pub fn close(edit state: State, edit tx: Tx, id: Str) {
       or identical(state.employees.row(seller), before.employees.row(seller))
   }
 
+  claim every seller: Text {
+    keeps_departure(before.employees.row(seller), state.employees.row(seller))
+  }
+
   // The statements add up to the purchase.
   claim state.buybacks.row(id)?.status is some(:closed(purchase))
     and state.offers.keys_in(:under(id)).sum(entry => sold_at(state.statements, entry))
@@ -97,6 +101,10 @@ fn buy(edit state: State, entries: [Entry], terms: Terms) -> Purchase? {
     }
   }
 
+  claim every id: Text {
+    keeps_departure(before.employees.row(id), state.employees.row(id))
+  }
+
   claim entries.sum(entry => sold_at(state.statements, entry)) == (result?.shares else 0)
   claim if result is some(made) { made.shares * made.price.units <= terms.budget.units }
   claim if result is some(made) {
@@ -141,6 +149,13 @@ spec fn is_settled(
     and settlement.is_agreed(sealed.offer, statement.lots, price)
     and settlement.total(statement.lots)
       <= terms.allowance(was, before.personal_limits.row(entry)).shares
+}
+
+// Whether their last day is the same, and they've sold nothing more that vests after it.
+spec fn keeps_departure(was: Employee?, employee: Employee?) -> Bool {
+  opaque
+  was?.left_on == employee?.left_on
+    and if was?.are_sales_vested() else true { employee?.are_sales_vested() else true }
 }
 
 // Whether what each seller sold is a fair cutback, at the price that buys the most shares.
@@ -220,6 +235,10 @@ fn save_grants(edit employees: store.Table<Text, Employee>, entries: [Entry], se
   require sellers.size == entries.size
   proved require entries.all_distinct(entry => entry.1)
   claim every id: Text { employees.has(id) == (old employees).has(id) }
+  claim every id: Text {
+    employees.row(id)?.left_on == (old employees).row(id)?.left_on
+  }
+
   claim every i, entry in entries {
     if employees.row(entry.1) is some(employee) { employee.grants == sellers[i].grants }
   }

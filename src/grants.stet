@@ -69,6 +69,9 @@ pub fn put(edit grants: List<Grant>, name: GrantName, schedule: Schedule) {
 
   claim keeps_sales(before, grants)
   claim if are_in_order(before) { are_in_order(grants) }
+  claim every day: Date {
+    if sales_vested_by(before, day) { sales_vested_by(grants, day) }
+  }
 
   if grants.find_where(grant => grant.name == name) is some(at) {
     if not grants[at].may_follow(schedule) { fail Refusal.already_sold }
@@ -81,6 +84,16 @@ pub fn put(edit grants: List<Grant>, name: GrantName, schedule: Schedule) {
 
   prove every i, was in before { was.sold == 0 or has_same_sale(was, grants[i]) }
   prove if are_in_order(before) { grants.all_distinct(grant => grant.name) }
+  prove every day: Date {
+    every i, was in before {
+      if was.sold <= was.schedule.vested_on(day) {
+        grants[i].sold <= grants[i].schedule.vested_on(day)
+      }
+    }
+  } by {
+    vesting.stopping_only_caps(was.schedule, grants[i].schedule, day)
+  }
+
   grants.sort_by(grant => (grant.schedule.starts_on, grant.name[..]))
 }
 
@@ -128,6 +141,25 @@ pub spec fn sold_in_order(before: [Grant], after: [Grant], day: Date) -> Bool {
 pub proof fn sale_keeps_order(before: [Grant], after: [Grant], lots: [Lot], day: Date) {
   about is_sale
   claim if is_sale(before, after, lots, day) { are_in_order(after) == are_in_order(before) }
+}
+
+// What a sale takes is still vested on every later day.
+pub proof fn sale_stays_vested(
+  before: [Grant],
+  after: [Grant],
+  lots: [Lot],
+  day: Date,
+  later: Date,
+) {
+  require day <= later
+  claim if is_sale(before, after, lots, day) { is_sale(before, after, lots, later) }
+  claim if is_sale(before, after, lots, day) and sales_vested_by(before, later) {
+    sales_vested_by(after, later)
+  }
+
+  prove every was in before { was.schedule.vested_on(day) <= was.schedule.vested_on(later) } by {
+    vesting.vesting_never_goes_back(was.schedule, day, later)
+  }
 }
 
 // Marks `shares` as sold, using up each grant's available shares before it touches the next.

@@ -6,10 +6,11 @@ import server/private_rows { Private }
 import server/rate
 import server/verbs { Verbs }
 import ./access
+import ./amounts { Shares }
 import ./buybacks
 import ./grants
 import ./offer { Offer, Tier }
-import ./state { database, SealedOffer, State }
+import ./state { database, Employee, SealedOffer, State, Terms }
 import ./vesting
 
 pub fn add_routes(edit router: http.Router<Text>) {
@@ -48,27 +49,30 @@ pub fn save(edit state: State, seller: Str, id: Str, new: Offer, now: Moment) ->
     )
   }
 
+  check_shares(new.total_shares(), employee, terms, state.personal_limits.get((id, seller)))
+  state.offers_saved += 1
+  sealed = SealedOffer { offer: new, saved_at: now, number: state.offers_saved }
+  state.offers.put((id, seller), Private(seller, sealed))
+  http.json_of(200, view(sealed))
+}
+
+fn check_shares(shares: Int, employee: Employee, terms: Terms, personal_limit: Shares?) {
   available =
     grants.available_on(employee.grants, vesting.served_until(terms.vested_by, employee.left_on))
-  if new.total_shares() > available {
+  if shares > available {
     fail error.conflict(
       "You'll have {available} vested, unsold shares at closing.",
       code: "not_enough_shares",
     )
   }
 
-  allowed = terms.allowance(employee, state.personal_limits.get((id, seller))).shares
-  if new.total_shares() > allowed {
+  allowed = terms.allowance(employee, personal_limit).shares
+  if shares > allowed {
     fail error.conflict(
       "You may sell at most {allowed} shares in this buyback.",
       code: "over_limit",
     )
   }
-
-  state.offers_saved += 1
-  sealed = SealedOffer { offer: new, saved_at: now, number: state.offers_saved }
-  state.offers.put((id, seller), Private(seller, sealed))
-  http.json_of(200, view(sealed))
 }
 
 fn show(caller: SignedIn<Text>, request: Request, id: Str) -> OfferView {

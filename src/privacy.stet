@@ -105,7 +105,22 @@ pub fn offers_change_no_reply(
 
   // Saving an offer is the hard case, since its number differs.
   prove if were_alike and call is :put_offer(_, _) { identical(first, second) }
+  prove if were_alike and call is :put_offer(_, _) { have_same_tables(state, other) }
+  prove if were_alike and call is :put_offer(_, _) {
+    every entry: Entry {
+      if entry.1 == caller.id { have_same_offer(state, other, entry) }
+    }
+  }
+
   prove if were_alike and call is :put_offer(_, _) { look_alike(state, other, caller.id) }
+
+  prove if were_alike and call is :put_limit(_, _) { identical(first, second) }
+  prove if were_alike and call is :list_allowances(_, _) { identical(first, second) }
+  prove if were_alike and call is :show_allowance(_) { identical(first, second) }
+  prove if were_alike and call is :put_departure(_, _, _) { identical(first, second) }
+  prove if were_alike { identical(first, second) } by { cases call }
+  prove if were_alike { have_same_tables(state, other) } by { cases call }
+  prove if were_alike { look_alike(state, other, caller.id) } by { cases call }
 
   // They stay alike, so a write can't copy an offer to where a later request would see it.
   proof_only(not were_alike or (identical(first, second) and look_alike(state, other, caller.id)))
@@ -113,17 +128,22 @@ pub fn offers_change_no_reply(
 
 // Whether the states differ only in other people's offers, and in the numbers of this seller's.
 spec fn look_alike(state: State, other: State, seller: Str) -> Bool {
+  have_same_tables(state, other) and every entry: Entry {
+    if entry.1 == seller { have_same_offer(state, other, entry) }
+  }
+}
+
+spec fn have_same_tables(state: State, other: State) -> Bool {
   identical(state.employees.contents(), other.employees.contents())
     and identical(state.buybacks.contents(), other.buybacks.contents())
     and identical(state.statements.contents(), other.statements.contents())
     and identical(state.recovery_codes.contents(), other.recovery_codes.contents())
     and identical(state.personal_limits.contents(), other.personal_limits.contents())
-    and every entry: Entry {
-      if entry.1 == seller {
-        (one, another) = (unseal(state.offers, entry), unseal(other.offers, entry))
-        state.offers.has(entry) == other.offers.has(entry)
-          and identical(one?.offer, another?.offer)
-          and identical(one?.saved_at, another?.saved_at)
-      }
-    }
+}
+
+spec fn have_same_offer(state: State, other: State, entry: Entry) -> Bool {
+  (one, another) = (unseal(state.offers, entry), unseal(other.offers, entry))
+  state.offers.has(entry) == other.offers.has(entry)
+    and identical(one?.offer, another?.offer)
+    and identical(one?.saved_at, another?.saved_at)
 }

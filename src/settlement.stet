@@ -93,6 +93,33 @@ pub fn settle(
     total(result.statements[i].lots) <= was.allowance(limits, day).shares
   }
 
+  // Nobody sells a share that vests after the closing day, or after their own last day.
+  claim every i, was in before {
+    grants.is_sale(was.grants, sellers[i].grants, result.statements[i].lots, day)
+  } by {
+    grants.sale_stays_vested(
+      was.grants,
+      sellers[i].grants,
+      result.statements[i].lots,
+      limits.sells_by(was.left_on, day),
+      day,
+    )
+  }
+
+  claim every i, was in before {
+    if was.left_on is some(last_day) and grants.sales_vested_by(was.grants, last_day) {
+      grants.sales_vested_by(sellers[i].grants, last_day)
+    }
+  } by {
+    grants.sale_stays_vested(
+      was.grants,
+      sellers[i].grants,
+      result.statements[i].lots,
+      limits.sells_by(was.left_on, day),
+      was.left_on else day,
+    )
+  }
+
   spec offered = before.map(seller => seller.bid(limits, day))
   spec sold = result.statements.map(statement => total(statement.lots))
   claim auction.is_best(result.price, sold.sum(), offered, budget)

@@ -301,6 +301,16 @@ pub State is saved_state.Stored {
     )
     proved require kept_lots
 
+    prove if not tx.skips_proof {
+      entries.sum(entry => sold_at(statements, entry)) == (purchase?.shares else 0)
+    }
+
+    kept_total = tx.keeps_rule(
+      "the statements add up to the purchase",
+      shares_sold(statements, entries) == (purchase?.shares else 0),
+    )
+    proved require kept_total
+
     kept_allowances = tx.keeps_rule(
       "a sale is within its seller's allowance",
       statements.all_changes(before.statements, (entry, _, _) => {
@@ -310,12 +320,6 @@ pub State is saved_state.Stored {
       }),
     )
     proved require kept_allowances
-
-    kept_total = tx.keeps_rule(
-      "the statements add up to the purchase",
-      shares_sold(statements, entries) == (purchase?.shares else 0),
-    )
-    proved require kept_total
 
     kept_budget = tx.keeps_rule(
       "a purchase is within the budget",

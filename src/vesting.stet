@@ -94,6 +94,9 @@ pub proof fn vesting_never_goes_back(schedule: Schedule, earlier: Date, later: D
 
 // The day to count vesting by, for someone whose last day may come before `day`.
 pub fn served_until(day: Date, left_on: Date?) -> Date {
+  claim result <= day and result <= (left_on else day)
+  claim result == day or some(result) == left_on
+
   if left_on is some(last_day) and last_day < day { last_day } else { day }
 }
 
@@ -102,4 +105,29 @@ pub proof fn leaving_stops_vesting(schedule: Schedule, left_on: Date, day: Date)
   spec stop = if schedule.stops_on is some(own) and own < left_on { own } else { left_on }
   claim schedule.vested_on(served_until(day, left_on))
     == Schedule { ..schedule, stops_on: stop }.vested_on(day)
+
+  schedule.earns_no_less(left_on, day)
+  schedule.earns_no_less(day, left_on)
+  if schedule.stops_on is some(own) {
+    schedule.earns_no_less(left_on, own)
+    schedule.earns_no_less(own, left_on)
+  }
+}
+
+proof fn Schedule.earns_no_less(self, earlier: Date, later: Date) {
+  claim if earlier <= later {
+    @vested_after(months_between(@starts_on, earlier))
+      <= @vested_after(months_between(@starts_on, later))
+  }
+
+  prove if earlier <= later {
+    months_between(@starts_on, earlier) <= months_between(@starts_on, later)
+  }
+}
+
+// A share that's vested stays so if `stops_on` changes, unless the grant stops before it.
+pub proof fn stopping_only_caps(schedule: Schedule, stopped: Schedule, day: Date) {
+  claim if stopped == Schedule { ..schedule, stops_on: stopped.stops_on } {
+    stopped.vested_on(day) >= min(schedule.vested_on(day), stopped.final_shares())
+  }
 }
