@@ -141,6 +141,7 @@ pub fn settle(
   for at, bid in bids {
     invariant sellers.size == before.size and statements.size == at
     invariant statements.sum(statement => total(statement.lots)) == clearing.sold[..at].sum()
+    invariant every i in 0..at { total(statements[i].lots) == clearing.sold[i] }
 
     edit seller = sellers[at]
     why = outcome(bid, seller.allowance(limits, day), clearing.price, clearing.sold[at])
@@ -148,6 +149,8 @@ pub fn settle(
     statements.push(Statement { outcome: why, lots })
   }
 
+  // So what's proved of the clearing is true of the statements.
+  prove statements.map(statement => total(statement.lots)) == clearing.sold
   Settlement { price: clearing.price, statements }
 }
 
