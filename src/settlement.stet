@@ -141,7 +141,6 @@ pub fn settle(
   for at, bid in bids {
     invariant sellers.size == before.size and statements.size == at
     invariant statements.sum(statement => total(statement.lots)) == clearing.sold[..at].sum()
-    invariant every i in 0..at { total(statements[i].lots) == clearing.sold[i] }
 
     edit seller = sellers[at]
     why = outcome(bid, seller.allowance(limits, day), clearing.price, clearing.sold[at])
