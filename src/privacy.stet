@@ -114,10 +114,7 @@ pub fn offers_change_no_reply(
 
   prove if were_alike and call is :put_offer(_, _) { look_alike(state, other, caller.id) }
 
-  prove if were_alike and call is :put_limit(_, _) { identical(first, second) }
-  prove if were_alike and call is :list_allowances(_, _) { identical(first, second) }
-  prove if were_alike and call is :show_allowance(_) { identical(first, second) }
-  prove if were_alike and call is :put_departure(_, _, _) { identical(first, second) }
+  // There are too many routes to search all at once.
   prove if were_alike { identical(first, second) } by { cases call }
   prove if were_alike { have_same_tables(state, other) } by { cases call }
   prove if were_alike { look_alike(state, other, caller.id) } by { cases call }
