@@ -1,6 +1,6 @@
 # Employee share buyback
 
-An HTTP service that spends a fixed budget on employees' sealed offers of shares. Finance records each employee's grants and opens a buyback. Employees offer vested shares at up to ten asking prices, and may set a minimum sale. At the closing time, the service picks the one price that buys the most shares, cuts back oversubscribed offers in proportion, drops and reconsiders those whose minimums fail, and writes a statement for each seller. It moves no money. NOTES.md has the exact rules.
+An HTTP service that spends a fixed budget on employees' sealed offers of shares. Finance records each employee's grants and opens a buyback, which may limit who sells and how much. Employees offer vested shares at up to ten asking prices, and may set a minimum sale. At the closing time, the service picks the one price that buys the most shares, cuts back oversubscribed offers in proportion, drops and reconsiders those whose minimums fail, and writes a statement for each seller. It moves no money. NOTES.md has the exact rules.
 
 ## Running it
 
@@ -36,7 +36,7 @@ api "$ann" GET "/buybacks/$buyback/statement"
 
 **Without `TIME_ZONE`, shares can be sold before they vest.** The closing day is then the date written in `closes_at`, so 5 pm on March 31 in California, sent in UTC, sells April 1's shares. `as_of` defaults to the date in UTC. A buyback keeps the `vested_by` that it was opened with, so after you set or change the zone, check the open one, and cancel it if that day is wrong.
 
-The data is kept in memory, and so, for a day, is the reply to each write that has an `Idempotency-Key`. For a grant that's up to 11 KB. The largest buyback allowed closed with `STET_MEMORY=256M`, but not with 128M, and each buyback adds to the data. A closing that's short of memory or disk is tried again until it works, and until then its status stays `closing` and no other buyback can open.
+The data is kept in memory, and so, for a day, is the reply to each write that has an `Idempotency-Key`. For a grant or a departure that's up to 11 KB. The largest buyback allowed closed with `STET_MEMORY=256M`, but not with 128M, and each buyback adds to the data. A closing that's short of memory or disk is tried again until it works, and until then its status stays `closing` and no other buyback can open.
 
 ## Routes
 
@@ -47,14 +47,18 @@ The data is kept in memory, and so, for a day, is the reply to each write that h
 | `POST /recover` | Anyone | `name`, their latest `recovery_code` and a `new_password`. It ends their sessions, and gives a new `recovery_code` |
 | `POST /logout`, `POST /password` | Signed in | The second takes `password` and `new_password`, and gives a new `token` and `recovery_code` |
 | `POST /employees` | Finance | `name`. It gives an `id`, and a `code` to hand to the employee |
-| `GET /employees`, `GET /employees/:id` | Finance | The list, or one employee's grants with what's vested and sold |
-| `PUT`, `DELETE /employees/:id/grants/:name` | Finance | `shares`, `starts_on` and `months`, and optionally `cliff_months` (0), `every_months` (1) and, for someone who leaves, `stops_on` |
+| `GET /employees`, `GET /employees/:id` | Finance | The list, or one employee's grants with what's vested and sold, and any `left_on` |
+| `PUT`, `DELETE /employees/:id/grants/:name` | Finance | `shares`, `starts_on` and `months`, and optionally `cliff_months` (0), `every_months` (1) and `stops_on` |
+| `PUT`, `DELETE /employees/:id/departure` | Finance | `left_on`, their last day, after which none of their grants vests |
 | `GET /me` | Employee | Their own grants. Here and for finance, `?as_of=2027-06-30` shows vesting on another day |
-| `POST /buybacks` | Finance | `budget`, `closes_at`, and `max_price`, the most that it will pay for a share |
+| `POST /buybacks` | Finance | `budget`, `closes_at`, and `max_price`, the most that it will pay for a share. Optionally the limits `max_shares`, `max_percent`, `hold_months` and `leavers_may_sell` (true) |
 | `POST /buybacks/:id/cancel` | Finance | Ends an open buyback without buying anything |
 | `GET /buybacks`, `GET /buybacks/:id` | Signed in | The terms, the `price` once there is one, and a `status` of `open`, `closing`, `closed` or `canceled` |
+| `GET /buybacks/:id/allowance` | Employee | The most `shares` that they may sell, what that's `limited_by`, and any `personal_limit` |
+| `GET /buybacks/:id/allowances` | Finance | The same for every `employee`, with their `name`, and the whole company's total `shares` |
+| `PUT`, `DELETE /buybacks/:id/limits/:employee` | Finance | `max_shares`, which replaces the buyback's `max_shares` and `max_percent` for that person. It gives their allowance |
 | `PUT`, `GET`, `DELETE /buybacks/:id/offer` | Employee | Their own `tiers`, whose shares add up, and optionally a `minimum` number of shares |
-| `GET /buybacks/:id/statement` | Employee | What they sold from each grant, and an `outcome` of `filled`, `cut_back`, `minimum_not_met`, `asked_too_much`, `no_vested_shares` or `nothing_bought` |
+| `GET /buybacks/:id/statement` | Employee | What they sold from each grant, and an `outcome` of `filled`, `cut_back`, `minimum_not_met`, `asked_too_much`, `no_vested_shares`, `not_allowed` or `nothing_bought` |
 | `GET /buybacks/:id/sales` | Finance | The totals, and whom to pay |
 | `GET /healthz` | Anyone | Whether the server is ready |
 
@@ -64,19 +68,24 @@ A `recovery_code` is shown once, so have your client tell people to keep it. Fin
 
 ## What's proved, and what's tested
 
-**Proved of what a closing saves,** whatever the offers, grants and budget:
+**Proved of what a closing saves,** whatever the offers, grants, limits and budget:
 - Nobody sells more shares than they offered at or below the price.
+- Nobody sells more than their allowance, as worked out from the grants, departure and limits that are saved at that moment. The price and the cutback count only shares within allowances.
 - A seller with a minimum sells at least that many, or none.
 - Each offer gets a statement. The statements add up to the shares bought, and those, times the price, are within the budget.
-- A statement has one lot for each of its seller's grants that lost shares, with that grant's name and just what it lost. A grant is sold from only once the older ones have no vested shares left. Nobody else's grants change.
-- What's been sold from a grant, counting earlier sales, never rises above what had vested by the closing day.
+- A statement has one lot for each of its seller's grants that lost shares, with that grant's name and just what it lost. A grant is sold from only once the older ones have no shares left that are vested and have been held long enough. Nobody else's grants change.
+- What's been sold from a grant, counting earlier sales, never rises above what had vested by the closing day, by its seller's last day, or `hold_months` before the closing day.
 - Those who aren't dropped are cut back in the same proportion, to within a share, and only as far as the budget needs. Nobody stays dropped whose proportional share would meet their minimum.
 - No other price would buy more shares, and no lower one as many. There's no price only if none would buy anything. This counts what a price buys by admitting offers in one pass, from the laxest minimum to the strictest, and not by the best combination of offers.
 
-**Proved of vesting:** nothing vests before the cliff, and all of a grant only at its end. In between, it's exactly the part that whole steps have earned, rounded down. It's never ahead of the time served, it stops at `stops_on`, and it never goes back.
+**Proved of vesting:** nothing vests before the cliff, and all of a grant only at its end. In between, it's exactly the part that whole steps have earned, rounded down. It's never ahead of the time served, it stops at `stops_on`, and it never goes back. Counting by someone's last day is the same as stopping each grant at the earlier of that and its `stops_on`.
+
+**Proved of an allowance:** it's the largest sale that keeps to vesting, the rule on leavers, the hold, and the personal limit or else `max_shares` and `max_percent`. If no sale would, it's 0.
 
 **Proved of every route and job,** including any that's added later, and also checked at every change:
 - An offer is changed only by its owner, and only before closing.
+- Only finance changes a personal limit, and only before closing.
+- Only finance changes a departure. No departure, change to a grant or sale leaves someone with sold shares that vest after their last day.
 - Only finance opens or cancels a buyback. A new one has a `max_price`. It keeps its terms and ends once, and never closes early.
 - A statement is written only at closing, and never changes.
 - Outside a closing, only finance changes grants, and that never changes a past sale, repeats a grant's name or puts a newer grant before an older one.
@@ -85,11 +94,11 @@ A `recovery_code` is shown once, so have your client tell people to keep it. Fin
 
 **Proved, so that a buyback doesn't get stuck at closing:** those checks never refuse a closing, and working out the sales always ends, without a panic. Every change keeps true what a closing takes for granted: each offer belongs to an employee and asks at most `max_price`, and only a closed buyback has statements. So the price is at most `max_price`, unless an earlier release saved the buyback without one. This is for data that only the service has written. That reading, checking and saving the rows doesn't panic, and that there's enough time and memory, is only tested.
 
-**Proved of secrecy:** making, changing or withdrawing an offer makes no difference to anyone else's reply or refusal, or to what their request saves, apart from the hidden number that orders offers for a tie. That covers the routes listed in src/privacy.stet, which are all but inviting, signing in and out and the health check. Of joining, and changing or recovering a password, it covers just the work on the recovery code. It trusts each handler to pass the real caller, and to send the reply that it's given. The compiler also checks that only its owner's read, the closing and the store's rules can open an offer, and that finance's list is the only other way into a statement.
+**Proved of secrecy:** making, changing or withdrawing an offer makes no difference to anyone else's reply or refusal, or to what their request saves, apart from the hidden number that orders offers for a tie. That covers the routes listed in src/privacy.stet, including those for limits, departures and allowances. They are all but inviting, signing in and out and the health check. Of joining, and changing or recovering a password, it covers just the work on the recovery code. It trusts each handler to pass the real caller, and to send the reply that it's given. The compiler also checks that only its owner's read, the closing and the store's rules can open an offer, and that finance's list is the only other way into a statement.
 
 **Where the secrecy of an offer stops:**
 - **Finance sees each invitation's code.** It could join as that employee first, get their recovery code, and then offer their shares and read their statements. The employee would find that their code doesn't work, unless finance gave them another account with a name that looks the same. That finance can't invite its way into an account once they've joined is only tested.
-- **The results depend on the offers.** Everyone learns the price, finance learns who sold what, and a seller who is cut back can work out how much was on offer. Even an offer that sells nothing can move the price, if it would have displaced a larger one at a lower price.
+- **The results depend on the offers.** Everyone learns the price, finance learns who sold what, and a seller who is cut back can work out how much was on offer. Even an offer that sells nothing can move the price, if it would have displaced a larger one at a lower price. If finance's limits leave just one person able to sell, the results are about that person's offer alone.
 - **The log names who signs in or chooses a password, and when.** It also names the sender and route of a request that's turned away unread, such as an offer of over 64 KiB. That it shows nothing else of an offer, or who made one, is only tested. `STET_AUDIT=all` would log every caller.
 - It trusts sign-in, says nothing of how long a reply takes, and doesn't cover the data's files, which aren't encrypted.
 
@@ -101,12 +110,14 @@ The proofs take Stet's libraries on trust, including its calendar and its store.
 - That the one pass comes to the same as dropping and reconsidering offers as NOTES.md says, and who wins a tie or an odd share. These are compared with a slow model, with up to ten tiers and the largest amounts.
 - That the closing takes the offers in the order that they were saved, whatever the clock says.
 - That the closing day is the date in `TIME_ZONE`, or without one the date written in `closes_at`. The proofs start from a buyback's `vested_by`.
-- A statement's `outcome`.
+- A statement's `outcome`, and an allowance's `limited_by`.
+- That an offer above the allowance is refused, and that the allowances and vested shares in replies are the ones that a closing would use. Whole buybacks with drawn limits and departures are compared with slow models.
+- That no reply shows an employee someone else's personal limit or departure. Those can still affect the price and the cutback.
 - That only the latest password, recovery code and sessions open an account, even after races and crashes. That includes finding the account by its name, that each reply's code is new and is the one that was saved, and that a recovery ends the sessions.
 - That no recovery code is in the log or the data's files, that every wrong name or code gets the same reply, and the limit on tries.
-- That the last release's data opens, and that its buyback without a `max_price` closes.
+- That earlier releases' data opens, and that their buybacks close, without limits or a `max_price`.
 - That valid requests are accepted and saved as they were sent, the amounts in replies, and who may read what.
 - That after closing, no reply shows an offer that asked too much or was dropped, or more of a seller's offer than what they sold.
 - How many replies an employee can make the server keep.
 - Crashes, disk failures and races around closing.
-- The largest buyback allowed, by `slow/largest.sh tmp/main`. It settled in about half a second.
+- The largest buyback allowed, by `slow/largest.sh tmp/main`. With every limit set, it settled in under half a second, and a page of allowances took a few hundredths of a second.
