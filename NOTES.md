@@ -1,7 +1,16 @@
 # Notes
 
 ## Open questions
-None.
+1. **Who sells when the price is raised to `min_price`?** The ticket doesn't say. Buying the same
+   shares at the higher price can overspend the budget (rule 4), or pass over someone who asked
+   between the two prices (rule 5). So the sales are worked out afresh at `min_price`, and a floor can
+   mean that someone sells fewer shares, or none. With $10,000 and a floor of $10, two offers of 1,000
+   at $4 sell 500 each.
+2. **What if `min_price` itself then buys nothing, but a higher price would?** The best higher price
+   is used, so that an offer that can't be bought doesn't stop the whole buyback. With $1,000 and a
+   floor of $10, Ann's 200 at $4, all or nothing, are too many, and Cy's 50 at $12 sell at $12. But if
+   even one share sells at $10, the price is $10, as the ticket says, and Cy sells nothing. Would the
+   board rather always have the price that buys the most, from `min_price` up?
 
 ## Rules that must always hold
 1. Nobody sells a share for less than they asked for it.
@@ -20,6 +29,8 @@ None.
 11. Nobody sells more than their allowance at closing.
 12. Nothing vests after my last day, and nothing that I've sold becomes unvested.
 13. No limit, departure or allowance tells anyone else whether I've made an offer.
+14. In a buyback with a `min_price`, I'm never paid less than that for a share.
+15. Everyone who sells in a buyback is paid the same price.
 
 ## Other rules
 
@@ -27,6 +38,9 @@ None.
 - The price is the one that buys the most shares, and the lowest of those that tie. So part of the
   budget can be left over while dearer offers go unsold. While there's money to spare, one share can
   set everyone's price, up to `max_price`.
+- If that price is below `min_price`, it's raised to `min_price`, and no reply shows the lower one. The
+  cutback, the minimums and the outcomes are all judged at the price that's paid. If `min_price` buys
+  nothing, the price is the best one above it, and if none of those buys anything, there's no price.
 - A buyback that an earlier release saved without a `max_price` has no cap on its price.
 - Everyone who asked the price or less is cut back alike. Asking less gives no priority.
 - Offers are dropped one at a time, starting with the one whose minimum is the largest part of what
@@ -46,8 +60,10 @@ None.
 ### Buybacks and offers
 - One buyback is open at a time. Its terms can't be edited, but finance can cancel it before closing.
   It can't be closed early. If the server is down at closing, it settles when the server starts.
-- After its closing time it can't be canceled, even while it waits for the memory or disk that it
-  needs. Finance can still correct grants and departures meanwhile, but not personal limits.
+- A `min_price` is above 0 and at most `max_price`, and a null counts as left out. It may be more than
+  the budget, and then nothing is bought. An offer may ask less, and is kept as it was sent.
+- After its closing time a buyback can't be canceled, even while it waits for the memory or disk that
+  it needs. Finance can still correct grants and departures meanwhile, but not personal limits.
 - An offer is refused if it has a price above `max_price`, more shares than will be vested and unsold
   at closing, or more than the allowance (`over_limit`), in that order.
 - The closing works out each allowance afresh. If one has fallen, the offer stays as it was saved, its
