@@ -719,6 +719,25 @@ test "a buyback that was saved before there were limits closes as it would have"
   })
 }
 
+// The data that commit ee35c75 saved in a scene. Ann offers 100 at 4 to a buyback that closes
+// tomorrow, with a `max_shares` of 100.
+const data_before_min_price = embed "../test/data_before_min_price/"
+
+test "a buyback that was saved before there was a min_price closes as it would have"
+    with scenarios {
+  with_data(data_before_min_price, () => {
+    ann = log_in("ann")
+    buyback = "/buybacks/{ann.get("/buybacks").text_at("buybacks.0.id")}"
+    expect ann.get(buyback).int_at("max_shares") == 100
+    expect not ann.get(buyback).contains("min_price")
+
+    wait(day)
+    statement = ann.get("{buyback}/statement")
+    expect statement.json_at("price") == "4.00" and statement.int_at("shares") == 100
+    expect statement.json_at("proceeds") == "400.00"
+  })
+}
+
 test "neither finance nor a colleague can tell that Ann has made an offer" with scenarios {
   set_time_limit(5m)
   two_worlds.run(with_server, worlds => {
