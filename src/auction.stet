@@ -41,7 +41,13 @@ pub spec fn bought_at(price: PositiveMoney, bids: [Bid], budget: PositiveMoney) 
 
 // Whether `price` buys `shares`, no price buys more, and no lower price buys as many. There's no
 // price just if nothing can be bought.
-pub spec fn is_best(
+spec fn is_best(price: PositiveMoney?, shares: Int, bids: [Bid], budget: PositiveMoney) -> Bool {
+  is_best_above(0, price, shares, bids, budget)
+}
+
+// The same, where only the prices above `above` count.
+spec fn is_best_above(
+  above: Money,
   price: PositiveMoney?,
   shares: Int,
   bids: [Bid],
@@ -49,7 +55,36 @@ pub spec fn is_best(
 ) -> Bool {
   opaque
   buys(price, shares, bids, budget)
-    and every other: PositiveMoney { is_no_better(other, price, shares, bids, budget) }
+    and (if price is some(paid) { paid > above })
+    and every other: PositiveMoney {
+      if other > above { is_no_better(other, price, shares, bids, budget) }
+    }
+}
+
+// Whether `price` buys `shares`, and is the best price unless that's below `min_price`. Then it's
+// `min_price`, or if that buys nothing, the best price above it.
+pub spec fn is_right_price(
+  price: PositiveMoney?,
+  shares: Int,
+  bids: [Bid],
+  budget: PositiveMoney,
+  min_price: PositiveMoney?,
+) -> Bool {
+  opaque
+  floor = min_price else return is_best(price, shares, bids, budget)
+  if is_best(price, shares, bids, budget) and (price else floor) >= floor { return true }
+  is_best_below(floor, bids, budget)
+    and if bought_at(floor, bids, budget) > 0 {
+      price == some(floor) and shares == bought_at(floor, bids, budget)
+    } else {
+      is_best_above(floor, price, shares, bids, budget)
+    }
+}
+
+spec fn is_best_below(floor: PositiveMoney, bids: [Bid], budget: PositiveMoney) -> Bool {
+  any low: PositiveMoney {
+    low < floor and is_best(low, bought_at(low, bids, budget), bids, budget)
+  }
 }
 
 spec fn buys(price: PositiveMoney?, shares: Int, bids: [Bid], budget: PositiveMoney) -> Bool {
@@ -74,8 +109,9 @@ spec fn is_no_better(
 // `sold` has the shares that each bid sells, in the order of the bids.
 pub data Clearing { price: PositiveMoney, sold: List<Int> }
 
-// Returns none if no share can be bought at any price. Ties favor the earlier bid.
-pub fn clear(bids: [Bid], budget: PositiveMoney) -> Clearing? {
+// Returns none if no share can be bought at any price from `min_price` up. Ties favor the earlier
+// bid.
+pub fn clear(bids: [Bid], budget: PositiveMoney, min_price: PositiveMoney?) -> Clearing? {
   claim if result is some(clearing) {
     clearing.sold.size == bids.size
       and clearing.sold.sum() * clearing.price.units <= budget.units
@@ -87,16 +123,27 @@ pub fn clear(bids: [Bid], budget: PositiveMoney) -> Clearing? {
 
   claim if result is some(clearing) { is_fair(clearing.sold, bids, budget, clearing.price) }
   claim if result is some(clearing) {
-    is_best(clearing.price, clearing.sold.sum(), bids, budget)
+    is_right_price(clearing.price, clearing.sold.sum(), bids, budget, min_price)
   } else {
-    is_best(none, 0, bids, budget)
+    is_right_price(none, 0, bids, budget, min_price)
   }
 
+  claim if result is some(clearing) and min_price is some(floor) { clearing.price >= floor }
   claim if result is some(clearing) {
-    any bid in bids { bid.offer.asks(clearing.price) }
+    min_price == some(clearing.price) or any bid in bids { bid.offer.asks(clearing.price) }
   }
 
-  price = try best_price(bids, budget)
+  best = try best_price(bids, budget)
+  floor = min_price else best
+  if best >= floor { return clear_at(best, bids, budget) }
+
+  // The sales are worked out afresh, since the floor affords fewer shares and may draw more offers.
+  raised = clear_at(floor, bids, budget)
+  if raised.sold.sum() > 0 { return raised }
+  clear_at(try best_price(bids, budget, above: floor), bids, budget)
+}
+
+fn clear_at(price: PositiveMoney, bids: [Bid], budget: PositiveMoney) -> Clearing {
   supplies = bids.map(bid => bid.supply_at(price))
   Clearing { price, sold: cutback.allocate(supplies, affordable_shares(budget, price)) }
 }

@@ -9,13 +9,13 @@ fn bidder(tiers: [(Int, Int)], minimum: Int = 0, available: Int = 1_000_000_000)
 }
 
 // Returns the price in cents, and what each bidder sells.
-fn outcome(bidders: [Bidder], budget_cents: Int) -> (Int, List<Int>)? {
+fn outcome(bidders: [Bidder], budget_cents: Int, floor: Int? = none) -> (Int, List<Int>)? {
   bids = bidders.map(each => {
     tiers = each.tiers.map(((cents, shares)) => Tier { price: Money.units(cents), shares })
     Bid { offer: Offer { tiers, minimum: each.minimum }, available: each.available }
   })
 
-  clearing = try clear(bids, Money.units(budget_cents))
+  clearing = try clear(bids, Money.units(budget_cents), floor.map(cents => Money.units(cents)))
   (clearing.price.units, clearing.sold)
 }
 
@@ -75,6 +75,38 @@ test "the largest budget and offers don't overflow" {
   expect outcome([bidder([(budget, most)])], budget) == some((budget, [1]))
 }
 
+test "a price below the floor is raised to it, and any other stays" {
+  for (asked, paid) in [(6, 10), (9, 10), (10, 10), (11, 11)] {
+    expect outcome([bidder([(4, 10)]), bidder([(asked, 20)])], 1_000, floor: 10)
+      == some((paid, [10, 20]))
+  }
+}
+
+test "a raised price buys only what the budget affords, and minimums still hold" {
+  expect outcome([bidder([(4, 100)]), bidder([(4, 100)])], 1_000, floor: 10) == some((10, [50, 50]))
+  expect outcome([bidder([(4, 100)], 51), bidder([(4, 100)])], 1_000, floor: 10)
+    == some((10, [0, 100]))
+}
+
+test "at a raised price, everyone who asked that or less is cut back alike" {
+  bidders = [bidder([(4, 100)]), bidder([(10, 100)])]
+  expect outcome(bidders, 1_000) == some((4, [100, 0]))
+  expect outcome(bidders, 1_000, floor: 10) == some((10, [50, 50]))
+}
+
+test "the price passes the floor only if the floor buys nothing" {
+  (too_many, dear) = (bidder([(4, 200)], 200), bidder([(12, 50)]))
+  expect outcome([too_many, dear, bidder([(4, 1)])], 1_000, floor: 10) == some((10, [0, 0, 1]))
+  expect outcome([too_many, dear], 1_000, floor: 10) == some((12, [0, 50]))
+  expect outcome([too_many], 1_000, floor: 10) is none
+}
+
+test "a floor gives no price if there are no offers, or the budget can't pay it" {
+  expect outcome([], 1_000, floor: 10) is none
+  expect outcome([bidder([(1, 5)])], 9, floor: 10) is none
+  expect outcome([bidder([(1, 5)])], 10, floor: 10) == some((10, [1]))
+}
+
 type Cents = Int where 1 <= it <= 8
 type Count = Int where 1 <= it <= 20
 type Percent = Int where 0 <= it <= 130
@@ -96,6 +128,17 @@ fn Drawn.bidder(self) -> Bidder {
 test "the auction agrees with trying every price" (drawn: List<Drawn>, budget: Budget) {
   bidders = drawn.map(each => each.bidder())
   expect outcome(bidders, budget) == model.auction(bidders, budget, List.filled_by(12, i => i + 1))
+}
+
+test "under every floor, the auction agrees with trying every price" (
+  drawn: List<Drawn>,
+  budget: Budget,
+) {
+  (bidders, prices) = (drawn.map(each => each.bidder()), List.filled_by(12, i => i + 1))
+  for floor in 1..=10 {
+    expect outcome(bidders, budget, floor)
+      == model.auction_with_floor(bidders, budget, prices, floor)
+  }
 }
 
 // Up to ten tiers, and often a minimum, or too few shares to cover them.
@@ -121,6 +164,10 @@ test "at every size, it agrees with trying the prices around each ask" (seed: u6
       cost_of_all = i128(tiers.sum(tier => tier.1)) * top_cents
       budget = 1 + rng.below(Int(min(cost_of_all, largest)))
       expect outcome(bidders, budget) == model.auction(bidders, budget, prices)
+
+      floor = 1 + rng.below(top_cents)
+      expect outcome(bidders, budget, floor)
+        == model.auction_with_floor(bidders, budget, prices, floor)
     }
   }
 }

@@ -36,16 +36,19 @@ fn sorted_asks(bids: [Bid]) -> List<Ask> {
 }
 
 // Returns the price that buys the most shares, or the lowest of those that tie. That's always an
-// asking price, since a higher one with the same offers only buys fewer.
+// asking price, since a higher one with the same offers only buys fewer. Only prices above
+// `above` count, and that price itself has to buy nothing.
 //
 // Calling `cutback.allocate` at each price would sort every offer each time. So this walks up the
 // prices, and moves only the offers that grow at each.
-fn best_price(bids: [Bid], budget: PositiveMoney) -> PositiveMoney? {
+fn best_price(bids: [Bid], budget: PositiveMoney, above: Money = 0) -> PositiveMoney? {
   require bids.size <= max_sellers
+  proved require above == 0
+    or (PositiveMoney.of(above) is some(floor) and bought_at(floor, bids, budget) == 0)
   claim if result is some(price) {
-    is_best(price, bought_at(price, bids, budget), bids, budget)
+    is_best_above(above, price, bought_at(price, bids, budget), bids, budget)
   } else {
-    is_best(none, 0, bids, budget)
+    is_best_above(above, none, 0, bids, budget)
   }
 
   claim if result is some(price) {
@@ -67,11 +70,13 @@ fn best_price(bids: [Bid], budget: PositiveMoney) -> PositiveMoney? {
     invariant splits_at(asks, next, reached) and lineup.supplies == supplies_at(bids, reached)
     invariant buys(best, most_shares, bids, budget)
     invariant if best is some(found) {
-      found <= reached and any bid in bids { bid.offer.asks(found) }
+      above < found <= reached and any bid in bids { bid.offer.asks(found) }
     }
 
     invariant every other: PositiveMoney {
-      if is_below_rest(other, asks, next) { is_no_better(other, best, most_shares, bids, budget) }
+      if other > above and is_below_rest(other, asks, next) {
+        is_no_better(other, best, most_shares, bids, budget)
+      }
     }
 
     price = asks[next].price
@@ -83,6 +88,7 @@ fn best_price(bids: [Bid], budget: PositiveMoney) -> PositiveMoney? {
     if limit <= most_shares { break }
     next = add_next_price(edit lineup, asks, next, bids, proof_only(reached))
     spec reached = price
+    if price <= above { continue }
 
     shares = lineup.shares_bought(limit)
     prove shares == bought_at(price, bids, budget)

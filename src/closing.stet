@@ -167,7 +167,7 @@ spec fn is_best_and_fair(
 ) -> Bool {
   opaque
   bids = sellers.map(seller => seller.bid(terms.limits, terms.vested_by))
-  auction.is_best(purchase?.price, purchase?.shares else 0, bids, terms.budget)
+  auction.is_right_price(purchase?.price, purchase?.shares else 0, bids, terms.budget, none)
     and if purchase is some(made) { auction.is_fair(sold, bids, terms.budget, made.price) }
 }
 

@@ -70,3 +70,17 @@ pub fn auction(bidders: [Bidder], budget_cents: Int, prices: [Int]) -> (Int, Lis
 
   best
 }
+
+// The same under a floor, which is in cents too.
+pub fn auction_with_floor(
+  bidders: [Bidder],
+  budget_cents: Int,
+  prices: [Int],
+  floor: Int?,
+) -> (Int, List<Int>)? {
+  usual = try auction(bidders, budget_cents, prices)
+  lowest = floor else return usual
+  if usual.0 >= lowest { return usual }
+  auction(bidders, budget_cents, [lowest])
+    else auction(bidders, budget_cents, prices.filter(cents => cents > lowest))
+}

@@ -68,6 +68,7 @@ pub fn settle(
   budget: PositiveMoney,
   day: Date,
   limits: Limits,
+  min_price: PositiveMoney? = none,
 ) -> Settlement {
   require sellers.size <= max_sellers
   spec before = old sellers
@@ -122,9 +123,11 @@ pub fn settle(
 
   spec offered = before.map(seller => seller.bid(limits, day))
   spec sold = result.statements.map(statement => total(statement.lots))
-  claim auction.is_best(result.price, sold.sum(), offered, budget)
+  claim auction.is_right_price(result.price, sold.sum(), offered, budget, min_price)
+  claim if result.price is some(price) and min_price is some(floor) { price >= floor }
   claim if result.price is some(price) {
-    auction.is_fair(sold, offered, budget, price) and any was in before { was.offer.asks(price) }
+    auction.is_fair(sold, offered, budget, price)
+      and (min_price == some(price) or any was in before { was.offer.asks(price) })
   }
 
   // A closing that couldn't finish would hold up every later buyback.
@@ -132,7 +135,7 @@ pub fn settle(
   claim terminates
 
   bids = sellers.map(seller => seller.bid(limits, day))
-  clearing = auction.clear(bids, budget) else return Settlement {
+  clearing = auction.clear(bids, budget, min_price) else return Settlement {
     price: none,
     statements: List.filled(bids.size, Statement { outcome: :nothing_bought }),
   }

@@ -55,3 +55,11 @@ test "a seller who may sell none of their shares is told so, unless nothing is b
   expect settle(edit sellers, 500, day, limits).statements.map(statement => statement.outcome)
     == [:not_allowed, :not_allowed, :no_vested_shares, :filled]
 }
+
+test "outcomes are judged at the raised price" {
+  var sellers: List<Seller> = [seller(4, 100), seller(10, 25), seller(9, 90, 90), seller(11, 10)]
+  settled = settle(edit sellers, 1_000, on("2027-03-01"), Limits {}, min_price: 10)
+  expect settled.price == some(10)
+  expect settled.statements.map(statement => (statement.outcome, statement.shares()))
+    == [(:cut_back, 80), (:cut_back, 20), (:minimum_not_met, 0), (:asked_too_much, 0)]
+}
