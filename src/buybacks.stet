@@ -35,6 +35,7 @@ pub data BuybackView is Json {
   status: Phase,
   budget: PositiveMoney,
   max_price: PositiveMoney?,
+  min_price: PositiveMoney?,
   closes_at: Moment,
   vested_by: Date,
   limits: Flat<Limits>,
@@ -42,7 +43,7 @@ pub data BuybackView is Json {
 }
 
 fn view(id: Str, buyback: Buyback, now: Moment) -> BuybackView {
-  Terms { budget, max_price, closes_at, vested_by, limits } = buyback.terms
+  Terms { budget, max_price, min_price, closes_at, vested_by, limits } = buyback.terms
   status: Phase = match buyback.status {
     :open => if buyback.is_open(now) { :open } else { :closing }
     :closed(_) => :closed
@@ -54,6 +55,7 @@ fn view(id: Str, buyback: Buyback, now: Moment) -> BuybackView {
     status,
     budget,
     max_price,
+    min_price,
     closes_at,
     vested_by,
     limits: Flat(limits),
@@ -65,6 +67,7 @@ data NewBuyback is Json {
   budget: PositiveMoney,
   closes_at: Text,
   max_price: PositiveMoney,
+  min_price: PositiveMoney?,
   limits: Flat<Limits>,
 }
 
@@ -72,13 +75,26 @@ data NewBuyback is Json {
 type NewTerms = Terms where it.max_price is not none
 
 fn NewBuyback.terms(self) -> NewTerms? {
+  require (@min_price else @max_price) <= @max_price
+
   closes_at = Moment.from_ms((try time.parse(@closes_at)).ms())  // as precise as a change's `now`
   written = try Date.parse(@closes_at.first_bytes(10))
   vested_by = calendar.company().closing_day(closes_at, written)
-  Terms { budget: @budget, max_price: @max_price, closes_at, vested_by, limits: @limits.value }
+  Terms {
+    budget: @budget,
+    max_price: @max_price,
+    min_price: @min_price,
+    closes_at,
+    vested_by,
+    limits: @limits.value,
+  }
 }
 
 fn open(caller: Staff<Text>, request: Request, new: NewBuyback) -> Response {
+  if new.min_price is some(floor) and floor > new.max_price {
+    fail error.with_field(error.bad_request("must be at most max_price"), "min_price")
+  }
+
   terms = error.check_field("closes_at", new.terms(), "must be like 2027-06-30T17:00:00-07:00")
   database.write(request, caller, (state, tx) => {
     id = tx.new_id()

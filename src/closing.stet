@@ -53,7 +53,14 @@ pub fn close(edit state: State, edit tx: Tx, id: Str) {
       closed.terms,
     )
 
-  // A valid state stays valid. Its offers ask at most `max_price`, and the price is one of theirs.
+  claim if state.buybacks.row(id) is some(closed)
+      and closed.purchase() is some(made)
+      and closed.terms.min_price is some(floor) {
+    made.price >= floor
+  }
+
+  // A valid state stays valid. Its offers ask at most `max_price`, and the price is one of theirs
+  // or `min_price`.
   claim if before.is_valid() { state.is_valid() }
   claim if before.is_valid()
       and state.buybacks.row(id) is some(closed)
@@ -107,8 +114,9 @@ fn buy(edit state: State, entries: [Entry], terms: Terms) -> Purchase? {
 
   claim entries.sum(entry => sold_at(state.statements, entry)) == (result?.shares else 0)
   claim if result is some(made) { made.shares * made.price.units <= terms.budget.units }
+  claim if result is some(made) and terms.min_price is some(floor) { made.price >= floor }
   claim if result is some(made) {
-    any entry in entries {
+    terms.min_price == some(made.price) or any entry in entries {
       unseal(before.offers, entry) is some(sealed) and sealed.offer.asks(made.price)
     }
   }
@@ -121,7 +129,8 @@ fn buy(edit state: State, entries: [Entry], terms: Terms) -> Purchase? {
   )
 
   var sellers = sellers_of(state, entries)
-  settled = settlement.settle(edit sellers, terms.budget, terms.vested_by, terms.limits)
+  settled =
+    settlement.settle(edit sellers, terms.budget, terms.vested_by, terms.limits, terms.min_price)
   save_statements(edit state.statements, entries, settled.statements)
   save_grants(edit state.employees, entries, sellers)
 
@@ -158,7 +167,8 @@ spec fn keeps_departure(was: Employee?, employee: Employee?) -> Bool {
     and if was?.are_sales_vested() else true { employee?.are_sales_vested() else true }
 }
 
-// Whether what each seller sold is a fair cutback, at the price that buys the most shares.
+// Whether what each seller sold is a fair cutback, at the price that buys the most shares, as
+// raised for any `min_price`.
 spec fn is_best_and_fair(
   purchase: Purchase?,
   sold: [Int],
@@ -167,8 +177,13 @@ spec fn is_best_and_fair(
 ) -> Bool {
   opaque
   bids = sellers.map(seller => seller.bid(terms.limits, terms.vested_by))
-  auction.is_right_price(purchase?.price, purchase?.shares else 0, bids, terms.budget, none)
-    and if purchase is some(made) { auction.is_fair(sold, bids, terms.budget, made.price) }
+  auction.is_right_price(
+    purchase?.price,
+    purchase?.shares else 0,
+    bids,
+    terms.budget,
+    terms.min_price,
+  ) and if purchase is some(made) { auction.is_fair(sold, bids, terms.budget, made.price) }
 }
 
 fn offer_at(state: State, entry: Entry) -> SealedOffer {

@@ -33,7 +33,8 @@ pub data Terms {
   closes_at: Moment,
   vested_by: Date,
   limits: Limits = Limits {},
-}
+  min_price: PositiveMoney? = none,
+} where if min_price is some(floor) and max_price is some(most) { floor <= most }
 
 pub fn Terms.sells_by(self, employee: Employee) -> Date {
   @limits.sells_by(employee.left_on, @vested_by)
@@ -326,6 +327,16 @@ pub State is saved_state.Stored {
       if purchase is some(made) { terms.can_afford(made) } else { true },
     )
     proved require kept_budget
+
+    kept_floor = tx.keeps_rule(
+      "the price is at least min_price",
+      if purchase is some(made) and terms.min_price is some(floor) {
+        made.price >= floor
+      } else {
+        true
+      },
+    )
+    proved require kept_floor
 
     is_within_max = if purchase is some(made) { terms.may_pay(made.price) } else { true }
     tx.guard_rule("the price is at most max_price", is_within_max)

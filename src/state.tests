@@ -169,13 +169,17 @@ test "a closing leaves alone anyone who made no offer" {
   }) == "only finance or a sale changes an employee"
 }
 
+fn sell(edit state: State, shares: Int, price: Money) {
+  statement = Statement { outcome: :filled, lots: [Lot { grant: "hire", shares }] }
+  state.statements.insert(("b", "ann"), Private("ann", statement))
+  set_sold(edit state, shares)
+  set_status(edit state, :closed(Purchase { price, shares }))
+}
+
 // A closing in which Ann sells `shares` at `price`, and which also makes `make_edit`.
 fn refusal_of_sale(shares: Int, price: Money, make_edit: fn(edit State)) -> Text {
   refusal(ready_to_close(), "", closing_time(), state => {
-    statement = Statement { outcome: :filled, lots: [Lot { grant: "hire", shares }] }
-    state.statements.insert(("b", "ann"), Private("ann", statement))
-    set_sold(edit state, shares)
-    set_status(edit state, :closed(Purchase { price, shares }))
+    sell(edit state, shares, price)
     make_edit(edit state)
   })
 }
@@ -191,6 +195,14 @@ test "a sale is within its offer, its grants and the buyback's terms" {
   expect refusal_of_sale(16, 8, _ => {}) == "a statement lists the vested shares that were sold"
   expect refusal_of_sale(13, 8, _ => {}) == "a purchase is within the budget"
   expect refusal_of_sale(4, 9.01, _ => {}) == "the price is at most max_price"
+}
+
+test "a sale is at min_price or more" {
+  var before = ready_to_close()
+  (floor, expected) =
+    each((Money.units(800), ""), (Money.units(801), "the price is at least min_price"))
+  _ = before.buybacks.update("b", buyback => buyback.terms.min_price = floor)
+  expect refusal(before, "", closing_time(), state => sell(edit state, 12, 8)) == expected
 }
 
 test "the statements agree with the offers, the grants and the purchase" {
