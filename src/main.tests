@@ -1675,7 +1675,8 @@ fn check_lots(edit seller: Modeled, statement: Reply, shares: Int, date: Date, h
   expect left == 0 and statement.int_at("lots.size") == lot
 }
 
-test "buybacks with limits and departures sell what the slow models do" (seed: u64) with scenarios {
+test "buybacks with limits, departures and floors sell what the slow models do" (seed: u64)
+    with scenarios {
   set_time_limit(2m)
   var rng = random.new(seed)
   with_server(() => {
@@ -1705,9 +1706,11 @@ test "buybacks with limits and departures sell what the slow models do" (seed: u
       scenarios.move_clock(noon_on("{closing_day}") - 1m - Clock.now())
       finance = log_in("finance")
       (limits, budget) = (allowance_model.draw_limits(edit rng), 1 + rng.below(150))
+      floor: Int? = if rng.below(2) == 0 { 1 + rng.below(3) } else { none }
       terms = json.object()
         .put("budget", budget)
         .put("max_price", 3)
+        .put("min_price", floor)
         .put("closes_at", "{closing_day}T12:00:00Z")
         .finish()
       body = (terms + json.encode(limits)).replace("}\{}", "}").replace("}\{", ",")
@@ -1737,13 +1740,18 @@ test "buybacks with limits and departures sell what the slow models do" (seed: u
       })
 
       expect finance.get("{buyback}/allowances").int_at("shares") == bidders.sum(it => it.available)
-      (cents, sold) =
-        model.auction(bidders, 100 * budget, [100, 200, 300]) else (0, List.filled(3, 0))
+      (cents, sold) = model.auction_with_floor(
+        bidders,
+        100 * budget,
+        [100, 200, 300],
+        floor.map(it => 100 * it),
+      ) else (0, List.filled(3, 0))
       wait(2m)
       expect finance.get("{buyback}/sales").json_at("spent") == "{cents / 100 * sold.sum()}.00"
       for at in 0..sellers.size {
         if sellers[at].tiers.is_empty() { continue }
         statement = sellers[at].person.client.get("{buyback}/statement")
+        expect statement.json_at("proceeds") == "{cents / 100 * sold[at]}.00"
         check_lots(edit sellers[at], statement, sold[at], closing_day, limits.hold_months else 0)
       }
     }
