@@ -88,7 +88,23 @@ fn best_price(bids: [Bid], budget: PositiveMoney, above: Money = 0) -> PositiveM
     if limit <= most_shares { break }
     next = add_next_price(edit lineup, asks, next, bids, proof_only(reached))
     spec reached = price
-    if price <= above { continue }
+    if price <= above {
+      prove every other: PositiveMoney {
+        if other > above and is_below_rest(other, asks, next) {
+          bought_at(other, bids, budget) == 0
+        }
+      } by {
+        supplies_are_level(price, above, asks, next, bids)
+        supplies_are_level(price, other, asks, next, bids)
+        cutback.smaller_limit_buys_no_more(
+          supplies_at(bids, price),
+          budget.units / other.units,
+          budget.units / above.units,
+        )
+      }
+
+      continue
+    }
 
     shares = lineup.shares_bought(limit)
     prove shares == bought_at(price, bids, budget)

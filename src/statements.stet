@@ -51,6 +51,15 @@ fn show_own(caller: SignedIn<Text>, request: Request, id: Str) -> StatementView 
 }
 
 pub fn own_statement(state: State, caller: SignedIn<Text>, id: Str) -> StatementView {
+  // Whoever asks, each of their shares is paid the one price that the buyback closed at.
+  spec price = state.buybacks.row(id)?.purchase()?.price
+  spec cents = price?.units else 0
+  claim if succeeds {
+    result.price == price
+      and result.proceeds.units == result.shares * cents
+      and every lot in result.lots { lot.proceeds.units == lot.shares * cents }
+  }
+
   purchase = find_purchase(state, id)
   stored = error.found(state.statements.get((id, caller.id)))
   statement = error.found(access.read_own_statement(caller, stored))
