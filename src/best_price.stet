@@ -94,8 +94,8 @@ fn best_price(bids: [Bid], budget: PositiveMoney, above: Money = 0) -> PositiveM
           bought_at(other, bids, budget) == 0
         }
       } by {
+        // Up to the next ask, a price has the same offers as `above`, and affords no more of them.
         supplies_are_level(price, above, asks, next, bids)
-        supplies_are_level(price, other, asks, next, bids)
         cutback.smaller_limit_buys_no_more(
           supplies_at(bids, price),
           budget.units / other.units,
@@ -115,6 +115,7 @@ fn best_price(bids: [Bid], budget: PositiveMoney, above: Money = 0) -> PositiveM
         bought_at(other, bids, budget) <= shares
       }
     } by {
+      // No ask lies between the two prices.
       supplies_are_level(price, other, asks, next, bids)
       cutback.smaller_limit_buys_no_more(
         supplies_at(bids, price),
