@@ -1,6 +1,6 @@
 # Employee share buyback
 
-An HTTP service that spends a fixed budget on employees' sealed offers of shares. Finance records each employee's grants and opens a buyback, which may limit who sells and how much. Employees offer vested shares at up to ten asking prices, and may set a minimum sale. At the closing time, the service picks the one price that buys the most shares, cuts back oversubscribed offers in proportion, drops and reconsiders those whose minimums fail, and writes a statement for each seller. It moves no money. NOTES.md has the exact rules.
+An HTTP service that spends a fixed budget on employees' sealed offers of shares. Finance records each employee's grants and opens a buyback, which may limit who sells and how much, and set a floor on the price. Employees offer vested shares at up to ten asking prices, and may set a minimum sale. At the closing time, the service picks the one price that buys the most shares, raises it to the floor if it's lower, cuts back oversubscribed offers in proportion, drops and reconsiders those whose minimums fail, and writes a statement for each seller. It moves no money. NOTES.md has the exact rules.
 
 ## Running it
 
@@ -32,6 +32,8 @@ api "$ann" GET "/buybacks/$buyback/statement"
 
     {"outcome":"cut_back","price":12.50,"shares":800,"proceeds":10000.00,"lots":[{"grant":"hire","shares":800,"proceeds":10000.00}]}
 
+**A `min_price` can mean that fewer shares are bought.** The budget still holds, so when the price is raised to it, who sells how much is worked out at that price. With $10,000 and a `min_price` of 10, two offers of 1,000 shares at $4 sell 500 each. If nothing can be bought at `min_price`, the best higher price is used.
+
 `TIME_ZONE` names the company's zone, and an unknown one stops the server from starting. A new buyback's closing day, `vested_by`, is the date there at `closes_at`, and `as_of` defaults to today's date there. The zones' rules are built in, so rebuild with a newer Stet if your country changes its clocks.
 
 **Without `TIME_ZONE`, shares can be sold before they vest.** The closing day is then the date written in `closes_at`, so 5 pm on March 31 in California, sent in UTC, sells April 1's shares. `as_of` defaults to the date in UTC. A buyback keeps the `vested_by` that it was opened with, so after you set or change the zone, check the open one, and cancel it if that day is wrong.
@@ -51,7 +53,7 @@ The data is kept in memory, and so, for a day, is the reply to each write that h
 | `PUT`, `DELETE /employees/:id/grants/:name` | Finance | `shares`, `starts_on` and `months`, and optionally `cliff_months` (0), `every_months` (1) and `stops_on` |
 | `PUT`, `DELETE /employees/:id/departure` | Finance | `left_on`, their last day, after which none of their grants vests |
 | `GET /me` | Employee | Their own grants. Here and for finance, `?as_of=2027-06-30` shows vesting on another day |
-| `POST /buybacks` | Finance | `budget`, `closes_at`, and `max_price`, the most that it will pay for a share. Optionally the limits `max_shares`, `max_percent`, `hold_months` and `leavers_may_sell` (true) |
+| `POST /buybacks` | Finance | `budget`, `closes_at`, and `max_price`, the most that it will pay for a share. Optionally `min_price`, the least that it will pay, and the limits `max_shares`, `max_percent`, `hold_months` and `leavers_may_sell` (true) |
 | `POST /buybacks/:id/cancel` | Finance | Ends an open buyback without buying anything |
 | `GET /buybacks`, `GET /buybacks/:id` | Signed in | The terms, the `price` once there is one, and a `status` of `open`, `closing`, `closed` or `canceled` |
 | `GET /buybacks/:id/allowance` | Employee | The most `shares` that they may sell, what that's `limited_by`, and any `personal_limit` |
@@ -70,13 +72,16 @@ A `recovery_code` is shown once, so have your client tell people to keep it. Fin
 
 **Proved of what a closing saves,** whatever the offers, grants, limits and budget:
 - Nobody sells more shares than they offered at or below the price.
+- The buyback has one price, and it's at least any `min_price`.
 - Nobody sells more than their allowance, as worked out from the grants, departure and limits that are saved at that moment. The price and the cutback count only shares within allowances.
 - A seller with a minimum sells at least that many, or none.
 - Each offer gets a statement. The statements add up to the shares bought, and those, times the price, are within the budget.
 - A statement has one lot for each of its seller's grants that lost shares, with that grant's name and just what it lost. A grant is sold from only once the older ones have no shares left that are vested and have been held long enough. Nobody else's grants change.
 - What's been sold from a grant, counting earlier sales, never rises above what had vested by the closing day, by its seller's last day, or `hold_months` before the closing day.
 - Those who aren't dropped are cut back in the same proportion, to within a share, and only as far as the budget needs. Nobody stays dropped whose proportional share would meet their minimum.
-- No other price would buy more shares, and no lower one as many. There's no price only if none would buy anything. This counts what a price buys by admitting offers in one pass, from the laxest minimum to the strictest, and not by the best combination of offers.
+- The price is the best one, which means that no other would buy more shares, and no lower one as many. But if that's below `min_price`, the price is `min_price`, or if that buys nothing, the best one above it. There's no price only if none from `min_price` up would buy anything. This counts what a price buys by admitting offers in one pass, from the laxest minimum to the strictest, and not by the best combination of offers.
+
+**Proved of the statement that a seller reads:** it shows the buyback's price, and its proceeds, in all and for each lot, are the shares times that price. That finance's list agrees is only tested.
 
 **Proved of vesting:** nothing vests before the cliff, and all of a grant only at its end. In between, it's exactly the part that whole steps have earned, rounded down. It's never ahead of the time served, it stops at `stops_on`, and it never goes back. Counting by someone's last day is the same as stopping each grant at the earlier of that and its `stops_on`.
 
@@ -92,7 +97,7 @@ A `recovery_code` is shown once, so have your client tell people to keep it. Fin
 
 **Proved of recovery:** a recovery sets a member's password only after the code that was sent has matched the hash that's saved for that member. The match replaces that hash, and changes nothing else in the program's tables. A wrong code changes nothing, and the right one always matches. A change that's made as one member, even finance, can't touch another's code. That recovering is the only other change that does is only tested. The compiler checks that no other route replaces a password, apart from the library's own for joining and for changing one.
 
-**Proved, so that a buyback doesn't get stuck at closing:** those checks never refuse a closing, and working out the sales always ends, without a panic. Every change keeps true what a closing takes for granted: each offer belongs to an employee and asks at most `max_price`, and only a closed buyback has statements. So the price is at most `max_price`, unless an earlier release saved the buyback without one. This is for data that only the service has written. That reading, checking and saving the rows doesn't panic, and that there's enough time and memory, is only tested.
+**Proved, so that a buyback doesn't get stuck at closing:** those checks never refuse a closing, and working out the sales always ends, without a panic. Every change keeps true what a closing takes for granted: each offer belongs to an employee and asks at most `max_price`, and only a closed buyback has statements. A `min_price` is never above `max_price` either. So the price is at most `max_price`, unless an earlier release saved the buyback without one. This is for data that only the service has written. That reading, checking and saving the rows doesn't panic, and that there's enough time and memory, is only tested.
 
 **Proved of secrecy:** making, changing or withdrawing an offer makes no difference to anyone else's reply or refusal, or to what their request saves, apart from the hidden number that orders offers for a tie. That covers the routes listed in src/privacy.stet, including those for limits, departures and allowances. They are all but inviting, signing in and out and the health check. Of joining, and changing or recovering a password, it covers just the work on the recovery code. It trusts each handler to pass the real caller, and to send the reply that it's given. The compiler also checks that only its owner's read, the closing and the store's rules can open an offer, and that finance's list is the only other way into a statement.
 
@@ -111,13 +116,14 @@ The proofs take Stet's libraries on trust, including its calendar and its store.
 - That the closing takes the offers in the order that they were saved, whatever the clock says.
 - That the closing day is the date in `TIME_ZONE`, or without one the date written in `closes_at`. The proofs start from a buyback's `vested_by`.
 - A statement's `outcome`, and an allowance's `limited_by`.
-- That an offer above the allowance is refused, and that the allowances and vested shares in replies are the ones that a closing would use. Whole buybacks with drawn limits and departures are compared with slow models.
+- That an offer above the allowance is refused, and that the allowances and vested shares in replies are the ones that a closing would use. Whole buybacks with drawn limits, departures and floors are compared with slow models.
 - That no reply shows an employee someone else's personal limit or departure. Those can still affect the price and the cutback.
 - That only the latest password, recovery code and sessions open an account, even after races and crashes. That includes finding the account by its name, that each reply's code is new and is the one that was saved, and that a recovery ends the sessions.
 - That no recovery code is in the log or the data's files, that every wrong name or code gets the same reply, and the limit on tries.
-- That earlier releases' data opens, and that their buybacks close, without limits or a `max_price`.
-- That valid requests are accepted and saved as they were sent, the amounts in replies, and who may read what.
+- That earlier releases' data opens, and that their buybacks close, without limits, a `min_price` or a `max_price`.
+- That valid requests are accepted and saved as they were sent, the other amounts in replies, and who may read what.
+- That a bad `min_price` is refused by name, and that no reply shows the lower price that it replaced.
 - That after closing, no reply shows an offer that asked too much or was dropped, or more of a seller's offer than what they sold.
 - How many replies an employee can make the server keep.
 - Crashes, disk failures and races around closing.
-- The largest buyback allowed, by `slow/largest.sh tmp/main`. With every limit set, it settled in under half a second, and a page of allowances took a few hundredths of a second.
+- The largest buyback allowed, by `slow/largest.sh tmp/main`. With every limit and a `min_price` set, it settled in under half a second, and a page of allowances took a few hundredths of a second.
