@@ -70,6 +70,8 @@ A `recovery_code` is shown once, so have your client tell people to keep it. Fin
 
 ## What's proved, and what's tested
 
+The proofs start from the offers, grants and terms that are saved. That those are the ones that were sent is only tested. The proofs also take Stet's libraries on trust, including its sign-in, its calendar and its store.
+
 **Proved of what a closing saves,** whatever the offers, grants, limits and budget:
 - Nobody sells more shares than they offered at or below the price.
 - The buyback has one price, and it's at least any `min_price`.
@@ -78,10 +80,12 @@ A `recovery_code` is shown once, so have your client tell people to keep it. Fin
 - Each offer gets a statement. The statements add up to the shares bought, and those, times the price, are within the budget.
 - A statement has one lot for each of its seller's grants that lost shares, with that grant's name and just what it lost. A grant is sold from only once the older ones have no shares left that are vested and have been held long enough. Nobody else's grants change.
 - What's been sold from a grant, counting earlier sales, never rises above what had vested by the closing day, by its seller's last day, or `hold_months` before the closing day.
-- Those who aren't dropped are cut back in the same proportion, to within a share, and only as far as the budget needs. Nobody stays dropped whose proportional share would meet their minimum.
-- The price is the best one, which means that no other would buy more shares, and no lower one as many. But if that's below `min_price`, the price is `min_price`, or if that buys nothing, the best one above it. There's no price only if none from `min_price` up would buy anything. This counts what a price buys by admitting offers in one pass, from the laxest minimum to the strictest, and not by the best combination of offers.
+- Those who aren't dropped are cut back in the same proportion, to within a share, and only as far as the budget needs. Nobody stays dropped whose proportional share would meet their minimum. Which offers are dropped, when not all can stay, is only tested.
+- Unless it's raised for `min_price`, the price is the best one: no other would buy more shares, and no lower one as many. What a price buys is counted in one pass over the offers, starting with the one whose minimum is the smallest part of it. Another combination of offers might buy more.
+- If the best price is below `min_price`, the price is `min_price`, even where a higher one would buy far more. Only if `min_price` buys nothing is the best price above it used.
+- If any price from `min_price` up would buy a share, something is bought.
 
-**Proved of the statement that a seller reads:** it shows the buyback's price, and its proceeds, in all and for each lot, are the shares times that price. That finance's list agrees is only tested.
+**Proved of the statement that a seller reads:** it shows the buyback's price, and its proceeds, in all and for each lot, are the shares that it shows times that price. That those shares and lots are the ones that the closing saved, and that finance's list agrees, is only tested.
 
 **Proved of vesting:** nothing vests before the cliff, and all of a grant only at its end. In between, it's exactly the part that whole steps have earned, rounded down. It's never ahead of the time served, it stops at `stops_on`, and it never goes back. Counting by someone's last day is the same as stopping each grant at the earlier of that and its `stops_on`.
 
@@ -95,19 +99,17 @@ A `recovery_code` is shown once, so have your client tell people to keep it. Fin
 - A statement is written only at closing, and never changes.
 - Outside a closing, only finance changes grants, and that never changes a past sale, repeats a grant's name or puts a newer grant before an older one.
 
-**Proved of recovery:** a recovery sets a member's password only after the code that was sent has matched the hash that's saved for that member. The match replaces that hash, and changes nothing else in the program's tables. A wrong code changes nothing, and the right one always matches. A change that's made as one member, even finance, can't touch another's code. That recovering is the only other change that does is only tested. The compiler checks that no other route replaces a password, apart from the library's own for joining and for changing one.
+**Proved of recovery:** a recovery sets a member's password only after the code that was sent has matched the hash that's saved for that member. The match replaces that hash, and changes nothing else in the program's tables. A wrong code changes nothing, and the right one always matches. A change that's made as one member, even finance, can't touch another's code. That nobody who's signed out can change a code, except by joining or recovering, is only tested. The compiler checks that no other route replaces a password, apart from the library's own for joining and for changing one.
 
-**Proved, so that a buyback doesn't get stuck at closing:** those checks never refuse a closing, and working out the sales always ends, without a panic. Every change keeps true what a closing takes for granted: each offer belongs to an employee and asks at most `max_price`, and only a closed buyback has statements. A `min_price` is never above `max_price` either. So the price is at most `max_price`, unless an earlier release saved the buyback without one. This is for data that only the service has written. That reading, checking and saving the rows doesn't panic, and that there's enough time and memory, is only tested.
+**Proved of a closing, once it starts:** the checks that are made at every change never refuse it, and working out the sales always ends, without a panic. Every change keeps true what a closing takes for granted: each offer belongs to an employee and asks at most `max_price`, and only a closed buyback has statements. A `min_price` is never above `max_price` either. So the price is at most `max_price`, unless an earlier release saved the buyback without one. This is for data that only the service has written. It's only tested that the closing starts when its time comes, that reading, checking and saving the rows doesn't panic, and that there's enough time and memory.
 
-**Proved of secrecy:** making, changing or withdrawing an offer makes no difference to anyone else's reply or refusal, or to what their request saves, apart from the hidden number that orders offers for a tie. That covers the routes listed in src/privacy.stet, including those for limits, departures and allowances. They are all but inviting, signing in and out and the health check. Of joining, and changing or recovering a password, it covers just the work on the recovery code. It trusts each handler to pass the real caller, and to send the reply that it's given. The compiler also checks that only its owner's read, the closing and the store's rules can open an offer, and that finance's list is the only other way into a statement.
+**Proved of secrecy:** until the closing acts on it, making, changing or withdrawing an offer makes no difference to anyone else's reply or refusal, or to what their request saves, apart from the hidden number that orders offers for a tie. That covers the routes in src/privacy.stet, which today leaves out only inviting, signing in and out, and the health check. Of joining, and changing or recovering a password, it covers just the work on the recovery code. It trusts each handler to pass the real caller, and to send the reply that it's given. The compiler also checks that only its owner's read, the closing and the store's rules can open an offer, and that finance's list is the only other way into a statement.
 
 **Where the secrecy of an offer stops:**
 - **Finance sees each invitation's code.** It could join as that employee first, get their recovery code, and then offer their shares and read their statements. The employee would find that their code doesn't work, unless finance gave them another account with a name that looks the same. That finance can't invite its way into an account once they've joined is only tested.
 - **The results depend on the offers.** Everyone learns the price, finance learns who sold what, and a seller who is cut back can work out how much was on offer. Even an offer that sells nothing can move the price, if it would have displaced a larger one at a lower price. If finance's limits leave just one person able to sell, the results are about that person's offer alone.
 - **The log names who signs in or chooses a password, and when.** It also names the sender and route of a request that's turned away unread, such as an offer of over 64 KiB. That it shows nothing else of an offer, or who made one, is only tested. `STET_AUDIT=all` would log every caller.
-- It trusts sign-in, says nothing of how long a reply takes, and doesn't cover the data's files, which aren't encrypted.
-
-The proofs take Stet's libraries on trust, including its calendar and its store.
+- The proof says nothing of how long a reply takes, and doesn't cover the data's files, which aren't encrypted.
 
 **Only checked at run time:** the quota of 2,000 employees.
 
@@ -121,7 +123,7 @@ The proofs take Stet's libraries on trust, including its calendar and its store.
 - That only the latest password, recovery code and sessions open an account, even after races and crashes. That includes finding the account by its name, that each reply's code is new and is the one that was saved, and that a recovery ends the sessions.
 - That no recovery code is in the log or the data's files, that every wrong name or code gets the same reply, and the limit on tries.
 - That earlier releases' data opens, and that their buybacks close, without limits, a `min_price` or a `max_price`.
-- That valid requests are accepted and saved as they were sent, the other amounts in replies, and who may read what.
+- That valid requests are accepted, the other amounts in replies, and who may read what.
 - That a bad `min_price` is refused by name, and that no reply shows the lower price that it replaced.
 - That after closing, no reply shows an offer that asked too much or was dropped, or more of a seller's offer than what they sold.
 - How many replies an employee can make the server keep.
