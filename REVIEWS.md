@@ -29,3 +29,28 @@ README.md or NOTES.md already names each of these, so none counts as a bug. Each
 Two more, which neither page names:
 - **A finance account can't be removed.** Starting with a new `FINANCE_NAME` adds a second one, and the first keeps its access. That matters when the finance hire leaves.
 - **A damaged `from` gives the first page again, with no error,** as the library intends. With the cursor's last character cut off, finance's list repeated seven sellers whom it had already listed. A script that pays from that list should check it against `spent`.
+
+## 2027-01-08, at adfdf52 (where the review above didn't look)
+
+**No bug found.**
+
+### What was tried
+All of this ran on the built server, except the changes to the clock, which were simulated.
+- Accounts: 32 names in several scripts and cases, through inviting, joining, signing in and recovering. Odd and longest passwords, recovering finance's account, and a `FINANCE_NAME` that's an employee's. Odd grant names in the path.
+- An upgrade from a build of the first release (4f2477e), with a closed, a canceled and a due buyback. It was killed at 40 moments as it started, and the offers, statements and sales always matched the old build's. The old build refused the newer data, and left it usable.
+- A harder closing than `slow/largest.sh`: 2,000 sellers competing at 20,000 prices, and 100,000 lots. It took 0.67 s, and still finished when slowed to 22 s. It gave the same sales after each of 16 kills, and after running out of memory and restarting with more.
+- Paging through 400 buybacks across restarts, and through three sales among 1,997 offers that sold nothing. No cursor named someone who hadn't sold.
+- The log after an offer that was cut off, rate-limited, sent with odd headers or refused by a full disk. It never named the sender.
+- The data reached through a link, and removed, moved, replaced or cut short while in use.
+- 100 closing days in each of ten zones, against Python's. Only Casablanca's differed, and the built-in rules are the newer (2026f, against 2025b).
+- A closing over a year away, a clock that jumps ahead and back, and README.md's example as written.
+
+### For the owner to decide
+Each was seen, and could hurt someone. None is in the list above, and the worst is first.
+
+1. **Whoever learns a password can keep the account for good.** Someone with Ann's password changed it, which replaced her recovery code, and sold her 100 shares for $1 in all. Her code then got 403, and inviting her again got 409. No route can freeze the account. NOTES.md says that a new password replaces the code.
+2. **A second account for someone who's locked out lets them sell the same shares twice.** NOTES.md says that they can't get back in, so finance's only remedy is a new name. Bo had sold 60 of his 100 shares. Finance entered the same grant for `bo2`, who sold all 100. Past sales can't be carried over, and the old grant can't be deleted, so finance has to allow for them by hand.
+3. **A clock that runs ahead closes a buyback for good.** On March 1 the clock jumped 20 days, and was put right five seconds later. The buyback for March 20 stayed closed, and had sold 50 shares that vest on March 10. README.md's "never closes early" goes by the machine's clock, and doesn't say so.
+4. **`/healthz` says `ok` while a closing is stuck, or nothing can be saved.** It did so with a full disk, with the data folder gone, and with the closing above at `STET_MEMORY=160M` (192M was enough). README.md says that such a closing waits. A monitor has to watch the log, or the buyback's `status`.
+5. **A departure that's recorded late may not go in with its true date.** Di sold shares that vested on January 1, and finance then entered her last day as December 15. That got 409 `already_sold`, as NOTES.md says, so her grant goes on vesting until finance enters a false, later day.
+6. **Swapping the data folder under a running server can lose a write that it confirmed.** A withdrawal sent just after the folder was replaced by a copy got 204, and the offer was back after a restart. From half a second after the swap, writes got 503. Stop the server before moving or restoring its data.
