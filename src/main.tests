@@ -408,6 +408,79 @@ test "only the latest password, code and sessions ever open an account" (seed: u
   })
 }
 
+fn restart_as(name: Str, password: Str? = none) {
+  start(["FINANCE_NAME={name}", "FINANCE_PASSWORD={password else "{name} password"}"])
+}
+
+test "a new finance account shuts out the old one, until that's named again" with scenarios {
+  with_server(() => {
+    changed = try_change_password(log_in("finance"), "finance password", "a changed password")
+    (first, code) = (with_token(changed.text_at("token")), changed.text_at("recovery_code"))
+    (ann, buyback) = (hire_with_shares(first, "ann", 5_000), open_buyback(first, "10000"))
+    saved = offer(ann, buyback, [(5, 10)])
+    (staff, terms) = (first.get("/employees"), first.get(buyback))
+
+    restart_as("second")
+    second = log_in("second")
+    for _ in 0..2 {
+      expect first.get("/employees").status() == 401
+      expect grant(first, ann, "gift", 1_000_000, "2020-01-01").status() == 401
+      refusal = try_log_in("finance", "a changed password")
+      expect refusal.status() == 403 and not refusal.contains("token")
+      expect is_bad_code(recover("finance", code))
+      expect second.get("/employees").body == staff.body and second.get(buyback).body == terms.body
+      expect ann.client.get("{buyback}/offer").body == saved.body
+      expect invite(second, "finance").status() == 409
+      restart_as("")
+    }
+
+    restart_as("finance")
+    expect try_log_in("finance", "finance password").status() == 401
+    again = as_user("finance").with_login(try_log_in("finance", "a changed password"))
+    expect again.get("/employees").status() == 200 and first.get("/employees").status() == 401
+    expect second.get("/employees").status() == 401
+    expect try_log_in("second", "second password").status() == 403
+    expect recover("finance", code).status() == 200
+  })
+}
+
+test "a FINANCE_NAME that's an employee's, or can't be added, changes nobody's access"
+    with scenarios {
+  with_server(() => {
+    finance = log_in("finance")
+    ann = hire(finance, "ann")
+    for (name, password) in [
+      ("ann", "a good password"),
+      ("second", "x"),
+      (" ", "a good password"),
+    ] {
+      restart_as(name, password)
+      expect finance.get("/employees").status() == 200
+      expect try_log_in("finance", "finance password").status() == 200
+      expect ann.client.get("/employees").status() == 403 and ann.client.get("/me").status() == 200
+    }
+  })
+}
+
+// The data that commit 1af8bc7 saved in a scene, with the finance accounts `first` and `second`.
+// Each of two buybacks has a budget of 10,000 and a `min_price` of 10, and in each Ann offered
+// 2,000 at 4, all or nothing, Bo 1 at 10 and Cy 800 at 12. One has closed, and the other closes
+// tomorrow.
+const data_with_two_finance_accounts = embed "../test/data_with_two_finance_accounts/"
+
+test "of two finance accounts that an earlier release saved, only the one that's named works"
+    with scenarios {
+  with_data(data_with_two_finance_accounts, () => {
+    first = with_token("s_907ed9344dc33d96cbc0b4bd79555831")
+    second = with_token("s_845b18873c0285a2293b5dd98c304cba")
+    for finance in [first, second] { expect finance.get("/employees").status() == 200 }
+
+    restart_as("second", each("second password", ""))
+    expect first.get("/employees").status() == 401 and second.get("/employees").status() == 200
+    expect try_log_in("first", "first password").status() == 403
+  })
+}
+
 // A grant whose shares all vested on `date`.
 fn grant(finance: TestClient, person: Person, name: Str, shares: Int, date: Str) -> Reply {
   body = json.object().put("shares", shares).put("starts_on", date).put("months", 0).finish()
