@@ -481,6 +481,77 @@ test "of two finance accounts that an earlier release saved, only the one that's
   })
 }
 
+// Whether they may sign in, and their session, which works only while `is_live`.
+data Officer { name: Text, may_enter: Bool, code: Text, token: Text, is_live: Bool = true }
+
+// Signs in, and changes the password to itself to get a recovery code.
+fn take_office(name: Str) -> Officer {
+  changed = try_change_password(log_in(name), "{name} password", "{name} password")
+  Officer {
+    name,
+    may_enter: true,
+    code: changed.text_at("recovery_code"),
+    token: changed.text_at("token"),
+  }
+}
+
+fn check_access(officer: Officer, ann: Person) {
+  (client, status) = (with_token(officer.token), if officer.is_live { 200 } else { 401 })
+  for path in ["/employees", "/buybacks"] { expect client.get(path).status() == status }
+  expect grant(client, ann, "gift", 1, "2020-01-01").status() == status
+  expect (try_log_in(officer.name, "{officer.name} password").status() == 200) == officer.may_enter
+  if not officer.may_enter { expect is_bad_code(recover(officer.name, officer.code)) }
+}
+
+test "after any restarts, just the finance account that was named last works" (seed: u64)
+    with scenarios {
+  set_time_limit(2m)
+  var rng = random.new(seed)
+  with_server(() => {
+    ann = hire(log_in("finance"), "ann")
+    var officers: List<Officer> = [take_office("finance")]
+    for _ in 0..6 {
+      name = ["finance", "second", "third@example.com", "ann", ""][rng.below(5)]
+      is_password_good = rng.below(4) > 0
+      if rng.below(2) == 0 { scenarios.power_loss() }
+      restart_as(
+        if rng.below(2) == 0 { name } else { name.upper_ascii() },
+        if is_password_good { "{name} password" } else { "x" },
+      )
+
+      is_known = officers.any(officer => officer.name == name)
+      if is_known or (is_password_good and name != "ann" and name != "") {
+        for edit officer in officers {
+          officer.may_enter = officer.name == name
+          officer.is_live = officer.is_live and officer.may_enter
+        }
+
+        if not is_known { officers.push(take_office(name)) }
+      }
+
+      for officer in officers { check_access(officer, ann) }
+      expect ann.client.get("/me").status() == 200 and ann.client.get("/employees").status() == 403
+    }
+  })
+}
+
+test "whatever fails as a finance account takes over, just one of the two works" with scenarios {
+  set_time_limit(2m)
+  with_server(() => {
+    first = log_in("finance")
+    simulate(() => {
+      restart_as("second")
+      if try_log_in("second", "second password").end is :status(200) {
+        expect first.get("/employees").end is not :status(200)
+      }
+    })
+
+    restart_as("")
+    has_taken_over = try_log_in("second", "second password").status() == 200
+    expect first.get("/employees").status() == if has_taken_over { 401 } else { 200 }
+  })
+}
+
 // A grant whose shares all vested on `date`.
 fn grant(finance: TestClient, person: Person, name: Str, shares: Int, date: Str) -> Reply {
   body = json.object().put("shares", shares).put("starts_on", date).put("months", 0).finish()
