@@ -11,6 +11,9 @@
    floor of $10, Ann's 200 at $4, all or nothing, are too many, and Cy's 50 at $12 sell at $12. But if
    even one share sells at $10, the price is $10, as the ticket says, and Cy sells nothing. Would the
    board rather always have the price that buys the most, from `min_price` up?
+3. **Should a new finance account cancel the old one's unused invitations?** They still work, for up to
+   a week, so that nobody who was invited is locked out. But whoever ran the old account saw those
+   codes, and could join as one of those employees. Inviting the name again replaces its code.
 
 ## Rules that must always hold
 1. Nobody sells a share for less than they asked for it.
@@ -31,6 +34,7 @@
 13. No limit, departure or allowance tells anyone else whether I've made an offer.
 14. In a buyback with a `min_price`, I'm never paid less than that for a share.
 15. Everyone who sells in a buyback is paid the same price.
+16. Once another finance account has taken over, the old one can't read or change anything.
 
 ## Other rules
 
@@ -114,6 +118,10 @@
 - Someone who has left keeps their account, and can still sell what they vested, unless the buyback's
   `leavers_may_sell` is false.
 - The finance account has no grants, and can't make offers.
+- Signing in to a finance account that's shut out gets 403 `shut_out`, and recovering it gets 403
+  `bad_code`. Its password and its recovery code both work again once it's named again.
+- If a takeover by an existing finance account can't be saved, as on a full disk, the server doesn't
+  start. A new name that can't be saved is one that can't be added, so the old account still works.
 - An invitation's code works once, for a week. Inviting the same name again replaces an unused code.
 - Finance hands out invitations, so it sees each code. It could join as that employee and sell their
   shares, and the service couldn't tell. The employee couldn't get the account back.

@@ -7,7 +7,7 @@ An HTTP service that spends a fixed budget on employees' sealed offers of shares
     stet build
     TIME_ZONE=America/Los_Angeles FINANCE_NAME=finance FINANCE_PASSWORD='a long password' tmp/main
 
-It listens on `HOST` and `PORT` (127.0.0.1:8080), and saves its data in the folder `DATA` (data/). `FINANCE_NAME` and `FINANCE_PASSWORD` create the finance account the first time. Each change that finance makes is logged to standard error. This buyback closes in five seconds:
+It listens on `HOST` and `PORT` (127.0.0.1:8080), and saves its data in the folder `DATA` (data/). `FINANCE_NAME` and `FINANCE_PASSWORD` create the finance account the first time that name is used. Each change that finance makes is logged to standard error. This buyback closes in five seconds:
 
 ```sh
 api() { curl -s -X "$2" "127.0.0.1:8080$3" ${1:+-H "Authorization: Bearer $1"} ${4:+--json "$4"}; }
@@ -31,6 +31,8 @@ api "$ann" GET "/buybacks/$buyback/statement"
 ```
 
     {"outcome":"cut_back","price":12.50,"shares":800,"proceeds":10000.00,"lots":[{"grant":"hire","shares":800,"proceeds":10000.00}]}
+
+**To replace the finance account, restart with a new `FINANCE_NAME`.** Every other finance account is shut out before a request is answered. Naming one again lets it back in with the password that it had, whatever `FINANCE_PASSWORD` is, but its old tokens stay dead. If the name isn't set, is an employee's or can't be added, nobody's access changes, so check that the new account can sign in.
 
 **A `min_price` can mean that fewer shares are bought.** The budget still holds, so when the price is raised to it, who sells how much is worked out at that price. With $10,000 and a `min_price` of 10, two offers of 1,000 shares at $4 sell 500 each. If nothing can be bought at `min_price`, the best higher price is used.
 
@@ -121,6 +123,7 @@ The proofs start from the offers, grants and terms that are saved. That those ar
 - That an offer above the allowance is refused, and that the allowances and vested shares in replies are the ones that a closing would use. Whole buybacks with drawn limits, departures and floors are compared with slow models.
 - That no reply shows an employee someone else's personal limit or departure. Those can still affect the price and the cutback.
 - That only the latest password, recovery code and sessions open an account, even after races and crashes. That includes finding the account by its name, that each reply's code is new and is the one that was saved, and that a recovery ends the sessions.
+- That only the finance account that was named last works, after drawn restarts and after crashes.
 - That no recovery code is in the log or the data's files, that every wrong name or code gets the same reply, and the limit on tries.
 - That earlier releases' data opens, and that their buybacks close, without limits, a `min_price` or a `max_price`.
 - That valid requests are accepted, the other amounts in replies, and who may read what.

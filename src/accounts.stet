@@ -82,6 +82,7 @@ fn recover(_: Anyone<RecoveryTries>, form: Recovery) -> Response {
 
   // A wrong guess is refused before it costs a password hash, or holds up other changes.
   member = database.members().by_name(form.name) else fail bad_code()
+  if member.disabled { fail bad_code() }
   check_code(database.state(), member.id, form.recovery_code)
   password = members.hash_password(form.new_password, database)
 

@@ -17,6 +17,7 @@ import ./buybacks
 import ./calendar
 import ./closing
 import ./employees
+import ./finance_account
 import ./offers
 import ./privacy
 import ./state { database, finance_role }
@@ -68,7 +69,7 @@ fn main() {
   http_config.validate(host)
   company_calendar = calendar.from_settings()
   with settings.Given = settings.give(company_calendar), saved_state.Store = database.open() {
-    members.add_admin_from_env("FINANCE_NAME", "FINANCE_PASSWORD", database, role: finance_role)
+    finance_account.appoint()
     cores.each(config.core_count(port), _ => {
       http.serve(
         host,

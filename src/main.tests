@@ -481,6 +481,22 @@ test "of two finance accounts that an earlier release saved, only the one that's
   })
 }
 
+test "on a full disk, the server starts unless a finance account has to be shut out"
+    with scenarios {
+  with_server(() => {
+    restart_as("second")
+    second = log_in("second")
+    scenarios.set_disk_fault(:full)
+    restart_as("second")
+    expect second.get("/employees").status() == 200
+
+    // It can't save the takeover, so it mustn't answer the account that it was to shut out.
+    since = scenarios.checkpoint()
+    restart_as("finance")
+    expect since.exit_codes() == [0, 1]
+  })
+}
+
 // Whether they may sign in, and their session, which works only while `is_live`.
 data Officer { name: Text, may_enter: Bool, code: Text, token: Text, is_live: Bool = true }
 
