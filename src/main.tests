@@ -1757,6 +1757,68 @@ test "nobody who asked min_price or less is told that they asked too much" with 
   })
 }
 
+fn outcomes_of(people: [Person], buyback: Str) -> List<Text> {
+  people.map(person => result_of(person, buyback).0)
+}
+
+test "under a min_price, an offer that can't sell doesn't stop everyone else's" with scenarios {
+  with_server(() => {
+    finance = log_in("finance")
+    people = ["ann", "bo", "cy"].map(name => hire_with_shares(finance, name, 5_000))
+    buyback = open_with_floor(finance, "10")
+    _ = offer(people[0], buyback, [(4, 2_000)], 2_000)
+    _ = offer(people[1], buyback, [(10, 1)])
+    _ = offer(people[2], buyback, [(12, 800)])
+    wait(day)
+    expect totals_of(finance, buyback) == ("12.00", 801, "9612.00")
+    expect outcomes_of(people, buyback) == ["minimum_not_met", "filled", "filled"]
+  })
+}
+
+test "an earlier release's offers close at the best price, and its closed buyback stays as it was"
+    with scenarios {
+  with_data(data_with_two_finance_accounts, () => {
+    finance = log_in("second")
+    people = ["ann", "bo", "cy"].map(name => Person { id: "", client: log_in(name) })
+    listed = finance.get("/buybacks")
+    (buyback, earlier) =
+      ("/buybacks/{listed.text_at("buybacks.0.id")}", "/buybacks/{listed.text_at("buybacks.1.id")}")
+    wait(day)
+    expect totals_of(finance, buyback) == ("12.00", 801, "9612.00")
+    expect outcomes_of(people, buyback) == ["minimum_not_met", "filled", "filled"]
+    expect totals_of(finance, earlier) == ("10.00", 1, "10.00")
+    expect outcomes_of(people, earlier) == ["minimum_not_met", "filled", "asked_too_much"]
+  })
+}
+
+test "if min_price and a higher price buy as many, the price is min_price" with scenarios {
+  with_server(() => {
+    finance = log_in("finance")
+    people = ["ann", "bo", "cy"].map(name => hire_with_shares(finance, name, 5_000))
+    buyback = open_with_floor(finance, "10", budget: 1_000)
+    _ = offer(people[0], buyback, [(4, 200)], 200)
+    _ = offer(people[1], buyback, [(4, 50)])
+    _ = offer(people[2], buyback, [(20, 50)])
+    wait(day)
+    expect totals_of(finance, buyback) == ("10.00", 50, "500.00")
+    expect outcomes_of(people, buyback) == ["minimum_not_met", "filled", "asked_too_much"]
+  })
+}
+
+test "min_price can be the price though nobody asked it" with scenarios {
+  with_server(() => {
+    finance = log_in("finance")
+    people = ["ann", "bo"].map(name => hire_with_shares(finance, name, 5_000))
+    buyback = open_with_floor(finance, "10", budget: 1_000)
+    for person in people { _ = offer(person, buyback, [(4, 1_000)]) }
+    wait(day)
+    expect totals_of(finance, buyback) == ("10.00", 100, "1000.00")
+    for person in people {
+      expect result_of(person, buyback) == ("cut_back", 50, "500.00")
+    }
+  })
+}
+
 test "a buyback with a min_price that buys nothing has no price" with scenarios {
   with_server(() => {
     finance = log_in("finance")
