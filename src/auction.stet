@@ -39,13 +39,7 @@ pub spec fn bought_at(price: PositiveMoney, bids: [Bid], budget: PositiveMoney) 
   cutback.shares_bought(supplies_at(bids, price), budget.units / price.units)
 }
 
-// Whether `price` buys `shares`, no price buys more, and no lower price buys as many. There's no
-// price just if nothing can be bought.
-spec fn is_best(price: PositiveMoney?, shares: Int, bids: [Bid], budget: PositiveMoney) -> Bool {
-  is_best_above(0, price, shares, bids, budget)
-}
-
-// The same, where only the prices above `above` count.
+// Whether `price` buys `shares`, and is the best of the prices above `above`.
 spec fn is_best_above(
   above: Money,
   price: PositiveMoney?,
@@ -61,8 +55,8 @@ spec fn is_best_above(
     }
 }
 
-// Whether `price` buys `shares`, and is the best price unless that's below `min_price`. Then it's
-// `min_price`, or if that buys nothing, the best price above it.
+// Whether `price` buys `shares`, and of the prices from `min_price` up, none buys more and no lower
+// one buys as many. There's no price just if none of them buys anything.
 pub spec fn is_right_price(
   price: PositiveMoney?,
   shares: Int,
@@ -71,20 +65,15 @@ pub spec fn is_right_price(
   min_price: PositiveMoney?,
 ) -> Bool {
   opaque
-  floor = min_price else return is_best(price, shares, bids, budget)
-  if is_best(price, shares, bids, budget) and (price else floor) >= floor { return true }
-  is_best_below(floor, bids, budget)
-    and if bought_at(floor, bids, budget) > 0 {
-      price == some(floor) and shares == bought_at(floor, bids, budget)
-    } else {
-      is_best_above(floor, price, shares, bids, budget)
+  buys(price, shares, bids, budget)
+    and (if price is some(paid) { is_allowed(paid, min_price) })
+    and every other: PositiveMoney {
+      if is_allowed(other, min_price) { is_no_better(other, price, shares, bids, budget) }
     }
 }
 
-spec fn is_best_below(floor: PositiveMoney, bids: [Bid], budget: PositiveMoney) -> Bool {
-  any low: PositiveMoney {
-    low < floor and is_best(low, bought_at(low, bids, budget), bids, budget)
-  }
+spec fn is_allowed(price: PositiveMoney, min_price: PositiveMoney?) -> Bool {
+  price >= (min_price else price)
 }
 
 spec fn buys(price: PositiveMoney?, shares: Int, bids: [Bid], budget: PositiveMoney) -> Bool {

@@ -167,8 +167,8 @@ spec fn keeps_departure(was: Employee?, employee: Employee?) -> Bool {
     and if was?.are_sales_vested() else true { employee?.are_sales_vested() else true }
 }
 
-// Whether what each seller sold is a fair cutback, at the price that buys the most shares, as
-// raised for any `min_price`.
+// Whether what each seller sold is a fair cutback, at the price that buys the most shares from
+// any `min_price` up.
 spec fn is_best_and_fair(
   purchase: Purchase?,
   sold: [Int],

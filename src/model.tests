@@ -71,16 +71,13 @@ pub fn auction(bidders: [Bidder], budget_cents: Int, prices: [Int]) -> (Int, Lis
   best
 }
 
-// The same under a floor, which is in cents too.
+// The same from a floor up. That's in cents too, and is tried even if it isn't one of the prices.
 pub fn auction_with_floor(
   bidders: [Bidder],
   budget_cents: Int,
   prices: [Int],
   floor: Int?,
 ) -> (Int, List<Int>)? {
-  usual = try auction(bidders, budget_cents, prices)
-  lowest = floor else return usual
-  if usual.0 >= lowest { return usual }
-  auction(bidders, budget_cents, [lowest])
-    else auction(bidders, budget_cents, prices.filter(cents => cents > lowest))
+  lowest = floor else return auction(bidders, budget_cents, prices)
+  auction(bidders, budget_cents, prices.filter(cents => cents > lowest) + [lowest])
 }
