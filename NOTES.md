@@ -1,17 +1,7 @@
 # Notes
 
 ## Open questions
-1. **Who sells when the price is raised to `min_price`?** The ticket doesn't say. Buying the same
-   shares at the higher price can overspend the budget (rule 4), or pass over someone who asked
-   between the two prices (rule 5). So the sales are worked out afresh at `min_price`, and a floor can
-   mean that someone sells fewer shares, or none. With $10,000 and a floor of $10, two offers of 1,000
-   at $4 sell 500 each.
-2. **What if `min_price` itself then buys nothing, but a higher price would?** The best higher price
-   is used, so that an offer that can't be bought doesn't stop the whole buyback. With $1,000 and a
-   floor of $10, Ann's 200 at $4, all or nothing, are too many, and Cy's 50 at $12 sell at $12. But if
-   even one share sells at $10, the price is $10, as the ticket says, and Cy sells nothing. Would the
-   board rather always have the price that buys the most, from `min_price` up?
-3. **Should a new finance account cancel the old one's unused invitations?** They still work, for up to
+1. **Should a new finance account cancel the old one's unused invitations?** They still work, for up to
    a week, so that nobody who was invited is locked out. But whoever ran the old account saw those
    codes, and could join as one of those employees. Inviting the name again replaces its code.
 
@@ -35,6 +25,7 @@
 14. In a buyback with a `min_price`, I'm never paid less than that for a share.
 15. Everyone who sells in a buyback is paid the same price.
 16. Once another finance account has taken over, the old one can't read or change anything.
+17. No allowed price would have bought more shares than the one that was paid.
 
 ## Other rules
 
@@ -42,9 +33,9 @@
 - The price is the one that buys the most shares, and the lowest of those that tie. So part of the
   budget can be left over while dearer offers go unsold. While there's money to spare, one share can
   set everyone's price, up to `max_price`.
-- If that price is below `min_price`, it's raised to `min_price`, and no reply shows the lower one. The
-  cutback, the minimums and the outcomes are all judged at the price that's paid. If `min_price` buys
-  nothing, the price is the best one above it, and if none of those buys anything, there's no price.
+- With a `min_price`, only the prices from there up count, and `min_price` itself is one, even if
+  nobody asked it. The cutback, the minimums and the outcomes are all judged at the price that's paid.
+  If none of those prices buys anything, there's no price.
 - A buyback that an earlier release saved without a `max_price` has no cap on its price.
 - Everyone who asked the price or less is cut back alike. Asking less gives no priority.
 - Offers are dropped one at a time, starting with the one whose minimum is the largest part of what

@@ -1,6 +1,6 @@
 # Employee share buyback
 
-An HTTP service that spends a fixed budget on employees' sealed offers of shares. Finance records each employee's grants and opens a buyback, which may limit who sells and how much, and set a floor on the price. Employees offer vested shares at up to ten asking prices, and may set a minimum sale. At the closing time, the service picks the one price that buys the most shares, raises it to the floor if it's lower, cuts back oversubscribed offers in proportion, drops and reconsiders those whose minimums fail, and writes a statement for each seller. It moves no money. NOTES.md has the exact rules.
+An HTTP service that spends a fixed budget on employees' sealed offers of shares. Finance records each employee's grants and opens a buyback, which may limit who sells and how much, and set a floor on the price. Employees offer vested shares at up to ten asking prices, and may set a minimum sale. At the closing time, the service picks the one price, from any floor up, that buys the most shares, cuts back oversubscribed offers in proportion, drops and reconsiders those whose minimums fail, and writes a statement for each seller. It moves no money. NOTES.md has the exact rules.
 
 ## Running it
 
@@ -34,7 +34,7 @@ api "$ann" GET "/buybacks/$buyback/statement"
 
 **To replace the finance account, restart with a new `FINANCE_NAME`.** Every other finance account is shut out before a request is answered. Naming one again lets it back in with the password that it had, whatever `FINANCE_PASSWORD` is, but its old tokens stay dead. If the name isn't set, is an employee's or can't be added, nobody's access changes, so check that the new account can sign in.
 
-**A `min_price` can mean that fewer shares are bought.** The budget still holds, so when the price is raised to it, who sells how much is worked out at that price. With $10,000 and a `min_price` of 10, two offers of 1,000 shares at $4 sell 500 each. If nothing can be bought at `min_price`, the best higher price is used.
+**A `min_price` can mean that fewer shares are bought.** The price is the one that buys the most shares from `min_price` up, and the budget still holds at that price. With $10,000 and a `min_price` of 10, two offers of 1,000 shares at $4 sell 500 each.
 
 `TIME_ZONE` names the company's zone, and an unknown one stops the server from starting. A new buyback's closing day, `vested_by`, is the date there at `closes_at`, and `as_of` defaults to today's date there. The zones' rules are built in, so rebuild with a newer Stet if your country changes its clocks.
 
@@ -83,8 +83,7 @@ The proofs start from the offers, grants and terms that are saved. That those ar
 - A statement has one lot for each of its seller's grants that lost shares, with that grant's name and just what it lost. A grant is sold from only once the older ones have no shares left that are vested and have been held long enough. Nobody else's grants change.
 - What's been sold from a grant, counting earlier sales, never rises above what had vested by the closing day, by its seller's last day, or `hold_months` before the closing day.
 - Those who aren't dropped are cut back in the same proportion, to within a share, and only as far as the budget needs. Nobody stays dropped whose proportional share would meet their minimum. Which offers are dropped, when not all can stay, is only tested.
-- Unless it's raised for `min_price`, the price is the best one: no other would buy more shares, and no lower one as many. What a price buys is counted in one pass over the offers, starting with the one whose minimum is the smallest part of it. Another combination of offers might buy more.
-- If the best price is below `min_price`, the price is `min_price`, even where a higher one would buy far more. Only if `min_price` buys nothing is the best price above it used.
+- The price is the best one from any `min_price` up: no other there would buy more shares, and no lower one as many. What a price buys is counted in one pass over the offers, starting with the one whose minimum is the smallest part of it. Another combination of offers might buy more.
 - If any price from `min_price` up would buy a share, something is bought.
 
 **Proved of the statement that a seller reads:** it shows the buyback's price, and its proceeds, in all and for each lot, are the shares that it shows times that price. That those shares and lots are the ones that the closing saved, and that finance's list agrees, is only tested.
@@ -127,7 +126,7 @@ The proofs start from the offers, grants and terms that are saved. That those ar
 - That no recovery code is in the log or the data's files, that every wrong name or code gets the same reply, and the limit on tries.
 - That earlier releases' data opens, and that their buybacks close, without limits, a `min_price` or a `max_price`.
 - That valid requests are accepted, the other amounts in replies, and who may read what.
-- That a bad `min_price` is refused by name, and that no reply shows the lower price that it replaced.
+- That a bad `min_price` is refused by name, and that no reply shows the lower price that would have been paid without it.
 - That after closing, no reply shows an offer that asked too much or was dropped, or more of a seller's offer than what they sold.
 - How many replies an employee can make the server keep.
 - Crashes, disk failures and races around closing.

@@ -39,22 +39,6 @@ pub spec fn bought_at(price: PositiveMoney, bids: [Bid], budget: PositiveMoney) 
   cutback.shares_bought(supplies_at(bids, price), budget.units / price.units)
 }
 
-// Whether `price` buys `shares`, and is the best of the prices above `above`.
-spec fn is_best_above(
-  above: Money,
-  price: PositiveMoney?,
-  shares: Int,
-  bids: [Bid],
-  budget: PositiveMoney,
-) -> Bool {
-  opaque
-  buys(price, shares, bids, budget)
-    and (if price is some(paid) { paid > above })
-    and every other: PositiveMoney {
-      if other > above { is_no_better(other, price, shares, bids, budget) }
-    }
-}
-
 // Whether `price` buys `shares`, and of the prices from `min_price` up, none buys more and no lower
 // one buys as many. There's no price just if none of them buys anything.
 pub spec fn is_right_price(
@@ -122,14 +106,7 @@ pub fn clear(bids: [Bid], budget: PositiveMoney, min_price: PositiveMoney?) -> C
     min_price == some(clearing.price) or any bid in bids { bid.offer.asks(clearing.price) }
   }
 
-  best = try best_price(bids, budget)
-  floor = min_price else best
-  if best >= floor { return clear_at(best, bids, budget) }
-
-  // The sales are worked out afresh, since the floor affords fewer shares and may draw more offers.
-  raised = clear_at(floor, bids, budget)
-  if raised.sold.sum() > 0 { return raised }
-  clear_at(try best_price(bids, budget, above: floor), bids, budget)
+  clear_at(try best_price(bids, budget, min_price), bids, budget)
 }
 
 fn clear_at(price: PositiveMoney, bids: [Bid], budget: PositiveMoney) -> Clearing {

@@ -94,9 +94,10 @@ test "at a raised price, everyone who asked that or less is cut back alike" {
   expect outcome(bidders, 1_000, floor: 10) == some((10, [50, 50]))
 }
 
-test "the price passes the floor only if the floor buys nothing" {
+test "the price passes the floor just if that buys more" {
   (too_many, dear) = (bidder([(4, 200)], 200), bidder([(12, 50)]))
-  expect outcome([too_many, dear, bidder([(4, 1)])], 1_000, floor: 10) == some((10, [0, 0, 1]))
+  expect outcome([too_many, dear, bidder([(4, 1)])], 1_000, floor: 10) == some((12, [0, 50, 1]))
+  expect outcome([too_many, dear, bidder([(4, 83)])], 1_000, floor: 10) == some((10, [0, 0, 83]))
   expect outcome([too_many, dear], 1_000, floor: 10) == some((12, [0, 50]))
   expect outcome([too_many], 1_000, floor: 10) is none
 }

@@ -35,29 +35,32 @@ fn sorted_asks(bids: [Bid]) -> List<Ask> {
   asks
 }
 
-// Returns the price that buys the most shares, or the lowest of those that tie. That's always an
-// asking price, since a higher one with the same offers only buys fewer. Only prices above
-// `above` count, and that price itself has to buy nothing.
+// Returns the price from `min_price` up that buys the most shares, or the lowest of those that tie.
+// That's always `min_price` or an asking price, since a higher one with the same offers buys no
+// more.
 //
 // Calling `cutback.allocate` at each price would sort every offer each time. So this walks up the
 // prices, and moves only the offers that grow at each.
-fn best_price(bids: [Bid], budget: PositiveMoney, above: Money = 0) -> PositiveMoney? {
+fn best_price(bids: [Bid], budget: PositiveMoney, min_price: PositiveMoney?) -> PositiveMoney? {
   require bids.size <= max_sellers
-  proved require above == 0
-    or (PositiveMoney.of(above) is some(floor) and bought_at(floor, bids, budget) == 0)
   claim if result is some(price) {
-    is_best_above(above, price, bought_at(price, bids, budget), bids, budget)
+    is_right_price(price, bought_at(price, bids, budget), bids, budget, min_price)
   } else {
-    is_best_above(above, none, 0, bids, budget)
+    is_right_price(none, 0, bids, budget, min_price)
   }
 
   claim if result is some(price) {
-    any bid in bids { bid.offer.asks(price) }
+    min_price == some(price) or any bid in bids { bid.offer.asks(price) }
   }
 
   asks = sorted_asks(bids)
   var lineup = Lineup.empty(proof_only(supplies_at(bids, 0)))
   var next = 0, best: PositiveMoney? = none, most_shares = 0
+  if min_price is some(floor) {
+    most_shares = clear_at(floor, bids, budget).sold.sum()
+    if most_shares > 0 { best = floor }
+  }
+
   spec var reached: Money = 0
   prove every other: PositiveMoney {
     if is_below_rest(other, asks, 0) { bought_at(other, bids, budget) == 0 }
@@ -69,12 +72,16 @@ fn best_price(bids: [Bid], budget: PositiveMoney, above: Money = 0) -> PositiveM
     // The lineup has the asks before `next`, and `best` is the best of all prices below the rest.
     invariant splits_at(asks, next, reached) and lineup.supplies == supplies_at(bids, reached)
     invariant buys(best, most_shares, bids, budget)
+    invariant if min_price is some(floor) { bought_at(floor, bids, budget) <= most_shares }
     invariant if best is some(found) {
-      above < found <= reached and any bid in bids { bid.offer.asks(found) }
+      min_price == some(found)
+        or (is_allowed(found, min_price)
+          and found <= reached
+          and any bid in bids { bid.offer.asks(found) })
     }
 
     invariant every other: PositiveMoney {
-      if other > above and is_below_rest(other, asks, next) {
+      if is_allowed(other, min_price) and is_below_rest(other, asks, next) {
         is_no_better(other, best, most_shares, bids, budget)
       }
     }
@@ -88,18 +95,20 @@ fn best_price(bids: [Bid], budget: PositiveMoney, above: Money = 0) -> PositiveM
     if limit <= most_shares { break }
     next = add_next_price(edit lineup, asks, next, bids, proof_only(reached))
     spec reached = price
-    if price <= above {
+    if min_price is some(floor) and price <= floor {
       prove every other: PositiveMoney {
-        if other > above and is_below_rest(other, asks, next) {
-          bought_at(other, bids, budget) == 0
+        if is_allowed(other, min_price) and is_below_rest(other, asks, next) {
+          bought_at(other, bids, budget) <= bought_at(floor, bids, budget)
         }
       } by {
-        // Up to the next ask, a price has the same offers as `above`, and affords no more of them.
-        supplies_are_level(price, above, asks, next, bids)
+        // Up to the next ask, a price has the same offers as the floor, and affords no more of
+        // them.
+        supplies_are_level(price, floor, asks, next, bids)
+        supplies_are_level(price, other, asks, next, bids)
         cutback.smaller_limit_buys_no_more(
           supplies_at(bids, price),
           budget.units / other.units,
-          budget.units / above.units,
+          budget.units / floor.units,
         )
       }
 

@@ -23,9 +23,9 @@ SETTINGS = {
 GRANTS, GRANT_SHARES, TIERS = 50, 50_000, 10
 BUDGET = 1_000_000_000_000
 
-# This is above every ask, so the price is raised after the whole search. With the most employees, the
-# budget then can't buy all that's offered.
-MIN_PRICE = 250
+# The usual floor is above every ask, and with the most employees the budget can't buy all that's
+# offered there. With a floor of 0, which is left out, the search has to try every ask.
+MIN_PRICE = int(os.environ.get("MIN_PRICE", 250))
 
 # Each of these has to be worked out, but none lowers an allowance, so the closing has the most to do.
 LIMITS = {"max_shares": 1_000_000_000, "max_percent": 100, "hold_months": 120, "leavers_may_sell": True}
@@ -101,7 +101,7 @@ def check_statement(number):
     assert shares == 0 or shares >= offer["minimum"]
     assert shares == sum(lot["shares"] for lot in statement["lots"])
     assert statement["proceeds"] == shares * statement["price"]
-    assert statement["price"] == MIN_PRICE
+    assert statement["price"] == max(MIN_PRICE, Decimal(EMPLOYEES * TIERS) / 100)
     return statement["proceeds"]
 
 
@@ -123,8 +123,8 @@ try:
 
     closing_time = time.time() + 10 + EMPLOYEES / 100
     closes_at = datetime.fromtimestamp(closing_time, timezone.utc).isoformat()
-    terms = {"budget": BUDGET, "max_price": BUDGET, "min_price": MIN_PRICE, "closes_at": closes_at} | LIMITS
-    opened = call(finance, "POST", "/buybacks", terms)
+    terms = {"budget": BUDGET, "max_price": BUDGET, "min_price": MIN_PRICE or None, "closes_at": closes_at}
+    opened = call(finance, "POST", "/buybacks", terms | LIMITS)
     buyback = f"/buybacks/{opened['id']}"
     for_each_employee(lambda number: call(tokens[number], "PUT", f"{buyback}/offer", offer_of(number)))
     check_allowances()
