@@ -1854,6 +1854,110 @@ test "a min_price is money, above 0 and at most max_price" with scenarios {
   })
 }
 
+// `more` has further members for the body, such as `,"cliff_months":6`.
+fn save_hire_grant(
+  finance: TestClient,
+  person: Person,
+  shares: Int,
+  starts_on: Str,
+  months: Int,
+  more: Str = "",
+) -> Reply {
+  body =
+    json.object().put("shares", shares).put("starts_on", starts_on).put("months", months).finish()
+  finance.put("/employees/{person.id}/grants/hire", body.replace("}", "{more}}"))
+}
+
+test "a mistyped grant can be corrected after a sale, and the next sale uses the correction"
+    with scenarios {
+  with_server(() => {
+    finance = log_in("finance")
+    (di, first) = (hire(finance, "di"), open_with_floor(finance, ""))
+    _ = save_hire_grant(finance, di, 48_000, "2015-01-01", 12)
+    _ = offer(di, first, [(10, 100)])
+    wait(day)
+    (statement, sales) = (di.client.get("{first}/statement"), finance.get("{first}/sales"))
+
+    refusal = save_hire_grant(finance, di, 99, "2015-01-01", 12)
+    expect is_conflict(refusal, "already_sold")
+    for shares in [100, 4_800] {
+      expect save_hire_grant(finance, di, shares, "2015-01-01", 12).status() == 200
+    }
+
+    expect refusal.text_at("message")
+      == "Shares have been sold from this grant (100), and fewer would have vested by 2027-03-02 (99)."
+    start([])
+    expect di.client.get("/me").int_at("grants.0.vested") == 4_800 and shares_sold(di) == 100
+    expect is_conflict(finance.delete("/employees/{di.id}/grants/hire"), "already_sold")
+
+    second = open_buyback(finance, "10000", "2027-03-03T09:00:00Z")
+    expect has_allowance(di, second, 4_700, "vesting")
+    expect offer(di, second, [(1, 4_700)]).status() == 200
+    bonus = `{"shares":500,"starts_on":"2016-01-01","months":12}`
+    expect finance.put("/employees/{di.id}/grants/bonus", bonus).status() == 200
+    expect save_hire_grant(finance, di, 1_100, "2017-01-01", 12).status() == 200
+    wait(day)
+    expect di.client.get("{second}/statement").json_at("lots")
+      == `[{"grant":"bonus","shares":500,"proceeds":500.00},`
+        + `{"grant":"hire","shares":1000,"proceeds":1000.00}]`
+    expect di.client.get("{first}/statement").body == statement.body
+    expect finance.get("{first}/sales").body == sales.body
+  })
+}
+
+test "a corrected grant has to have vested what was sold, by today and by its holder's last day"
+    with scenarios {
+  on_the_morning_of("2030-01-31", finance => {
+    (di, buyback) = (hire(finance, "di"), open_buyback(finance, "2000", "2030-01-31T12:00:00Z"))
+    _ = save_hire_grant(finance, di, 48_000, "2028-01-15", 48)
+    _ = offer(di, buyback, [(1, 2_000)])
+    wait(1h)
+    record = di.client.get("/me")
+    for refusal in [
+      save_hire_grant(finance, di, 3_999, "2028-01-15", 48),
+      save_hire_grant(finance, di, 4_800, "2028-06-15", 48),
+      save_hire_grant(finance, di, 4_800, "2028-01-15", 48, `,"cliff_months":25`),
+      save_hire_grant(finance, di, 48_000, "2028-01-15", 48, `,"stops_on":"2028-03-14"`),
+    ] {
+      expect is_conflict(refusal, "already_sold")
+    }
+
+    expect di.client.get("/me").body == record.body
+    for (shares, starts_on, vested) in [
+      (4_800, "2028-01-15", 2_400),
+      (4_000, "2028-01-15", 2_000),
+      (4_800, "2028-05-15", 2_000),
+      (48_000, "2028-01-15", 24_000),
+    ] {
+      expect save_hire_grant(finance, di, shares, starts_on, 48).int_at("grants.0.vested") == vested
+    }
+
+    expect depart(finance, di, "2029-07-15").status() == 200
+    expect is_conflict(save_hire_grant(finance, di, 4_800, "2028-01-15", 48), "already_sold")
+    expect save_hire_grant(finance, di, 9_600, "2028-01-15", 48).status() == 200
+  })
+}
+
+test "a correction goes by the company's day, and a change to stops_on alone by no day"
+    with scenarios {
+  on_the_morning_of("2030-01-31", finance => {
+    // She sells shares that vest on February 1, while it's January 31 in UTC.
+    closes_at = "2030-02-01T02:00:00+14:00"
+    (di, buyback) = (hire(finance, "di"), open_buyback(finance, "100", closes_at))
+    _ = save_hire_grant(finance, di, 100, "2030-02-01", 0)
+    _ = offer(di, buyback, [(1, 100)])
+    wait(1h)
+    expect shares_sold(di) == 100
+    for more in [`,"stops_on":"2030-02-01"`, ""] {
+      expect save_hire_grant(finance, di, 100, "2030-02-01", 0, more).status() == 200
+    }
+
+    expect is_conflict(save_hire_grant(finance, di, 200, "2030-02-01", 0), "already_sold")
+    start(["TIME_ZONE=Pacific/Kiritimati"])
+    expect save_hire_grant(finance, di, 200, "2030-02-01", 0).status() == 200
+  })
+}
+
 // An employee, and what the slow models say of them.
 data Modeled {
   person: Person,
