@@ -31,6 +31,17 @@ pub fn Person.unsold(self, grant: Grant, closing_day: Date, hold_months: Int) ->
   List.filled_by(old_enough, number => number).count(number => number >= grant.sold)
 }
 
+// Whether finance may give the grant this schedule today.
+pub fn Person.may_correct(self, grant: Grant, schedule: Schedule, today: Date) -> Bool {
+  corrected = Grant { name: grant.name, schedule }
+  if Schedule { ..schedule, stops_on: none } == Schedule { ..grant.schedule, stops_on: none } {
+    in_the_end = Date.of(9999, 12, 31) else panic("that's a date")
+    return schedule.vested_on(in_the_end) >= grant.sold
+  }
+
+  @vested(corrected, today) >= grant.sold
+}
+
 // Returns the shares, and the name of the tightest limit.
 pub fn allowance(person: Person, limits: Limits, day: Date) -> (Int, Text) {
   var listed: List<(Int, Text)> = [

@@ -13,6 +13,7 @@ import server/two_worlds
 import ./allowance_model
 import ./grants { Grant }
 import ./model
+import ./vesting { Schedule }
 
 fn with_server(scene: fn()) {
   scenarios.run(
@@ -1986,6 +1987,34 @@ fn change_at_random(edit rng: random.Rng, finance: TestClient, edit seller: Mode
   }
 }
 
+// Finance tries to correct each grant: its shares, its `stops_on` or all of it.
+fn correct_at_random(edit rng: random.Rng, finance: TestClient, edit seller: Modeled, today: Date) {
+  for at in 0..seller.holder.grants.size {
+    (was, drawn) = (seller.holder.grants[at], allowance_model.draw_schedule(edit rng))
+    schedule = match rng.below(3) {
+      0 => Schedule { ..was.schedule, shares: drawn.shares }
+      1 => Schedule { ..was.schedule, stops_on: drawn.stops_on }
+      else => drawn
+    }
+
+    reply = finance.put("/employees/{seller.person.id}/grants/{was.name}", json.encode(schedule))
+    if seller.holder.may_correct(was, schedule, today) {
+      expect reply.status() == 200
+      seller.holder.grants[at].schedule = schedule
+    } else {
+      expect is_conflict(reply, "already_sold")
+    }
+  }
+
+  seller.holder.grants.sort_by(it => (it.schedule.starts_on, it.name[..]))
+  record = seller.person.client.get("/me")
+  for at, held in seller.holder.grants {
+    expect record.json_at("grants.{at}.schedule") == json.encode(held.schedule)
+    expect record.int_at("grants.{at}.sold") == held.sold
+    expect held.sold <= record.int_at("grants.{at}.vested")
+  }
+}
+
 // Checks the statement's lots against a sale from the oldest shares that were held long enough.
 fn check_lots(edit seller: Modeled, statement: Reply, shares: Int, date: Date, hold_months: Int) {
   var left = shares, lot = 0
@@ -2001,8 +2030,9 @@ fn check_lots(edit seller: Modeled, statement: Reply, shares: Int, date: Date, h
   expect left == 0 and statement.int_at("lots.size") == lot
 }
 
-test "buybacks with limits, departures and floors sell what the slow models do" (seed: u64)
-    with scenarios {
+test "buybacks with limits, departures, corrections and floors sell what the slow models do" (
+  seed: u64,
+) with scenarios {
   set_time_limit(2m)
   var rng = random.new(seed)
   with_server(() => {
@@ -2057,6 +2087,7 @@ test "buybacks with limits, departures and floors sell what the slow models do" 
         }
 
         change_at_random(edit rng, finance, edit seller, buyback)
+        correct_at_random(edit rng, finance, edit seller, closing_day)
       }
 
       bidders = sellers.map(seller => model.Bidder {
