@@ -26,6 +26,7 @@
 15. Everyone who sells in a buyback is paid the same price.
 16. Once another finance account has taken over, the old one can't read or change anything.
 17. No allowed price would have bought more shares than the one that was paid.
+18. Correcting a grant never changes a past sale, or lets anyone sell the same shares twice.
 
 ## Other rules
 
@@ -96,8 +97,12 @@
 - Shares are sold from the grant whose vesting started first, then the next, and sellers can't
   choose. Grants that start on the same day are sold in the order of their names. Under a hold, each
   gives only the shares that have been held that long.
-- Once shares have been sold from a grant, it can't be deleted. Only its `stops_on` can change, and
-  not so as to unvest those shares.
+- Once shares have been sold from a grant, it can't be deleted. It can be corrected, if it then has
+  vested those shares by today, or by an earlier `left_on`, and otherwise that gets 409 `already_sold`.
+  They needn't have vested by the day of their sale. If only `stops_on` changes, or nothing does, it's
+  enough that they vest in the end.
+- What's been sold stays sold from that grant. Allowances and later closings use the correction,
+  including the grant's place as older or newer.
 - `left_on` is someone's last day, and may be in the future. Each of their grants, even one that's
   added later, stops vesting at the earlier of that and its own `stops_on`. Shares that vest on that
   day count. Saved schedules don't change, and `stops_on` alone doesn't make someone a leaver.

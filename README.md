@@ -52,7 +52,7 @@ The data is kept in memory, and so, for a day, is the reply to each write that h
 | `POST /logout`, `POST /password` | Signed in | The second takes `password` and `new_password`, and gives a new `token` and `recovery_code` |
 | `POST /employees` | Finance | `name`. It gives an `id`, and a `code` to hand to the employee |
 | `GET /employees`, `GET /employees/:id` | Finance | The list, or one employee's grants with what's vested and sold, and any `left_on` |
-| `PUT`, `DELETE /employees/:id/grants/:name` | Finance | `shares`, `starts_on` and `months`, and optionally `cliff_months` (0), `every_months` (1) and `stops_on` |
+| `PUT`, `DELETE /employees/:id/grants/:name` | Finance | `shares`, `starts_on` and `months`, and optionally `cliff_months` (0), `every_months` (1) and `stops_on`. A grant that's been sold from can't be deleted, and a correction has to leave those shares vested |
 | `PUT`, `DELETE /employees/:id/departure` | Finance | `left_on`, their last day, after which none of their grants vests |
 | `GET /me` | Employee | Their own grants. Here and for finance, `?as_of=2027-06-30` shows vesting on another day |
 | `POST /buybacks` | Finance | `budget`, `closes_at`, and `max_price`, the most that it will pay for a share. Optionally `min_price`, the least that it will pay, and the limits `max_shares`, `max_percent`, `hold_months` and `leavers_may_sell` (true) |
@@ -98,7 +98,7 @@ The proofs start from the offers, grants and terms that are saved. That those ar
 - Only finance changes a departure. No departure, change to a grant or sale leaves someone with sold shares that vest after their last day.
 - Only finance opens or cancels a buyback. A new one has a `max_price`. It keeps its terms and ends once, and never closes early.
 - A statement is written only at closing, and never changes.
-- Outside a closing, only finance changes grants, and that never changes a past sale, repeats a grant's name or puts a newer grant before an older one.
+- Outside a closing, only finance changes grants, and that never changes a past sale, repeats a grant's name or puts a newer grant before an older one. If all that someone has sold has vested by today, it still has afterwards.
 
 **Proved of recovery:** a recovery sets a member's password only after the code that was sent has matched the hash that's saved for that member. The match replaces that hash, and changes nothing else in the program's tables. A wrong code changes nothing, and the right one always matches. A change that's made as one member, even finance, can't touch another's code. That nobody who's signed out can change a code, except by joining or recovering, is only tested. The compiler checks that no other route replaces a password, apart from the library's own for joining and for changing one.
 
@@ -119,7 +119,8 @@ The proofs start from the offers, grants and terms that are saved. That those ar
 - That the closing takes the offers in the order that they were saved, whatever the clock says.
 - That the closing day is the date in `TIME_ZONE`, or without one the date written in `closes_at`. The proofs start from a buyback's `vested_by`.
 - A statement's `outcome`, and an allowance's `limited_by`.
-- That an offer above the allowance is refused, and that the allowances and vested shares in replies are the ones that a closing would use. Whole buybacks with drawn limits, departures and floors are compared with slow models.
+- That an offer above the allowance is refused, and that the allowances and vested shares in replies are the ones that a closing would use. Whole buybacks with drawn limits, departures, corrections and floors are compared with slow models.
+- Just which corrections to a grant are refused, and that today is the company's day.
 - That no reply shows an employee someone else's personal limit or departure. Those can still affect the price and the cutback.
 - That only the latest password, recovery code and sessions open an account, even after races and crashes. That includes finding the account by its name, that each reply's code is new and is the one that was saved, and that a recovery ends the sessions.
 - That only the finance account that was named last works, after drawn restarts and after crashes.

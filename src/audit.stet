@@ -55,9 +55,7 @@ pub fn keeps_sales(before: [Grant], after: [Grant]) -> Bool {
 
   before.count(grant => grant.sold > 0) == after.count(grant => grant.sold > 0)
     and before.all(
-      was => was.sold == 0 or after.any(grant => {
-        grant.name == was.name and grant.sold == was.sold and was.may_follow(grant.schedule)
-      })
+      was => was.sold == 0 or after.any(grant => grant.name == was.name and grant.sold == was.sold)
     )
 }
 

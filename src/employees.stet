@@ -119,19 +119,23 @@ pub fn save_grant(
   id: Str,
   name: GrantName,
   schedule: Schedule,
-  as_of: Date,
+  today: Date,
 ) -> Response {
   var employee = error.found(state.employees.get(id))
-  grants.put(edit employee.grants, name, schedule) catch refusal {
+  served = vesting.served_until(today, employee.left_on)
+  grants.put(edit employee.grants, name, schedule, served) catch refusal {
     fail match refusal {
-      :already_sold => already_sold()
+      :already_sold(sold, vested) => error.conflict(
+        "Only {vested} of the {sold} sold from this grant would have vested by today, or by an earlier left_on.",
+        code: "already_sold",
+      )
       :too_many_grants =>
         error.conflict("An employee can have at most 50 grants.", code: "too_many_grants")
     }
   }
 
   state.employees.put(id, employee)
-  http.json_of(200, view(id, employee, as_of))
+  http.json_of(200, view(id, employee, today))
 }
 
 fn delete_grant(caller: Staff<Text>, request: Request, id: Str, name: GrantName) -> Response {
@@ -144,16 +148,15 @@ fn delete_grant(caller: Staff<Text>, request: Request, id: Str, name: GrantName)
 pub fn remove_grant(edit state: State, id: Str, name: GrantName) -> Response {
   var employee = error.found(state.employees.get(id))
   at = error.found(employee.grants.find_where(grant => grant.name == name))
-  if employee.grants.remove(at).sold > 0 { fail already_sold() }
+  if employee.grants.remove(at).sold > 0 {
+    fail error.conflict(
+      "Shares have been sold from this grant, so it can't be deleted.",
+      code: "already_sold",
+    )
+  }
+
   state.employees.put(id, employee)
   http.empty(204)
-}
-
-fn already_sold() -> error.Error {
-  error.conflict(
-    "Shares have been sold from this grant. Only stops_on can change, and they have to stay vested.",
-    code: "already_sold",
-  )
 }
 
 data Departure is Json { left_on: Date }

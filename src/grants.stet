@@ -27,12 +27,11 @@ pub fn sales_vested_by(grants: [Grant], day: Date) -> Bool {
   grants.all(grant => grant.sold <= grant.schedule.vested_on(day))
 }
 
-// Whether finance may give the grant this schedule. Once shares have been sold, only the day on
-// which vesting stops can change, and not so as to take back any that were sold.
-pub fn Grant.may_follow(self, schedule: Schedule) -> Bool {
-  @sold == 0
-    or (schedule == Schedule { ..@schedule, stops_on: schedule.stops_on }
-      and @sold <= schedule.final_shares())
+// Whether finance may give the grant this schedule, which has to have vested what's been sold by
+// the day `served`. If only `stops_on` changes, it's enough that those shares vest in the end.
+fn Grant.may_follow(self, schedule: Schedule, served: Date) -> Bool {
+  only_stops = schedule == Schedule { ..@schedule, stops_on: schedule.stops_on }
+  @sold <= if only_stops { schedule.final_shares() } else { schedule.vested_on(served) }
 }
 
 // Whether the oldest grant comes first, so that it's sold first, and a name picks out just one.
@@ -42,8 +41,7 @@ pub spec fn are_in_order(grants: [Grant]) -> Bool {
     and grants.sorted((a, b) => a.schedule.starts_on < b.schedule.starts_on)
 }
 
-// Whether every past sale is still on record, under the same schedule but for `stops_on`, and no
-// other sale is.
+// Whether every past sale is still on record, against the same grant, and no other sale is.
 pub spec fn keeps_sales(before: [Grant], after: [Grant]) -> Bool {
   opaque
   before.count(grant => grant.sold > 0) == after.count(grant => grant.sold > 0)
@@ -53,15 +51,15 @@ pub spec fn keeps_sales(before: [Grant], after: [Grant]) -> Bool {
 }
 
 spec fn has_same_sale(was: Grant, grant: Grant) -> Bool {
-  grant.name == was.name
-    and grant.sold == was.sold
-    and grant.schedule == Schedule { ..was.schedule, stops_on: grant.schedule.stops_on }
+  grant.name == was.name and grant.sold == was.sold
 }
 
-pub type Refusal = already_sold | too_many_grants
+// `vested` is how many of the `sold` shares the new schedule has vested.
+pub type Refusal = already_sold(sold: Shares, vested: Shares) | too_many_grants
 
-// Adds a grant, or replaces its schedule.
-pub fn put(edit grants: List<Grant>, name: GrantName, schedule: Schedule) {
+// Adds a grant, or replaces its schedule. `served` is today, or its holder's last day if that's
+// earlier.
+pub fn put(edit grants: List<Grant>, name: GrantName, schedule: Schedule, served: Date) {
   spec before = old grants
   claim if succeeds {
     any grant in grants { grant.name == name and grant.schedule == schedule }
@@ -69,12 +67,22 @@ pub fn put(edit grants: List<Grant>, name: GrantName, schedule: Schedule) {
 
   claim keeps_sales(before, grants)
   claim if are_in_order(before) { are_in_order(grants) }
+
+  // Nothing that's been sold becomes unvested, and a correction that covers its sales goes through.
   claim every day: Date {
-    if sales_vested_by(before, day) { sales_vested_by(grants, day) }
+    if day >= served and sales_vested_by(before, day) { sales_vested_by(grants, day) }
+  }
+
+  spec named = before.filter(was => was.name == name)
+  claim if not named.is_empty() and named.all(was => was.sold <= schedule.vested_on(served)) {
+    succeeds
   }
 
   if grants.find_where(grant => grant.name == name) is some(at) {
-    if not grants[at].may_follow(schedule) { fail Refusal.already_sold }
+    if not grants[at].may_follow(schedule, served) {
+      fail Refusal.already_sold(grants[at].sold, schedule.vested_on(served))
+    }
+
     grants[at].schedule = schedule
   } else if grants.size < max_grants {
     grants.push(Grant { name, schedule })
@@ -86,12 +94,13 @@ pub fn put(edit grants: List<Grant>, name: GrantName, schedule: Schedule) {
   prove if are_in_order(before) { grants.all_distinct(grant => grant.name) }
   prove every day: Date {
     every i, was in before {
-      if was.sold <= was.schedule.vested_on(day) {
+      if day >= served and was.sold <= was.schedule.vested_on(day) {
         grants[i].sold <= grants[i].schedule.vested_on(day)
       }
     }
   } by {
     vesting.stopping_only_caps(was.schedule, grants[i].schedule, day)
+    vesting.vesting_never_goes_back(schedule, served, day)
   }
 
   grants.sort_by(grant => (grant.schedule.starts_on, grant.name[..]))

@@ -26,11 +26,12 @@ test "nothing is available on a day before the sold shares vested" {
   expect available_on([grant("a", "2026-01-01", 100)], on("2026-03-01")) == 0
 }
 
-test "a grant that has been sold from can only have its vesting stopped, after those shares" {
+test "a grant that has been sold from can change, so long as those shares stay vested" {
   (unsold, sold) = (grant("a", "2026-01-01"), grant("a", "2026-01-01", 30))
-  schedule = sold.schedule
-  expect unsold.may_follow(Schedule { ..schedule, shares: 1 })
-  expect not sold.may_follow(Schedule { ..schedule, months: 48 })
-  expect sold.may_follow(Schedule { ..schedule, stops_on: on("2026-04-01") })
-  expect not sold.may_follow(Schedule { ..schedule, stops_on: on("2026-03-31") })
+  (schedule, today) = (sold.schedule, on("2026-04-01"))
+  expect unsold.may_follow(Schedule { ..schedule, shares: 1 }, today)
+  expect not sold.may_follow(Schedule { ..schedule, months: 48 }, today)
+  expect sold.may_follow(Schedule { ..schedule, months: 48 }, on("2027-01-01"))
+  expect sold.may_follow(Schedule { ..schedule, stops_on: on("2026-04-01") }, today)
+  expect not sold.may_follow(Schedule { ..schedule, stops_on: on("2026-03-31") }, today)
 }

@@ -1017,7 +1017,7 @@ test "a buyback closes by itself, and what it bought can't be offered again" wit
     expect finance.get(first).text_at("status") == "closed"
     expect ann.client.get(first).json_at("price") == "5.00" and shares_sold(ann) == 60
 
-    expect grant(finance, ann, "ann-grant", 200, "2020-01-01").text_at("error") == "already_sold"
+    expect grant(finance, ann, "ann-grant", 59, "2020-01-01").text_at("error") == "already_sold"
     expect finance.delete("/employees/{ann.id}/grants/ann-grant").text_at("error") == "already_sold"
 
     second = open_buyback(finance, "300", "2027-03-03T09:00:00Z")
@@ -1886,7 +1886,7 @@ test "a mistyped grant can be corrected after a sale, and the next sale uses the
     }
 
     expect refusal.text_at("message")
-      == "Shares have been sold from this grant (100), and fewer would have vested by 2027-03-02 (99)."
+      == "Only 99 of the 100 sold from this grant would have vested by today, or by an earlier left_on."
     start([])
     expect di.client.get("/me").int_at("grants.0.vested") == 4_800 and shares_sold(di) == 100
     expect is_conflict(finance.delete("/employees/{di.id}/grants/hire"), "already_sold")

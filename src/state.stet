@@ -6,6 +6,7 @@ import server/store
 import ./allowance { Allowance, Limits }
 import ./amounts { PositiveMoney, Shares }
 import ./audit
+import ./calendar
 import ./grants { Grant, max_grants }
 import ./offer { Offer }
 import ./settlement { Statement }
@@ -269,6 +270,16 @@ pub State is saved_state.Stored {
 
       kept_sales = tx.keeps_rule("only a closing changes what has been sold", sales_kept)
       proved require kept_sales
+
+      today = calendar.company().date_at(tx.now)
+      kept_earned = tx.keeps_rule(
+        "what's been sold and has vested stays vested",
+        employees.all_changes(before.employees, (_, was, employee) => {
+          grants.sales_vested_by(employee?.grants else [], today)
+            or not grants.sales_vested_by(was?.grants else [], today)
+        }),
+      )
+      proved require kept_earned
       return
     }
 

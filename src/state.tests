@@ -1,11 +1,14 @@
 // These tests break each rule in `State.rules` on purpose. The routes never do, so nothing else
 // would notice if a rule were weakened or removed.
 
+import settings
 import ./closing
 import ./amounts { Money }
 import ./grants { Lot }
 import ./offer { Tier }
 import ./vesting { Schedule }
+
+with settings.Given = settings.give(calendar.from_settings())
 
 // Returns the name or message of the rule that refuses this change, or "" if it's allowed.
 fn refusal(
@@ -241,8 +244,18 @@ test "only a closing changes what has been sold" {
   expect refusal(before, "finance", state => set_sold(edit state, 1)) == rule
   expect refusal(before, "finance", state => state.employees.remove("ann")) == rule
   expect refusal(before, "finance", state => {
-    _ = state.employees.update("ann", employee => employee.grants[0].schedule.months = 1_000)
+    _ = state.employees.update("ann", employee => employee.grants[0].name = "bonus")
   }) == rule
+}
+
+test "a correction leaves what's been sold vested" {
+  rule = "what's been sold and has vested stays vested"
+  var before = ready_to_close()
+  close(edit before)  // She sells 12 of her 30 shares, 12 months after they began to vest.
+  (months, expected) = each((30, ""), (31, rule), (1_000, rule))
+  expect refusal(before, "finance", state => {
+    _ = state.employees.update("ann", employee => employee.grants[0].schedule.months = months)
+  }) == expected
 }
 
 test "grants are kept oldest first, and no two have the same name" {
