@@ -1258,6 +1258,68 @@ test "sellers get statements by grant, and finance sees only whom to pay" with s
   })
 }
 
+fn is_bad_from(reply: Reply) -> Bool { reply.status() == 400 and reply.text_at("field") == "from" }
+
+// Returns the path of a buyback that has closed, in which each of them sold 10 shares.
+fn buy_ten_from_each(finance: TestClient, sellers: [Person]) -> Text {
+  buyback = open_buyback(finance, "10000", "{Clock.now() + 10s}")
+  for seller in sellers { expect offer(seller, buyback, [(5, 10)]).status() == 200 }
+  wait(11s)
+  buyback
+}
+
+test "a damaged from, or another list's, is refused" with scenarios {
+  with_server(() => {
+    finance = log_in("finance")
+    people = ["ann", "bo", "cy"].map(name => hire_with_shares(finance, name, 5_000))
+    sales = "{buy_ten_from_each(finance, people)}/sales"
+    other_sales = "{buy_ten_from_each(finance, people)}/sales"
+    first = finance.get("{sales}?limit=2")
+    next = first.text_at("next")
+    expect first.int_at("sales.size") == 2
+      and finance.get("{sales}?limit=2&from=").body == first.body
+
+    start([])
+    last = finance.get("{sales}?from={next}")
+    expect last.int_at("sales.size") == 1 and last.text_at("sales.0.name") == "cy"
+    for from in [
+      next[..next.size - 1],
+      "x{next[1..]}",
+      "junk",
+      "%ff",
+      finance.get("/employees?limit=2").text_at("next"),
+      finance.get("{other_sales}?limit=2").text_at("next"),
+    ] {
+      expect is_bad_from(finance.get("{sales}?from={from}"))
+    }
+
+    for list in ["/employees", "/buybacks", "{open_buyback(finance, "100")}/allowances"] {
+      expect is_bad_from(finance.get("{list}?from=junk"))
+    }
+  })
+}
+
+test "who may read a list, and whether it's there to read, is judged before its from"
+    with scenarios {
+  from = each("junk", "%ff", "a&from=b")
+  with_server(() => {
+    finance = log_in("finance")
+    ann = hire_with_shares(finance, "ann", 5_000)
+    (closed, open) = (buy_ten_from_each(finance, [ann]), open_buyback(finance, "100"))
+    expect anonymous().get("/buybacks?from={from}").status() == 401
+    for list in ["{closed}/sales", "{open}/allowances", "/employees"] {
+      expect ann.client.get("{list}?from={from}").status() == 403
+    }
+
+    for list in ["sales", "allowances"] {
+      expect finance.get("/buybacks/none/{list}?from={from}").status() == 404
+    }
+
+    expect is_conflict(finance.get("{open}/sales?from={from}"), "not_closed")
+    expect is_conflict(finance.get("{closed}/allowances?from={from}"), "not_open")
+  })
+}
+
 test "a buyback that can buy nothing closes without a price" with scenarios {
   with_server(() => {
     finance = log_in("finance")
