@@ -10,6 +10,7 @@ import server/http
 import server/members
 import server/private_rows
 import server/saved_state
+import server/store
 import ./access
 import ./accounts
 import ./allowances
@@ -39,6 +40,9 @@ claim never uses private_rows.Private.read_for_index
 // No other route sets someone's password, not even one of finance's. The library's own ways to
 // choose one take an invitation, or the old password.
 claim never uses members.set_password except [accounts.recover]
+
+// The store takes a bad cursor for the first page, so no list may hand it one from a client.
+claim before store.Iter.page(_, cursor, _, _, _) { cursor == "" }
 
 fn add_routes(edit router: http.Router<Text>) {
   accounts.add_routes(edit router)

@@ -1320,6 +1320,84 @@ test "who may read a list, and whether it's there to read, is judged before its 
   })
 }
 
+// A paged list, and the member of a reply that has its items.
+data Listing { path: Text, items: Text }
+
+fn Listing.items_in(self, page: Reply) -> List<Text> {
+  List.filled_by(page.int_at("{@items}.size"), at => page.json_at("{@items}.{at}"))
+}
+
+// Follows `next` to the end, checks that this gives each item once, and returns each `next`.
+fn Listing.follow(self, finance: TestClient, limit: Int) -> List<Text> {
+  var items = List<Text>(), nexts = List<Text>()
+  loop {
+    page = finance.get("{@path}?limit={limit}&from={nexts.last() else ""}")
+    items += @items_in(page)
+    if not page.body.contains(`"next"`) { break }
+    nexts.push(page.text_at("next"))
+  }
+
+  expect items == @items_in(finance.get(@path))
+  nexts
+}
+
+// Replaces up to two of its characters with up to two others, or cuts it short.
+fn damage(edit rng: random.Rng, next: Str) -> Text {
+  at = [0, next.size - 1, rng.below(next.size)][rng.below(3)]
+  added = ["", "0", "a", "A", "h", "_", ".", "%20", "%00", "%", "%c3%a9", "00"][rng.below(12)]
+  rest = [at, at + 1, min(at + 2, next.size), next.size][rng.below(4)]
+  "{next[..at]}{added}{next[rest..]}"
+}
+
+test "every list takes just the from that it gave, and then goes on where it stopped" (seed: u64)
+    with scenarios {
+  set_time_limit(2m)
+  var rng = random.new(seed)
+  with_server(() => {
+    finance = log_in("finance")
+    people = List.filled_by(5, at => hire_with_shares(finance, "person{at}", 100))
+    var lists: List<Listing> = [
+      Listing { path: "/employees", items: "employees" },
+      Listing { path: "/buybacks", items: "buybacks" },
+    ]
+
+    for _ in 0..2 {
+      left_out = rng.below(people.size)
+      buyback = open_buyback(finance, "400", "{Clock.now() + 10s}")
+      for at, person in people {
+        _ = offer(person, buyback, [(if at == left_out { 50 } else { 5 }, 10)])
+      }
+
+      wait(11s)
+      lists.push(Listing { path: "{buyback}/sales", items: "sales" })
+    }
+
+    canceled = open_buyback(finance, "100")
+    stale = finance.get("{canceled}/allowances?limit=1").text_at("next")
+    _ = finance.post("{canceled}/cancel", "")
+    lists.push(Listing { path: "{open_buyback(finance, "100")}/allowances", items: "allowances" })
+
+    limit = 1 + rng.below(3)
+    given = lists.map(list => list.follow(finance, limit))
+    start([])
+    _ = invite(finance, "newcomer")
+    for at, list in lists {
+      expect list.items_in(finance.get("{list.path}?from={given[at][0]}"))
+        == list.items_in(finance.get(list.path))[limit..]
+
+      damaged = List.filled_by(12, _ => damage(edit rng, given[at][rng.below(given[at].size)]))
+      others = List.filled_by(lists.size, other => other).filter(other => other != at)
+      for from in others.flat_map(other => given[other]) + [stale] {
+        expect is_bad_from(finance.get("{list.path}?from={from}"))
+      }
+
+      for from in damaged.filter(from => from != "" and not given[at].has(from)) {
+        expect is_bad_from(finance.get("{list.path}?from={from}"))
+      }
+    }
+  })
+}
+
 test "a buyback that can buy nothing closes without a price" with scenarios {
   with_server(() => {
     finance = log_in("finance")
