@@ -110,6 +110,11 @@
 - The quotas are 2,000 employees, 50 grants each, a billion shares in a grant or an offer, a hundred
   years in a schedule, and a trillion in a budget or a price.
 
+### Lists
+- A `from` that's damaged or is another list's gets 400, but only after any 401, 403, 404 or 409. Each
+  buyback's sales are a list of their own, and so are its allowances.
+- A `next` doesn't expire, but one that came from a release without this check gets 400.
+
 ### Accounts
 - Someone who has left keeps their account, and can still sell what they vested, unless the buyback's
   `leavers_may_sell` is false.

@@ -66,7 +66,7 @@ The data is kept in memory, and so, for a day, is the reply to each write that h
 | `GET /buybacks/:id/sales` | Finance | The totals, and whom to pay |
 | `GET /healthz` | Anyone | Whether the server is ready |
 
-Money is a JSON number with at most two decimal places. A list takes `?limit=`, and `?from=` with the last page's `next`. A refusal has an `error` code and a `message`. A write that repeats an `Idempotency-Key` header within a day isn't made twice.
+Money is a JSON number with at most two decimal places. A list takes `?limit=`, and `?from=` with the last page's `next`. Any other `from` gets 400, unless it's empty. A refusal has an `error` code and a `message`. A write that repeats an `Idempotency-Key` header within a day isn't made twice.
 
 A `recovery_code` is shown once, so have your client tell people to keep it. Finance, anyone who joined before there were codes, and anyone who has lost theirs gets one by changing their password. Nobody can reset a password without it. Tries are limited for each address, so behind a proxy set `STET_BEHIND_PROXY`, or everyone shares one limit.
 
@@ -129,6 +129,7 @@ The proofs start from the offers, grants and terms that are saved. That those ar
 - That valid requests are accepted, the other amounts in replies, and who may read what.
 - That a bad `min_price` is refused by name, and that no reply shows the lower price that would have been paid without it.
 - That after closing, no reply shows an offer that asked too much or was dropped, or more of a seller's offer than what they sold.
+- That paging gives each item once, that a damaged `from` or another list's is refused, and that no `from` tells of an offer that sold nothing.
 - How many replies an employee can make the server keep.
 - Crashes, disk failures and races around closing.
 - The largest buyback allowed, by `slow/largest.sh tmp/main`. With every limit and a `min_price` set, it settled in under half a second, and a page of allowances took a few hundredths of a second.

@@ -3,12 +3,12 @@
 import error
 import format { Flat }
 import json { Json }
-import server/http { Request, Response, SignedIn, Staff }
+import server/http { Later, Request, Response, SignedIn, Staff }
 import server/verbs { Verbs }
 import ./allowance { Allowance, Reason }
 import ./amounts { Shares }
 import ./buybacks
-import ./paging { PageQuery }
+import ./paging { PageLimit, PageQuery, PageStart }
 import ./state { database, Employee, Entry, State, Terms }
 
 pub fn add_routes(edit router: http.Router<Text>) {
@@ -42,14 +42,22 @@ pub data ListedAllowance is Json { employee: Text, name: Text, allowance: Flat<A
 // `shares` is for the whole company, and not just this page.
 pub data AllowanceList is Json { shares: Int, allowances: List<ListedAllowance>, next: Text? }
 
-fn list(_: Staff<Text>, request: Request, id: Str, query: PageQuery) -> AllowanceList {
+fn list(
+  _: Staff<Text>,
+  request: Request,
+  id: Str,
+  from: Later<PageStart>,
+  limit: PageLimit,
+) -> AllowanceList {
+  query = PageQuery(from, limit)
   now = Clock.now()
   database.read(request, state => page_of(state, id, query, now))
 }
 
 pub fn page_of(state: State, id: Str, query: PageQuery, now: Moment) -> AllowanceList {
   terms = buybacks.find_open(state, id, now).terms
-  page = state.employees.all().page(query.from, query.limit, (seller, employee) => {
+  at = query.position_in("allowances in {id}")
+  page = state.employees.all().after(at.last_id).page("", query.limit, (seller, employee) => {
     ListedAllowance {
       employee: seller,
       name: employee.name,
@@ -62,7 +70,7 @@ pub fn page_of(state: State, id: Str, query: PageQuery, now: Moment) -> Allowanc
     terms.allowance(employee, state.personal_limits.get((id, seller))).shares
   })
 
-  AllowanceList { shares, allowances: page.items, next: page.next }
+  AllowanceList { shares, allowances: page.items, next: at.next(page, listed => listed.employee) }
 }
 
 data PersonalLimit is Json { max_shares: Shares }

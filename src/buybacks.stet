@@ -3,12 +3,12 @@ import error
 import format { Flat }
 import json { Json }
 import time { Date }
-import server/http { Request, Response, SignedIn, Staff }
+import server/http { Later, Request, Response, SignedIn, Staff }
 import server/verbs { Verbs }
 import ./allowance { Limits }
 import ./amounts { PositiveMoney }
 import ./calendar
-import ./paging { PageQuery }
+import ./paging { PageLimit, PageQuery, PageStart }
 import ./state { Buyback, database, State, Terms }
 
 pub fn add_routes(edit router: http.Router<Text>) {
@@ -116,15 +116,22 @@ pub fn add(edit state: State, id: Str, terms: Terms, now: Moment) -> Response {
 
 pub data BuybackList is Json { buybacks: List<BuybackView>, next: Text? }
 
-fn list(_: SignedIn<Text>, request: Request, query: PageQuery) -> BuybackList {
+fn list(
+  _: SignedIn<Text>,
+  request: Request,
+  from: Later<PageStart>,
+  limit: PageLimit,
+) -> BuybackList {
+  query = PageQuery(from, limit)
   now = Clock.now()
   database.read(request, state => page_of(state, query, now))
 }
 
 pub fn page_of(state: State, query: PageQuery, now: Moment) -> BuybackList {
-  newest_first = state.buybacks.all().reversed()
-  page = newest_first.page(query.from, query.limit, (id, buyback) => view(id, buyback, now))
-  BuybackList { buybacks: page.items, next: page.next }
+  at = query.position_in("buybacks")
+  newest_first = state.buybacks.all().before(at.last_id).reversed()
+  page = newest_first.page("", query.limit, (id, buyback) => view(id, buyback, now))
+  BuybackList { buybacks: page.items, next: at.next(page, buyback => buyback.id) }
 }
 
 fn show(_: SignedIn<Text>, request: Request, id: Str) -> BuybackView {

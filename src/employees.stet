@@ -4,13 +4,13 @@ import error
 import json { Json }
 import time { Date }
 import server/auth
-import server/http { Request, Response, SignedIn, Staff }
+import server/http { Later, Request, Response, SignedIn, Staff }
 import server/members
 import server/password_reset
 import server/verbs { Verbs }
 import ./calendar
 import ./grants { Grant, GrantName, max_grants }
-import ./paging { PageQuery }
+import ./paging { PageLimit, PageQuery, PageStart }
 import ./state { database, Employee, State }
 import ./vesting { Schedule }
 
@@ -47,16 +47,23 @@ fn invite(caller: Staff<Text>, request: Request, invitation: Invitation) -> Resp
 
 pub data EmployeeList is Json { employees: List<EmployeeSummary>, next: Text? }
 
-fn list(_: Staff<Text>, request: Request, query: PageQuery) -> EmployeeList {
+fn list(
+  _: Staff<Text>,
+  request: Request,
+  from: Later<PageStart>,
+  limit: PageLimit,
+) -> EmployeeList {
+  query = PageQuery(from, limit)
   database.read(request, state => page_of(state, query))
 }
 
 pub fn page_of(state: State, query: PageQuery) -> EmployeeList {
-  page = state.employees.all().page(query.from, query.limit, (id, employee) => {
-    EmployeeSummary { id, name: employee.name }
-  })
+  at = query.position_in("employees")
+  page = state.employees.all()
+    .after(at.last_id)
+    .page("", query.limit, (id, employee) => { EmployeeSummary { id, name: employee.name } })
 
-  EmployeeList { employees: page.items, next: page.next }
+  EmployeeList { employees: page.items, next: at.next(page, summary => summary.id) }
 }
 
 pub data GrantView is Json { name: Text, schedule: Schedule, vested: Int, sold: Int }

@@ -13,6 +13,7 @@ import server/two_worlds
 import ./allowance_model
 import ./grants { Grant }
 import ./model
+import ./paging
 import ./vesting { Schedule }
 
 fn with_server(scene: fn()) {
@@ -2292,6 +2293,12 @@ fn pry(outsider: TestClient, ann: Person, buyback: Str) {
   _ = outsider.delete("{buyback}/limits/{ann.id}")
 }
 
+// Asks for a buyback's list, with a made-up `from` that starts after this person.
+fn get_after(finance: TestClient, buyback: Str, list: Str, person: Person) -> Reply {
+  from = paging.cursor("{list} in {buyback.trim_prefix("/buybacks/")}", person.id)
+  finance.get("{buyback}/{list}?from={from}")
+}
+
 // Ann's secret offer sells nothing. Bo's is for the whole budget. She's hired before him in one run
 // and after him in another, since a list may show what follows its last item.
 fn check_secret_after_ending(tiers: [(Int, Int)], minimum: Int = 0, is_canceled: Bool = false) {
@@ -2315,6 +2322,7 @@ fn check_secret_after_ending(tiers: [(Int, Int)], minimum: Int = 0, is_canceled:
     wait(day)
     expect (shares_sold(ann), shares_sold(bo)) == (0, if is_canceled { 0 } else { 10 })
     for outsider in [finance, bo.client] { pry(outsider, ann, buyback) }
+    expect get_after(finance, buyback, "sales", ann).status() == if is_canceled { 409 } else { 200 }
   })
 }
 
@@ -2555,6 +2563,10 @@ fn set_up_customer(name: Str) -> Customer {
   _ = person.client.delete("{buyback}/offer")
   _ = offer(person, buyback, [(5, 2), (6, 3)], 2)
   _ = set_limit(finance, person, buyback, 4)
+
+  _ = finance.get("/employees?from={paging.cursor("employees", person.id)}")
+  _ = get_after(finance, earlier, "sales", person)
+  _ = get_after(finance, buyback, "allowances", person)
 
   Customer {
     people: [person.client],

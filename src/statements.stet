@@ -1,12 +1,12 @@
 // The routes for a closed buyback's results: a statement for each seller, and whom finance pays.
 import error
 import json { Json }
-import server/http { Request, SignedIn, Staff }
+import server/http { Later, Request, SignedIn, Staff }
 import server/verbs { Verbs }
 import ./access
 import ./amounts { Money }
 import ./grants { Lot }
-import ./paging { PageQuery }
+import ./paging { PageLimit, PageQuery, PageStart }
 import ./settlement { Outcome }
 import ./state { database, Purchase, State }
 
@@ -89,13 +89,22 @@ pub data SaleList is Json {
   next: Text?,
 }
 
-fn list_sales(caller: Staff<Text>, request: Request, id: Str, query: PageQuery) -> SaleList {
+fn list_sales(
+  caller: Staff<Text>,
+  request: Request,
+  id: Str,
+  from: Later<PageStart>,
+  limit: PageLimit,
+) -> SaleList {
+  query = PageQuery(from, limit)
   database.read(request, state => page_of_sales(state, caller, id, query))
 }
 
 pub fn page_of_sales(state: State, caller: Staff<Text>, id: Str, query: PageQuery) -> SaleList {
   purchase = find_purchase(state, id)
-  page = state.statements.all().under(id).page(query.from, query.limit, ((_, seller), stored) => {
+  at = query.position_in("sales in {id}")
+  rest = state.statements.all().under(id).after((id, at.last_id else ""))
+  page = rest.page("", query.limit, ((_, seller), stored) => {
     lots = try access.read_sale(caller, stored)
     employee = state.employees.get(seller) else panic("employees are never removed")
     shares = lots.sum(lot => lot.shares)
@@ -114,6 +123,6 @@ pub fn page_of_sales(state: State, caller: Staff<Text>, id: Str, query: PageQuer
     shares: bought,
     spent: cost(bought, purchase),
     sales: page.items,
-    next: page.next,
+    next: at.next(page, sale => sale.employee),
   }
 }
