@@ -1040,6 +1040,31 @@ test "a canceled buyback buys nothing" with scenarios {
   })
 }
 
+test "a canceled buyback's statements and sales say so, whoever made an offer" with scenarios {
+  with_server(() => {
+    finance = log_in("finance")
+    (ann, bo) = (hire_with_shares(finance, "ann", 5_000), hire_with_shares(finance, "bo", 5_000))
+    buyback = open_buyback(finance, "10000")
+    _ = offer(ann, buyback, [(5, 100)])
+    reads = [(ann.client, "statement"), (bo.client, "statement"), (finance, "sales")]
+    for (client, page) in reads {
+      expect is_conflict(client.get("{buyback}/{page}"), "not_closed")
+    }
+
+    _ = finance.post("{buyback}/cancel", "")
+    for step in 0..3 {
+      if step == 1 { wait(2 * day) }
+      if step == 2 { start([]) }
+      for (client, page) in reads {
+        refusal = client.get("{buyback}/{page}")
+        expect refusal.status() == 409
+        expect refusal.body
+          == `{"error":"canceled","message":"The buyback was canceled, and nothing was bought."}`
+      }
+    }
+  })
+}
+
 test "a late closing sells only what had vested by the closing day, under the corrected grants"
     with scenarios {
   with_server(() => {
