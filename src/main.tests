@@ -1065,6 +1065,34 @@ test "a canceled buyback's statements and sales say so, whoever made an offer" w
   })
 }
 
+test "whoever is told to wait for a buyback's results gets them in the end" with scenarios {
+  (phase, asked) = (each(buybacks.Phase.all), each(5, 50))
+  with_server(() => {
+    finance = log_in("finance")
+    (ann, bo) = (hire_with_shares(finance, "ann", 100), hire(finance, "bo"))
+    buyback = open_buyback(finance, "20", "{Clock.now() + 1m}")
+    _ = offer(ann, buyback, [(asked, 100)])
+    match phase {
+      :open | :closed => {}
+      :closing => scenarios.set_disk_fault(:full)
+      :canceled => _ = finance.post("{buyback}/cancel", "")
+    }
+
+    if phase is :closing | :closed { wait(2m) }
+    expect finance.get(buyback).text_at("status") == phase.name
+    reads = [(ann.client, "statement"), (bo.client, "statement"), (finance, "sales")]
+    first = reads.map(((client, page)) => client.get("{buyback}/{page}"))
+
+    if phase is :closing { scenarios.set_disk_fault(:ok) }
+    wait(1h)
+    for at, (client, page) in reads {
+      last = client.get("{buyback}/{page}")
+      expect not last.contains("not_closed")
+      expect first[at].contains("not_closed") == (first[at].body != last.body)
+    }
+  })
+}
+
 test "a late closing sells only what had vested by the closing day, under the corrected grants"
     with scenarios {
   with_server(() => {
