@@ -56,7 +56,7 @@ The data is kept in memory, and so, for a day, is the reply to each write that h
 | `PUT`, `DELETE /employees/:id/departure` | Finance | `left_on`, their last day, after which none of their grants vests |
 | `GET /me` | Employee | Their own grants. Here and for finance, `?as_of=2027-06-30` shows vesting on another day |
 | `POST /buybacks` | Finance | `budget`, `closes_at`, and `max_price`, the most that it will pay for a share. Optionally `min_price`, the least that it will pay, and the limits `max_shares`, `max_percent`, `hold_months` and `leavers_may_sell` (true) |
-| `POST /buybacks/:id/cancel` | Finance | Ends an open buyback without buying anything |
+| `POST /buybacks/:id/cancel` | Finance | Ends an open buyback without buying anything. Its statements and sales then get 409 `canceled`, in place of `not_closed` |
 | `GET /buybacks`, `GET /buybacks/:id` | Signed in | The terms, the `price` once there is one, and a `status` of `open`, `closing`, `closed` or `canceled` |
 | `GET /buybacks/:id/allowance` | Employee | The most `shares` that they may sell, what that's `limited_by`, and any `personal_limit` |
 | `GET /buybacks/:id/allowances` | Finance | The same for every `employee`, with their `name`, and the whole company's total `shares` |

@@ -17,9 +17,12 @@ pub fn add_routes(edit router: http.Router<Text>) {
 
 // Fails unless the buyback has closed, and returns none if it bought nothing.
 fn find_purchase(state: State, id: Str) -> Purchase? {
-  :closed(purchase) = error.found(state.buybacks.get(id)).status
-    else fail error.conflict("The buyback hasn't closed.", code: "not_closed")
-  purchase
+  match error.found(state.buybacks.get(id)).status {
+    :closed(purchase) => purchase
+    :open => fail error.conflict("The buyback hasn't closed.", code: "not_closed")
+    :canceled =>
+      fail error.conflict("The buyback was canceled, and nothing was bought.", code: "canceled")
+  }
 }
 
 fn cost(shares: Int, purchase: Purchase?) -> Money {
