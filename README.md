@@ -132,4 +132,4 @@ The proofs start from the offers, grants and terms that are saved. That those ar
 - That paging gives each item once, that a damaged `from` or another list's is refused, and that no `from` tells of an offer that sold nothing.
 - How many replies an employee can make the server keep.
 - Crashes, disk failures and races around closing.
-- The largest buyback allowed, by `slow/largest.sh tmp/main`. With every limit and a `min_price` set, it settled in under half a second, and a page of allowances took a few hundredths of a second.
+- The largest buyback allowed, by `slow/largest.sh tmp/main`. With every limit set, with a `min_price` or without, it settled in under half a second, and a page of allowances took a few hundredths of a second.

@@ -15,11 +15,7 @@ from pathlib import Path
 
 PORT = int(os.environ["PORT"])
 EMPLOYEES = int(os.environ.get("EMPLOYEES", 12))
-SETTINGS = {
-    "FINANCE_NAME": "finance",
-    "FINANCE_PASSWORD": "finance password",
-    "TIME_ZONE": "America/Los_Angeles",
-}
+SETTINGS = {"TIME_ZONE": "America/Los_Angeles"}
 GRANTS, GRANT_SHARES, TIERS = 50, 50_000, 10
 BUDGET = 1_000_000_000_000
 
@@ -31,10 +27,10 @@ MIN_PRICE = int(os.environ.get("MIN_PRICE", 250))
 LIMITS = {"max_shares": 1_000_000_000, "max_percent": 100, "hold_months": 120, "leavers_may_sell": True}
 
 
-def start():
+def start(finance_name="finance"):
     server = subprocess.Popen(
         [os.environ["PROGRAM"]],
-        env=os.environ | SETTINGS,
+        env=os.environ | SETTINGS | {"FINANCE_NAME": finance_name, "FINANCE_PASSWORD": f"{finance_name} password"},
         stdout=subprocess.PIPE,
         stderr=open("server.log", "a"),
     )
@@ -42,7 +38,7 @@ def start():
     return server
 
 
-def call(token, method, path, body=None):
+def call(token, method, path, body=None, status=None):
     connection = http.client.HTTPConnection("127.0.0.1", PORT, timeout=60)
     headers = {"Content-Type": "application/json"}
     if token:
@@ -51,7 +47,8 @@ def call(token, method, path, body=None):
     response = connection.getresponse()
     text = response.read()
     connection.close()
-    assert response.status < 300, (method, path, response.status, text)
+    is_expected = response.status == status if status else response.status < 300
+    assert is_expected, (method, path, response.status, text)
     return json.loads(text, parse_float=Decimal) if text else None
 
 
@@ -89,6 +86,7 @@ def check_allowances():
     page = call(finance, "GET", f"{buyback}/allowances?limit=200")
     print(f"a page of allowances took {time.time() - started:.2f} s")
     assert page["shares"] == EMPLOYEES * GRANTS * GRANT_SHARES
+    assert len(read_all(f"{buyback}/allowances", "allowances")) == EMPLOYEES
     limit = f"{buyback}/limits/{page['allowances'][0]['employee']}"
     assert call(finance, "PUT", limit, {"max_shares": 1_000_000_000})["limited_by"] == "vesting"
 
@@ -103,6 +101,29 @@ def check_statement(number):
     assert statement["proceeds"] == shares * statement["price"]
     assert statement["price"] == max(MIN_PRICE, Decimal(EMPLOYEES * TIERS) / 100)
     return statement["proceeds"]
+
+
+def read_all(path, name):
+    items, start = [], ""
+    while start is not None:
+        page = call(finance, "GET", f"{path}?limit=200&from={start}")
+        items += page[name]
+        start = page.get("next")
+    return items
+
+
+# Doubles a grant that's been sold from, and makes it the newest. The list of sales stays as it was.
+def check_correction(sales):
+    employee, lot = sales[0]["employee"], sales[0]["lots"][0]
+    schedule = {"shares": 2 * GRANT_SHARES, "starts_on": "2006-01-31", "months": 48}
+    newest = call(finance, "PUT", f"/employees/{employee}/grants/{lot['grant']}", schedule)["grants"][-1]
+    assert (newest["name"], newest["sold"]) == (lot["grant"], lot["shares"])
+    assert read_all(f"{buyback}/sales", "sales") == sales
+
+
+def check_takeover():
+    assert len(call(log_in("successor"), "GET", "/employees?limit=1")["employees"]) == 1
+    call(finance, "GET", "/employees", status=401)
 
 
 # This uses real password hashes, and the longest password allowed.
@@ -141,7 +162,16 @@ try:
     assert 0 < sum(for_each_employee(check_statement)) == sales["spent"] <= BUDGET
     print(f"{sales['shares']} shares were bought at {sales['price']}")
 
+    listed = read_all(f"{buyback}/sales", "sales")
+    assert sum(sale["proceeds"] for sale in listed) == sales["spent"]
+    assert len(read_all("/employees", "employees")) == EMPLOYEES
+    check_correction(listed)
     check_recovery("employee0")
+
+    server.kill()
+    server.wait()
+    server = start("successor")
+    check_takeover()
 
     server.terminate()
     assert server.wait(30) == 0, "the server didn't stop cleanly"
