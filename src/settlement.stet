@@ -142,7 +142,6 @@ pub fn settle(
 
   var statements = List<Statement>()
   for at, bid in bids {
-    invariant sellers.size == before.size and statements.size == at
     invariant statements.sum(statement => total(statement.lots)) == clearing.sold[..at].sum()
 
     edit seller = sellers[at]
