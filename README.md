@@ -66,7 +66,7 @@ The data is kept in memory, and so, for a day, is the reply to each write that h
 | `GET /buybacks/:id/sales` | Finance | The totals, and whom to pay |
 | `GET /healthz` | Anyone | Whether the server is ready |
 
-Money is a JSON number with at most two decimal places. A list takes `?limit=`, and `?from=` with the last page's `next`. Any other `from` gets 400, unless it's empty. A refusal has an `error` code and a `message`. A write that repeats an `Idempotency-Key` header within a day isn't made twice.
+Money is a JSON number with at most two decimal places. A list takes `?limit=`, and `?from=` with the last page's `next`. A `from` that's damaged or is another list's gets 400. A refusal has an `error` code and a `message`. A write that repeats an `Idempotency-Key` header within a day isn't made twice.
 
 A `recovery_code` is shown once, so have your client tell people to keep it. Finance, anyone who joined before there were codes, and anyone who has lost theirs gets one by changing their password. Nobody can reset a password without it. Tries are limited for each address, so behind a proxy set `STET_BEHIND_PROXY`, or everyone shares one limit.
 

@@ -489,8 +489,10 @@ test "on a full disk, the server starts unless a finance account has to be shut 
     restart_as("second")
     second = log_in("second")
     scenarios.set_disk_fault(:full)
-    restart_as("second")
-    expect second.get("/employees").status() == 200
+    for name in ["second", "too-late-to-add"] {
+      restart_as(name)
+      expect second.get("/employees").status() == 200
+    }
 
     // It can't save the takeover, so it mustn't answer the account that it was to shut out.
     since = scenarios.checkpoint()
