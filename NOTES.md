@@ -1,32 +1,28 @@
 # Notes
 
 ## Open questions
-1. **Should a new finance account cancel the old one's unused invitations?** They still work, for up to
-   a week, so that nobody who was invited is locked out. But whoever ran the old account saw those
-   codes, and could join as one of those employees. Inviting the name again replaces its code.
+There are none.
 
 ## Rules that must always hold
-1. Nobody sells a share for less than they asked for it.
-2. Nobody sells shares that haven't vested by closing, or sells the same shares twice.
-3. A seller with a minimum sells at least that many shares, or none.
-4. The whole shares bought, times the one price, never exceed the budget.
-5. When too many shares are offered, every seller is cut back in the same proportion, to within a
-   share.
-6. Nobody else can see or change my offer, not even finance, and it can't change after closing.
-   README.md says where that stops.
-7. A buyback closes once. My statement never changes, and its grants add up to the shares I sold.
-8. With a company time zone, I never sell shares that vest after the closing day there.
-9. No new buyback pays more for a share than finance said it would.
-10. Once I've joined, nobody gets into my account without my password or my latest recovery code,
-    not even finance.
-11. Nobody sells more than their allowance at closing.
-12. Nothing vests after my last day, and nothing that I've sold becomes unvested.
-13. No limit, departure or allowance tells anyone else whether I've made an offer.
-14. In a buyback with a `min_price`, I'm never paid less than that for a share.
-15. Everyone who sells in a buyback is paid the same price.
-16. Once another finance account has taken over, the old one can't read or change anything.
-17. No allowed price would have bought more shares than the one that was paid.
-18. Correcting a grant never changes a past sale, or lets anyone sell the same shares twice.
+1. **The price.** Everyone who sells in a buyback is paid the same price. It's never less than they
+   asked or than any `min_price`, and never more than any `max_price`, which every new buyback has.
+   No allowed price would have bought more shares.
+2. **The budget.** The whole shares bought, times that price, never exceed the budget.
+3. **Minimums.** A seller with a minimum sells at least that many shares, or none.
+4. **The cutback.** When too many shares are offered, every seller is cut back in the same proportion,
+   to within a share.
+5. **Vesting and past sales.** Nobody sells shares that haven't vested by the closing day, which is the
+   day in the company's time zone if it has one. Nothing vests after someone's last day. No correction
+   or departure changes a past sale or unvests what's been sold, and nobody sells the same shares twice.
+6. **Allowances.** Nobody sells more than their allowance at closing.
+7. **Secrecy.** Nobody else can see or change my offer, not even finance, and no limit, departure or
+   allowance tells them whether I've made one. README.md says where that stops.
+8. **Closing.** A buyback closes once. After that my offer and my statement never change, and the
+   statement's grants add up to the shares I sold.
+9. **My account.** Once I've joined, nobody gets into my account without my password or my latest
+   recovery code, not even finance.
+10. **Finance's account.** Once another finance account has taken over, the old one can't read or
+    change anything.
 
 ## Other rules
 

@@ -32,7 +32,7 @@ api "$ann" GET "/buybacks/$buyback/statement"
 
     {"outcome":"cut_back","price":12.50,"shares":800,"proceeds":10000.00,"lots":[{"grant":"hire","shares":800,"proceeds":10000.00}]}
 
-**To replace the finance account, restart with a new `FINANCE_NAME`.** Every other finance account is shut out before a request is answered. Naming one again lets it back in with the password that it had, whatever `FINANCE_PASSWORD` is, but its old tokens stay dead. If the name isn't set, is an employee's or can't be added, nobody's access changes, so check that the new account can sign in.
+**To replace the finance account, restart with a new `FINANCE_NAME`.** Every other finance account is shut out before a request is answered. Naming one again lets it back in with the password that it had, whatever `FINANCE_PASSWORD` is, but its old tokens stay dead. If the name isn't set, is an employee's or can't be added, nobody's access changes, so check that the new account can sign in. Unused invitations keep working, and whoever ran the old account saw their codes. So have the new account invite again everyone who hasn't joined, which replaces those codes.
 
 **A `min_price` can mean that fewer shares are bought.** The price is the one that buys the most shares from `min_price` up, and the budget still holds at that price. With $10,000 and a `min_price` of 10, two offers of 1,000 shares at $4 sell 500 each.
 
