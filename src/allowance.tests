@@ -1,8 +1,7 @@
 import random
 import ./allowance_model
+import ./dates { on }
 import ./vesting { Schedule }
-
-fn on(text: Str) -> Date { Date.parse(text) else panic("that isn't a date") }
 
 // One share vests on each monthly anniversary, for 100 months.
 fn monthly(starts_on: Str, sold: Int = 0) -> Grant {

@@ -1,4 +1,4 @@
-fn on(text: Str) -> Date { Date.parse(text) else panic("that isn't a date") }
+import ./dates { on }
 
 // Ten shares vest each month, for a year.
 fn grant(name: Str, starts_on: Str, sold: Int = 0) -> Grant {

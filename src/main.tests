@@ -11,6 +11,7 @@ import server/request_search
 import server/scenarios { Reply, TestClient, anonymous, as_user, day, kill, start, wait }
 import server/two_worlds
 import ./allowance_model
+import ./dates { on }
 import ./grants { Grant }
 import ./model
 import ./paging
@@ -236,7 +237,7 @@ test "a name and a password are read as they are at sign-in" with scenarios {
 test "someone who joined before there were codes gets one by changing their password"
     with scenarios {
   name = each("ann", "finance")
-  with_old_data(() => {
+  with_data(data_without_max_price, () => {
     for code in ["", "0".repeat(32)] { expect is_bad_code(recover(name, code)) }
     changed = try_change_password(log_in(name), "{name} password", "something else")
     expect recover(name, changed.text_at("recovery_code")).status() == 200
@@ -834,9 +835,7 @@ test "a buyback needs a max_price, so one share can't set any price" with scenar
 
 // The data that commit d3d4bc8 saved in a scene. Ann and Bo have joined, and have 100 shares each.
 // Ann offers 10 at 50 to a buyback that closes tomorrow, with a budget of 1,000 and no max_price.
-const old_data = embed "../test/old_data/"
-
-fn with_old_data(scene: fn()) { with_data(old_data, scene) }
+const data_without_max_price = embed "../test/data_without_max_price/"
 
 fn with_data(files: [(Str, [u8])], scene: fn()) {
   scenarios.run(main, autostart: false, () => {
@@ -849,7 +848,7 @@ fn with_data(files: [(Str, [u8])], scene: fn()) {
 
 test "a buyback that was saved without a max_price still shows, takes offers and closes"
     with scenarios {
-  with_old_data(() => {
+  with_data(data_without_max_price, () => {
     (finance, bo) = (log_in("finance"), Person { id: "", client: log_in("bo") })
     buyback = "/buybacks/{finance.get("/buybacks").text_at("buybacks.0.id")}"
     shown = bo.client.get(buyback)
@@ -1466,9 +1465,7 @@ test "a buyback that can buy nothing closes without a price" with scenarios {
   })
 }
 
-fn noon_on(date: Str) -> Moment {
-  (Date.parse(date) else panic("that isn't a date")).start_of_day() + 12h
-}
+fn noon_on(date: Str) -> Moment { on(date).start_of_day() + 12h }
 
 // Starts the scene an hour before noon UTC on that day, with finance signed in.
 fn on_the_morning_of(date: Str, scene: fn(TestClient)) {

@@ -1,7 +1,6 @@
+import ./dates { on }
 import ./offer { Tier }
 import ./vesting { Schedule }
-
-fn on(text: Str) -> Date { Date.parse(text) else panic("that isn't a date") }
 
 // The seller has one grant of 100 shares, which all vest on `vests_on`.
 fn seller(

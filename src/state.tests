@@ -4,6 +4,7 @@
 import settings
 import ./closing
 import ./amounts { Money }
+import ./dates { on }
 import ./grants { Lot }
 import ./offer { Tier }
 import ./vesting { Schedule }
@@ -138,7 +139,7 @@ test "a buyback closes once, and not before its time" {
 // Ann has made her offer, and 15 of her 30 shares have vested.
 fn ready_to_close() -> State {
   var state = with_buyback()
-  starts_on = Date.of(1969, 1, 1) else panic("that's a date")
+  starts_on = on("1969-01-01")
   grant = Grant { name: "hire", schedule: Schedule { shares: 30, starts_on, months: 24 } }
   for name in ["ann", "bo"] {
     state.employees.insert(name, Employee { name, grants: [grant] })
@@ -261,7 +262,7 @@ test "a correction leaves what's been sold vested" {
 test "grants are kept oldest first, and no two have the same name" {
   rule = "grants are kept oldest first, and no two have the same name"
   (name, year, expected) = each(("bonus", 1969, ""), ("bonus", 1968, rule), ("hire", 1970, rule))
-  starts_on = Date.of(year, 1, 1) else panic("that's a date")
+  starts_on = on("{year}-01-01")
   added = Grant { name, schedule: Schedule { shares: 1, starts_on, months: 0 } }
   expect refusal(ready_to_close(), "finance", state => {
     _ = state.employees.update("ann", employee => employee.grants.push(added))

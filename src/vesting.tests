@@ -1,4 +1,4 @@
-fn on(text: Str) -> Date { Date.parse(text) else panic("that isn't a date") }
+import ./dates { on }
 
 fn four_years() -> Schedule {
   Schedule { shares: 4_800, starts_on: on("2025-03-15"), months: 48, cliff_months: 12 }
