@@ -1,7 +1,7 @@
 // These tests run the real server on a simulated network, disk and clock. Each scene starts just
 // after 09:00 UTC on 2027-03-01.
 import codec
-import json
+import json { RawJson }
 import random
 import tasks
 import time { Date }
@@ -11,6 +11,7 @@ import server/request_search
 import server/scenarios { Reply, TestClient, anonymous, as_user, day, kill, start, wait }
 import server/two_worlds
 import ./allowance_model
+import ./amounts { Money }
 import ./dates { on }
 import ./grants { Grant }
 import ./model
@@ -154,7 +155,7 @@ test "a seller who has forgotten their password recovers it, and withdraws their
     with scenarios {
   with_server(() => {
     finance = log_in("finance")
-    (ann, buyback) = (hire_with_shares(finance, "ann", 100), open_buyback(finance, "100"))
+    (ann, buyback) = (hire_with_shares(finance, "ann", 100), open_buyback(finance))
     (saved, grants) = (offer(ann, buyback, [(5, 10)]), ann.client.get("/me"))
     other_session = log_in("ann")
     start([])
@@ -419,7 +420,7 @@ test "a new finance account shuts out the old one, until that's named again" wit
   with_server(() => {
     changed = try_change_password(log_in("finance"), "finance password", "a changed password")
     (first, code) = (with_token(changed.text_at("token")), changed.text_at("recovery_code"))
-    (ann, buyback) = (hire_with_shares(first, "ann", 5_000), open_buyback(first, "10000"))
+    (ann, buyback) = (hire_with_shares(first, "ann", 5_000), open_buyback(first))
     saved = offer(ann, buyback, [(5, 10)])
     (staff, terms) = (first.get("/employees"), first.get(buyback))
 
@@ -625,27 +626,47 @@ test "finance pages through the employees" with scenarios {
 
 const tomorrow = "2027-03-02T09:00:00Z"
 
-fn try_open(finance: TestClient, budget: Str, closes_at: Str = tomorrow) -> Reply {
-  finance.post("/buybacks", `{"max_price":50,"budget":` + "{budget},\"closes_at\":\"{closes_at}\"}")
+// What finance sends to open a buyback. A field that's none is left out. The server's own types
+// aren't used, so that a change to a field's name fails a test.
+data Terms is json.Json {
+  budget: Money = 10_000,
+  max_price: Money = 20,
+  min_price: Money? = none,
+  closes_at: Text = tomorrow,
+  max_shares: Int? = none,
+  max_percent: Int? = none,
+  hold_months: Int? = none,
+  leavers_may_sell: Bool? = none,
 }
 
-// Returns the path of the new buyback, whose highest price is 50.
-fn open_buyback(finance: TestClient, budget: Str, closes_at: Str = tomorrow) -> Text {
-  "/buybacks/{try_open(finance, budget, closes_at).text_at("id")}"
+// `raw` sets fields to JSON that `Terms` can't write, such as a null or a value of the wrong type.
+fn try_open_buyback(finance: TestClient, terms: Terms = Terms {}, raw: [(Str, Str)] = []) -> Reply {
+  var body = json.try_decode<Map<Text, RawJson>>(json.encode(terms)) else panic("that's an object")
+  for (field, value) in raw {
+    body[field] = RawJson.read_json(value) else panic("that isn't JSON")
+  }
+
+  finance.post("/buybacks", json.encode(body))
+}
+
+// Returns the path of the new buyback.
+fn open_buyback(finance: TestClient, terms: Terms = Terms {}, raw: [(Str, Str)] = []) -> Text {
+  "/buybacks/{try_open_buyback(finance, terms, raw).text_at("id")}"
 }
 
 test "one buyback is open at a time, and employees see its terms" with scenarios {
   with_server(() => {
     finance = log_in("finance")
     ann = hire(finance, "ann").client
-    expect try_open(ann, "100").status() == 403
-    first = open_buyback(finance, "100")
-    expect try_open(finance, "200").text_at("error") == "already_open"
+    expect try_open_buyback(ann).status() == 403
+    first = open_buyback(finance)
+    expect try_open_buyback(finance, Terms { budget: 200 }).text_at("error") == "already_open"
     expect ann.post("{first}/cancel", "").status() == 403
     expect finance.post("{first}/cancel", "").text_at("status") == "canceled"
     expect finance.post("{first}/cancel", "").text_at("error") == "not_open"
 
-    second = open_buyback(finance, "200.5", "2027-03-31T17:00:00-07:00")
+    terms = Terms { closes_at: "2027-03-31T17:00:00-07:00" }
+    second = open_buyback(finance, terms, raw: [("budget", "200.5")])
     expect ann.get(second).text_at("closes_at") == "2027-04-01T00:00:00.000Z"
     expect ann.get(second).text_at("vested_by") == "2027-03-31"
     expect ann.get("/buybacks").json_at("buybacks.0.budget") == "200.50"
@@ -658,14 +679,15 @@ test "a buyback needs a budget in whole cents, and a closing time that's still t
   with_server(() => {
     finance = log_in("finance")
     for budget in ["0", "-5", "1.001", "1000000000000.01", "1e99"] {
-      expect try_open(finance, budget).status() == 400
+      expect try_open_buyback(finance, raw: [("budget", budget)]).status() == 400
     }
 
     for closes_at in ["", "2027-03-02", "2027-02-30T09:00:00Z", "2027-03-01T08:00:00Z"] {
-      expect try_open(finance, "100", closes_at).status() == 400
+      expect try_open_buyback(finance, Terms { closes_at }).status() == 400
     }
 
-    expect try_open(finance, "1000000000000", "9999-12-31T23:59:59Z").status() == 201
+    latest = Terms { closes_at: "9999-12-31T23:59:59Z" }
+    expect try_open_buyback(finance, latest, raw: [("budget", "1000000000000")]).status() == 201
   })
 }
 
@@ -689,7 +711,7 @@ fn offer(person: Person, buyback: Str, tiers: [(Int, Int)], minimum: Int = 0) ->
 test "an offer can be replaced or withdrawn until closing" with scenarios {
   with_server(() => {
     finance = log_in("finance")
-    (ann, buyback) = (hire_with_shares(finance, "ann", 100), open_buyback(finance, "100"))
+    (ann, buyback) = (hire_with_shares(finance, "ann", 100), open_buyback(finance))
     path = "{buyback}/offer"
     expect offer(ann, buyback, [(5, 10)]).status() == 200
     expect ann.client.delete(path).status() == 204
@@ -712,7 +734,7 @@ test "an employee can offer only what will have vested by the closing day" with 
     ann = hire_with_shares(finance, "ann", 100)
     _ = grant(finance, ann, "in-time", 20, "2027-03-31")
     _ = grant(finance, ann, "too-late", 3, "2027-04-01")
-    buyback = open_buyback(finance, "100", "2027-03-31T23:00:00-07:00")
+    buyback = open_buyback(finance, Terms { closes_at: "2027-03-31T23:00:00-07:00" })
     expect ann.client.get("/me?as_of=2027-03-31").int_at("grants.1.vested") == 20
     expect offer(ann, buyback, [(5, 60), (6, 60)]).status() == 200
     expect offer(ann, buyback, [(5, 60), (6, 61)]).text_at("message")
@@ -740,20 +762,21 @@ test "shares that vest on April 1 can't be offered while it's March 31 in Califo
       "2030-04-01T23:00:00+23:00",
       "2030-04-01T06:59:59Z",
     ] {
-      buyback = open_buyback(finance, "100", closes_at)
+      buyback = open_buyback(finance, Terms { closes_at })
       refusal = offer(cleo, buyback, [(5, 1)])
       expect refusal.status() == 409 and refusal.text_at("error") == "not_enough_shares"
       expect finance.get(buyback).text_at("vested_by") == "2030-03-31"
       _ = finance.post("{buyback}/cancel", "")
     }
 
-    at_midnight = open_buyback(finance, "100", "2030-04-01T07:00:00Z")
+    at_midnight = open_buyback(finance, Terms { closes_at: "2030-04-01T07:00:00Z" })
     expect finance.get(at_midnight).text_at("vested_by") == "2030-04-01"
     expect offer(cleo, at_midnight, [(5, 1_200)]).status() == 200
     expect offer(cleo, at_midnight, [(5, 1_201)]).text_at("error") == "not_enough_shares"
 
     _ = finance.post("{at_midnight}/cancel", "")
-    expect try_open(finance, "100", "2030-01-01T07:30:00Z").text_at("vested_by") == "2029-12-31"
+    new_year = Terms { closes_at: "2030-01-01T07:30:00Z" }
+    expect try_open_buyback(finance, new_year).text_at("vested_by") == "2029-12-31"
   })
 }
 
@@ -761,7 +784,7 @@ test "a buyback keeps its closing day when the zone changes, or is taken away" w
   with_server(() => {
     start(["TIME_ZONE=Asia/Tokyo"])
     (finance, closes_at) = (log_in("finance"), "2030-03-31T17:00:00-07:00")
-    (cleo, buyback) = (hire_cleo(finance), open_buyback(finance, "100", closes_at))
+    (cleo, buyback) = (hire_cleo(finance), open_buyback(finance, Terms { closes_at }))
     for name in ["Asia/Tokyo", "America/Los_Angeles", ""] {
       start(["TIME_ZONE={name}"])
       expect finance.get(buyback).text_at("vested_by") == "2030-04-01"
@@ -769,15 +792,15 @@ test "a buyback keeps its closing day when the zone changes, or is taken away" w
     }
 
     _ = finance.post("{buyback}/cancel", "")
-    expect try_open(finance, "100", closes_at).text_at("vested_by") == "2030-03-31"
+    expect try_open_buyback(finance, Terms { closes_at }).text_at("vested_by") == "2030-03-31"
   })
 }
 
 test "the closing day is never after the last date that can be written" with scenarios {
   with_server(() => {
     start(["TIME_ZONE=Asia/Tokyo"])
-    expect try_open(log_in("finance"), "100", "9999-12-31T23:59:59Z").text_at("vested_by")
-      == "9999-12-31"
+    latest = Terms { closes_at: "9999-12-31T23:59:59Z" }
+    expect try_open_buyback(log_in("finance"), latest).text_at("vested_by") == "9999-12-31"
   })
 }
 
@@ -796,7 +819,8 @@ test "an unknown zone stops the server before it has written anything" with scen
 test "an offer that makes no sense is refused" with scenarios {
   with_server(() => {
     finance = log_in("finance")
-    (ann, buyback) = (hire_with_shares(finance, "ann", 100), open_buyback(finance, "100"))
+    ann = hire_with_shares(finance, "ann", 100)
+    buyback = open_buyback(finance, Terms { max_price: 50 })
     expect offer(ann, buyback, []).status() == 400
     expect offer(ann, buyback, List.filled(11, (5, 1))).status() == 400
     expect offer(ann, buyback, [(0, 1)]).status() == 400
@@ -813,16 +837,17 @@ test "a buyback needs a max_price, so one share can't set any price" with scenar
   with_server(() => {
     finance = log_in("finance")
     (ann, bo) = (hire_with_shares(finance, "ann", 1_000), hire_with_shares(finance, "bo", 1))
-    terms = json.object().put("budget", 1_000_000).put("closes_at", tomorrow).finish()
-    for body in [terms, terms.replace("}", `,"max_price":null}`)] {
-      refusal = finance.post("/buybacks", body)
+    left_out = json.object().put("budget", 1_000_000).put("closes_at", tomorrow).finish()
+    for refusal in [
+      finance.post("/buybacks", left_out),
+      try_open_buyback(finance, raw: [("max_price", "null")]),
+    ] {
       expect refusal.status() == 400 and refusal.text_at("field") == "max_price"
     }
 
     expect finance.get("/buybacks").int_at("buybacks.size") == 0
 
-    opened = finance.post("/buybacks", terms.replace("}", `,"max_price":12}`))
-    buyback = "/buybacks/{opened.text_at("id")}"
+    buyback = open_buyback(finance, Terms { budget: 1_000_000, max_price: 12 })
     expect offer(ann, buyback, [(10, 1_000)]).status() == 200
     too_dear = offer(bo, buyback, [(999, 1)])
     expect too_dear.status() == 409 and too_dear.text_at("error") == "above_max_price"
@@ -906,7 +931,7 @@ test "neither finance nor a colleague can tell that Ann has made an offer" with 
   two_worlds.run(with_server, worlds => {
     finance = log_in("finance")
     (ann, bo) = (hire_with_shares(finance, "ann", 100), hire_with_shares(finance, "bo", 100))
-    buyback = open_buyback(finance, "100")
+    buyback = open_buyback(finance)
     _ = offer(bo, buyback, [(6, 10)])
     _ = worlds.secretly(
       owner: ann.client,
@@ -922,7 +947,7 @@ test "neither finance nor a colleague can tell that Ann has made an offer" with 
 test "the log doesn't say that Ann has made an offer" with scenarios {
   with_server(() => {
     finance = log_in("finance")
-    (ann, buyback) = (hire_with_shares(finance, "ann", 100), open_buyback(finance, "100"))
+    (ann, buyback) = (hire_with_shares(finance, "ann", 100), open_buyback(finance))
     since = scenarios.checkpoint()
     expect offer(ann, buyback, [(5, 10)]).status() == 200
     wait(1m)
@@ -935,7 +960,7 @@ test "however a request about an offer ends, neither its sender nor its amounts 
   with_server(() => {
     finance = log_in("finance")
     ann = hire_with_shares(finance, "annabel", 9_999_999)
-    buyback = open_buyback(finance, "1000000000")
+    buyback = open_buyback(finance, Terms { budget: 1_000_000_000, max_price: 50 })
     since = scenarios.checkpoint()
     valid = `{"tiers":[{"price":43.21,"shares":7654321}],"minimum":1234567}`
     bodies = [
@@ -977,7 +1002,7 @@ test "however a request about an offer ends, neither its sender nor its amounts 
 test "each change that finance makes is logged, and a refused one isn't" with scenarios {
   with_server(() => {
     (finance, since) = (log_in("finance"), scenarios.checkpoint())
-    (ann, buyback) = (hire_with_shares(finance, "ann", 100), open_buyback(finance, "100"))
+    (ann, buyback) = (hire_with_shares(finance, "ann", 100), open_buyback(finance))
     for _ in 0..2 {
       _ = set_limit(finance, ann, buyback, 5)
       _ = finance.delete("{buyback}/limits/{ann.id}")
@@ -1011,7 +1036,8 @@ fn shares_sold(person: Person) -> Int { person.client.get("/me").int_at("grants.
 test "a buyback closes by itself, and what it bought can't be offered again" with scenarios {
   with_server(() => {
     finance = log_in("finance")
-    (ann, first) = (hire_with_shares(finance, "ann", 100), open_buyback(finance, "300"))
+    ann = hire_with_shares(finance, "ann", 100)
+    first = open_buyback(finance, Terms { budget: 300 })
     _ = offer(ann, first, [(5, 100)])
     wait(23h)
     expect finance.get(first).text_at("status") == "open"
@@ -1022,7 +1048,7 @@ test "a buyback closes by itself, and what it bought can't be offered again" wit
     expect grant(finance, ann, "ann-grant", 59, "2020-01-01").text_at("error") == "already_sold"
     expect finance.delete("/employees/{ann.id}/grants/ann-grant").text_at("error") == "already_sold"
 
-    second = open_buyback(finance, "300", "2027-03-03T09:00:00Z")
+    second = open_buyback(finance, Terms { budget: 300, closes_at: "2027-03-03T09:00:00Z" })
     expect offer(ann, second, [(5, 41)]).text_at("error") == "not_enough_shares"
     expect offer(ann, second, [(5, 40)]).status() == 200
     wait(day)
@@ -1033,7 +1059,8 @@ test "a buyback closes by itself, and what it bought can't be offered again" wit
 test "a canceled buyback buys nothing" with scenarios {
   with_server(() => {
     finance = log_in("finance")
-    (ann, buyback) = (hire_with_shares(finance, "ann", 100), open_buyback(finance, "300"))
+    ann = hire_with_shares(finance, "ann", 100)
+    buyback = open_buyback(finance, Terms { budget: 300 })
     _ = offer(ann, buyback, [(5, 100)])
     _ = finance.post("{buyback}/cancel", "")
     wait(2 * day)
@@ -1045,7 +1072,7 @@ test "a canceled buyback's statements and sales say so, whoever made an offer" w
   with_server(() => {
     finance = log_in("finance")
     (ann, bo) = (hire_with_shares(finance, "ann", 5_000), hire_with_shares(finance, "bo", 5_000))
-    buyback = open_buyback(finance, "10000")
+    buyback = open_buyback(finance)
     _ = offer(ann, buyback, [(5, 100)])
     reads = [(ann.client, "statement"), (bo.client, "statement"), (finance, "sales")]
     for (client, page) in reads {
@@ -1071,7 +1098,8 @@ test "whoever is told to wait for a buyback's results gets them in the end" with
   with_server(() => {
     finance = log_in("finance")
     (ann, bo) = (hire_with_shares(finance, "ann", 100), hire(finance, "bo"))
-    buyback = open_buyback(finance, "20", "{Clock.now() + 1m}")
+    buyback =
+      open_buyback(finance, Terms { budget: 20, max_price: 50, closes_at: "{Clock.now() + 1m}" })
     _ = offer(ann, buyback, [(asked, 100)])
     match phase {
       :open | :closed => {}
@@ -1098,7 +1126,8 @@ test "a late closing sells only what had vested by the closing day, under the co
     with scenarios {
   with_server(() => {
     finance = log_in("finance")
-    (ann, buyback) = (hire_with_shares(finance, "ann", 100), open_buyback(finance, "900"))
+    ann = hire_with_shares(finance, "ann", 100)
+    buyback = open_buyback(finance, Terms { budget: 900 })
     _ = offer(ann, buyback, [(5, 100)])
     _ = grant(finance, ann, "ann-grant", 30, "2020-01-01")
     _ = grant(finance, ann, "later", 70, "2027-03-03")
@@ -1158,7 +1187,8 @@ test "every day that shares vest by is the company's, however the time was writt
     _ = grant(finance, ann, "too-late", 5, "{time.date(closing_day.start_of_day() + day)}")
     saved = grant(finance, ann, "in-time", 10, "{closing_day}")
 
-    buyback = open_buyback(finance, "100", written.format("%FT%T%.3f%:z", closes_at))
+    buyback = open_buyback(finance, Terms { closes_at: written.format("%FT%T%.3f%:z", closes_at) })
+
     expect finance.get(buyback).text_at("vested_by") == "{closing_day}"
     expect offer(ann, buyback, [(1, 11)]).text_at("error") == "not_enough_shares"
     expect offer(ann, buyback, [(1, 10)]).status() == 200
@@ -1177,7 +1207,7 @@ test "a closing waits for room on the disk, and then settles the offers as they 
   with_server(() => {
     finance = log_in("finance")
     ann = hire_with_shares(finance, "ann", 100)
-    buyback = open_buyback(finance, "300", "{Clock.now() + 1m}")
+    buyback = open_buyback(finance, Terms { budget: 300, closes_at: "{Clock.now() + 1m}" })
     _ = offer(ann, buyback, [(5, 100)])
     scenarios.set_disk_fault(:full)
     wait(10m)
@@ -1195,7 +1225,7 @@ test "the offer that was saved first wins a tie" with scenarios {
   with_server(() => {
     finance = log_in("finance")
     people = [hire_with_shares(finance, "ann", 100), hire_with_shares(finance, "bo", 100)]
-    (buyback, first) = (open_buyback(finance, "150"), each(0, 1))
+    (buyback, first) = (open_buyback(finance, Terms { budget: 150 }), each(0, 1))
     for at in [first, 1 - first] {
       _ = offer(people[at], buyback, [(1, 100)], 100)
       wait(1s)
@@ -1210,7 +1240,7 @@ test "the offer that was saved first wins a tie, even in the same millisecond" w
   with_server(() => {
     finance = log_in("finance")
     (ann, bo) = (hire_with_shares(finance, "ann", 100), hire_with_shares(finance, "bo", 100))
-    buyback = open_buyback(finance, "150")
+    buyback = open_buyback(finance, Terms { budget: 150 })
     start_time = Clock.now()
     first = offer(bo, buyback, [(1, 100)], 100)
     scenarios.move_clock(start_time - Clock.now())
@@ -1255,7 +1285,8 @@ test "whatever the clock says, ties go by the order in which the offers were las
 
     // Without a minimum the tie is for an odd share, and with one it's about who is dropped.
     for (winners, minimum) in [(1, 0), (2, 0), (1, 1), (2, 1)] {
-      buyback = open_buyback(finance, "{winners}", "{Clock.now() + 1m}")
+      buyback =
+        open_buyback(finance, Terms { budget: Money(winners), closes_at: "{Clock.now() + 1m}" })
       earliest_first = shuffle_offers(edit rng, people, buyback, minimum)
       wait(2m)
       for place, at in earliest_first {
@@ -1270,7 +1301,7 @@ test "recovering keeps an offer's place in a tie, and a statement" with scenario
   with_server(() => {
     finance = log_in("finance")
     (bo, ann) = (hire_with_shares(finance, "bo", 100), hire_with_shares(finance, "ann", 100))
-    buyback = open_buyback(finance, "150", "{Clock.now() + 1m}")
+    buyback = open_buyback(finance, Terms { budget: 150, closes_at: "{Clock.now() + 1m}" })
     for person in [ann, bo] { _ = offer(person, buyback, [(1, 100)], 100) }
     code = recover("ann", ann.recovery_code, "ann password").text_at("recovery_code")
     expect ann.client.get("/me").status() == 401  // even though the password is the same
@@ -1289,7 +1320,7 @@ test "sellers get statements by grant, and finance sees only whom to pay" with s
     (ann, bo) = (hire_with_shares(finance, "ann", 100), hire_with_shares(finance, "bo", 100))
     (cy, di) = (hire_with_shares(finance, "cy", 100), hire_with_shares(finance, "di", 100))
     _ = grant(finance, ann, "founding", 30, "2019-01-01")
-    buyback = open_buyback(finance, "1005")
+    buyback = open_buyback(finance, Terms { budget: 1_005 })
     _ = offer(ann, buyback, [(8, 40), (10, 80), (20, 10)])
     _ = offer(bo, buyback, [(9, 30)], 20)
     _ = offer(cy, buyback, [(10, 100)], 100)
@@ -1317,7 +1348,7 @@ fn is_bad_from(reply: Reply) -> Bool { reply.status() == 400 and reply.text_at("
 
 // Returns the path of a buyback that has closed, in which each of them sold 10 shares.
 fn buy_ten_from_each(finance: TestClient, sellers: [Person]) -> Text {
-  buyback = open_buyback(finance, "10000", "{Clock.now() + 10s}")
+  buyback = open_buyback(finance, Terms { closes_at: "{Clock.now() + 10s}" })
   for seller in sellers { expect offer(seller, buyback, [(5, 10)]).status() == 200 }
   wait(11s)
   buyback
@@ -1348,7 +1379,7 @@ test "a damaged from, or another list's, is refused" with scenarios {
       expect is_bad_from(finance.get("{sales}?from={from}"))
     }
 
-    for list in ["/employees", "/buybacks", "{open_buyback(finance, "100")}/allowances"] {
+    for list in ["/employees", "/buybacks", "{open_buyback(finance)}/allowances"] {
       expect is_bad_from(finance.get("{list}?from=junk"))
     }
   })
@@ -1360,7 +1391,7 @@ test "who may read a list, and whether it's there to read, is judged before its 
   with_server(() => {
     finance = log_in("finance")
     ann = hire_with_shares(finance, "ann", 5_000)
-    (closed, open) = (buy_ten_from_each(finance, [ann]), open_buyback(finance, "100"))
+    (closed, open) = (buy_ten_from_each(finance, [ann]), open_buyback(finance))
     expect anonymous().get("/buybacks?from={from}").status() == 401
     for list in ["{closed}/sales", "{open}/allowances", "/employees"] {
       expect ann.client.get("{list}?from={from}").status() == 403
@@ -1418,7 +1449,12 @@ test "every list takes just the from that it gave, and then goes on where it sto
 
     for _ in 0..2 {
       left_out = rng.below(people.size)
-      buyback = open_buyback(finance, "400", "{Clock.now() + 10s}")
+      buyback = open_buyback(finance, Terms {
+        budget: 400,
+        max_price: 50,
+        closes_at: "{Clock.now() + 10s}",
+      })
+
       for at, person in people {
         _ = offer(person, buyback, [(if at == left_out { 50 } else { 5 }, 10)])
       }
@@ -1427,10 +1463,10 @@ test "every list takes just the from that it gave, and then goes on where it sto
       lists.push(Listing { path: "{buyback}/sales", items: "sales" })
     }
 
-    canceled = open_buyback(finance, "100")
+    canceled = open_buyback(finance)
     stale = finance.get("{canceled}/allowances?limit=1").text_at("next")
     _ = finance.post("{canceled}/cancel", "")
-    lists.push(Listing { path: "{open_buyback(finance, "100")}/allowances", items: "allowances" })
+    lists.push(Listing { path: "{open_buyback(finance)}/allowances", items: "allowances" })
 
     limit = 1 + rng.below(3)
     given = lists.map(list => list.follow(finance, limit))
@@ -1456,7 +1492,8 @@ test "every list takes just the from that it gave, and then goes on where it sto
 test "a buyback that can buy nothing closes without a price" with scenarios {
   with_server(() => {
     finance = log_in("finance")
-    (ann, buyback) = (hire_with_shares(finance, "ann", 100), open_buyback(finance, "4.99"))
+    ann = hire_with_shares(finance, "ann", 100)
+    buyback = open_buyback(finance, Terms { budget: 4.99 })
     _ = offer(ann, buyback, [(5, 1)])
     wait(day)
     expect ann.client.get("{buyback}/statement").body
@@ -1465,12 +1502,12 @@ test "a buyback that can buy nothing closes without a price" with scenarios {
   })
 }
 
-fn noon_on(date: Str) -> Moment { on(date).start_of_day() + 12h }
+fn noon_on(date: Str) -> Text { "{date}T12:00:00Z" }
 
 // Starts the scene an hour before noon UTC on that day, with finance signed in.
 fn on_the_morning_of(date: Str, scene: fn(TestClient)) {
   with_server(() => {
-    scenarios.move_clock(noon_on(date) - 1h - Clock.now())
+    scenarios.move_clock(on(date).start_of_day() + 11h - Clock.now())
     scene(log_in("finance"))
   })
 }
@@ -1514,7 +1551,7 @@ test "a departure stops each grant, and can't unvest what was sold" with scenari
       expect finance.get(record).json_at(schedule) == saved.json_at(schedule)
     }
 
-    buyback = open_buyback(finance, "100000", "2030-01-31T12:00:00Z")
+    buyback = open_buyback(finance, Terms { budget: 100_000, closes_at: noon_on("2030-01-31") })
     expect has_allowance(di, buyback, 2_100, "vesting")
     expect is_conflict(offer(di, buyback, [(10, 2_101)]), "not_enough_shares")
     expect offer(di, buyback, [(10, 1_800)]).status() == 200
@@ -1535,7 +1572,7 @@ test "a departure stops grants that are added later, and shares that were alread
     with scenarios {
   on_the_morning_of("2030-01-31", finance => {
     ann = hire_with_monthly_grant(finance, "ann")
-    buyback = open_buyback(finance, "100000", "2030-01-31T12:00:00Z")
+    buyback = open_buyback(finance, Terms { budget: 100_000, closes_at: noon_on("2030-01-31") })
     expect offer(ann, buyback, [(10, 2_400)]).status() == 200
     expect depart(finance, ann, "2030-06-15").int_at("grants.0.vested") == 2_400
     expect vested_by_2031(ann) == [2_900]
@@ -1567,33 +1604,33 @@ test "only finance records a departure, on a real date and for a real employee" 
   })
 }
 
-// `limits` has more members for the body, such as `"max_shares":5`.
-fn try_open_with(finance: TestClient, date: Str, limits: Str) -> Reply {
-  terms = `{"budget":100000,"max_price":20,"closes_at":"` + "{date}T12:00:00Z\",{limits}}"
-  finance.post("/buybacks", terms)
-}
-
-// Returns the path of the new buyback, which closes at noon UTC on that day.
-fn open_with(finance: TestClient, date: Str, limits: Str) -> Text {
-  "/buybacks/{try_open_with(finance, date, limits).text_at("id")}"
-}
-
 test "a buyback shows just the limits that it was opened with" with scenarios {
   with_server(() => {
     finance = log_in("finance")
     ann = hire(finance, "ann").client
-    for limits in [
-      `"max_shares":1,"max_percent":1,"hold_months":0,"leavers_may_sell":true`,
-      `"max_shares":1000000000,"max_percent":100,"hold_months":120,"leavers_may_sell":false`,
-      `"hold_months":6`,
+    for (terms, shown) in [
+      (
+        Terms { max_shares: 1, max_percent: 1, hold_months: 0, leavers_may_sell: true },
+        `"max_shares":1,"max_percent":1,"hold_months":0,"leavers_may_sell":true}`,
+      ),
+      (
+        Terms {
+          max_shares: 1_000_000_000,
+          max_percent: 100,
+          hold_months: 120,
+          leavers_may_sell: false,
+        },
+        `"max_shares":1000000000,"max_percent":100,"hold_months":120,"leavers_may_sell":false}`,
+      ),
+      (Terms { hold_months: 6 }, `"hold_months":6}`),
     ] {
-      buyback = open_with(finance, "2030-01-31", limits)
-      expect ann.get(buyback).body.ends_with(`"vested_by":"2030-01-31",` + limits + "}")
+      buyback = open_buyback(finance, terms)
+      expect ann.get(buyback).body.ends_with(`"vested_by":"2027-03-02",` + shown)
       _ = finance.post("{buyback}/cancel", "")
     }
 
-    expect try_open_with(finance, "2030-01-31", `"max_shares":null`).body
-      .ends_with(`"vested_by":"2030-01-31"}`)
+    expect try_open_buyback(finance, raw: [("max_shares", "null")]).body
+      .ends_with(`"vested_by":"2027-03-02"}`)
   })
 }
 
@@ -1611,11 +1648,13 @@ test "a bad limit is refused by name, and opens nothing" with scenarios {
       ("leavers_may_sell", `"no"`),
       ("max_share", "5"),
     ] {
-      refusal = try_open_with(finance, "2030-01-31", "\"{field}\":{value}")
+      refusal = try_open_buyback(finance, raw: [(field, value)])
       expect refusal.status() == 400 and refusal.text_at("field") == field
     }
 
-    expect try_open_with(finance, "0001-01-31", `"hold_months":120`).status() == 400
+    long_ago = Terms { closes_at: noon_on("0001-01-31"), hold_months: 120 }
+    expect try_open_buyback(finance, long_ago).status() == 400
+
     expect finance.get("/buybacks").int_at("buybacks.size") == 0
   })
 }
@@ -1624,7 +1663,12 @@ test "max_percent rounds down once, and counts earlier buybacks" with scenarios 
   on_the_morning_of("2030-01-31", finance => {
     (ann, bo) = (hire_with_monthly_grant(finance, "ann"), hire_with_shares(finance, "bo", 7))
     _ = grant(finance, bo, "second", 7, "2020-01-01")
-    first = open_with(finance, "2030-01-31", `"max_percent":25`)
+    first = open_buyback(finance, Terms {
+      budget: 100_000,
+      closes_at: noon_on("2030-01-31"),
+      max_percent: 25,
+    })
+
     expect has_allowance(ann, first, 600, "max_percent")
       and has_allowance(bo, first, 3, "max_percent")
     expect is_conflict(offer(ann, first, [(10, 2_401)]), "not_enough_shares")
@@ -1634,12 +1678,14 @@ test "max_percent rounds down once, and counts earlier buybacks" with scenarios 
     wait(1h)
     expect shares_sold(ann) == 600
 
-    second = open_with(finance, "2030-07-31", `"max_percent":25`)
+    second = open_buyback(finance, Terms { closes_at: noon_on("2030-07-31"), max_percent: 25 })
+
     expect has_allowance(ann, second, 150, "max_percent")
     expect offer(ann, second, [(10, 151)]).text_at("message")
       == "You may sell at most 150 shares in this buyback."
     _ = finance.post("{second}/cancel", "")
-    third = open_with(finance, "2030-07-31", `"max_percent":10`)
+    third = open_buyback(finance, Terms { closes_at: noon_on("2030-07-31"), max_percent: 10 })
+
     expect has_allowance(ann, third, 0, "max_percent")
     expect is_conflict(offer(ann, third, [(10, 1)]), "over_limit")
   })
@@ -1652,7 +1698,12 @@ test "under a hold, the oldest grant gives only the shares that were held long e
     bonus = `{"shares":1200,"starts_on":"2029-03-01","months":12}`
     saved = finance.put("/employees/{cy.id}/grants/bonus", bonus)
     expect saved.int_at("grants.0.vested") + saved.int_at("grants.1.vested") == 4_300
-    first = open_with(finance, "2030-08-31", `"hold_months":6`)
+    first = open_buyback(finance, Terms {
+      budget: 100_000,
+      closes_at: noon_on("2030-08-31"),
+      hold_months: 6,
+    })
+
     expect has_allowance(cy, first, 3_600, "hold")
     expect is_conflict(offer(cy, first, [(10, 3_601)]), "over_limit")
     expect offer(cy, first, [(10, 3_000)]).status() == 200
@@ -1662,7 +1713,8 @@ test "under a hold, the oldest grant gives only the shares that were held long e
         + `{"grant":"bonus","shares":500,"proceeds":5000.00}]`
 
     for (months, shares) in [(6, 700), (12, 100)] {
-      next = open_with(finance, "2030-09-01", "\"hold_months\":{months}")
+      next = open_buyback(finance, Terms { closes_at: noon_on("2030-09-01"), hold_months: months })
+
       expect has_allowance(cy, next, shares, "hold")
       _ = finance.post("{next}/cancel", "")
     }
@@ -1676,7 +1728,13 @@ test "limits spread a buyback over the staff, and finance's list doesn't show wh
     staff = List.filled_by(20, at => hire_with_shares(finance, "staff{at}", 2_000))
     lee = hire_with_shares(finance, "lee", 60_000)
     _ = depart(finance, lee, "2029-12-31")
-    buyback = open_with(finance, "2030-01-31", `"max_shares":5000,"leavers_may_sell":false`)
+    buyback = open_buyback(finance, Terms {
+      budget: 100_000,
+      closes_at: noon_on("2030-01-31"),
+      max_shares: 5_000,
+      leavers_may_sell: false,
+    })
+
     (path, first_page) = ("{buyback}/allowances", finance.get("{buyback}/allowances?limit=20"))
     (whole, last_page) =
       (finance.get(path), finance.get("{path}?from={first_page.text_at("next")}"))
@@ -1709,8 +1767,8 @@ test "limits spread a buyback over the staff, and finance's list doesn't show wh
 test "employees read their own allowance and finance the list, while the buyback is open"
     with scenarios {
   on_the_morning_of("2030-01-31", finance => {
-    (ann, buyback) =
-      (hire(finance, "ann").client, open_with(finance, "2030-01-31", `"max_shares":5`))
+    ann = hire(finance, "ann").client
+    buyback = open_buyback(finance, Terms { closes_at: noon_on("2030-01-31"), max_shares: 5 })
     refusal = finance.get("{buyback}/allowance")
     expect refusal.status() == 403 and refusal.text_at("error") == "not_an_employee"
     expect ann.get("{buyback}/allowances").status() == 403
@@ -1732,8 +1790,14 @@ fn set_limit(finance: TestClient, person: Person, buyback: Str, max_shares: Int)
 test "a personal limit replaces max_shares and max_percent, in just that buyback" with scenarios {
   on_the_morning_of("2030-01-31", finance => {
     (ann, bo) = (hire_with_monthly_grant(finance, "ann"), hire_with_monthly_grant(finance, "bo"))
-    limits = `"max_percent":10,"max_shares":50,"hold_months":6`
-    buyback = open_with(finance, "2030-01-31", limits)
+    terms = Terms {
+      closes_at: noon_on("2030-01-31"),
+      max_percent: 10,
+      max_shares: 50,
+      hold_months: 6,
+    }
+
+    buyback = open_buyback(finance, terms)
     (own, limit) = ("{buyback}/allowance", "{buyback}/limits/{ann.id}")
     usual = `{"shares":50,"limited_by":"max_shares"}`
     expect ann.client.get(own).body == usual
@@ -1769,7 +1833,7 @@ test "a personal limit replaces max_shares and max_percent, in just that buyback
       expect is_conflict(refusal, "not_open")
     }
 
-    expect ann.client.get("{open_with(finance, "2030-01-31", limits)}/allowance").body == usual
+    expect ann.client.get("{open_buyback(finance, terms)}/allowance").body == usual
   })
 }
 
@@ -1777,7 +1841,7 @@ test "only finance sets a personal limit, of up to a billion and for a real empl
     with scenarios {
   with_server(() => {
     finance = log_in("finance")
-    (ann, buyback) = (hire_with_shares(finance, "ann", 100), open_buyback(finance, "100"))
+    (ann, buyback) = (hire_with_shares(finance, "ann", 100), open_buyback(finance))
     saved = set_limit(finance, ann, buyback, 1_000_000_000)
     for most in [-1, 1_000_000_001] {
       refusal = set_limit(finance, ann, buyback, most)
@@ -1797,7 +1861,12 @@ test "allowances that fall leave offers as they were saved, and count at closing
   on_the_morning_of("2030-01-31", finance => {
     people = ["ann", "bo", "cy", "di"].map(name => hire_with_shares(finance, name, 1_000))
     (ann, bo, cy, di) = (people[0], people[1], people[2], people[3])
-    buyback = open_with(finance, "2030-01-31", `"leavers_may_sell":false`)
+    buyback = open_buyback(finance, Terms {
+      budget: 100_000,
+      closes_at: noon_on("2030-01-31"),
+      leavers_may_sell: false,
+    })
+
     saved = [
       offer(ann, buyback, [(8, 300), (12, 700)]),
       offer(bo, buyback, [(9, 1_000)], 600),
@@ -1822,20 +1891,6 @@ test "allowances that fall leave offers as they were saved, and count at closing
   })
 }
 
-// The buyback closes tomorrow, and its highest price is 20. An empty `min_price` is left out.
-fn try_open_with_floor(finance: TestClient, min_price: Str, budget: Int = 10_000) -> Reply {
-  terms =
-    json.object().put("budget", budget).put("max_price", 20).put("closes_at", tomorrow).finish()
-  finance.post(
-    "/buybacks",
-    if min_price == "" { terms } else { terms.replace("}", ",\"min_price\":{min_price}}") },
-  )
-}
-
-fn open_with_floor(finance: TestClient, min_price: Str, budget: Int = 10_000) -> Text {
-  "/buybacks/{try_open_with_floor(finance, min_price, budget).text_at("id")}"
-}
-
 // The outcome, the shares and the proceeds on their statement.
 fn result_of(person: Person, buyback: Str) -> (Text, Int, Text) {
   statement = person.client.get("{buyback}/statement")
@@ -1853,7 +1908,7 @@ test "sellers who ask less than min_price are paid it, and no reply shows the lo
   with_server(() => {
     finance = log_in("finance")
     (ann, bo) = (hire_with_shares(finance, "ann", 1_000), hire_with_shares(finance, "bo", 1_000))
-    buyback = open_with_floor(finance, "10")
+    buyback = open_buyback(finance, Terms { min_price: 10 })
     for (person, price, shares) in [(ann, 4, 100), (bo, 6, 200)] {
       expect person.client.get(buyback).json_at("min_price") == "10.00"
       expect person.client.get("/buybacks").json_at("buybacks.0.min_price") == "10.00"
@@ -1879,7 +1934,8 @@ test "a min_price that's left out or null isn't shown, and raises nothing" with 
   with_server(() => {
     finance = log_in("finance")
     (ann, bo) = (hire_with_shares(finance, "ann", 1_000), hire_with_shares(finance, "bo", 1_000))
-    buyback = open_with_floor(finance, each("", "null"))
+    buyback =
+      open_buyback(finance, raw: if each(false, true) { [("min_price", "null")] } else { [] })
     for path in [buyback, "/buybacks"] { expect not ann.client.get(path).contains("min_price") }
     _ = offer(ann, buyback, [(4, 100)])
     _ = offer(bo, buyback, [(6, 200)])
@@ -1893,7 +1949,7 @@ test "a price at or above min_price stays as it is" with scenarios {
   with_server(() => {
     finance = log_in("finance")
     (ann, bo) = (hire_with_shares(finance, "ann", 1_000), hire_with_shares(finance, "bo", 1_000))
-    buyback = open_with_floor(finance, "10")
+    buyback = open_buyback(finance, Terms { min_price: 10 })
     _ = offer(ann, buyback, [(4, 100)])
     _ = bo.client.put("{buyback}/offer", `{"tiers":[{"shares":200,"price":` + price + "}]}")
     wait(day)
@@ -1904,7 +1960,7 @@ test "a price at or above min_price stays as it is" with scenarios {
 test "min_price outlasts a restart, and each lot is paid it" with scenarios {
   with_server(() => {
     finance = log_in("finance")
-    (ann, buyback) = (hire(finance, "ann"), open_with_floor(finance, "10.25"))
+    (ann, buyback) = (hire(finance, "ann"), open_buyback(finance, Terms { min_price: 10.25 }))
     _ = grant(finance, ann, "hire", 60, "2020-01-01")
     _ = grant(finance, ann, "bonus", 40, "2021-01-01")
     _ = offer(ann, buyback, [(3, 50), (7, 30)], 80)
@@ -1927,7 +1983,7 @@ test "under a min_price, sellers are cut back to what the budget buys at the pri
   with_server(() => {
     finance = log_in("finance")
     (ann, bo) = (hire_with_shares(finance, "ann", 1_000), hire_with_shares(finance, "bo", 1_000))
-    buyback = open_with_floor(finance, "10")
+    buyback = open_buyback(finance, Terms { min_price: 10 })
     for person in [ann, bo] { _ = offer(person, buyback, [(asked, 1_000)]) }
     wait(day)
     expect totals_of(finance, buyback) == totals
@@ -1940,7 +1996,7 @@ test "nobody who asked min_price or less is told that they asked too much" with 
   with_server(() => {
     finance = log_in("finance")
     people = ["ann", "bo", "cy"].map(name => hire_with_shares(finance, name, 1_000))
-    buyback = open_with_floor(finance, "10", budget: 1_000)
+    buyback = open_buyback(finance, Terms { budget: 1_000, min_price: 10 })
     _ = offer(people[0], buyback, [(4, 50)])
     _ = offer(people[1], buyback, [(9, 500)], 500)
     _ = offer(people[2], buyback, [(12, 500)], 500)
@@ -1959,7 +2015,7 @@ test "under a min_price, an offer that can't sell doesn't stop everyone else's" 
   with_server(() => {
     finance = log_in("finance")
     people = ["ann", "bo", "cy"].map(name => hire_with_shares(finance, name, 5_000))
-    buyback = open_with_floor(finance, "10")
+    buyback = open_buyback(finance, Terms { min_price: 10 })
     _ = offer(people[0], buyback, [(4, 2_000)], 2_000)
     _ = offer(people[1], buyback, [(10, 1)])
     _ = offer(people[2], buyback, [(12, 800)])
@@ -1989,7 +2045,7 @@ test "if min_price and a higher price buy as many, the price is min_price" with 
   with_server(() => {
     finance = log_in("finance")
     people = ["ann", "bo", "cy"].map(name => hire_with_shares(finance, name, 5_000))
-    buyback = open_with_floor(finance, "10", budget: 1_000)
+    buyback = open_buyback(finance, Terms { budget: 1_000, min_price: 10 })
     _ = offer(people[0], buyback, [(4, 200)], 200)
     _ = offer(people[1], buyback, [(4, 50)])
     _ = offer(people[2], buyback, [(20, 50)])
@@ -2003,7 +2059,7 @@ test "min_price can be the price though nobody asked it" with scenarios {
   with_server(() => {
     finance = log_in("finance")
     people = ["ann", "bo"].map(name => hire_with_shares(finance, name, 5_000))
-    buyback = open_with_floor(finance, "10", budget: 1_000)
+    buyback = open_buyback(finance, Terms { budget: 1_000, min_price: 10 })
     for person in people { _ = offer(person, buyback, [(4, 1_000)]) }
     wait(day)
     expect totals_of(finance, buyback) == ("10.00", 100, "1000.00")
@@ -2016,8 +2072,8 @@ test "min_price can be the price though nobody asked it" with scenarios {
 test "a buyback with a min_price that buys nothing has no price" with scenarios {
   with_server(() => {
     finance = log_in("finance")
-    (bo, buyback) =
-      (hire_with_shares(finance, "bo", 1_000), open_with_floor(finance, "10", budget: 1_000))
+    bo = hire_with_shares(finance, "bo", 1_000)
+    buyback = open_buyback(finance, Terms { budget: 1_000, min_price: 10 })
 
     // Without the floor, the second of these would sell.
     (price, shares) = each((9, 500), (4, 200))
@@ -2033,15 +2089,16 @@ test "a min_price is money, above 0 and at most max_price" with scenarios {
   with_server(() => {
     finance = log_in("finance")
     for min_price in ["0", "-1", "10.001", "20.01", "1e99", "true", `"ten"`] {
-      refusal = try_open_with_floor(finance, min_price)
+      refusal = try_open_buyback(finance, raw: [("min_price", min_price)])
       expect refusal.status() == 400 and refusal.text_at("field") == "min_price"
     }
 
     expect finance.get("/buybacks").int_at("buybacks.size") == 0
-    lowest = open_with_floor(finance, "0.01")
+    lowest = open_buyback(finance, Terms { min_price: 0.01 })
     expect finance.post("{lowest}/cancel", "").json_at("min_price") == "0.01"
 
-    (ann, buyback) = (hire_with_shares(finance, "ann", 1_000), open_with_floor(finance, "20"))
+    ann = hire_with_shares(finance, "ann", 1_000)
+    buyback = open_buyback(finance, Terms { min_price: 20 })
     _ = offer(ann, buyback, [(4, 100)])
     wait(day)
     expect totals_of(finance, buyback) == ("20.00", 100, "2000.00")
@@ -2066,7 +2123,7 @@ test "a mistyped grant can be corrected after a sale, and the next sale uses the
     with scenarios {
   with_server(() => {
     finance = log_in("finance")
-    (di, first) = (hire(finance, "di"), open_with_floor(finance, ""))
+    (di, first) = (hire(finance, "di"), open_buyback(finance))
     _ = save_hire_grant(finance, di, 48_000, "2015-01-01", 12)
     _ = offer(di, first, [(10, 100)])
     wait(day)
@@ -2084,7 +2141,7 @@ test "a mistyped grant can be corrected after a sale, and the next sale uses the
     expect di.client.get("/me").int_at("grants.0.vested") == 4_800 and shares_sold(di) == 100
     expect is_conflict(finance.delete("/employees/{di.id}/grants/hire"), "already_sold")
 
-    second = open_buyback(finance, "10000", "2027-03-03T09:00:00Z")
+    second = open_buyback(finance, Terms { closes_at: "2027-03-03T09:00:00Z" })
     expect has_allowance(di, second, 4_700, "vesting")
     expect offer(di, second, [(1, 4_700)]).status() == 200
     bonus = `{"shares":500,"starts_on":"2016-01-01","months":12}`
@@ -2102,7 +2159,8 @@ test "a mistyped grant can be corrected after a sale, and the next sale uses the
 test "a corrected grant has to have vested what was sold, by today and by its holder's last day"
     with scenarios {
   on_the_morning_of("2030-01-31", finance => {
-    (di, buyback) = (hire(finance, "di"), open_buyback(finance, "2000", "2030-01-31T12:00:00Z"))
+    di = hire(finance, "di")
+    buyback = open_buyback(finance, Terms { budget: 2_000, closes_at: noon_on("2030-01-31") })
     _ = save_hire_grant(finance, di, 48_000, "2028-01-15", 48)
     _ = offer(di, buyback, [(1, 2_000)])
     wait(1h)
@@ -2137,7 +2195,7 @@ test "a correction goes by the company's day, and a change to stops_on alone by 
   on_the_morning_of("2030-01-31", finance => {
     // She sells shares that vest on February 1, while it's January 31 in UTC.
     closes_at = "2030-02-01T02:00:00+14:00"
-    (di, buyback) = (hire(finance, "di"), open_buyback(finance, "100", closes_at))
+    (di, buyback) = (hire(finance, "di"), open_buyback(finance, Terms { closes_at }))
     _ = save_hire_grant(finance, di, 100, "2030-02-01", 0)
     _ = offer(di, buyback, [(1, 100)])
     wait(1h)
@@ -2252,18 +2310,21 @@ test "buybacks with limits, departures, corrections and floors sell what the slo
     for closing_day in Set.of(List.filled_by(3, _ => allowance_model.draw_date(edit rng)))
         .keys()
         .sorted() {
-      scenarios.move_clock(noon_on("{closing_day}") - 1m - Clock.now())
+      scenarios.move_clock(closing_day.start_of_day() + 12h - 1m - Clock.now())
       finance = log_in("finance")
       (limits, budget) = (allowance_model.draw_limits(edit rng), 1 + rng.below(150))
       floor: Int? = if rng.below(2) == 0 { 1 + rng.below(3) } else { none }
-      terms = json.object()
-        .put("budget", budget)
-        .put("max_price", 3)
-        .put("min_price", floor)
-        .put("closes_at", "{closing_day}T12:00:00Z")
-        .finish()
-      body = (terms + json.encode(limits)).replace("}\{}", "}").replace("}\{", ",")
-      buyback = "/buybacks/{finance.post("/buybacks", body).text_at("id")}"
+      buyback = open_buyback(finance, Terms {
+        budget: Money(budget),
+        max_price: 3,
+        min_price: floor.map(price => Money(price)),
+        closes_at: noon_on("{closing_day}"),
+        max_shares: limits.max_shares,
+        max_percent: limits.max_percent,
+        hold_months: limits.hold_months,
+        leavers_may_sell: limits.leavers_may_sell,
+      })
+
       for at in 0..sellers.size {
         edit seller = sellers[at]
         (seller.person.client, seller.holder.personal_limit) = (log_in(names[at]), none)
@@ -2313,7 +2374,7 @@ test "a limit or a departure that races the closing is either refused or counted
     finance = log_in("finance")
     (ann, bo) = (hire_with_shares(finance, "ann", 10), hire_with_shares(finance, "bo", 10))
     closes_at = Clock.now() + 10s
-    buyback = open_buyback(finance, "1000", "{closes_at}")
+    buyback = open_buyback(finance, Terms { budget: 1_000, closes_at: "{closes_at}" })
     for person in [ann, bo] { _ = offer(person, buyback, [(5, 10)]) }
     lead = each(-1s, -2ms, 1s)
     statuses = simulate(only: [], () => tasks.map_index(2, i => {
@@ -2362,7 +2423,7 @@ fn check_secret_after_ending(tiers: [(Int, Int)], minimum: Int = 0, is_canceled:
       at => hire_with_shares(finance, if at == ann_at { "ann" } else { "bo" }, 100),
     )
     (ann, bo) = (people[ann_at], people[1 - ann_at])
-    buyback = open_buyback(finance, "60")
+    buyback = open_buyback(finance, Terms { budget: 60 })
     _ = offer(bo, buyback, [(6, 10)])
     _ = worlds.secretly(
       owner: ann.client,
@@ -2397,7 +2458,8 @@ test "a sale doesn't tell finance the rest of the offer, or that it was cut back
   set_time_limit(5m)
   two_worlds.run(with_server, worlds => {
     finance = log_in("finance")
-    (ann, buyback) = (hire_with_shares(finance, "ann", 100), open_buyback(finance, "60"))
+    ann = hire_with_shares(finance, "ann", 100)
+    buyback = open_buyback(finance, Terms { budget: 60 })
     _ = worlds.secretly_either(
       owner: ann.client,
       outsiders: [finance],
@@ -2418,7 +2480,12 @@ test "limits and departures don't tell finance about an offer that they shut out
   two_worlds.run(with_server, worlds => {
     finance = log_in("finance")
     (ann, bo) = (hire_with_shares(finance, "ann", 100), hire_with_shares(finance, "bo", 100))
-    buyback = open_with(finance, "2027-03-01", `"leavers_may_sell":false`)
+    buyback = open_buyback(finance, Terms {
+      budget: 100_000,
+      closes_at: noon_on("2027-03-01"),
+      leavers_may_sell: false,
+    })
+
     _ = offer(bo, buyback, [(6, 10)])
     _ = worlds.secretly(
       owner: ann.client,
@@ -2443,7 +2510,8 @@ test "a colleague can't tell that Ann has a personal limit, or has left" with sc
   two_worlds.run(with_server, worlds => {
     finance = log_in("finance")
     (ann, bo) = (hire_with_shares(finance, "ann", 100), hire_with_shares(finance, "bo", 100))
-    buyback = open_with(finance, "2027-03-02", `"max_shares":50`)
+    buyback = open_buyback(finance, Terms { closes_at: noon_on("2027-03-02"), max_shares: 50 })
+
     _ = worlds.secretly(owner: ann.client, outsiders: [bo.client, anonymous()], () => {
       _ = depart(finance, ann, "2027-01-01")
       set_limit(finance, ann, buyback, 70)
@@ -2465,7 +2533,7 @@ test "an employee can't fill the memory that a closing needs by saving an offer 
     with scenarios {
   with_server(() => {
     finance = log_in("finance")
-    (ann, buyback) = (hire_with_shares(finance, "ann", 100), open_buyback(finance, "100"))
+    (ann, buyback) = (hire_with_shares(finance, "ann", 100), open_buyback(finance))
     for i in 0..300 { _ = offer(with_key(ann, "{i}"), buyback, [(5, 10)]) }
     expect kept_replies() == 100
   })
@@ -2476,7 +2544,7 @@ test "an employee who has used up their keys holds nobody up, and can still chan
   with_server(() => {
     finance = log_in("finance")
     (ann, bo) = (hire_with_shares(finance, "ann", 100), hire_with_shares(finance, "bo", 100))
-    buyback = open_buyback(finance, "100", "2027-03-09T09:00:00Z")
+    buyback = open_buyback(finance, Terms { closes_at: "2027-03-09T09:00:00Z" })
     for i in 0..=100 {
       expect offer(with_key(ann, "{i}"), buyback, [(5, 10)]).status()
         == if i < 100 { 200 } else { 429 }
@@ -2507,7 +2575,7 @@ test "whichever write an employee repeats, at most 100 replies a day are kept fo
   with_server(() => {
     finance = log_in("finance")
     var ann = hire_with_shares(finance, "ann", 100)
-    buyback = open_buyback(finance, "100")
+    buyback = open_buyback(finance)
     same_password = `{"password":"ann password","new_password":"ann password"}`
     for i in 0..120 {
       _ = offer(ann, buyback, [(5, 10)])
@@ -2536,7 +2604,7 @@ test "whichever write an employee repeats, at most 100 replies a day are kept fo
 test "of two buybacks that are opened at once, one is refused" with scenarios {
   with_server(() => {
     finance = log_in("finance")
-    statuses = simulate(only: [], () => tasks.map_index(2, _ => try_open(finance, "100").status()))
+    statuses = simulate(only: [], () => tasks.map_index(2, _ => try_open_buyback(finance).status()))
     expect statuses.has(201) and statuses.has(409)
   })
 }
@@ -2546,7 +2614,7 @@ test "an offer that races the closing is either refused or counted" with scenari
     finance = log_in("finance")
     people = ["ann", "bo", "cy"].map(name => hire_with_shares(finance, name, 10))
     closes_at = Clock.now() + 10s
-    buyback = open_buyback(finance, "1000", "{closes_at}")
+    buyback = open_buyback(finance, Terms { budget: 1_000, closes_at: "{closes_at}" })
     statuses = simulate(only: [], () => tasks.map_index(3, i => {
       wait(closes_at - Clock.now() + [-1s, -2ms, 2ms][i])
       is_late = Clock.now() >= closes_at
@@ -2569,7 +2637,7 @@ test "whatever fails around closing, each acknowledged offer is settled exactly 
   with_server(() => {
     finance = log_in("finance")
     (ann, bo) = (hire_with_shares(finance, "ann", 100), hire_with_shares(finance, "bo", 100))
-    buyback = open_buyback(finance, "200", "{Clock.now() + 10s}")
+    buyback = open_buyback(finance, Terms { budget: 200, closes_at: "{Clock.now() + 10s}" })
     expect offer(ann, buyback, [(5, 60)]).status() == 200
     reply = simulate(() => {
       sent = offer(bo, buyback, [(5, 20)])
@@ -2589,7 +2657,7 @@ test "whatever fails around closing, each acknowledged offer is settled exactly 
 // Each employee's set-up has to send the same requests, so even the first finds a buyback open.
 fn with_buyback_open(scene: fn()) {
   with_server(() => {
-    _ = open_buyback(log_in("finance"), "30")
+    _ = open_buyback(log_in("finance"), Terms { budget: 30, max_price: 50 })
     scene()
   })
 }
@@ -2606,11 +2674,12 @@ fn set_up_customer(name: Str) -> Customer {
   _ = depart(finance, person, "2029-07-15")
 
   _ = finance.post("/buybacks/{finance.get("/buybacks").text_at("buybacks.0.id")}/cancel", "")
-  earlier = open_buyback(finance, "20", "{Clock.now() + 1m}")
+  earlier =
+    open_buyback(finance, Terms { budget: 20, max_price: 50, closes_at: "{Clock.now() + 1m}" })
   _ = offer(person, earlier, [(5, 5)])
   wait(2m)
 
-  buyback = open_buyback(finance, "30")
+  buyback = open_buyback(finance, Terms { budget: 30, max_price: 50 })
   _ = offer(person, buyback, [(4, 1)])
   _ = person.client.delete("{buyback}/offer")
   _ = offer(person, buyback, [(5, 2), (6, 3)], 2)
