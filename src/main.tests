@@ -98,8 +98,7 @@ test "if finance uses an invitation's code itself, the employee finds that it's 
 test "a new password replaces the old one" with scenarios {
   with_server(() => {
     ann = hire(log_in("finance"), "ann")
-    change = `{"password":"ann password","new_password":"something else"}`
-    expect ann.client.post("/password", change).status() == 200
+    expect try_change_password(ann.client, "ann password", "something else").status() == 200
     expect try_log_in("ann", "ann password").status() == 401
     expect try_log_in("ann", "something else").status() == 200
   })
@@ -268,7 +267,7 @@ test "someone who keeps guessing doesn't hold up the owner at another address" w
     owner = anonymous().with_header("x-forwarded-for", "203.0.113.2")
     form = recovery_form("ann", ann.recovery_code, "a recovered password")
     for _ in 0..40 {
-      _ = guesser.post("/recover", form.replace(ann.recovery_code, "wrong"))
+      _ = guesser.post("/recover", recovery_form("ann", "wrong", "a recovered password"))
     }
 
     expect guesser.post("/recover", form).status() == 429
@@ -428,7 +427,7 @@ test "a new finance account shuts out the old one, until that's named again" wit
     second = log_in("second")
     for _ in 0..2 {
       expect first.get("/employees").status() == 401
-      expect grant(first, ann, "gift", 1_000_000, "2020-01-01").status() == 401
+      expect save_grant(first, ann, "gift", 1_000_000, "2020-01-01").status() == 401
       refusal = try_log_in("finance", "a changed password")
       expect refusal.status() == 403 and not refusal.contains("token")
       expect is_bad_code(recover("finance", code))
@@ -520,7 +519,7 @@ fn take_office(name: Str) -> Officer {
 fn check_access(officer: Officer, ann: Person) {
   (client, status) = (with_token(officer.token), if officer.is_live { 200 } else { 401 })
   for path in ["/employees", "/buybacks"] { expect client.get(path).status() == status }
-  expect grant(client, ann, "gift", 1, "2020-01-01").status() == status
+  expect save_grant(client, ann, "gift", 1, "2020-01-01").status() == status
   expect (try_log_in(officer.name, "{officer.name} password").status() == 200) == officer.may_enter
   if not officer.may_enter { expect is_bad_code(recover(officer.name, officer.code)) }
 }
@@ -574,10 +573,27 @@ test "whatever fails as a finance account takes over, just one of the two works"
   })
 }
 
-// A grant whose shares all vested on `date`.
-fn grant(finance: TestClient, person: Person, name: Str, shares: Int, date: Str) -> Reply {
-  body = json.object().put("shares", shares).put("starts_on", date).put("months", 0).finish()
-  finance.put("/employees/{person.id}/grants/{name}", body)
+data SentSchedule is json.Json {
+  shares: Int,
+  starts_on: Text,
+  months: Int,
+  cliff_months: Int?,
+  stops_on: Text?,
+}
+
+// Adds a grant, or corrects it. With no `months`, all of its shares vest on `starts_on`.
+fn save_grant(
+  finance: TestClient,
+  person: Person,
+  name: Str,
+  shares: Int,
+  starts_on: Str,
+  months: Int = 0,
+  cliff_months: Int? = none,
+  stops_on: Str? = none,
+) -> Reply {
+  schedule = SentSchedule { shares, starts_on, months, cliff_months, stops_on }
+  finance.put("/employees/{person.id}/grants/{name}", json.encode(schedule))
 }
 
 test "finance records, corrects and deletes grants, and the employee sees them vest"
@@ -588,14 +604,16 @@ test "finance records, corrects and deletes grants, and the employee sees them v
     path = "/employees/{ann.id}/grants/hire"
     schedule = `{"shares":4800,"starts_on":"2026-03-02","months":48,"cliff_months":12}`
     expect ann.client.put(path, schedule).status() == 403
-    expect finance.put(path, schedule.replace(":48,", ":6,")).status() == 400
+    too_short = save_grant(finance, ann, "hire", 4_800, "2026-03-02", months: 6, cliff_months: 12)
+    expect too_short.status() == 400
     expect finance.put("/employees/nobody/grants/hire", schedule).status() == 404
-    expect finance.put(path, schedule.replace("4800", "480")).status() == 200
+    mistyped = save_grant(finance, ann, "hire", 480, "2026-03-02", months: 48, cliff_months: 12)
+    expect mistyped.status() == 200
     expect finance.put(path, schedule).int_at("grants.0.vested") == 0
     wait(day)
     expect ann.client.get("/me").int_at("grants.0.vested") == 1_200
 
-    expect grant(finance, ann, "older", 5, "2020-01-01").text_at("grants.0.name") == "older"
+    expect save_grant(finance, ann, "older", 5, "2020-01-01").text_at("grants.0.name") == "older"
     expect finance.delete(path).status() == 204 and finance.delete(path).status() == 404
     expect finance.get("/employees/{ann.id}").int_at("grants.size") == 1
   })
@@ -606,11 +624,11 @@ test "an employee has at most 50 grants, which can still be corrected" with scen
     finance = log_in("finance")
     ann = hire(finance, "ann")
     for i in 0..50 {
-      expect grant(finance, ann, "g{i}", 1, "2020-01-01").status() == 200
+      expect save_grant(finance, ann, "g{i}", 1, "2020-01-01").status() == 200
     }
 
-    expect grant(finance, ann, "g50", 1, "2020-01-01").text_at("error") == "too_many_grants"
-    expect grant(finance, ann, "g49", 2, "2020-01-01").status() == 200
+    expect save_grant(finance, ann, "g50", 1, "2020-01-01").text_at("error") == "too_many_grants"
+    expect save_grant(finance, ann, "g49", 2, "2020-01-01").status() == 200
   })
 }
 
@@ -693,7 +711,7 @@ test "a buyback needs a budget in whole cents, and a closing time that's still t
 
 fn hire_with_shares(finance: TestClient, name: Str, shares: Int) -> Person {
   person = hire(finance, name)
-  expect grant(finance, person, "{name}-grant", shares, "2020-01-01").status() == 200
+  expect save_grant(finance, person, "{name}-grant", shares, "2020-01-01").status() == 200
   person
 }
 
@@ -732,8 +750,8 @@ test "an employee can offer only what will have vested by the closing day" with 
   with_server(() => {
     finance = log_in("finance")
     ann = hire_with_shares(finance, "ann", 100)
-    _ = grant(finance, ann, "in-time", 20, "2027-03-31")
-    _ = grant(finance, ann, "too-late", 3, "2027-04-01")
+    _ = save_grant(finance, ann, "in-time", 20, "2027-03-31")
+    _ = save_grant(finance, ann, "too-late", 3, "2027-04-01")
     buyback = open_buyback(finance, Terms { closes_at: "2027-03-31T23:00:00-07:00" })
     expect ann.client.get("/me?as_of=2027-03-31").int_at("grants.1.vested") == 20
     expect offer(ann, buyback, [(5, 60), (6, 60)]).status() == 200
@@ -745,8 +763,8 @@ test "an employee can offer only what will have vested by the closing day" with 
 // The first 1,200 of Cleo's shares vest on 2030-04-01.
 fn hire_cleo(finance: TestClient) -> Person {
   cleo = hire(finance, "cleo")
-  schedule = `{"shares":4800,"starts_on":"2029-04-01","months":48,"cliff_months":12}`
-  expect finance.put("/employees/{cleo.id}/grants/hire", schedule).status() == 200
+  saved = save_grant(finance, cleo, "hire", 4_800, "2029-04-01", months: 48, cliff_months: 12)
+  expect saved.status() == 200
   cleo
 }
 
@@ -939,7 +957,7 @@ test "neither finance nor a colleague can tell that Ann has made an offer" with 
       () => offer(ann, buyback, [(5, 10)]),
     )
 
-    _ = grant(finance, ann, "ann-grant", 1, "2020-01-01")  // fewer shares than she offered
+    _ = save_grant(finance, ann, "ann-grant", 1, "2020-01-01")  // fewer shares than she offered
     for outsider in [finance, bo.client] { _ = outsider.delete("{buyback}/offer") }
   })
 }
@@ -965,10 +983,10 @@ test "however a request about an offer ends, neither its sender nor its amounts 
     valid = `{"tiers":[{"price":43.21,"shares":7654321}],"minimum":1234567}`
     bodies = [
       valid,
-      valid.replace("43.21", "54.32"),
-      valid.replace("7654321", "76543210"),
-      valid.replace("1234567", "12345678"),
-      valid.replace("}]", ""),
+      `{"tiers":[{"price":54.32,"shares":7654321}],"minimum":1234567}`,   // above max_price
+      `{"tiers":[{"price":43.21,"shares":76543210}],"minimum":1234567}`,  // more than she has
+      `{"tiers":[{"price":43.21,"shares":7654321}],"minimum":12345678}`,  // too high a minimum
+      `{"tiers":[{"price":43.21,"shares":7654321,"minimum":1234567}`,     // not JSON
       valid,
     ]
 
@@ -1045,7 +1063,7 @@ test "a buyback closes by itself, and what it bought can't be offered again" wit
     expect finance.get(first).text_at("status") == "closed"
     expect ann.client.get(first).json_at("price") == "5.00" and shares_sold(ann) == 60
 
-    expect grant(finance, ann, "ann-grant", 59, "2020-01-01").text_at("error") == "already_sold"
+    expect is_conflict(save_grant(finance, ann, "ann-grant", 59, "2020-01-01"), "already_sold")
     expect finance.delete("/employees/{ann.id}/grants/ann-grant").text_at("error") == "already_sold"
 
     second = open_buyback(finance, Terms { budget: 300, closes_at: "2027-03-03T09:00:00Z" })
@@ -1129,8 +1147,8 @@ test "a late closing sells only what had vested by the closing day, under the co
     ann = hire_with_shares(finance, "ann", 100)
     buyback = open_buyback(finance, Terms { budget: 900 })
     _ = offer(ann, buyback, [(5, 100)])
-    _ = grant(finance, ann, "ann-grant", 30, "2020-01-01")
-    _ = grant(finance, ann, "later", 70, "2027-03-03")
+    _ = save_grant(finance, ann, "ann-grant", 30, "2020-01-01")
+    _ = save_grant(finance, ann, "later", 70, "2027-03-03")
 
     kill()
     wait(5 * day)
@@ -1184,8 +1202,8 @@ test "every day that shares vest by is the company's, however the time was writt
     start(["TIME_ZONE={office.zone_name}"])
     finance = log_in("finance")
     ann = hire(finance, "ann")
-    _ = grant(finance, ann, "too-late", 5, "{time.date(closing_day.start_of_day() + day)}")
-    saved = grant(finance, ann, "in-time", 10, "{closing_day}")
+    _ = save_grant(finance, ann, "too-late", 5, "{time.date(closing_day.start_of_day() + day)}")
+    saved = save_grant(finance, ann, "in-time", 10, "{closing_day}")
 
     buyback = open_buyback(finance, Terms { closes_at: written.format("%FT%T%.3f%:z", closes_at) })
 
@@ -1319,7 +1337,7 @@ test "sellers get statements by grant, and finance sees only whom to pay" with s
     finance = log_in("finance")
     (ann, bo) = (hire_with_shares(finance, "ann", 100), hire_with_shares(finance, "bo", 100))
     (cy, di) = (hire_with_shares(finance, "cy", 100), hire_with_shares(finance, "di", 100))
-    _ = grant(finance, ann, "founding", 30, "2019-01-01")
+    _ = save_grant(finance, ann, "founding", 30, "2019-01-01")
     buyback = open_buyback(finance, Terms { budget: 1_005 })
     _ = offer(ann, buyback, [(8, 40), (10, 80), (20, 10)])
     _ = offer(bo, buyback, [(9, 30)], 20)
@@ -1515,8 +1533,7 @@ fn on_the_morning_of(date: Str, scene: fn(TestClient)) {
 // 100 of their shares vest on the 15th of each month, from February 2028.
 fn hire_with_monthly_grant(finance: TestClient, name: Str) -> Person {
   person = hire(finance, name)
-  schedule = `{"shares":4800,"starts_on":"2028-01-15","months":48}`
-  expect finance.put("/employees/{person.id}/grants/hire", schedule).status() == 200
+  expect save_grant(finance, person, "hire", 4_800, "2028-01-15", months: 48).status() == 200
   person
 }
 
@@ -1542,8 +1559,8 @@ test "a departure stops each grant, and can't unvest what was sold" with scenari
   on_the_morning_of("2030-01-31", finance => {
     di = hire_with_monthly_grant(finance, "di")
     (path, record) = ("/employees/{di.id}", "/employees/{di.id}?as_of=2031-01-01")
-    bonus = `{"shares":1200,"starts_on":"2029-01-15","months":12,"stops_on":"2029-04-15"}`
-    saved = finance.put("{path}/grants/bonus", bonus)
+    saved =
+      save_grant(finance, di, "bonus", 1_200, "2029-01-15", months: 12, stops_on: "2029-04-15")
     expect depart(finance, di, "2029-07-15").body == finance.get(path).body
     expect finance.get(record).text_at("left_on") == "2029-07-15"
     expect vested_by_2031(di) == [1_800, 300]
@@ -1578,8 +1595,8 @@ test "a departure stops grants that are added later, and shares that were alread
     expect vested_by_2031(ann) == [2_900]
 
     _ = depart(finance, ann, "2029-01-14")
-    _ = grant(finance, ann, "last-day", 7, "2029-01-14")
-    _ = grant(finance, ann, "too-late", 9, "2029-01-15")
+    _ = save_grant(finance, ann, "last-day", 7, "2029-01-14")
+    _ = save_grant(finance, ann, "too-late", 9, "2029-01-15")
     expect vested_by_2031(ann) == [1_100, 7, 0]
     wait(1h)
     statement = ann.client.get("{buyback}/statement")
@@ -1662,7 +1679,7 @@ test "a bad limit is refused by name, and opens nothing" with scenarios {
 test "max_percent rounds down once, and counts earlier buybacks" with scenarios {
   on_the_morning_of("2030-01-31", finance => {
     (ann, bo) = (hire_with_monthly_grant(finance, "ann"), hire_with_shares(finance, "bo", 7))
-    _ = grant(finance, bo, "second", 7, "2020-01-01")
+    _ = save_grant(finance, bo, "second", 7, "2020-01-01")
     first = open_buyback(finance, Terms {
       budget: 100_000,
       closes_at: noon_on("2030-01-31"),
@@ -1695,8 +1712,7 @@ test "under a hold, the oldest grant gives only the shares that were held long e
     with scenarios {
   on_the_morning_of("2030-08-31", finance => {
     cy = hire_with_monthly_grant(finance, "cy")
-    bonus = `{"shares":1200,"starts_on":"2029-03-01","months":12}`
-    saved = finance.put("/employees/{cy.id}/grants/bonus", bonus)
+    saved = save_grant(finance, cy, "bonus", 1_200, "2029-03-01", months: 12)
     expect saved.int_at("grants.0.vested") + saved.int_at("grants.1.vested") == 4_300
     first = open_buyback(finance, Terms {
       budget: 100_000,
@@ -1886,8 +1902,7 @@ test "allowances that fall leave offers as they were saved, and count at closing
     sales = finance.get("{buyback}/sales")
     expect sales.json_at("price") == "10.00" and sales.json_at("spent") == "5000.00"
     expect people.map(shares_sold) == [300, 0, 0, 200]
-    expect people.map(person => person.client.get("{buyback}/statement").text_at("outcome"))
-      == ["filled", "minimum_not_met", "not_allowed", "filled"]
+    expect outcomes_of(people, buyback) == ["filled", "minimum_not_met", "not_allowed", "filled"]
   })
 }
 
@@ -1961,8 +1976,8 @@ test "min_price outlasts a restart, and each lot is paid it" with scenarios {
   with_server(() => {
     finance = log_in("finance")
     (ann, buyback) = (hire(finance, "ann"), open_buyback(finance, Terms { min_price: 10.25 }))
-    _ = grant(finance, ann, "hire", 60, "2020-01-01")
-    _ = grant(finance, ann, "bonus", 40, "2021-01-01")
+    _ = save_grant(finance, ann, "hire", 60, "2020-01-01")
+    _ = save_grant(finance, ann, "bonus", 40, "2021-01-01")
     _ = offer(ann, buyback, [(3, 50), (7, 30)], 80)
     kill()
     start([])
@@ -2002,8 +2017,7 @@ test "nobody who asked min_price or less is told that they asked too much" with 
     _ = offer(people[2], buyback, [(12, 500)], 500)
     wait(day)
     expect totals_of(finance, buyback) == ("10.00", 50, "500.00")
-    expect people.map(person => result_of(person, buyback).0)
-      == ["filled", "minimum_not_met", "asked_too_much"]
+    expect outcomes_of(people, buyback) == ["filled", "minimum_not_met", "asked_too_much"]
   })
 }
 
@@ -2105,34 +2119,20 @@ test "a min_price is money, above 0 and at most max_price" with scenarios {
   })
 }
 
-// `more` has further members for the body, such as `,"cliff_months":6`.
-fn save_hire_grant(
-  finance: TestClient,
-  person: Person,
-  shares: Int,
-  starts_on: Str,
-  months: Int,
-  more: Str = "",
-) -> Reply {
-  body =
-    json.object().put("shares", shares).put("starts_on", starts_on).put("months", months).finish()
-  finance.put("/employees/{person.id}/grants/hire", body.replace("}", "{more}}"))
-}
-
 test "a mistyped grant can be corrected after a sale, and the next sale uses the correction"
     with scenarios {
   with_server(() => {
     finance = log_in("finance")
     (di, first) = (hire(finance, "di"), open_buyback(finance))
-    _ = save_hire_grant(finance, di, 48_000, "2015-01-01", 12)
+    _ = save_grant(finance, di, "hire", 48_000, "2015-01-01", months: 12)
     _ = offer(di, first, [(10, 100)])
     wait(day)
     (statement, sales) = (di.client.get("{first}/statement"), finance.get("{first}/sales"))
 
-    refusal = save_hire_grant(finance, di, 99, "2015-01-01", 12)
+    refusal = save_grant(finance, di, "hire", 99, "2015-01-01", months: 12)
     expect is_conflict(refusal, "already_sold")
     for shares in [100, 4_800] {
-      expect save_hire_grant(finance, di, shares, "2015-01-01", 12).status() == 200
+      expect save_grant(finance, di, "hire", shares, "2015-01-01", months: 12).status() == 200
     }
 
     expect refusal.text_at("message")
@@ -2144,9 +2144,8 @@ test "a mistyped grant can be corrected after a sale, and the next sale uses the
     second = open_buyback(finance, Terms { closes_at: "2027-03-03T09:00:00Z" })
     expect has_allowance(di, second, 4_700, "vesting")
     expect offer(di, second, [(1, 4_700)]).status() == 200
-    bonus = `{"shares":500,"starts_on":"2016-01-01","months":12}`
-    expect finance.put("/employees/{di.id}/grants/bonus", bonus).status() == 200
-    expect save_hire_grant(finance, di, 1_100, "2017-01-01", 12).status() == 200
+    expect save_grant(finance, di, "bonus", 500, "2016-01-01", months: 12).status() == 200
+    expect save_grant(finance, di, "hire", 1_100, "2017-01-01", months: 12).status() == 200
     wait(day)
     expect di.client.get("{second}/statement").json_at("lots")
       == `[{"grant":"bonus","shares":500,"proceeds":500.00},`
@@ -2161,15 +2160,15 @@ test "a corrected grant has to have vested what was sold, by today and by its ho
   on_the_morning_of("2030-01-31", finance => {
     di = hire(finance, "di")
     buyback = open_buyback(finance, Terms { budget: 2_000, closes_at: noon_on("2030-01-31") })
-    _ = save_hire_grant(finance, di, 48_000, "2028-01-15", 48)
+    _ = save_grant(finance, di, "hire", 48_000, "2028-01-15", months: 48)
     _ = offer(di, buyback, [(1, 2_000)])
     wait(1h)
     record = di.client.get("/me")
     for refusal in [
-      save_hire_grant(finance, di, 3_999, "2028-01-15", 48),
-      save_hire_grant(finance, di, 4_800, "2028-06-15", 48),
-      save_hire_grant(finance, di, 4_800, "2028-01-15", 48, `,"cliff_months":25`),
-      save_hire_grant(finance, di, 48_000, "2028-01-15", 48, `,"stops_on":"2028-03-14"`),
+      save_grant(finance, di, "hire", 3_999, "2028-01-15", months: 48),
+      save_grant(finance, di, "hire", 4_800, "2028-06-15", months: 48),
+      save_grant(finance, di, "hire", 4_800, "2028-01-15", months: 48, cliff_months: 25),
+      save_grant(finance, di, "hire", 48_000, "2028-01-15", months: 48, stops_on: "2028-03-14"),
     ] {
       expect is_conflict(refusal, "already_sold")
     }
@@ -2181,12 +2180,14 @@ test "a corrected grant has to have vested what was sold, by today and by its ho
       (4_800, "2028-05-15", 2_000),
       (48_000, "2028-01-15", 24_000),
     ] {
-      expect save_hire_grant(finance, di, shares, starts_on, 48).int_at("grants.0.vested") == vested
+      saved = save_grant(finance, di, "hire", shares, starts_on, months: 48)
+      expect saved.int_at("grants.0.vested") == vested
     }
 
     expect depart(finance, di, "2029-07-15").status() == 200
-    expect is_conflict(save_hire_grant(finance, di, 4_800, "2028-01-15", 48), "already_sold")
-    expect save_hire_grant(finance, di, 9_600, "2028-01-15", 48).status() == 200
+    too_few = save_grant(finance, di, "hire", 4_800, "2028-01-15", months: 48)
+    expect is_conflict(too_few, "already_sold")
+    expect save_grant(finance, di, "hire", 9_600, "2028-01-15", months: 48).status() == 200
   })
 }
 
@@ -2196,17 +2197,17 @@ test "a correction goes by the company's day, and a change to stops_on alone by 
     // She sells shares that vest on February 1, while it's January 31 in UTC.
     closes_at = "2030-02-01T02:00:00+14:00"
     (di, buyback) = (hire(finance, "di"), open_buyback(finance, Terms { closes_at }))
-    _ = save_hire_grant(finance, di, 100, "2030-02-01", 0)
+    _ = save_grant(finance, di, "hire", 100, "2030-02-01")
     _ = offer(di, buyback, [(1, 100)])
     wait(1h)
     expect shares_sold(di) == 100
-    for more in [`,"stops_on":"2030-02-01"`, ""] {
-      expect save_hire_grant(finance, di, 100, "2030-02-01", 0, more).status() == 200
+    for stops_on in [some("2030-02-01"), none] {
+      expect save_grant(finance, di, "hire", 100, "2030-02-01", stops_on: stops_on).status() == 200
     }
 
-    expect is_conflict(save_hire_grant(finance, di, 200, "2030-02-01", 0), "already_sold")
+    expect is_conflict(save_grant(finance, di, "hire", 200, "2030-02-01"), "already_sold")
     start(["TIME_ZONE=Pacific/Kiritimati"])
-    expect save_hire_grant(finance, di, 200, "2030-02-01", 0).status() == 200
+    expect save_grant(finance, di, "hire", 200, "2030-02-01").status() == 200
   })
 }
 
@@ -2468,7 +2469,10 @@ test "a sale doesn't tell finance the rest of the offer, or that it was cut back
     )
 
     // The first of these leaves too few shares for just one of the two offers.
-    for shares in [20, 100] { _ = grant(finance, ann, "ann-grant", shares, "2020-01-01") }
+    for shares in [20, 100] {
+      _ = save_grant(finance, ann, "ann-grant", shares, "2020-01-01")
+    }
+
     wait(day)
     expect finance.get("{buyback}/sales").int_at("sales.0.shares") == 10
     pry(finance, ann, buyback)
@@ -2549,7 +2553,7 @@ test "an employee who has used up their keys holds nobody up, and can still chan
       expect offer(with_key(ann, "{i}"), buyback, [(5, 10)]).status()
         == if i < 100 { 200 } else { 429 }
       keyed_finance = finance.with_header("idempotency-key", "{i}")
-      expect grant(keyed_finance, bo, "bo-grant", 100, "2020-01-01").status() == 200
+      expect save_grant(keyed_finance, bo, "bo-grant", 100, "2020-01-01").status() == 200
     }
 
     expect offer(ann, buyback, [(6, 10)]).status() == 200
@@ -2576,14 +2580,13 @@ test "whichever write an employee repeats, at most 100 replies a day are kept fo
     finance = log_in("finance")
     var ann = hire_with_shares(finance, "ann", 100)
     buyback = open_buyback(finance)
-    same_password = `{"password":"ann password","new_password":"ann password"}`
     for i in 0..120 {
       _ = offer(ann, buyback, [(5, 10)])
       keyed = with_key(ann, "{i}")
       _ = match write {
         :save_offer => offer(keyed, buyback, [(6, 10)])
         :withdraw_offer => keyed.client.delete("{buyback}/offer")
-        :change_password => keyed.client.post("/password", same_password)
+        :change_password => try_change_password(keyed.client, "ann password", "ann password")
         :recover => {
           wait(1s)
           form = recovery_form("ann", ann.recovery_code, "ann password")
