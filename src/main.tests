@@ -1,7 +1,6 @@
-// These tests run the real server on a simulated network, disk and clock. Each scene starts just
-// after 09:00 UTC on 2027-03-01.
+// The scenes that aren't yet in src/scenes.
 import codec
-import json { RawJson }
+import json
 import random
 import tasks
 import time { Date }
@@ -12,48 +11,16 @@ import server/scenarios { Reply, TestClient, anonymous, as_user, day, kill, star
 import server/two_worlds
 import ./allowance_model
 import ./amounts { Money }
-import ./dates { on }
 import ./grants { Grant }
 import ./model
 import ./paging
 import ./vesting { Schedule }
-
-fn with_server(scene: fn()) {
-  scenarios.run(
-    main,
-    settings: ["FINANCE_NAME=finance", "FINANCE_PASSWORD=finance password"],
-    scene,
-  )
-}
-
-fn try_log_in(name: Str, password: Str) -> Reply {
-  anonymous().post("/login", json.object().put("name", name).put("password", password).finish())
-}
-
-fn log_in(name: Str) -> TestClient {
-  as_user(name).with_login(try_log_in(name, "{name} password"))
-}
-
-fn invite(finance: TestClient, name: Str) -> Reply {
-  finance.post("/employees", json.object().put("name", name).finish())
-}
-
-fn join(name: Str, code: Str) -> Reply {
-  anonymous()
-    .post("/join", json.object().put("code", code).put("password", "{name} password").finish())
-}
-
-data Person { id: Text, client: TestClient, recovery_code: Text = "" }
-
-fn hire(finance: TestClient, name: Str) -> Person {
-  invitation = invite(finance, name)
-  joined = join(name, invitation.text_at("code"))
-  expect joined.status() == 200
-  Person {
-    id: invitation.text_at("id"),
-    client: log_in(name),
-    recovery_code: joined.text_at("recovery_code"),
-  }
+import ./scenes/helpers {
+  depart, get_after, has_allowance, hire, hire_with_monthly_grant, hire_with_shares, invite,
+  is_bad_code, is_conflict, join, log_in, noon_on, offer, on_the_morning_of, open_buyback,
+  outcomes_of, Person, recover, recovery_form, restart_as, result_of, save_grant, set_limit,
+  shares_sold, Terms, tomorrow, totals_of, try_change_password, try_log_in, try_open_buyback,
+  with_server, with_token,
 }
 
 test "only the latest invitation works, and only once" with scenarios {
@@ -104,13 +71,6 @@ test "a new password replaces the old one" with scenarios {
   })
 }
 
-fn try_change_password(client: TestClient, password: Str, new_password: Str) -> Reply {
-  client.post(
-    "/password",
-    json.object().put("password", password).put("new_password", new_password).finish(),
-  )
-}
-
 test "each choice of a password gives a new recovery code, which is neither logged nor saved"
     with scenarios {
   with_server(() => {
@@ -132,22 +92,6 @@ test "each choice of a password gives a new recovery code, which is neither logg
       expect since.places_reached(code) == [] and scenarios.count_writes_containing(code) == 0
     }
   })
-}
-
-fn recover(name: Str, code: Str, new_password: Str = "a recovered password") -> Reply {
-  anonymous().post("/recover", recovery_form(name, code, new_password))
-}
-
-fn recovery_form(name: Str, code: Str, new_password: Str) -> Text {
-  json.object()
-    .put("name", name)
-    .put("recovery_code", code)
-    .put("new_password", new_password)
-    .finish()
-}
-
-fn is_bad_code(reply: Reply) -> Bool {
-  reply.status() == 403 and reply.text_at("error") == "bad_code"
 }
 
 test "a seller who has forgotten their password recovers it, and withdraws their offer"
@@ -333,10 +277,6 @@ test "whatever fails during a recovery, it happens wholly or not at all" with sc
 // All that should open an account.
 data Account { name: Text, password: Text, code: Text, sessions: List<Text> = [] }
 
-fn with_token(token: Str) -> TestClient {
-  as_user("someone").with_header("authorization", "Bearer {token}")
-}
-
 // Half of the time it's the right one, and otherwise it's any secret that anyone has ever held.
 fn guess(edit rng: random.Rng, right: Str, secrets: [Text]) -> Text {
   if rng.below(2) == 0 { right } else { secrets[rng.below(secrets.size)] }
@@ -409,10 +349,6 @@ test "only the latest password, code and sessions ever open an account" (seed: u
       expect since.places_reached(secret) == [] and scenarios.count_writes_containing(secret) == 0
     }
   })
-}
-
-fn restart_as(name: Str, password: Str? = none) {
-  start(["FINANCE_NAME={name}", "FINANCE_PASSWORD={password else "{name} password"}"])
 }
 
 test "a new finance account shuts out the old one, until that's named again" with scenarios {
@@ -573,29 +509,6 @@ test "whatever fails as a finance account takes over, just one of the two works"
   })
 }
 
-data SentSchedule is json.Json {
-  shares: Int,
-  starts_on: Text,
-  months: Int,
-  cliff_months: Int?,
-  stops_on: Text?,
-}
-
-// Adds a grant, or corrects it. With no `months`, all of its shares vest on `starts_on`.
-fn save_grant(
-  finance: TestClient,
-  person: Person,
-  name: Str,
-  shares: Int,
-  starts_on: Str,
-  months: Int = 0,
-  cliff_months: Int? = none,
-  stops_on: Str? = none,
-) -> Reply {
-  schedule = SentSchedule { shares, starts_on, months, cliff_months, stops_on }
-  finance.put("/employees/{person.id}/grants/{name}", json.encode(schedule))
-}
-
 test "finance records, corrects and deletes grants, and the employee sees them vest"
     with scenarios {
   with_server(() => {
@@ -642,36 +555,6 @@ test "finance pages through the employees" with scenarios {
   })
 }
 
-const tomorrow = "2027-03-02T09:00:00Z"
-
-// What finance sends to open a buyback. A field that's none is left out. The server's own types
-// aren't used, so that a change to a field's name fails a test.
-data Terms is json.Json {
-  budget: Money = 10_000,
-  max_price: Money = 20,
-  min_price: Money? = none,
-  closes_at: Text = tomorrow,
-  max_shares: Int? = none,
-  max_percent: Int? = none,
-  hold_months: Int? = none,
-  leavers_may_sell: Bool? = none,
-}
-
-// `raw` sets fields to JSON that `Terms` can't write, such as a null or a value of the wrong type.
-fn try_open_buyback(finance: TestClient, terms: Terms = Terms {}, raw: [(Str, Str)] = []) -> Reply {
-  var body = json.try_decode<Map<Text, RawJson>>(json.encode(terms)) else panic("that's an object")
-  for (field, value) in raw {
-    body[field] = RawJson.read_json(value) else panic("that isn't JSON")
-  }
-
-  finance.post("/buybacks", json.encode(body))
-}
-
-// Returns the path of the new buyback.
-fn open_buyback(finance: TestClient, terms: Terms = Terms {}, raw: [(Str, Str)] = []) -> Text {
-  "/buybacks/{try_open_buyback(finance, terms, raw).text_at("id")}"
-}
-
 test "one buyback is open at a time, and employees see its terms" with scenarios {
   with_server(() => {
     finance = log_in("finance")
@@ -707,23 +590,6 @@ test "a buyback needs a budget in whole cents, and a closing time that's still t
     latest = Terms { closes_at: "9999-12-31T23:59:59Z" }
     expect try_open_buyback(finance, latest, raw: [("budget", "1000000000000")]).status() == 201
   })
-}
-
-fn hire_with_shares(finance: TestClient, name: Str, shares: Int) -> Person {
-  person = hire(finance, name)
-  expect save_grant(finance, person, "{name}-grant", shares, "2020-01-01").status() == 200
-  person
-}
-
-data SentTier is json.Json { price: Int, shares: Int }
-
-// Each tier is an asking price and a number of shares.
-fn offer(person: Person, buyback: Str, tiers: [(Int, Int)], minimum: Int = 0) -> Reply {
-  sent = tiers.map(((price, shares)) => SentTier { price, shares })
-  person.client.put(
-    "{buyback}/offer",
-    json.object().put("tiers", sent).put("minimum", minimum).finish(),
-  )
 }
 
 test "an offer can be replaced or withdrawn until closing" with scenarios {
@@ -1048,8 +914,6 @@ test "each change that finance makes is logged, and a refused one isn't" with sc
     for at, action in actions { expect lines[at].contains(action) }
   })
 }
-
-fn shares_sold(person: Person) -> Int { person.client.get("/me").int_at("grants.0.sold") }
 
 test "a buyback closes by itself, and what it bought can't be offered again" with scenarios {
   with_server(() => {
@@ -1520,39 +1384,9 @@ test "a buyback that can buy nothing closes without a price" with scenarios {
   })
 }
 
-fn noon_on(date: Str) -> Text { "{date}T12:00:00Z" }
-
-// Starts the scene an hour before noon UTC on that day, with finance signed in.
-fn on_the_morning_of(date: Str, scene: fn(TestClient)) {
-  with_server(() => {
-    scenarios.move_clock(on(date).start_of_day() + 11h - Clock.now())
-    scene(log_in("finance"))
-  })
-}
-
-// 100 of their shares vest on the 15th of each month, from February 2028.
-fn hire_with_monthly_grant(finance: TestClient, name: Str) -> Person {
-  person = hire(finance, name)
-  expect save_grant(finance, person, "hire", 4_800, "2028-01-15", months: 48).status() == 200
-  person
-}
-
-fn depart(finance: TestClient, person: Person, left_on: Str) -> Reply {
-  finance.put("/employees/{person.id}/departure", json.object().put("left_on", left_on).finish())
-}
-
 fn vested_by_2031(person: Person) -> List<Int> {
   record = person.client.get("/me?as_of=2031-01-01")
   List.filled_by(record.int_at("grants.size"), at => record.int_at("grants.{at}.vested"))
-}
-
-fn is_conflict(reply: Reply, code: Str) -> Bool {
-  reply.status() == 409 and reply.text_at("error") == code
-}
-
-fn has_allowance(person: Person, buyback: Str, shares: Int, limited_by: Str) -> Bool {
-  allowance = person.client.get("{buyback}/allowance")
-  allowance.int_at("shares") == shares and allowance.text_at("limited_by") == limited_by
 }
 
 test "a departure stops each grant, and can't unvest what was sold" with scenarios {
@@ -1799,10 +1633,6 @@ test "employees read their own allowance and finance the list, while the buyback
   })
 }
 
-fn set_limit(finance: TestClient, person: Person, buyback: Str, max_shares: Int) -> Reply {
-  finance.put("{buyback}/limits/{person.id}", json.object().put("max_shares", max_shares).finish())
-}
-
 test "a personal limit replaces max_shares and max_percent, in just that buyback" with scenarios {
   on_the_morning_of("2030-01-31", finance => {
     (ann, bo) = (hire_with_monthly_grant(finance, "ann"), hire_with_monthly_grant(finance, "bo"))
@@ -1906,18 +1736,6 @@ test "allowances that fall leave offers as they were saved, and count at closing
   })
 }
 
-// The outcome, the shares and the proceeds on their statement.
-fn result_of(person: Person, buyback: Str) -> (Text, Int, Text) {
-  statement = person.client.get("{buyback}/statement")
-  (statement.text_at("outcome"), statement.int_at("shares"), statement.json_at("proceeds"))
-}
-
-// The price, the shares and the amount spent in finance's list.
-fn totals_of(finance: TestClient, buyback: Str) -> (Text, Int, Text) {
-  sales = finance.get("{buyback}/sales")
-  (sales.json_at("price"), sales.int_at("shares"), sales.json_at("spent"))
-}
-
 test "sellers who ask less than min_price are paid it, and no reply shows the lower price"
     with scenarios {
   with_server(() => {
@@ -2019,10 +1837,6 @@ test "nobody who asked min_price or less is told that they asked too much" with 
     expect totals_of(finance, buyback) == ("10.00", 50, "500.00")
     expect outcomes_of(people, buyback) == ["filled", "minimum_not_met", "asked_too_much"]
   })
-}
-
-fn outcomes_of(people: [Person], buyback: Str) -> List<Text> {
-  people.map(person => result_of(person, buyback).0)
 }
 
 test "under a min_price, an offer that can't sell doesn't stop everyone else's" with scenarios {
@@ -2405,12 +2219,6 @@ fn pry(outsider: TestClient, ann: Person, buyback: Str) {
   _ = depart(outsider, ann, "2020-01-01")
   _ = set_limit(outsider, ann, buyback, 0)
   _ = outsider.delete("{buyback}/limits/{ann.id}")
-}
-
-// Asks for a buyback's list, with a made-up `from` that starts after this person.
-fn get_after(finance: TestClient, buyback: Str, list: Str, person: Person) -> Reply {
-  from = paging.cursor("{list} in {buyback.trim_prefix("/buybacks/")}", person.id)
-  finance.get("{buyback}/{list}?from={from}")
 }
 
 // Ann's secret offer sells nothing. Bo's is for the whole budget. She's hired before him in one run
