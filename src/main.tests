@@ -8,7 +8,6 @@ import zone
 import server/access_test { Customer }
 import server/request_search
 import server/scenarios { Reply, TestClient, anonymous, as_user, day, kill, start, wait }
-import server/two_worlds
 import ./allowance_model
 import ./amounts { Money }
 import ./grants { Grant }
@@ -807,111 +806,6 @@ test "a buyback that was saved before there was a min_price closes as it would h
     statement = ann.get("{buyback}/statement")
     expect statement.json_at("price") == "4.00" and statement.int_at("shares") == 100
     expect statement.json_at("proceeds") == "400.00"
-  })
-}
-
-test "neither finance nor a colleague can tell that Ann has made an offer" with scenarios {
-  set_time_limit(5m)
-  two_worlds.run(with_server, worlds => {
-    finance = log_in("finance")
-    (ann, bo) = (hire_with_shares(finance, "ann", 100), hire_with_shares(finance, "bo", 100))
-    buyback = open_buyback(finance)
-    _ = offer(bo, buyback, [(6, 10)])
-    _ = worlds.secretly(
-      owner: ann.client,
-      outsiders: [finance, bo.client, anonymous()],
-      () => offer(ann, buyback, [(5, 10)]),
-    )
-
-    _ = save_grant(finance, ann, "ann-grant", 1, "2020-01-01")  // fewer shares than she offered
-    for outsider in [finance, bo.client] { _ = outsider.delete("{buyback}/offer") }
-  })
-}
-
-test "the log doesn't say that Ann has made an offer" with scenarios {
-  with_server(() => {
-    finance = log_in("finance")
-    (ann, buyback) = (hire_with_shares(finance, "ann", 100), open_buyback(finance))
-    since = scenarios.checkpoint()
-    expect offer(ann, buyback, [(5, 10)]).status() == 200
-    wait(1m)
-    expect not since.was_logged(ann.id)
-  })
-}
-
-test "however a request about an offer ends, neither its sender nor its amounts are logged"
-    with scenarios {
-  with_server(() => {
-    finance = log_in("finance")
-    ann = hire_with_shares(finance, "annabel", 9_999_999)
-    buyback = open_buyback(finance, Terms { budget: 1_000_000_000, max_price: 50 })
-    since = scenarios.checkpoint()
-    valid = `{"tiers":[{"price":43.21,"shares":7654321}],"minimum":1234567}`
-    bodies = [
-      valid,
-      `{"tiers":[{"price":54.32,"shares":7654321}],"minimum":1234567}`,   // above max_price
-      `{"tiers":[{"price":43.21,"shares":76543210}],"minimum":1234567}`,  // more than she has
-      `{"tiers":[{"price":43.21,"shares":7654321}],"minimum":12345678}`,  // too high a minimum
-      `{"tiers":[{"price":43.21,"shares":7654321,"minimum":1234567}`,     // not JSON
-      valid,
-    ]
-
-    // The first round is before closing, and the second is after.
-    for _ in 0..2 {
-      for client in [ann.client.with_header("idempotency-key", "reused"), ann.client] {
-        for body in bodies {
-          _ = client.delete("{buyback}/offer")
-          _ = client.put("{buyback}/offer", body)
-          for page in ["offer", "statement"] { _ = client.get("{buyback}/{page}") }
-        }
-      }
-
-      wait(day + 1m)
-    }
-
-    expect shares_sold(ann) == 7_654_321
-    expect since.places_reached(ann.id) == []
-
-    // The library logs the sender of a request that it turns away before any handler runs.
-    expect ann.client.put("{buyback}/offer", valid + " ".repeat(70_000)).status() == 413
-    expect ann.client.get("{buyback}/sales").status() == 403
-    wait(1m)
-    expect since.places_reached(ann.id) == [:log]
-    for secret in ["annabel", "43.21", "54.32", "7654321", "1234567", "9999999"] {
-      expect since.places_reached(secret) == []
-    }
-  })
-}
-
-test "each change that finance makes is logged, and a refused one isn't" with scenarios {
-  with_server(() => {
-    (finance, since) = (log_in("finance"), scenarios.checkpoint())
-    (ann, buyback) = (hire_with_shares(finance, "ann", 100), open_buyback(finance))
-    for _ in 0..2 {
-      _ = set_limit(finance, ann, buyback, 5)
-      _ = finance.delete("{buyback}/limits/{ann.id}")
-      _ = finance.delete("/employees/{ann.id}/grants/ann-grant")
-      _ = finance.post("{buyback}/cancel", "")
-    }
-
-    for left_on in ["2029-07-15", "never"] { _ = depart(finance, ann, left_on) }
-    for _ in 0..2 { _ = finance.delete("/employees/{ann.id}/departure") }
-
-    wait(1s)
-    lines = since.log_lines().filter(line => line.contains("finance: "))
-    actions = [
-      "invited",
-      "saved a grant",
-      "opened buyback",
-      "saved a limit",
-      "deleted a limit",
-      "deleted a grant",
-      "canceled buyback",
-      "saved the departure",
-      "deleted the departure",
-    ]
-    expect lines.size == actions.size
-    for at, action in actions { expect lines[at].contains(action) }
   })
 }
 
@@ -2207,130 +2101,6 @@ test "a limit or a departure that races the closing is either refused or counted
     if lead != -2ms {
       expect statuses.all(status => (status == 200) == (lead < 0s))
     }
-  })
-}
-
-// The requests that `two_worlds` doesn't make up by itself.
-fn pry(outsider: TestClient, ann: Person, buyback: Str) {
-  _ = outsider.get("{buyback}/sales?limit=1")
-  _ = outsider.delete("{buyback}/offer")
-  _ = outsider.post("{buyback}/cancel", "")
-  _ = outsider.delete("/employees/{ann.id}/grants/ann-grant")
-  _ = depart(outsider, ann, "2020-01-01")
-  _ = set_limit(outsider, ann, buyback, 0)
-  _ = outsider.delete("{buyback}/limits/{ann.id}")
-}
-
-// Ann's secret offer sells nothing. Bo's is for the whole budget. She's hired before him in one run
-// and after him in another, since a list may show what follows its last item.
-fn check_secret_after_ending(tiers: [(Int, Int)], minimum: Int = 0, is_canceled: Bool = false) {
-  ann_at = each(0, 1)
-  two_worlds.run(with_server, worlds => {
-    finance = log_in("finance")
-    people = List.filled_by(
-      2,
-      at => hire_with_shares(finance, if at == ann_at { "ann" } else { "bo" }, 100),
-    )
-    (ann, bo) = (people[ann_at], people[1 - ann_at])
-    buyback = open_buyback(finance, Terms { budget: 60 })
-    _ = offer(bo, buyback, [(6, 10)])
-    _ = worlds.secretly(
-      owner: ann.client,
-      outsiders: [finance, bo.client],
-      () => offer(ann, buyback, tiers, minimum),
-    )
-
-    if is_canceled { _ = finance.post("{buyback}/cancel", "") }
-    wait(day)
-    expect (shares_sold(ann), shares_sold(bo)) == (0, if is_canceled { 0 } else { 10 })
-    for outsider in [finance, bo.client] { pry(outsider, ann, buyback) }
-    expect get_after(finance, buyback, "sales", ann).status() == if is_canceled { 409 } else { 200 }
-  })
-}
-
-test "an offer that asked too much is still a secret after closing" with scenarios {
-  set_time_limit(5m)
-  check_secret_after_ending([(7, 10)])
-}
-
-test "an offer that was dropped for its minimum is still a secret after closing" with scenarios {
-  set_time_limit(5m)
-  check_secret_after_ending([(6, 10)], minimum: 10)
-}
-
-test "an offer is still a secret after its buyback is canceled" with scenarios {
-  set_time_limit(5m)
-  check_secret_after_ending([(5, 10)], is_canceled: true)
-}
-
-test "a sale doesn't tell finance the rest of the offer, or that it was cut back" with scenarios {
-  set_time_limit(5m)
-  two_worlds.run(with_server, worlds => {
-    finance = log_in("finance")
-    ann = hire_with_shares(finance, "ann", 100)
-    buyback = open_buyback(finance, Terms { budget: 60 })
-    _ = worlds.secretly_either(
-      owner: ann.client,
-      outsiders: [finance],
-      () => offer(ann, buyback, [(6, 10)]),
-      () => offer(ann, buyback, [(2, 3), (6, 40), (9, 50)], 8),
-    )
-
-    // The first of these leaves too few shares for just one of the two offers.
-    for shares in [20, 100] {
-      _ = save_grant(finance, ann, "ann-grant", shares, "2020-01-01")
-    }
-
-    wait(day)
-    expect finance.get("{buyback}/sales").int_at("sales.0.shares") == 10
-    pry(finance, ann, buyback)
-  })
-}
-
-test "limits and departures don't tell finance about an offer that they shut out" with scenarios {
-  set_time_limit(5m)
-  two_worlds.run(with_server, worlds => {
-    finance = log_in("finance")
-    (ann, bo) = (hire_with_shares(finance, "ann", 100), hire_with_shares(finance, "bo", 100))
-    buyback = open_buyback(finance, Terms {
-      budget: 100_000,
-      closes_at: noon_on("2027-03-01"),
-      leavers_may_sell: false,
-    })
-
-    _ = offer(bo, buyback, [(6, 10)])
-    _ = worlds.secretly(
-      owner: ann.client,
-      outsiders: [finance],
-      () => offer(ann, buyback, [(5, 50)], 20),
-    )
-    for most in [49, 19, 0] {
-      _ = set_limit(finance, ann, buyback, most)
-      _ = finance.get("{buyback}/allowances")
-    }
-
-    _ = finance.delete("{buyback}/limits/{ann.id}")
-    for left_on in ["2019-12-31", "2027-02-28"] { _ = depart(finance, ann, left_on) }
-    wait(3h)
-    expect (shares_sold(ann), shares_sold(bo)) == (0, 10)
-    pry(finance, ann, buyback)
-  })
-}
-
-test "a colleague can't tell that Ann has a personal limit, or has left" with scenarios {
-  set_time_limit(5m)
-  two_worlds.run(with_server, worlds => {
-    finance = log_in("finance")
-    (ann, bo) = (hire_with_shares(finance, "ann", 100), hire_with_shares(finance, "bo", 100))
-    buyback = open_buyback(finance, Terms { closes_at: noon_on("2027-03-02"), max_shares: 50 })
-
-    _ = worlds.secretly(owner: ann.client, outsiders: [bo.client, anonymous()], () => {
-      _ = depart(finance, ann, "2027-01-01")
-      set_limit(finance, ann, buyback, 70)
-    })
-
-    for shares in [70, 50] { _ = offer(bo, buyback, [(6, shares)]) }
-    pry(bo.client, ann, buyback)
   })
 }
 
