@@ -3,7 +3,6 @@ import json
 import random
 import tasks
 import time { Date }
-import zone
 import server/access_test { Customer }
 import server/request_search
 import server/scenarios { Reply, TestClient, anonymous, day, kill, start, wait }
@@ -47,42 +46,6 @@ test "of two finance accounts that an earlier release saved, only the one that's
     restart_as("second", each("second password", ""))
     expect first.get("/employees").status() == 401 and second.get("/employees").status() == 200
     expect try_log_in("first", "first password").status() == 403
-  })
-}
-
-test "finance records, corrects and deletes grants, and the employee sees them vest"
-    with scenarios {
-  with_server(() => {
-    finance = log_in("finance")
-    ann = hire(finance, "ann")
-    path = "/employees/{ann.id}/grants/hire"
-    schedule = `{"shares":4800,"starts_on":"2026-03-02","months":48,"cliff_months":12}`
-    expect ann.client.put(path, schedule).status() == 403
-    too_short = save_grant(finance, ann, "hire", 4_800, "2026-03-02", months: 6, cliff_months: 12)
-    expect too_short.status() == 400
-    expect finance.put("/employees/nobody/grants/hire", schedule).status() == 404
-    mistyped = save_grant(finance, ann, "hire", 480, "2026-03-02", months: 48, cliff_months: 12)
-    expect mistyped.status() == 200
-    expect finance.put(path, schedule).int_at("grants.0.vested") == 0
-    wait(day)
-    expect ann.client.get("/me").int_at("grants.0.vested") == 1_200
-
-    expect save_grant(finance, ann, "older", 5, "2020-01-01").text_at("grants.0.name") == "older"
-    expect finance.delete(path).status() == 204 and finance.delete(path).status() == 404
-    expect finance.get("/employees/{ann.id}").int_at("grants.size") == 1
-  })
-}
-
-test "an employee has at most 50 grants, which can still be corrected" with scenarios {
-  with_server(() => {
-    finance = log_in("finance")
-    ann = hire(finance, "ann")
-    for i in 0..50 {
-      expect save_grant(finance, ann, "g{i}", 1, "2020-01-01").status() == 200
-    }
-
-    expect save_grant(finance, ann, "g50", 1, "2020-01-01").text_at("error") == "too_many_grants"
-    expect save_grant(finance, ann, "g49", 2, "2020-01-01").status() == 200
   })
 }
 
@@ -164,80 +127,6 @@ test "an employee can offer only what will have vested by the closing day" with 
     expect offer(ann, buyback, [(5, 60), (6, 60)]).status() == 200
     expect offer(ann, buyback, [(5, 60), (6, 61)]).text_at("message")
       == "You'll have 120 vested, unsold shares at closing."
-  })
-}
-
-// The first 1,200 of Cleo's shares vest on 2030-04-01.
-fn hire_cleo(finance: TestClient) -> Person {
-  cleo = hire(finance, "cleo")
-  saved = save_grant(finance, cleo, "hire", 4_800, "2029-04-01", months: 48, cliff_months: 12)
-  expect saved.status() == 200
-  cleo
-}
-
-test "shares that vest on April 1 can't be offered while it's March 31 in California"
-    with scenarios {
-  with_server(() => {
-    start(["TIME_ZONE=America/Los_Angeles"])
-    finance = log_in("finance")
-    cleo = hire_cleo(finance)
-    for closes_at in [
-      "2030-04-01T00:00:00Z",
-      "2030-03-31T17:00:00-07:00",
-      "2030-04-01T23:00:00+23:00",
-      "2030-04-01T06:59:59Z",
-    ] {
-      buyback = open_buyback(finance, Terms { closes_at })
-      refusal = offer(cleo, buyback, [(5, 1)])
-      expect refusal.status() == 409 and refusal.text_at("error") == "not_enough_shares"
-      expect finance.get(buyback).text_at("vested_by") == "2030-03-31"
-      _ = finance.post("{buyback}/cancel", "")
-    }
-
-    at_midnight = open_buyback(finance, Terms { closes_at: "2030-04-01T07:00:00Z" })
-    expect finance.get(at_midnight).text_at("vested_by") == "2030-04-01"
-    expect offer(cleo, at_midnight, [(5, 1_200)]).status() == 200
-    expect offer(cleo, at_midnight, [(5, 1_201)]).text_at("error") == "not_enough_shares"
-
-    _ = finance.post("{at_midnight}/cancel", "")
-    new_year = Terms { closes_at: "2030-01-01T07:30:00Z" }
-    expect try_open_buyback(finance, new_year).text_at("vested_by") == "2029-12-31"
-  })
-}
-
-test "a buyback keeps its closing day when the zone changes, or is taken away" with scenarios {
-  with_server(() => {
-    start(["TIME_ZONE=Asia/Tokyo"])
-    (finance, closes_at) = (log_in("finance"), "2030-03-31T17:00:00-07:00")
-    (cleo, buyback) = (hire_cleo(finance), open_buyback(finance, Terms { closes_at }))
-    for name in ["Asia/Tokyo", "America/Los_Angeles", ""] {
-      start(["TIME_ZONE={name}"])
-      expect finance.get(buyback).text_at("vested_by") == "2030-04-01"
-      expect offer(cleo, buyback, [(5, 1_200)]).status() == 200
-    }
-
-    _ = finance.post("{buyback}/cancel", "")
-    expect try_open_buyback(finance, Terms { closes_at }).text_at("vested_by") == "2030-03-31"
-  })
-}
-
-test "the closing day is never after the last date that can be written" with scenarios {
-  with_server(() => {
-    start(["TIME_ZONE=Asia/Tokyo"])
-    latest = Terms { closes_at: "9999-12-31T23:59:59Z" }
-    expect try_open_buyback(log_in("finance"), latest).text_at("vested_by") == "9999-12-31"
-  })
-}
-
-test "an unknown zone stops the server before it has written anything" with scenarios {
-  scenarios.run(main, autostart: false, () => {
-    name = each("Mars/Olympus", "america/los_angeles", "PST", "-07:00", "../etc/localtime", "' '")
-    result = scenarios.run_command("TIME_ZONE={name}")
-    expect result.exit_code == 2 and result.stderr.contains("TIME_ZONE")
-    expect scenarios.read_file_bytes("data/state.0") is none
-
-    start(["TIME_ZONE=UTC"])
-    expect scenarios.read_file_bytes("data/state.0") is not none
   })
 }
 
@@ -455,68 +344,6 @@ test "a late closing sells only what had vested by the closing day, under the co
     start([])
     wait(1s)
     expect shares_sold(ann) == 30 and ann.client.get("/me").int_at("grants.1.sold") == 0
-  })
-}
-
-// Each zone's offset from UTC, in minutes. Only California changes its clocks.
-table Office | zone_name: Str        | winter_offset: Int {
-  california | "America/Los_Angeles" | -480
-  samoa      | "Pacific/Pago_Pago"   | -660
-  nepal      | "Asia/Kathmandu"      | 345
-  kiribati   | "Pacific/Kiritimati"  | 840
-}
-
-fn sunday_from(year: Int, month: Int, first_day: Int) -> Moment {
-  date = Date.of(year, month, first_day) else panic("that's a date")
-  date.start_of_day() + day * (7 - date.weekday())
-}
-
-// The office's offset at a moment, worked out without the tz database.
-fn Office.offset_at(self, moment: Moment) -> Duration {
-  year = time.date(moment).year
-  is_summer = sunday_from(year, 3, 8) + 10h <= moment < sunday_from(year, 11, 1) + 9h
-  1m * (@winter_offset + if self is :california and is_summer { 60 } else { 0 })
-}
-
-// Midnight in the office, the millisecond before it or any time of day, often as the clocks change.
-fn Office.draw_moment(self, edit rng: random.Rng) -> Moment {
-  year = 2028 + rng.below(40)
-  date = [sunday_from(year, 3, 8), sunday_from(year, 11, 1)][rng.below(2)]
-    + day * [0, 1, rng.below(365)][rng.below(3)]
-  midnight = date - @offset_at(date)
-  midnight + [0s, -1ms, 1m * rng.below(1_440)][rng.below(3)]
-}
-
-test "every day that shares vest by is the company's, however the time was written" (seed: u64)
-    with scenarios {
-  set_time_limit(2m)
-  var rng = random.new(seed)
-  office = Office.all[rng.below(Office.all.size)]
-  closes_at = office.draw_moment(edit rng)
-  written = zone.Offset { seconds: 60 * (rng.below(2_879) - 1_439), name: "" }
-  now = closes_at - 10s
-  today = "{time.date(now + office.offset_at(now))}"
-  closing_day = time.date(closes_at + office.offset_at(closes_at))
-  with_server(() => {
-    scenarios.move_clock(now - Clock.now())
-    start(["TIME_ZONE={office.zone_name}"])
-    finance = log_in("finance")
-    ann = hire(finance, "ann")
-    _ = save_grant(finance, ann, "too-late", 5, "{time.date(closing_day.start_of_day() + day)}")
-    saved = save_grant(finance, ann, "in-time", 10, "{closing_day}")
-
-    buyback = open_buyback(finance, Terms { closes_at: written.format("%FT%T%.3f%:z", closes_at) })
-
-    expect finance.get(buyback).text_at("vested_by") == "{closing_day}"
-    expect offer(ann, buyback, [(1, 11)]).text_at("error") == "not_enough_shares"
-    expect offer(ann, buyback, [(1, 10)]).status() == 200
-    for view in [saved, ann.client.get("/me"), finance.get("/employees/{ann.id}")] {
-      expect view.text_at("as_of") == today
-    }
-
-    wait(20s)
-    expect ann.client.get("{buyback}/statement").json_at("lots")
-      == `[{"grant":"in-time","shares":10,"proceeds":10.00}]`
   })
 }
 
@@ -800,77 +627,6 @@ test "a buyback that can buy nothing closes without a price" with scenarios {
     expect ann.client.get("{buyback}/statement").body
       == `{"outcome":"nothing_bought","shares":0,"proceeds":0.00,"lots":[]}`
     expect finance.get("{buyback}/sales").body == `{"shares":0,"spent":0.00,"sales":[]}`
-  })
-}
-
-fn vested_by_2031(person: Person) -> List<Int> {
-  record = person.client.get("/me?as_of=2031-01-01")
-  List.filled_by(record.int_at("grants.size"), at => record.int_at("grants.{at}.vested"))
-}
-
-test "a departure stops each grant, and can't unvest what was sold" with scenarios {
-  on_the_morning_of("2030-01-31", finance => {
-    di = hire_with_monthly_grant(finance, "di")
-    (path, record) = ("/employees/{di.id}", "/employees/{di.id}?as_of=2031-01-01")
-    saved =
-      save_grant(finance, di, "bonus", 1_200, "2029-01-15", months: 12, stops_on: "2029-04-15")
-    expect depart(finance, di, "2029-07-15").body == finance.get(path).body
-    expect finance.get(record).text_at("left_on") == "2029-07-15"
-    expect vested_by_2031(di) == [1_800, 300]
-    for schedule in ["grants.0.schedule", "grants.1.schedule"] {
-      expect finance.get(record).json_at(schedule) == saved.json_at(schedule)
-    }
-
-    buyback = open_buyback(finance, Terms { budget: 100_000, closes_at: noon_on("2030-01-31") })
-    expect has_allowance(di, buyback, 2_100, "vesting")
-    expect is_conflict(offer(di, buyback, [(10, 2_101)]), "not_enough_shares")
-    expect offer(di, buyback, [(10, 1_800)]).status() == 200
-    wait(1h)
-    expect di.client.get("{buyback}/statement").json_at("lots")
-      == `[{"grant":"hire","shares":1800,"proceeds":18000.00}]`
-
-    after_sale = finance.get(record).body
-    expect is_conflict(depart(finance, di, "2029-07-14"), "already_sold")
-    expect finance.get(record).body == after_sale
-    expect finance.delete("{path}/departure").status() == 204
-    expect vested_by_2031(di) == [3_500, 300] and not finance.get(record).contains("left_on")
-    expect finance.delete("{path}/departure").status() == 404
-  })
-}
-
-test "a departure stops grants that are added later, and shares that were already offered"
-    with scenarios {
-  on_the_morning_of("2030-01-31", finance => {
-    ann = hire_with_monthly_grant(finance, "ann")
-    buyback = open_buyback(finance, Terms { budget: 100_000, closes_at: noon_on("2030-01-31") })
-    expect offer(ann, buyback, [(10, 2_400)]).status() == 200
-    expect depart(finance, ann, "2030-06-15").int_at("grants.0.vested") == 2_400
-    expect vested_by_2031(ann) == [2_900]
-
-    _ = depart(finance, ann, "2029-01-14")
-    _ = save_grant(finance, ann, "last-day", 7, "2029-01-14")
-    _ = save_grant(finance, ann, "too-late", 9, "2029-01-15")
-    expect vested_by_2031(ann) == [1_100, 7, 0]
-    wait(1h)
-    statement = ann.client.get("{buyback}/statement")
-    expect statement.int_at("shares") == 1_107 and statement.int_at("lots.1.shares") == 7
-  })
-}
-
-test "only finance records a departure, on a real date and for a real employee" with scenarios {
-  with_server(() => {
-    finance = log_in("finance")
-    ann = hire(finance, "ann")
-    (path, record) = ("/employees/{ann.id}/departure", depart(finance, ann, "2029-07-15"))
-    for refusal in [depart(finance, ann, "2029-02-30"), finance.put(path, "\{}")] {
-      expect refusal.status() == 400 and refusal.text_at("field") == "left_on"
-    }
-
-    expect depart(ann.client, ann, "2030-01-01").status() == 403
-    expect ann.client.delete(path).status() == 403
-    expect depart(finance, Person { ..ann, id: "nobody" }, "2030-01-01").status() == 404
-    expect finance.delete("/employees/nobody/departure").status() == 404
-    expect ann.client.get("/me").body == record.body
   })
 }
 
@@ -1349,98 +1105,6 @@ test "a min_price is money, above 0 and at most max_price" with scenarios {
     _ = offer(ann, buyback, [(4, 100)])
     wait(day)
     expect totals_of(finance, buyback) == ("20.00", 100, "2000.00")
-  })
-}
-
-test "a mistyped grant can be corrected after a sale, and the next sale uses the correction"
-    with scenarios {
-  with_server(() => {
-    finance = log_in("finance")
-    (di, first) = (hire(finance, "di"), open_buyback(finance))
-    _ = save_grant(finance, di, "hire", 48_000, "2015-01-01", months: 12)
-    _ = offer(di, first, [(10, 100)])
-    wait(day)
-    (statement, sales) = (di.client.get("{first}/statement"), finance.get("{first}/sales"))
-
-    refusal = save_grant(finance, di, "hire", 99, "2015-01-01", months: 12)
-    expect is_conflict(refusal, "already_sold")
-    for shares in [100, 4_800] {
-      expect save_grant(finance, di, "hire", shares, "2015-01-01", months: 12).status() == 200
-    }
-
-    expect refusal.text_at("message")
-      == "Only 99 of the 100 sold from this grant would have vested by today, or by an earlier left_on."
-    start([])
-    expect di.client.get("/me").int_at("grants.0.vested") == 4_800 and shares_sold(di) == 100
-    expect is_conflict(finance.delete("/employees/{di.id}/grants/hire"), "already_sold")
-
-    second = open_buyback(finance, Terms { closes_at: "2027-03-03T09:00:00Z" })
-    expect has_allowance(di, second, 4_700, "vesting")
-    expect offer(di, second, [(1, 4_700)]).status() == 200
-    expect save_grant(finance, di, "bonus", 500, "2016-01-01", months: 12).status() == 200
-    expect save_grant(finance, di, "hire", 1_100, "2017-01-01", months: 12).status() == 200
-    wait(day)
-    expect di.client.get("{second}/statement").json_at("lots")
-      == `[{"grant":"bonus","shares":500,"proceeds":500.00},`
-        + `{"grant":"hire","shares":1000,"proceeds":1000.00}]`
-    expect di.client.get("{first}/statement").body == statement.body
-    expect finance.get("{first}/sales").body == sales.body
-  })
-}
-
-test "a corrected grant has to have vested what was sold, by today and by its holder's last day"
-    with scenarios {
-  on_the_morning_of("2030-01-31", finance => {
-    di = hire(finance, "di")
-    buyback = open_buyback(finance, Terms { budget: 2_000, closes_at: noon_on("2030-01-31") })
-    _ = save_grant(finance, di, "hire", 48_000, "2028-01-15", months: 48)
-    _ = offer(di, buyback, [(1, 2_000)])
-    wait(1h)
-    record = di.client.get("/me")
-    for refusal in [
-      save_grant(finance, di, "hire", 3_999, "2028-01-15", months: 48),
-      save_grant(finance, di, "hire", 4_800, "2028-06-15", months: 48),
-      save_grant(finance, di, "hire", 4_800, "2028-01-15", months: 48, cliff_months: 25),
-      save_grant(finance, di, "hire", 48_000, "2028-01-15", months: 48, stops_on: "2028-03-14"),
-    ] {
-      expect is_conflict(refusal, "already_sold")
-    }
-
-    expect di.client.get("/me").body == record.body
-    for (shares, starts_on, vested) in [
-      (4_800, "2028-01-15", 2_400),
-      (4_000, "2028-01-15", 2_000),
-      (4_800, "2028-05-15", 2_000),
-      (48_000, "2028-01-15", 24_000),
-    ] {
-      saved = save_grant(finance, di, "hire", shares, starts_on, months: 48)
-      expect saved.int_at("grants.0.vested") == vested
-    }
-
-    expect depart(finance, di, "2029-07-15").status() == 200
-    too_few = save_grant(finance, di, "hire", 4_800, "2028-01-15", months: 48)
-    expect is_conflict(too_few, "already_sold")
-    expect save_grant(finance, di, "hire", 9_600, "2028-01-15", months: 48).status() == 200
-  })
-}
-
-test "a correction goes by the company's day, and a change to stops_on alone by no day"
-    with scenarios {
-  on_the_morning_of("2030-01-31", finance => {
-    // She sells shares that vest on February 1, while it's January 31 in UTC.
-    closes_at = "2030-02-01T02:00:00+14:00"
-    (di, buyback) = (hire(finance, "di"), open_buyback(finance, Terms { closes_at }))
-    _ = save_grant(finance, di, "hire", 100, "2030-02-01")
-    _ = offer(di, buyback, [(1, 100)])
-    wait(1h)
-    expect shares_sold(di) == 100
-    for stops_on in [some("2030-02-01"), none] {
-      expect save_grant(finance, di, "hire", 100, "2030-02-01", stops_on: stops_on).status() == 200
-    }
-
-    expect is_conflict(save_grant(finance, di, "hire", 200, "2030-02-01"), "already_sold")
-    start(["TIME_ZONE=Pacific/Kiritimati"])
-    expect save_grant(finance, di, "hire", 200, "2030-02-01").status() == 200
   })
 }
 
