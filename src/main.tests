@@ -1,7 +1,6 @@
 // The scenes that aren't yet in src/scenes.
 import json
 import random
-import tasks
 import time { Date }
 import server/access_test { Customer }
 import server/request_search
@@ -15,8 +14,8 @@ import ./vesting { Schedule }
 import ./scenes/helpers {
   depart, get_after, has_allowance, hire, hire_with_monthly_grant, hire_with_shares, invite,
   is_bad_code, is_conflict, log_in, noon_on, offer, on_the_morning_of, open_buyback, outcomes_of,
-  Person, recover, recovery_form, restart_as, result_of, save_grant, set_limit, shares_sold, Terms,
-  tomorrow, totals_of, try_change_password, try_log_in, try_open_buyback, with_server, with_token,
+  Person, recover, restart_as, result_of, save_grant, set_limit, shares_sold, Terms, totals_of,
+  try_change_password, try_log_in, try_open_buyback, with_server, with_token,
 }
 
 test "someone who joined before there were codes gets one by changing their password"
@@ -56,119 +55,6 @@ test "finance pages through the employees" with scenarios {
     first = finance.get("/employees?limit=2")
     expect first.int_at("employees.size") == 2
     expect finance.get("/employees?from={first.text_at("next")}").int_at("employees.size") == 1
-  })
-}
-
-test "one buyback is open at a time, and employees see its terms" with scenarios {
-  with_server(() => {
-    finance = log_in("finance")
-    ann = hire(finance, "ann").client
-    expect try_open_buyback(ann).status() == 403
-    first = open_buyback(finance)
-    expect try_open_buyback(finance, Terms { budget: 200 }).text_at("error") == "already_open"
-    expect ann.post("{first}/cancel", "").status() == 403
-    expect finance.post("{first}/cancel", "").text_at("status") == "canceled"
-    expect finance.post("{first}/cancel", "").text_at("error") == "not_open"
-
-    terms = Terms { closes_at: "2027-03-31T17:00:00-07:00" }
-    second = open_buyback(finance, terms, raw: [("budget", "200.5")])
-    expect ann.get(second).text_at("closes_at") == "2027-04-01T00:00:00.000Z"
-    expect ann.get(second).text_at("vested_by") == "2027-03-31"
-    expect ann.get("/buybacks").json_at("buybacks.0.budget") == "200.50"
-    expect anonymous().get(second).status() == 401
-  })
-}
-
-test "a buyback needs a budget in whole cents, and a closing time that's still to come"
-    with scenarios {
-  with_server(() => {
-    finance = log_in("finance")
-    for budget in ["0", "-5", "1.001", "1000000000000.01", "1e99"] {
-      expect try_open_buyback(finance, raw: [("budget", budget)]).status() == 400
-    }
-
-    for closes_at in ["", "2027-03-02", "2027-02-30T09:00:00Z", "2027-03-01T08:00:00Z"] {
-      expect try_open_buyback(finance, Terms { closes_at }).status() == 400
-    }
-
-    latest = Terms { closes_at: "9999-12-31T23:59:59Z" }
-    expect try_open_buyback(finance, latest, raw: [("budget", "1000000000000")]).status() == 201
-  })
-}
-
-test "an offer can be replaced or withdrawn until closing" with scenarios {
-  with_server(() => {
-    finance = log_in("finance")
-    (ann, buyback) = (hire_with_shares(finance, "ann", 100), open_buyback(finance))
-    path = "{buyback}/offer"
-    expect offer(ann, buyback, [(5, 10)]).status() == 200
-    expect ann.client.delete(path).status() == 204
-    expect ann.client.get(path).status() == 404 and ann.client.delete(path).status() == 404
-    expect offer(ann, buyback, [(5, 10)]).status() == 200
-    expect offer(ann, buyback, [(6, 20), (7, 30)], 25).status() == 200
-    expect finance.get(path).status() == 404
-
-    wait(day)
-    expect offer(ann, buyback, [(5, 10)]).text_at("error") == "not_open"
-    expect ann.client.delete(path).text_at("error") == "not_open"
-    expect ann.client.get(path).json_at("tiers")
-      == `[{"price":6.00,"shares":20},{"price":7.00,"shares":30}]`
-  })
-}
-
-test "an employee can offer only what will have vested by the closing day" with scenarios {
-  with_server(() => {
-    finance = log_in("finance")
-    ann = hire_with_shares(finance, "ann", 100)
-    _ = save_grant(finance, ann, "in-time", 20, "2027-03-31")
-    _ = save_grant(finance, ann, "too-late", 3, "2027-04-01")
-    buyback = open_buyback(finance, Terms { closes_at: "2027-03-31T23:00:00-07:00" })
-    expect ann.client.get("/me?as_of=2027-03-31").int_at("grants.1.vested") == 20
-    expect offer(ann, buyback, [(5, 60), (6, 60)]).status() == 200
-    expect offer(ann, buyback, [(5, 60), (6, 61)]).text_at("message")
-      == "You'll have 120 vested, unsold shares at closing."
-  })
-}
-
-test "an offer that makes no sense is refused" with scenarios {
-  with_server(() => {
-    finance = log_in("finance")
-    ann = hire_with_shares(finance, "ann", 100)
-    buyback = open_buyback(finance, Terms { max_price: 50 })
-    expect offer(ann, buyback, []).status() == 400
-    expect offer(ann, buyback, List.filled(11, (5, 1))).status() == 400
-    expect offer(ann, buyback, [(0, 1)]).status() == 400
-    expect offer(ann, buyback, [(5, 0)]).status() == 400
-    expect offer(ann, buyback, [(5, 10)], 11).status() == 400
-    expect offer(ann, buyback, [(5, 1_000_000_000), (6, 1)]).status() == 400
-    expect offer(ann, buyback, [(50, 1), (51, 1)]).text_at("error") == "above_max_price"
-    expect offer(ann, "/buybacks/none", [(5, 1)]).status() == 404
-    expect offer(Person { id: "", client: finance }, buyback, [(5, 1)]).status() == 403
-  })
-}
-
-test "a buyback needs a max_price, so one share can't set any price" with scenarios {
-  with_server(() => {
-    finance = log_in("finance")
-    (ann, bo) = (hire_with_shares(finance, "ann", 1_000), hire_with_shares(finance, "bo", 1))
-    left_out = json.object().put("budget", 1_000_000).put("closes_at", tomorrow).finish()
-    for refusal in [
-      finance.post("/buybacks", left_out),
-      try_open_buyback(finance, raw: [("max_price", "null")]),
-    ] {
-      expect refusal.status() == 400 and refusal.text_at("field") == "max_price"
-    }
-
-    expect finance.get("/buybacks").int_at("buybacks.size") == 0
-
-    buyback = open_buyback(finance, Terms { budget: 1_000_000, max_price: 12 })
-    expect offer(ann, buyback, [(10, 1_000)]).status() == 200
-    too_dear = offer(bo, buyback, [(999, 1)])
-    expect too_dear.status() == 409 and too_dear.text_at("error") == "above_max_price"
-
-    wait(day)
-    sales = finance.get("{buyback}/sales")
-    expect sales.json_at("price") == "10.00" and sales.json_at("spent") == "10000.00"
   })
 }
 
@@ -237,238 +123,6 @@ test "a buyback that was saved before there was a min_price closes as it would h
     statement = ann.get("{buyback}/statement")
     expect statement.json_at("price") == "4.00" and statement.int_at("shares") == 100
     expect statement.json_at("proceeds") == "400.00"
-  })
-}
-
-test "a buyback closes by itself, and what it bought can't be offered again" with scenarios {
-  with_server(() => {
-    finance = log_in("finance")
-    ann = hire_with_shares(finance, "ann", 100)
-    first = open_buyback(finance, Terms { budget: 300 })
-    _ = offer(ann, first, [(5, 100)])
-    wait(23h)
-    expect finance.get(first).text_at("status") == "open"
-    wait(1h)
-    expect finance.get(first).text_at("status") == "closed"
-    expect ann.client.get(first).json_at("price") == "5.00" and shares_sold(ann) == 60
-
-    expect is_conflict(save_grant(finance, ann, "ann-grant", 59, "2020-01-01"), "already_sold")
-    expect finance.delete("/employees/{ann.id}/grants/ann-grant").text_at("error") == "already_sold"
-
-    second = open_buyback(finance, Terms { budget: 300, closes_at: "2027-03-03T09:00:00Z" })
-    expect offer(ann, second, [(5, 41)]).text_at("error") == "not_enough_shares"
-    expect offer(ann, second, [(5, 40)]).status() == 200
-    wait(day)
-    expect shares_sold(ann) == 100
-  })
-}
-
-test "a canceled buyback buys nothing" with scenarios {
-  with_server(() => {
-    finance = log_in("finance")
-    ann = hire_with_shares(finance, "ann", 100)
-    buyback = open_buyback(finance, Terms { budget: 300 })
-    _ = offer(ann, buyback, [(5, 100)])
-    _ = finance.post("{buyback}/cancel", "")
-    wait(2 * day)
-    expect finance.get(buyback).text_at("status") == "canceled" and shares_sold(ann) == 0
-  })
-}
-
-test "a canceled buyback's statements and sales say so, whoever made an offer" with scenarios {
-  with_server(() => {
-    finance = log_in("finance")
-    (ann, bo) = (hire_with_shares(finance, "ann", 5_000), hire_with_shares(finance, "bo", 5_000))
-    buyback = open_buyback(finance)
-    _ = offer(ann, buyback, [(5, 100)])
-    reads = [(ann.client, "statement"), (bo.client, "statement"), (finance, "sales")]
-    for (client, page) in reads {
-      expect is_conflict(client.get("{buyback}/{page}"), "not_closed")
-    }
-
-    _ = finance.post("{buyback}/cancel", "")
-    for step in 0..3 {
-      if step == 1 { wait(2 * day) }
-      if step == 2 { start([]) }
-      for (client, page) in reads {
-        refusal = client.get("{buyback}/{page}")
-        expect refusal.status() == 409
-        expect refusal.body
-          == `{"error":"canceled","message":"The buyback was canceled, and nothing was bought."}`
-      }
-    }
-  })
-}
-
-test "whoever is told to wait for a buyback's results gets them in the end" with scenarios {
-  (phase, asked) = (each(buybacks.Phase.all), each(5, 50))
-  with_server(() => {
-    finance = log_in("finance")
-    (ann, bo) = (hire_with_shares(finance, "ann", 100), hire(finance, "bo"))
-    buyback =
-      open_buyback(finance, Terms { budget: 20, max_price: 50, closes_at: "{Clock.now() + 1m}" })
-    _ = offer(ann, buyback, [(asked, 100)])
-    match phase {
-      :open | :closed => {}
-      :closing => scenarios.set_disk_fault(:full)
-      :canceled => _ = finance.post("{buyback}/cancel", "")
-    }
-
-    if phase is :closing | :closed { wait(2m) }
-    expect finance.get(buyback).text_at("status") == phase.name
-    reads = [(ann.client, "statement"), (bo.client, "statement"), (finance, "sales")]
-    first = reads.map(((client, page)) => client.get("{buyback}/{page}"))
-
-    if phase is :closing { scenarios.set_disk_fault(:ok) }
-    wait(1h)
-    for at, (client, page) in reads {
-      last = client.get("{buyback}/{page}")
-      expect not last.contains("not_closed")
-      expect first[at].contains("not_closed") == (first[at].body != last.body)
-    }
-  })
-}
-
-test "a late closing sells only what had vested by the closing day, under the corrected grants"
-    with scenarios {
-  with_server(() => {
-    finance = log_in("finance")
-    ann = hire_with_shares(finance, "ann", 100)
-    buyback = open_buyback(finance, Terms { budget: 900 })
-    _ = offer(ann, buyback, [(5, 100)])
-    _ = save_grant(finance, ann, "ann-grant", 30, "2020-01-01")
-    _ = save_grant(finance, ann, "later", 70, "2027-03-03")
-
-    kill()
-    wait(5 * day)
-    start([])
-    wait(1s)
-    expect shares_sold(ann) == 30 and ann.client.get("/me").int_at("grants.1.sold") == 0
-  })
-}
-
-test "a closing waits for room on the disk, and then settles the offers as they stood"
-    with scenarios {
-  with_server(() => {
-    finance = log_in("finance")
-    ann = hire_with_shares(finance, "ann", 100)
-    buyback = open_buyback(finance, Terms { budget: 300, closes_at: "{Clock.now() + 1m}" })
-    _ = offer(ann, buyback, [(5, 100)])
-    scenarios.set_disk_fault(:full)
-    wait(10m)
-    expect finance.get(buyback).text_at("status") == "closing" and shares_sold(ann) == 0
-    expect ann.client.delete("{buyback}/offer").text_at("error") == "not_open"
-    expect finance.post("{buyback}/cancel", "").text_at("error") == "not_open"
-
-    scenarios.set_disk_fault(:ok)
-    wait(2m)
-    expect finance.get(buyback).text_at("status") == "closed" and shares_sold(ann) == 60
-  })
-}
-
-test "the offer that was saved first wins a tie" with scenarios {
-  with_server(() => {
-    finance = log_in("finance")
-    people = [hire_with_shares(finance, "ann", 100), hire_with_shares(finance, "bo", 100)]
-    (buyback, first) = (open_buyback(finance, Terms { budget: 150 }), each(0, 1))
-    for at in [first, 1 - first] {
-      _ = offer(people[at], buyback, [(1, 100)], 100)
-      wait(1s)
-    }
-
-    wait(day)
-    expect shares_sold(people[first]) == 100 and shares_sold(people[1 - first]) == 0
-  })
-}
-
-test "the offer that was saved first wins a tie, even in the same millisecond" with scenarios {
-  with_server(() => {
-    finance = log_in("finance")
-    (ann, bo) = (hire_with_shares(finance, "ann", 100), hire_with_shares(finance, "bo", 100))
-    buyback = open_buyback(finance, Terms { budget: 150 })
-    start_time = Clock.now()
-    first = offer(bo, buyback, [(1, 100)], 100)
-    scenarios.move_clock(start_time - Clock.now())
-    expect offer(ann, buyback, [(1, 100)], 100).text_at("saved_at") == first.text_at("saved_at")
-
-    wait(2 * day)
-    expect (shares_sold(bo), shares_sold(ann)) == (100, 0)
-  })
-}
-
-// Saves and withdraws offers of one share at random, with restarts and changes to the clock in
-// between. Returns the positions of those who have an offer, starting with the one saved first.
-fn shuffle_offers(edit rng: random.Rng, people: [Person], buyback: Str, minimum: Int) -> List<Int> {
-  var earliest_first = List<Int>()
-  for _ in 0..8 {
-    at = rng.below(people.size)
-    earliest_first.retain(other => other != at)
-    if rng.below(5) == 0 {
-      _ = people[at].client.delete("{buyback}/offer")
-    } else {
-      expect offer(people[at], buyback, [(1, 1)], minimum).status() == 200
-      earliest_first.push(at)
-    }
-
-    scenarios.move_clock(1s * (rng.below(3) - 1))
-    if rng.below(8) == 0 {
-      kill()
-      start([])
-    }
-  }
-
-  earliest_first
-}
-
-test "whatever the clock says, ties go by the order in which the offers were last saved" (seed: u64)
-    with scenarios {
-  set_time_limit(2m)
-  var rng = random.new(seed)
-  with_server(() => {
-    finance = log_in("finance")
-    people = ["ann", "bo", "cy"].map(name => hire_with_shares(finance, name, 10))
-
-    // Without a minimum the tie is for an odd share, and with one it's about who is dropped.
-    for (winners, minimum) in [(1, 0), (2, 0), (1, 1), (2, 1)] {
-      buyback =
-        open_buyback(finance, Terms { budget: Money(winners), closes_at: "{Clock.now() + 1m}" })
-      earliest_first = shuffle_offers(edit rng, people, buyback, minimum)
-      wait(2m)
-      for place, at in earliest_first {
-        sold = people[at].client.get("{buyback}/statement").int_at("shares")
-        expect sold == if place < winners { 1 } else { 0 }
-      }
-    }
-  })
-}
-
-test "sellers get statements by grant, and finance sees only whom to pay" with scenarios {
-  with_server(() => {
-    finance = log_in("finance")
-    (ann, bo) = (hire_with_shares(finance, "ann", 100), hire_with_shares(finance, "bo", 100))
-    (cy, di) = (hire_with_shares(finance, "cy", 100), hire_with_shares(finance, "di", 100))
-    _ = save_grant(finance, ann, "founding", 30, "2019-01-01")
-    buyback = open_buyback(finance, Terms { budget: 1_005 })
-    _ = offer(ann, buyback, [(8, 40), (10, 80), (20, 10)])
-    _ = offer(bo, buyback, [(9, 30)], 20)
-    _ = offer(cy, buyback, [(10, 100)], 100)
-    expect ann.client.get("{buyback}/statement").text_at("error") == "not_closed"
-    expect finance.get("{buyback}/sales").text_at("error") == "not_closed"
-
-    wait(day)
-    lots = `[{"grant":"founding","shares":30,"proceeds":300.00},`
-      + `{"grant":"ann-grant","shares":50,"proceeds":500.00}]`
-    expect ann.client.get("{buyback}/statement").body
-      == `{"outcome":"cut_back","price":10.00,"shares":80,"proceeds":800.00,"lots":` + lots + "}"
-    expect cy.client.get("{buyback}/statement").body
-      == `{"outcome":"minimum_not_met","price":10.00,"shares":0,"proceeds":0.00,"lots":[]}`
-    expect di.client.get("{buyback}/statement").status() == 404
-
-    sales = finance.get("{buyback}/sales")
-    expect sales.int_at("shares") == 100 and sales.json_at("spent") == "1000.00"
-    expect sales.int_at("sales.size") == 2 and sales.json_at("sales.0.lots") == lots
-    expect sales.text_at("sales.1.name") == "bo" and sales.json_at("sales.1.proceeds") == "200.00"
-    expect ann.client.get("{buyback}/sales").status() == 403
   })
 }
 
@@ -614,19 +268,6 @@ test "every list takes just the from that it gave, and then goes on where it sto
         expect is_bad_from(finance.get("{list.path}?from={from}"))
       }
     }
-  })
-}
-
-test "a buyback that can buy nothing closes without a price" with scenarios {
-  with_server(() => {
-    finance = log_in("finance")
-    ann = hire_with_shares(finance, "ann", 100)
-    buyback = open_buyback(finance, Terms { budget: 4.99 })
-    _ = offer(ann, buyback, [(5, 1)])
-    wait(day)
-    expect ann.client.get("{buyback}/statement").body
-      == `{"outcome":"nothing_bought","shares":0,"proceeds":0.00,"lots":[]}`
-    expect finance.get("{buyback}/sales").body == `{"shares":0,"spent":0.00,"sales":[]}`
   })
 }
 
@@ -1264,163 +905,6 @@ test "buybacks with limits, departures, corrections and floors sell what the slo
         check_lots(edit sellers[at], statement, sold[at], closing_day, limits.hold_months else 0)
       }
     }
-  })
-}
-
-test "a limit or a departure that races the closing is either refused or counted" with scenarios {
-  with_server(() => {
-    finance = log_in("finance")
-    (ann, bo) = (hire_with_shares(finance, "ann", 10), hire_with_shares(finance, "bo", 10))
-    closes_at = Clock.now() + 10s
-    buyback = open_buyback(finance, Terms { budget: 1_000, closes_at: "{closes_at}" })
-    for person in [ann, bo] { _ = offer(person, buyback, [(5, 10)]) }
-    lead = each(-1s, -2ms, 1s)
-    statuses = simulate(only: [], () => tasks.map_index(2, i => {
-      wait(closes_at - Clock.now() + lead)
-      (if i == 0 {
-        set_limit(finance, ann, buyback, 3)
-      } else {
-        depart(finance, bo, "2019-12-31")
-      }).status()
-    }))
-
-    wait(1m)
-    expect (statuses[0], shares_sold(ann)) is (200, 3) | (409, 10)
-    expect (statuses[1], shares_sold(bo)) is (200, 0) | (409, 10)
-    if lead != -2ms {
-      expect statuses.all(status => (status == 200) == (lead < 0s))
-    }
-  })
-}
-
-fn with_key(person: Person, key: Str) -> Person {
-  Person { ..person, client: person.client.with_header("idempotency-key", key) }
-}
-
-// How many replies the server is keeping for repeats of an Idempotency-Key.
-fn kept_replies() -> Int { scenarios.stored_rows("kit_keys_used").size }
-
-test "an employee can't fill the memory that a closing needs by saving an offer again and again"
-    with scenarios {
-  with_server(() => {
-    finance = log_in("finance")
-    (ann, buyback) = (hire_with_shares(finance, "ann", 100), open_buyback(finance))
-    for i in 0..300 { _ = offer(with_key(ann, "{i}"), buyback, [(5, 10)]) }
-    expect kept_replies() == 100
-  })
-}
-
-test "an employee who has used up their keys holds nobody up, and can still change their offer"
-    with scenarios {
-  with_server(() => {
-    finance = log_in("finance")
-    (ann, bo) = (hire_with_shares(finance, "ann", 100), hire_with_shares(finance, "bo", 100))
-    buyback = open_buyback(finance, Terms { closes_at: "2027-03-09T09:00:00Z" })
-    for i in 0..=100 {
-      expect offer(with_key(ann, "{i}"), buyback, [(5, 10)]).status()
-        == if i < 100 { 200 } else { 429 }
-      keyed_finance = finance.with_header("idempotency-key", "{i}")
-      expect save_grant(keyed_finance, bo, "bo-grant", 100, "2020-01-01").status() == 200
-    }
-
-    expect offer(ann, buyback, [(6, 10)]).status() == 200
-    expect ann.client.delete("{buyback}/offer").status() == 204
-
-    // A late repeat doesn't bring back an offer that has been withdrawn.
-    first = offer(with_key(bo, "1"), buyback, [(5, 10)])
-    expect bo.client.delete("{buyback}/offer").status() == 204
-    expect offer(with_key(bo, "1"), buyback, [(5, 10)]).body == first.body
-    expect bo.client.get("{buyback}/offer").status() == 404
-
-    wait(day + 1m)
-    expect offer(with_key(ann, "tomorrow"), buyback, [(5, 10)]).status() == 200
-  })
-}
-
-type EmployeeWrite = save_offer | withdraw_offer | change_password | recover | log_out
-
-test "whichever write an employee repeats, at most 100 replies a day are kept for them"
-    with scenarios {
-  set_time_limit(2m)
-  write = each(EmployeeWrite.all)
-  with_server(() => {
-    finance = log_in("finance")
-    var ann = hire_with_shares(finance, "ann", 100)
-    buyback = open_buyback(finance)
-    for i in 0..120 {
-      _ = offer(ann, buyback, [(5, 10)])
-      keyed = with_key(ann, "{i}")
-      _ = match write {
-        :save_offer => offer(keyed, buyback, [(6, 10)])
-        :withdraw_offer => keyed.client.delete("{buyback}/offer")
-        :change_password => try_change_password(keyed.client, "ann password", "ann password")
-        :recover => {
-          wait(1s)
-          form = recovery_form("ann", ann.recovery_code, "ann password")
-          reply = anonymous().with_header("idempotency-key", "{i}").post("/recover", form)
-          ann.recovery_code = reply.text_at("recovery_code")
-          reply
-        }
-        :log_out => keyed.client.post("/logout", "")
-      }
-
-      if ann.client.get("/me").status() == 401 { ann.client = log_in("ann") }
-    }
-
-    expect kept_replies() <= 100
-  })
-}
-
-test "of two buybacks that are opened at once, one is refused" with scenarios {
-  with_server(() => {
-    finance = log_in("finance")
-    statuses = simulate(only: [], () => tasks.map_index(2, _ => try_open_buyback(finance).status()))
-    expect statuses.has(201) and statuses.has(409)
-  })
-}
-
-test "an offer that races the closing is either refused or counted" with scenarios {
-  with_server(() => {
-    finance = log_in("finance")
-    people = ["ann", "bo", "cy"].map(name => hire_with_shares(finance, name, 10))
-    closes_at = Clock.now() + 10s
-    buyback = open_buyback(finance, Terms { budget: 1_000, closes_at: "{closes_at}" })
-    statuses = simulate(only: [], () => tasks.map_index(3, i => {
-      wait(closes_at - Clock.now() + [-1s, -2ms, 2ms][i])
-      is_late = Clock.now() >= closes_at
-      status = offer(people[i], buyback, [(5, 10)]).status()
-      if is_late { expect status == 409 }
-      status
-    }))
-
-    wait(1m)
-    expect statuses[0] == 200 and statuses[2] == 409
-    for i, person in people {
-      expect (statuses[i], shares_sold(person)) is (200, 10) | (409, 0)
-    }
-  })
-}
-
-test "whatever fails around closing, each acknowledged offer is settled exactly once"
-    with scenarios {
-  set_time_limit(5m)
-  with_server(() => {
-    finance = log_in("finance")
-    (ann, bo) = (hire_with_shares(finance, "ann", 100), hire_with_shares(finance, "bo", 100))
-    buyback = open_buyback(finance, Terms { budget: 200, closes_at: "{Clock.now() + 10s}" })
-    expect offer(ann, buyback, [(5, 60)]).status() == 200
-    reply = simulate(() => {
-      sent = offer(bo, buyback, [(5, 20)])
-      wait(11s)
-      sent
-    })
-
-    wait(5m)
-    is_saved = bo.client.get("{buyback}/offer").status() == 200
-    if reply.end is :status(200) { expect is_saved }
-    expect (shares_sold(ann), shares_sold(bo)) == if is_saved { (30, 10) } else { (40, 0) }
-    expect ann.client.get("{buyback}/statement").int_at("shares") == shares_sold(ann)
-    expect finance.get("{buyback}/sales").json_at("spent") == "200.00"
   })
 }
 
