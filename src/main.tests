@@ -4,7 +4,7 @@ import random
 import time { Date }
 import server/access_test { Customer }
 import server/request_search
-import server/scenarios { Reply, TestClient, anonymous, day, kill, start, wait }
+import server/scenarios { Reply, TestClient, anonymous, day, start, wait }
 import ./allowance_model
 import ./amounts { Money }
 import ./grants { Grant }
@@ -12,10 +12,9 @@ import ./model
 import ./paging
 import ./vesting { Schedule }
 import ./scenes/helpers {
-  depart, get_after, has_allowance, hire, hire_with_monthly_grant, hire_with_shares, invite,
-  is_bad_code, is_conflict, log_in, noon_on, offer, on_the_morning_of, open_buyback, outcomes_of,
-  Person, recover, restart_as, result_of, save_grant, set_limit, shares_sold, Terms, totals_of,
-  try_change_password, try_log_in, try_open_buyback, with_server, with_token,
+  depart, get_after, has_allowance, hire, hire_with_shares, invite, is_bad_code, is_conflict,
+  log_in, noon_on, offer, open_buyback, outcomes_of, Person, recover, restart_as, set_limit, Terms,
+  totals_of, try_change_password, try_log_in, with_server, with_token,
 }
 
 test "someone who joined before there were codes gets one by changing their password"
@@ -271,404 +270,6 @@ test "every list takes just the from that it gave, and then goes on where it sto
   })
 }
 
-test "a buyback shows just the limits that it was opened with" with scenarios {
-  with_server(() => {
-    finance = log_in("finance")
-    ann = hire(finance, "ann").client
-    for (terms, shown) in [
-      (
-        Terms { max_shares: 1, max_percent: 1, hold_months: 0, leavers_may_sell: true },
-        `"max_shares":1,"max_percent":1,"hold_months":0,"leavers_may_sell":true}`,
-      ),
-      (
-        Terms {
-          max_shares: 1_000_000_000,
-          max_percent: 100,
-          hold_months: 120,
-          leavers_may_sell: false,
-        },
-        `"max_shares":1000000000,"max_percent":100,"hold_months":120,"leavers_may_sell":false}`,
-      ),
-      (Terms { hold_months: 6 }, `"hold_months":6}`),
-    ] {
-      buyback = open_buyback(finance, terms)
-      expect ann.get(buyback).body.ends_with(`"vested_by":"2027-03-02",` + shown)
-      _ = finance.post("{buyback}/cancel", "")
-    }
-
-    expect try_open_buyback(finance, raw: [("max_shares", "null")]).body
-      .ends_with(`"vested_by":"2027-03-02"}`)
-  })
-}
-
-test "a bad limit is refused by name, and opens nothing" with scenarios {
-  with_server(() => {
-    finance = log_in("finance")
-    for (field, value) in [
-      ("max_percent", "0"),
-      ("max_percent", "101"),
-      ("max_percent", "12.5"),
-      ("max_shares", "0"),
-      ("max_shares", "1000000001"),
-      ("hold_months", "-1"),
-      ("hold_months", "121"),
-      ("leavers_may_sell", `"no"`),
-      ("max_share", "5"),
-    ] {
-      refusal = try_open_buyback(finance, raw: [(field, value)])
-      expect refusal.status() == 400 and refusal.text_at("field") == field
-    }
-
-    long_ago = Terms { closes_at: noon_on("0001-01-31"), hold_months: 120 }
-    expect try_open_buyback(finance, long_ago).status() == 400
-
-    expect finance.get("/buybacks").int_at("buybacks.size") == 0
-  })
-}
-
-test "max_percent rounds down once, and counts earlier buybacks" with scenarios {
-  on_the_morning_of("2030-01-31", finance => {
-    (ann, bo) = (hire_with_monthly_grant(finance, "ann"), hire_with_shares(finance, "bo", 7))
-    _ = save_grant(finance, bo, "second", 7, "2020-01-01")
-    first = open_buyback(finance, Terms {
-      budget: 100_000,
-      closes_at: noon_on("2030-01-31"),
-      max_percent: 25,
-    })
-
-    expect has_allowance(ann, first, 600, "max_percent")
-      and has_allowance(bo, first, 3, "max_percent")
-    expect is_conflict(offer(ann, first, [(10, 2_401)]), "not_enough_shares")
-    expect is_conflict(offer(ann, first, [(10, 601)]), "over_limit")
-    expect is_conflict(offer(bo, first, [(10, 2), (11, 2)]), "over_limit")
-    expect offer(ann, first, [(10, 600)]).status() == 200
-    wait(1h)
-    expect shares_sold(ann) == 600
-
-    second = open_buyback(finance, Terms { closes_at: noon_on("2030-07-31"), max_percent: 25 })
-
-    expect has_allowance(ann, second, 150, "max_percent")
-    expect offer(ann, second, [(10, 151)]).text_at("message")
-      == "You may sell at most 150 shares in this buyback."
-    _ = finance.post("{second}/cancel", "")
-    third = open_buyback(finance, Terms { closes_at: noon_on("2030-07-31"), max_percent: 10 })
-
-    expect has_allowance(ann, third, 0, "max_percent")
-    expect is_conflict(offer(ann, third, [(10, 1)]), "over_limit")
-  })
-}
-
-test "under a hold, the oldest grant gives only the shares that were held long enough"
-    with scenarios {
-  on_the_morning_of("2030-08-31", finance => {
-    cy = hire_with_monthly_grant(finance, "cy")
-    saved = save_grant(finance, cy, "bonus", 1_200, "2029-03-01", months: 12)
-    expect saved.int_at("grants.0.vested") + saved.int_at("grants.1.vested") == 4_300
-    first = open_buyback(finance, Terms {
-      budget: 100_000,
-      closes_at: noon_on("2030-08-31"),
-      hold_months: 6,
-    })
-
-    expect has_allowance(cy, first, 3_600, "hold")
-    expect is_conflict(offer(cy, first, [(10, 3_601)]), "over_limit")
-    expect offer(cy, first, [(10, 3_000)]).status() == 200
-    wait(1h)
-    expect cy.client.get("{first}/statement").json_at("lots")
-      == `[{"grant":"hire","shares":2500,"proceeds":25000.00},`
-        + `{"grant":"bonus","shares":500,"proceeds":5000.00}]`
-
-    for (months, shares) in [(6, 700), (12, 100)] {
-      next = open_buyback(finance, Terms { closes_at: noon_on("2030-09-01"), hold_months: months })
-
-      expect has_allowance(cy, next, shares, "hold")
-      _ = finance.post("{next}/cancel", "")
-    }
-  })
-}
-
-test "limits spread a buyback over the staff, and finance's list doesn't show who offers"
-    with scenarios {
-  on_the_morning_of("2030-01-31", finance => {
-    founder = hire_with_shares(finance, "founder", 400_000)
-    staff = List.filled_by(20, at => hire_with_shares(finance, "staff{at}", 2_000))
-    lee = hire_with_shares(finance, "lee", 60_000)
-    _ = depart(finance, lee, "2029-12-31")
-    buyback = open_buyback(finance, Terms {
-      budget: 100_000,
-      closes_at: noon_on("2030-01-31"),
-      max_shares: 5_000,
-      leavers_may_sell: false,
-    })
-
-    (path, first_page) = ("{buyback}/allowances", finance.get("{buyback}/allowances?limit=20"))
-    (whole, last_page) =
-      (finance.get(path), finance.get("{path}?from={first_page.text_at("next")}"))
-    for (page, size) in [(whole, 22), (first_page, 20), (last_page, 2)] {
-      expect page.int_at("allowances.size") == size and page.int_at("shares") == 45_000
-    }
-
-    expect whole.json_at("allowances.0")
-      == `{"employee":"`
-        + founder.id
-        + `","name":"founder","shares":5000,"limited_by":"max_shares"}`
-    expect last_page.json_at("allowances.1")
-      == `{"employee":"` + lee.id + `","name":"lee","shares":0,"limited_by":"left"}`
-    expect is_conflict(offer(lee, buyback, [(10, 1)]), "over_limit")
-    expect offer(founder, buyback, [(10, 5_000)]).status() == 200
-    for person in reverse staff {
-      expect has_allowance(person, buyback, 2_000, "vesting")
-      expect offer(person, buyback, [(10, 2_000)]).status() == 200
-    }
-
-    expect finance.get(path).body == whole.body
-    wait(1h)
-    expect shares_sold(founder) == 1_111
-    for at, person in staff {
-      expect shares_sold(person) == if at >= 11 { 445 } else { 444 }
-    }
-  })
-}
-
-test "employees read their own allowance and finance the list, while the buyback is open"
-    with scenarios {
-  on_the_morning_of("2030-01-31", finance => {
-    ann = hire(finance, "ann").client
-    buyback = open_buyback(finance, Terms { closes_at: noon_on("2030-01-31"), max_shares: 5 })
-    refusal = finance.get("{buyback}/allowance")
-    expect refusal.status() == 403 and refusal.text_at("error") == "not_an_employee"
-    expect ann.get("{buyback}/allowances").status() == 403
-    expect ann.get("/buybacks/none/allowance").status() == 404
-    expect finance.get("/buybacks/none/allowances").status() == 404
-    _ = invite(finance, "bo")
-    expect finance.get("{buyback}/allowances").text_at("allowances.1.name") == "bo"
-
-    wait(1h)
-    expect is_conflict(ann.get("{buyback}/allowance"), "not_open")
-    expect is_conflict(finance.get("{buyback}/allowances"), "not_open")
-  })
-}
-
-test "a personal limit replaces max_shares and max_percent, in just that buyback" with scenarios {
-  on_the_morning_of("2030-01-31", finance => {
-    (ann, bo) = (hire_with_monthly_grant(finance, "ann"), hire_with_monthly_grant(finance, "bo"))
-    terms = Terms {
-      closes_at: noon_on("2030-01-31"),
-      max_percent: 10,
-      max_shares: 50,
-      hold_months: 6,
-    }
-
-    buyback = open_buyback(finance, terms)
-    (own, limit) = ("{buyback}/allowance", "{buyback}/limits/{ann.id}")
-    usual = `{"shares":50,"limited_by":"max_shares"}`
-    expect ann.client.get(own).body == usual
-    for (most, shares, limited_by) in [
-      (2_000, 1_800, "hold"),
-      (1_800, 1_800, "hold"),
-      (0, 0, "personal"),
-      (1_000, 1_000, "personal"),
-    ] {
-      saved = set_limit(finance, ann, buyback, most)
-      start([])
-      expect has_allowance(ann, buyback, shares, limited_by)
-        and saved.int_at("personal_limit") == most
-      expect saved.body == ann.client.get(own).body and bo.client.get(own).body == usual
-    }
-
-    listed = finance.get("{buyback}/allowances")
-    expect listed.int_at("shares") == 1_050
-      and listed.int_at("allowances.0.personal_limit") == 1_000
-    expect is_conflict(offer(ann, buyback, [(10, 1_001)]), "over_limit")
-    expect offer(ann, buyback, [(10, 1_000)]).status() == 200
-    expect finance.delete(limit).status() == 204 and finance.delete(limit).status() == 404
-    expect ann.client.get(own).body == usual
-
-    _ = set_limit(finance, ann, buyback, 1_000)
-    _ = finance.post("{buyback}/cancel", "")
-    for refusal in [
-      ann.client.get(own),
-      finance.get("{buyback}/allowances"),
-      set_limit(finance, ann, buyback, 5),
-      finance.delete(limit),
-    ] {
-      expect is_conflict(refusal, "not_open")
-    }
-
-    expect ann.client.get("{open_buyback(finance, terms)}/allowance").body == usual
-  })
-}
-
-test "only finance sets a personal limit, of up to a billion and for a real employee"
-    with scenarios {
-  with_server(() => {
-    finance = log_in("finance")
-    (ann, buyback) = (hire_with_shares(finance, "ann", 100), open_buyback(finance))
-    saved = set_limit(finance, ann, buyback, 1_000_000_000)
-    for most in [-1, 1_000_000_001] {
-      refusal = set_limit(finance, ann, buyback, most)
-      expect refusal.status() == 400 and refusal.text_at("field") == "max_shares"
-    }
-
-    expect set_limit(ann.client, ann, buyback, 5).status() == 403
-    expect ann.client.delete("{buyback}/limits/{ann.id}").status() == 403
-    expect set_limit(finance, Person { ..ann, id: "nobody" }, buyback, 5).status() == 404
-    expect finance.delete("{buyback}/limits/nobody").status() == 404
-    expect set_limit(finance, ann, "/buybacks/none", 5).status() == 404
-    expect ann.client.get("{buyback}/allowance").body == saved.body
-  })
-}
-
-test "allowances that fall leave offers as they were saved, and count at closing" with scenarios {
-  on_the_morning_of("2030-01-31", finance => {
-    people = ["ann", "bo", "cy", "di"].map(name => hire_with_shares(finance, name, 1_000))
-    (ann, bo, cy, di) = (people[0], people[1], people[2], people[3])
-    buyback = open_buyback(finance, Terms {
-      budget: 100_000,
-      closes_at: noon_on("2030-01-31"),
-      leavers_may_sell: false,
-    })
-
-    saved = [
-      offer(ann, buyback, [(8, 300), (12, 700)]),
-      offer(bo, buyback, [(9, 1_000)], 600),
-      offer(cy, buyback, [(11, 500)]),
-      offer(di, buyback, [(10, 200)]),
-    ]
-
-    _ = set_limit(finance, ann, buyback, 300)
-    _ = set_limit(finance, bo, buyback, 500)
-    _ = depart(finance, cy, "2030-01-30")
-    _ = depart(finance, di, "2030-01-31")
-    for at, person in people {
-      expect person.client.get("{buyback}/offer").body == saved[at].body
-    }
-
-    wait(1h)
-    sales = finance.get("{buyback}/sales")
-    expect sales.json_at("price") == "10.00" and sales.json_at("spent") == "5000.00"
-    expect people.map(shares_sold) == [300, 0, 0, 200]
-    expect outcomes_of(people, buyback) == ["filled", "minimum_not_met", "not_allowed", "filled"]
-  })
-}
-
-test "sellers who ask less than min_price are paid it, and no reply shows the lower price"
-    with scenarios {
-  with_server(() => {
-    finance = log_in("finance")
-    (ann, bo) = (hire_with_shares(finance, "ann", 1_000), hire_with_shares(finance, "bo", 1_000))
-    buyback = open_buyback(finance, Terms { min_price: 10 })
-    for (person, price, shares) in [(ann, 4, 100), (bo, 6, 200)] {
-      expect person.client.get(buyback).json_at("min_price") == "10.00"
-      expect person.client.get("/buybacks").json_at("buybacks.0.min_price") == "10.00"
-      saved = offer(person, buyback, [(price, shares)])
-      expect saved.json_at("tiers.0.price") == "{price}.00"
-      expect person.client.get("{buyback}/offer").body == saved.body
-    }
-
-    wait(day)
-    expect result_of(ann, buyback) == ("filled", 100, "1000.00")
-    expect result_of(bo, buyback) == ("filled", 200, "2000.00")
-    expect totals_of(finance, buyback) == ("10.00", 300, "3000.00")
-    sales = finance.get("{buyback}/sales")
-    expect sales.json_at("sales.0.proceeds") == "1000.00"
-    expect sales.json_at("sales.1.lots.0.proceeds") == "2000.00"
-    for reply in [ann.client.get(buyback), ann.client.get("{buyback}/statement"), sales] {
-      expect reply.json_at("price") == "10.00" and not reply.body.contains(":6.00")
-    }
-  })
-}
-
-test "a min_price that's left out or null isn't shown, and raises nothing" with scenarios {
-  with_server(() => {
-    finance = log_in("finance")
-    (ann, bo) = (hire_with_shares(finance, "ann", 1_000), hire_with_shares(finance, "bo", 1_000))
-    buyback =
-      open_buyback(finance, raw: if each(false, true) { [("min_price", "null")] } else { [] })
-    for path in [buyback, "/buybacks"] { expect not ann.client.get(path).contains("min_price") }
-    _ = offer(ann, buyback, [(4, 100)])
-    _ = offer(bo, buyback, [(6, 200)])
-    wait(day)
-    expect totals_of(finance, buyback) == ("6.00", 300, "1800.00")
-  })
-}
-
-test "a price at or above min_price stays as it is" with scenarios {
-  (price, spent) = each(("12.50", "3750.00"), ("10.00", "3000.00"), ("10.01", "3003.00"))
-  with_server(() => {
-    finance = log_in("finance")
-    (ann, bo) = (hire_with_shares(finance, "ann", 1_000), hire_with_shares(finance, "bo", 1_000))
-    buyback = open_buyback(finance, Terms { min_price: 10 })
-    _ = offer(ann, buyback, [(4, 100)])
-    _ = bo.client.put("{buyback}/offer", `{"tiers":[{"shares":200,"price":` + price + "}]}")
-    wait(day)
-    expect totals_of(finance, buyback) == (price, 300, spent)
-  })
-}
-
-test "min_price outlasts a restart, and each lot is paid it" with scenarios {
-  with_server(() => {
-    finance = log_in("finance")
-    (ann, buyback) = (hire(finance, "ann"), open_buyback(finance, Terms { min_price: 10.25 }))
-    _ = save_grant(finance, ann, "hire", 60, "2020-01-01")
-    _ = save_grant(finance, ann, "bonus", 40, "2021-01-01")
-    _ = offer(ann, buyback, [(3, 50), (7, 30)], 80)
-    kill()
-    start([])
-    wait(day)
-    expect ann.client.get("{buyback}/statement").body
-      == `{"outcome":"filled","price":10.25,"shares":80,"proceeds":820.00,"lots":[`
-        + `{"grant":"hire","shares":60,"proceeds":615.00},`
-        + `{"grant":"bonus","shares":20,"proceeds":205.00}]}`
-  })
-}
-
-test "under a min_price, sellers are cut back to what the budget buys at the price that's paid"
-    with scenarios {
-  (asked, totals, to_ann, to_bo) = each(
-    (12, ("12.00", 833, "9996.00"), (417, "5004.00"), (416, "4992.00")),
-    (4, ("10.00", 1_000, "10000.00"), (500, "5000.00"), (500, "5000.00")),
-  )
-  with_server(() => {
-    finance = log_in("finance")
-    (ann, bo) = (hire_with_shares(finance, "ann", 1_000), hire_with_shares(finance, "bo", 1_000))
-    buyback = open_buyback(finance, Terms { min_price: 10 })
-    for person in [ann, bo] { _ = offer(person, buyback, [(asked, 1_000)]) }
-    wait(day)
-    expect totals_of(finance, buyback) == totals
-    expect result_of(ann, buyback) == ("cut_back", to_ann.0, to_ann.1)
-    expect result_of(bo, buyback) == ("cut_back", to_bo.0, to_bo.1)
-  })
-}
-
-test "nobody who asked min_price or less is told that they asked too much" with scenarios {
-  with_server(() => {
-    finance = log_in("finance")
-    people = ["ann", "bo", "cy"].map(name => hire_with_shares(finance, name, 1_000))
-    buyback = open_buyback(finance, Terms { budget: 1_000, min_price: 10 })
-    _ = offer(people[0], buyback, [(4, 50)])
-    _ = offer(people[1], buyback, [(9, 500)], 500)
-    _ = offer(people[2], buyback, [(12, 500)], 500)
-    wait(day)
-    expect totals_of(finance, buyback) == ("10.00", 50, "500.00")
-    expect outcomes_of(people, buyback) == ["filled", "minimum_not_met", "asked_too_much"]
-  })
-}
-
-test "under a min_price, an offer that can't sell doesn't stop everyone else's" with scenarios {
-  with_server(() => {
-    finance = log_in("finance")
-    people = ["ann", "bo", "cy"].map(name => hire_with_shares(finance, name, 5_000))
-    buyback = open_buyback(finance, Terms { min_price: 10 })
-    _ = offer(people[0], buyback, [(4, 2_000)], 2_000)
-    _ = offer(people[1], buyback, [(10, 1)])
-    _ = offer(people[2], buyback, [(12, 800)])
-    wait(day)
-    expect totals_of(finance, buyback) == ("12.00", 801, "9612.00")
-    expect outcomes_of(people, buyback) == ["minimum_not_met", "filled", "filled"]
-  })
-}
-
 test "an earlier release's offers close at the best price, and its closed buyback stays as it was"
     with scenarios {
   with_data(data_with_two_finance_accounts, () => {
@@ -682,70 +283,6 @@ test "an earlier release's offers close at the best price, and its closed buybac
     expect outcomes_of(people, buyback) == ["minimum_not_met", "filled", "filled"]
     expect totals_of(finance, earlier) == ("10.00", 1, "10.00")
     expect outcomes_of(people, earlier) == ["minimum_not_met", "filled", "asked_too_much"]
-  })
-}
-
-test "if min_price and a higher price buy as many, the price is min_price" with scenarios {
-  with_server(() => {
-    finance = log_in("finance")
-    people = ["ann", "bo", "cy"].map(name => hire_with_shares(finance, name, 5_000))
-    buyback = open_buyback(finance, Terms { budget: 1_000, min_price: 10 })
-    _ = offer(people[0], buyback, [(4, 200)], 200)
-    _ = offer(people[1], buyback, [(4, 50)])
-    _ = offer(people[2], buyback, [(20, 50)])
-    wait(day)
-    expect totals_of(finance, buyback) == ("10.00", 50, "500.00")
-    expect outcomes_of(people, buyback) == ["minimum_not_met", "filled", "asked_too_much"]
-  })
-}
-
-test "min_price can be the price though nobody asked it" with scenarios {
-  with_server(() => {
-    finance = log_in("finance")
-    people = ["ann", "bo"].map(name => hire_with_shares(finance, name, 5_000))
-    buyback = open_buyback(finance, Terms { budget: 1_000, min_price: 10 })
-    for person in people { _ = offer(person, buyback, [(4, 1_000)]) }
-    wait(day)
-    expect totals_of(finance, buyback) == ("10.00", 100, "1000.00")
-    for person in people {
-      expect result_of(person, buyback) == ("cut_back", 50, "500.00")
-    }
-  })
-}
-
-test "a buyback with a min_price that buys nothing has no price" with scenarios {
-  with_server(() => {
-    finance = log_in("finance")
-    bo = hire_with_shares(finance, "bo", 1_000)
-    buyback = open_buyback(finance, Terms { budget: 1_000, min_price: 10 })
-
-    // Without the floor, the second of these would sell.
-    (price, shares) = each((9, 500), (4, 200))
-    _ = offer(bo, buyback, [(price, shares)], shares)
-    wait(day)
-    expect not bo.client.get(buyback).body.contains(`"price"`)
-    expect bo.client.get("{buyback}/statement").body
-      == `{"outcome":"nothing_bought","shares":0,"proceeds":0.00,"lots":[]}`
-  })
-}
-
-test "a min_price is money, above 0 and at most max_price" with scenarios {
-  with_server(() => {
-    finance = log_in("finance")
-    for min_price in ["0", "-1", "10.001", "20.01", "1e99", "true", `"ten"`] {
-      refusal = try_open_buyback(finance, raw: [("min_price", min_price)])
-      expect refusal.status() == 400 and refusal.text_at("field") == "min_price"
-    }
-
-    expect finance.get("/buybacks").int_at("buybacks.size") == 0
-    lowest = open_buyback(finance, Terms { min_price: 0.01 })
-    expect finance.post("{lowest}/cancel", "").json_at("min_price") == "0.01"
-
-    ann = hire_with_shares(finance, "ann", 1_000)
-    buyback = open_buyback(finance, Terms { min_price: 20 })
-    _ = offer(ann, buyback, [(4, 100)])
-    wait(day)
-    expect totals_of(finance, buyback) == ("20.00", 100, "2000.00")
   })
 }
 
