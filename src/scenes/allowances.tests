@@ -1,5 +1,5 @@
 // A buyback's limits, personal limits, and the allowances that come of them.
-import server/scenarios { start, wait }
+import server/scenarios { day, start, wait }
 import ./helpers {
   depart, has_allowance, hire, hire_with_monthly_grant, hire_with_shares, invite, is_conflict,
   log_in, noon_on, offer, on_the_morning_of, open_buyback, outcomes_of, Person, save_grant,
@@ -109,6 +109,26 @@ test "max_percent rounds down once, and counts earlier buybacks" with scenarios 
 
     expect has_allowance(ann, third, 0, "max_percent")
     expect is_conflict(offer(ann, third, [(10, 1)]), "over_limit")
+  })
+}
+
+test "max_percent follows a grant that's corrected after a sale" with scenarios {
+  with_server(() => {
+    finance = log_in("finance")
+    (di, first) = (hire_with_shares(finance, "di", 48_000), open_buyback(finance))
+    _ = offer(di, first, [(10, 100)])
+    wait(day)
+    second = open_buyback(finance, Terms { closes_at: noon_on("2027-03-03"), max_percent: 25 })
+    expect shares_sold(di) == 100 and has_allowance(di, second, 11_900, "max_percent")
+    for (granted, shares, limited_by) in [
+      (4_800, 1_100, "max_percent"),
+      (404, 1, "max_percent"),
+      (403, 0, "max_percent"),
+      (100, 0, "vesting"),
+    ] {
+      expect save_grant(finance, di, "di-grant", granted, "2020-01-01").status() == 200
+      expect has_allowance(di, second, shares, limited_by)
+    }
   })
 }
 

@@ -119,3 +119,20 @@ test "an earlier release's offers close at the best price, and its closed buybac
     expect outcomes_of(people, earlier) == ["minimum_not_met", "filled", "asked_too_much"]
   })
 }
+
+// Commit 44ddfad gave each of these for a first page of one item.
+test "a next that an earlier release gave still works, on every list" with scenarios {
+  with_data(data_with_two_finance_accounts, () => {
+    (finance, buyback) = (log_in("second"), "/buybacks/0668a13ef0068813238a805e83f75676")
+    for (path, items, next) in [
+      ("/employees", "employees", "m0668a13e0934b02a350731eadaf9e027.2485609845fc66a3"),
+      ("/buybacks", "buybacks", "0668a13ef0068813238a805e83f75676.997215a1e6962c35"),
+      ("{buyback}/allowances", "allowances", "m0668a13e0934b02a350731eadaf9e027.0fe14a25042fe870"),
+      ("{buyback}/sales", "sales", "m0668a13e09adc80c6d109538b6d39f3d.c4f9547ddd8fafbc"),
+    ] {
+      if items == "sales" { wait(day) }
+      second_item = finance.get(path).json_at("{items}.1")
+      expect finance.get("{path}?from={next}").json_at("{items}.0") == second_item
+    }
+  })
+}

@@ -1,9 +1,9 @@
 // Replacing the finance account.
 import random
-import server/scenarios { as_user }
+import server/scenarios { wait, as_user }
 import ./helpers {
-  hire, hire_with_shares, invite, is_bad_code, log_in, offer, open_buyback, Person, recover,
-  restart_as, save_grant, try_change_password, try_log_in, with_server, with_token,
+  depart, hire, hire_with_shares, invite, is_bad_code, join, log_in, offer, open_buyback, Person,
+  recover, restart_as, save_grant, try_change_password, try_log_in, with_server, with_token,
 }
 
 // Whether they may sign in, and their session, which works only while `is_live`.
@@ -26,6 +26,16 @@ fn check_access(officer: Officer, ann: Person) {
   expect save_grant(client, ann, "gift", 1, "2020-01-01").status() == status
   expect (try_log_in(officer.name, "{officer.name} password").status() == 200) == officer.may_enter
   if not officer.may_enter { expect is_bad_code(recover(officer.name, officer.code)) }
+}
+
+// How many lines of the log say that an account was shut out, and how many that one was let in.
+fn access_changes_logged(since: scenarios.Checkpoint) -> (Int, Int) {
+  wait(1s)
+  lines = since.log_lines()
+  (
+    lines.count(it => it.contains("was shut out")),
+    lines.count(it => it.contains("was let back in")),
+  )
 }
 
 test "a new finance account shuts out the old one, until that's named again" with scenarios {
@@ -57,6 +67,45 @@ test "a new finance account shuts out the old one, until that's named again" wit
     expect second.get("/employees").status() == 401
     expect try_log_in("second", "second password").status() == 403
     expect recover("finance", code).status() == 200
+  })
+}
+
+test "an account that's shut out gets no repeated reply, and each takeover is logged once"
+    with scenarios {
+  with_server(() => {
+    (first, since) = (log_in("finance"), scenarios.checkpoint())
+    (ann, keyed) = (hire(first, "ann"), first.with_header("idempotency-key", "1"))
+    expect depart(keyed, ann, "2029-07-15").status() == 200
+
+    restart_as("second")
+    expect depart(keyed, ann, "2029-07-15").status() == 401
+    refusal = try_log_in("finance", "finance password")
+    expect refusal.status() == 403 and refusal.text_at("error") == "shut_out"
+    expect try_log_in("finance", "a wrong guess").status() == 401
+    expect access_changes_logged(since) == (1, 0)
+
+    restart_as("second")
+    expect access_changes_logged(since) == (1, 0)
+    restart_as("finance")
+    expect access_changes_logged(since) == (2, 1)
+  })
+}
+
+test "an unused invitation outlasts a takeover, until the new account invites that name again"
+    with scenarios {
+  with_server(() => {
+    first = log_in("finance")
+    (bo, cy) = (invite(first, "bo"), invite(first, "cy"))
+    restart_as("second")
+    second = log_in("second")
+    expect join("bo", bo.text_at("code")).status() == 200
+    expect invite(second, "bo").status() == 409
+
+    again = invite(second, "cy")
+    expect again.status() == 201 and again.text_at("id") == cy.text_at("id")
+    expect again.text_at("code") != cy.text_at("code")
+    expect is_bad_code(join("cy", cy.text_at("code")))
+    expect join("cy", again.text_at("code")).status() == 200
   })
 }
 

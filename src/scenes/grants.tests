@@ -41,6 +41,37 @@ test "an employee has at most 50 grants, which can still be corrected" with scen
   })
 }
 
+test "a grant's name has at most 64 bytes" with scenarios {
+  with_server(() => {
+    finance = log_in("finance")
+    di = hire(finance, "di")
+    for (longest, too_long) in [
+      ("a".repeat(64), "a".repeat(65)),
+      ("%C3%A9".repeat(32), "%C3%A9".repeat(33)),
+    ] {
+      expect save_grant(finance, di, longest, 10, "2020-01-01").status() == 200
+      refusal = save_grant(finance, di, too_long, 10, "2020-01-01")
+      expect refusal.status() == 404 and refusal.text_at("field") == "name"
+    }
+  })
+}
+
+test "grants that start on the same day are sold in the byte order of their names" with scenarios {
+  with_server(() => {
+    finance = log_in("finance")
+    (di, buyback) = (hire(finance, "di"), open_buyback(finance))
+    for name in ["b", "a9", "a10", "B"] { _ = save_grant(finance, di, name, 10, "2020-01-01") }
+    _ = offer(di, buyback, [(2, 25)])
+    wait(day)
+    expect di.client.get("{buyback}/statement").json_at("lots")
+      == `[{"grant":"B","shares":10,"proceeds":20.00},`
+        + `{"grant":"a10","shares":10,"proceeds":20.00},`
+        + `{"grant":"a9","shares":5,"proceeds":10.00}]`
+    expect finance.delete("/employees/{di.id}/grants/b").status() == 204
+    expect is_conflict(finance.delete("/employees/{di.id}/grants/a9"), "already_sold")
+  })
+}
+
 test "a mistyped grant can be corrected after a sale, and the next sale uses the correction"
     with scenarios {
   with_server(() => {

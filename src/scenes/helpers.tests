@@ -183,10 +183,10 @@ pub fn get_after(finance: TestClient, buyback: Str, list: Str, person: Person) -
 
 // Offers and results
 
-data SentTier is json.Json { price: Int, shares: Int }
+data SentTier is json.Json { price: Money, shares: Int }
 
 // Each tier is an asking price and a number of shares.
-pub fn offer(person: Person, buyback: Str, tiers: [(Int, Int)], minimum: Int = 0) -> Reply {
+pub fn offer(person: Person, buyback: Str, tiers: [(Money, Int)], minimum: Int = 0) -> Reply {
   sent = tiers.map(((price, shares)) => SentTier { price, shares })
   person.client.put(
     "{buyback}/offer",

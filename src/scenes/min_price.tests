@@ -1,8 +1,19 @@
 // Buybacks that have a floor on their price.
-import server/scenarios { day, kill, start, wait }
+import server/scenarios { TestClient, day, kill, start, wait }
+import ../amounts { Money }
 import ./helpers {
-  hire, hire_with_shares, log_in, offer, open_buyback, outcomes_of, result_of, save_grant, Terms,
-  totals_of, try_open_buyback, with_server,
+  hire, hire_with_shares, log_in, offer, open_buyback, outcomes_of, Person, result_of, save_grant,
+  Terms, totals_of, try_open_buyback, with_server,
+}
+
+// Opens a buyback in which Ann, Bo and Cy make offers, and returns them and its path.
+fn offer_around_3_33(finance: TestClient, terms: Terms) -> (List<Person>, Text) {
+  people = ["ann", "bo", "cy"].map(name => hire_with_shares(finance, name, 5_000))
+  buyback = open_buyback(finance, terms)
+  expect offer(people[0], buyback, [(1, 10), (3.33, 10)]).status() == 200
+  expect offer(people[1], buyback, [(2, 11)]).status() == 200
+  expect offer(people[2], buyback, [(3.34, 50)]).status() == 200
+  (people, buyback)
 }
 
 test "a min_price is money, above 0 and at most max_price" with scenarios {
@@ -48,7 +59,7 @@ test "sellers who ask less than min_price are paid it, and no reply shows the lo
     for (person, price, shares) in [(ann, 4, 100), (bo, 6, 200)] {
       expect person.client.get(buyback).json_at("min_price") == "10.00"
       expect person.client.get("/buybacks").json_at("buybacks.0.min_price") == "10.00"
-      saved = offer(person, buyback, [(price, shares)])
+      saved = offer(person, buyback, [(Money(price), shares)])
       expect saved.json_at("tiers.0.price") == "{price}.00"
       expect person.client.get("{buyback}/offer").body == saved.body
     }
@@ -67,15 +78,19 @@ test "sellers who ask less than min_price are paid it, and no reply shows the lo
 }
 
 test "a price at or above min_price stays as it is" with scenarios {
-  (price, spent) = each(("12.50", "3750.00"), ("10.00", "3000.00"), ("10.01", "3003.00"))
+  (cents, totals) = each(
+    (1_250, ("12.50", 300, "3750.00")),
+    (1_000, ("10.00", 300, "3000.00")),
+    (1_001, ("10.01", 300, "3003.00")),
+  )
   with_server(() => {
     finance = log_in("finance")
     (ann, bo) = (hire_with_shares(finance, "ann", 1_000), hire_with_shares(finance, "bo", 1_000))
     buyback = open_buyback(finance, Terms { min_price: 10 })
     _ = offer(ann, buyback, [(4, 100)])
-    _ = bo.client.put("{buyback}/offer", `{"tiers":[{"shares":200,"price":` + price + "}]}")
+    _ = offer(bo, buyback, [(Money.units(cents), 200)])
     wait(day)
-    expect totals_of(finance, buyback) == (price, 300, spent)
+    expect totals_of(finance, buyback) == totals
   })
 }
 
@@ -131,11 +146,23 @@ test "under a min_price, sellers are cut back to what the budget buys at the pri
     finance = log_in("finance")
     (ann, bo) = (hire_with_shares(finance, "ann", 1_000), hire_with_shares(finance, "bo", 1_000))
     buyback = open_buyback(finance, Terms { min_price: 10 })
-    for person in [ann, bo] { _ = offer(person, buyback, [(asked, 1_000)]) }
+    for person in [ann, bo] { _ = offer(person, buyback, [(Money(asked), 1_000)]) }
     wait(day)
     expect totals_of(finance, buyback) == totals
     expect result_of(ann, buyback) == ("cut_back", to_ann.0, to_ann.1)
     expect result_of(bo, buyback) == ("cut_back", to_bo.0, to_bo.1)
+  })
+}
+
+test "at a min_price in odd cents, a tier that asks just that sells, and a dearer one doesn't"
+    with scenarios {
+  with_server(() => {
+    finance = log_in("finance")
+    (people, buyback) = offer_around_3_33(finance, Terms { budget: 100, min_price: 3.33 })
+    wait(day)
+    expect totals_of(finance, buyback) == ("3.33", 30, "99.90")
+    expect people.map(person => result_of(person, buyback))
+      == [("cut_back", 19, "63.27"), ("filled", 11, "36.63"), ("asked_too_much", 0, "0.00")]
   })
 }
 
@@ -178,10 +205,21 @@ test "a buyback with a min_price that buys nothing has no price" with scenarios 
 
     // Without the floor, the second of these would sell.
     (price, shares) = each((9, 500), (4, 200))
-    _ = offer(bo, buyback, [(price, shares)], shares)
+    _ = offer(bo, buyback, [(Money(price), shares)], shares)
     wait(day)
     expect not bo.client.get(buyback).body.contains(`"price"`)
     expect bo.client.get("{buyback}/statement").body
       == `{"outcome":"nothing_bought","shares":0,"proceeds":0.00,"lots":[]}`
+  })
+}
+
+test "a min_price above the budget is accepted, and buys nothing" with scenarios {
+  with_server(() => {
+    finance = log_in("finance")
+    (people, buyback) = offer_around_3_33(finance, Terms { budget: 5, min_price: 10 })
+    wait(day)
+    closed = finance.get(buyback)
+    expect closed.text_at("status") == "closed" and not closed.body.contains(`"price"`)
+    expect outcomes_of(people, buyback) == ["nothing_bought", "nothing_bought", "nothing_bought"]
   })
 }

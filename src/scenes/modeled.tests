@@ -140,7 +140,8 @@ test "buybacks with limits, departures, corrections and floors sell what the slo
         seller.tiers = [(1, cheap), (2 + rng.below(2), shares - cheap)].filter(tier => tier.1 > 0)
         seller.minimum = rng.below(2) * rng.below(shares + 1)
         if shares > 0 {
-          expect offer(seller.person, buyback, seller.tiers, seller.minimum).status() == 200
+          tiers = seller.tiers.map(((price, count)) => (Money(price), count))
+          expect offer(seller.person, buyback, tiers, seller.minimum).status() == 200
         }
 
         change_at_random(edit rng, finance, edit seller, buyback)

@@ -1,8 +1,8 @@
 // Making, replacing and withdrawing an offer, and the limit on idempotency keys.
 import server/scenarios { anonymous, day, wait }
 import ./helpers {
-  hire_with_shares, log_in, offer, open_buyback, Person, recovery_form, save_grant, Terms, tomorrow,
-  try_change_password, with_server,
+  hire_with_shares, is_conflict, log_in, offer, open_buyback, Person, recovery_form, save_grant,
+  Terms, tomorrow, try_change_password, with_server,
 }
 
 fn with_key(person: Person, key: Str) -> Person {
@@ -62,6 +62,42 @@ test "an offer that makes no sense is refused" with scenarios {
     expect offer(ann, buyback, [(50, 1), (51, 1)]).text_at("error") == "above_max_price"
     expect offer(ann, "/buybacks/none", [(5, 1)]).status() == 404
     expect offer(Person { id: "", client: finance }, buyback, [(5, 1)]).status() == 403
+  })
+}
+
+test "an offer's refusals come in a fixed order, and its tiers are kept as they were sent"
+    with scenarios {
+  with_server(() => {
+    finance = log_in("finance")
+    ann = hire_with_shares(finance, "ann", 5_000)
+    buyback = open_buyback(finance, Terms { max_shares: 100 })
+    path = "{buyback}/offer"
+    expect is_conflict(offer(ann, buyback, [(21, 5_001)]), "above_max_price")
+    expect is_conflict(offer(ann, buyback, [(20, 5_001)]), "not_enough_shares")
+    expect is_conflict(offer(ann, buyback, [(20, 101)]), "over_limit")
+
+    sent = `{"tiers":[{"price":7,"shares":40},{"price":5,"shares":30},{"price":7,"shares":30}]}`
+    kept = `[{"price":7.00,"shares":40},{"price":5.00,"shares":30},{"price":7.00,"shares":30}]`
+    expect ann.client.put(path, sent).status() == 200
+    expect ann.client.get(path).json_at("tiers") == kept
+    expect is_conflict(offer(ann, buyback, [(20, 101)]), "over_limit")
+    expect ann.client.get(path).json_at("tiers") == kept
+
+    expect finance.post("{buyback}/cancel", "").status() == 200
+    expect is_conflict(offer(ann, buyback, [(21, 5_001)]), "not_open")
+    expect is_conflict(ann.client.delete(path), "not_open")
+    expect ann.client.get(path).json_at("tiers") == kept
+  })
+}
+
+test "finance isn't an employee, so it has no grants and can't make an offer" with scenarios {
+  with_server(() => {
+    finance = log_in("finance")
+    expect finance.get("/me").status() == 404
+    for buyback in [open_buyback(finance), "/buybacks/none"] {
+      refusal = offer(Person { id: "", client: finance }, buyback, [(5, 1)])
+      expect refusal.status() == 403 and refusal.text_at("error") == "not_an_employee"
+    }
   })
 }
 

@@ -54,6 +54,38 @@ test "finance pages through the employees" with scenarios {
   })
 }
 
+test "a page has 50 items unless limit says otherwise" with scenarios {
+  with_server(() => {
+    finance = log_in("finance")
+    for number in 0..51 { expect invite(finance, "person{number}").status() == 201 }
+    buyback = open_buyback(finance)
+    for (path, items) in [("/employees", "employees"), ("{buyback}/allowances", "allowances")] {
+      for (query, size) in [("", 50), ("?limit=51", 51), ("?limit=200", 51)] {
+        page = finance.get("{path}{query}")
+        expect page.int_at("{items}.size") == size and page.body.contains(`"next"`) == (size < 51)
+      }
+    }
+  })
+}
+
+test "a bad limit is refused on every list, ahead of a bad from, a 404 or a 409" with scenarios {
+  with_server(() => {
+    finance = log_in("finance")
+    (closed, open) = (buy_ten_from_each(finance, []), open_buyback(finance))
+    var lists: List<Text> = ["/employees", "/buybacks"]
+    for buyback in [closed, open, "/buybacks/none"] {
+      lists += ["{buyback}/sales", "{buyback}/allowances"]
+    }
+
+    for list in lists {
+      for query in ["limit=0", "limit=201", "from=junk&limit=0", "from=%ff&limit=0"] {
+        refusal = finance.get("{list}?{query}")
+        expect refusal.status() == 400 and refusal.text_at("field") == "limit"
+      }
+    }
+  })
+}
+
 test "a damaged from, or another list's, is refused" with scenarios {
   with_server(() => {
     finance = log_in("finance")

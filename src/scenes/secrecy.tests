@@ -2,6 +2,7 @@
 // and without it, and the outsiders' replies have to be the same.
 import server/scenarios { TestClient, anonymous, day, wait }
 import server/two_worlds
+import ../amounts { Money }
 import ./helpers {
   depart, get_after, hire_with_shares, log_in, noon_on, offer, open_buyback, Person, save_grant,
   set_limit, shares_sold, Terms, with_server,
@@ -20,7 +21,7 @@ fn pry(outsider: TestClient, ann: Person, buyback: Str) {
 
 // Ann's secret offer sells nothing. Bo's is for the whole budget. She's hired before him in one run
 // and after him in another, since a list may show what follows its last item.
-fn check_secret_after_ending(tiers: [(Int, Int)], minimum: Int = 0, is_canceled: Bool = false) {
+fn check_secret_after_ending(tiers: [(Money, Int)], minimum: Int = 0, is_canceled: Bool = false) {
   ann_at = each(0, 1)
   two_worlds.run(with_server, worlds => {
     finance = log_in("finance")

@@ -1,5 +1,6 @@
 // What sellers and finance read once a buyback has closed.
 import server/scenarios { day, wait }
+import ../amounts { Money }
 import ../buybacks
 import ./helpers {
   hire, hire_with_shares, log_in, offer, open_buyback, save_grant, Terms, with_server,
@@ -55,7 +56,7 @@ test "whoever is told to wait for a buyback's results gets them in the end" with
     (ann, bo) = (hire_with_shares(finance, "ann", 100), hire(finance, "bo"))
     buyback =
       open_buyback(finance, Terms { budget: 20, max_price: 50, closes_at: "{Clock.now() + 1m}" })
-    _ = offer(ann, buyback, [(asked, 100)])
+    _ = offer(ann, buyback, [(Money(asked), 100)])
     match phase {
       :open | :closed => {}
       :closing => scenarios.set_disk_fault(:full)
