@@ -154,205 +154,241 @@ pub State is saved_state.Stored {
   keeps_members = true
 
   fn rules(before: State, after: State, edit tx: Tx) {
-    // A new table won't compile until it's listed here.
+    // A new table won't compile until it's listed here, so that it isn't left without rules.
     State {
-      employees,
-      buybacks,
-      offers,
-      statements,
+      employees: _,
+      buybacks: _,
+      offers: _,
+      statements: _,
       offers_saved: _,
-      recovery_codes,
-      personal_limits,
+      recovery_codes: _,
+      personal_limits: _,
     } = after
 
-    is_finance = tx.role >= finance_role
     closing = closed_between(before, after)
-    kept_employees = tx.keeps_rule(
-      "only finance or a sale changes an employee",
-      employees.all_changes(before.employees, (seller, _, _) => {
-        if closing is some(id) { statements.has((id, seller)) } else { is_finance }
-      }),
-    )
-    proved require kept_employees
 
-    tx.guard_rule(
-      "there are at most 2,000 employees",
-      employees.size() <= max_employees,
-      message: "There can be at most 2,000 employees.",
-    )
-
-    kept_order = tx.keeps_rule(
-      "grants are kept oldest first, and no two have the same name",
-      employees.all_changes(before.employees, (_, was, employee) => {
-        audit.are_in_order(employee?.grants else []) or not audit.are_in_order(was?.grants else [])
-      }),
-    )
-    proved require kept_order
-
-    kept_departures = tx.keeps_rule(
-      "a closing changes nobody's last day",
-      closing is none
-        or employees.all_changes(
-          before.employees,
-          (_, was, employee) => was?.left_on == employee?.left_on,
-        ),
-    )
-    proved require kept_departures
-
-    kept_vested = tx.keeps_rule(
-      "what's been sold had vested by its seller's last day",
-      employees.all_changes(before.employees, (_, was, employee) => {
-        (employee?.are_sales_vested() else true) or not (was?.are_sales_vested() else true)
-      }),
-    )
-    proved require kept_vested
-
-    kept_buybacks = tx.keeps_rule(
-      "a buyback keeps its terms, and ends once",
-      buybacks.all_changes(
-        before.buybacks,
-        (_, was, is_now) => is_next_step(was, is_now, is_finance, tx.now),
-      ),
-    )
-    proved require kept_buybacks
-
-    kept_max_price = tx.keeps_rule(
-      "a new buyback has a max_price",
-      buybacks.all_changes(before.buybacks, (_, was, buyback) => {
-        was is not none or buyback?.terms.max_price is not none
-      }),
-    )
-    proved require kept_max_price
-
-    kept_limits = tx.keeps_rule(
-      "only finance changes a personal limit, and only before closing",
-      personal_limits.all_changes(before.personal_limits, ((id, _), _, _) => {
-        is_finance and before.buybacks.get(id) is some(buyback) and buyback.is_open(tx.now)
-      }),
-    )
-    proved require kept_limits
-
-    kept_offers = tx.keeps_rule(
-      "only its owner changes an offer, and only before closing",
-      offers.all_changes(before.offers, ((id, seller), _, row) => {
-        seller == tx.user_id
-          and (row?.owner else seller) == seller
-          and before.buybacks.get(id) is some(buyback)
-          and buyback.is_open(tx.now)
-      }),
-    )
-    proved require kept_offers
-
-    kept_statements = tx.keeps_rule(
-      "a statement is written at closing, and never changes",
-      statements.all_changes(before.statements, ((id, seller), was, row) => {
-        closing == some(id) and was is none and row?.owner == some(seller)
-      }),
-    )
-    proved require kept_statements
-
-    // Someone who's recovering isn't signed in. The claims in main.stet say what they have to show.
-    kept_codes = tx.keeps_rule(
-      "only its owner or a recovery changes a recovery code",
-      recovery_codes.all_changes(before.recovery_codes, (member, was, hash) => {
-        member == tx.user_id or (tx.user_id == "" and was is not none and hash is not none)
-      }),
-    )
-    proved require kept_codes
+    // These are for every change.
+    check_employees(before, after, closing, edit tx)
+    check_buybacks(before, after, edit tx)
+    check_offers_and_statements(before, after, closing, edit tx)
+    check_recovery_codes(before, after, edit tx)
 
     // This one never runs. The tests that break a rule on purpose skip its proof.
     proved require if before.is_valid() and not tx.skips_proof { after.is_valid() }
 
-    id = closing else {
-      sales_kept = employees.all_changes(before.employees, (_, was, employee) => {
-        audit.keeps_sales(was?.grants else [], employee?.grants else [])
-      })
-
-      kept_sales = tx.keeps_rule("only a closing changes what has been sold", sales_kept)
-      proved require kept_sales
-
-      today = calendar.company().date_at(tx.now)
-      kept_earned = tx.keeps_rule(
-        "what's been sold and has vested stays vested",
-        employees.all_changes(before.employees, (_, was, employee) => {
-          grants.sales_vested_by(employee?.grants else [], today)
-            or not grants.sales_vested_by(was?.grants else [], today)
-        }),
-      )
-      proved require kept_earned
-      return
+    if closing is some(id) {
+      buyback = after.buybacks.get(id) else panic("it has just closed")
+      check_sales_at_closing(before, after, buyback, edit tx)
+      check_totals_at_closing(before, after, id, buyback, edit tx)
+    } else {
+      check_outside_closing(before, after, edit tx)
     }
-
-    buyback = buybacks.get(id) else panic("it has just closed")
-    (terms, purchase) = (buyback.terms, buyback.purchase())
-    entries = offers.keys_in(:under(id))
-    kept_complete = tx.keeps_rule(
-      "each offer gets a statement",
-      entries.all(entry => statements.has(entry) and not before.statements.has(entry)),
-    )
-    proved require kept_complete
-
-    kept_offered = tx.keeps_rule(
-      "a sale is one that its seller offered",
-      statements.all_changes(before.statements, (entry, _, _) => {
-        unseal(offers, entry) is some(sealed)
-          and unseal(statements, entry) is some(statement)
-          and audit.was_offered(sealed.offer, statement.lots, purchase?.price)
-      }),
-    )
-    proved require kept_offered
-
-    kept_lots = tx.keeps_rule(
-      "a statement lists the vested shares that were sold",
-      statements.all_changes(before.statements, (entry, _, _) => {
-        before.employees.get(entry.1) is some(was)
-          and employees.get(entry.1) is some(employee)
-          and unseal(statements, entry) is some(statement)
-          and audit.lots_match(was.grants, employee.grants, statement.lots, terms.sells_by(was))
-      }),
-    )
-    proved require kept_lots
-
-    prove if not tx.skips_proof {
-      entries.sum(entry => sold_at(statements, entry)) == (purchase?.shares else 0)
-    }
-
-    kept_total = tx.keeps_rule(
-      "the statements add up to the purchase",
-      shares_sold(statements, entries) == (purchase?.shares else 0),
-    )
-    proved require kept_total
-
-    kept_allowances = tx.keeps_rule(
-      "a sale is within its seller's allowance",
-      statements.all_changes(before.statements, (entry, _, _) => {
-        before.employees.get(entry.1) is some(was)
-          and unseal(statements, entry) is some(statement)
-          and statement.shares() <= terms.allowance(was, before.personal_limits.get(entry)).shares
-      }),
-    )
-    proved require kept_allowances
-
-    kept_budget = tx.keeps_rule(
-      "a purchase is within the budget",
-      if purchase is some(made) { terms.can_afford(made) } else { true },
-    )
-    proved require kept_budget
-
-    kept_floor = tx.keeps_rule(
-      "the price is at least min_price",
-      if purchase is some(made) and terms.min_price is some(floor) {
-        made.price >= floor
-      } else {
-        true
-      },
-    )
-    proved require kept_floor
-
-    is_within_max = if purchase is some(made) { terms.may_pay(made.price) } else { true }
-    tx.guard_rule("the price is at most max_price", is_within_max)
-    proved require if before.is_valid() and not tx.skips_proof { is_within_max }
   }
+}
+
+// `closing` is the id of the buyback that this change closes, if it closes one.
+fn check_employees(before: State, after: State, closing: Text?, edit tx: Tx) {
+  is_finance = tx.role >= finance_role
+  kept_employees = tx.keeps_rule(
+    "only finance or a sale changes an employee",
+    after.employees.all_changes(before.employees, (seller, _, _) => {
+      if closing is some(id) { after.statements.has((id, seller)) } else { is_finance }
+    }),
+  )
+  proved require kept_employees
+
+  tx.guard_rule(
+    "there are at most 2,000 employees",
+    after.employees.size() <= max_employees,
+    message: "There can be at most 2,000 employees.",
+  )
+
+  kept_order = tx.keeps_rule(
+    "grants are kept oldest first, and no two have the same name",
+    stays_true(before, after, employee => audit.are_in_order(employee.grants)),
+  )
+  proved require kept_order
+
+  kept_vested_by_last_day = tx.keeps_rule(
+    "what's been sold had vested by its seller's last day",
+    stays_true(before, after, employee => employee.are_sales_vested()),
+  )
+  proved require kept_vested_by_last_day
+}
+
+fn check_buybacks(before: State, after: State, edit tx: Tx) {
+  is_finance = tx.role >= finance_role
+  kept_buybacks = tx.keeps_rule(
+    "a buyback keeps its terms, and ends once",
+    after.buybacks.all_changes(
+      before.buybacks,
+      (_, was, is_now) => is_next_step(was, is_now, is_finance, tx.now),
+    ),
+  )
+  proved require kept_buybacks
+
+  kept_max_price = tx.keeps_rule(
+    "a new buyback has a max_price",
+    after.buybacks.all_changes(before.buybacks, (_, was, buyback) => {
+      was is not none or buyback?.terms.max_price is not none
+    }),
+  )
+  proved require kept_max_price
+
+  kept_limits = tx.keeps_rule(
+    "only finance changes a personal limit, and only before closing",
+    after.personal_limits.all_changes(before.personal_limits, ((id, _), _, _) => {
+      is_finance and before.buybacks.get(id) is some(buyback) and buyback.is_open(tx.now)
+    }),
+  )
+  proved require kept_limits
+}
+
+fn check_offers_and_statements(before: State, after: State, closing: Text?, edit tx: Tx) {
+  kept_offers = tx.keeps_rule(
+    "only its owner changes an offer, and only before closing",
+    after.offers.all_changes(before.offers, ((id, seller), _, row) => {
+      seller == tx.user_id
+        and (row?.owner else seller) == seller
+        and before.buybacks.get(id) is some(buyback)
+        and buyback.is_open(tx.now)
+    }),
+  )
+  proved require kept_offers
+
+  kept_statements = tx.keeps_rule(
+    "a statement is written at closing, and never changes",
+    after.statements.all_changes(before.statements, ((id, seller), was, row) => {
+      closing == some(id) and was is none and row?.owner == some(seller)
+    }),
+  )
+  proved require kept_statements
+}
+
+fn check_recovery_codes(before: State, after: State, edit tx: Tx) {
+  // Someone who's recovering isn't signed in. The claims in main.stet say what they have to show.
+  kept_codes = tx.keeps_rule(
+    "only its owner or a recovery changes a recovery code",
+    after.recovery_codes.all_changes(before.recovery_codes, (member, was, hash) => {
+      member == tx.user_id or (tx.user_id == "" and was is not none and hash is not none)
+    }),
+  )
+  proved require kept_codes
+}
+
+// The rules for what each seller sold, in the change that closes this buyback.
+fn check_sales_at_closing(before: State, after: State, buyback: Buyback, edit tx: Tx) {
+  (terms, purchase) = (buyback.terms, buyback.purchase())
+  kept_last_days = tx.keeps_rule(
+    "a closing changes nobody's last day",
+    after.employees.all_changes(before.employees, (_, was, employee) => {
+      was?.left_on == employee?.left_on
+    }),
+  )
+  proved require kept_last_days
+
+  kept_offered = tx.keeps_rule(
+    "a sale is one that its seller offered",
+    after.statements.all_changes(before.statements, (entry, _, _) => {
+      unseal(after.offers, entry) is some(sealed)
+        and unseal(after.statements, entry) is some(statement)
+        and audit.was_offered(sealed.offer, statement.lots, purchase?.price)
+    }),
+  )
+  proved require kept_offered
+
+  kept_lots = tx.keeps_rule(
+    "a statement lists the vested shares that were sold",
+    after.statements.all_changes(before.statements, (entry, _, _) => {
+      before.employees.get(entry.1) is some(was)
+        and after.employees.get(entry.1) is some(employee)
+        and unseal(after.statements, entry) is some(statement)
+        and audit.lots_match(was.grants, employee.grants, statement.lots, terms.sells_by(was))
+    }),
+  )
+  proved require kept_lots
+
+  kept_allowances = tx.keeps_rule(
+    "a sale is within its seller's allowance",
+    after.statements.all_changes(before.statements, (entry, _, _) => {
+      before.employees.get(entry.1) is some(was)
+        and unseal(after.statements, entry) is some(statement)
+        and statement.shares() <= terms.allowance(was, before.personal_limits.get(entry)).shares
+    }),
+  )
+  proved require kept_allowances
+}
+
+// The rules for the buyback as a whole, in that same change.
+fn check_totals_at_closing(before: State, after: State, id: Text, buyback: Buyback, edit tx: Tx) {
+  (terms, purchase) = (buyback.terms, buyback.purchase())
+  entries = after.offers.keys_in(:under(id))
+  kept_complete = tx.keeps_rule(
+    "each offer gets a statement",
+    entries.all(entry => after.statements.has(entry) and not before.statements.has(entry)),
+  )
+  proved require kept_complete
+
+  prove if not tx.skips_proof {
+    entries.sum(entry => sold_at(after.statements, entry)) == (purchase?.shares else 0)
+  }
+
+  kept_total = tx.keeps_rule(
+    "the statements add up to the purchase",
+    shares_sold(after.statements, entries) == (purchase?.shares else 0),
+  )
+  proved require kept_total
+
+  kept_budget = tx.keeps_rule(
+    "a purchase is within the budget",
+    if purchase is some(made) { terms.can_afford(made) } else { true },
+  )
+  proved require kept_budget
+
+  kept_floor = tx.keeps_rule(
+    "the price is at least min_price",
+    if purchase is some(made) and terms.min_price is some(floor) {
+      made.price >= floor
+    } else {
+      true
+    },
+  )
+  proved require kept_floor
+
+  is_within_max = if purchase is some(made) { terms.may_pay(made.price) } else { true }
+  tx.guard_rule("the price is at most max_price", is_within_max)
+  proved require if before.is_valid() and not tx.skips_proof { is_within_max }
+}
+
+// The rules for every change but a closing.
+fn check_outside_closing(before: State, after: State, edit tx: Tx) {
+  kept_sales = tx.keeps_rule(
+    "only a closing changes what has been sold",
+    after.employees.all_changes(before.employees, (_, was, employee) => {
+      audit.keeps_sales(was?.grants else [], employee?.grants else [])
+    }),
+  )
+  proved require kept_sales
+
+  today = calendar.company().date_at(tx.now)
+  kept_vested_by_today = tx.keeps_rule(
+    "what's been sold and has vested stays vested",
+    stays_true(before, after, employee => grants.sales_vested_by(employee.grants, today)),
+  )
+  proved require kept_vested_by_today
+}
+
+// Whether `holds` is true of each employee that the change saves, unless it was already false of
+// them. There are two reasons to let those off:
+// - A proof starts from any stored rows at all, so it can only show that a change breaks nothing.
+// - Refusing every change to such a row would block work that does no harm, even a closing. For the
+//   rule about today that can really happen, since without `TIME_ZONE` the closing day can be
+//   tomorrow.
+fn stays_true(before: State, after: State, holds: fn(Employee) -> Bool) -> Bool {
+  after.employees.all_changes(before.employees, (_, was, is_now) => {
+    employee = is_now else return true
+    holds(employee) or (was is some(earlier) and not holds(earlier))
+  })
 }
 
 // The id of the buyback that this change closes, if it closes one.
