@@ -106,10 +106,7 @@ pub fn clear(bids: [Bid], budget: PositiveMoney, min_price: PositiveMoney?) -> C
     min_price == some(clearing.price) or any bid in bids { bid.offer.asks(clearing.price) }
   }
 
-  clear_at(try best_price(bids, budget, min_price), bids, budget)
-}
-
-fn clear_at(price: PositiveMoney, bids: [Bid], budget: PositiveMoney) -> Clearing {
+  price = try best_price(bids, budget, min_price)
   supplies = bids.map(bid => bid.supply_at(price))
   Clearing { price, sold: cutback.allocate(supplies, affordable_shares(budget, price)) }
 }

@@ -39,8 +39,9 @@ fn sorted_asks(bids: [Bid]) -> List<Ask> {
 // That's always `min_price` or an asking price, since a higher one with the same offers buys no
 // more.
 //
-// Calling `cutback.allocate` at each price would sort every offer each time. So this walks up the
-// prices, and moves only the offers that grow at each.
+// Calling `cutback.allocate` at each price would sort every offer each time. So this lines them up
+// once, at the lowest price allowed, and then walks up the dearer asks, moving only the offers that
+// grow at each.
 fn best_price(bids: [Bid], budget: PositiveMoney, min_price: PositiveMoney?) -> PositiveMoney? {
   require bids.size <= max_sellers
   claim if result is some(price) {
@@ -54,89 +55,57 @@ fn best_price(bids: [Bid], budget: PositiveMoney, min_price: PositiveMoney?) -> 
   }
 
   asks = sorted_asks(bids)
-  var lineup = Lineup.empty(proof_only(supplies_at(bids, 0)))
-  var next = 0, best: PositiveMoney? = none, most_shares = 0
-  if min_price is some(floor) {
-    most_shares = clear_at(floor, bids, budget).sold.sum()
-    if most_shares > 0 { best = floor }
-  }
-
-  spec var reached: Money = 0
   prove every other: PositiveMoney {
     if is_below_rest(other, asks, 0) { bought_at(other, bids, budget) == 0 }
   } by {
     nothing_is_bought_below_asks(other, asks, bids, budget)
   }
 
-  while next < asks.size {
-    // The lineup has the asks before `next`, and `best` is the best of all prices below the rest.
-    invariant splits_at(asks, next, reached) and lineup.supplies == supplies_at(bids, reached)
+  var price: PositiveMoney = min_price else (try asks.first()).price
+  var next = asks.partition_point(ask => ask.price <= price)
+  var lineup = Lineup(bids.map(bid => bid.supply_at(price)))
+  var best: PositiveMoney? = none, most_shares = 0
+  loop {
+    // The lineup has the asks up to `price`, and `best` is the best of the prices below it.
+    invariant splits_at(asks, next, price) and lineup.supplies == supplies_at(bids, price)
+    invariant is_allowed(price, min_price)
+    invariant min_price == some(price) or any bid in bids { bid.offer.asks(price) }
     invariant buys(best, most_shares, bids, budget)
-    invariant if min_price is some(floor) { bought_at(floor, bids, budget) <= most_shares }
     invariant if best is some(found) {
-      min_price == some(found)
-        or (is_allowed(found, min_price)
-          and found <= reached
-          and any bid in bids { bid.offer.asks(found) })
+      found < price
+        and is_allowed(found, min_price)
+        and (min_price == some(found) or any bid in bids { bid.offer.asks(found) })
     }
 
     invariant every other: PositiveMoney {
-      if is_allowed(other, min_price) and is_below_rest(other, asks, next) {
+      if is_allowed(other, min_price) and other < price {
         is_no_better(other, best, most_shares, bids, budget)
       }
     }
 
-    price = asks[next].price
-    limit = affordable_shares(budget, price)
-    prove every other: PositiveMoney {
-      if other >= price { bought_at(other, bids, budget) <= limit }
-    }
-
-    if limit <= most_shares { break }
-    next = add_next_price(edit lineup, asks, next, bids, proof_only(reached))
-    spec reached = price
-    if min_price is some(floor) and price <= floor {
-      prove every other: PositiveMoney {
-        if is_allowed(other, min_price) and is_below_rest(other, asks, next) {
-          bought_at(other, bids, budget) <= bought_at(floor, bids, budget)
-        }
-      } by {
-        // Up to the next ask, a price has the same offers as the floor, and affords no more of
-        // them.
-        supplies_are_level(price, floor, asks, next, bids)
-        supplies_are_level(price, other, asks, next, bids)
-        cutback.smaller_limit_buys_no_more(
-          supplies_at(bids, price),
-          budget.units / other.units,
-          budget.units / floor.units,
-        )
-      }
-
-      continue
-    }
-
-    shares = lineup.shares_bought(limit)
+    shares = lineup.shares_bought(affordable_shares(budget, price))
     prove shares == bought_at(price, bids, budget)
+    if shares > most_shares { (best, most_shares) = (price, shares) }
 
-    // Up to the next ask, a higher price brings the same offers and affords no more of them.
     prove every other: PositiveMoney {
       if other >= price and is_below_rest(other, asks, next) {
         bought_at(other, bids, budget) <= shares
       }
     } by {
-      // No ask lies between the two prices.
-      supplies_are_level(price, other, asks, next, bids)
-      cutback.smaller_limit_buys_no_more(
-        supplies_at(bids, price),
-        budget.units / other.units,
-        limit,
-      )
+      dearer_buys_no_more(price, other, asks, next, bids, budget)
     }
 
-    if shares > most_shares {
-      best = price
-      most_shares = shares
+    // Stop after the last ask, or once the budget affords too few shares to beat the best.
+    dearer = asks.get(next)?.price else break
+    prove every other: PositiveMoney {
+      if other >= dearer {
+        bought_at(other, bids, budget) <= affordable_shares(budget, dearer)
+      }
     }
+
+    if affordable_shares(budget, dearer) <= most_shares { break }
+    next = add_next_price(edit lineup, asks, next, bids, proof_only(price))
+    price = dearer
   }
 
   best
@@ -204,6 +173,27 @@ proof fn supplies_are_level(price: Money, dearer: Money, asks: [Ask], next: Int,
   prove every bid in bids { bid.supply_at(dearer) == bid.supply_at(price) } by {
     same_tiers_same_supply(bid, dearer, price)
   }
+}
+
+// Up to the next ask, a dearer price brings the same offers, and affords no more of them.
+proof fn dearer_buys_no_more(
+  price: PositiveMoney,
+  dearer: PositiveMoney,
+  asks: [Ask],
+  next: Int,
+  bids: [Bid],
+  budget: PositiveMoney,
+) {
+  require lists_asks(asks, bids), is_cheapest_first(asks), splits_at(asks, next, price)
+  require price <= dearer, is_below_rest(dearer, asks, next)
+  claim bought_at(dearer, bids, budget) <= bought_at(price, bids, budget)
+
+  supplies_are_level(price, dearer, asks, next, bids)
+  cutback.smaller_limit_buys_no_more(
+    supplies_at(bids, price),
+    budget.units / dearer.units,
+    budget.units / price.units,
+  )
 }
 
 proof fn nothing_is_bought_below_asks(

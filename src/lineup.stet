@@ -14,11 +14,15 @@ spec fn Place.is_among(self, supplies: [Supply]) -> Bool {
     and @strictness == @supply.strictness()
 }
 
-pub fn Lineup.empty(supplies: ProofOnly<List<Supply>>) -> Lineup {
-  proved require every supply in supplies { supply.shares == 0 }
+pub fn Lineup.new(supplies: [Supply]) -> Lineup {
+  require supplies.size <= max_sellers
   claim result.supplies == supplies
 
-  Lineup { places: [], supplies }
+  places = laxest_first(supplies).map(seller => {
+    Place { strictness: supplies[seller].strictness(), seller, supply: supplies[seller] }
+  })
+
+  Lineup { places, supplies: proof_only(supplies) }
 }
 
 // Adds a seller's offer, in place of any that they had.
