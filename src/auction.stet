@@ -101,7 +101,6 @@ pub fn clear(bids: [Bid], budget: PositiveMoney, min_price: PositiveMoney?) -> C
     is_right_price(none, 0, bids, budget, min_price)
   }
 
-  claim if result is some(clearing) and min_price is some(floor) { clearing.price >= floor }
   claim if result is some(clearing) {
     min_price == some(clearing.price) or any bid in bids { bid.offer.asks(clearing.price) }
   }

@@ -75,20 +75,20 @@ test "the largest budget and offers don't overflow" {
   expect outcome([bidder([(budget, most)])], budget) == some((budget, [1]))
 }
 
-test "a price below the floor is raised to it, and any other stays" {
+test "the price is the floor if everyone asks that or less, and otherwise the dearer ask" {
   for (asked, paid) in [(6, 10), (9, 10), (10, 10), (11, 11)] {
     expect outcome([bidder([(4, 10)]), bidder([(asked, 20)])], 1_000, floor: 10)
       == some((paid, [10, 20]))
   }
 }
 
-test "a raised price buys only what the budget affords, and minimums still hold" {
+test "the floor buys only what the budget affords, and minimums still hold" {
   expect outcome([bidder([(4, 100)]), bidder([(4, 100)])], 1_000, floor: 10) == some((10, [50, 50]))
   expect outcome([bidder([(4, 100)], 51), bidder([(4, 100)])], 1_000, floor: 10)
     == some((10, [0, 100]))
 }
 
-test "at a raised price, everyone who asked that or less is cut back alike" {
+test "at the floor, everyone who asked that or less is cut back alike" {
   bidders = [bidder([(4, 100)]), bidder([(10, 100)])]
   expect outcome(bidders, 1_000) == some((4, [100, 0]))
   expect outcome(bidders, 1_000, floor: 10) == some((10, [50, 50]))

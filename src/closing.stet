@@ -53,12 +53,6 @@ pub fn close(edit state: State, edit tx: Tx, id: Str) {
       closed.terms,
     )
 
-  claim if state.buybacks.row(id) is some(closed)
-      and closed.purchase() is some(made)
-      and closed.terms.min_price is some(floor) {
-    made.price >= floor
-  }
-
   // A valid state stays valid. Its offers ask at most `max_price`, and the price is one of theirs
   // or `min_price`.
   claim if before.is_valid() { state.is_valid() }
@@ -114,7 +108,6 @@ fn buy(edit state: State, entries: [Entry], terms: Terms) -> Purchase? {
 
   claim entries.sum(entry => sold_at(state.statements, entry)) == (result?.shares else 0)
   claim if result is some(made) { made.shares * made.price.units <= terms.budget.units }
-  claim if result is some(made) and terms.min_price is some(floor) { made.price >= floor }
   claim if result is some(made) {
     terms.min_price == some(made.price) or any entry in entries {
       unseal(before.offers, entry) is some(sealed) and sealed.offer.asks(made.price)

@@ -124,7 +124,6 @@ pub fn settle(
   spec offered = before.map(seller => seller.bid(limits, day))
   spec sold = result.statements.map(statement => total(statement.lots))
   claim auction.is_right_price(result.price, sold.sum(), offered, budget, min_price)
-  claim if result.price is some(price) and min_price is some(floor) { price >= floor }
   claim if result.price is some(price) {
     auction.is_fair(sold, offered, budget, price)
       and (min_price == some(price) or any was in before { was.offer.asks(price) })

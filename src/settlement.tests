@@ -55,7 +55,7 @@ test "a seller who may sell none of their shares is told so, unless nothing is b
     == [:not_allowed, :not_allowed, :no_vested_shares, :filled]
 }
 
-test "outcomes are judged at the raised price" {
+test "under a floor, outcomes are judged at the price that's paid" {
   var sellers: List<Seller> = [seller(4, 100), seller(10, 25), seller(9, 90, 90), seller(11, 10)]
   settled = settle(edit sellers, 1_000, on("2027-03-01"), Limits {}, min_price: 10)
   expect settled.price == some(10)

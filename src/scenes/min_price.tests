@@ -36,7 +36,7 @@ test "a min_price is money, above 0 and at most max_price" with scenarios {
   })
 }
 
-test "a min_price that's left out or null isn't shown, and raises nothing" with scenarios {
+test "a min_price that's left out or null isn't shown, and sets no floor" with scenarios {
   with_server(() => {
     finance = log_in("finance")
     (ann, bo) = (hire_with_shares(finance, "ann", 1_000), hire_with_shares(finance, "bo", 1_000))
@@ -77,7 +77,7 @@ test "sellers who ask less than min_price are paid it, and no reply shows the lo
   })
 }
 
-test "a price at or above min_price stays as it is" with scenarios {
+test "an ask at or above min_price can be the price" with scenarios {
   (cents, totals) = each(
     (1_250, ("12.50", 300, "3750.00")),
     (1_000, ("10.00", 300, "3000.00")),
