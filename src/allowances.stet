@@ -8,7 +8,7 @@ import server/verbs { Verbs }
 import ./allowance { Allowance, Reason }
 import ./amounts { Shares }
 import ./buybacks
-import ./paging { PageLimit, PageQuery, PageStart }
+import ./paging { PageQuery, ValidLimit }
 import ./state { database, Employee, Entry, State, Terms }
 
 pub fn add_routes(edit router: http.Router<Text>) {
@@ -46,31 +46,33 @@ fn list(
   _: Staff<Text>,
   request: Request,
   id: Str,
-  from: Later<PageStart>,
-  limit: PageLimit,
+  _: ValidLimit,
+  sent: Later<PageQuery>,
 ) -> AllowanceList {
-  query = PageQuery(from, limit)
+  query = paging.read_query(sent)
   now = Clock.now()
   database.read(request, state => page_of(state, id, query, now))
 }
 
 pub fn page_of(state: State, id: Str, query: PageQuery, now: Moment) -> AllowanceList {
   terms = buybacks.find_open(state, id, now).terms
-  at = query.position_in("allowances in {id}")
-  page = state.employees.all().after(at.last_id).page("", query.limit, (seller, employee) => {
-    ListedAllowance {
+  page = query.page(
+    "allowances in {id}",
+    rows_after: last_id => state.employees.all().after(last_id),
+    id_of: listed => listed.employee,
+    (seller, employee) => ListedAllowance {
       employee: seller,
       name: employee.name,
       allowance: Flat(view(terms, employee, state.personal_limits.get((id, seller)))),
-    }
-  })
+    },
+  )
 
   shares = state.employees.keys_in(:all).sum(seller => {
     employee = state.employees.get(seller) else panic("that's one of the table's keys")
     terms.allowance(employee, state.personal_limits.get((id, seller))).shares
   })
 
-  AllowanceList { shares, allowances: page.items, next: at.next(page, listed => listed.employee) }
+  AllowanceList { shares, allowances: page.items, next: page.next }
 }
 
 data PersonalLimit is Json { max_shares: Shares }

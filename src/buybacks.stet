@@ -8,7 +8,7 @@ import server/verbs { Verbs }
 import ./allowance { Limits }
 import ./amounts { PositiveMoney }
 import ./calendar
-import ./paging { PageLimit, PageQuery, PageStart }
+import ./paging { PageQuery, ValidLimit }
 import ./state { Buyback, database, State, Terms }
 
 pub fn add_routes(edit router: http.Router<Text>) {
@@ -116,22 +116,21 @@ pub fn add(edit state: State, id: Str, terms: Terms, now: Moment) -> Response {
 
 pub data BuybackList is Json { buybacks: List<BuybackView>, next: Text? }
 
-fn list(
-  _: SignedIn<Text>,
-  request: Request,
-  from: Later<PageStart>,
-  limit: PageLimit,
-) -> BuybackList {
-  query = PageQuery(from, limit)
+fn list(_: SignedIn<Text>, request: Request, _: ValidLimit, sent: Later<PageQuery>) -> BuybackList {
+  query = paging.read_query(sent)
   now = Clock.now()
   database.read(request, state => page_of(state, query, now))
 }
 
 pub fn page_of(state: State, query: PageQuery, now: Moment) -> BuybackList {
-  at = query.position_in("buybacks")
-  newest_first = state.buybacks.all().before(at.last_id).reversed()
-  page = newest_first.page("", query.limit, (id, buyback) => view(id, buyback, now))
-  BuybackList { buybacks: page.items, next: at.next(page, buyback => buyback.id) }
+  newest_first = query.page(
+    "buybacks",
+    rows_after: last_id => state.buybacks.all().before(last_id).reversed(),
+    id_of: buyback => buyback.id,
+    (id, buyback) => view(id, buyback, now),
+  )
+
+  BuybackList { buybacks: newest_first.items, next: newest_first.next }
 }
 
 fn show(_: SignedIn<Text>, request: Request, id: Str) -> BuybackView {

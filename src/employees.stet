@@ -10,7 +10,7 @@ import server/password_reset
 import server/verbs { Verbs }
 import ./calendar
 import ./grants { Grant, GrantName, max_grants }
-import ./paging { PageLimit, PageQuery, PageStart }
+import ./paging { PageQuery, ValidLimit }
 import ./state { database, Employee, State }
 import ./vesting { Schedule }
 
@@ -47,23 +47,20 @@ fn invite(caller: Staff<Text>, request: Request, invitation: Invitation) -> Resp
 
 pub data EmployeeList is Json { employees: List<EmployeeSummary>, next: Text? }
 
-fn list(
-  _: Staff<Text>,
-  request: Request,
-  from: Later<PageStart>,
-  limit: PageLimit,
-) -> EmployeeList {
-  query = PageQuery(from, limit)
+fn list(_: Staff<Text>, request: Request, _: ValidLimit, sent: Later<PageQuery>) -> EmployeeList {
+  query = paging.read_query(sent)
   database.read(request, state => page_of(state, query))
 }
 
 pub fn page_of(state: State, query: PageQuery) -> EmployeeList {
-  at = query.position_in("employees")
-  page = state.employees.all()
-    .after(at.last_id)
-    .page("", query.limit, (id, employee) => { EmployeeSummary { id, name: employee.name } })
+  page = query.page(
+    "employees",
+    rows_after: last_id => state.employees.all().after(last_id),
+    id_of: summary => summary.id,
+    (id, employee) => EmployeeSummary { id, name: employee.name },
+  )
 
-  EmployeeList { employees: page.items, next: at.next(page, summary => summary.id) }
+  EmployeeList { employees: page.items, next: page.next }
 }
 
 pub data GrantView is Json { name: Text, schedule: Schedule, vested: Int, sold: Int }

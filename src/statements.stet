@@ -6,7 +6,7 @@ import server/verbs { Verbs }
 import ./access
 import ./amounts { Money }
 import ./grants { Lot }
-import ./paging { PageLimit, PageQuery, PageStart }
+import ./paging { PageQuery, ValidLimit }
 import ./settlement { Outcome }
 import ./state { database, Purchase, State }
 
@@ -96,29 +96,32 @@ fn list_sales(
   caller: Staff<Text>,
   request: Request,
   id: Str,
-  from: Later<PageStart>,
-  limit: PageLimit,
+  _: ValidLimit,
+  sent: Later<PageQuery>,
 ) -> SaleList {
-  query = PageQuery(from, limit)
+  query = paging.read_query(sent)
   database.read(request, state => page_of_sales(state, caller, id, query))
 }
 
 pub fn page_of_sales(state: State, caller: Staff<Text>, id: Str, query: PageQuery) -> SaleList {
   purchase = find_purchase(state, id)
-  at = query.position_in("sales in {id}")
-  rest = state.statements.all().under(id).after((id, at.last_id else ""))
-  page = rest.page("", query.limit, ((_, seller), stored) => {
-    lots = try access.read_sale(caller, stored)
-    employee = state.employees.get(seller) else panic("employees are never removed")
-    shares = lots.sum(lot => lot.shares)
-    Sale {
-      employee: seller,
-      name: employee.name,
-      shares,
-      proceeds: cost(shares, purchase),
-      lots: lot_views(lots, purchase),
-    }
-  })
+  page = query.page(
+    "sales in {id}",
+    rows_after: last_id => state.statements.all().under(id).after((id, last_id else "")),
+    id_of: sale => sale.employee,
+    ((_, seller), stored) => {
+      lots = try access.read_sale(caller, stored)
+      employee = state.employees.get(seller) else panic("employees are never removed")
+      shares = lots.sum(lot => lot.shares)
+      Sale {
+        employee: seller,
+        name: employee.name,
+        shares,
+        proceeds: cost(shares, purchase),
+        lots: lot_views(lots, purchase),
+      }
+    },
+  )
 
   bought = purchase?.shares else 0
   SaleList {
@@ -126,6 +129,6 @@ pub fn page_of_sales(state: State, caller: Staff<Text>, id: Str, query: PageQuer
     shares: bought,
     spent: cost(bought, purchase),
     sales: page.items,
-    next: at.next(page, sale => sale.employee),
+    next: page.next,
   }
 }
