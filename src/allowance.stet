@@ -19,11 +19,18 @@ pub data Limits {
 pub Limits is Json
 
 pub type Reason = vesting | left | hold | personal | max_shares | max_percent
-pub data Allowance { shares: Size, limited_by: Reason }
+
+// They may sell `shares` of their `vested_unsold` ones.
+pub data Allowance {
+  shares: Size,
+  limited_by: Reason,
+  vested_unsold: Size,
+  personal_limit: Shares?,
+}
 
 // A tie goes to the limit that was applied first.
 fn Allowance.lower_to(edit self, shares: Size, limited_by: Reason) {
-  if shares < @shares { self = Allowance { shares, limited_by } }
+  if shares < @shares { (@shares, @limited_by) = (shares, limited_by) }
 }
 
 // It's none if the hold reaches back before the first date, so that no share is old enough.
@@ -88,6 +95,7 @@ pub fn Limits.allowance(
 ) -> Allowance {
   require held.size <= max_grants
   claim result.shares <= grants.available_on(held, @sells_by(left_on, closing_day))
+  claim result.vested_unsold == unsold(held, served_until(closing_day, left_on))
   claim never panics
 
   // No sale within it breaks a rule, and every larger one does.
@@ -99,7 +107,14 @@ pub fn Limits.allowance(
 
   served = served_until(closing_day, left_on)
   prove grants.available_on(held, served) == unsold(held, served)
-  var allowance = Allowance { shares: grants.available_on(held, served), limited_by: :vesting }
+  vested_unsold = grants.available_on(held, served)
+  var allowance = Allowance {
+    shares: vested_unsold,
+    limited_by: :vesting,
+    vested_unsold,
+    personal_limit,
+  }
+
   if @leavers_may_sell == some(false) and served < closing_day { allowance.lower_to(0, :left) }
 
   if @held_by(closing_day) is some(day) {

@@ -15,7 +15,8 @@ fn monthly(starts_on: Str, sold: Int = 0) -> Grant {
 test "a tie goes to the limit that's listed first, even if a later one is below 0" {
   limits = Limits { max_shares: 10, max_percent: 100, hold_months: 0, leavers_may_sell: false }
   (day, ten) = (on("2030-11-01"), [monthly("2030-01-01")])
-  expect limits.allowance(ten, none, none, day) == Allowance { shares: 10, limited_by: :vesting }
+  expect limits.allowance(ten, none, none, day)
+    is Allowance { shares: 10, limited_by: :vesting, .. }
   expect limits.allowance([], on("2020-01-01"), 0, day).limited_by == :vesting
   expect limits.allowance(ten, on("2030-10-31"), 0, day).limited_by == :left
   expect Limits { max_shares: 5, max_percent: 50 }.allowance(ten, none, none, day).limited_by
@@ -25,7 +26,7 @@ test "a tie goes to the limit that's listed first, even if a later one is below 
     none,
     none,
     day,
-  ) == Allowance { shares: 0, limited_by: :hold }
+  ) is Allowance { shares: 0, limited_by: :hold, .. }
 }
 
 test "a hold ends on the last day of a month that's too short" {
@@ -41,7 +42,7 @@ test "a leaver's hold is counted back from the closing day, and not from their l
     on("2030-11-01"),
     none,
     on("2031-03-01"),
-  ) == Allowance { shares: 8, limited_by: :hold }
+  ) is Allowance { shares: 8, limited_by: :hold, vested_unsold: 10, .. }
 }
 
 test "the first and last dates and the largest grants have allowances too" {

@@ -9,7 +9,7 @@ import ./allowance { Allowance, Reason }
 import ./amounts { Shares }
 import ./buybacks
 import ./paging { PageQuery, ValidLimit }
-import ./state { database, Employee, Entry, State, Terms }
+import ./state { database, Entry, State }
 
 pub fn add_routes(edit router: http.Router<Text>) {
   router.read("GET /buybacks/:id/allowance", show_own)
@@ -20,8 +20,8 @@ pub fn add_routes(edit router: http.Router<Text>) {
 
 pub data AllowanceView is Json { shares: Int, personal_limit: Shares?, limited_by: Reason }
 
-fn view(terms: Terms, employee: Employee, personal_limit: Shares?) -> AllowanceView {
-  Allowance { shares, limited_by } = terms.allowance(employee, personal_limit)
+fn view(allowance: Allowance) -> AllowanceView {
+  Allowance { shares, personal_limit, limited_by, .. } = allowance
   AllowanceView { shares, personal_limit, limited_by }
 }
 
@@ -34,7 +34,7 @@ pub fn own_allowance(state: State, caller: SignedIn<Text>, id: Str, now: Moment)
   employee = state.employees.get(caller.id)
     else fail error.forbidden("Only employees have an allowance.", code: "not_an_employee")
   terms = buybacks.find_open(state, id, now).terms
-  view(terms, employee, state.personal_limits.get((id, caller.id)))
+  view(state.allowance((id, caller.id), terms, employee))
 }
 
 pub data ListedAllowance is Json { employee: Text, name: Text, allowance: Flat<AllowanceView> }
@@ -63,13 +63,13 @@ pub fn page_of(state: State, id: Str, query: PageQuery, now: Moment) -> Allowanc
     (seller, employee) => ListedAllowance {
       employee: seller,
       name: employee.name,
-      allowance: Flat(view(terms, employee, state.personal_limits.get((id, seller)))),
+      allowance: Flat(view(state.allowance((id, seller), terms, employee))),
     },
   )
 
   shares = state.employees.keys_in(:all).sum(seller => {
     employee = state.employees.get(seller) else panic("that's one of the table's keys")
-    terms.allowance(employee, state.personal_limits.get((id, seller))).shares
+    state.allowance((id, seller), terms, employee).shares
   })
 
   AllowanceList { shares, allowances: page.items, next: page.next }
@@ -94,7 +94,7 @@ pub fn save_limit(edit state: State, entry: Entry, max_shares: Shares, now: Mome
   terms = buybacks.find_open(state, entry.0, now).terms
   employee = error.found(state.employees.get(entry.1))
   state.personal_limits.put(entry, max_shares)
-  http.json_of(200, view(terms, employee, max_shares))
+  http.json_of(200, view(state.allowance(entry, terms, employee)))
 }
 
 fn delete_limit(caller: Staff<Text>, request: Request, id: Str, employee: Str) -> Response {

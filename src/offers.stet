@@ -6,12 +6,10 @@ import server/private_rows { Private }
 import server/rate
 import server/verbs { Verbs }
 import ./access
-import ./amounts { Shares }
+import ./allowance { Allowance }
 import ./buybacks
-import ./grants
 import ./offer { Offer, Tier }
-import ./state { database, Employee, SealedOffer, State, Terms }
-import ./vesting
+import ./state { database, SealedOffer, State }
 
 pub fn add_routes(edit router: http.Router<Text>) {
   router.write("PUT /buybacks/:id/offer", put)
@@ -49,27 +47,24 @@ pub fn save(edit state: State, seller: Str, id: Str, new: Offer, now: Moment) ->
     )
   }
 
-  check_shares(new.total_shares(), employee, terms, state.personal_limits.get((id, seller)))
+  check_shares(new.total_shares(), state.allowance((id, seller), terms, employee))
   state.offers_saved += 1
   sealed = SealedOffer { offer: new, saved_at: now, number: state.offers_saved }
   state.offers.put((id, seller), Private(seller, sealed))
   http.json_of(200, view(sealed))
 }
 
-fn check_shares(shares: Int, employee: Employee, terms: Terms, personal_limit: Shares?) {
-  available =
-    grants.available_on(employee.grants, vesting.served_until(terms.vested_by, employee.left_on))
-  if shares > available {
+fn check_shares(shares: Int, allowance: Allowance) {
+  if shares > allowance.vested_unsold {
     fail error.conflict(
-      "You'll have {available} vested, unsold shares at closing.",
+      "You'll have {allowance.vested_unsold} vested, unsold shares at closing.",
       code: "not_enough_shares",
     )
   }
 
-  allowed = terms.allowance(employee, personal_limit).shares
-  if shares > allowed {
+  if shares > allowance.shares {
     fail error.conflict(
-      "You may sell at most {allowed} shares in this buyback.",
+      "You may sell at most {allowance.shares} shares in this buyback.",
       code: "over_limit",
     )
   }

@@ -113,6 +113,11 @@ pub State is store.Tables
 
 pub const database = saved_state.Database<State>.new()
 
+// What the entry's employee may sell in its buyback. The caller has found both of those already.
+pub fn State.allowance(self, entry: Entry, terms: Terms, employee: Employee) -> Allowance {
+  terms.allowance(employee, @personal_limits.get(entry))
+}
+
 // Opens an offer or a statement. The claim in main.stet lets only the closing and the rules do so.
 pub fn unseal<T: Copy + Owned>(rows: store.Table<Entry, Private<T>>, entry: Entry) -> T? {
   stored = try rows.get(entry)
