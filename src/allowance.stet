@@ -1,4 +1,5 @@
-// The most that one person may sell in a buyback, under the board's limits.
+// The most that one person may sell in a buyback, under the board's limits. The routes are in
+// allowance_routes.stet.
 import json { Json }
 import time { Date }
 import ./amounts { PositiveShares, Shares }

@@ -172,7 +172,7 @@ fn put_departure(caller: Staff<Text>, request: Request, id: Str, departure: Depa
   })
 }
 
-pub fn save_departure(edit state: State, id: Str, left_on: Date, as_of: Date) -> Response {
+pub fn save_departure(edit state: State, id: Str, left_on: Date, today: Date) -> Response {
   var employee = error.found(state.employees.get(id))
   employee.left_on = left_on
   if not employee.are_sales_vested() {
@@ -180,7 +180,7 @@ pub fn save_departure(edit state: State, id: Str, left_on: Date, as_of: Date) ->
   }
 
   state.employees.put(id, employee)
-  http.json_of(200, view(id, employee, as_of))
+  http.json_of(200, view(id, employee, today))
 }
 
 fn delete_departure(caller: Staff<Text>, request: Request, id: Str) -> Response {

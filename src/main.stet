@@ -13,13 +13,13 @@ import server/saved_state
 import server/store
 import ./access
 import ./accounts
-import ./allowances
+import ./allowance_routes
 import ./buybacks
 import ./calendar
 import ./closing
 import ./employees
 import ./finance_account
-import ./offers
+import ./offer_routes
 import ./privacy
 import ./state { database, finance_role }
 import ./statements
@@ -48,8 +48,8 @@ fn add_routes(edit router: http.Router<Text>) {
   accounts.add_routes(edit router)
   employees.add_routes(edit router)
   buybacks.add_routes(edit router)
-  allowances.add_routes(edit router)
-  offers.add_routes(edit router)
+  allowance_routes.add_routes(edit router)
+  offer_routes.add_routes(edit router)
   statements.add_routes(edit router)
   closing.add_job(edit router)
   router.health("/healthz", () => true)

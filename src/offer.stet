@@ -1,4 +1,4 @@
-// What an employee is willing to sell, and at which prices.
+// What an employee is willing to sell, and at which prices. The routes are in offer_routes.stet.
 import json { Json }
 import ./amounts { max_shares, Money, PositiveMoney, PositiveShares, Shares }
 

@@ -5,13 +5,13 @@ import server/http { Response, SignedIn, Staff }
 import server/private_rows { Private }
 import server/store
 import ./accounts
-import ./allowances
+import ./allowance_routes
 import ./amounts { Shares }
 import ./buybacks
 import ./employees
 import ./grants { GrantName }
 import ./offer { Offer }
-import ./offers
+import ./offer_routes
 import ./paging { PageQuery }
 import ./state { CodeHash, Entry, SealedOffer, State, Terms, unseal }
 import ./statements
@@ -23,9 +23,9 @@ pub type Call =
   | recover(member: Text, code: Text, next: CodeHash)
   | list_employees(query: PageQuery)
   | show_employee(id: Text, as_of: Date)
-  | put_grant(id: Text, name: GrantName, schedule: Schedule, as_of: Date)
+  | put_grant(id: Text, name: GrantName, schedule: Schedule, today: Date)
   | delete_grant(id: Text, name: GrantName)
-  | put_departure(id: Text, left_on: Date, as_of: Date)
+  | put_departure(id: Text, left_on: Date, today: Date)
   | delete_departure(id: Text)
   | open_buyback(id: Text, terms: Terms)
   | list_buybacks(query: PageQuery)
@@ -53,22 +53,23 @@ fn reply_to(edit state: State, caller: SignedIn<Text>, call: Call, now: Moment) 
     }
     :list_employees(query) => http.json_of(200, employees.page_of(state, query))
     :show_employee(id, as_of) => http.json_of(200, employees.find(state, id, as_of))
-    :put_grant(id, name, schedule, as_of) =>
-      employees.save_grant(edit state, id, name, schedule, as_of)
+    :put_grant(id, name, schedule, today) =>
+      employees.save_grant(edit state, id, name, schedule, today)
     :delete_grant(id, name) => employees.remove_grant(edit state, id, name)
-    :put_departure(id, left_on, as_of) => employees.save_departure(edit state, id, left_on, as_of)
+    :put_departure(id, left_on, today) => employees.save_departure(edit state, id, left_on, today)
     :delete_departure(id) => employees.remove_departure(edit state, id)
     :open_buyback(id, terms) => buybacks.add(edit state, id, terms, now)
     :list_buybacks(query) => http.json_of(200, buybacks.page_of(state, query, now))
     :show_buyback(id) => http.json_of(200, buybacks.find(state, id, now))
     :cancel_buyback(id) => buybacks.mark_canceled(edit state, id, now)
-    :show_allowance(id) => http.json_of(200, allowances.own_allowance(state, caller, id, now))
-    :list_allowances(id, query) => http.json_of(200, allowances.page_of(state, id, query, now))
-    :put_limit(entry, max_shares) => allowances.save_limit(edit state, entry, max_shares, now)
-    :delete_limit(entry) => allowances.remove_limit(edit state, entry, now)
-    :put_offer(id, new) => offers.save(edit state, caller.id, id, new, now)
-    :show_offer(id) => http.json_of(200, offers.own_offer(state, caller, id))
-    :withdraw_offer(id) => offers.remove(edit state, caller.id, id, now)
+    :show_allowance(id) => http.json_of(200, allowance_routes.own_allowance(state, caller, id, now))
+    :list_allowances(id, query) =>
+      http.json_of(200, allowance_routes.page_of(state, id, query, now))
+    :put_limit(entry, max_shares) => allowance_routes.save_limit(edit state, entry, max_shares, now)
+    :delete_limit(entry) => allowance_routes.remove_limit(edit state, entry, now)
+    :put_offer(id, new) => offer_routes.save(edit state, caller.id, id, new, now)
+    :show_offer(id) => http.json_of(200, offer_routes.own_offer(state, caller, id))
+    :withdraw_offer(id) => offer_routes.remove(edit state, caller.id, id, now)
     :show_statement(id) => http.json_of(200, statements.own_statement(state, caller, id))
     :list_sales(staff, id, query) =>
       http.json_of(200, statements.page_of_sales(state, staff, id, query))
