@@ -134,7 +134,7 @@ pub fn save_grant(
         code: "already_sold",
       )
       :too_many_grants =>
-        error.conflict("An employee can have at most 50 grants.", code: "too_many_grants")
+        error.conflict("An employee can have at most {max_grants} grants.", code: "too_many_grants")
     }
   }
 

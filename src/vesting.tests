@@ -36,9 +36,10 @@ test "a schedule of no months vests on its first day" {
   expect schedule.vested_on(on("2027-01-01")) == 0 and schedule.vested_on(on("2027-01-02")) == 5
 }
 
-test "nothing more vests once an employee has left" {
-  left = Schedule { ..four_years(), stops_on: on("2026-04-15") }
-  expect left.vested_on(on("2026-04-14")) == 1_200 and left.vested_on(on("2040-01-01")) == 1_300
+test "nothing more vests after stops_on" {
+  stopped = Schedule { ..four_years(), stops_on: on("2026-04-15") }
+  expect stopped.vested_on(on("2026-04-14")) == 1_200
+    and stopped.vested_on(on("2040-01-01")) == 1_300
   expect Schedule { ..four_years(), stops_on: on("2026-03-14") }.vested_on(on("2040-01-01")) == 0
 }
 
@@ -58,9 +59,9 @@ fn vested_by_calendar(schedule: Schedule, day: Date) -> Int {
 
 type Days = Int where -40 <= it <= 2_000
 
-test "vesting agrees with the calendar" (drawn: Schedule, days: Days, days_employed: Days?) {
+test "vesting agrees with the calendar" (drawn: Schedule, days: Days, days_to_stop: Days?) {
   day = drawn.starts_on.plus_days(days) else drawn.starts_on
   var schedule = drawn
-  if days_employed is some(count) { schedule.stops_on = drawn.starts_on.plus_days(count) }
+  if days_to_stop is some(count) { schedule.stops_on = drawn.starts_on.plus_days(count) }
   expect schedule.vested_on(day) == vested_by_calendar(schedule, day)
 }

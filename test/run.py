@@ -1,7 +1,10 @@
 #!/usr/bin/env python3
 # Runs a whole buyback on the built server, with real sockets and files, and kills the server while
-# the offers wait. Every employee has the most grants and tiers allowed. EMPLOYEES says how many
-# there are. This runs in an empty folder, with the program's path in PROGRAM and a free port in PORT.
+# the offers wait. After the closing it pages through the lists, corrects a grant that was sold from,
+# recovers a password, and has a new finance account take over.
+#
+# Every employee has the most grants and tiers allowed, and EMPLOYEES says how many there are. This
+# runs in an empty folder, with the program's path in PROGRAM and a free port in PORT.
 import http.client
 import json
 import os
@@ -73,8 +76,9 @@ def hire(number):
     return log_in(name)
 
 
-# The slowest case: every asking price is different, and the budget is never used up before the
-# last, so the search tries them all. Then nearly every grant is sold from.
+# Every asking price is different, and the budget is never used up before the last. With MIN_PRICE=0
+# that's the slowest case, since the search tries them all. Under the usual floor it tries only the
+# floor. Either way, nearly every grant is sold from.
 def offer_of(number):
     cents = [1 + number * TIERS + tier for tier in range(TIERS)]
     tiers = [{"price": price / 100, "shares": GRANTS * GRANT_SHARES // TIERS} for price in cents]

@@ -36,7 +36,9 @@ test "an employee has at most 50 grants, which can still be corrected" with scen
       expect save_grant(finance, ann, "g{i}", 1, "2020-01-01").status() == 200
     }
 
-    expect save_grant(finance, ann, "g50", 1, "2020-01-01").text_at("error") == "too_many_grants"
+    refusal = save_grant(finance, ann, "g50", 1, "2020-01-01")
+    expect is_conflict(refusal, "too_many_grants")
+    expect refusal.text_at("message") == "An employee can have at most 50 grants."
     expect save_grant(finance, ann, "g49", 2, "2020-01-01").status() == 200
   })
 }
