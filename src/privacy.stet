@@ -115,6 +115,9 @@ pub fn offers_change_no_reply(
 
   prove if were_alike and call is :put_offer(_, _) { look_alike(state, other, caller.id) }
 
+  // The list of allowances is slow to prove along with the others.
+  prove if were_alike and call is :list_allowances(_, _) { identical(first, second) }
+
   // There are too many routes to search all at once.
   prove if were_alike { identical(first, second) } by { cases call }
   prove if were_alike { have_same_tables(state, other) } by { cases call }

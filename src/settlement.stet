@@ -141,6 +141,7 @@ pub fn settle(
 
   var statements = List<Statement>()
   for at, bid in bids {
+    // The statements so far add up to what the clearing gave their sellers.
     invariant statements.sum(statement => total(statement.lots)) == clearing.sold[..at].sum()
 
     edit seller = sellers[at]
