@@ -1,46 +1,97 @@
 # Employee share buyback
 
-An HTTP service that spends a fixed budget on employees' sealed offers of shares. Finance records each employee's grants and opens a buyback, which may limit who sells and how much, and set a floor on the price. Employees offer vested shares at up to ten asking prices, and may set a minimum sale. At the closing time, the service picks the one price, from any floor up, that buys the most shares, cuts back oversubscribed offers in proportion, drops and reconsiders those whose minimums fail, and writes a statement for each seller. It moves no money. NOTES.md has the exact rules.
+This HTTP service helps a company spend a fixed budget on buying shares back from its employees. Each employee secretly offers shares that they have already earned (their *vested* shares), at up to ten asking prices, and may set a minimum sale. At the closing time, the service picks the one price that buys the most shares, and everyone who sells gets that price. If too many shares are offered, it cuts every seller back in the same proportion. It then gives each seller a statement, and tells finance whom to pay. It doesn't move any money.
 
-## Running it
+Read [the warnings](#warnings) before you run a real buyback. NOTES.md has the finer rules, such as who wins a tie.
 
-    stet build
-    TIME_ZONE=America/Los_Angeles FINANCE_NAME=finance FINANCE_PASSWORD='a long password' tmp/main
+## Running a buyback
 
-It listens on `HOST` and `PORT` (127.0.0.1:8080), and saves its data in the folder `DATA` (data/). `FINANCE_NAME` and `FINANCE_PASSWORD` create the finance account the first time that name is used. Each change that finance makes is logged to standard error. This buyback closes in five seconds:
+1. **Start the server.** `FINANCE_NAME` and `FINANCE_PASSWORD` create the finance account the first time that name is used, and `TIME_ZONE` names the company's time zone.
+2. **Finance invites each employee,** and hands them a code. They join with it, choose a password, and get a recovery code to keep.
+3. **Finance records each employee's grants,** and the last day of anyone who has left.
+4. **Finance opens the buyback,** with a budget, a closing time and the most that it will pay for a share. It may also set the least that it will pay, and limit who sells and how much. The most that one person may sell is their *allowance*.
+5. **Employees make their offers.** They can change or withdraw them until the closing time.
+6. **The buyback closes by itself.** Each seller reads their statement, and finance reads the list of sales and pays them.
+
+This example takes those six steps, with a buyback that closes after five seconds. Paste it into bash in the project's folder. It needs Stet, curl and Python, and the first build takes a few minutes.
 
 ```sh
-api() { curl -s -X "$2" "127.0.0.1:8080$3" ${1:+-H "Authorization: Bearer $1"} ${4:+--json "$4"}; }
+api() { curl -s -X "$2" "127.0.0.1:8080$3" ${1:+-H "Authorization: Bearer $1"} ${4:+--json "$4"}; echo; }
 field() { python3 -c "import json, sys; print(json.load(sys.stdin)['$1'])"; }
 
+# 1. Start a server on throwaway data, and sign in as finance.
+stet build
+DATA=$(mktemp -d) TIME_ZONE=America/Los_Angeles FINANCE_NAME=finance FINANCE_PASSWORD='a long password' tmp/main &
+server=$!
+curl -s --retry 10 --retry-connrefused -o /dev/null 127.0.0.1:8080/healthz
 finance=$(api "" POST /login '{"name": "finance", "password": "a long password"}' | field token)
+
+# 2. Invite Ann. She joins, and signs in.
 invitation=$(api "$finance" POST /employees '{"name": "ann"}')
-joined=$(api "" POST /join '{"code": "'"$(echo "$invitation" | field code)"'", "password": "only Ann knows"}')
-recovery_code=$(echo "$joined" | field recovery_code)  # for Ann to keep, in case she forgets that
+api "" POST /join '{"code": "'"$(echo "$invitation" | field code)"'", "password": "only Ann knows"}'
 ann=$(api "" POST /login '{"name": "ann", "password": "only Ann knows"}' | field token)
 
+# 3. Record her grant of 4,800 shares, which vest over four years.
 api "$finance" PUT "/employees/$(echo "$invitation" | field id)/grants/hire" \
   '{"shares": 4800, "starts_on": "2024-01-15", "months": 48, "cliff_months": 12}'
+
+# 4. Open a buyback of $10,000, at no more than $15 a share.
 soon=$(python3 -c "import time; print(time.strftime('%FT%TZ', time.gmtime(time.time() + 5)))")
 buyback=$(api "$finance" POST /buybacks '{"budget": 10000, "max_price": 15, "closes_at": "'"$soon"'"}' | field id)
 
+# 5. Ann offers 500 shares at $10 and 500 more at $12.50, and won't sell fewer than 200.
 api "$ann" PUT "/buybacks/$buyback/offer" \
   '{"tiers": [{"price": 10, "shares": 500}, {"price": 12.50, "shares": 500}], "minimum": 200}'
+
+# 6. After the closing, finance reads whom to pay, and Ann reads her statement.
 sleep 6
+api "$finance" GET "/buybacks/$buyback/sales"
 api "$ann" GET "/buybacks/$buyback/statement"
+kill "$server"
 ```
+
+The last reply is Ann's statement. A price of $10 would buy only 500 shares, so the price is $12.50, and the budget buys 800 of her 1,000.
 
     {"outcome":"cut_back","price":12.50,"shares":800,"proceeds":10000.00,"lots":[{"grant":"hire","shares":800,"proceeds":10000.00}]}
 
-**To replace the finance account, restart with a new `FINANCE_NAME`.** Every other finance account is shut out before a request is answered. Naming one again lets it back in with the password that it had, whatever `FINANCE_PASSWORD` is, but its old tokens stay dead. If the name isn't set, is an employee's or can't be added, nobody's access changes, so check that the new account can sign in. Unused invitations keep working, and whoever ran the old account saw their codes. So have the new account invite again everyone who hasn't joined, which replaces those codes.
+## Running the server
 
-**A `min_price` can mean that fewer shares are bought.** The price is the one that buys the most shares from `min_price` up, and the budget still holds at that price. With $10,000 and a `min_price` of 10, two offers of 1,000 shares at $4 sell 500 each.
+The server listens on `HOST` and `PORT`, which are 127.0.0.1 and 8080 unless you set them. It saves its data in the folder `DATA`, which is data/ unless you set it. It logs each change that finance makes to standard error.
 
-`TIME_ZONE` names the company's zone, and an unknown one stops the server from starting. A new buyback's closing day, `vested_by`, is the date there at `closes_at`, and `as_of` defaults to today's date there. The zones' rules are built in, so rebuild with a newer Stet if your country changes its clocks.
+A buyback's closing day, `vested_by`, is the date in `TIME_ZONE` at its closing time, and "today" is the date there too. An unknown zone stops the server from starting.
 
-**Without `TIME_ZONE`, shares can be sold before they vest.** The closing day is then the date written in `closes_at`, so 5 pm on March 31 in California, sent in UTC, sells April 1's shares. `as_of` defaults to the date in UTC. A buyback keeps the `vested_by` that it was opened with, so after you set or change the zone, check the open one, and cancel it if that day is wrong.
+To replace the finance account, restart with a new `FINANCE_NAME`. Every other finance account is shut out before a request is answered. Naming one again lets it back in with the password that it had, whatever `FINANCE_PASSWORD` is, but its old tokens stay dead.
 
-The data is kept in memory, and so, for a day, is the reply to each write that has an `Idempotency-Key`. For a grant or a departure that's up to 11 KB. The largest buyback allowed closed with `STET_MEMORY=256M`, but not with 128M, and each buyback adds to the data. A closing that's short of memory or disk is tried again until it works, and until then its status stays `closing` and no other buyback can open.
+## Warnings
+
+**Prices and dates**
+- **Without `TIME_ZONE`, shares can be sold before they vest.** The closing day is then the date written in `closes_at`, so 5 pm on March 31 in California, sent in UTC, sells April 1's shares. Today is then the date in UTC.
+- **A buyback keeps the closing day that it was opened with.** After you set or change the zone, check the open buyback, and cancel it if its `vested_by` is wrong. The zones' rules are built in, so rebuild with a newer Stet if your country changes its clocks.
+- **"Never closes early" goes by the machine's clock.** If that jumps past the closing time, the buyback closes for good, even if the clock is then put right.
+- **One share can set everyone's price.** While there's money to spare, a single dear share raises the price of all the others, up to `max_price`.
+- **A `min_price` can mean that fewer shares are bought,** since the budget still holds. With $10,000 and a `min_price` of 10, two offers of 1,000 shares at $4 sell 500 each.
+
+**Accounts**
+- **Finance sees each invitation's code.** It could join as that employee first, sell their shares and read their statements, and the employee couldn't get the account back. They would find that their code doesn't work, unless finance gave them another account with a name that looks the same.
+- **A new finance account should invite again everyone who hasn't joined.** Unused invitations keep working after a takeover, and whoever ran the old account saw their codes. Inviting a name again replaces its code. It gets 409 if that person has joined already, so it's safe to try everyone.
+- **Check that a new finance account can sign in.** If `FINANCE_NAME` isn't set, is an employee's or can't be added, nobody's access changes.
+- **Whoever learns a password can change it and keep the account.** That replaces the recovery code too, and nobody can freeze the account.
+- **A recovery code is shown once, and nobody can reset a password without it.** So tell people to keep it. Anyone who has no code, including finance, gets one by changing their password.
+- **A second account for the same person doesn't carry over their sales.** If you enter the same grants again, they can sell the same shares twice, so allow for their past sales by hand.
+
+**Where the secrecy of an offer stops**
+- **The results depend on the offers.** Everyone learns the price, finance learns who sold what, and a seller who is cut back can work out how much was on offer. Even an offer that sells nothing can move the price, and so show that it was made. If finance's limits leave just one person able to sell, the results are about that person's offer alone.
+- **The log names who signs in or chooses a password, and when.** It also names the sender and route of a request that's turned away unread, such as an offer of over 64 KiB. `STET_AUDIT=all` would log every caller.
+- **The data's files aren't encrypted,** and nothing hides how long a reply takes.
+
+**Operating it**
+- **`/healthz` says `ok` while a closing is stuck or nothing can be saved.** So watch the log and the buyback's `status` too.
+- **A closing that's short of memory or disk waits,** and is tried again until it works. Until then its status stays `closing`, and no other buyback can open. The largest buyback allowed closed with `STET_MEMORY=256M`, but not with 128M.
+- **The data is kept in memory, and each buyback adds to it.** So is the reply to each write that has an `Idempotency-Key`, for a day. For a grant or a departure that's up to 11 KB.
+- **Stop the server before moving or restoring its data.** Otherwise it can lose a change that it has confirmed.
+- **Behind a proxy, set `STET_BEHIND_PROXY`.** Tries at recovering a password are limited for each address, so without it everyone shares one limit.
+- **A page has 50 items unless `limit` says otherwise, and at most 200.** So follow `next` to the end of the list of sales before you pay.
+- **A grant's name has at most 64 bytes.** A longer one gets 404.
 
 ## Routes
 
@@ -68,68 +119,35 @@ The data is kept in memory, and so, for a day, is the reply to each write that h
 
 Money is a JSON number with at most two decimal places. A list takes `?limit=`, and `?from=` with the last page's `next`. A `from` that's damaged or is another list's gets 400. A refusal has an `error` code and a `message`. A write that repeats an `Idempotency-Key` header within a day isn't made twice.
 
-A `recovery_code` is shown once, so have your client tell people to keep it. Finance, anyone who joined before there were codes, and anyone who has lost theirs gets one by changing their password. Nobody can reset a password without it. Tries are limited for each address, so behind a proxy set `STET_BEHIND_PROXY`, or everyone shares one limit.
+## What's proved, and what's only tested
 
-## What's proved, and what's tested
+*Proved* means that Stet has checked the rule for every possible case. *Tested* means that it held in the cases that were tried. The proofs start from the grants, offers and terms as they were saved by this service. They trust Stet's own sign-in, calendar and storage.
 
-The proofs start from the offers, grants and terms that are saved. That those are the ones that were sent is only tested. The proofs also take Stet's libraries on trust, including its sign-in, its calendar and its store.
+**These are proved of every closing:**
+- Everyone who sells gets the same price. It's no less than they asked or than any `min_price`, and no more than any `max_price`.
+- The shares bought never cost more than the budget.
+- Of the prices that the buyback allows, none would have bought more shares, and no lower one as many. That's under the service's own way of dropping offers whose minimums fail, and choosing other offers to drop might buy more.
+- A seller with a minimum sells at least that many shares, or none. Nobody is left out whose fair share at that price would have met their minimum. The rest are cut back in the same proportion, to within a share, and only as far as the budget needs.
+- Nobody sells more than their allowance, shares that vest after the closing day or after their last day, or shares that their account has already sold.
+- Every offer gets a statement, which lists just what came off that seller's grants, oldest first. The statements add up to the shares bought.
+- Working out the sales always finishes, and the service's own checks never refuse the result.
 
-**Proved of what a closing saves,** whatever the offers, grants, limits and budget:
-- Nobody sells more shares than they offered at or below the price.
-- The buyback has one price, and it's at least any `min_price`.
-- Nobody sells more than their allowance, as worked out from the grants, departure and limits that are saved at that moment. The price and the cutback count only shares within allowances.
-- A seller with a minimum sells at least that many, or none.
-- Each offer gets a statement. The statements add up to the shares bought, and those, times the price, are within the budget.
-- A statement has one lot for each of its seller's grants that lost shares, with that grant's name and just what it lost. A grant is sold from only once the older ones have no shares left that are vested and have been held long enough. Nobody else's grants change.
-- What's been sold from a grant, counting earlier sales, never rises above what had vested by the closing day, by its seller's last day, or `hold_months` before the closing day.
-- Those who aren't dropped are cut back in the same proportion, to within a share, and only as far as the budget needs. Nobody stays dropped whose proportional share would meet their minimum. Which offers are dropped, when not all can stay, is only tested.
-- The price is the best one from any `min_price` up: no other there would buy more shares, and no lower one as many. What a price buys is counted in one pass over the offers, starting with the one whose minimum is the smallest part of it. Another combination of offers might buy more.
-- If any price from `min_price` up would buy a share, something is bought.
+**These are proved too:**
+- A grant vests just as its schedule says, rounded down. An allowance is the most that vesting and the buyback's limits permit.
+- The money on a statement is the shares that it shows, times the buyback's price.
+- Only its owner can change an offer, and only before closing. Until then, it makes no difference to what anyone else is told when they work with grants, departures, buybacks, allowances or offers.
+- Only finance can change a grant's schedule, a departure or a personal limit, or open or cancel a buyback. None of that changes a past sale. If all that someone has sold has vested, it stays vested.
+- A buyback keeps its terms, ends once and never closes early. A statement never changes.
+- Recovering a password takes the recovery code that's saved for that account, and replaces it.
 
-**Proved of the statement that a seller reads:** it shows the buyback's price, and its proceeds, in all and for each lot, are the shares that it shows times that price. That those shares and lots are the ones that the closing saved, and that finance's list agrees, is only tested.
+**These are only tested:**
+- What's saved is what was sent, each request is treated as its real sender's and gets the reply that was worked out for it, and valid requests are accepted.
+- The closing starts on time, uses the right day for your time zone, can read and save its data, and survives crashes, full disks and last-moment offers. The largest buyback allowed is settled in about half a second, which `slow/largest.sh tmp/main` measures.
+- The right offers are dropped when not all can stay, and the right seller wins a tie or an odd share.
+- The shares and allowances that people are shown are the ones that the closing uses and saves, and finance's list agrees with the statements. The same goes for the reasons given in `outcome` and `limited_by`.
+- An offer above the allowance is refused, and so are just the corrections that would unvest a sale.
+- Offers stay secret after closing, and the log doesn't give them away. People can read only what's meant for them, so nobody sees a colleague's limit or departure.
+- Only the latest password, recovery code and sessions open an account, and finance can't get into one once its owner has joined. Only the finance account that was named last works.
+- Paging gives each item once, the limits on tries and repeated writes hold, and earlier releases' data still opens.
 
-**Proved of vesting:** nothing vests before the cliff, and all of a grant only at its end. In between, it's exactly the part that whole steps have earned, rounded down. It's never ahead of the time served, it stops at `stops_on`, and it never goes back. Counting by someone's last day is the same as stopping each grant at the earlier of that and its `stops_on`.
-
-**Proved of an allowance:** it's the largest sale that keeps to vesting, the rule on leavers, the hold, and the personal limit or else `max_shares` and `max_percent`. If no sale would, it's 0.
-
-**Proved of every route and job,** including any that's added later, and also checked at every change:
-- An offer is changed only by its owner, and only before closing.
-- Only finance changes a personal limit, and only before closing.
-- Only finance changes a departure. No departure, change to a grant or sale leaves someone with sold shares that vest after their last day.
-- Only finance opens or cancels a buyback. A new one has a `max_price`. It keeps its terms and ends once, and never closes early.
-- A statement is written only at closing, and never changes.
-- Outside a closing, only finance changes grants, and that never changes a past sale, repeats a grant's name or puts a newer grant before an older one. If all that someone has sold has vested by today, it still has afterwards.
-
-**Proved of recovery:** a recovery sets a member's password only after the code that was sent has matched the hash that's saved for that member. The match replaces that hash, and changes nothing else in the program's tables. A wrong code changes nothing, and the right one always matches. A change that's made as one member, even finance, can't touch another's code. That nobody who's signed out can change a code, except by joining or recovering, is only tested. The compiler checks that no other route replaces a password, apart from the library's own for joining and for changing one.
-
-**Proved of a closing, once it starts:** the checks that are made at every change never refuse it, and working out the sales always ends, without a panic. Every change keeps true what a closing takes for granted: each offer belongs to an employee and asks at most `max_price`, and only a closed buyback has statements. A `min_price` is never above `max_price` either. So the price is at most `max_price`, unless an earlier release saved the buyback without one. This is for data that only the service has written. It's only tested that the closing starts when its time comes, that reading, checking and saving the rows doesn't panic, and that there's enough time and memory.
-
-**Proved of secrecy:** until the closing acts on it, making, changing or withdrawing an offer makes no difference to anyone else's reply or refusal, or to what their request saves, apart from the hidden number that orders offers for a tie. That covers the routes in src/privacy.stet, which today leaves out only inviting, signing in and out, and the health check. Of joining, and changing or recovering a password, it covers just the work on the recovery code. It trusts each handler to pass the real caller, and to send the reply that it's given. The compiler also checks that only its owner's read, the closing and the store's rules can open an offer, and that finance's list is the only other way into a statement.
-
-**Where the secrecy of an offer stops:**
-- **Finance sees each invitation's code.** It could join as that employee first, get their recovery code, and then offer their shares and read their statements. The employee would find that their code doesn't work, unless finance gave them another account with a name that looks the same. That finance can't invite its way into an account once they've joined is only tested.
-- **The results depend on the offers.** Everyone learns the price, finance learns who sold what, and a seller who is cut back can work out how much was on offer. Even an offer that sells nothing can move the price, if it would have displaced a larger one at a lower price. If finance's limits leave just one person able to sell, the results are about that person's offer alone.
-- **The log names who signs in or chooses a password, and when.** It also names the sender and route of a request that's turned away unread, such as an offer of over 64 KiB. That it shows nothing else of an offer, or who made one, is only tested. `STET_AUDIT=all` would log every caller.
-- The proof says nothing of how long a reply takes, and doesn't cover the data's files, which aren't encrypted.
-
-**Only checked at run time:** the quota of 2,000 employees.
-
-**Only tested:**
-- That the one pass comes to the same as dropping and reconsidering offers as NOTES.md says, and who wins a tie or an odd share. These are compared with a slow model, with up to ten tiers and the largest amounts.
-- That the closing takes the offers in the order that they were saved, whatever the clock says.
-- That the closing day is the date in `TIME_ZONE`, or without one the date written in `closes_at`. The proofs start from a buyback's `vested_by`.
-- A statement's `outcome`, and an allowance's `limited_by`.
-- That an offer above the allowance is refused, and that the allowances and vested shares in replies are the ones that a closing would use. Whole buybacks with drawn limits, departures, corrections and floors are compared with slow models.
-- Just which corrections to a grant are refused, and that today is the company's day.
-- That no reply shows an employee someone else's personal limit or departure. Those can still affect the price and the cutback.
-- That only the latest password, recovery code and sessions open an account, even after races and crashes. That includes finding the account by its name, that each reply's code is new and is the one that was saved, and that a recovery ends the sessions.
-- That only the finance account that was named last works, after drawn restarts and after crashes.
-- That no recovery code is in the log or the data's files, that every wrong name or code gets the same reply, and the limit on tries.
-- That earlier releases' data opens, and that their buybacks close, without limits, a `min_price` or a `max_price`.
-- That valid requests are accepted, the other amounts in replies, and who may read what.
-- That a bad `min_price` is refused by name, and that no reply shows the lower price that would have been paid without it.
-- That after closing, no reply shows an offer that asked too much or was dropped, or more of a seller's offer than what they sold.
-- That paging gives each item once, that a damaged `from` or another list's is refused, and that no `from` tells of an offer that sold nothing.
-- How many replies an employee can make the server keep.
-- Crashes, disk failures and races around closing.
-- The largest buyback allowed, by `slow/largest.sh tmp/main`. With every limit set, with a `min_price` or without, it settled in under half a second, and a page of allowances took a few hundredths of a second.
+The limit of 2,000 employees isn't proved, but is checked on every change.
