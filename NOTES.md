@@ -27,12 +27,9 @@ There are none.
 ## Other rules
 
 ### The auction
-- The price is the one that buys the most shares, and the lowest of those that tie. So part of the
-  budget can be left over while dearer offers go unsold. While there's money to spare, one share can
-  set everyone's price, up to `max_price`.
-- With a `min_price`, only the prices from there up count, and `min_price` itself is one, even if
-  nobody asked it. The cutback, the minimums and the outcomes are all judged at the price that's paid.
-  If none of those prices buys anything, there's no price.
+- Part of the budget can be left over while dearer offers go unsold, if their price would buy no more.
+- `min_price` itself can be the price, even if nobody asked it. The cutback, the minimums and the
+  outcomes are all judged at the price that's paid. If no allowed price buys anything, there's no price.
 - A buyback that an earlier release saved without a `max_price` has no cap on its price.
 - Everyone who asked the price or less is cut back alike. Asking less gives no priority.
 - Offers are dropped one at a time, starting with the one whose minimum is the largest part of what
@@ -41,29 +38,25 @@ There are none.
   every price.
 - There's no search for the all-or-nothing offers that fill the budget best. So with $1,000, one
   share offered at $1 displaces an all-or-nothing 1,000 at $1, and $1 is spent.
-- An offer that sells nothing can move the price. With $130, Bo's 100 shares at $1, all or nothing,
-  beat Cy's 65 at $2. If Ann first offers 60 at $1, all or nothing, she displaces Bo at $1, so $2
-  buys the most, and only Cy sells. Bo can then tell that someone else made an offer.
 - A minimum is judged on the exact proportional share, before odd shares are handed out. Those go to
   the largest remainders.
 - A tie, in rounding or in dropping, favors the offer that was saved first. Replacing an offer saves
   it anew.
 
 ### Buybacks and offers
-- One buyback is open at a time. Its terms can't be edited, but finance can cancel it before closing.
-  It can't be closed early. If the server is down at closing, it settles when the server starts.
+- One buyback is open at a time. If the server is down at closing, it settles when the server starts.
 - A `min_price` is above 0 and at most `max_price`, and a null counts as left out. It may be more than
-  the budget, and then nothing is bought. An offer may ask less, and is kept as it was sent.
+  the budget, and then nothing is bought. An offer may ask less.
 - After its closing time a buyback can't be canceled, even while it waits for the memory or disk that
   it needs. Finance can still correct grants and departures meanwhile, but not personal limits.
 - An offer is refused if it has a price above `max_price`, more shares than will be vested and unsold
-  at closing, or more than the allowance (`over_limit`), in that order.
+  at closing, or more than the allowance (`over_limit`), in that order. Its tiers are kept as they
+  were sent, and its owner can still read it once the buyback has ended.
 - The closing works out each allowance afresh. If one has fallen, the offer stays as it was saved, its
   dearest tiers go short, and its minimum still applies. The price and the cutback count only shares
   within allowances.
 - A seller who has vested, unsold shares but an allowance of 0 gets `not_allowed`, whatever they
   asked, unless nothing was bought at all.
-- Offers stay sealed after closing too. Everyone learns the price, and finance learns who sold what.
 - An employee may send 100 offer writes a day that have an `Idempotency-Key`, counting repeats and
   refusals, and further ones get 429. A write without that header has no such limit.
 
@@ -74,7 +67,7 @@ There are none.
   - `left`: nothing, if `leavers_may_sell` is false and their `left_on` is before the closing day.
   - `hold`: what had vested `hold_months` before the closing day, or by the last day of a month that's
     too short, and is unsold. Earlier sales took each grant's earliest shares.
-  - `personal`: their personal limit in this buyback. It replaces the next two, and lifts nothing else.
+  - `personal`: their personal limit in this buyback, in place of the next two. It lifts nothing else.
   - `max_shares`: the most that one person sells in this buyback.
   - `max_percent`: that part of all that they've vested by the closing day, rounded down once, less
     all that they've sold.
@@ -90,45 +83,37 @@ There are none.
   the year 9999 counts as 9999-12-31.
 - A grant vests on monthly anniversaries of its start, or on the last day of a month that's too
   short. Fractions of a share round down until the last step, which vests the rest.
-- Shares are sold from the grant whose vesting started first, then the next, and sellers can't
-  choose. Grants that start on the same day are sold in the order of their names. Under a hold, each
-  gives only the shares that have been held that long.
-- Once shares have been sold from a grant, it can't be deleted. It can be corrected, if it then has
-  vested those shares by today, or by an earlier `left_on`, and otherwise that gets 409 `already_sold`.
-  They needn't have vested by the day of their sale. If only `stops_on` changes, or nothing does, it's
-  enough that they vest in the end.
-- What's been sold stays sold from that grant. Allowances and later closings use the correction,
-  including the grant's place as older or newer.
-- `left_on` is someone's last day, and may be in the future. Each of their grants, even one that's
-  added later, stops vesting at the earlier of that and its own `stops_on`. Shares that vest on that
-  day count. Saved schedules don't change, and `stops_on` alone doesn't make someone a leaver.
+- The oldest grant is the one whose vesting started first, and sellers can't choose another. Grants
+  that start on the same day are sold in the byte order of their names, so `B` comes before `a10`, and
+  that before `a9`. Under a hold, each gives only the shares that have been held that long.
+- A corrected grant has to have vested what was sold from it by today, or by an earlier `left_on`, and
+  otherwise that gets 409 `already_sold`. Those shares needn't have vested by the day of their sale. If
+  only `stops_on` changes, or nothing does, it's enough that they vest in the end.
+- Allowances and later closings use a correction, including the grant's place as older or newer.
+- `left_on` may be in the future. Each of that person's grants, even one that's added later, stops
+  vesting at the earlier of that and its own `stops_on`. Shares that vest on that day count. `stops_on`
+  alone doesn't make someone a leaver.
 - A `left_on` that would unvest sold shares in any one grant gets 409 `already_sold`.
 - The quotas are 2,000 employees, 50 grants each, a billion shares in a grant or an offer, a hundred
   years in a schedule, and a trillion in a budget or a price.
 
 ### Lists
-- A `from` that's damaged or is another list's gets 400, but only after any 401, 403, 404 or 409. Each
-  buyback's sales are a list of their own, and so are its allowances.
-- A `next` doesn't expire, but one that came from a release without this check gets 400.
+- A bad `limit` gets 400 ahead of any 404 or 409, but a bad `from` only after those. Each buyback's
+  sales are a list of their own, and so are its allowances.
+- A `next` doesn't expire, but one that came from a release that didn't check them gets 400.
 
 ### Accounts
 - Someone who has left keeps their account, and can still sell what they vested, unless the buyback's
   `leavers_may_sell` is false.
 - The finance account has no grants, and can't make offers.
 - Signing in to a finance account that's shut out gets 403 `shut_out`, and recovering it gets 403
-  `bad_code`. Its password and its recovery code both work again once it's named again.
+  `bad_code`. Its recovery code works again once it's named again.
 - If a takeover by an existing finance account can't be saved, as on a full disk, the server doesn't
   start. A new name that can't be saved is one that can't be added, so the old account still works.
-- An invitation's code works once, for a week. Inviting the same name again replaces an unused code.
-- Finance hands out invitations, so it sees each code. It could join as that employee and sell their
-  shares, and the service couldn't tell. The employee couldn't get the account back.
-- Whoever chooses a password gets a new recovery code, which replaces their last. It works once, and
-  doesn't expire. Only that reply shows it.
-- Recovering sets the password and ends the account's sessions, and changes nothing else. If its reply
-  is lost, a repeat gets 403, even with an `Idempotency-Key`. The new password works, and changing it
-  gives a code.
+- An invitation's code works once, for a week. A recovery code doesn't expire.
+- Recovering changes nothing but the password, the code and the sessions. If its reply is lost, a
+  repeat gets 403, even with an `Idempotency-Key`, but the new password works.
 - A wrong name or code gets 403 `bad_code`, whatever the new password is. A password that's refused
   leaves the code usable, and so do wrong guesses.
 - An address may try to recover 30 times at once, and then once a second. Past that it gets 429, even
   with the right code, so someone who keeps guessing holds up others at their address.
-- Someone who has lost both their password and their code, or never had a code, can't get back in.

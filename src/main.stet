@@ -1,5 +1,5 @@
 // A service that spends a fixed budget on employees' sealed offers of shares. NOTES.md lists what
-// must always hold, and README.md says what makes sure of each rule.
+// must always hold, and README.md says what's proved and what's only tested.
 
 import cores
 import settings
