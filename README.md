@@ -142,7 +142,7 @@ Money is a JSON number with at most two decimal places. A list takes `?limit=`, 
 
 **These are only tested:**
 - What's saved is what was sent, each request is treated as its real sender's and gets the reply that was worked out for it, and valid requests are accepted.
-- The closing starts on time, uses the right day for your time zone, can read and save its data, and survives crashes, full disks and last-moment offers. The largest buyback allowed is settled in about half a second, which `slow/largest.sh tmp/main` measures.
+- The closing starts on time, uses the right day for your time zone, can read and save its data, and survives crashes, full disks and last-moment offers. The largest buyback allowed was settled in under half a second, which `slow/largest.sh tmp/main` measures.
 - The right offers are dropped when not all can stay, and the right seller wins a tie or an odd share.
 - The shares and allowances that people are shown are the ones that the closing uses and saves, and finance's list agrees with the statements. The same goes for the reasons given in `outcome` and `limited_by`.
 - An offer above the allowance is refused, and so are just the corrections that would unvest a sale.
